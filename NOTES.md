@@ -1,0 +1,16 @@
+# Notes
+
+## Open questions
+SPEC.md is a short brief. These are the answers that were chosen, for the owner to confirm.
+
+- **How brief is a brief flash?** A quarter of a second at most, unless the caller says otherwise.
+  A real insert that short, between two parts of one shot, is taken for a flash too.
+- **Which frames does a cut own?** None. It's a transition of no length between two shots.
+- **Is black a shot?** A short hold of black in a fade belongs to the fade. Any other is a shot.
+
+## Rules that must always hold
+1. Every frame that I push belongs to exactly one shot or transition. None is lost or counted twice.
+2. A brief flash followed by the same picture never creates a cut.
+3. A shot's representative frame comes from inside that shot, clear of any transition.
+4. My cuts, fades and dissolves are found, and a quick pan isn't taken for one.
+5. A frame that's refused changes nothing, and no picture crashes my tool.
