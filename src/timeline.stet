@@ -1,0 +1,98 @@
+// Turns a verdict on each frame into shots and transitions that cover the film exactly once.
+
+pub type Kind = shot | cut | fade | dissolve
+
+// A shot or a transition. It has the frames from `start` up to but not including `end`, counted
+// from 0. A cut has no frames, so both are the first frame of the shot that follows it.
+pub data Segment {
+  kind: Kind,
+  start: Int,
+  end: Int,
+  // The frame that stands for a shot. A transition has none.
+  representative: Int? = none,
+}
+
+// What a frame was found to be. A `cut` frame is the first of a new shot.
+pub type Role = shot | cut | fade | dissolve
+
+// The segments follow one another with no gap or overlap, from frame `from` up to frame `to`.
+pub spec fn covers(segments: [Segment], from: Int, to: Int) -> Bool {
+  if segments.is_empty() { return from == to }
+  segments[0].start == from
+    and segments[segments.size - 1].end == to
+    and every i in 1..segments.size { segments[i - 1].end == segments[i].start }
+}
+
+// Only a cut is empty, and exactly the shots have a representative, which is one of their frames.
+pub spec fn is_sound(segment: Segment) -> Bool {
+  (if segment.kind == :cut { segment.start == segment.end } else { segment.start < segment.end })
+    and match segment.representative {
+      some(frame) => segment.kind == :shot and segment.start <= frame < segment.end
+      none => segment.kind != :shot
+    }
+}
+
+pub type Timeline {
+  // The frames before this one are in segments that have been returned.
+  pub readonly reported: Int = 0,
+  // How many frames have been added.
+  pub readonly size: Int = 0,
+  // The kind of the segment that the frames from `reported` on belong to.
+  open: Kind = :shot,
+}
+  claim 0 <= @reported <= @size and @open != :cut
+
+pub fn Timeline.new() -> Timeline {
+  claim result.reported == 0 and result.size == 0
+
+  Timeline {}
+}
+
+// Adds the next frame, and returns the segments that it brings to an end.
+pub fn Timeline.add(edit self, role: Role) -> List<Segment> {
+  claim @size == old @size + 1
+  claim covers(result, old @reported, @reported)
+  claim every segment in result { is_sound(segment) }
+  claim every segment in result {
+    if segment.kind == :cut { role == :cut and segment.start == old @size }
+  }
+
+  kind = kind_of(role)
+  was_in_shot = @open == :shot
+  var ended = List<Segment>()
+  if @reported == @size {
+    @open = kind
+  } else if was_in_shot != (kind == :shot) or (was_in_shot and role == :cut) {
+    ended.push(@open_segment())
+    if was_in_shot and role == :cut { ended.push(Segment { kind: :cut, start: @size, end: @size }) }
+    (@reported, @open) = (@size, kind)
+  } else if kind == :fade {
+    // Transitions that touch become one, which is a fade if any part of it is.
+    @open = :fade
+  }
+
+  @size += 1
+  ended
+}
+
+// Returns the last segment, or none if the film had no frames.
+pub fn Timeline.finish(self) -> Segment? {
+  claim match result {
+    some(last) => last.start == @reported and last.end == @size and is_sound(last)
+    none => @reported == @size
+  }
+
+  if @reported == @size { none } else { @open_segment() }
+}
+
+fn Timeline.open_segment(self) -> Segment {
+  segment = Segment { kind: @open, start: @reported, end: @size }
+  if @open != :shot { return segment }
+  Segment { ..segment, representative: @reported + (@size - @reported) / 2 }
+}
+
+table kind_of(role: Role) -> Kind {
+  :shot or :cut => :shot
+  :fade         => :fade
+  :dissolve     => :dissolve
+}
