@@ -1,0 +1,54 @@
+// The distribution of a picture's colors, which stays much the same when things in it move.
+
+import ./thumbnail { Thumbnail }
+
+const levels = 4
+pub const bin_count = levels * levels * levels
+
+// The bins of a histogram add up to this, less rounding.
+const whole = 1 << 15
+
+pub type Histogram = [u16; bin_count]
+
+// Each pixel is shared among the eight nearest bins, so that a small change of color is a small
+// change here too, even in a flat picture that lies at the edge of a bin.
+pub fn histogram(picture: Thumbnail) -> Histogram {
+  var bins = [0; bin_count]
+  for y in 0..thumbnail.height by 2 {
+    for x in 0..thumbnail.width by 2 {
+      color = picture[y * thumbnail.width + x]
+      (red, red_weights) = nearest_levels(color[0])
+      (green, green_weights) = nearest_levels(color[1])
+      (blue, blue_weights) = nearest_levels(color[2])
+      for r in 0..2 {
+        for g in 0..2 {
+          for b in 0..2 {
+            bin = ((red + r) * levels + green + g) * levels + blue + b
+            bins[bin] += red_weights[r] * green_weights[g] * blue_weights[b]
+          }
+        }
+      }
+    }
+  }
+
+  var shares = [u16(0); bin_count]
+  for bin, weight in bins { shares[bin] = u16(weight * whole / total_weight) }
+  shares
+}
+
+const level_spacing = 255 / (levels - 1)
+const total_weight = thumbnail.area / 4 * level_spacing * level_spacing * level_spacing
+
+// Returns the level below a value, and the weights of that level and the next.
+inline fn nearest_levels(value: u8) -> (Int, [Int; 2]) {
+  lower = min(Int(value) / level_spacing, levels - 2)
+  above = Int(value) - lower * level_spacing
+  (lower, [level_spacing - above, above])
+}
+
+// The share of one picture that would have to change color to match the other, from 0 to 1.
+pub fn distance(a: Histogram, b: Histogram) -> F64 {
+  var moved = 0
+  for bin in 0..bin_count { moved += (Int(a[bin]) - Int(b[bin])).abs() }
+  F64(moved) / F64(2 * whole)
+}

@@ -1,0 +1,67 @@
+// Shrinks a frame of any size to one fixed size, so that every threshold has one meaning.
+
+pub const width = 64
+pub const height = 48
+pub const area = width * height
+
+// A frame's width or height in pixels.
+pub type Side = u16 where it >= 1
+
+// A frame as the caller holds it: rows of red, green and blue bytes, which start `stride` bytes
+// apart. The last row needs no padding.
+pub data Raster { bytes: [u8], width: Side, height: Side, stride: u32 }
+  where @stride >= 3 * @width and @bytes.size >= (@height - 1) * @stride + 3 * @width
+
+pub fn Raster.row(self, y: Int) -> [u8] {
+  require 0 <= y < @height
+  claim result.size == 3 * Int(@width)
+
+  start = y * Int(@stride)
+  @bytes[start..start + 3 * Int(@width)]
+}
+
+pub type Color = [u8; 3]
+pub type Thumbnail = [Color; area]
+
+// Each pixel of the result is the mean of those that it covers.
+pub simd fn shrink(raster: Raster) -> Thumbnail {
+  var thumbnail = [[u8(0); 3]; area]
+  var column_sums = List.filled(3 * Int(raster.width), u32(0))
+  for y in 0..height {
+    (top, bottom) = share(y, height, raster.height)
+    column_sums.fill(0)
+    for source_y in top..bottom { add_row(edit column_sums, raster.row(source_y)) }
+
+    for x in 0..width {
+      (left, right) = share(x, width, raster.width)
+      var sums = [0; 3]
+      for source_x in left..right {
+        for channel in 0..3 { sums[channel] += column_sums[3 * source_x + channel] }
+      }
+
+      scale = 1.0 / F64((right - left) * (bottom - top))
+      for channel in 0..3 {
+        thumbnail[y * width + x][channel] = to_byte(F64(sums[channel]) * scale)
+      }
+    }
+  }
+
+  thumbnail
+}
+
+// The pixels that go into one of `parts` equal parts of a side. There's always at least one, so a
+// small frame is stretched.
+inline fn share(part: Int, parts: Int, side: Side) -> (Int, Int) {
+  start = part * Int(side) / parts
+  (start, max(start + 1, (part + 1) * Int(side) / parts))
+}
+
+inline fn add_row(edit sums: [u32], row: [u8]) {
+  require sums.size == row.size
+
+  // A column has under 2^16 bytes, so its sum can't wrap.
+  for i, byte in row { sums[i] = sums[i] +% u32(byte) }
+}
+
+// Rounds a level to the nearest that a pixel can hold.
+pub inline fn to_byte(level: F64) -> u8 { u8((level + 0.5).to_int_clamped(0, 255)) }
