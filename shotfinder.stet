@@ -1,1 +1,73 @@
 // Divides a stream of raw picture frames into shots and the transitions between them.
+
+import ./src/picture { Picture }
+import ./src/thumbnail { Raster, Side }
+import ./src/timeline { Segment, Timeline, covers, is_sound }
+
+pub data Settings {
+  // The size of every frame, in pixels.
+  width: Side,
+  height: Side,
+}
+
+// Why a frame was refused.
+pub type BadFrame = stride_too_small | wrong_size
+
+// Divides one film. Push its frames in order, and then finish it.
+pub type Finder { settings: Settings, previous: Picture?, timeline: Timeline }
+
+export fn Finder.new(settings: Settings) -> Finder {
+  claim result.frames_pushed() == 0 and result.frames_reported() == 0
+
+  Finder { settings, previous: none, timeline: Timeline.new() }
+}
+
+// How many frames have been accepted, which is also the number that the next one will get.
+export fn Finder.frames_pushed(self) -> Int { @timeline.size }
+
+// How many frames are in the segments that have been returned so far.
+export fn Finder.frames_reported(self) -> Int { @timeline.reported }
+
+// Takes the next frame, and returns the segments that are now certain, which are usually none.
+// The pixels are rows of red, green and blue bytes that start `stride` bytes apart. The last row's
+// padding may be left off. They're only read during the call.
+export fn Finder.push(edit self, pixels: [u8], stride: u32) -> List<Segment> fails BadFrame {
+  spec row_size = 3 * (old @settings).width
+  spec padded_size = (old @settings).height * stride
+
+  claim succeeds
+    == (stride >= row_size and padded_size - (stride - row_size) <= pixels.size <= padded_size)
+  claim if fails { identical(self, old self) }
+  claim if succeeds { @frames_pushed() == (old self).frames_pushed() + 1 }
+  claim if succeeds {
+    covers(result, (old self).frames_reported(), @frames_reported())
+  }
+
+  claim if succeeds {
+    every segment in result { is_sound(segment) }
+  }
+
+  current = Picture.of(checked_raster(@settings, pixels, stride))
+  is_cut =
+    @previous is some(before) and picture.difference(before, current) >= picture.large_difference
+  @previous = current
+  @timeline.add(if is_cut { :cut } else { :shot })
+}
+
+// Ends the film, and returns the rest of its segments.
+export fn Finder.finish(take self) -> List<Segment> {
+  claim covers(result, (old self).frames_reported(), (old self).frames_pushed())
+  claim every segment in result { is_sound(segment) }
+
+  if @timeline.finish() is some(last) { [last] } else { [] }
+}
+
+fn checked_raster(settings: Settings, pixels: [u8], stride: u32) -> Raster fails BadFrame {
+  padding = Int(stride) - 3 * Int(settings.width)
+  if padding < 0 { fail :stride_too_small }
+
+  // Extra bytes suggest another size or pixel format, which would be read as nonsense.
+  padded_size = Int(settings.height) * Int(stride)
+  if not padded_size - padding <= pixels.size <= padded_size { fail :wrong_size }
+  Raster { bytes: pixels, width: settings.width, height: settings.height, stride }
+}

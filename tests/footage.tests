@@ -1,0 +1,82 @@
+// Makes up footage for the tests, and runs it through a Finder.
+
+import random
+import ../shotfinder { Finder, Settings }
+import ../src/thumbnail { Color }
+import ../src/timeline { Segment }
+
+pub const width = 96
+pub const height = 54
+pub const stride = 3 * width
+
+pub type Image = List<u8>
+pub type Clip = List<Image>
+
+const scene_width = 4 * width
+const scene_height = 2 * height
+
+// A backdrop that's larger than the frame, and wraps around at its edges.
+pub type Scene { pixels: List<Color> }
+
+pub const warm: Color = [190, 110, 60]
+pub const cool: Color = [50, 110, 180]
+pub const green: Color = [70, 170, 70]
+
+// Overlapping patches of many sizes, whose statistics are much like a photograph's.
+pub fn Scene.new(seed: Int, tint: Color) -> Scene {
+  var rng = random.new(seed), pixels = List.filled(scene_width * scene_height, tint)
+  for size, count in Map.of_pairs([(40, 80), (16, 200), (6, 400)]) {
+    for _ in 0..count {
+      (left, top, light) = (rng.below(scene_width), rng.below(scene_height), rng.between(-60, 60))
+      var color = tint
+      for edit level in color { level = to_level(Int(level) + light + rng.between(-20, 20)) }
+      across = rng.between(size / 2, size)
+      for y in top..top + rng.between(size / 2, size) {
+        for x in left..left + across { pixels[scene_index(x, y)] = color }
+      }
+    }
+  }
+
+  Scene { pixels }
+}
+
+fn to_level(level: Int) -> u8 { u8(level.clamp(0, 255)) }
+
+fn scene_index(x: Int, y: Int) -> Int {
+  y.floor_mod(scene_height) * scene_width + x.floor_mod(scene_width)
+}
+
+// What a camera sees with its top left corner at a point.
+pub fn Scene.view(self, left: Int = 0, top: Int = 0) -> Image {
+  var image = Image()
+  for y in 0..height {
+    for x in 0..width { image.extend(@pixels[scene_index(left + x, top + y)]) }
+  }
+
+  image
+}
+
+pub fn Scene.still(self, count: Int) -> Clip { hold(@view(), count) }
+
+pub fn hold(image: Image, count: Int) -> Clip { List.filled(count, image) }
+
+pub fn flat(color: Color) -> Image { color.repeat(width * height) }
+
+pub const settings = Settings { width, height }
+
+pub fn divide(film: [Image], chosen: Settings = settings) -> List<Segment> {
+  var finder = Finder.new(chosen), segments = List<Segment>()
+  for image in film { segments.append(finder.push(image, stride)) }
+  segments + finder.finish()
+}
+
+// Lists a film's transitions, as in "cut 10, fade 20-32".
+pub fn transitions(film: [Image], chosen: Settings = settings) -> Text {
+  found = divide(film, chosen).filter(segment => segment.kind != :shot)
+  found.map(describe).join(", ")
+}
+
+fn describe(segment: Segment) -> Text {
+  if segment.kind == :cut { return "cut {segment.start}" }
+  "{segment.kind.name} {segment.start}-{segment.end}"
+}
