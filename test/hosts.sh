@@ -1,0 +1,30 @@
+#!/bin/sh
+# Builds the library for C++, and runs the C++ programs against it.
+set -eu
+
+stet build --lib c shotfinder.stet -o dist/c
+make -s -j4 -f hosts/cpp/Makefile
+dist/finder_test
+
+# Prints some 16 by 9 frames whose bytes all have one octal value.
+card() { head -c $((16 * 9 * 3 * $2)) /dev/zero | tr '\0' "\\$1"; }
+
+expect_status() {
+  wanted=$1
+  shift
+  status=0
+  "$@" >/dev/null 2>&1 || status=$?
+  [ "$status" = "$wanted" ] || { echo "FAILED: $* gave $status, not $wanted"; exit 1; }
+}
+
+{ card 050 25; card 310 15; } | dist/list_shots 16 9 >dist/cards.csv
+diff - dist/cards.csv <<END
+kind,start,end,representative
+shot,0,25,12
+cut,25,25,
+shot,25,40,32
+END
+
+card 050 1 | expect_status 1 dist/list_shots 16 10
+expect_status 2 dist/list_shots 16 0 </dev/null
+expect_status 2 dist/list_shots 16 </dev/null
