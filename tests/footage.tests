@@ -58,6 +58,16 @@ pub fn Scene.view(self, left: Int = 0, top: Int = 0) -> Image {
 
 pub fn Scene.still(self, count: Int) -> Clip { hold(@view(), count) }
 
+// A camera that moves `speed` pixels to the right in each frame.
+pub fn Scene.pan(self, count: Int, speed: Int) -> Clip {
+  List.filled_by(count, frame => @view(frame * speed))
+}
+
+// The same image under a brighter or a dimmer light.
+pub fn lit(image: Image, percent: Int) -> Image {
+  image.map(level => to_level(Int(level) * percent / 100))
+}
+
 pub fn hold(image: Image, count: Int) -> Clip { List.filled(count, image) }
 
 pub fn flat(color: Color) -> Image { color.repeat(width * height) }

@@ -1,0 +1,137 @@
+// Compares two textures a block at a time, and lets each block shift to where it fits best. That
+// explains a move of the camera or of things in the scene, but not a change of scene.
+
+import ./texture { Texture }
+import ./thumbnail { area, height, width }
+
+// How far the camera's view can move between two pictures and still be followed.
+const max_pan_across = width / 2
+const max_pan_down = 20
+
+// Something at (x, y) in one picture is at (x + across, y + down) in the other.
+pub data Shift { across: Int, down: Int }
+  where -max_pan_across <= across <= max_pan_across and -max_pan_down <= down <= max_pan_down
+
+const no_shift = Shift { across: 0, down: 0 }
+
+const block_width = 16
+const block_height = 8
+const block_columns = 4
+const block_rows = 5
+
+// How far a block may move by itself.
+const slack = 3
+
+// The position in a texture of a block's top left pixel.
+type Corner = Int where 0 <= it <= area - (block_height - 1) * width - block_width
+
+// How much texture the blocks of two pictures have, and how much of it found no match.
+pub data Match { total: Int, unmatched: Int }
+
+// The `total` of two pictures that are full of detail.
+pub const full_total =
+  2 * block_columns * block_rows * block_width * block_height * texture.full_strength
+
+pub fn compare(a: Texture, b: Texture) -> Match {
+  // Most frames are much like the one before, and don't need the search for a pan.
+  still = compare_shifted(a, b, no_shift)
+  if still.unmatched * 8 <= still.total { return still }
+
+  panned = compare_shifted(a, b, find_pan(a, b))
+  if panned.unmatched * still.total < still.unmatched * panned.total { panned } else { still }
+}
+
+// Spreads the blocks over the part of `a` that's still in view after the pan. Each looks for
+// itself where the pan would take it, and also where it was, in case the camera is following it.
+simd fn compare_shifted(a: Texture, b: Texture, pan: Shift) -> Match {
+  spare_across = width - pan.across.abs() - 2 * slack - block_width
+  spare_down = height - pan.down.abs() - 2 * slack - block_height
+  var total = 0, unmatched = 0
+  for row in 0..block_rows {
+    for column in 0..block_columns {
+      x = max(-pan.across, 0) + slack + spare_across * column / (block_columns - 1)
+      y = max(-pan.down, 0) + slack + spare_down * row / (block_rows - 1)
+      corner = y * width + x
+      var best = best_fit(a, corner, b, corner)
+      if pan != no_shift {
+        moved = best_fit(a, corner, b, corner + pan.down * width + pan.across)
+        if moved.error < best.error { best = moved }
+      }
+
+      total += strength(a, corner) + strength(b, best.corner)
+      unmatched += best.error
+    }
+  }
+
+  Match { total, unmatched }
+}
+
+data Fit { corner: Corner, error: Int }
+
+// Finds the block of `b` within `slack` of `near` that's most like one block of `a`.
+inline fn best_fit(a: Texture, corner: Corner, b: Texture, near: Corner) -> Fit {
+  var best = Fit { corner: near, error: Int.max_value() }
+  for down in -slack..slack + 1 {
+    for across in -slack..slack + 1 {
+      other = near + down * width + across
+      error = block_error(a, corner, b, other)
+      if error < best.error { best = Fit { corner: other, error } }
+    }
+  }
+
+  best
+}
+
+inline fn block_error(a: Texture, corner: Corner, b: Texture, other: Corner) -> Int {
+  var columns = [u16(0); block_width]
+  for y in 0..block_height {
+    for x in 0..block_width {
+      offset = y * width + x
+      columns[x] = columns[x] + (i16(a[corner + offset]) - i16(b[other + offset])).abs()
+    }
+  }
+
+  var sum: i32 = 0
+  for x in 0..block_width { sum += i32(columns[x]) }
+  sum
+}
+
+const flat: Texture = [0; area]
+
+inline fn strength(levels: Texture, corner: Corner) -> Int { block_error(levels, corner, flat, 0) }
+
+const padded_width = width + 2 * max_pan_across
+
+// Finds the shift of the whole picture at which the most texture agrees. It tries every other
+// shift on every other row, so it may be a pixel out.
+pub simd fn find_pan(a: Texture, b: Texture) -> Shift {
+  // Rows of `b` with nothing on either side, so that every shift has the same inner loop.
+  var padded = [i8(0); padded_width * height / 2]
+  for y in 0..height / 2 {
+    for x in 0..width {
+      padded[y * padded_width + max_pan_across + x] = b[2 * y * width + x]
+    }
+  }
+
+  var best = no_shift, most_agreement: i32 = 0
+  for down in -max_pan_down / 2..max_pan_down / 2 + 1 {
+    for across in -max_pan_across / 2..max_pan_across / 2 + 1 {
+      // These are at most 2^11 products of two bytes, so the sum can't wrap.
+      var columns = [i32(0); width]
+      for y in max(-down, 0)..height / 2 - max(down, 0) {
+        start = (y + down) * padded_width + max_pan_across + 2 * across
+        for x in 0..width {
+          columns[x] = columns[x] +% i32(i16(a[2 * y * width + x]) * i16(padded[start + x]))
+        }
+      }
+
+      var agreement: i32 = 0
+      for x in 0..width { agreement = agreement +% columns[x] }
+      if agreement > most_agreement {
+        (best, most_agreement) = (Shift { across: 2 * across, down: 2 * down }, agreement)
+      }
+    }
+  }
+
+  best
+}
