@@ -3,6 +3,7 @@
 import ./src/picture { Picture }
 import ./src/thumbnail { Raster, Side }
 import ./src/timeline { Segment, Timeline, covers, is_sound }
+import ./src/window { Window }
 
 pub data Settings {
   // The size of every frame, in pixels.
@@ -14,16 +15,16 @@ pub data Settings {
 pub type BadFrame = stride_too_small | wrong_size
 
 // Divides one film. Push its frames in order, and then finish it.
-pub type Finder { settings: Settings, previous: Picture?, timeline: Timeline }
+pub type Finder { settings: Settings, window: Window, timeline: Timeline }
 
 export fn Finder.new(settings: Settings) -> Finder {
   claim result.frames_pushed() == 0 and result.frames_reported() == 0
 
-  Finder { settings, previous: none, timeline: Timeline.new() }
+  Finder { settings, window: Window.new(), timeline: Timeline.new() }
 }
 
 // How many frames have been accepted, which is also the number that the next one will get.
-export fn Finder.frames_pushed(self) -> Int { @timeline.size }
+export fn Finder.frames_pushed(self) -> Int { @timeline.size + @window.frames.size }
 
 // How many frames are in the segments that have been returned so far.
 export fn Finder.frames_reported(self) -> Int { @timeline.reported }
@@ -48,10 +49,8 @@ export fn Finder.push(edit self, pixels: [u8], stride: u32) -> List<Segment> fai
   }
 
   current = Picture.of(checked_raster(@settings, pixels, stride))
-  is_cut =
-    @previous is some(before) and picture.difference(before, current) >= picture.large_difference
-  @previous = current
-  @timeline.add(if is_cut { :cut } else { :shot })
+  settled = @window.push(current) else return []
+  @timeline.add(settled.role)
 }
 
 // Ends the film, and returns the rest of its segments.
@@ -59,7 +58,10 @@ export fn Finder.finish(take self) -> List<Segment> {
   claim covers(result, (old self).frames_reported(), (old self).frames_pushed())
   claim every segment in result { is_sound(segment) }
 
-  if @timeline.finish() is some(last) { [last] } else { [] }
+  var segments = List<Segment>()
+  for frame in @window.finish() { segments.append(@timeline.add(frame.role)) }
+  if @timeline.finish() is some(last) { segments.push(last) }
+  segments
 }
 
 fn checked_raster(settings: Settings, pixels: [u8], stride: u32) -> Raster fails BadFrame {

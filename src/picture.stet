@@ -14,7 +14,7 @@ pub fn Picture.of(raster: Raster) -> Picture {
 }
 
 // Pictures that differ by this much may well be from different shots.
-pub const large_difference = 0.33
+pub const large_difference = 0.25
 
 // Returns 0 for the same picture, about 0.5 for unrelated ones with the same colors, and up to
 // about 1.5 if their colors differ too. A change of color alone counts for little, since a light

@@ -1,4 +1,4 @@
-import ./footage { Scene, cool, flat, green, hold, lit, transitions, warm }
+import ./footage { Clip, Scene, churn, cool, flat, green, hold, lit, transitions, warm }
 
 test "one scene has no transitions" { expect transitions(Scene.new(1, warm).still(30)) == "" }
 
@@ -26,4 +26,34 @@ test "a quick pan isn't a cut, even if it starts and stops at once" {
   speed = each(-40, -7, 3, 24)
   expect transitions(scene.still(10) + scene.pan(10, speed) + hold(scene.view(10 * speed), 10))
     == ""
+}
+
+test "a scene that changes all the time is one shot, with a cut at each end" {
+  film = Scene.new(1, warm).still(10) + churn(20, cool) + Scene.new(2, green).still(10)
+  expect transitions(film) == "cut 10, cut 30"
+}
+
+test "a busy scene is one shot even if each frame is shown twice" {
+  expect transitions(churn(15, cool).flat_map(image => hold(image, 2))) == ""
+}
+
+test "a change to half of a still picture is a cut" {
+  before = Scene.new(1, warm).view()
+  after = before[..before.size / 2] + Scene.new(2, cool).view()[before.size / 2..]
+  expect transitions(hold(before, 10) + hold(after, 10)) == "cut 10"
+}
+
+test "every cut of a fast montage is found" {
+  var film = Clip()
+  for shot in 0..6 {
+    film.append(Scene.new(shot, [warm, cool, green][shot % 3]).still(3))
+  }
+
+  expect transitions(film) == "cut 3, cut 6, cut 9, cut 12, cut 15"
+}
+
+test "a shot may have only one frame, anywhere in the film" {
+  (first, second, third) = (Scene.new(1, warm), Scene.new(2, cool), Scene.new(3, green))
+  expect transitions(first.still(10) + second.still(1) + third.still(10)) == "cut 10, cut 11"
+  expect transitions(first.still(1) + second.still(10) + third.still(1)) == "cut 1, cut 11"
 }

@@ -63,6 +63,11 @@ pub fn Scene.pan(self, count: Int, speed: Int) -> Clip {
   List.filled_by(count, frame => @view(frame * speed))
 }
 
+// Something like rough water, in which no frame has much to do with the one before.
+pub fn churn(count: Int, tint: Color) -> Clip {
+  List.filled_by(count, frame => Scene.new(100 + frame, tint).view())
+}
+
 // The same image under a brighter or a dimmer light.
 pub fn lit(image: Image, percent: Int) -> Image {
   image.map(level => to_level(Int(level) * percent / 100))

@@ -1,0 +1,31 @@
+// Decides whether a change is a cut, by how far it stands out from the changes around it.
+
+import ./frame { Frame }
+import ./picture
+
+// How many frames on each side show how busy the scene is.
+pub const reach = 6
+
+// How far a cut's change has to rise above the scene's own.
+const margin = 0.15
+
+// One large change beside another may be part of a lurch of the camera, or the other end of a very
+// short shot. Counting it for at most this much lets only a complete change of picture through.
+const max_lurch = 0.35
+
+// Whether the frame at `at` is the first of a new shot.
+pub fn is_cut(frames: [Frame], at: Int) -> Bool {
+  require 0 <= at < frames.size
+
+  change = frames[at].change
+  if change < picture.large_difference { return false }
+
+  before = frames[..at].last_items(reach).map(frame => frame.change)
+  after = frames[at + 1..].first_items(reach).map(frame => frame.change)
+  lurch = min(max(before.last() else 0.0, after.first() else 0.0), max_lurch)
+  change >= max(max(busyness(before), busyness(after)), lurch) + margin
+}
+
+// The third largest of some changes, or 0 if there are fewer. That overlooks two other cuts, and
+// isn't dragged down if every other frame is a repeat.
+fn busyness(changes: [F64]) -> F64 { changes.sorted_by(change => -change).get(2) else 0.0 }

@@ -1,0 +1,51 @@
+// The latest frames, which are held until enough is known of what follows them.
+
+import ./cuts
+import ./frame { Frame }
+import ./picture { Picture }
+
+pub type Window { pub readonly frames: List<Frame> }
+
+pub fn Window.new() -> Window {
+  claim result.frames.is_empty()
+
+  Window { frames: [] }
+}
+
+// A frame is judged when this many have arrived after it.
+const cut_lag = cuts.reach
+
+// It's kept for as long as the judging of a later frame may look back at it.
+const delay = cut_lag + cuts.reach
+
+// Takes the next picture, and returns the oldest frame once nothing more can change it.
+pub fn Window.push(edit self, take current: Picture) -> Frame? {
+  claim @frames.size + Int(result is not none) == old @frames.size + 1
+
+  change = if @frames.last() is some(last) {
+    picture.difference(last.picture, current)
+  } else {
+    0.0
+  }
+
+  @frames.push(Frame { picture: current, change })
+  @judge(@frames.size - 1)
+  if @frames.size > delay { @frames.remove(0) } else { none }
+}
+
+// Judges the frames that were waiting for more to arrive, and returns all that are left.
+pub fn Window.finish(take self) -> List<Frame> {
+  claim result.size == old @frames.size
+
+  for newest in @frames.size..@frames.size + delay { @judge(newest) }
+  @frames
+}
+
+// Does the work that falls due when a frame arrives at position `newest`. After the film's end,
+// that's a position with no frame.
+fn Window.judge(edit self, newest: Int) {
+  claim @frames.size == old @frames.size
+
+  cut_at = newest - cut_lag
+  if 0 <= cut_at < @frames.size and cuts.is_cut(@frames, cut_at) { @frames[cut_at].role = :cut }
+}
