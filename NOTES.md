@@ -14,3 +14,11 @@ SPEC.md is a short brief. These are the answers that were chosen, for the owner 
 3. A shot's representative frame comes from inside that shot, clear of any transition.
 4. My cuts, fades and dissolves are found, and a quick pan isn't taken for one.
 5. A frame that's refused changes nothing, and no picture crashes my tool.
+
+## Other rules
+- A flash may be of anything, dark or bright, and its frames belong to the shot around it.
+- A flash between two different pictures isn't covered by rule 2. It comes back as a shot of its
+  own, with a cut on each side.
+- A flash's own frames never count as the picture that comes back, so two white flashes don't hide
+  a cut between them.
+- A change of lighting that leaves the scene in view isn't a cut, even if it lasts.

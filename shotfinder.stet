@@ -9,6 +9,20 @@ pub data Settings {
   // The size of every frame, in pixels.
   width: Side,
   height: Side,
+  // The most frames that a picture can be away for, and still be the same shot when it comes back.
+  longest_flash: u8,
+}
+
+// Frames in a second. The upper limit is so that the lengths in Settings fit their types.
+pub type FrameRate = F64 where 0.0 < it <= 1000.0
+
+// The usual settings for a film, in which a flash lasts up to a quarter of a second.
+export fn Settings.new(width: Side, height: Side, rate: FrameRate) -> Settings {
+  Settings { width, height, longest_flash: u8(frames_in(0.25, rate)) }
+}
+
+fn frames_in(seconds: F64, rate: FrameRate) -> Int {
+  (seconds * rate).ceil().to_int() else panic("a frame rate is finite")
 }
 
 // Why a frame was refused.
@@ -20,7 +34,7 @@ pub type Finder { settings: Settings, window: Window, timeline: Timeline }
 export fn Finder.new(settings: Settings) -> Finder {
   claim result.frames_pushed() == 0 and result.frames_reported() == 0
 
-  Finder { settings, window: Window.new(), timeline: Timeline.new() }
+  Finder { settings, window: Window.new(settings.longest_flash), timeline: Timeline.new() }
 }
 
 // How many frames have been accepted, which is also the number that the next one will get.

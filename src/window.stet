@@ -1,22 +1,25 @@
 // The latest frames, which are held until enough is known of what follows them.
 
 import ./cuts
+import ./flashes
 import ./frame { Frame }
 import ./picture { Picture }
 
-pub type Window { pub readonly frames: List<Frame> }
+pub type Window { pub readonly frames: List<Frame>, longest_flash: u8 }
 
-pub fn Window.new() -> Window {
+pub fn Window.new(longest_flash: u8) -> Window {
   claim result.frames.is_empty()
 
-  Window { frames: [] }
+  Window { frames: [], longest_flash }
 }
 
-// A frame is judged when this many have arrived after it.
-const cut_lag = cuts.reach
+// Each stage looks at a frame once this many have arrived after it. A flash is marked backward as
+// well as forward, so cuts wait until every mark within their reach is final.
+fn Window.flash_lag(self) -> Int { @longest_flash }
+fn Window.cut_lag(self) -> Int { @flash_lag() + @longest_flash + cuts.reach }
 
-// It's kept for as long as the judging of a later frame may look back at it.
-const delay = cut_lag + cuts.reach
+// A frame is kept for as long as the judging of a later one may look back at it.
+fn Window.delay(self) -> Int { @cut_lag() + cuts.reach + 1 }
 
 // Takes the next picture, and returns the oldest frame once nothing more can change it.
 pub fn Window.push(edit self, take current: Picture) -> Frame? {
@@ -30,14 +33,14 @@ pub fn Window.push(edit self, take current: Picture) -> Frame? {
 
   @frames.push(Frame { picture: current, change })
   @judge(@frames.size - 1)
-  if @frames.size > delay { @frames.remove(0) } else { none }
+  if @frames.size > @delay() { @frames.remove(0) } else { none }
 }
 
 // Judges the frames that were waiting for more to arrive, and returns all that are left.
 pub fn Window.finish(take self) -> List<Frame> {
   claim result.size == old @frames.size
 
-  for newest in @frames.size..@frames.size + delay { @judge(newest) }
+  for newest in @frames.size..@frames.size + @delay() { @judge(newest) }
   @frames
 }
 
@@ -46,6 +49,9 @@ pub fn Window.finish(take self) -> List<Frame> {
 fn Window.judge(edit self, newest: Int) {
   claim @frames.size == old @frames.size
 
-  cut_at = newest - cut_lag
+  flash_at = newest - @flash_lag()
+  if 0 <= flash_at < @frames.size { flashes.mark(edit @frames, flash_at, @longest_flash) }
+
+  cut_at = newest - @cut_lag()
   if 0 <= cut_at < @frames.size and cuts.is_cut(@frames, cut_at) { @frames[cut_at].role = :cut }
 }

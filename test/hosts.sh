@@ -17,7 +17,7 @@ expect_status() {
   [ "$status" = "$wanted" ] || { echo "FAILED: $* gave $status, not $wanted"; exit 1; }
 }
 
-{ card 050 25; card 310 15; } | dist/list_shots 16 9 >dist/cards.csv
+{ card 050 25; card 310 15; } | dist/list_shots 16 9 24 >dist/cards.csv
 diff - dist/cards.csv <<END
 kind,start,end,representative
 shot,0,25,12
@@ -25,6 +25,7 @@ cut,25,25,
 shot,25,40,32
 END
 
-card 050 1 | expect_status 1 dist/list_shots 16 10
-expect_status 2 dist/list_shots 16 0 </dev/null
-expect_status 2 dist/list_shots 16 </dev/null
+card 050 1 | expect_status 1 dist/list_shots 16 10 24
+expect_status 2 dist/list_shots 16 0 24 </dev/null
+expect_status 2 dist/list_shots 16 9 fast </dev/null
+expect_status 2 dist/list_shots 16 9 </dev/null

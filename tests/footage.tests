@@ -20,6 +20,8 @@ pub type Scene { pixels: List<Color> }
 
 pub const warm: Color = [190, 110, 60]
 pub const cool: Color = [50, 110, 180]
+pub const white: Color = [255, 255, 255]
+pub const black: Color = [0, 0, 0]
 pub const green: Color = [70, 170, 70]
 
 // Overlapping patches of many sizes, whose statistics are much like a photograph's.
@@ -77,7 +79,7 @@ pub fn hold(image: Image, count: Int) -> Clip { List.filled(count, image) }
 
 pub fn flat(color: Color) -> Image { color.repeat(width * height) }
 
-pub const settings = Settings { width, height }
+pub const settings = Settings.new(width, height, 24.0)
 
 pub fn divide(film: [Image], chosen: Settings = settings) -> List<Segment> {
   var finder = Finder.new(chosen), segments = List<Segment>()

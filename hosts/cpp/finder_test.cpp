@@ -1,4 +1,5 @@
 // Tests what a C++ caller sees: the wrapper, its errors, and finders on several threads.
+#include <cmath>
 #include <cstdlib>
 #include <future>
 #include <iostream>
@@ -24,7 +25,7 @@ bool throws(Call call) {
   return false;
 }
 
-const shots::Settings settings{16, 9};
+const shots::Settings settings = shots::settings_for(16, 9, 24);
 constexpr uint32_t stride = 64;  // Each row has 16 bytes of padding.
 
 std::string describe(const std::vector<shots::Segment> &segments) {
@@ -65,6 +66,9 @@ void test_refusals() {
   shots::Settings no_width = settings;
   no_width.width = 0;
   expect(throws<std::invalid_argument>([&] { shots::Finder{no_width}; }), "a width of 0 is refused");
+  for (double rate : {0.0, -24.0, 1001.0, std::nan("")}) {
+    expect(throws<std::invalid_argument>([&] { shots::settings_for(16, 9, rate); }), "a bad frame rate is refused");
+  }
 
   shots::Finder finder(settings);
   push_card(finder, 40, 2);

@@ -8,19 +8,17 @@
 
 namespace {
 
-// Returns a whole number from 1 to 65535, or nothing if the text isn't one.
-std::optional<uint16_t> parse_count(std::string_view text) {
-  uint16_t count = 0;
-  auto [end, error] = std::from_chars(text.data(), text.data() + text.size(), count);
-  if (error != std::errc() || end != text.data() + text.size() || count == 0) return std::nullopt;
-  return count;
+template <typename Number>
+Number parse(std::string_view text) {
+  Number number{};
+  auto [end, error] = std::from_chars(text.data(), text.data() + text.size(), number);
+  if (error == std::errc() && end == text.data() + text.size()) return number;
+  throw std::invalid_argument("not a usable number: " + std::string(text));
 }
 
-std::optional<shots::Settings> parse_arguments(int argc, char **argv) {
-  if (argc != 3) return std::nullopt;
-  auto width = parse_count(argv[1]), height = parse_count(argv[2]);
-  if (!width || !height) return std::nullopt;
-  return shots::Settings{*width, *height};
+shots::Settings parse_arguments(int argc, char **argv) {
+  if (argc != 4) throw std::invalid_argument("expected three arguments");
+  return shots::settings_for(parse<uint16_t>(argv[1]), parse<uint16_t>(argv[2]), parse<double>(argv[3]));
 }
 
 void print(const std::vector<shots::Segment> &segments) {
@@ -51,14 +49,16 @@ void list_shots(const shots::Settings &settings) {
 }  // namespace
 
 int main(int argc, char **argv) {
-  auto settings = parse_arguments(argc, argv);
-  if (!settings) {
-    std::cerr << "usage: list_shots WIDTH HEIGHT < frames.rgb\n";
+  shots::Settings settings;
+  try {
+    settings = parse_arguments(argc, argv);
+  } catch (const std::invalid_argument &error) {
+    std::cerr << "list_shots: " << error.what() << "\nusage: list_shots WIDTH HEIGHT FRAMES_PER_SECOND < frames.rgb\n";
     return 2;
   }
 
   try {
-    list_shots(*settings);
+    list_shots(settings);
   } catch (const std::exception &error) {
     std::cerr << "list_shots: " << error.what() << '\n';
     return 1;

@@ -13,6 +13,15 @@ namespace shots {
 
 using Settings = shotfinder_Settings;
 
+// The usual settings for a film. Throws std::invalid_argument if a number is out of range.
+inline Settings settings_for(uint16_t width, uint16_t height, double frames_per_second) {
+  Settings settings;
+  if (shotfinder_try_Settings_new(nullptr, width, height, frames_per_second, &settings) != shotfinder_RETURNED) {
+    throw std::invalid_argument(shotfinder_stopped());
+  }
+  return settings;
+}
+
 enum class Kind {
   shot = shotfinder_Kind_shot,
   cut = shotfinder_Kind_cut,

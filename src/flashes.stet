@@ -1,0 +1,80 @@
+// Looks a short way ahead to see whether a change lasts.
+
+import ./frame { Frame }
+import ./picture
+
+// The frames at `before` and `after` could be on either side of a flash that explains the change
+// at `at`. A flash's own frames don't count as what came before, or two flashes that look alike
+// would hide a cut between them.
+pub spec fn may_enclose(frames: [Frame], before: Int, at: Int, after: Int, longest: Int) -> Bool {
+  0 <= before < at <= after < frames.size
+    and 1 <= after - before - 1 <= longest
+    and not frames[before].is_flash
+}
+
+// If the change at `at` is undone within `longest` frames, marks the frames in between as a flash.
+pub fn mark(edit frames: [Frame], at: Int, longest: u8) {
+  require 0 <= at < frames.size
+
+  // A large change is always explained if the very same picture comes back.
+  claim every before in 0..at {
+    every after in at..frames.size {
+      if may_enclose(old frames, before, at, after, longest)
+          and frames[before].picture == frames[after].picture {
+        frames[at].change < picture.large_difference or frame.touches_flash(frames, at)
+      }
+    }
+  }
+
+  if frames[at].change < picture.large_difference or frame.touches_flash(frames, at) { return }
+
+  (before, after) = find_return(frames, at, longest) else return
+  for between in before + 1..after {
+    invariant every marked in before + 1..between { frames[marked].is_flash }
+
+    frames[between].is_flash = true
+  }
+}
+
+// Finds the frames on either side of a change that are most alike, if they're alike enough.
+fn find_return(frames: [Frame], at: Int, longest: u8) -> (Int, Int)? {
+  require 0 <= at < frames.size
+  claim if result is some((before, after)) { may_enclose(frames, before, at, after, longest) }
+  claim every before in 0..at {
+    every after in at..frames.size {
+      if may_enclose(frames, before, at, after, longest)
+          and frames[before].picture == frames[after].picture {
+        result is not none
+      }
+    }
+  }
+
+  var best: (Int, Int)? = none, least = F64.infinity()
+  for before in reverse max(at - longest - 1, 0)..at {
+    if frames[before].is_flash { continue }
+
+    for after in max(at, before + 2)..min(before + longest + 2, frames.size) {
+      if frames[before].picture == frames[after].picture { return (before, after) }
+
+      difference = picture.difference(frames[before].picture, frames[after].picture)
+      between = frames[min(at, after - 1)]
+      if difference < least and is_return(frames[before], between, frames[after], difference) {
+        (best, least) = ((before, after), difference)
+      }
+    }
+  }
+
+  best
+}
+
+// A scene that was moving goes on moving behind a flash, so it comes back less like itself. But
+// unrelated pictures can differ by little more than this.
+const max_drift = 0.42
+
+// Whether two frames that differ by `difference` show the same picture, and one between them
+// doesn't. A plain cut fails this, as the frame between is like one side or the other.
+fn is_return(before: Frame, between: Frame, after: Frame, difference: F64) -> Bool {
+  difference < min(picture.large_difference + 2.0 * before.change, max_drift)
+    and difference < 0.75 * picture.difference(before.picture, between.picture)
+    and difference < 0.75 * picture.difference(between.picture, after.picture)
+}

@@ -1,0 +1,69 @@
+import random
+import ../shotfinder { Settings }
+import ./footage { Image, Scene, black, cool, flat, hold, lit, transitions, warm, white }
+
+test "a flash of up to a quarter of a second is no transition" {
+  scene = Scene.new(1, warm)
+  flash = each(flat(white), flat(black), lit(scene.view(), 400), Scene.new(2, cool).view())
+  expect transitions(scene.still(12) + hold(flash, each(1, 2, 6)) + scene.still(12)) == ""
+}
+
+test "a picture that stays for longer is a shot" {
+  scene = Scene.new(1, warm)
+  film = scene.still(12) + Scene.new(2, cool).still(7) + scene.still(12)
+  expect transitions(film) == "cut 12, cut 19"
+  expect transitions(film, Settings { ..footage.settings, longest_flash: 7 }) == ""
+}
+
+test "a flash next to either end of the film is no transition" {
+  scene = Scene.new(1, warm)
+  expect transitions(scene.still(each(1, 40)) + hold(flat(white), 6) + scene.still(each(1, 40)))
+    == ""
+}
+
+test "a flash that dies away during a pan is no transition" {
+  var film = Scene.new(1, warm).pan(30, each(1, 5))
+  for age, percent in [5000, 600, 300, 170, 120] { film[12 + age] = lit(film[12 + age], percent) }
+  expect transitions(film) == ""
+}
+
+test "lightning in the dark is no transition" {
+  expect transitions(hold(flat(black), 12) + Scene.new(1, cool).still(3) + hold(flat(black), 12))
+    == ""
+}
+
+test "a volley of flashes doesn't hide a cut" {
+  (first, second, flash) = (Scene.new(1, warm).view(), Scene.new(2, cool).view(), flat(white))
+  expect transitions([first, flash].repeat(8) + [first] + [second, flash].repeat(8) + [second])
+    == "cut 17"
+}
+
+test "a flash that's followed by another picture does divide the shots" {
+  film = Scene.new(1, warm).still(12) + [flat(white)] + Scene.new(2, cool).still(12)
+  expect transitions(film) == "cut 12, cut 13"
+}
+
+type Look = plain(u8) | static(u8) | scenery(u8)
+type Flash = List<Look> where 1 <= it.size <= 6
+type Pause = Int where 1 <= it <= 30
+
+fn image_of(look: Look) -> Image {
+  match look {
+    :plain(gray) => flat([gray, gray, gray])
+    :scenery(seed) => Scene.new(seed, cool).view()
+    :static(seed) => {
+      var rng = random.new(seed)
+      rng.bytes(footage.stride * footage.height)
+    }
+  }
+}
+
+test "whatever the picture and whatever the flash, there's one shot" (
+  look: Look,
+  flash: Flash,
+  before: Pause,
+  after: Pause,
+) {
+  steady = image_of(look)
+  expect transitions(hold(steady, before) + flash.map(image_of) + hold(steady, after)) == ""
+}
