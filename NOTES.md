@@ -21,4 +21,5 @@ SPEC.md is a short brief. These are the answers that were chosen, for the owner 
   own, with a cut on each side.
 - A flash's own frames never count as the picture that comes back, so two white flashes don't hide
   a cut between them.
+- A whip pan, which streaks the picture for under 12 frames, is part of its shot.
 - A change of lighting that leaves the scene in view isn't a cut, even if it lasts.

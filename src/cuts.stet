@@ -1,10 +1,14 @@
 // Decides whether a change is a cut, by how far it stands out from the changes around it.
 
+import ./colors
 import ./frame { Frame }
-import ./picture
+import ./picture { Picture }
 
-// How many frames on each side show how busy the scene is.
-pub const reach = 6
+// How many frames on each side of a change have a say in it.
+pub const reach = 12
+
+// The nearest of those show how busy the scene is.
+const busy_reach = 6
 
 // How far a cut's change has to rise above the scene's own.
 const margin = 0.15
@@ -22,11 +26,33 @@ pub fn is_cut(frames: [Frame], at: Int) -> Bool {
 
   change = frames[at].change
   if change < picture.large_difference or frame.touches_flash(frames, at) { return false }
+  if at > 0 and is_edge_of_whip_pan(frames, at) { return false }
 
-  before = lasting_changes(frames, max(at - reach, 0), at)
-  after = lasting_changes(frames, at + 1, min(at + 1 + reach, frames.size))
+  before = lasting_changes(frames, max(at - busy_reach, 0), at)
+  after = lasting_changes(frames, at + 1, min(at + 1 + busy_reach, frames.size))
   lurch = min(max(before.last() else 0.0, after.first() else 0.0), max_lurch)
   change >= max(max(busyness(before), busyness(after)), lurch) + margin
+}
+
+// A whip pan stays within one scene, so it changes no more of the colors than this in one frame.
+const max_whip_recoloring = 0.35
+
+// Blocks can't match a sharp picture to a smeared one. A whip pan is known instead by streaks that
+// soon pass, unlike those of a horizon or a blind.
+fn is_edge_of_whip_pan(frames: [Frame], at: Int) -> Bool {
+  require 0 < at < frames.size
+
+  (before, after) = (frames[at - 1].picture, frames[at].picture)
+  if colors.distance(before.colors, after.colors) > max_whip_recoloring { return false }
+
+  is_passing_smear(after, before, frames[at..].first_items(reach))
+    or is_passing_smear(before, after, frames[..at].last_items(reach))
+}
+
+// Whether `smeared` is much more streaked than `sharp`, and than some frame on its other side.
+fn is_passing_smear(smeared: Picture, sharp: Picture, beyond: [Frame]) -> Bool {
+  limit = smeared.streakiness / 1.5
+  sharp.streakiness < limit and beyond.any(frame => frame.picture.streakiness < limit)
 }
 
 fn lasting_changes(frames: [Frame], start: Int, end: Int) -> List<F64> {

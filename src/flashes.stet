@@ -20,7 +20,7 @@ pub fn mark(edit frames: [Frame], at: Int, longest: u8) {
   claim every before in 0..at {
     every after in at..frames.size {
       if may_enclose(old frames, before, at, after, longest)
-          and frames[before].picture == frames[after].picture {
+          and frames[before].picture.is_same(frames[after].picture) {
         frames[at].change < picture.large_difference or frame.touches_flash(frames, at)
       }
     }
@@ -43,7 +43,7 @@ fn find_return(frames: [Frame], at: Int, longest: u8) -> (Int, Int)? {
   claim every before in 0..at {
     every after in at..frames.size {
       if may_enclose(frames, before, at, after, longest)
-          and frames[before].picture == frames[after].picture {
+          and frames[before].picture.is_same(frames[after].picture) {
         result is not none
       }
     }
@@ -54,7 +54,7 @@ fn find_return(frames: [Frame], at: Int, longest: u8) -> (Int, Int)? {
     if frames[before].is_flash { continue }
 
     for after in max(at, before + 2)..min(before + longest + 2, frames.size) {
-      if frames[before].picture == frames[after].picture { return (before, after) }
+      if frames[before].picture.is_same(frames[after].picture) { return (before, after) }
 
       difference = picture.difference(frames[before].picture, frames[after].picture)
       between = frames[min(at, after - 1)]

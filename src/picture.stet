@@ -5,12 +5,21 @@ import ./colors { Histogram }
 import ./texture { Texture }
 import ./thumbnail { Raster }
 
-pub data Picture { colors: Histogram, texture: Box<Texture> }
+pub data Picture { colors: Histogram, texture: Box<Texture>, streakiness: F64 }
 
 pub fn Picture.of(raster: Raster) -> Picture {
   small = thumbnail.shrink(raster)
   details = texture.detail(texture.brightness(small))
-  Picture { colors: colors.histogram(small), texture: Box.of(texture.of(details)) }
+  Picture {
+    colors: colors.histogram(small),
+    texture: Box.of(texture.of(details)),
+    streakiness: texture.streakiness(details),
+  }
+}
+
+// This is true of two frames with the same pixels.
+pub fn Picture.is_same(self, other: Picture) -> Bool {
+  @colors == other.colors and @texture == other.texture
 }
 
 // Pictures that differ by this much may well be from different shots.

@@ -57,3 +57,14 @@ test "a shot may have only one frame, anywhere in the film" {
   expect transitions(first.still(10) + second.still(1) + third.still(10)) == "cut 10, cut 11"
   expect transitions(first.still(1) + second.still(10) + third.still(1)) == "cut 1, cut 11"
 }
+
+test "a whip pan that smears the picture isn't a cut" {
+  scene = Scene.new(each(1..5), warm)
+  whip = List.filled_by(4, frame => scene.smear(30 + 50 * frame, 30))
+  expect transitions(scene.still(10) + whip + hold(scene.view(240), 10)) == ""
+}
+
+test "there's a cut to a still picture that's all streaks" {
+  streaks = Scene.new(2, warm).smear(0, 30)
+  expect transitions(Scene.new(1, warm).still(10) + hold(streaks, 10)) == "cut 10"
+}

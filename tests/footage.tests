@@ -65,6 +65,16 @@ pub fn Scene.pan(self, count: Int, speed: Int) -> Clip {
   List.filled_by(count, frame => @view(frame * speed))
 }
 
+// What a camera sees if it moves `distance` pixels to the right while its shutter is open.
+pub fn Scene.smear(self, left: Int, distance: Int) -> Image {
+  var sums = List.filled(stride * height, 0)
+  for moved in 0..distance {
+    for at, level in @view(left + moved) { sums[at] += level }
+  }
+
+  sums.map(sum => u8(sum / distance))
+}
+
 // Something like rough water, in which no frame has much to do with the one before.
 pub fn churn(count: Int, tint: Color) -> Clip {
   List.filled_by(count, frame => Scene.new(100 + frame, tint).view())
