@@ -6,7 +6,8 @@ SPEC.md is a short brief. These are the answers that were chosen, for the owner 
 - **How brief is a brief flash?** A quarter of a second at most, unless the caller says otherwise.
   A real insert that short, between two parts of one shot, is taken for a flash too.
 - **Which frames does a cut own?** None. It's a transition of no length between two shots.
-- **Is black a shot?** A short hold of black in a fade belongs to the fade. Any other is a shot.
+- **Is black a shot?** Up to three seconds of black next to a fade belongs to the fade, so a fade
+  out, a pause and a fade in are one transition. Any other black is a shot.
 
 ## Rules that must always hold
 1. Every frame that I push belongs to exactly one shot or transition. None is lost or counted twice.
@@ -22,4 +23,6 @@ SPEC.md is a short brief. These are the answers that were chosen, for the owner 
 - A flash's own frames never count as the picture that comes back, so two white flashes don't hide
   a cut between them.
 - A whip pan, which streaks the picture for under 12 frames, is part of its shot.
+- A fade may go to any flat color, and a film may begin or end with one.
+- Transitions that touch are returned as one, which is a fade if any part of it is.
 - A change of lighting that leaves the scene in view isn't a cut, even if it lasts.

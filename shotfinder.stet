@@ -11,14 +11,22 @@ pub data Settings {
   height: Side,
   // The most frames that a picture can be away for, and still be the same shot when it comes back.
   longest_flash: u8,
+  // The most frames in a dissolve, or in each part of a fade: out, blank and in.
+  longest_transition: u16,
 }
 
 // Frames in a second. The upper limit is so that the lengths in Settings fit their types.
 pub type FrameRate = F64 where 0.0 < it <= 1000.0
 
-// The usual settings for a film, in which a flash lasts up to a quarter of a second.
+// The usual settings for a film, in which a flash lasts up to a quarter of a second, and a
+// transition up to three seconds.
 export fn Settings.new(width: Side, height: Side, rate: FrameRate) -> Settings {
-  Settings { width, height, longest_flash: u8(frames_in(0.25, rate)) }
+  Settings {
+    width,
+    height,
+    longest_flash: u8(frames_in(0.25, rate)),
+    longest_transition: u16(frames_in(3.0, rate)),
+  }
 }
 
 fn frames_in(seconds: F64, rate: FrameRate) -> Int {
@@ -34,7 +42,11 @@ pub type Finder { settings: Settings, window: Window, timeline: Timeline }
 export fn Finder.new(settings: Settings) -> Finder {
   claim result.frames_pushed() == 0 and result.frames_reported() == 0
 
-  Finder { settings, window: Window.new(settings.longest_flash), timeline: Timeline.new() }
+  Finder {
+    settings,
+    window: Window.new(settings.longest_flash, settings.longest_transition),
+    timeline: Timeline.new(),
+  }
 }
 
 // How many frames have been accepted, which is also the number that the next one will get.

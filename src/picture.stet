@@ -4,16 +4,19 @@ import ./blocks
 import ./colors { Histogram }
 import ./texture { Texture }
 import ./thumbnail { Raster }
+import ./tone { Tone }
 
-pub data Picture { colors: Histogram, texture: Box<Texture>, streakiness: F64 }
+pub data Picture { colors: Histogram, texture: Box<Texture>, streakiness: F64, tone: Tone }
 
 pub fn Picture.of(raster: Raster) -> Picture {
   small = thumbnail.shrink(raster)
-  details = texture.detail(texture.brightness(small))
+  light = texture.brightness(small)
+  details = texture.detail(light)
   Picture {
     colors: colors.histogram(small),
     texture: Box.of(texture.of(details)),
     streakiness: texture.streakiness(details),
+    tone: Tone.of(light),
   }
 }
 

@@ -85,6 +85,16 @@ pub fn lit(image: Image, percent: Int) -> Image {
   image.map(level => to_level(Int(level) * percent / 100))
 }
 
+// One clip turning evenly into another of the same length. Every frame has some of both.
+pub fn blend(from: [Image], to: [Image]) -> Clip {
+  List.filled_by(from.size, frame => {
+    share = F64(frame + 1) / F64(from.size + 1)
+    List.filled_by(stride * height, at => {
+      thumbnail.to_byte(F64(from[frame][at]) * (1.0 - share) + F64(to[frame][at]) * share)
+    })
+  })
+}
+
 pub fn hold(image: Image, count: Int) -> Clip { List.filled(count, image) }
 
 pub fn flat(color: Color) -> Image { color.repeat(width * height) }

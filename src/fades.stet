@@ -1,0 +1,94 @@
+// Finds fades, by starting at a blank frame and following the picture as it emerges.
+
+import ./colors
+import ./frame { Frame }
+import ./picture
+import ./tone { Tone }
+
+// If the frame at `at` is blank and a fade leads to or from it, marks that fade. It looks at
+// `longest` + 2 frames on each side.
+pub fn mark(edit frames: [Frame], at: Int, longest: u16) {
+  require 0 <= at < frames.size
+
+  if not is_blank(frames[at]) { return }
+
+  for step in [-1, 1] {
+    ramp = ramp_length(frames, at, step, longest)
+    if ramp == 0 { continue }
+
+    hold = hold_length(frames, at, -step, longest)
+    (start, end) = if step > 0 { (at + 1 - hold, at + 1 + ramp) } else { (at - ramp, at + hold) }
+
+    // A flash that whites out the picture and dies away has the shape of a fade.
+    flash_count = frames[start..end].count(frame => frame.is_flash)
+    lit_count = frames[start..end].count(frame => not (frame.is_flash or is_blank(frame)))
+    if lit_count <= flash_count { continue }
+
+    for edit frame in frames[start..end] { frame.role = :fade }
+  }
+}
+
+fn is_blank(frame: Frame) -> Bool { frame.picture.tone.is_blank() }
+
+// A ramp ends where the picture grows at less than this share of its average rate.
+const least_rate = 0.4
+
+// Counts the partly faded frames that lead away from the blank one at `at`, in the direction of
+// `step`.
+fn ramp_length(frames: [Frame], at: Int, step: Int, longest: u16) -> Int {
+  next = frames.get(at + step) else return 0
+  if is_blank(next) { return 0 }
+
+  // A cut ends a ramp, but in a short one the first step is large enough to look like a cut.
+  var tones: List<Tone> = [frames[at].picture.tone, next.picture.tone]
+  while tones.size < longest + 3 and can_step(frames, at + (tones.size - 1) * step, step) {
+    tones.push(frames[at + tones.size * step].picture.tone)
+  }
+
+  top = find_top(tones.map(tone => tone.distance_from(tones[0].mean)))
+  if top < 2 { return 0 }
+
+  // A fade dims the whole picture. If its range is there from the start, then something is moving
+  // into an empty frame, as rolling credits do.
+  is_dimmed = tones[(top + 2) / 3].range < 0.75 * tones[top].range
+  if is_dimmed and tones[top].contrast > 2.0 * tones[0].contrast { top - 1 } else { 0 }
+}
+
+// Returns where some levels stop rising. A repeated frame or a movement can stall them for a
+// while, so it looks further ahead the longer that they've risen.
+fn find_top(levels: [F64]) -> Int {
+  require levels.size >= 2
+
+  var top = 1, next = 2
+  while next < levels.size and next - top <= 2 + top / 4 {
+    least_rise = least_rate * (levels[top] - levels[0]) * F64(next - top) / F64(top)
+    if levels[next] > levels[top] + least_rise { top = next }
+    next += 1
+  }
+
+  top
+}
+
+// Counts the blank frames from `at` on, in the direction of `step`. More than `longest` of them are
+// a shot of their own, and then none belongs to the fade.
+fn hold_length(frames: [Frame], at: Int, step: Int, longest: u16) -> Int {
+  for count in 1..=Int(longest) {
+    last = at + (count - 1) * step
+    if not can_step(frames, last, step) or not is_blank(frames[last + step]) { return count }
+  }
+
+  0
+}
+
+// A picture with less contrast than this is barely there.
+const faint_contrast = 5.0
+
+// Whether there's a frame next to `from` in the direction of `step`, with no cut between them.
+// Texture that comes out of nothing looks like a cut, so a faint picture has to change color too.
+fn can_step(frames: [Frame], from: Int, step: Int) -> Bool {
+  next = frames.get(from + step) else return false
+  here = frames[from].picture
+  frames[max(from, from + step)].role != :cut
+    or (here.tone.contrast < faint_contrast
+      and colors.distance(here.colors, next.picture.colors) < picture.large_difference)
+}

@@ -1,0 +1,34 @@
+// How bright a picture is, and how much its brightness varies. All of these are in levels from 0
+// to 255.
+
+pub data Tone {
+  mean: F64,
+  // The standard deviation.
+  contrast: F64,
+  // From the darkest pixel to the brightest.
+  range: F64,
+}
+
+pub fn Tone.of(light: [F32]) -> Tone {
+  require not light.is_empty()
+
+  var sum = 0.0, squares = 0.0, darkest = light[0], brightest = light[0]
+  for level in light {
+    sum += F64(level)
+    squares += F64(level) * F64(level)
+    (darkest, brightest) = (min(darkest, level), max(brightest, level))
+  }
+
+  mean = sum / F64(light.size)
+
+  // Rounding can leave a flat picture's variance just below 0.
+  variance = max(squares / F64(light.size) - mean * mean, 0.0)
+  Tone { mean, contrast: variance.sqrt(), range: F64(brightest - darkest) }
+}
+
+// Whether there's nothing to see but one flat level and some grain.
+pub fn Tone.is_blank(self) -> Bool { @contrast < 2.0 }
+
+// The root mean square of each pixel's distance from a flat level. It grows evenly through a fade
+// from that level, and hardly changes when things move.
+pub fn Tone.distance_from(self, level: F64) -> F64 { (@mean - level).hypot(@contrast) }

@@ -1,0 +1,61 @@
+import ./footage { Clip, Scene, black, blend, cool, flat, hold, transitions, warm, white }
+import ../src/thumbnail { Color }
+
+fn fade_out(clip: Clip, color: Color) -> Clip { blend(clip, hold(flat(color), clip.size)) }
+fn fade_in(clip: Clip, color: Color) -> Clip { blend(hold(flat(color), clip.size), clip) }
+
+test "a fade out, a pause and a fade in are one transition" {
+  (first, second) = (Scene.new(1, warm), Scene.new(2, cool))
+  (color, ramp, pause) = (each(black, white), each(2, 12, 48), each(1, 20))
+  film = first.still(15)
+    + fade_out(first.still(ramp), color)
+    + hold(flat(color), pause)
+    + fade_in(second.still(ramp), color)
+    + second.still(15)
+  expect transitions(film) == "fade 15-{15 + 2 * ramp + pause}"
+}
+
+test "a film may open and close with a fade" {
+  (scene, dark) = (Scene.new(1, warm), hold(flat(black), 5))
+  film = dark + fade_in(scene.still(10), black) + scene.still(20) + fade_out(scene.still(10), black)
+  expect transitions(film + dark) == "fade 0-15, fade 35-50"
+}
+
+test "a fade is followed through a pan, and through repeated frames" {
+  pan = Scene.new(1, warm).pan(30, 4)
+  film = pan[..18] + fade_out(pan[18..], black) + hold(flat(black), 3)
+  expect transitions(film) == "fade 18-33"
+  expect transitions(film.flat_map(image => hold(image, 2))) == "fade 36-66"
+}
+
+test "a fade may end with a cut" {
+  scene = Scene.new(1, warm)
+  film = scene.still(15) + fade_out(scene.still(10), black) + hold(flat(black), 5)
+  expect transitions(film + Scene.new(2, cool).still(15)) == "fade 15-30"
+}
+
+test "a fade out and back in to the same picture is still a fade" {
+  scene = Scene.new(1, warm)
+  dip = fade_out(scene.still(10), black) + [flat(black)] + fade_in(scene.still(10), black)
+  expect transitions(scene.still(15) + dip + scene.still(15)) == "fade 15-36"
+}
+
+test "more than three seconds of black is a shot between two fades" {
+  scene = Scene.new(1, warm)
+  (out, back) = (fade_out(scene.still(10), black), fade_in(scene.still(10), black))
+  pause = each(72, 73)
+  film = scene.still(15) + out + hold(flat(black), pause) + back + scene.still(15)
+  expect transitions(film) == if pause == 72 { "fade 15-107" } else { "fade 15-25, fade 98-108" }
+}
+
+test "black with a cut at each end is a shot" {
+  film = Scene.new(1, warm).still(15) + hold(flat(black), 10) + Scene.new(2, cool).still(15)
+  expect transitions(film) == "cut 15, cut 25"
+}
+
+test "a picture that slides up into an empty frame isn't a fade" {
+  strip = flat(black) + Scene.new(1, warm).view()
+  size = strip.size / 2
+  slide = List.filled_by(55, row => copy strip[row * footage.stride..][..size])
+  expect not transitions(hold(flat(black), 10) + slide).contains("fade")
+}
