@@ -23,6 +23,8 @@ SPEC.md is a short brief. These are the answers that were chosen, for the owner 
 - A flash's own frames never count as the picture that comes back, so two white flashes don't hide
   a cut between them.
 - A whip pan, which streaks the picture for under 12 frames, is part of its shot.
+- A single blended frame between two shots is a dissolve of one frame. A dissolve isn't looked for
+  during a quick pan, and a wipe isn't looked for at all.
 - A fade may go to any flat color, and a film may begin or end with one.
 - Transitions that touch are returned as one, which is a fade if any part of it is.
 - A change of lighting that leaves the scene in view isn't a cut, even if it lasts.

@@ -11,7 +11,7 @@ pub data Settings {
   height: Side,
   // The most frames that a picture can be away for, and still be the same shot when it comes back.
   longest_flash: u8,
-  // The most frames in a dissolve, or in each part of a fade: out, blank and in.
+  // How many frames to allow for a dissolve, or for each part of a fade: out, blank and in.
   longest_transition: u16,
 }
 

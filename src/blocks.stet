@@ -1,6 +1,7 @@
 // Compares two textures a block at a time, and lets each block shift to where it fits best. That
 // explains a move of the camera or of things in the scene, but not a change of scene.
 
+import arrays
 import ./texture { Texture }
 import ./thumbnail { area, height, width }
 
@@ -25,8 +26,9 @@ const slack = 3
 // The position in a texture of a block's top left pixel.
 type Corner = Int where 0 <= it <= area - (block_height - 1) * width - block_width
 
-// How much texture the blocks of two pictures have, and how much of it found no match.
-pub data Match { total: Int, unmatched: Int }
+// How much texture the blocks of two pictures have, and how much of it found no match after
+// the camera's pan.
+pub data Match { total: Int, unmatched: Int, pan: Shift }
 
 // The `total` of two pictures that are full of detail.
 pub const full_total =
@@ -41,32 +43,90 @@ pub fn compare(a: Texture, b: Texture) -> Match {
   if panned.unmatched * still.total < still.unmatched * panned.total { panned } else { still }
 }
 
-// Spreads the blocks over the part of `a` that's still in view after the pan. Each looks for
-// itself where the pan would take it, and also where it was, in case the camera is following it.
 simd fn compare_shifted(a: Texture, b: Texture, pan: Shift) -> Match {
-  spare_across = width - pan.across.abs() - 2 * slack - block_width
-  spare_down = height - pan.down.abs() - 2 * slack - block_height
   var total = 0, unmatched = 0
-  for row in 0..block_rows {
-    for column in 0..block_columns {
-      x = max(-pan.across, 0) + slack + spare_across * column / (block_columns - 1)
-      y = max(-pan.down, 0) + slack + spare_down * row / (block_rows - 1)
-      corner = y * width + x
-      var best = best_fit(a, corner, b, corner)
-      if pan != no_shift {
-        moved = best_fit(a, corner, b, corner + pan.down * width + pan.across)
-        if moved.error < best.error { best = moved }
-      }
-
-      total += strength(a, corner) + strength(b, best.corner)
-      unmatched += best.error
-    }
+  for corner in spread_blocks(pan, pan) else panic("one pan leaves room for a block") {
+    best = best_fit_with_pan(a, corner, b, pan)
+    total += strength(a, corner) + strength(b, best.corner)
+    unmatched += best.error
   }
 
-  Match { total, unmatched }
+  Match { total, unmatched, pan }
+}
+
+// Spreads the blocks over the part of a picture that's still in view after either of two pans.
+fn spread_blocks(one: Shift, other: Shift) -> [Corner; block_columns * block_rows]? {
+  left = slack - min(min(one.across, other.across), 0)
+  right = width - block_width - slack - max(max(one.across, other.across), 0)
+  top = slack - min(min(one.down, other.down), 0)
+  bottom = height - block_height - slack - max(max(one.down, other.down), 0)
+  if right < left or bottom < top { return none }
+
+  arrays.filled_by(block => {
+    x = left + (right - left) * (block % block_columns) / (block_columns - 1)
+    y = top + (bottom - top) * (block / block_columns) / (block_rows - 1)
+    y * width + x
+  })
+}
+
+// How well one picture is explained as an even mix of two others, each shifted as it needs.
+pub data Mix {
+  // The size of the picture's detail.
+  total: Int,
+  // How much of that the mix gets wrong.
+  unexplained: Int,
+  // How much either of the two would get wrong by itself, if the mix were perfect.
+  spread: Int,
+  // How much is still wrong if each block takes just the one of the two that fits it better.
+  unmixed: Int,
+}
+
+// The three textures have to be in proportion to their pictures' detail, and each pan leads from
+// `mixed` to one of the others. Returns none if too little of the picture is in all three.
+pub simd fn unmix(mixed: Texture, a: Texture, a_pan: Shift, b: Texture, b_pan: Shift) -> Mix? {
+  corners = try spread_blocks(a_pan, b_pan)
+  var rest = flat, total = 0, unexplained = 0, spread = 0, unmixed = 0
+  for corner in corners {
+    // Take one layer away to find the other, and then look again at the first.
+    peel(edit rest, mixed, corner, flat, corner)
+    var in_a = best_fit_with_pan(rest, corner, a, a_pan)
+    peel(edit rest, mixed, corner, a, in_a.corner)
+    in_b = best_fit_with_pan(rest, corner, b, b_pan)
+    peel(edit rest, mixed, corner, b, in_b.corner)
+    in_a = best_fit_with_pan(rest, corner, a, a_pan)
+
+    total += 2 * strength(mixed, corner)
+    unexplained += in_a.error
+    spread += block_error(a, in_a.corner, b, in_b.corner)
+    only_a = best_fit_with_pan(mixed, corner, a, a_pan)
+    unmixed += 2 * min(only_a.error, best_fit_with_pan(mixed, corner, b, b_pan).error)
+  }
+
+  Mix { total, unexplained, spread, unmixed }
+}
+
+// Writes what the other layer of a block would be, if one is the block of `layer` at `from`.
+inline fn peel(edit rest: Texture, mixed: Texture, corner: Corner, layer: Texture, from: Corner) {
+  for y in 0..block_height {
+    for x in 0..block_width {
+      offset = y * width + x
+      level = 2 * i16(mixed[corner + offset]) - i16(layer[from + offset])
+      rest[corner + offset] = i8(level.clamp(-128, 127))
+    }
+  }
 }
 
 data Fit { corner: Corner, error: Int }
+
+// A block looks for itself where the pan would take it, and also where it was, in case the camera
+// is following it.
+inline fn best_fit_with_pan(a: Texture, corner: Corner, b: Texture, pan: Shift) -> Fit {
+  stayed = best_fit(a, corner, b, corner)
+  if pan == no_shift { return stayed }
+
+  moved = best_fit(a, corner, b, corner + pan.down * width + pan.across)
+  if moved.error < stayed.error { moved } else { stayed }
+}
 
 // Finds the block of `b` within `slack` of `near` that's most like one block of `a`.
 inline fn best_fit(a: Texture, corner: Corner, b: Texture, near: Corner) -> Fit {

@@ -2,11 +2,20 @@
 
 import ./blocks
 import ./colors { Histogram }
-import ./texture { Texture }
-import ./thumbnail { Raster }
+import ./texture { Plane, Texture }
+import ./thumbnail { Raster, Sketch }
 import ./tone { Tone }
 
-pub data Picture { colors: Histogram, texture: Box<Texture>, streakiness: F64, tone: Tone }
+pub data Picture {
+  colors: Histogram,
+  texture: Box<Texture>,
+  sketch: Box<Sketch>,
+  details: Box<Plane>,
+  // The mean square of `details`.
+  energy: F64,
+  streakiness: F64,
+  tone: Tone,
+}
 
 pub fn Picture.of(raster: Raster) -> Picture {
   small = thumbnail.shrink(raster)
@@ -15,6 +24,9 @@ pub fn Picture.of(raster: Raster) -> Picture {
   Picture {
     colors: colors.histogram(small),
     texture: Box.of(texture.of(details)),
+    sketch: Box.of(thumbnail.sketch(small)),
+    details: Box.of(details),
+    energy: texture.energy(details),
     streakiness: texture.streakiness(details),
     tone: Tone.of(light),
   }
@@ -40,3 +52,40 @@ pub fn difference(a: Picture, b: Picture) -> F64 {
 
 // The colors count for as much as this amount of texture.
 const color_weight = 0.05 * F64(blocks.full_total)
+
+// An even mix of unrelated pictures has half of their mean energy, and the middle of a dissolve has
+// 0.8 of that at its quarters. The rest of these were set by trial.
+const max_blend_energy = 0.85
+const min_spread = 0.65
+const max_unexplained = 0.68
+
+// Whether `middle` is a double exposure of two different pictures, with about half of each. A pan
+// or a wipe isn't, because each part of it is in only one of them, or is the same in both.
+pub fn is_blend(before: Picture, middle: Picture, after: Picture) -> Bool {
+  // Mixing unrelated pictures cancels some of their detail, which is a quick thing to test.
+  if middle.energy > max_blend_energy * (before.energy + after.energy) / 2.0 { return false }
+  if have_same_shapes(before, after) { return false }
+
+  energy = max(before.energy, after.energy)
+  mix = blocks.unmix(
+    texture.scaled(middle.details, energy),
+    texture.scaled(before.details, energy),
+    blocks.find_pan(middle.texture, before.texture),
+    texture.scaled(after.details, energy),
+    blocks.find_pan(middle.texture, after.texture),
+  ) else return false
+  F64(mix.spread) > min_spread * F64(mix.total)
+    and F64(mix.unexplained) < max_unexplained * F64(mix.unmixed)
+}
+
+// Whether two pictures are alike once the fainter is brought up to the strength of the other.
+fn have_same_shapes(a: Picture, b: Picture) -> Bool {
+  fit = blocks.compare(texture.scaled(a.details, a.energy), texture.scaled(b.details, b.energy))
+  F64(fit.unmatched) <= large_difference * F64(fit.total)
+}
+
+// Whether the camera swung by an eighth of the picture or more between two frames.
+pub fn is_quick_pan(a: Picture, b: Picture) -> Bool {
+  fit = blocks.compare(a.texture, b.texture)
+  fit.pan.across.abs() + fit.pan.down.abs() >= 8 and F64(fit.unmatched) < 0.3 * F64(fit.total)
+}

@@ -1,6 +1,7 @@
 // A picture's edges and patterns with the lighting taken out, so that a scene keeps its texture
 // when it's lit by a flash or dimmed by a fade.
 
+import math
 import ./thumbnail { Thumbnail, area, height, width }
 
 // One number for each pixel of a thumbnail.
@@ -58,6 +59,21 @@ pub simd fn of(details: Plane) -> Texture {
   for at in 0..area {
     level = F32(full_strength) * details[at] / (strength[at] + grain)
     texture[at] = i8(level.to_int_clamped(-127, 127))
+  }
+
+  texture
+}
+
+// The mean square of some detail.
+pub fn energy(details: Plane) -> F64 { F64(math.dot(details, details)) / F64(area) }
+
+// Detail in plain proportion, on a scale at which the given energy is about full strength.
+pub simd fn scaled(details: Plane, full_energy: F64) -> Texture {
+  // The addition is for a flat picture, which has no energy.
+  scale = F32(F64(full_strength) / (full_energy + 0.01).sqrt())
+  var texture = [i8(0); area]
+  for at in 0..area {
+    texture[at] = i8((details[at] * scale).to_int_clamped(-127, 127))
   }
 
   texture

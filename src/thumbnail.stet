@@ -65,3 +65,24 @@ inline fn add_row(edit sums: [u32], row: [u8]) {
 
 // Rounds a level to the nearest that a pixel can hold.
 pub inline fn to_byte(level: F64) -> u8 { u8((level + 0.5).to_int_clamped(0, 255)) }
+
+// A far smaller picture still, in which a small move changes little. It has the red, green and blue
+// levels of each square of the thumbnail.
+pub type Sketch = [F32; sketch_size]
+
+const square = 4
+pub const sketch_size = 3 * area / (square * square)
+
+pub fn sketch(picture: Thumbnail) -> Sketch {
+  var levels = [F32(0); sketch_size]
+  for y in 0..height {
+    for x in 0..width {
+      cell = y / square * (width / square) + x / square
+      for channel in 0..3 {
+        levels[3 * cell + channel] += F32(picture[y * width + x][channel]) / F32(square * square)
+      }
+    }
+  }
+
+  levels
+}

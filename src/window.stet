@@ -1,6 +1,7 @@
 // The latest frames, which are held until enough is known of what follows them.
 
 import ./cuts
+import ./dissolves
 import ./fades
 import ./flashes
 import ./frame { Frame }
@@ -58,5 +59,8 @@ fn Window.judge(edit self, newest: Int) {
   if 0 <= cut_at < @frames.size and cuts.is_cut(@frames, cut_at) { @frames[cut_at].role = :cut }
 
   gradual_at = newest - @gradual_lag()
-  if 0 <= gradual_at < @frames.size { fades.mark(edit @frames, gradual_at, @longest_transition) }
+  if 0 <= gradual_at < @frames.size {
+    fades.mark(edit @frames, gradual_at, @longest_transition)
+    dissolves.mark(edit @frames, gradual_at, @longest_transition)
+  }
 }

@@ -1,0 +1,113 @@
+// Finds dissolves, by starting at a frame that's half of one picture and half of another, and
+// following the change outward.
+
+import ./frame { Frame }
+import ./picture
+import ./thumbnail { Sketch, sketch_size }
+
+// If the frame at `at` is in the middle of a dissolve, marks that dissolve. It looks at `longest` +
+// 1 frames on each side.
+pub fn mark(edit frames: [Frame], at: Int, longest: u16) {
+  require 0 <= at < frames.size
+
+  if frames[at].role is :fade | :dissolve or frames[at].is_flash { return }
+
+  radius = find_radius(frames, at, longest) else return
+  gauge = Gauge.new(frames[at - radius..=at + radius])
+  first = find_end(frames, at, -1, gauge, longest)
+  last = find_end(frames, at, 1, gauge, longest)
+  for edit frame in frames[first + 1..last] {
+    if frame.role != :fade { frame.role = :dissolve }
+  }
+}
+
+// The steps of a dissolve this short are large enough to look like cuts.
+const abrupt_radius = 3
+
+// Returns a distance at which the frames on each side of `at` are the two layers of its picture.
+fn find_radius(frames: [Frame], at: Int, longest: u16) -> Int? {
+  var radius = 1
+  while radius <= (longest + 1) / 2 and radius <= at and at + radius < frames.size {
+    (first, last) = (at - radius, at + radius)
+    if radius > abrupt_radius and frames[first + 1..=last].any(frame => frame.role == :cut) {
+      break
+    }
+
+    if is_usable(frames[first])
+        and is_usable(frames[last])
+        and picture.is_blend(frames[first].picture, frames[at].picture, frames[last].picture) {
+      near = frames[max(first - 2, 0)..min(last + 3, frames.size)]
+      return if has_quick_pan(near) { none } else { radius }
+    }
+
+    radius += 1 + radius / 3
+  }
+
+  none
+}
+
+// The smear of a quick pan cancels detail as a mix does, and is vague enough to fit one by chance.
+fn has_quick_pan(frames: [Frame]) -> Bool {
+  for at in 1..frames.size {
+    if picture.is_quick_pan(frames[at - 1].picture, frames[at].picture) { return true }
+  }
+
+  false
+}
+
+fn is_usable(frame: Frame) -> Bool {
+  frame.role != :fade and not frame.is_flash and not frame.picture.tone.is_blank()
+}
+
+// Measures how far a picture has gone along a dissolve, in frames of the dissolve's own progress.
+type Gauge { weights: [F64; sketch_size] }
+
+// The parts of the picture that change most steadily through `span` count the most, since the
+// others are probably moving.
+fn Gauge.new(span: [Frame]) -> Gauge {
+  require span.size >= 3
+
+  steps = F64(span.size - 1)
+  var weights = [0.0; sketch_size], reading = 0.0
+  for cell in 0..sketch_size {
+    levels = span.map(frame => F64(frame.picture.sketch[cell]))
+    rate = (levels[span.size - 1] - levels[0]) / steps
+    var jitter = 0.0
+    for at in 1..span.size {
+      jitter += (levels[at] - levels[at - 1] - rate).powi(2) / steps
+    }
+
+    weights[cell] = rate / (jitter + 0.1 + 0.1 * rate * rate)
+    reading += weights[cell] * rate
+  }
+
+  for edit weight in weights { weight /= reading }
+  Gauge { weights }
+}
+
+fn Gauge.read(self, frame: Frame) -> F64 {
+  var sum = 0.0
+  for cell, level in frame.picture.sketch { sum += @weights[cell] * F64(level) }
+  sum
+}
+
+// A dissolve ends where it advances at less than this share of its rate in the middle.
+const least_rate = 0.3
+
+// Returns the nearest frame in the direction of `step` that's clear of the dissolve.
+fn find_end(frames: [Frame], at: Int, step: Int, gauge: Gauge, longest: u16) -> Int {
+  var end = at + step, best = -F64.infinity()
+  for distance in 1..=Int(longest) + 1 {
+    next = at + distance * step
+    if not 0 <= next < frames.size { break }
+    if distance > abrupt_radius and frames[max(next, next - step)].role == :cut { break }
+    if frames[next].role == :fade { return next }
+    if frames[next].is_flash { continue }
+
+    lead = F64(step) * gauge.read(frames[next]) - least_rate * F64(distance)
+    if lead > best { (end, best) = (next, lead) }
+    if lead < best - 1.5 { break }
+  }
+
+  end
+}

@@ -1,0 +1,36 @@
+import ./footage { Scene, blend, cool, green, hold, lit, transitions, warm }
+
+test "a dissolve is found from its first mixed frame to its last" {
+  (first, second) = (Scene.new(1, warm), Scene.new(2, each(warm, cool)))
+  length = each(1, 2, 5, 24, 72)
+  film = first.still(15) + blend(first.still(length), second.still(length)) + second.still(15)
+  expect transitions(film) == "dissolve 15-{15 + length}"
+}
+
+test "a dissolve between two pans is found" {
+  (first, second) = (Scene.new(1, warm).pan(35, 1), Scene.new(2, cool).pan(35, -2))
+  expect transitions(first[..15] + blend(first[15..], second[..20]) + second[20..])
+    == "dissolve 15-35"
+}
+
+test "a dissolve is followed through repeated frames" {
+  (first, second) = (Scene.new(1, warm), Scene.new(2, cool))
+  film = first.still(8) + blend(first.still(10), second.still(10)) + second.still(8)
+  expect transitions(film.flat_map(image => hold(image, 2))) == "dissolve 16-36"
+}
+
+test "a dissolve doesn't swallow a cut that's close to it" {
+  (first, second, third) = (Scene.new(1, warm), Scene.new(2, cool), Scene.new(3, green))
+  film = third.still(10) + first.still(3) + blend(first.still(12), second.still(12))
+  expect transitions(film + second.still(3) + third.still(10)) == "cut 10, dissolve 13-25, cut 28"
+}
+
+test "a slow pan into another part of the scene isn't a dissolve" {
+  expect transitions(Scene.new(each(1..4), warm).pan(100, 2)) == ""
+}
+
+test "a light that slowly comes up isn't a dissolve" {
+  room = Scene.new(1, warm).view()
+  dim = lit(room, 20)
+  expect transitions(hold(dim, 15) + blend(hold(dim, 24), hold(room, 24)) + hold(room, 15)) == ""
+}
