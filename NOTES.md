@@ -27,4 +27,7 @@ SPEC.md is a short brief. These are the answers that were chosen, for the owner 
   during a quick pan, and a wipe isn't looked for at all.
 - A fade may go to any flat color, and a film may begin or end with one.
 - Transitions that touch are returned as one, which is a fade if any part of it is.
+- The representative is the sharpest of the frames whose colors are nearest to the shot's mean. It's
+  never among the shot's first or last 12 frames, or its outer quarters if those are shorter. It's
+  a flash only if every frame that's left is one.
 - A change of lighting that leaves the scene in view isn't a cut, even if it lasts.

@@ -76,7 +76,7 @@ export fn Finder.push(edit self, pixels: [u8], stride: u32) -> List<Segment> fai
 
   current = Picture.of(checked_raster(@settings, pixels, stride))
   settled = @window.push(current) else return []
-  @timeline.add(settled.role)
+  @timeline.add(settled.role, settled.candidate())
 }
 
 // Ends the film, and returns the rest of its segments.
@@ -85,7 +85,10 @@ export fn Finder.finish(take self) -> List<Segment> {
   claim every segment in result { is_sound(segment) }
 
   var segments = List<Segment>()
-  for frame in @window.finish() { segments.append(@timeline.add(frame.role)) }
+  for frame in @window.finish() {
+    segments.append(@timeline.add(frame.role, frame.candidate()))
+  }
+
   if @timeline.finish() is some(last) { segments.push(last) }
   segments
 }

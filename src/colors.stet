@@ -1,5 +1,6 @@
 // The distribution of a picture's colors, which stays much the same when things in it move.
 
+import arrays
 import ./thumbnail { Thumbnail }
 
 const levels = 4
@@ -51,4 +52,10 @@ pub fn distance(a: Histogram, b: Histogram) -> F64 {
   var moved = 0
   for bin in 0..bin_count { moved += (Int(a[bin]) - Int(b[bin])).abs() }
   F64(moved) / F64(2 * whole)
+}
+
+pub fn mean(histograms: [Histogram]) -> Histogram {
+  require not histograms.is_empty()
+
+  arrays.filled_by(bin => u16(histograms.sum(shares => Int(shares[bin])) / histograms.size))
 }

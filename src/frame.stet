@@ -1,6 +1,7 @@
 // A frame that's still being judged, along with its neighbors.
 
 import ./picture { Picture }
+import ./representative { Candidate }
 import ./timeline { Role }
 
 pub data Frame {
@@ -9,6 +10,10 @@ pub data Frame {
   change: F64,
   is_flash: Bool = false,
   role: Role = :shot,
+}
+
+pub fn Frame.candidate(self) -> Candidate {
+  Candidate { colors: @picture.colors, sharpness: @picture.sharpness, is_flash: @is_flash }
 }
 
 // Whether the change at `at` leads into, through or out of a flash.

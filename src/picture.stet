@@ -13,6 +13,8 @@ pub data Picture {
   details: Box<Plane>,
   // The mean square of `details`.
   energy: F64,
+  // This is in proportion to the brightness, or more light would pass for better focus.
+  sharpness: F64,
   streakiness: F64,
   tone: Tone,
 }
@@ -21,14 +23,16 @@ pub fn Picture.of(raster: Raster) -> Picture {
   small = thumbnail.shrink(raster)
   light = texture.brightness(small)
   details = texture.detail(light)
+  tone = Tone.of(light)
   Picture {
     colors: colors.histogram(small),
     texture: Box.of(texture.of(details)),
     sketch: Box.of(thumbnail.sketch(small)),
     details: Box.of(details),
     energy: texture.energy(details),
+    sharpness: raster.sharpness() / (tone.mean + 1.0).powi(2),
     streakiness: texture.streakiness(details),
-    tone: Tone.of(light),
+    tone,
   }
 }
 

@@ -20,6 +20,32 @@ pub fn Raster.row(self, y: Int) -> [u8] {
   @bytes[start..start + 3 * Int(@width)]
 }
 
+// The mean square of the steps between neighboring pixels, which any blur lowers. It's measured
+// before the frame is shrunk, since that hides a slight one.
+pub simd fn Raster.sharpness(self) -> F64 {
+  var sum = 0.0
+  for y in 0..Int(@height) {
+    row = @row(y)
+    sum += F64(squared_steps(row[3..], row[..row.size - 3]))
+    if y > 0 { sum += F64(squared_steps(row, @row(y - 1))) }
+  }
+
+  sum / (F64(@width) * F64(@height))
+}
+
+inline fn squared_steps(one: [u8], other: [u8]) -> u64 {
+  require one.size == other.size
+
+  // A row has under 2^18 bytes, so the sum can't wrap.
+  var sum: u64 = 0
+  for at in 0..one.size {
+    step = u16(max(one[at], other[at]) - min(one[at], other[at]))
+    sum = sum +% u64(step *% step)
+  }
+
+  sum
+}
+
 pub type Color = [u8; 3]
 pub type Thumbnail = [Color; area]
 

@@ -1,5 +1,7 @@
 // Turns a verdict on each frame into shots and transitions that cover the film exactly once.
 
+import ./representative { Candidate }
+
 pub type Kind = shot | cut | fade | dissolve
 
 // A shot or a transition. It has the frames from `start` up to but not including `end`, counted
@@ -24,10 +26,14 @@ pub spec fn covers(segments: [Segment], from: Int, to: Int) -> Bool {
 }
 
 // Only a cut is empty, and exactly the shots have a representative, which is one of their frames.
+// It isn't in the first or last quarter of its shot, unless it's 12 frames or more from that end.
 pub spec fn is_sound(segment: Segment) -> Bool {
   (if segment.kind == :cut { segment.start == segment.end } else { segment.start < segment.end })
     and match segment.representative {
-      some(frame) => segment.kind == :shot and segment.start <= frame < segment.end
+      some(frame) => {
+        clear = min((segment.end - segment.start) / 4, 12)
+        segment.kind == :shot and segment.start + clear <= frame < segment.end - clear
+      }
       none => segment.kind != :shot
     }
 }
@@ -39,8 +45,11 @@ pub type Timeline {
   pub readonly size: Int = 0,
   // The kind of the segment that the frames from `reported` on belong to.
   open: Kind = :shot,
+  // Those frames, if it's a shot.
+  candidates: List<Candidate> = [],
 }
   claim 0 <= @reported <= @size and @open != :cut
+  claim @candidates.size == if @open == :shot { @size - @reported } else { 0 }
 
 pub fn Timeline.new() -> Timeline {
   claim result.reported == 0 and result.size == 0
@@ -49,7 +58,7 @@ pub fn Timeline.new() -> Timeline {
 }
 
 // Adds the next frame, and returns the segments that it brings to an end.
-pub fn Timeline.add(edit self, role: Role) -> List<Segment> {
+pub fn Timeline.add(edit self, role: Role, candidate: Candidate) -> List<Segment> {
   claim @size == old @size + 1
   claim covers(result, old @reported, @reported)
   claim every segment in result { is_sound(segment) }
@@ -66,11 +75,13 @@ pub fn Timeline.add(edit self, role: Role) -> List<Segment> {
     ended.push(@open_segment())
     if was_in_shot and role == :cut { ended.push(Segment { kind: :cut, start: @size, end: @size }) }
     (@reported, @open) = (@size, kind)
+    @candidates.clear()
   } else if kind == :fade {
     // Transitions that touch become one, which is a fade if any part of it is.
     @open = :fade
   }
 
+  if kind == :shot { @candidates.push(candidate) }
   @size += 1
   ended
 }
@@ -86,9 +97,11 @@ pub fn Timeline.finish(self) -> Segment? {
 }
 
 fn Timeline.open_segment(self) -> Segment {
+  require @reported < @size
+
   segment = Segment { kind: @open, start: @reported, end: @size }
   if @open != :shot { return segment }
-  Segment { ..segment, representative: @reported + (@size - @reported) / 2 }
+  Segment { ..segment, representative: @reported + representative.choose(@candidates) }
 }
 
 table kind_of(role: Role) -> Kind {

@@ -1,6 +1,8 @@
+const any_frame = Candidate { colors: [0; 64], sharpness: 0.0, is_flash: false }
+
 fn divide(roles: [Role]) -> List<Segment> {
   var timeline = Timeline.new(), segments = List<Segment>()
-  for role in roles { segments.append(timeline.add(role)) }
+  for role in roles { segments.append(timeline.add(role, any_frame)) }
   if timeline.finish() is some(last) { segments.push(last) }
   segments
 }
