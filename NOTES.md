@@ -30,4 +30,5 @@ SPEC.md is a short brief. These are the answers that were chosen, for the owner 
 - The representative is the sharpest of the frames whose colors are nearest to the shot's mean. It's
   never among the shot's first or last 12 frames, or its outer quarters if those are shorter. It's
   a flash only if every frame that's left is one.
+- Black bars of up to a quarter of the frame on each of two opposite sides are ignored.
 - A change of lighting that leaves the scene in view isn't a cut, even if it lasts.

@@ -1,5 +1,6 @@
 // What's kept of a frame's pixels, and how much two such pictures differ.
 
+import ./bars { Bars }
 import ./blocks
 import ./colors { Histogram }
 import ./texture { Plane, Texture }
@@ -22,8 +23,9 @@ pub data Picture {
 pub fn Picture.of(raster: Raster) -> Picture {
   small = thumbnail.shrink(raster)
   light = texture.brightness(small)
-  details = texture.detail(light)
-  tone = Tone.of(light)
+  bars = Bars.of(light)
+  details = bars.detail(light)
+  tone = Tone.of(bars.inside(light))
   Picture {
     colors: colors.histogram(small),
     texture: Box.of(texture.of(details)),
