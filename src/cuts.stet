@@ -7,7 +7,7 @@ import ./picture { Picture }
 // How many frames on each side of a change have a say in it.
 pub const reach = 12
 
-// The nearest of those show how busy the scene is.
+// The nearest of those, apart from flashes, show how busy the scene is.
 const busy_reach = 6
 
 // How far a cut's change has to rise above the scene's own.
@@ -28,10 +28,14 @@ pub fn is_cut(frames: [Frame], at: Int) -> Bool {
   if change < picture.large_difference or frame.touches_flash(frames, at) { return false }
   if at > 0 and is_edge_of_whip_pan(frames, at) { return false }
 
-  before = lasting_changes(frames, max(at - busy_reach, 0), at)
-  after = lasting_changes(frames, at + 1, min(at + 1 + busy_reach, frames.size))
+  before = lasting_changes(frames, max(at - reach, 0), at)
+  after = lasting_changes(frames, at + 1, min(at + 1 + reach, frames.size))
   lurch = min(max(before.last() else 0.0, after.first() else 0.0), max_lurch)
-  change >= max(max(busyness(before), busyness(after)), lurch) + margin
+  change
+    >= max(
+      max(busyness(before.last_items(busy_reach)), busyness(after.first_items(busy_reach))),
+      lurch,
+    ) + margin
 }
 
 // A whip pan stays within one scene, so it changes no more of the colors than this in one frame.

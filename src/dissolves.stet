@@ -16,6 +16,10 @@ pub fn mark(edit frames: [Frame], at: Int, longest: u16) {
   gauge = Gauge.new(frames[at - radius..=at + radius])
   first = find_end(frames, at, -1, gauge, longest)
   last = find_end(frames, at, 1, gauge, longest)
+
+  // Two distant pictures can fit by chance, but then no steady change leads from one to the other.
+  if last - first < radius { return }
+
   for edit frame in frames[first + 1..last] {
     if frame.role != :fade { frame.role = :dissolve }
   }

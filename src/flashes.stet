@@ -1,5 +1,6 @@
 // Looks a short way ahead to see whether a change lasts.
 
+import ./colors
 import ./frame { Frame }
 import ./picture
 
@@ -26,7 +27,11 @@ pub fn mark(edit frames: [Frame], at: Int, longest: u8) {
     }
   }
 
-  if frames[at].change < picture.large_difference or frame.touches_flash(frames, at) { return }
+  if at == 0 or frame.touches_flash(frames, at) { return }
+  if frames[at].change < picture.large_difference
+      and recoloring(frames[at - 1], frames[at]) < picture.large_difference {
+    return
+  }
 
   (before, after) = find_return(frames, at, longest) else return
   for between in before + 1..after {
@@ -56,9 +61,12 @@ fn find_return(frames: [Frame], at: Int, longest: u8) -> (Int, Int)? {
     for after in max(at, before + 2)..min(before + longest + 2, frames.size) {
       if frames[before].picture.is_same(frames[after].picture) { return (before, after) }
 
-      difference = picture.difference(frames[before].picture, frames[after].picture)
+      drift = picture.difference(frames[before].picture, frames[after].picture)
+      if drift >= allowed_drift(frames[before]) { continue }
+
+      difference = max(drift, recoloring(frames[before], frames[after]))
       between = frames[min(at, after - 1)]
-      if difference < least and is_return(frames[before], between, frames[after], difference) {
+      if difference < least and stands_out(frames[before], between, frames[after], difference) {
         (best, least) = ((before, after), difference)
       }
     }
@@ -67,14 +75,25 @@ fn find_return(frames: [Frame], at: Int, longest: u8) -> (Int, Int)? {
   best
 }
 
-// A scene that was moving goes on moving behind a flash, so it comes back less like itself. But
-// unrelated pictures can differ by little more than this.
+// Unrelated pictures can differ by little more than this.
 const max_drift = 0.42
 
-// Whether two frames that differ by `difference` show the same picture, and one between them
-// doesn't. A plain cut fails this, as the frame between is like one side or the other.
-fn is_return(before: Frame, between: Frame, after: Frame, difference: F64) -> Bool {
-  difference < min(picture.large_difference + 2.0 * before.change, max_drift)
-    and difference < 0.75 * picture.difference(before.picture, between.picture)
-    and difference < 0.75 * picture.difference(between.picture, after.picture)
+// A scene that was moving goes on moving behind a flash, so it comes back less like itself.
+fn allowed_drift(before: Frame) -> F64 {
+  min(picture.large_difference + 2.0 * before.change, max_drift)
 }
+
+// Whether a frame is further from two others than they are from each other, which is `difference`.
+// A plain cut fails this, as the frame between is like one side or the other.
+fn stands_out(before: Frame, between: Frame, after: Frame, difference: F64) -> Bool {
+  difference < 0.75 * visible_difference(before, between)
+    and difference < 0.75 * visible_difference(between, after)
+}
+
+// A soft flash changes only the colors. It could never make a cut, but it has to be known, or it
+// might be chosen to represent its shot or be taken for the end of a dissolve.
+fn visible_difference(a: Frame, b: Frame) -> F64 {
+  max(picture.difference(a.picture, b.picture), recoloring(a, b))
+}
+
+fn recoloring(a: Frame, b: Frame) -> F64 { colors.distance(a.picture.colors, b.picture.colors) }

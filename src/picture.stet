@@ -52,12 +52,14 @@ pub const large_difference = 0.25
 pub fn difference(a: Picture, b: Picture) -> F64 {
   recolored = colors.distance(a.colors, b.colors)
   fit = blocks.compare(a.texture, b.texture)
-  unmatched = (F64(fit.unmatched) + recolored * color_weight) / (F64(fit.total) + color_weight)
-  unmatched * (1.0 + recolored / 2.0)
+  total = F64(fit.total) + grain_total
+  flatness = grain_total / total
+  (F64(fit.unmatched) / total + recolored * flatness * flatness) * (1.0 + recolored / 2.0)
 }
 
-// The colors count for as much as this amount of texture.
-const color_weight = 0.05 * F64(blocks.full_total)
+// Grain alone has about this much texture, and never matches. Counting as much again as matched
+// keeps a dark or soft scene from seeming to change all the time.
+const grain_total = 0.12 * F64(blocks.full_total)
 
 // An even mix of unrelated pictures has half of their mean energy, and the middle of a dissolve has
 // 0.8 of that at its quarters. The rest of these were set by trial.

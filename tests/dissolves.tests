@@ -34,3 +34,9 @@ test "a light that slowly comes up isn't a dissolve" {
   dim = lit(room, 20)
   expect transitions(hold(dim, 15) + blend(hold(dim, 24), hold(room, 24)) + hold(room, 15)) == ""
 }
+
+test "a soft flash just after a cut doesn't make it a dissolve" {
+  (dark, room) = (lit(Scene.new(1, cool).view(), 15), lit(Scene.new(2, warm).view(), 50))
+  film = hold(dark, 15) + hold(room, each(1, 2, 3)) + [lit(room, 200)] + hold(room, 15)
+  expect transitions(film) == "cut 15"
+}

@@ -67,3 +67,8 @@ test "whatever the picture and whatever the flash, there's one shot" (
   steady = image_of(look)
   expect transitions(hold(steady, before) + flash.map(image_of) + hold(steady, after)) == ""
 }
+
+test "the picture may come back darker, while the camera's exposure recovers" {
+  room = Scene.new(1, warm).view()
+  expect transitions(hold(room, 12) + hold(flat(white), 2) + hold(lit(room, 60), 12)) == ""
+}
