@@ -30,5 +30,6 @@ SPEC.md is a short brief. These are the answers that were chosen, for the owner 
 - The representative is the sharpest of the frames whose colors are nearest to the shot's mean. It's
   never among the shot's first or last 12 frames, or its outer quarters if those are shorter. It's
   a flash only if every frame that's left is one.
-- Black bars of up to a quarter of the frame on each of two opposite sides are ignored.
+- Shapes in the top 15% and the bottom 23% of a frame are ignored, since logos and subtitles go
+  there. So are black bars of up to a quarter of the frame on each of two opposite sides.
 - A change of lighting that leaves the scene in view isn't a cut, even if it lasts.

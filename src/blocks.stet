@@ -2,6 +2,7 @@
 // explains a move of the camera or of things in the scene, but not a change of scene.
 
 import arrays
+import ./margins
 import ./texture { Texture }
 import ./thumbnail { area, height, width }
 
@@ -18,7 +19,7 @@ const no_shift = Shift { across: 0, down: 0 }
 const block_width = 16
 const block_height = 8
 const block_columns = 4
-const block_rows = 5
+const block_rows = 4
 
 // How far a block may move by itself.
 const slack = 3
@@ -58,8 +59,8 @@ simd fn compare_shifted(a: Texture, b: Texture, pan: Shift) -> Match {
 fn spread_blocks(one: Shift, other: Shift) -> [Corner; block_columns * block_rows]? {
   left = slack - min(min(one.across, other.across), 0)
   right = width - block_width - slack - max(max(one.across, other.across), 0)
-  top = slack - min(min(one.down, other.down), 0)
-  bottom = height - block_height - slack - max(max(one.down, other.down), 0)
+  top = margins.logo_rows - min(min(one.down, other.down), 0)
+  bottom = height - block_height - margins.subtitle_rows - max(max(one.down, other.down), 0)
   if right < left or bottom < top { return none }
 
   arrays.filled_by(block => {
@@ -81,10 +82,16 @@ pub data Mix {
   unmixed: Int,
 }
 
+// In fewer pixels than this, unrelated pictures can fit by chance.
+const min_mix_area = 5 * block_width * block_height
+
 // The three textures have to be in proportion to their pictures' detail, and each pan leads from
 // `mixed` to one of the others. Returns none if too little of the picture is in all three.
 pub simd fn unmix(mixed: Texture, a: Texture, a_pan: Shift, b: Texture, b_pan: Shift) -> Mix? {
   corners = try spread_blocks(a_pan, b_pan)
+  extent = corners[corners.size - 1] - corners[0]
+  if (extent % width + block_width) * (extent / width + block_height) < min_mix_area { return none }
+
   var rest = flat, total = 0, unexplained = 0, spread = 0, unmixed = 0
   for corner in corners {
     // Take one layer away to find the other, and then look again at the first.

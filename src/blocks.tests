@@ -37,5 +37,5 @@ test "unrelated textures leave much unmatched" {
 
 test "the strongest textures don't overflow" {
   fit = compare([-128; area], [127; area])
-  expect fit.unmatched == fit.total and fit.total == 20 * 128 * 255
+  expect fit.unmatched == fit.total and fit.total == 16 * 128 * 255
 }

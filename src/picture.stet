@@ -1,8 +1,8 @@
 // What's kept of a frame's pixels, and how much two such pictures differ.
 
-import ./bars { Bars }
 import ./blocks
 import ./colors { Histogram }
+import ./margins { Margins }
 import ./texture { Plane, Texture }
 import ./thumbnail { Raster, Sketch }
 import ./tone { Tone }
@@ -23,9 +23,9 @@ pub data Picture {
 pub fn Picture.of(raster: Raster) -> Picture {
   small = thumbnail.shrink(raster)
   light = texture.brightness(small)
-  bars = Bars.of(light)
-  details = bars.detail(light)
-  tone = Tone.of(bars.inside(light))
+  margins = Margins.of(light)
+  details = margins.detail(light)
+  tone = Tone.of(margins.inside(light))
   Picture {
     colors: colors.histogram(small),
     texture: Box.of(texture.of(details)),

@@ -21,16 +21,18 @@ pub fn Raster.row(self, y: Int) -> [u8] {
 }
 
 // The mean square of the steps between neighboring pixels, which any blur lowers. It's measured
-// before the frame is shrunk, since that hides a slight one.
+// before the frame is shrunk, since that hides a slight one. The lowest quarter is left out, or the
+// frame with the most subtitles would be the sharpest.
 pub simd fn Raster.sharpness(self) -> F64 {
   var sum = 0.0
-  for y in 0..Int(@height) {
+  rows = Int(@height) - Int(@height) / 4
+  for y in 0..rows {
     row = @row(y)
     sum += F64(squared_steps(row[3..], row[..row.size - 3]))
     if y > 0 { sum += F64(squared_steps(row, @row(y - 1))) }
   }
 
-  sum / (F64(@width) * F64(@height))
+  sum / (F64(@width) * F64(rows))
 }
 
 inline fn squared_steps(one: [u8], other: [u8]) -> u64 {

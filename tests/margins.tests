@@ -1,0 +1,52 @@
+import ./footage {
+  Clip, Image, Scene, blend, cool, flat, height, hold, lit, transitions, warm, white, width,
+}
+
+fn boxed(image: Image, rows: Int, columns: Int, black: u8) -> Image {
+  List.filled_by(image.size, at => {
+    (x, y) = (at / 3 % width, at / 3 / width)
+    if rows <= y < height - rows and columns <= x < width - columns { image[at] } else { black }
+  })
+}
+
+const edit_list = "cut 10, dissolve 20-32, fade 42-55"
+
+fn short_film() -> Clip {
+  (first, second, third) = (Scene.new(1, warm), Scene.new(2, warm), Scene.new(3, warm))
+  first.still(10)
+    + second.still(10)
+    + blend(second.still(12), third.still(12))
+    + third.still(10)
+    + blend(third.still(10), hold(flat(white), 10))
+    + hold(flat(white), 3)
+}
+
+test "black bars change nothing that's found" {
+  ((rows, columns), black) = (each((0, 0), (7, 0), (12, 0), (0, 12), (5, 10)), each(u8(0), 16))
+  expect transitions(short_film().map(image => boxed(image, rows, columns, black))) == edit_list
+}
+
+// Writes something like lettering across some rows. It's different for each `line`.
+fn lettered(take image: Image, top: Int, bottom: Int, line: Int) -> Image {
+  for at in top * footage.stride..bottom * footage.stride {
+    image[at] = if at / 3 / (2 + line % 3) % 2 == 0 { 250 } else { 20 }
+  }
+
+  image
+}
+
+test "a logo and changing subtitles change nothing that's found" {
+  var film = short_film()
+  for frame, edit image in film {
+    image = lettered(image, 2, 7, 0)
+    if frame % 16 < 12 { image = lettered(image, 44, 51, frame / 16) }
+  }
+
+  expect transitions(film) == edit_list
+}
+
+test "a subtitle makes no cut in a dark shot, and doesn't make its frame the sharpest" {
+  room = lit(Scene.new(1, cool).view(), 20)
+  film = hold(room, 10) + hold(lettered(room, 44, 51, 0), 8) + hold(room, 22)
+  expect footage.divide(film).map(segment => segment.representative) == [some(20)]
+}
