@@ -13,17 +13,28 @@ pub fn mark(edit frames: [Frame], at: Int, longest: u16) {
   if frames[at].role is :fade | :dissolve or frames[at].is_flash { return }
 
   radius = find_radius(frames, at, longest) else return
-  gauge = Gauge.new(frames[at - radius..=at + radius])
-  first = find_end(frames, at, -1, gauge, longest)
-  last = find_end(frames, at, 1, gauge, longest)
+
+  // The first gauge sees only the middle of the dissolve, and the second most of it.
+  var first = at - radius, last = at + radius
+  for _ in 0..2 {
+    gauge = Gauge.new(frames[first..=last])
+    first = find_end(frames, at, -1, gauge, longest)
+    last = find_end(frames, at, 1, gauge, longest)
+  }
 
   // Two distant pictures can fit by chance, but then no steady change leads from one to the other.
   if last - first < radius { return }
+
+  // A soft scene that slowly drifts can pass for a mix too, but it ends much as it began.
+  if picture.difference(frames[first].picture, frames[last].picture) < min_difference { return }
 
   for edit frame in frames[first + 1..last] {
     if frame.role != :fade { frame.role = :dissolve }
   }
 }
+
+// How much the pictures at the two ends of a dissolve have to differ.
+const min_difference = 0.36
 
 // The steps of a dissolve this short are large enough to look like cuts.
 const abrupt_radius = 3
@@ -81,11 +92,16 @@ fn Gauge.new(span: [Frame]) -> Gauge {
       jitter += (levels[at] - levels[at - 1] - rate).powi(2) / steps
     }
 
+    // The additions keep any one part from counting for too much.
     weights[cell] = rate / (jitter + 0.1 + 0.1 * rate * rate)
     reading += weights[cell] * rate
   }
 
-  for edit weight in weights { weight /= reading }
+  // If nothing in the sketch changed, the weights are all 0 and the gauge shows no progress.
+  if reading > 0.0 {
+    for edit weight in weights { weight /= reading }
+  }
+
   Gauge { weights }
 }
 
@@ -97,6 +113,9 @@ fn Gauge.read(self, frame: Frame) -> F64 {
 
 // A dissolve ends where it advances at less than this share of its rate in the middle.
 const least_rate = 0.3
+
+// It may fall this many frames behind that rate and still pick up again.
+const max_setback = 1.5
 
 // Returns the nearest frame in the direction of `step` that's clear of the dissolve.
 fn find_end(frames: [Frame], at: Int, step: Int, gauge: Gauge, longest: u16) -> Int {
@@ -110,7 +129,7 @@ fn find_end(frames: [Frame], at: Int, step: Int, gauge: Gauge, longest: u16) -> 
 
     lead = F64(step) * gauge.read(frames[next]) - least_rate * F64(distance)
     if lead > best { (end, best) = (next, lead) }
-    if lead < best - 1.5 { break }
+    if lead < best - max_setback { break }
   }
 
   end
