@@ -18,6 +18,7 @@ SPEC.md is a short brief. These are the answers that were chosen, for the owner 
 
 ## Other rules
 - A flash may be of anything, dark or bright, and its frames belong to the shot around it.
+- In a very busy scene, the same colors after a flash count as the same picture.
 - A flash between two different pictures isn't covered by rule 2. It comes back as a shot of its
   own, with a cut on each side.
 - A flash's own frames never count as the picture that comes back, so two white flashes don't hide

@@ -48,17 +48,30 @@ fn find_radius(frames: [Frame], at: Int, longest: u16) -> Int? {
       break
     }
 
-    if is_usable(frames[first])
-        and is_usable(frames[last])
-        and picture.is_blend(frames[first].picture, frames[at].picture, frames[last].picture) {
+    wider = radius + 1 + radius / 3
+    if is_mixed(frames, at, radius, doubtful_fit)
+        and (is_mixed(frames, at, radius, sure_fit) or is_mixed(frames, at, wider, doubtful_fit)) {
       near = frames[max(first - 2, 0)..min(last + 3, frames.size)]
       return if has_quick_pan(near) { none } else { radius }
     }
 
-    radius += 1 + radius / 3
+    radius = wider
   }
 
   none
+}
+
+// Unrelated pictures sometimes fit as well as the layers of a busy dissolve do, so a fit between
+// these two needs a second one, from further out.
+const sure_fit = 0.55
+const doubtful_fit = 0.7
+
+fn is_mixed(frames: [Frame], at: Int, radius: Int, fit: F64) -> Bool {
+  before = frames.get(at - radius) else return false
+  after = frames.get(at + radius) else return false
+  is_usable(before)
+    and is_usable(after)
+    and picture.is_blend(before.picture, frames[at].picture, after.picture, fit)
 }
 
 // The smear of a quick pan cancels detail as a mix does, and is vague enough to fit one by chance.

@@ -62,9 +62,10 @@ fn find_return(frames: [Frame], at: Int, longest: u8) -> (Int, Int)? {
       if frames[before].picture.is_same(frames[after].picture) { return (before, after) }
 
       drift = picture.difference(frames[before].picture, frames[after].picture)
-      if drift >= allowed_drift(frames[before]) { continue }
+      recolored = recoloring(frames[before], frames[after])
+      if not is_same_scene(frames[before], drift, recolored) { continue }
 
-      difference = max(drift, recoloring(frames[before], frames[after]))
+      difference = max(drift, recolored)
       between = frames[min(at, after - 1)]
       if difference < least and stands_out(frames[before], between, frames[after], difference) {
         (best, least) = ((before, after), difference)
@@ -78,9 +79,15 @@ fn find_return(frames: [Frame], at: Int, longest: u8) -> (Int, Int)? {
 // Unrelated pictures can differ by little more than this.
 const max_drift = 0.42
 
+// A scene that changes by this much in each frame may look unrelated after a flash, and then only
+// its colors are left to go by.
+const restless_change = 0.15
+const max_restless_recoloring = 0.15
+
 // A scene that was moving goes on moving behind a flash, so it comes back less like itself.
-fn allowed_drift(before: Frame) -> F64 {
-  min(picture.large_difference + 2.0 * before.change, max_drift)
+fn is_same_scene(before: Frame, drift: F64, recolored: F64) -> Bool {
+  drift < min(picture.large_difference + 2.0 * before.change, max_drift)
+    or (before.change >= restless_change and recolored < max_restless_recoloring)
 }
 
 // Whether a frame is further from two others than they are from each other, which is `difference`.

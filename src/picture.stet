@@ -62,14 +62,14 @@ pub fn difference(a: Picture, b: Picture) -> F64 {
 const grain_total = 0.12 * F64(blocks.full_total)
 
 // An even mix of unrelated pictures has half of their mean energy, and the middle of a dissolve has
-// 0.8 of that at its quarters. The rest of these were set by trial.
+// 0.8 of that at its quarters. The least spread was set by trial.
 const max_blend_energy = 0.85
 const min_spread = 0.65
-const max_unexplained = 0.68
 
 // Whether `middle` is a double exposure of two different pictures, with about half of each. A pan
 // or a wipe isn't, because each part of it is in only one of them, or is the same in both.
-pub fn is_blend(before: Picture, middle: Picture, after: Picture) -> Bool {
+// The mix may leave `max_unexplained` of the error that the better picture would leave by itself.
+pub fn is_blend(before: Picture, middle: Picture, after: Picture, max_unexplained: F64) -> Bool {
   // Mixing unrelated pictures cancels some of their detail, which is a quick thing to test.
   if middle.energy > max_blend_energy * (before.energy + after.energy) / 2.0 { return false }
   if have_same_shapes(before, after) { return false }

@@ -6,7 +6,7 @@ fn picture_of(image: Image) -> Picture {
 }
 
 fn looks_blended(before: Image, middle: Image, after: Image) -> Bool {
-  is_blend(picture_of(before), picture_of(middle), picture_of(after))
+  is_blend(picture_of(before), picture_of(middle), picture_of(after), 0.7)
 }
 
 test "a double exposure is a blend, even if both of its layers have moved" {

@@ -1,6 +1,6 @@
 import random
 import ../shotfinder { Settings }
-import ./footage { Image, Scene, black, cool, flat, hold, lit, transitions, warm, white }
+import ./footage { Image, Scene, black, churn, cool, flat, hold, lit, transitions, warm, white }
 
 test "a flash of up to a quarter of a second is no transition" {
   scene = Scene.new(1, warm)
@@ -24,6 +24,12 @@ test "a flash next to either end of the film is no transition" {
 test "a flash that dies away during a pan is no transition" {
   var film = Scene.new(1, warm).pan(30, each(1, 5))
   for age, percent in [5000, 600, 300, 170, 120] { film[12 + age] = lit(film[12 + age], percent) }
+  expect transitions(film) == ""
+}
+
+test "a flash over a scene that never looks the same twice is no transition" {
+  var film = churn(24, cool)
+  film[10..10 + each(1, 4)].fill(flat(white))
   expect transitions(film) == ""
 }
 
