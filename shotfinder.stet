@@ -1,9 +1,11 @@
 // Divides a stream of raw picture frames into shots and the transitions between them.
 
+import ./src/flashes { never_returns }
+import ./src/frame { Frame }
 import ./src/picture { Picture }
 import ./src/thumbnail { Raster, Side }
 import ./src/timeline { Segment, Timeline, covers, is_sound }
-import ./src/window { Window }
+import ./src/window { Limits, Window }
 
 pub data Settings {
   // The size of every frame, in pixels.
@@ -38,13 +40,18 @@ pub type BadFrame = stride_too_small | wrong_size
 
 // Divides one film. Push its frames in order, and then finish it.
 pub type Finder { settings: Settings, window: Window, timeline: Timeline }
+  claim @timeline.size == @window.released.size
+  claim @window.limits.flash == @settings.longest_flash
 
 export fn Finder.new(settings: Settings) -> Finder {
   claim result.frames_pushed() == 0 and result.frames_reported() == 0
 
   Finder {
     settings,
-    window: Window.new(settings.longest_flash, settings.longest_transition),
+    window: Window.new(Limits {
+      flash: settings.longest_flash,
+      transition: settings.longest_transition,
+    }),
     timeline: Timeline.new(),
   }
 }
@@ -74,6 +81,10 @@ export fn Finder.push(edit self, pixels: [u8], stride: u32) -> List<Segment> fai
     every segment in result { is_sound(segment) }
   }
 
+  claim if succeeds {
+    no_cut_is_a_flash(result, @window.film(), @settings.longest_flash)
+  }
+
   current = Picture.of(checked_raster(@settings, pixels, stride))
   settled = @window.push(current) else return []
   @timeline.add(settled.role, settled.candidate())
@@ -83,6 +94,11 @@ export fn Finder.push(edit self, pixels: [u8], stride: u32) -> List<Segment> fai
 export fn Finder.finish(take self) -> List<Segment> {
   claim covers(result, (old self).frames_reported(), (old self).frames_pushed())
   claim every segment in result { is_sound(segment) }
+  claim no_cut_is_a_flash(
+    result,
+    old @window.released + (old @window).finish(),
+    old @settings.longest_flash,
+  )
 
   var segments = List<Segment>()
   for frame in @window.finish() {
@@ -91,6 +107,14 @@ export fn Finder.finish(take self) -> List<Segment> {
 
   if @timeline.finish() is some(last) { segments.push(last) }
   segments
+}
+
+// None of the cuts is at the start, in the middle or at the end of a flash that the same picture
+// follows.
+spec fn no_cut_is_a_flash(segments: [Segment], film: [Frame], longest_flash: Int) -> Bool {
+  every segment in segments {
+    if segment.kind == :cut { never_returns(film, segment.start, longest_flash) }
+  }
 }
 
 fn checked_raster(settings: Settings, pixels: [u8], stride: u32) -> Raster fails BadFrame {

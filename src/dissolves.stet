@@ -9,6 +9,7 @@ import ./thumbnail { Sketch, sketch_size }
 // 1 frames on each side.
 pub fn mark(edit frames: [Frame], at: Int, longest: u16) {
   require 0 <= at < frames.size
+  claim frame.adds_no_cut(old frames, frames)
 
   if frames[at].role is :fade | :dissolve or frames[at].is_flash { return }
 
@@ -28,9 +29,7 @@ pub fn mark(edit frames: [Frame], at: Int, longest: u16) {
   // A soft scene that slowly drifts can pass for a mix too, but it ends much as it began.
   if picture.difference(frames[first].picture, frames[last].picture) < min_difference { return }
 
-  for edit frame in frames[first + 1..last] {
-    if frame.role != :fade { frame.role = :dissolve }
-  }
+  frame.mark_transition(edit frames, first + 1, last, :dissolve)
 }
 
 // How much the pictures at the two ends of a dissolve have to differ.

@@ -9,10 +9,13 @@ import ./tone { Tone }
 // `longest` + 2 frames on each side.
 pub fn mark(edit frames: [Frame], at: Int, longest: u16) {
   require 0 <= at < frames.size
+  claim frame.adds_no_cut(old frames, frames)
 
   if not is_blank(frames[at]) { return }
 
   for step in [-1, 1] {
+    invariant frame.adds_no_cut(old frames, frames)
+
     ramp = ramp_length(frames, at, step, longest)
     if ramp == 0 { continue }
 
@@ -24,7 +27,7 @@ pub fn mark(edit frames: [Frame], at: Int, longest: u16) {
     lit_count = frames[start..end].count(frame => not (frame.is_flash or is_blank(frame)))
     if lit_count <= flash_count { continue }
 
-    for edit frame in frames[start..end] { frame.role = :fade }
+    frame.mark_transition(edit frames, start, end, :fade)
   }
 }
 

@@ -13,19 +13,31 @@ pub spec fn may_enclose(frames: [Frame], before: Int, at: Int, after: Int, longe
     and not frames[before].is_flash
 }
 
-// If the change at `at` is undone within `longest` frames, marks the frames in between as a flash.
-pub fn mark(edit frames: [Frame], at: Int, longest: u8) {
-  require 0 <= at < frames.size
-
-  // A large change is always explained if the very same picture comes back.
-  claim every before in 0..at {
+// No picture from before the change at `at` comes back within `longest` frames of leaving.
+pub spec fn never_returns(frames: [Frame], at: Int, longest: Int) -> Bool {
+  every before in 0..at {
     every after in at..frames.size {
-      if may_enclose(old frames, before, at, after, longest)
-          and frames[before].picture.is_same(frames[after].picture) {
-        frames[at].change < picture.large_difference or frame.touches_flash(frames, at)
+      if may_enclose(frames, before, at, after, longest) {
+        not frames[before].picture.is_same(frames[after].picture)
       }
     }
   }
+}
+
+// The change at `at` is too small for a cut, or is marked as a flash, or isn't undone.
+pub spec fn is_checked(frames: [Frame], at: Int, longest: Int) -> Bool {
+  if not 0 < at < frames.size { return true }
+  frames[at].change < picture.large_difference
+    or frames[at].is_flash
+    or frames[at - 1].is_flash
+    or never_returns(frames, at, longest)
+}
+
+// If the change at `at` is undone within `longest` frames, marks the frames in between as a flash.
+pub fn mark(edit frames: [Frame], at: Int, longest: u8) {
+  require 0 <= at < frames.size
+  claim is_checked(frames, at, longest)
+  claim frame.adds_no_cut(old frames, frames)
 
   if at == 0 or frame.touches_flash(frames, at) { return }
   if frames[at].change < picture.large_difference
@@ -36,6 +48,7 @@ pub fn mark(edit frames: [Frame], at: Int, longest: u8) {
   (before, after) = find_return(frames, at, longest) else return
   for between in before + 1..after {
     invariant every marked in before + 1..between { frames[marked].is_flash }
+    invariant frame.adds_no_cut(old frames, frames)
 
     frames[between].is_flash = true
   }
@@ -45,14 +58,7 @@ pub fn mark(edit frames: [Frame], at: Int, longest: u8) {
 fn find_return(frames: [Frame], at: Int, longest: u8) -> (Int, Int)? {
   require 0 <= at < frames.size
   claim if result is some((before, after)) { may_enclose(frames, before, at, after, longest) }
-  claim every before in 0..at {
-    every after in at..frames.size {
-      if may_enclose(frames, before, at, after, longest)
-          and frames[before].picture.is_same(frames[after].picture) {
-        result is not none
-      }
-    }
-  }
+  claim if result is none { never_returns(frames, at, longest) }
 
   var best: (Int, Int)? = none, least = F64.infinity()
   for before in reverse max(at - longest - 1, 0)..at {

@@ -22,3 +22,31 @@ pub fn touches_flash(frames: [Frame], at: Int) -> Bool {
 
   frames[at].is_flash or (at > 0 and frames[at - 1].is_flash)
 }
+
+// `after` has the same frames as `before`, and none has stopped being a flash.
+pub spec fn is_marked_up(before: [Frame], after: [Frame]) -> Bool {
+  after.size == before.size and every at in 0..after.size {
+    identical(after[at].picture, before[at].picture)
+      and identical(after[at].change, before[at].change)
+      and (after[at].is_flash or not before[at].is_flash)
+  }
+}
+
+// The same, and none has become a cut.
+pub spec fn adds_no_cut(before: [Frame], after: [Frame]) -> Bool {
+  is_marked_up(before, after) and every at in 0..after.size {
+    if after[at].role == :cut { before[at].role == :cut }
+  }
+}
+
+// Makes some frames part of a fade or a dissolve. A fade wins if they're in both.
+pub fn mark_transition(edit frames: [Frame], start: Int, end: Int, role: Role) {
+  require 0 <= start, end <= frames.size, role != :cut
+  claim adds_no_cut(old frames, frames)
+
+  for at in start..end {
+    invariant adds_no_cut(old frames, frames)
+
+    if frames[at].role != :fade { frames[at].role = role }
+  }
+}

@@ -40,6 +40,8 @@ pub fn Picture.of(raster: Raster) -> Picture {
 
 // This is true of two frames with the same pixels.
 pub fn Picture.is_same(self, other: Picture) -> Bool {
+  claim if identical(self, other) { result }
+
   @colors == other.colors and @texture == other.texture
 }
 

@@ -3,30 +3,65 @@
 import ./cuts
 import ./dissolves
 import ./fades
-import ./flashes
-import ./frame { Frame }
+import ./flashes { is_checked, never_returns }
+import ./frame { Frame, is_marked_up }
 import ./picture { Picture }
 
-pub type Window { pub readonly frames: List<Frame>, longest_flash: u8, longest_transition: u16 }
-
-pub fn Window.new(longest_flash: u8, longest_transition: u16) -> Window {
-  claim result.frames.is_empty()
-
-  Window { frames: [], longest_flash, longest_transition }
-}
+// The most frames in a flash and in a transition.
+pub data Limits { flash: u8, transition: u16 }
 
 // Each stage looks at a frame once this many have arrived after it. A flash is marked backward as
 // well as forward, so cuts wait until every mark within their reach is final.
-fn Window.flash_lag(self) -> Int { @longest_flash }
-fn Window.cut_lag(self) -> Int { @flash_lag() + @longest_flash + cuts.reach }
-fn Window.gradual_lag(self) -> Int { @cut_lag() + @longest_transition + 2 }
+fn Limits.flash_lag(self) -> Int { @flash }
+fn Limits.cut_lag(self) -> Int { @flash_lag() + @flash + cuts.reach }
+fn Limits.gradual_lag(self) -> Int { @cut_lag() + @transition + 2 }
 
 // A frame is kept for as long as the judging of a later one may look back at it.
-fn Window.delay(self) -> Int { @gradual_lag() + max(@longest_transition + 2, cuts.reach) }
+pub fn Limits.delay(self) -> Int {
+  @gradual_lag() + max(max(@transition + 2, @flash + 1), cuts.reach)
+}
+
+pub type Window {
+  pub readonly limits: Limits,
+  pub readonly frames: List<Frame> = [],
+  // The frames that have left the window.
+  pub readonly released: ProofOnly<List<Frame>> = proof_only([]),
+}
+  claim @frames.size <= @limits.delay()
+  claim @released.is_empty() or @frames.size == @limits.delay()
+  claim every at in 0..@frames.size - @limits.flash { is_checked(@frames, at, @limits.flash) }
+  claim every at in 0..@frames.size {
+    if @frames[at].role == :cut { at + @limits.flash < @frames.size }
+  }
+  claim has_no_flash_cut(@released, @frames, @limits.flash)
+
+// Wherever `frames` has a cut, no picture comes back across it, even from among the earlier frames.
+pub spec fn has_no_flash_cut(earlier: [Frame], frames: [Frame], longest: Int) -> Bool {
+  every at in 0..frames.size {
+    if frames[at].role == :cut { never_returns(earlier + frames, earlier.size + at, longest) }
+  }
+}
+
+// Every frame so far.
+pub spec fn Window.film(self) -> [Frame] { @released + @frames }
+
+pub fn Window.new(limits: Limits) -> Window {
+  claim result.frames.is_empty() and result.released.is_empty() and result.limits == limits
+
+  Window { limits }
+}
 
 // Takes the next picture, and returns the oldest frame once nothing more can change it.
 pub fn Window.push(edit self, take current: Picture) -> Frame? {
+  claim @limits == old @limits
   claim @frames.size + Int(result is not none) == old @frames.size + 1
+  claim @released.size == old @released.size + Int(result is not none)
+  claim if result is some(oldest) and oldest.role == :cut {
+    never_returns(@film(), old @released.size, @limits.flash)
+  }
+
+  claim is_marked_up((old self).film(), @film()[..@film().size - 1])
+  claim identical(@film()[@film().size - 1].picture, old current)
 
   change = if @frames.last() is some(last) {
     picture.difference(last.picture, current)
@@ -35,32 +70,56 @@ pub fn Window.push(edit self, take current: Picture) -> Frame? {
   }
 
   @frames.push(Frame { picture: current, change })
-  @judge(@frames.size - 1)
-  if @frames.size > @delay() { @frames.remove(0) } else { none }
+  judge(edit @frames, @frames.size - 1, @limits, @released)
+  if @frames.size <= @limits.delay() { return none }
+
+  oldest = @frames.remove(0)
+  @released = proof_only(@released + [oldest])
+  oldest
 }
 
 // Judges the frames that were waiting for more to arrive, and returns all that are left.
 pub fn Window.finish(take self) -> List<Frame> {
-  claim result.size == old @frames.size
+  claim is_marked_up(old @frames, result)
+  claim has_no_flash_cut(old @released, result, old @limits.flash)
 
-  for newest in @frames.size..@frames.size + @delay() { @judge(newest) }
-  @frames
+  Window { limits, frames, released } = take self
+  var rest = frames
+  for newest in rest.size..rest.size + limits.delay() {
+    invariant is_marked_up(old @frames, rest)
+    invariant every at in 0..newest - limits.flash { is_checked(rest, at, limits.flash) }
+    invariant has_no_flash_cut(released, rest, limits.flash)
+
+    judge(edit rest, newest, limits, released)
+  }
+
+  rest
 }
 
 // Does the work that falls due when a frame arrives at position `newest`. After the film's end,
 // that's a position with no frame.
-fn Window.judge(edit self, newest: Int) {
-  claim @frames.size == old @frames.size
+fn judge(edit frames: [Frame], newest: Size, limits: Limits, released: ProofOnly<List<Frame>>) {
+  proved require released.is_empty() or newest >= limits.delay()
+  proved require every at in 0..newest - limits.flash { is_checked(frames, at, limits.flash) }
+  proved require has_no_flash_cut(released, frames, limits.flash)
+  claim is_marked_up(old frames, frames)
+  claim every at in 0..newest + 1 - limits.flash { is_checked(frames, at, limits.flash) }
+  claim has_no_flash_cut(released, frames, limits.flash)
+  claim every at in 0..frames.size {
+    if frames[at].role == :cut {
+      old frames[at].role == :cut or at == newest - limits.cut_lag()
+    }
+  }
 
-  flash_at = newest - @flash_lag()
-  if 0 <= flash_at < @frames.size { flashes.mark(edit @frames, flash_at, @longest_flash) }
+  flash_at = newest - limits.flash_lag()
+  if 0 <= flash_at < frames.size { flashes.mark(edit frames, flash_at, limits.flash) }
 
-  cut_at = newest - @cut_lag()
-  if 0 <= cut_at < @frames.size and cuts.is_cut(@frames, cut_at) { @frames[cut_at].role = :cut }
+  cut_at = newest - limits.cut_lag()
+  if 0 <= cut_at < frames.size and cuts.is_cut(frames, cut_at) { frames[cut_at].role = :cut }
 
-  gradual_at = newest - @gradual_lag()
-  if 0 <= gradual_at < @frames.size {
-    fades.mark(edit @frames, gradual_at, @longest_transition)
-    dissolves.mark(edit @frames, gradual_at, @longest_transition)
+  gradual_at = newest - limits.gradual_lag()
+  if 0 <= gradual_at < frames.size {
+    fades.mark(edit frames, gradual_at, limits.transition)
+    dissolves.mark(edit frames, gradual_at, limits.transition)
   }
 }
