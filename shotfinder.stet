@@ -1,5 +1,8 @@
 // Divides a stream of raw picture frames into shots and the transitions between them.
 
+// A panic would cost the caller its finder, so each index and sum has to be proved safe.
+must only panic explicitly
+
 import ./src/flashes { never_returns }
 import ./src/frame { Frame }
 import ./src/picture { Picture }
@@ -26,20 +29,23 @@ export fn Settings.new(width: Side, height: Side, rate: FrameRate) -> Settings {
   Settings {
     width,
     height,
-    longest_flash: u8(frames_in(0.25, rate)),
-    longest_transition: u16(frames_in(3.0, rate)),
+    longest_flash: u8(frames_in(0.25, rate, 255)),
+    longest_transition: u16(frames_in(3.0, rate, 65_535)),
   }
 }
 
-fn frames_in(seconds: F64, rate: FrameRate) -> Int {
-  (seconds * rate).ceil().to_int() else panic("a frame rate is finite")
+fn frames_in(seconds: F64, rate: FrameRate, most: Size) -> Int {
+  claim 0 <= result <= most
+
+  (seconds * rate).ceil().to_int(0, most) else panic("a FrameRate is low enough")
 }
 
 // Why a frame was refused.
 pub type BadFrame = stride_too_small | wrong_size
 
 // Divides one film. Push its frames in order, and then finish it.
-pub type Finder { settings: Settings, window: Window, timeline: Timeline }
+pub type Finder { settings: Settings, window: Window, timeline: Timeline, pushed: Int = 0 }
+  claim @pushed == @timeline.size + @window.frames.size
   claim @timeline.size == @window.released.size
   claim @window.limits.flash == @settings.longest_flash
 
@@ -57,7 +63,7 @@ export fn Finder.new(settings: Settings) -> Finder {
 }
 
 // How many frames have been accepted, which is also the number that the next one will get.
-export fn Finder.frames_pushed(self) -> Int { @timeline.size + @window.frames.size }
+export fn Finder.frames_pushed(self) -> Int { @pushed }
 
 // How many frames are in the segments that have been returned so far.
 export fn Finder.frames_reported(self) -> Int { @timeline.reported }
@@ -86,6 +92,7 @@ export fn Finder.push(edit self, pixels: [u8], stride: u32) -> List<Segment> fai
   }
 
   current = Picture.of(checked_raster(@settings, pixels, stride))
+  @pushed += 1
   settled = @window.push(current) else return []
   @timeline.add(settled.role, settled.candidate())
 }

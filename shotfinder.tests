@@ -1,4 +1,5 @@
-import ./tests/footage { Scene, divide, warm }
+import random
+import ./tests/footage { Scene, black, blend, cool, divide, flat, hold, warm }
 
 test "a film with no frames has no segments" { expect divide([]).is_empty() }
 
@@ -16,4 +17,77 @@ test "a frame that doesn't match the settings is refused, and isn't counted" {
 
   expect finder.push(bytes[..each(14, 16)], 8) succeeds
   expect finder.frames_pushed() == 1
+}
+
+test "the usual lengths follow the frame rate" {
+  lengths = [0.1, 23.976, 60.0, 1000.0].map(rate => {
+    settings = Settings.new(1, 1, rate)
+    (Int(settings.longest_flash), Int(settings.longest_transition))
+  })
+
+  expect lengths == [(1, 1), (6, 72), (15, 180), (250, 3000)]
+}
+
+// Checks rules 1 and 3 frame by frame.
+fn is_divided_soundly(segments: [Segment], frame_count: Int) -> Bool {
+  for frame in 0..frame_count {
+    if segments.count(segment => segment.start <= frame < segment.end) != 1 { return false }
+  }
+
+  segments.sum(segment => segment.end - segment.start) == frame_count and segments.all(segment => {
+    match segment.representative {
+      some(frame) => segment.kind == :shot and segment.start <= frame < segment.end
+      none => segment.kind != :shot
+    }
+  })
+}
+
+test "the least and the greatest settings divide a film soundly" {
+  (first, second) = (Scene.new(1, warm), Scene.new(2, cool))
+  film = first.still(8)
+    + blend(first.still(6), second.still(6))
+    + second.still(8)
+    + blend(second.still(6), hold(flat(black), 6))
+    + hold(flat(black), 2)
+  settings = Settings {
+    ..footage.settings,
+    longest_flash: each(u8(0), 255),
+    longest_transition: each(u16(0), 1, 65_535),
+  }
+
+  expect is_divided_soundly(divide(film, settings), film.size)
+}
+
+type TinySide = Side where it <= 8
+type Few = u8 where it <= 8
+
+// Each frame is one of a few pictures of noise, at some brightness.
+type Noise = List<(Few, Few)> where it.size <= 80
+
+test "any frames of any small size are divided soundly" (
+  width: TinySide,
+  height: TinySide,
+  longest_flash: Few,
+  longest_transition: Few,
+  film: Noise,
+) {
+  var finder = Finder.new(Settings { width, height, longest_flash, longest_transition })
+  var segments = List<Segment>()
+  for (seed, brightness) in film {
+    var rng = random.new(seed)
+    pixels = rng.bytes(3 * width * height).map(level => level / 8 * brightness)
+    segments.append(finder.push(pixels, 3 * width))
+  }
+
+  expect is_divided_soundly(segments + finder.finish(), film.size)
+}
+
+test "a shot is returned while the film goes on" {
+  var finder = Finder.new(footage.settings), segments = List<Segment>()
+  for image in Scene.new(1, warm).still(10) + Scene.new(2, cool).still(173) {
+    expect segments.is_empty()
+    segments = finder.push(image, footage.stride)
+  }
+
+  expect segments.map(segment => segment.kind) == [:shot, :cut]
 }

@@ -29,7 +29,7 @@ type Corner = Int where 0 <= it <= area - (block_height - 1) * width - block_wid
 
 // How much texture the blocks of two pictures have, and how much of it found no match after
 // the camera's pan.
-pub data Match { total: Int, unmatched: Int, pan: Shift }
+pub data Match { total: u32, unmatched: u32, pan: Shift }
 
 // The `total` of two pictures that are full of detail.
 pub const full_total =
@@ -38,17 +38,18 @@ pub const full_total =
 pub fn compare(a: Texture, b: Texture) -> Match {
   // Most frames are much like the one before, and don't need the search for a pan.
   still = compare_shifted(a, b, no_shift)
-  if still.unmatched * 8 <= still.total { return still }
+  if Int(still.unmatched) * 8 <= still.total { return still }
 
   panned = compare_shifted(a, b, find_pan(a, b))
-  if panned.unmatched * still.total < still.unmatched * panned.total { panned } else { still }
+  is_better = u64(panned.unmatched) * still.total < u64(still.unmatched) * panned.total
+  if is_better { panned } else { still }
 }
 
 simd fn compare_shifted(a: Texture, b: Texture, pan: Shift) -> Match {
-  var total = 0, unmatched = 0
+  var total: u32 = 0, unmatched: u32 = 0
   for corner in spread_blocks(pan, pan) else panic("one pan leaves room for a block") {
     best = best_fit_with_pan(a, corner, b, pan)
-    total += strength(a, corner) + strength(b, best.corner)
+    total += u32(strength(a, corner)) + strength(b, best.corner)
     unmatched += best.error
   }
 
@@ -102,11 +103,11 @@ pub simd fn unmix(mixed: Texture, a: Texture, a_pan: Shift, b: Texture, b_pan: S
     peel(edit rest, mixed, corner, b, in_b.corner)
     in_a = best_fit_with_pan(rest, corner, a, a_pan)
 
-    total += 2 * strength(mixed, corner)
+    total += 2 * Int(strength(mixed, corner))
     unexplained += in_a.error
     spread += block_error(a, in_a.corner, b, in_b.corner)
     only_a = best_fit_with_pan(mixed, corner, a, a_pan)
-    unmixed += 2 * min(only_a.error, best_fit_with_pan(mixed, corner, b, b_pan).error)
+    unmixed += 2 * Int(min(only_a.error, best_fit_with_pan(mixed, corner, b, b_pan).error))
   }
 
   Mix { total, unexplained, spread, unmixed }
@@ -123,7 +124,7 @@ inline fn peel(edit rest: Texture, mixed: Texture, corner: Corner, layer: Textur
   }
 }
 
-data Fit { corner: Corner, error: Int }
+data Fit { corner: Corner, error: u16 }
 
 // A block looks for itself where the pan would take it, and also where it was, in case the camera
 // is following it.
@@ -137,7 +138,7 @@ inline fn best_fit_with_pan(a: Texture, corner: Corner, b: Texture, pan: Shift) 
 
 // Finds the block of `b` within `slack` of `near` that's most like one block of `a`.
 inline fn best_fit(a: Texture, corner: Corner, b: Texture, near: Corner) -> Fit {
-  var best = Fit { corner: near, error: Int.max_value() }
+  var best = Fit { corner: near, error: u16.max_value() }
   for down in -slack..slack + 1 {
     for across in -slack..slack + 1 {
       other = near + down * width + across
@@ -149,7 +150,7 @@ inline fn best_fit(a: Texture, corner: Corner, b: Texture, near: Corner) -> Fit 
   best
 }
 
-inline fn block_error(a: Texture, corner: Corner, b: Texture, other: Corner) -> Int {
+inline fn block_error(a: Texture, corner: Corner, b: Texture, other: Corner) -> u16 {
   var columns = [u16(0); block_width]
   for y in 0..block_height {
     for x in 0..block_width {
@@ -160,12 +161,12 @@ inline fn block_error(a: Texture, corner: Corner, b: Texture, other: Corner) -> 
 
   var sum: i32 = 0
   for x in 0..block_width { sum += i32(columns[x]) }
-  sum
+  u16(sum)
 }
 
 const flat: Texture = [0; area]
 
-inline fn strength(levels: Texture, corner: Corner) -> Int { block_error(levels, corner, flat, 0) }
+inline fn strength(levels: Texture, corner: Corner) -> u16 { block_error(levels, corner, flat, 0) }
 
 const padded_width = width + 2 * max_pan_across
 

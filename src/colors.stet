@@ -14,7 +14,8 @@ pub type Histogram = [u16; bin_count]
 // Each pixel is shared among the eight nearest bins, so that a small change of color is a small
 // change here too, even in a flat picture that lies at the edge of a bin.
 pub fn histogram(picture: Thumbnail) -> Histogram {
-  var bins = [0; bin_count]
+  // The bins end by adding up to `total_weight`, so none can wrap.
+  var bins = [u32(0); bin_count]
   for y in 0..thumbnail.height by 2 {
     for x in 0..thumbnail.width by 2 {
       color = picture[y * thumbnail.width + x]
@@ -25,7 +26,7 @@ pub fn histogram(picture: Thumbnail) -> Histogram {
         for g in 0..2 {
           for b in 0..2 {
             bin = ((red + r) * levels + green + g) * levels + blue + b
-            bins[bin] += red_weights[r] * green_weights[g] * blue_weights[b]
+            bins[bin] = bins[bin] +% u32(red_weights[r] * green_weights[g] * blue_weights[b])
           }
         }
       }
@@ -33,7 +34,11 @@ pub fn histogram(picture: Thumbnail) -> Histogram {
   }
 
   var shares = [u16(0); bin_count]
-  for bin, weight in bins { shares[bin] = u16(weight * whole / total_weight) }
+  for bin, weight in bins {
+    shares[bin] =
+      u16.of(Int(weight) * whole / total_weight) else panic("a bin is at most the whole")
+  }
+
   shares
 }
 
@@ -57,5 +62,5 @@ pub fn distance(a: Histogram, b: Histogram) -> F64 {
 pub fn mean(histograms: [Histogram]) -> Histogram {
   require not histograms.is_empty()
 
-  arrays.filled_by(bin => u16(histograms.sum(shares => Int(shares[bin])) / histograms.size))
+  arrays.filled_by(bin => u16(histograms.sum(shares => i128(shares[bin])) / histograms.size))
 }

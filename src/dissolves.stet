@@ -1,7 +1,7 @@
 // Finds dissolves, by starting at a frame that's half of one picture and half of another, and
 // following the change outward.
 
-import ./frame { Frame }
+import ./frame { Frame, Step }
 import ./picture
 import ./thumbnail { Sketch, sketch_size }
 
@@ -40,8 +40,11 @@ const abrupt_radius = 3
 
 // Returns a distance at which the frames on each side of `at` are the two layers of its picture.
 fn find_radius(frames: [Frame], at: Int, longest: u16) -> Int? {
+  require 0 <= at < frames.size
+  claim if result is some(radius) { 1 <= radius <= at and at + radius < frames.size }
+
   var radius = 1
-  while radius <= (longest + 1) / 2 and radius <= at and at + radius < frames.size {
+  while radius <= (Int(longest) + 1) / 2 and radius <= at and at + radius < frames.size {
     (first, last) = (at - radius, at + radius)
     if radius > abrupt_radius and frames[first + 1..=last].any(frame => frame.role == :cut) {
       break
@@ -65,7 +68,9 @@ fn find_radius(frames: [Frame], at: Int, longest: u16) -> Int? {
 const sure_fit = 0.55
 const doubtful_fit = 0.7
 
-fn is_mixed(frames: [Frame], at: Int, radius: Int, fit: F64) -> Bool {
+fn is_mixed(frames: [Frame], at: Int, radius: Size, fit: F64) -> Bool {
+  require 0 <= at < frames.size
+
   before = frames.get(at - radius) else return false
   after = frames.get(at + radius) else return false
   is_usable(before)
@@ -130,7 +135,10 @@ const least_rate = 0.3
 const max_setback = 1.5
 
 // Returns the nearest frame in the direction of `step` that's clear of the dissolve.
-fn find_end(frames: [Frame], at: Int, step: Int, gauge: Gauge, longest: u16) -> Int {
+fn find_end(frames: [Frame], at: Int, step: Step, gauge: Gauge, longest: u16) -> Int {
+  require 0 < at < frames.size - 1
+  claim if step > 0 { at < result < frames.size } else { 0 <= result < at }
+
   var end = at + step, best = -F64.infinity()
   for distance in 1..=Int(longest) + 1 {
     next = at + distance * step

@@ -1,7 +1,7 @@
 // Finds fades, by starting at a blank frame and following the picture as it emerges.
 
 import ./colors
-import ./frame { Frame }
+import ./frame { Frame, Step }
 import ./picture
 import ./tone { Tone }
 
@@ -38,13 +38,18 @@ const least_rate = 0.4
 
 // Counts the partly faded frames that lead away from the blank one at `at`, in the direction of
 // `step`.
-fn ramp_length(frames: [Frame], at: Int, step: Int, longest: u16) -> Int {
+fn ramp_length(frames: [Frame], at: Int, step: Step, longest: u16) -> Int {
+  require 0 <= at < frames.size
+  claim result >= 0 and 0 <= at + result * step < frames.size
+
   next = frames.get(at + step) else return 0
   if is_blank(next) { return 0 }
 
   // A cut ends a ramp, but in a short one the first step is large enough to look like a cut.
   var tones: List<Tone> = [frames[at].picture.tone, next.picture.tone]
-  while tones.size < longest + 3 and can_step(frames, at + (tones.size - 1) * step, step) {
+  while tones.size < Int(longest) + 3 and can_step(frames, at + (tones.size - 1) * step, step) {
+    invariant tones.size >= 2 and 0 <= at + (tones.size - 1) * step < frames.size
+
     tones.push(frames[at + tones.size * step].picture.tone)
   }
 
@@ -61,6 +66,7 @@ fn ramp_length(frames: [Frame], at: Int, step: Int, longest: u16) -> Int {
 // while, so it looks further ahead the longer that they've risen.
 fn find_top(levels: [F64]) -> Int {
   require levels.size >= 2
+  claim 1 <= result < levels.size
 
   var top = 1, next = 2
   while next < levels.size and next - top <= 2 + top / 4 {
@@ -74,7 +80,10 @@ fn find_top(levels: [F64]) -> Int {
 
 // Counts the blank frames from `at` on, in the direction of `step`. More than `longest` of them are
 // a shot of their own, and then none belongs to the fade.
-fn hold_length(frames: [Frame], at: Int, step: Int, longest: u16) -> Int {
+fn hold_length(frames: [Frame], at: Int, step: Step, longest: u16) -> Int {
+  require 0 <= at < frames.size
+  claim result >= 0 and -1 <= at + result * step <= frames.size
+
   for count in 1..=Int(longest) {
     last = at + (count - 1) * step
     if not can_step(frames, last, step) or not is_blank(frames[last + step]) { return count }
@@ -88,7 +97,9 @@ const faint_contrast = 5.0
 
 // Whether there's a frame next to `from` in the direction of `step`, with no cut between them.
 // Texture that comes out of nothing looks like a cut, so a faint picture has to change color too.
-fn can_step(frames: [Frame], from: Int, step: Int) -> Bool {
+fn can_step(frames: [Frame], from: Int, step: Step) -> Bool {
+  require 0 <= from < frames.size
+
   next = frames.get(from + step) else return false
   here = frames[from].picture
   frames[max(from, from + step)].role != :cut

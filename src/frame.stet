@@ -12,6 +12,9 @@ pub data Frame {
   role: Role = :shot,
 }
 
+// A step to the next frame or to the one before.
+pub type Step = Int where it == 1 or it == -1
+
 pub fn Frame.candidate(self) -> Candidate {
   Candidate { colors: @picture.colors, sharpness: @picture.sharpness, is_flash: @is_flash }
 }

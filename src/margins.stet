@@ -43,10 +43,14 @@ fn find_bars(light: Plane) -> (Int, Int) {
 }
 
 fn is_bar_row(light: Plane, y: Int) -> Bool {
+  require 0 <= y < height
+
   light[y * width..(y + 1) * width].all(level => (level - light[0]).abs() <= max_unevenness)
 }
 
 fn is_bar_column(light: Plane, x: Int) -> Bool {
+  require 0 <= x < width
+
   for y in 0..height {
     if (light[y * width + x] - light[0]).abs() > max_unevenness { return false }
   }

@@ -62,14 +62,14 @@ pub simd fn shrink(raster: Raster) -> Thumbnail {
 
     for x in 0..width {
       (left, right) = share(x, width, raster.width)
-      var sums = [0; 3]
+      var sums = [0.0; 3]
       for source_x in left..right {
-        for channel in 0..3 { sums[channel] += column_sums[3 * source_x + channel] }
+        for channel in 0..3 { sums[channel] += F64(column_sums[3 * source_x + channel]) }
       }
 
       scale = 1.0 / F64((right - left) * (bottom - top))
       for channel in 0..3 {
-        thumbnail[y * width + x][channel] = to_byte(F64(sums[channel]) * scale)
+        thumbnail[y * width + x][channel] = to_byte(sums[channel] * scale)
       }
     }
   }
