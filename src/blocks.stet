@@ -170,6 +170,10 @@ inline fn strength(levels: Texture, corner: Corner) -> u16 { block_error(levels,
 
 const padded_width = width + 2 * max_pan_across
 
+// Of the even rows, those that aren't always blank.
+const first_row = (margins.logo_rows + 1) / 2
+const end_row = (height - margins.subtitle_rows + 1) / 2
+
 // Finds the shift of the whole picture at which the most texture agrees. It tries every other
 // shift on every other row, so it may be a pixel out.
 pub simd fn find_pan(a: Texture, b: Texture) -> Shift {
@@ -186,7 +190,7 @@ pub simd fn find_pan(a: Texture, b: Texture) -> Shift {
     for across in -max_pan_across / 2..max_pan_across / 2 + 1 {
       // These are at most 2^11 products of two bytes, so the sum can't wrap.
       var columns = [i32(0); width]
-      for y in max(-down, 0)..height / 2 - max(down, 0) {
+      for y in max(-down, first_row)..min(height / 2 - down, end_row) {
         start = (y + down) * padded_width + max_pan_across + 2 * across
         for x in 0..width {
           columns[x] = columns[x] +% i32(i16(a[2 * y * width + x]) * i16(padded[start + x]))

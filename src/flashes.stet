@@ -67,6 +67,10 @@ fn find_return(frames: [Frame], at: Int, longest: u8) -> (Int, Int)? {
     for after in max(at, before + 2)..min(before + longest + 2, frames.size) {
       if frames[before].picture.is_same(frames[after].picture) { return (before, after) }
 
+      // A large change comes near the start or the end of a flash. Trying every other pair too
+      // would make the work grow with the square of the frame rate.
+      if at - before > 2 and after - at > 1 { continue }
+
       drift = picture.difference(frames[before].picture, frames[after].picture)
       recolored = recoloring(frames[before], frames[after])
       if not is_same_scene(frames[before], drift, recolored) { continue }
