@@ -26,6 +26,15 @@ cut,25,25,
 shot,25,40,32
 END
 
+# Two hours at 24 frames a second, nearly all in one shot.
+{ card 050 172700; card 310 100; } | dist/list_shots 16 9 24 >dist/feature.csv
+diff - dist/feature.csv <<END
+kind,start,end,representative
+shot,0,172700,86350
+cut,172700,172700,
+shot,172700,172800,172750
+END
+
 card 050 1 | expect_status 1 dist/list_shots 16 10 24
 expect_status 2 dist/list_shots 16 0 24 </dev/null
 expect_status 2 dist/list_shots 16 9 fast </dev/null
