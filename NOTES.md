@@ -8,6 +8,8 @@ SPEC.md is a short brief. These are the answers that were chosen, for the owner 
 - **Which frames does a cut own?** None. It's a transition of no length between two shots.
 - **Is black a shot?** Up to three seconds of black next to a fade belongs to the fade, so a fade
   out, a pause and a fade in are one transition. Any other black is a shot.
+- **Does rule 2 hold of a picture that's itself a flash?** No. Otherwise the white frames of two
+  flashes would hide a real cut between them.
 
 ## Rules that must always hold
 1. Every frame that I push belongs to exactly one shot or transition. None is lost or counted twice.
@@ -21,8 +23,6 @@ SPEC.md is a short brief. These are the answers that were chosen, for the owner 
 - In a very busy scene, the same colors after a flash count as the same picture.
 - A flash between two different pictures isn't covered by rule 2. It comes back as a shot of its
   own, with a cut on each side.
-- A flash's own frames never count as the picture that comes back, so two white flashes don't hide
-  a cut between them.
 - A whip pan, which streaks the picture for under 12 frames, is part of its shot.
 - A single blended frame between two shots is a dissolve of one frame. A dissolve isn't looked for
   during a quick pan, and a wipe isn't looked for at all.
@@ -33,4 +33,5 @@ SPEC.md is a short brief. These are the answers that were chosen, for the owner 
   a flash only if every frame that's left is one.
 - Shapes in the top 15% and the bottom 23% of a frame are ignored, since logos and subtitles go
   there. So are black bars of up to a quarter of the frame on each of two opposite sides.
-- A change of lighting that leaves the scene in view isn't a cut, even if it lasts.
+- A change of lighting that leaves the scene in view isn't a cut, even if it lasts. One from near
+  darkness may be.

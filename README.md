@@ -1,3 +1,98 @@
 # Shot Change Finder
-A library for C++ that divides a stream of raw picture frames into shots and the transitions
-between them. SPEC.md has the brief, and NOTES.md the rules.
+A library for C++ that divides a stream of raw picture frames into shots. It tells cuts, fades and
+dissolves from camera flashes and quick pans, and picks a sharp, typical frame for each shot.
+
+## Build it and try it
+    stet release shotfinder.stet --lib c -o dist/c
+    make -f hosts/cpp/Makefile
+
+`dist/list_shots WIDTH HEIGHT FRAMES_PER_SECOND` is a small caller that reads raw 8-bit RGB frames,
+such as a decoder's `rgb24` output. Here it gets one second of black and one of static:
+
+    { head -c 1036800 /dev/zero; head -c 1036800 /dev/urandom; } | dist/list_shots 160 90 24
+
+    kind,start,end,representative
+    shot,0,24,12
+    cut,24,24,
+    shot,24,48,37
+
+The last number varies with the static. Frames count from 0, and `end` is one past a segment's last
+frame. A cut has no frames of its own.
+
+## Call it
+```cpp
+#include <iostream>
+#include "shot_finder.hpp"
+
+int main() {
+  auto print = [](const std::vector<shots::Segment> &segments) {
+    for (const shots::Segment &s : segments) std::cout << name(s.kind) << ' ' << s.start << ' ' << s.end << '\n';
+  };
+
+  shots::Finder finder(shots::settings_for(160, 90, 24));
+  for (int i = 0; i < 100; i++) {
+    std::vector<uint8_t> rgb(160 * 90 * 3, i < 60 ? 40 : 200);  // Decode a frame here.
+    print(finder.push(rgb.data(), rgb.size(), 160 * 3));         // The last number is the stride.
+  }
+  print(finder.finish());
+}
+```
+    c++ -std=c++17 -Ihosts/cpp -Idist/c example.cpp dist/shotfinder_rt.o dist/shotfinder_try.o dist/c/libshotfinder.a -pthread -o example
+
+- Frames may be any size. About 160 by 90 is enough, and larger ones show sharpness better.
+- A segment comes back about seven seconds of film after it ends, and `finish` returns the rest.
+- `settings_for` allows a quarter of a second for a flash and three seconds for a transition. To
+  change those, set `longest_flash` and `longest_transition`, in frames. Lower ones shorten the wait.
+- A frame of the wrong size throws `std::invalid_argument`, and the finder carries on without it.
+- Two hours at 160 by 90 take about half a minute on one core, and under 15 MB. The current shot
+  adds a few hundred bytes for each of its frames.
+
+[hosts/cpp/shot_finder.hpp](hosts/cpp/shot_finder.hpp) is the whole C++ interface, and
+[NOTES.md](NOTES.md) has the finer rules.
+
+## How it works
+| In src/ | |
+|-|-|
+| thumbnail, margins, colors, texture, tone | Measure a frame, leaving out bars, logos and subtitles |
+| blocks, picture | Compare pictures by their colors and by shifted blocks |
+| flashes | Looks ahead to see whether the picture comes back |
+| cuts | Weighs a lasting change against how busy the scene is |
+| fades, dissolves | Follow a picture out of a blank frame, or out of a double exposure |
+| window | Holds the latest frames, and runs those stages in turn |
+| timeline, representative | Gather frames into segments, and choose one frame for each shot |
+
+## What's proved
+For any frames and any settings:
+- Every frame that's accepted is in exactly one shot or transition, and they come back in order.
+- If exactly the same picture comes back after at most `longest_flash` frames, there's no cut from
+  where it left to where it came back. The one exception is a picture that was itself taken for
+  part of a flash.
+- Every shot has a representative, which is one of its own frames. It's never among the shot's first
+  or last 12 frames, or its outer quarters if those are shorter.
+- A frame is refused exactly when its size or stride doesn't fit the settings, and then nothing
+  changes.
+- No index is out of range, and no checked sum overflows, apart from the count of frames at 2^63.
+
+Three facts are checked at run time instead: that a frame rate's lengths fit in the settings, that a
+color's share is at most the whole, and that a pan leaves room for a block. The C++ wrapper would
+throw if one failed, as it does if memory runs out.
+
+## What's only tested
+Finding the transitions is only tested. So the proofs keep a representative clear of the
+transitions that were found, and not of one that was missed. Also only tested are a flash after
+which the picture has moved or is grainy, the choice of a sharp and typical frame, a few pixel sums
+that are argued in comments not to wrap, and all of the C++.
+
+All of the test footage is made up, and **no real film has been tried**. test/hosts.sh renders half
+an hour with a known edit, with actors, shake, zooms, grain and dark scenes. It was among the films
+that the library was tuned on, so expect real ones to score lower.
+
+| | In the film | Found | False |
+|-|-:|-:|-:|
+| Cuts | 423 | 423 | 0 |
+| Fades | 59 | 58 | 0 |
+| Dissolves | 114 | 104 | 2 |
+
+None of its 154 flashes makes a cut, and 2 of its 102 whip pans make those false dissolves. A
+dissolve between two fast-moving shots is the likeliest thing to be missed, or to have an end
+that's some frames out.
