@@ -14,8 +14,6 @@ pub fn mark(edit frames: [Frame], at: Int, longest: u16) {
   if not is_blank(frames[at]) { return }
 
   for step in [-1, 1] {
-    invariant frame.adds_no_cut(old frames, frames)
-
     ramp = ramp_length(frames, at, step, longest)
     if ramp == 0 { continue }
 

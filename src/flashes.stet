@@ -46,12 +46,7 @@ pub fn mark(edit frames: [Frame], at: Int, longest: u8) {
   }
 
   (before, after) = find_return(frames, at, longest) else return
-  for between in before + 1..after {
-    invariant every marked in before + 1..between { frames[marked].is_flash }
-    invariant frame.adds_no_cut(old frames, frames)
-
-    frames[between].is_flash = true
-  }
+  for between in before + 1..after { frames[between].is_flash = true }
 }
 
 // Finds the frames on either side of a change that are most alike, if they're alike enough.

@@ -48,8 +48,6 @@ pub fn mark_transition(edit frames: [Frame], start: Int, end: Int, role: Role) {
   claim adds_no_cut(old frames, frames)
 
   for at in start..end {
-    invariant adds_no_cut(old frames, frames)
-
     if frames[at].role != :fade { frames[at].role = role }
   }
 }

@@ -86,6 +86,7 @@ pub fn Window.finish(take self) -> List<Frame> {
   Window { limits, frames, released } = take self
   var rest = frames
   for newest in rest.size..rest.size + limits.delay() {
+    // The search for flashes stays ahead of the search for cuts, as it does in `push`.
     invariant is_marked_up(old @frames, rest)
     invariant every at in 0..newest - limits.flash { is_checked(rest, at, limits.flash) }
     invariant has_no_flash_cut(released, rest, limits.flash)
