@@ -1,7 +1,6 @@
 // Compares two textures a block at a time, and lets each block shift to where it fits best. That
 // explains a move of the camera or of things in the scene, but not a change of scene.
 
-import arrays
 import ./margins
 import ./texture { Texture }
 import ./thumbnail { area, height, width }
@@ -25,7 +24,9 @@ const block_rows = 4
 const slack = 3
 
 // The position in a texture of a block's top left pixel.
-type Corner = Int where 0 <= it <= area - (block_height - 1) * width - block_width
+type Corner = Int where 0 <= it <= last_corner
+
+const last_corner = area - (block_height - 1) * width - block_width
 
 // How much texture the blocks of two pictures have, and how much of it found no match after
 // the camera's pan.
@@ -58,17 +59,32 @@ simd fn compare_shifted(a: Texture, b: Texture, pan: Shift) -> Match {
 
 // Spreads the blocks over the part of a picture that's still in view after either of two pans.
 fn spread_blocks(one: Shift, other: Shift) -> [Corner; block_columns * block_rows]? {
+  claim if result is some(corners) {
+    every corner in corners {
+      has_room(corner, no_shift) and has_room(corner, one) and has_room(corner, other)
+    }
+  }
+
   left = slack - min(min(one.across, other.across), 0)
   right = width - block_width - slack - max(max(one.across, other.across), 0)
   top = margins.logo_rows - min(min(one.down, other.down), 0)
   bottom = height - block_height - margins.subtitle_rows - max(max(one.down, other.down), 0)
   if right < left or bottom < top { return none }
 
-  arrays.filled_by(block => {
+  var corners: [Corner; block_columns * block_rows] = [0; block_columns * block_rows]
+  for block in 0..corners.size {
     x = left + (right - left) * (block % block_columns) / (block_columns - 1)
     y = top + (bottom - top) * (block / block_columns) / (block_rows - 1)
-    y * width + x
-  })
+    corners[block] = y * width + x
+  }
+
+  corners
+}
+
+// A block that a pan has moved can still go `slack` further each way without leaving the texture.
+spec fn has_room(corner: Int, pan: Shift) -> Bool {
+  moved = corner + pan.down * width + pan.across
+  slack * (width + 1) <= moved <= last_corner - slack * (width + 1)
 }
 
 // How well one picture is explained as an even mix of two others, each shifted as it needs.

@@ -1,6 +1,5 @@
 // The distribution of a picture's colors, which stays much the same when things in it move.
 
-import arrays
 import ./thumbnail { Thumbnail }
 
 const levels = 4
@@ -62,5 +61,10 @@ pub fn distance(a: Histogram, b: Histogram) -> F64 {
 pub fn mean(histograms: [Histogram]) -> Histogram {
   require not histograms.is_empty()
 
-  arrays.filled_by(bin => u16(histograms.sum(shares => i128(shares[bin])) / histograms.size))
+  var means = [u16(0); bin_count]
+  for bin in 0..bin_count {
+    means[bin] = u16(histograms.sum(shares => i128(shares[bin])) / histograms.size)
+  }
+
+  means
 }
