@@ -49,6 +49,24 @@ test "a flash that's followed by another picture does divide the shots" {
   expect transitions(film) == "cut 12, cut 13"
 }
 
+test "a cut on a flash stays there when more flashes follow" {
+  (first, second) = (Scene.new(1, warm), Scene.new(2, cool))
+  flash = [flat(each(white, black))]
+  volley = each(second.still(3) + flash, (second.still(4) + flash).repeat(10))
+  expect transitions(first.still(48) + flash + volley + second.still(48)) == "cut 48, cut 49"
+}
+
+test "a cut between two flashes stays between them" {
+  (first, second, flash) = (Scene.new(1, warm), Scene.new(2, cool), [flat(white)])
+  film = first.still(48) + flash + first.still(2) + second.still(2) + flash + second.still(48)
+  expect transitions(film) == "cut 51"
+}
+
+test "lightning that strikes twice in the dark is no transition" {
+  (dark, strike) = (flat(black), Scene.new(2, cool).still(3))
+  expect transitions(hold(dark, 48) + strike + hold(dark, 2) + strike + hold(dark, 48)) == ""
+}
+
 type Look = plain(u8) | static(u8) | scenery(u8)
 type Flash = List<Look> where 1 <= it.size <= 6
 type Pause = Int where 1 <= it <= 30
