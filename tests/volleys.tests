@@ -1,0 +1,79 @@
+// Draws films in which flashes come thick and fast around the cuts, and expects the edit that each
+// was made from.
+
+import ./footage { Clip, Image, Scene, black, cool, flat, hold, lit, transitions, warm, white }
+
+// Each of these is flat, or brighter than any shot.
+type Look = white_out | black_out | glare
+
+fn image_of(look: Look) -> Image {
+  match look {
+    :white_out => flat(white)
+    :black_out => flat(black)
+    :glare => Scene.new(99, [200, 215, 200]).view()
+  }
+}
+
+type FlashLength = Int where 1 <= it <= 6
+
+// How long a shot is in view at a time, which may be less than a flash's limit or more.
+type Stay = Int where 1 <= it <= 8
+type LongestStay = Int where 3 <= it <= 8
+
+data Flash { length: FlashLength, stay: Stay }
+type Volley = List<Flash> where it.size <= 2
+
+// A shot may be cut to on a flash, and has more flashes on either side of its middle.
+data Shot { is_warm: Bool, lead: FlashLength?, early: Volley, middle: LongestStay, late: Volley }
+type Shots = List<Shot> where 1 <= it.size <= 3
+
+test "wherever the flashes fall, the cuts are where the picture changes" (
+  look: Look,
+  shots: Shots,
+  last_lead: FlashLength?,
+) {
+  flash = image_of(look)
+  last = Shot { is_warm: true, lead: last_lead, early: [], middle: 8, late: [] }
+  var film = Scene.new(0, warm).still(8), cuts = List<Text>()
+  for number, shot in shots + [last] {
+    if shot.lead is some(length) {
+      cuts.push("cut {film.size}")
+      film.append(hold(flash, length))
+    }
+
+    cuts.push("cut {film.size}")
+    view = Scene.new(number + 1, if shot.is_warm { warm } else { cool }).view()
+    for next in shot.early {
+      film.append(hold(view, next.stay) + hold(flash, next.length))
+    }
+
+    film.append(hold(view, shot.middle))
+    for next in shot.late {
+      film.append(hold(flash, next.length) + hold(view, next.stay))
+    }
+  }
+
+  expect transitions(film) == cuts.join(", ")
+}
+
+test "flashes within one shot make no cut, whatever they show and however near a cut they are" (
+  is_dark: Bool,
+  look: Look?,
+  early: Volley,
+  late: Volley,
+) {
+  view = if is_dark { flat(black) } else { Scene.new(2, cool).view() }
+  flash = if look is some(bright) { image_of(bright) } else { lit(Scene.new(4, warm).view(), 50) }
+  var shot = Clip()
+  for next in early {
+    shot.append(hold(view, next.stay) + hold(flash, next.length))
+  }
+
+  shot.append(hold(view, 7))
+  for next in late {
+    shot.append(hold(flash, next.length) + hold(view, next.stay))
+  }
+
+  film = Scene.new(1, warm).still(8) + shot + Scene.new(3, warm).still(8)
+  expect transitions(film) == "cut 8, cut {8 + shot.size}"
+}
