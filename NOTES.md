@@ -1,24 +1,27 @@
 # Notes
 
 ## Open questions
-SPEC.md is a short brief. These are the answers that were chosen, for the owner to confirm.
+These are the answers that were chosen, for the owner to confirm.
 
-- **How brief is a brief flash?** A quarter of a second at most, unless the caller says otherwise.
-  A real insert that short, between two parts of one shot, is taken for a flash too.
-- **Which frames does a cut own?** None. It's a transition of no length between two shots.
-- **Is black a shot?** Up to three seconds of black next to a fade belongs to the fade, so a fade
-  out, a pause and a fade in are one transition. Any other black is a shot.
-- **Does rule 2 hold of a picture that's itself a flash?** No. Otherwise the white frames of two
-  flashes would hide a real cut between them.
+- **Is a picture that's seen only briefly, just before and just after another, two flashes?** Yes,
+  if it's flat or the brighter one and has a cut next to it. So a very short shot with a darker
+  insert in its middle comes back as three shots.
+- **What if two pictures take turns for longer than the finder looks ahead?** That's about four
+  seconds. README.md says where the cuts then go. To do better, it would have to hold back frames
+  and answers for as long as the turns went on.
 
 ## Rules that must always hold
 1. Every frame that I push belongs to exactly one shot or transition. None is lost or counted twice.
-2. A brief flash followed by the same picture never creates a cut.
+2. A brief flash followed by the same picture never creates a cut, also just after a real cut or
+   another flash.
 3. A shot's representative frame comes from inside that shot, clear of any transition.
 4. My cuts, fades and dissolves are found, and a quick pan isn't taken for one.
 5. A frame that's refused changes nothing, and no picture crashes my tool.
+6. Flashes don't hide a real cut, and two that look alike don't move one.
 
 ## Other rules
+- A brief flash is a quarter of a second at most, unless the caller says otherwise. A real insert
+  that short, between two parts of one shot, is taken for a flash too.
 - A flash may be of anything, dark or bright, and its frames belong to the shot around it.
 - In a very busy scene, the same colors after a flash count as the same picture.
 - A flash between two different pictures isn't covered by rule 2. It comes back as a shot of its
@@ -27,6 +30,8 @@ SPEC.md is a short brief. These are the answers that were chosen, for the owner 
 - A single blended frame between two shots is a dissolve of one frame. A dissolve isn't looked for
   during a quick pan, and a wipe isn't looked for at all.
 - A fade may go to any flat color, and a film may begin or end with one.
+- Up to three seconds of black next to a fade belongs to the fade, so a fade out, a pause and a fade
+  in are one transition. Any other black is a shot.
 - Transitions that touch are returned as one, which is a fade if any part of it is.
 - The representative is the sharpest of the frames whose colors are nearest to the shot's mean. It's
   never among the shot's first or last 12 frames, or its outer quarters if those are shorter. It's

@@ -50,12 +50,27 @@ int main() {
 [hosts/cpp/shot_finder.hpp](hosts/cpp/shot_finder.hpp) is the whole C++ interface, and
 [NOTES.md](NOTES.md) has the finer rules.
 
+## Which picture is the flash
+Where two pictures take turns next to a cut, each for no longer than `longest_flash`, the frames
+can't prove which is the flash. So **a frame of flat color is the flash rather than a picture, and
+otherwise the brighter one is.** That only settles where the cut goes. Flashes within one shot make
+no cut, whatever they show, and a flash between two different pictures is a shot of its own.
+
+The rule has its limits:
+- It's wrong if the real flash is the darker picture, or the real shot is the flat one, as with
+  lightning in the dark. A cut next to such turns can come out at their other end.
+- The finder sees how the turns end only if that's within about four seconds (`longest_transition`
+  and a little more). Longer ones that start at a cut go by the rule even if the flat or brighter
+  picture stays in the end, so it gets a cut where it first leaves and another where it comes to
+  stay. If that picture was the shot before they started, it keeps all but their last four seconds.
+
 ## How it works
 | In src/ | |
 |-|-|
 | thumbnail, margins, colors, texture, tone | Measure a frame, leaving out bars, logos and subtitles |
 | blocks, picture | Compare pictures by their colors and by shifted blocks |
 | flashes | Looks ahead to see whether the picture comes back |
+| volleys | Settles which is the flash, where two pictures take turns next to a cut |
 | cuts | Weighs a lasting change against how busy the scene is |
 | fades, dissolves | Follow a picture out of a blank frame, or out of a double exposure |
 | window | Holds the latest frames, and runs those stages in turn |

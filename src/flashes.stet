@@ -6,11 +6,12 @@ import ./picture
 
 // The frames at `before` and `after` could be on either side of a flash that explains the change
 // at `at`. A flash's own frames don't count as what came before, or two flashes that look alike
-// would hide a cut between them.
+// would hide a cut between them. Nor does a frame that gives way to one of those between.
 pub spec fn may_enclose(frames: [Frame], before: Int, at: Int, after: Int, longest: Int) -> Bool {
   0 <= before < at <= after < frames.size
     and 1 <= after - before - 1 <= longest
     and not frames[before].is_flash
+    and every between in before + 1..after { not frames[before].gives_way_to(frames[between]) }
 }
 
 // No picture from before the change at `at` comes back within `longest` frames of leaving.
@@ -39,14 +40,18 @@ pub fn mark(edit frames: [Frame], at: Int, longest: u8) {
   claim is_checked(frames, at, longest)
   claim frame.adds_no_cut(old frames, frames)
 
-  if at == 0 or frame.touches_flash(frames, at) { return }
-  if frames[at].change < picture.large_difference
-      and recoloring(frames[at - 1], frames[at]) < picture.large_difference {
-    return
-  }
+  if at == 0 or frame.touches_flash(frames, at) or not is_abrupt(frames, at) { return }
 
   (before, after) = find_return(frames, at, longest) else return
   for between in before + 1..after { frames[between].is_flash = true }
+}
+
+// Whether the shapes or the colors change enough at `at` for a flash to start or end there.
+pub fn is_abrupt(frames: [Frame], at: Int) -> Bool {
+  require 0 < at < frames.size
+
+  not (frames[at].change < picture.large_difference
+    and recoloring(frames[at - 1], frames[at]) < picture.large_difference)
 }
 
 // Finds the frames on either side of a change that are most alike, if they're alike enough.
@@ -60,6 +65,7 @@ fn find_return(frames: [Frame], at: Int, longest: u8) -> (Int, Int)? {
     if frames[before].is_flash { continue }
 
     for after in max(at, before + 2)..min(before + longest + 2, frames.size) {
+      if frames[before + 1..after].any(other => frames[before].gives_way_to(other)) { break }
       if frames[before].picture.is_same(frames[after].picture) { return (before, after) }
 
       // A large change comes near the start or the end of a flash. Trying every other pair too
@@ -79,6 +85,15 @@ fn find_return(frames: [Frame], at: Int, longest: u8) -> (Int, Int)? {
   }
 
   best
+}
+
+// Whether the picture at `after` is the one at `before`, as far as a flash between lets that be
+// told.
+pub fn comes_back(frames: [Frame], before: Int, after: Int) -> Bool {
+  require 0 <= before < after < frames.size
+
+  drift = picture.difference(frames[before].picture, frames[after].picture)
+  is_same_scene(frames[before], drift, recoloring(frames[before], frames[after]))
 }
 
 // Unrelated pictures can differ by little more than this.

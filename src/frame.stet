@@ -9,6 +9,8 @@ pub data Frame {
   // How much its picture differs from that of the frame before.
   change: F64,
   is_flash: Bool = false,
+  // It takes turns with another picture next to a cut, and looks more like a flash than that does.
+  gives_way: Bool = false,
   role: Role = :shot,
 }
 
@@ -19,6 +21,10 @@ pub fn Frame.candidate(self) -> Candidate {
   Candidate { colors: @picture.colors, sharpness: @picture.sharpness, is_flash: @is_flash }
 }
 
+pub fn Frame.gives_way_to(self, other: Frame) -> Bool {
+  @gives_way and @picture.tone.is_likelier_flash(other.picture.tone)
+}
+
 // Whether the change at `at` leads into, through or out of a flash.
 pub fn touches_flash(frames: [Frame], at: Int) -> Bool {
   require 0 <= at < frames.size
@@ -26,12 +32,19 @@ pub fn touches_flash(frames: [Frame], at: Int) -> Bool {
   frames[at].is_flash or (at > 0 and frames[at - 1].is_flash)
 }
 
-// `after` has the same frames as `before`, and none has stopped being a flash.
-pub spec fn is_marked_up(before: [Frame], after: [Frame]) -> Bool {
+// `after` has the same frames as `before`, however they've been judged.
+pub spec fn is_same_film(before: [Frame], after: [Frame]) -> Bool {
   after.size == before.size and every at in 0..after.size {
     identical(after[at].picture, before[at].picture)
       and identical(after[at].change, before[at].change)
-      and (after[at].is_flash or not before[at].is_flash)
+  }
+}
+
+// The same, and none has stopped being a flash or giving way.
+pub spec fn is_marked_up(before: [Frame], after: [Frame]) -> Bool {
+  is_same_film(before, after) and every at in 0..after.size {
+    (after[at].is_flash or not before[at].is_flash)
+      and (after[at].gives_way or not before[at].gives_way)
   }
 }
 

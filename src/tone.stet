@@ -29,6 +29,11 @@ pub fn Tone.of(light: [F32]) -> Tone {
 // Whether there's nothing to see but one flat level and some grain.
 pub fn Tone.is_blank(self) -> Bool { @contrast < 2.0 }
 
+// Of two pictures that take turns, a flat one is the flash, and otherwise the brighter one is.
+pub fn Tone.is_likelier_flash(self, other: Tone) -> Bool {
+  if @is_blank() != other.is_blank() { @is_blank() } else { @mean > other.mean }
+}
+
 // The root mean square of each pixel's distance from a flat level. It grows evenly through a fade
 // from that level, and hardly changes when things move.
 pub fn Tone.distance_from(self, level: F64) -> F64 { (@mean - level).hypot(@contrast) }

@@ -4,8 +4,9 @@ import ./cuts
 import ./dissolves
 import ./fades
 import ./flashes { is_checked, never_returns }
-import ./frame { Frame, is_marked_up }
+import ./frame { Frame, is_same_film }
 import ./picture { Picture }
+import ./volleys
 
 // The most frames in a flash and in a transition.
 pub data Limits { flash: u8, transition: u16 }
@@ -60,7 +61,7 @@ pub fn Window.push(edit self, take current: Picture) -> Frame? {
     never_returns(@film(), old @released.size, @limits.flash)
   }
 
-  claim is_marked_up((old self).film(), @film()[..@film().size - 1])
+  claim is_same_film((old self).film(), @film()[..@film().size - 1])
   claim identical(@film()[@film().size - 1].picture, old current)
 
   change = if @frames.last() is some(last) {
@@ -80,14 +81,14 @@ pub fn Window.push(edit self, take current: Picture) -> Frame? {
 
 // Judges the frames that were waiting for more to arrive, and returns all that are left.
 pub fn Window.finish(take self) -> List<Frame> {
-  claim is_marked_up(old @frames, result)
+  claim is_same_film(old @frames, result)
   claim has_no_flash_cut(old @released, result, old @limits.flash)
 
   Window { limits, frames, released } = take self
   var rest = frames
   for newest in rest.size..rest.size + limits.delay() {
     // The search for flashes stays ahead of the search for cuts, as it does in `push`.
-    invariant is_marked_up(old @frames, rest)
+    invariant is_same_film(old @frames, rest)
     invariant every at in 0..newest - limits.flash { is_checked(rest, at, limits.flash) }
     invariant has_no_flash_cut(released, rest, limits.flash)
 
@@ -103,7 +104,7 @@ fn judge(edit frames: [Frame], newest: Size, limits: Limits, released: ProofOnly
   proved require released.is_empty() or newest >= limits.delay()
   proved require every at in 0..newest - limits.flash { is_checked(frames, at, limits.flash) }
   proved require has_no_flash_cut(released, frames, limits.flash)
-  claim is_marked_up(old frames, frames)
+  claim is_same_film(old frames, frames)
   claim every at in 0..newest + 1 - limits.flash { is_checked(frames, at, limits.flash) }
   claim has_no_flash_cut(released, frames, limits.flash)
   claim every at in 0..frames.size {
@@ -116,11 +117,25 @@ fn judge(edit frames: [Frame], newest: Size, limits: Limits, released: ProofOnly
   if 0 <= flash_at < frames.size { flashes.mark(edit frames, flash_at, limits.flash) }
 
   cut_at = newest - limits.cut_lag()
-  if 0 <= cut_at < frames.size and cuts.is_cut(frames, cut_at) { frames[cut_at].role = :cut }
+  if 0 <= cut_at < frames.size { mark_cut(edit frames, cut_at) }
 
   gradual_at = newest - limits.gradual_lag()
   if 0 <= gradual_at < frames.size {
+    if volleys.settle(edit frames, gradual_at, limits.flash, flash_at) {
+      for at in gradual_at + 1..min(flash_at + 1, frames.size) {
+        flashes.mark(edit frames, at, limits.flash)
+      }
+
+      for at in gradual_at + 1..min(cut_at + 1, frames.size) { mark_cut(edit frames, at) }
+    }
+
     fades.mark(edit frames, gradual_at, limits.transition)
     dissolves.mark(edit frames, gradual_at, limits.transition)
   }
+}
+
+fn mark_cut(edit frames: [Frame], at: Int) {
+  require 0 <= at < frames.size
+
+  if frames[at].role == :shot and cuts.is_cut(frames, at) { frames[at].role = :cut }
 }

@@ -1,5 +1,4 @@
-// Draws films in which flashes come thick and fast around the cuts, and expects the edit that each
-// was made from.
+// Films in which flashes come thick and fast around the cuts.
 
 import ./footage { Clip, Image, Scene, black, cool, flat, hold, lit, transitions, warm, white }
 
@@ -12,6 +11,46 @@ fn image_of(look: Look) -> Image {
     :black_out => flat(black)
     :glare => Scene.new(99, [200, 215, 200]).view()
   }
+}
+
+// A dim picture and a bright one, which take turns for three frames and two.
+fn turns(count: Int) -> Clip { (dim(3) + bright(2)).repeat(count) }
+
+fn dim(count: Int) -> Clip { Scene.new(2, cool).still(count) }
+fn bright(count: Int) -> Clip { hold(image_of(:glare), count) }
+fn other(count: Int) -> Clip { Scene.new(1, warm).still(count) }
+
+test "of two pictures that take turns after a cut, the brighter is the flash" {
+  count = each(1, 5, 60)
+  expect transitions(other(12) + bright(2) + turns(count) + dim(12)) == "cut 12, cut 14"
+}
+
+test "that's so even if the brighter is the one that stays, which puts the cut in the wrong place" {
+  expect transitions(other(12) + turns(2) + bright(12)) == "cut 12, cut 20"
+}
+
+test "a picture that had the shot is the flash, if it takes turns with the next one and leaves" {
+  (first, count) = (image_of(each(Look.all)), each(1, 12))
+  expect transitions(hold(first, 12) + (dim(3) + hold(first, 2)).repeat(count) + dim(12))
+    == "cut 12"
+}
+
+test "flashes within one shot make no cut, however long they go on" {
+  expect transitions(bright(12) + turns(60) + bright(12)) == ""
+  expect transitions(bright(2) + turns(each(1, 60))) == ""
+  expect transitions(other(12) + bright(2) + turns(each(1, 16)) + bright(12)) == "cut 12"
+}
+
+test "a shot between two flashes that look alike is found, and is represented by its own picture" {
+  flash = [flat(white)]
+  film = other(12) + (flash + dim(4)).repeat(3) + flash + other(12)
+  expect transitions(film) == "cut 12, cut 13, cut 27, cut 28"
+  expect footage.divide(film).filter_map(segment => segment.representative).map(at => film[at])
+    == other(1) + flash + dim(1) + flash + other(1)
+}
+
+test "a film may open on a flash" {
+  expect transitions(bright(2) + turns(2) + dim(12)) == "cut 2"
 }
 
 type FlashLength = Int where 1 <= it <= 6

@@ -1,0 +1,100 @@
+// Settles which of two pictures is the flash, where they take turns next to a cut. The search for
+// flashes takes whichever came first for the shot, since it can't yet see how the turns end.
+
+import ./cuts
+import ./flashes
+import ./frame { Frame }
+
+// How a volley ends. A picture that `stays` does so for longer than a flash could.
+type Ending = stays | cut | film_ends | out_of_sight
+
+// A run of flashes and of brief returns to one picture.
+data Volley {
+  // Where one picture takes over from another. The last is where the volley ends.
+  turns: List<Int>,
+  ending: Ending,
+}
+
+// If flashes follow the frame at `at`, but it's that picture which is really the flash, makes it
+// give way and returns true. The flashes and cuts after `at` are then forgotten, and have to be
+// found again. Flashes have been looked for up to position `searched`.
+pub fn settle(edit frames: [Frame], at: Int, longest: u8, searched: Int) -> Bool {
+  require 0 <= at < frames.size
+
+  if not is_before_unlikely_flash(frames, at) { return false }
+
+  volley = follow(frames, at, longest, searched)
+  if not is_mistaken(frames, at, volley, longest) { return false }
+
+  for edit frame in frames[max(at + 1 - longest, 0)..(volley.turns.last() else at + 1)] {
+    if not frame.is_flash { frame.gives_way = true }
+  }
+
+  for edit frame in frames[at + 1..] {
+    frame.is_flash = false
+    if frame.role == :cut { frame.role = :shot }
+  }
+
+  true
+}
+
+// Whether a flash starts just after `at`, and has a picture that's less like a flash than that one.
+fn is_before_unlikely_flash(frames: [Frame], at: Int) -> Bool {
+  require 0 <= at < frames.size
+
+  if frames[at].is_flash { return false }
+  for next in frames[at + 1..] {
+    if not next.is_flash { break }
+    if frames[at].picture.tone.is_likelier_flash(next.picture.tone) { return true }
+  }
+
+  false
+}
+
+fn follow(frames: [Frame], at: Int, longest: u8, searched: Int) -> Volley {
+  require 0 <= at < frames.size
+
+  var turns = List<Int>()
+  for next in at + 1..frames.size {
+    if next - (turns.last() else at + 1) > longest { return Volley { turns, ending: :stays } }
+
+    if frame.touches_flash(frames, next) {
+      if flashes.is_abrupt(frames, next) { turns.push(next) }
+    } else if cuts.is_cut(frames, next) {
+      turns.push(next)
+      return Volley { turns, ending: if next <= searched { :cut } else { :out_of_sight } }
+    }
+  }
+
+  if frames.size - (turns.last() else at + 1) > longest { return Volley { turns, ending: :stays } }
+  turns.push(frames.size)
+  Volley { turns, ending: if searched >= frames.size { :film_ends } else { :out_of_sight } }
+}
+
+// Whether the first picture, which is the likelier flash, has no better claim to be the shot.
+fn is_mistaken(frames: [Frame], at: Int, volley: Volley, longest: u8) -> Bool {
+  require 0 <= at < frames.size
+
+  // The flashes are all within one shot, whatever they show.
+  if volley.ending == :stays { return false }
+
+  first = volley.turns.first() else return false
+  for start in reverse max(first - longest, 0)..at + 1 {
+    if frames[start].role == :cut { return true }
+    if frames[start].is_flash { break }
+  }
+
+  // A picture that had the shot to itself gives way only to one that takes it over.
+  volley.ending == :cut and (first <= longest or is_taken_over(frames, volley.turns))
+}
+
+// Whether the other picture comes back after each turn of the first, including its last.
+fn is_taken_over(frames: [Frame], turns: [Int]) -> Bool {
+  for turn in 1..turns.size {
+    (start, end) = (turns[turn - 1], turns[turn])
+    if frames[start..end].all(frame => frame.is_flash) { continue }
+    if not flashes.comes_back(frames, start - 1, end) { return false }
+  }
+
+  true
+}
