@@ -67,6 +67,21 @@ test "lightning that strikes twice in the dark is no transition" {
   expect transitions(hold(dark, 48) + strike + hold(dark, 2) + strike + hold(dark, 48)) == ""
 }
 
+test "a flash between two scenes with the same colors doesn't hide the cut" {
+  (first, second, third) = (Scene.new(1, warm), Scene.new(2, warm), Scene.new(3, warm))
+  flash = [flat(white)]
+  expect transitions(first.still(12) + second.still(3) + flash + third.still(12))
+    == "cut 12, cut 15, cut 16"
+  expect transitions(first.still(12) + flash + first.still(2) + flash + third.still(12))
+    == "cut 15, cut 16"
+}
+
+test "a scene that never looks the same twice may have a flash just after a cut or another flash" {
+  var busy = churn(24, cool)
+  for at in [1, 8, 10, 12, 14] { busy[at] = flat(white) }
+  expect transitions(Scene.new(1, warm).still(12) + busy) == "cut 12"
+}
+
 type Look = plain(u8) | static(u8) | scenery(u8)
 type Flash = List<Look> where 1 <= it.size <= 6
 type Pause = Int where 1 <= it <= 30
