@@ -1,7 +1,7 @@
 // Looks a short way ahead to see whether a change lasts.
 
 import ./colors
-import ./frame { Frame }
+import ./frame { Frame, Step }
 import ./picture
 
 // The frames at `before` and `after` could be on either side of a flash that explains the change
@@ -74,11 +74,14 @@ fn find_return(frames: [Frame], at: Int, longest: u8) -> (Int, Int)? {
 
       drift = picture.difference(frames[before].picture, frames[after].picture)
       recolored = recoloring(frames[before], frames[after])
-      if not is_same_scene(frames[before], drift, recolored) { continue }
+      if not is_same_scene(frames[before].change, drift, recolored) { continue }
 
+      // The scene's own motion takes longer to measure, so it's left to the last.
       difference = max(drift, recolored)
       between = frames[min(at, after - 1)]
-      if difference < least and stands_out(frames[before], between, frames[after], difference) {
+      if difference < least
+          and stands_out(frames[before], between, frames[after], difference)
+          and comes_back(frames, before, after, longest) {
         (best, least) = ((before, after), difference)
       }
     }
@@ -89,11 +92,41 @@ fn find_return(frames: [Frame], at: Int, longest: u8) -> (Int, Int)? {
 
 // Whether the picture at `after` is the one at `before`, as far as a flash between lets that be
 // told.
-pub fn comes_back(frames: [Frame], before: Int, after: Int) -> Bool {
+pub fn comes_back(frames: [Frame], before: Int, after: Int, longest: u8) -> Bool {
   require 0 <= before < after < frames.size
 
   drift = picture.difference(frames[before].picture, frames[after].picture)
-  is_same_scene(frames[before], drift, recoloring(frames[before], frames[after]))
+  recolored = recoloring(frames[before], frames[after])
+  is_same_scene(0.0, drift, recolored)
+    or is_same_scene(motion(frames, before, after, longest), drift, recolored)
+}
+
+// How much the scene changes in a frame, going into a flash that lies between `before` and `after`.
+// One change by itself may be a cut, so it counts only as far as another nearby bears it out.
+fn motion(frames: [Frame], before: Int, after: Int, longest: u8) -> F64 {
+  require 0 <= before < after < frames.size
+
+  earlier = changes_in_scene(frames, before, -1, longest)
+  others = changes_in_scene(frames, after, 1, longest) + earlier[min(1, earlier.size)..]
+  min(earlier.first() else frames[before].change, others.max() else 0.0)
+}
+
+// The changes over the next two steps from `from`, in the direction of `step`. Frames with other
+// colors are passed over, as they're of another flash or another shot.
+fn changes_in_scene(frames: [Frame], from: Int, step: Step, longest: u8) -> List<F64> {
+  require 0 <= from < frames.size
+
+  var changes = List<F64>(), last = from
+  for distance in 1..Int(longest) + 3 {
+    next = from + distance * step
+    if not 0 <= next < frames.size or changes.size == 2 { break }
+    if recoloring(frames[last], frames[next]) >= picture.large_difference { continue }
+
+    changes.push(picture.difference(frames[last].picture, frames[next].picture))
+    last = next
+  }
+
+  changes
 }
 
 // Unrelated pictures can differ by little more than this.
@@ -105,9 +138,9 @@ const restless_change = 0.15
 const max_restless_recoloring = 0.15
 
 // A scene that was moving goes on moving behind a flash, so it comes back less like itself.
-fn is_same_scene(before: Frame, drift: F64, recolored: F64) -> Bool {
-  drift < min(picture.large_difference + 2.0 * before.change, max_drift)
-    or (before.change >= restless_change and recolored < max_restless_recoloring)
+fn is_same_scene(change: F64, drift: F64, recolored: F64) -> Bool {
+  drift < min(picture.large_difference + 2.0 * change, max_drift)
+    or (change >= restless_change and recolored < max_restless_recoloring)
 }
 
 // Whether a frame is further from two others than they are from each other, which is `difference`.

@@ -85,15 +85,15 @@ fn is_mistaken(frames: [Frame], at: Int, volley: Volley, longest: u8) -> Bool {
   }
 
   // A picture that had the shot to itself gives way only to one that takes it over.
-  volley.ending == :cut and (first <= longest or is_taken_over(frames, volley.turns))
+  volley.ending == :cut and (first <= longest or is_taken_over(frames, volley.turns, longest))
 }
 
 // Whether the other picture comes back after each turn of the first, including its last.
-fn is_taken_over(frames: [Frame], turns: [Int]) -> Bool {
+fn is_taken_over(frames: [Frame], turns: [Int], longest: u8) -> Bool {
   for turn in 1..turns.size {
     (start, end) = (turns[turn - 1], turns[turn])
     if frames[start..end].all(frame => frame.is_flash) { continue }
-    if not flashes.comes_back(frames, start - 1, end) { return false }
+    if not flashes.comes_back(frames, start - 1, end, longest) { return false }
   }
 
   true
