@@ -82,6 +82,24 @@ test "a scene that never looks the same twice may have a flash just after a cut 
   expect transitions(Scene.new(1, warm).still(12) + busy) == "cut 12"
 }
 
+test "flashes at both ends of a short shot don't make its scene seem too busy for a cut" {
+  (first, second, third) = (Scene.new(1, warm), Scene.new(2, cool), Scene.new(3, warm))
+  film = first.still(12) + [flat(white)] + second.still(3) + [flat(each(white, black))]
+  expect transitions(film + third.still(12)) == "cut 12, cut 13, cut 16, cut 17"
+}
+
+test "a flash soon after a cut to a streaky picture doesn't make the cut a whip pan" {
+  streaks = Scene.new(2, warm).smear(0, 30)
+  film = Scene.new(1, warm).still(12) + hold(streaks, 8) + [flat(white)] + hold(streaks, 12)
+  expect transitions(film) == "cut 12"
+}
+
+test "a flash between two pictures isn't a dissolve" {
+  seed = each(8, 20, 22)
+  film = Scene.new(seed, warm).still(12) + [flat(white)] + Scene.new(seed + 1, warm).still(12)
+  expect transitions(film) == "cut 12, cut 13"
+}
+
 type Look = plain(u8) | static(u8) | scenery(u8)
 type Flash = List<Look> where 1 <= it.size <= 6
 type Pause = Int where 1 <= it <= 30
