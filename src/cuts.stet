@@ -56,7 +56,8 @@ fn is_edge_of_whip_pan(frames: [Frame], at: Int) -> Bool {
 // Whether `smeared` is much more streaked than `sharp`, and than some frame on its other side.
 fn is_passing_smear(smeared: Picture, sharp: Picture, beyond: [Frame]) -> Bool {
   limit = smeared.streakiness / 1.5
-  sharp.streakiness < limit and beyond.any(frame => frame.picture.streakiness < limit)
+  sharp.streakiness < limit
+    and beyond.any(frame => not is_flash_like(frame) and frame.picture.streakiness < limit)
 }
 
 fn lasting_changes(frames: [Frame], start: Int, end: Int) -> List<F64> {
@@ -64,10 +65,15 @@ fn lasting_changes(frames: [Frame], start: Int, end: Int) -> List<F64> {
 
   var changes = List<F64>()
   for at in start..end {
-    if not frame.touches_flash(frames, at) { changes.push(frames[at].change) }
+    if not frames[max(at - 1, 0)..=at].any(is_flash_like) { changes.push(frames[at].change) }
   }
 
   changes
+}
+
+// A flash between two shots is a shot too, but it says no more of how busy they are than any other.
+fn is_flash_like(frame: Frame) -> Bool {
+  frame.is_flash or frame.gives_way or frame.picture.tone.is_blank()
 }
 
 // The third largest of some changes, or 0 if there are fewer. That overlooks two other cuts, and

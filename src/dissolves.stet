@@ -11,7 +11,7 @@ pub fn mark(edit frames: [Frame], at: Int, longest: u16) {
   require 0 <= at < frames.size
   claim frame.adds_no_cut(old frames, frames)
 
-  if frames[at].role is :fade | :dissolve or frames[at].is_flash { return }
+  if frames[at].role == :dissolve or not is_usable(frames[at]) { return }
 
   radius = find_radius(frames, at, longest) else return
 
