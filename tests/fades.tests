@@ -1,4 +1,4 @@
-import ./footage { Clip, Scene, black, blend, cool, flat, hold, transitions, warm, white }
+import ./footage { Clip, Scene, black, blend, cool, flat, hold, lit, transitions, warm, white }
 import ../src/thumbnail { Color }
 
 fn fade_out(clip: Clip, color: Color) -> Clip { blend(clip, hold(flat(color), clip.size)) }
@@ -58,4 +58,28 @@ test "a picture that slides up into an empty frame isn't a fade" {
   size = strip.size / 2
   slide = List.filled_by(55, row => copy strip[row * footage.stride..][..size])
   expect not transitions(hold(flat(black), 10) + slide).contains("fade")
+}
+
+test "a dip with no blank frame is one fade" {
+  (first, second, color) = (Scene.new(3, warm), Scene.new(4, cool), each(black, white))
+  dip = fade_out(first.still(12), color) + fade_in(second.still(12), color)
+  expect transitions(first.still(48) + dip + second.still(48)) == "fade 48-72"
+}
+
+test "a fade out with no blank frame may end with a cut" {
+  (first, second) = (Scene.new(1, warm), Scene.new(2, cool))
+  expect transitions(first.still(48) + fade_out(first.still(12), black) + second.still(48))
+    == "fade 48-60"
+}
+
+test "a film may open and close with a fade that has no blank frame" {
+  scene = Scene.new(1, warm)
+  film = fade_in(scene.still(12), black) + scene.still(48) + fade_out(scene.still(12), black)
+  expect transitions(film) == "fade 0-12, fade 60-72"
+}
+
+test "a light that dims to half isn't a fade" {
+  room = Scene.new(1, warm).view()
+  dim = lit(room, 50)
+  expect transitions(hold(room, 48) + blend(hold(room, 12), hold(dim, 12)) + hold(dim, 48)) == ""
 }
