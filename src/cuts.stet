@@ -65,15 +65,22 @@ fn lasting_changes(frames: [Frame], start: Int, end: Int) -> List<F64> {
 
   var changes = List<F64>()
   for at in start..end {
-    if not frames[max(at - 1, 0)..=at].any(is_flash_like) { changes.push(frames[at].change) }
+    if not is_flash_edge(frames[max(at - 1, 0)], frames[at]) { changes.push(frames[at].change) }
   }
 
   changes
 }
 
-// A flash between two shots is a shot too, but it says no more of how busy they are than any other.
+// A flash between two shots is a shot too, but it says no more of those scenes than any other does.
 fn is_flash_like(frame: Frame) -> Bool {
   frame.is_flash or frame.gives_way or frame.picture.tone.is_blank()
+}
+
+// Blank frames that keep changing are a busy scene of their own, as at the bottom of a fade.
+fn is_flash_edge(before: Frame, after: Frame) -> Bool {
+  if before.is_flash or after.is_flash { return true }
+  if before.picture.tone.is_blank() and after.picture.tone.is_blank() { return false }
+  is_flash_like(before) or is_flash_like(after)
 }
 
 // The third largest of some changes, or 0 if there are fewer. That overlooks two other cuts, and

@@ -11,6 +11,11 @@ test "there's a cut between two plain cards" {
   expect transitions(hold(flat(warm), 10) + hold(flat(cool), 10)) == "cut 10"
 }
 
+test "a plain card that changes its level in every frame isn't a run of cuts" {
+  film = List.filled_by(24, at => flat([u8(90 + 12 * (at - 6).clamp(0, 12)); 3]))
+  expect transitions(film) == ""
+}
+
 test "there's a cut between two scenes with the same colors" {
   expect transitions(Scene.new(1, warm).still(10) + Scene.new(each(2..6), warm).still(10))
     == "cut 10"
