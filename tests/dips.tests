@@ -1,0 +1,100 @@
+// Draws short fades, which may have no blank frame, and changes of light that aren't fades.
+
+import ./footage { Clip, Image, Scene, cool, hold, transitions, warm }
+import ../src/thumbnail { Color }
+
+// What's left of an image when it has faded toward a color.
+fn faded(image: Image, color: Color, share_left: F64) -> Image {
+  List.filled_by(image.size, at => {
+    thumbnail.to_byte(F64(image[at]) * share_left + F64(color[at % 3]) * (1.0 - share_left))
+  })
+}
+
+type Tenths = Int where 1 <= it <= 10
+
+// Some frames that come up from a flat color in even steps, starting `offset` of a step from it.
+data Ramp { length: Length, offset: Tenths }
+type Length = Int where 2 <= it <= 14
+
+// A picture that comes up along a ramp, if there is one, and then stays for eight frames.
+fn rise(scene: Scene, speed: Int, color: Color, ramp: Ramp?) -> Clip {
+  Ramp { length, offset } = ramp else return scene.pan(8, speed)
+  var clip = scene.pan(length + 8, speed)
+  for at in 0..length {
+    clip[at] = faded(clip[at], color, F64(10 * at + offset) / F64(10 * length + offset))
+  }
+
+  clip
+}
+
+type Speed = Int where 0 <= it <= 1
+type Sides = both(Ramp, Ramp) | only_out(Ramp) | only_in(Ramp)
+
+test "a steady fade has all of its partly faded frames, wherever its flat moment falls" (
+  color: Color,
+  sides: Sides,
+  speed: Speed,
+  is_doubled: Bool,
+  is_alone: Bool,
+) {
+  (out, back): (Ramp?, Ramp?) = match sides {
+    :both(one, other) => (one, other)
+    :only_out(ramp) => (ramp, none)
+    :only_in(ramp) => (none, ramp)
+  }
+
+  // The side that doesn't fade has another shot, or else it's an end of the film.
+  first = if out is none and is_alone {
+    Clip()
+  } else {
+    rise(Scene.new(3, warm), speed, color, out).reversed()
+  }
+
+  second = if back is none and is_alone {
+    Clip()
+  } else {
+    rise(Scene.new(4, cool), speed, color, back)
+  }
+
+  (start, end) = (first.size - (out?.length else 0), first.size + (back?.length else 0))
+  copies = if is_doubled { 2 } else { 1 }
+  expect transitions((first + second).flat_map(image => hold(image, copies)))
+    == "fade {copies * start}-{copies * end}"
+}
+
+type Percent = Int where 20 <= it <= 90
+
+test "a light that changes part of the way and stays is no transition" (
+  level: Percent,
+  length: Length,
+  is_rising: Bool,
+) {
+  room = Scene.new(3, warm).view()
+  film = List.filled_by(length + 16, at => {
+    done = F64((at - 8).clamp(0, length)) / F64(length)
+    faded(room, footage.black, 1.0 - done * F64(100 - level) / 100.0)
+  })
+
+  expect transitions(if is_rising { film.reversed() } else { film }) == ""
+}
+
+test "a picture that's two steps short of flat when it's cut hasn't faded" (
+  color: Color,
+  length: Length,
+) {
+  fall = rise(Scene.new(3, warm), 0, color, Ramp { length, offset: 10 })[1..].reversed()
+  expect transitions(fall + Scene.new(4, cool).still(8)) == "cut {fall.size}"
+}
+
+type Brief = Int where 1 <= it <= 3
+
+test "a dip that's as brief as a flash, and comes back to the same picture, is no transition" (
+  color: Color,
+  down: Brief,
+  up: Brief,
+) {
+  room = Scene.new(3, warm).view()
+  fall = List.filled_by(down, at => faded(room, color, F64(down - at) / F64(down + 1)))
+  climb = List.filled_by(up, at => faded(room, color, F64(at + 1) / F64(up + 1)))
+  expect transitions(hold(room, 8) + fall + climb + hold(room, 8)) == ""
+}
