@@ -97,6 +97,8 @@ pub data Mix {
   spread: Int,
   // How much is still wrong if each block takes just the one of the two that fits it better.
   unmixed: Int,
+  // How much is still wrong if one of the two is taken at half strength, and the other is left out.
+  halved: Int,
 }
 
 // In fewer pixels than this, unrelated pictures can fit by chance.
@@ -110,10 +112,13 @@ pub simd fn unmix(mixed: Texture, a: Texture, a_pan: Shift, b: Texture, b_pan: S
   if (extent % width + block_width) * (extent / width + block_height) < min_mix_area { return none }
 
   var rest = flat, total = 0, unexplained = 0, spread = 0, unmixed = 0
+  var half_of_a = 0, half_of_b = 0
   for corner in corners {
     // Take one layer away to find the other, and then look again at the first.
     peel(edit rest, mixed, corner, flat, corner)
     var in_a = best_fit_with_pan(rest, corner, a, a_pan)
+    half_of_a += in_a.error
+    half_of_b += best_fit_with_pan(rest, corner, b, b_pan).error
     peel(edit rest, mixed, corner, a, in_a.corner)
     in_b = best_fit_with_pan(rest, corner, b, b_pan)
     peel(edit rest, mixed, corner, b, in_b.corner)
@@ -126,7 +131,7 @@ pub simd fn unmix(mixed: Texture, a: Texture, a_pan: Shift, b: Texture, b_pan: S
     unmixed += 2 * Int(min(only_a.error, best_fit_with_pan(mixed, corner, b, b_pan).error))
   }
 
-  Mix { total, unexplained, spread, unmixed }
+  Mix { total, unexplained, spread, unmixed, halved: min(half_of_a, half_of_b) }
 }
 
 // Writes what the other layer of a block would be, if one is the block of `layer` at `from`.

@@ -68,6 +68,9 @@ const grain_total = 0.12 * F64(blocks.full_total)
 const max_blend_energy = 0.85
 const min_spread = 0.65
 
+// If half of one picture fits this much better by itself than with the other, it has only dimmed.
+const min_halved_error = 0.75
+
 // Whether `middle` is a double exposure of two different pictures, with about half of each. A pan
 // or a wipe isn't, because each part of it is in only one of them, or is the same in both.
 // The mix may leave `max_unexplained` of the error that the better picture would leave by itself.
@@ -86,6 +89,7 @@ pub fn is_blend(before: Picture, middle: Picture, after: Picture, max_unexplaine
   ) else return false
   F64(mix.spread) > min_spread * F64(mix.total)
     and F64(mix.unexplained) < max_unexplained * F64(mix.unmixed)
+    and F64(mix.halved) > min_halved_error * F64(mix.unexplained)
 }
 
 // Whether two pictures are alike once the fainter is brought up to the strength of the other.

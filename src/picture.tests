@@ -21,6 +21,7 @@ test "a pan, a wipe, a change of light and a third scene aren't blends" {
   expect not looks_blended(first, scene.view(45), scene.view(90))
   expect not looks_blended(first, scene.smear(30, 30), scene.view(90))
   expect not looks_blended(first, first[..first.size / 2] + second[first.size / 2..], second)
+  expect not looks_blended(first, lit(first, each(40, 50, 60)), second)
   expect not looks_blended(lit(first, 10), lit(first, 55), first)
   expect not looks_blended(first, lit(Scene.new(3, green).view(), 60), second)
 }
