@@ -14,50 +14,62 @@ pub fn mark(edit frames: [Frame], at: Int, longest: u16) {
   if not is_blank(frames[at]) { return }
 
   for step in [-1, 1] {
-    ramp = ramp_length(frames, at, step, longest)
-    if ramp == 0 { continue }
+    if not 0 <= at + step < frames.size or is_blank(frames[at + step]) { continue }
 
-    hold = hold_length(frames, at, -step, longest)
-    (start, end) = if step > 0 { (at + 1 - hold, at + 1 + ramp) } else { (at - ramp, at + hold) }
-
-    // A flash that whites out the picture and dies away has the shape of a fade.
-    flash_count = frames[start..end].count(frame => frame.is_flash)
-    lit_count = frames[start..end].count(frame => not (frame.is_flash or is_blank(frame)))
-    if lit_count <= flash_count { continue }
-
-    frame.mark_transition(edit frames, start, end, :fade)
+    found = find_from_blank(frames, at, step, longest)
+    if found is some((start, end)) { frame.mark_transition(edit frames, start, end, :fade) }
   }
 }
 
 fn is_blank(frame: Frame) -> Bool { frame.picture.tone.is_blank() }
 
+// Returns the start and end of a fade whose picture emerges from the blank frame at `at`, in the
+// direction of `step`.
+fn find_from_blank(frames: [Frame], at: Int, step: Step, longest: u16) -> (Int, Int)? {
+  require 0 <= at < frames.size, 0 <= at + step < frames.size
+
+  ramp = climb(frames, at, step, frames[at].picture.tone.mean, longest)
+  top = ramp.size - 1
+  if top < 2 or not is_dimmed(ramp[(top + 2) / 3], ramp[top]) { return none }
+  if ramp[top].contrast <= 2.0 * ramp[0].contrast { return none }
+
+  (start, end) = span(at, step, hold_length(frames, at, -step, longest), top)
+
+  // A flash that whites out the picture and dies away has the shape of a fade.
+  flash_count = frames[start..end].count(frame => frame.is_flash)
+  lit_count = frames[start..end].count(frame => not (frame.is_flash or is_blank(frame)))
+  if lit_count <= flash_count { none } else { (start, end) }
+}
+
+// The start and end of a fade whose picture is whole `top` steps from `at`, and which has `hold`
+// frames from `at` on in the other direction.
+fn span(at: Int, step: Step, hold: Int, top: Int) -> (Int, Int) {
+  if step > 0 { (at + 1 - hold, at + top) } else { (at + 1 - top, at + hold) }
+}
+
+// A fade dims the whole picture. If its range is there from the start, then something is moving
+// into an empty frame, as rolling credits do.
+fn is_dimmed(early: Tone, whole: Tone) -> Bool { early.range < 0.75 * whole.range }
+
 // A ramp ends where the picture grows at less than this share of its average rate.
 const least_rate = 0.4
 
-// Counts the partly faded frames that lead away from the blank one at `at`, in the direction of
-// `step`.
-fn ramp_length(frames: [Frame], at: Int, step: Step, longest: u16) -> Int {
-  require 0 <= at < frames.size
-  claim result >= 0 and 0 <= at + result * step < frames.size
-
-  next = frames.get(at + step) else return 0
-  if is_blank(next) { return 0 }
+// Follows a picture as it emerges from a flat level, from `at` in the direction of `step`. Returns
+// the tone of each frame, up to and including the first that's whole.
+fn climb(frames: [Frame], at: Int, step: Step, level: F64, longest: u16) -> List<Tone> {
+  require 0 <= at < frames.size, 0 <= at + step < frames.size
+  claim result.size >= 2 and 0 <= at + (result.size - 1) * step < frames.size
 
   // A cut ends a ramp, but in a short one the first step is large enough to look like a cut.
-  var tones: List<Tone> = [frames[at].picture.tone, next.picture.tone]
+  var tones: List<Tone> = [frames[at].picture.tone, frames[at + step].picture.tone]
   while tones.size < Int(longest) + 3 and can_step(frames, at + (tones.size - 1) * step, step) {
     invariant tones.size >= 2 and 0 <= at + (tones.size - 1) * step < frames.size
 
     tones.push(frames[at + tones.size * step].picture.tone)
   }
 
-  top = find_top(tones.map(tone => tone.distance_from(tones[0].mean)))
-  if top < 2 { return 0 }
-
-  // A fade dims the whole picture. If its range is there from the start, then something is moving
-  // into an empty frame, as rolling credits do.
-  is_dimmed = tones[(top + 2) / 3].range < 0.75 * tones[top].range
-  if is_dimmed and tones[top].contrast > 2.0 * tones[0].contrast { top - 1 } else { 0 }
+  tones.truncate(find_top(tones.map(tone => tone.distance_from(level))) + 1)
+  tones
 }
 
 // Returns where some levels stop rising. A repeated frame or a movement can stall them for a
