@@ -9,6 +9,8 @@ These are the answers that were chosen, for the owner to confirm.
 - **What if two pictures take turns for longer than the finder looks ahead?** That's about four
   seconds. README.md says where the cuts then go. To do better, it would have to hold back frames
   and answers for as long as the turns went on.
+- **Is it a fade or a light, if a picture dims to within one step of black and then stays there?** A
+  fade if a tenth of its contrast or less is left, and otherwise a light.
 
 ## Rules that must always hold
 1. Every frame that I push belongs to exactly one shot or transition. None is lost or counted twice.
@@ -18,6 +20,7 @@ These are the answers that were chosen, for the owner to confirm.
 4. My cuts, fades and dissolves are found, and a quick pan isn't taken for one.
 5. A frame that's refused changes nothing, and no picture crashes my tool.
 6. Flashes don't hide a real cut, and two that look alike don't move one.
+7. A fade is reported as a fade, even if none of its frames is fully blank.
 
 ## Other rules
 - A brief flash is a quarter of a second at most, unless the caller says otherwise. A real insert
@@ -29,7 +32,11 @@ These are the answers that were chosen, for the owner to confirm.
 - A whip pan, which streaks the picture for under 12 frames, is part of its shot.
 - A single blended frame between two shots is a dissolve of one frame. A dissolve isn't looked for
   during a quick pan, and a wipe isn't looked for at all.
-- A fade may go to any flat color, and a film may begin or end with one.
+- A fade may go to any flat color, and a film may begin or end with one. It needs no blank frame, if
+  one more step would have reached that color. All of its partly faded frames belong to it.
+- Without a blank frame, a single faded frame is a fade only if it's about halfway. A dip that's back
+  to the same picture within the flash limit is a flash.
+- A light that dims part of the way is no transition.
 - Up to three seconds of black next to a fade belongs to the fade, so a fade out, a pause and a fade
   in are one transition. Any other black is a shot.
 - Transitions that touch are returned as one, which is a fade if any part of it is.

@@ -72,7 +72,7 @@ The rule has its limits:
 | flashes | Looks ahead to see whether the picture comes back |
 | volleys | Settles which is the flash, where two pictures take turns next to a cut |
 | cuts | Weighs a lasting change against how busy the scene is |
-| fades, dissolves | Follow a picture out of a blank frame, or out of a double exposure |
+| fades, dissolves | Follow a picture out of a flat color, or out of a double exposure |
 | window | Holds the latest frames, and runs those stages in turn |
 | timeline, representative | Gather frames into segments, and choose one frame for each shot |
 

@@ -1,22 +1,27 @@
-// Finds fades, by starting at a blank frame and following the picture as it emerges.
+// Finds fades, by starting at a flat color and following the picture as it emerges. That color may
+// be a blank frame's, or may only be reached between two frames.
 
 import ./colors
+import ./flashes
 import ./frame { Frame, Step }
 import ./picture
 import ./tone { Tone }
 
-// If the frame at `at` is blank and a fade leads to or from it, marks that fade. It looks at
-// `longest` + 2 frames on each side.
-pub fn mark(edit frames: [Frame], at: Int, longest: u16) {
+// If the frame at `at` is the faintest of a fade, marks that fade. It looks at `longest` + 2 frames
+// on each side, or a little more than `longest_flash`.
+pub fn mark(edit frames: [Frame], at: Int, longest: u16, longest_flash: u8) {
   require 0 <= at < frames.size
   claim frame.adds_no_cut(old frames, frames)
-
-  if not is_blank(frames[at]) { return }
 
   for step in [-1, 1] {
     if not 0 <= at + step < frames.size or is_blank(frames[at + step]) { continue }
 
-    found = find_from_blank(frames, at, step, longest)
+    found = if is_blank(frames[at]) {
+      find_from_blank(frames, at, step, longest)
+    } else {
+      find_from_faint(frames, at, step, longest, longest_flash)
+    }
+
     if found is some((start, end)) { frame.mark_transition(edit frames, start, end, :fade) }
   }
 }
@@ -39,6 +44,131 @@ fn find_from_blank(frames: [Frame], at: Int, step: Step, longest: u16) -> (Int, 
   flash_count = frames[start..end].count(frame => frame.is_flash)
   lit_count = frames[start..end].count(frame => not (frame.is_flash or is_blank(frame)))
   if lit_count <= flash_count { none } else { (start, end) }
+}
+
+// A picture that stays at more than this share of its contrast is only under a dimmer light.
+const max_faded_share = 0.1
+
+// The same, if the frame at `at` isn't blank, but one more step like the last would make it so.
+fn find_from_faint(
+  frames: [Frame],
+  at: Int,
+  step: Step,
+  longest: u16,
+  longest_flash: u8,
+) -> (Int, Int)? {
+  require 0 <= at < frames.size, 0 <= at + step < frames.size
+
+  level = try frames[at].picture.tone.flat_level(frames[at + step].picture.tone)
+  ramp = climb(frames, at, step, level, longest)
+  top = ramp.size - 1
+  if not is_steady(ramp, level) or not is_dimmed(ramp[top / 3], ramp[top]) { return none }
+
+  // So few steps could be a glimpse of some fainter picture, or the blur of a quick pan.
+  whole = at + top * step
+  (dimmed, full) = (frames[whole - step].picture, frames[whole].picture)
+  if top <= 2
+      and (not picture.have_same_shapes(dimmed, full) or picture.is_quick_pan(dimmed, full)) {
+    return none
+  }
+
+  if frames[whole].is_flash or frames[whole - step].is_flash { return none }
+  if is_back_soon(frames, whole, top, -step, level, longest_flash) { return none }
+
+  if faint_length(frames, at, -step, top, level, longest_flash) is some(hold) {
+    return span(at, step, hold, top)
+  }
+
+  if ramp[0].contrast <= max_faded_share * ramp[top].contrast {
+    span(at, step, 1, top)
+  } else {
+    none
+  }
+}
+
+// Movement and grain can make one step of a steady fade seem to be this many.
+const max_steps_left = 1.2
+
+// Whether a ramp falls evenly toward a flat level, and ends within one step of it.
+fn is_steady(ramp: [Tone], level: F64) -> Bool {
+  require ramp.size >= 2
+
+  // One step can't show that it's steady, so a lone frame has to be halfway, or it's a flash.
+  top = ramp.size - 1
+  faint = ramp[0].contrast
+  if top == 1 { return 0.4 <= faint / ramp[top].contrast <= 0.55 }
+
+  // A few steps even out the grain, and are too few for the scene to change much.
+  few = min(top, 4)
+  first_step = ramp[1].contrast - faint
+  early_step = (ramp[few].contrast - faint) / F64(few)
+  mean_step = (ramp[top].contrast - faint) / F64(top)
+  if faint > max_steps_left * max(first_step, early_step) or mean_step > 2.0 * first_step {
+    return false
+  }
+
+  // A fade brings up contrast and level together. A flash that clips the picture doesn't.
+  faint / ramp[0].distance_from(level) <= 1.5 * ramp[few].contrast / ramp[few].distance_from(level)
+}
+
+// Whether the picture at `whole` is back at nearly its full strength after at most `longest`
+// frames, in the direction of `step`. The nearest `top` of those frames are known to be faded.
+fn is_back_soon(
+  frames: [Frame],
+  whole: Int,
+  top: Int,
+  step: Step,
+  level: F64,
+  longest: u8,
+) -> Bool {
+  require 0 <= whole < frames.size, 1 <= top < frames.size
+
+  strength = frames[whole].picture.tone.distance_from(level)
+  for distance in top + 1..Int(longest) + 2 {
+    other = whole + distance * step
+    if not 0 <= other < frames.size { break }
+    if frames[other].picture.tone.distance_from(level) > 0.9 * strength
+        and flashes.comes_back(frames, min(whole, other), max(whole, other), longest) {
+      return true
+    }
+  }
+
+  false
+}
+
+// The faintest frames of a fade out and of the fade in after it may each be shown twice.
+const max_faint_frames = 4
+
+// Counts the frames at the bottom of a fade of `top` steps toward `level`, from `at` on in the
+// direction of `step`. Returns none if the picture stays there, and doesn't go or come up again.
+fn faint_length(
+  frames: [Frame],
+  at: Int,
+  step: Step,
+  top: Int,
+  level: F64,
+  longest_flash: u8,
+) -> Int? {
+  require 0 <= at < frames.size, 1 <= top < frames.size
+  claim if result is some(count) { count >= 1 and -1 <= at + count * step <= frames.size }
+
+  for count in 1..=min(top + 1, max_faint_frames) {
+    last = at + (count - 1) * step
+    next = frames.get(last + step) else return count
+
+    // More blank frames than a flash could have are found from their own side.
+    if is_blank(next) and can_step(frames, last, step) {
+      return count + hold_length(frames, last + step, step, longest_flash)
+    }
+
+    // A faint picture that's nearer to the level may be what this one was dissolving into.
+    (here, beyond) = (frames[last].picture.tone, next.picture.tone)
+    is_cut_away = frames[max(last, last + step)].role == :cut
+      and (is_blank(next) or beyond.distance_from(level) > here.distance_from(level))
+    if is_cut_away or beyond.contrast > 1.5 * here.contrast { return count }
+  }
+
+  none
 }
 
 // The start and end of a fade whose picture is whole `top` steps from `at`, and which has `hold`

@@ -93,7 +93,7 @@ pub fn is_blend(before: Picture, middle: Picture, after: Picture, max_unexplaine
 }
 
 // Whether two pictures are alike once the fainter is brought up to the strength of the other.
-fn have_same_shapes(a: Picture, b: Picture) -> Bool {
+pub fn have_same_shapes(a: Picture, b: Picture) -> Bool {
   fit = blocks.compare(texture.scaled(a.details, a.energy), texture.scaled(b.details, b.energy))
   F64(fit.unmatched) <= large_difference * F64(fit.total)
 }

@@ -37,3 +37,16 @@ pub fn Tone.is_likelier_flash(self, other: Tone) -> Bool {
 // The root mean square of each pixel's distance from a flat level. It grows evenly through a fade
 // from that level, and hardly changes when things move.
 pub fn Tone.distance_from(self, level: F64) -> F64 { (@mean - level).hypot(@contrast) }
+
+// A level that's worked out from two moving pictures may be this far out.
+const max_level_error = 25.0
+
+// If a picture fades from `stronger` to this, returns the flat level that it's heading for, unless
+// there's none within two more such steps.
+pub fn Tone.flat_level(self, stronger: Tone) -> F64? {
+  step = stronger.contrast - @contrast
+  if @contrast >= 2.0 * step { return none }
+
+  level = @mean + (@mean - stronger.mean) * @contrast / step
+  if -max_level_error <= level <= 255.0 + max_level_error { level } else { none }
+}

@@ -129,7 +129,7 @@ fn judge(edit frames: [Frame], newest: Size, limits: Limits, released: ProofOnly
       for at in gradual_at + 1..min(cut_at + 1, frames.size) { mark_cut(edit frames, at) }
     }
 
-    fades.mark(edit frames, gradual_at, limits.transition)
+    fades.mark(edit frames, gradual_at, limits.transition, limits.flash)
     dissolves.mark(edit frames, gradual_at, limits.transition)
   }
 }

@@ -83,3 +83,35 @@ test "a light that dims to half isn't a fade" {
   dim = lit(room, 50)
   expect transitions(hold(room, 48) + blend(hold(room, 12), hold(dim, 12)) + hold(dim, 48)) == ""
 }
+
+test "a dip may be as short as one frame on each side" {
+  (first, second, ramp) = (Scene.new(3, warm), Scene.new(4, cool), each(1, 2, 3))
+  dip = fade_out(first.still(ramp), black) + fade_in(second.still(ramp), black)
+  expect transitions(first.still(12) + dip + second.still(12)) == "fade 12-{12 + 2 * ramp}"
+}
+
+test "a dip that comes back to the same picture is a fade if it's longer than a flash" {
+  (scene, color, ramp, pause) = (Scene.new(3, warm), each(black, white), each(4, 6, 12), each(0, 1))
+  dip = fade_out(scene.still(ramp), color)
+    + hold(flat(color), pause)
+    + fade_in(scene.still(ramp), color)
+  expect transitions(scene.still(12) + dip + scene.still(12)) == "fade 12-{12 + dip.size}"
+}
+
+test "a picture that stays where its fade ended has faded if next to nothing is left of it" {
+  scene = Scene.new(3, warm)
+  (long, short) = (fade_out(scene.still(12), black), fade_out(scene.still(2), black))
+  expect transitions(scene.still(12) + long + hold(long[11], 12)) == "fade 12-24"
+  expect transitions(scene.still(12) + short + hold(short[1], 12)) == ""
+}
+
+test "a short dissolve into a faint picture isn't a fade" {
+  (first, second) = (Scene.new(3, warm).still(12), hold(lit(Scene.new(4, cool).view(), 30), 12))
+  expect not transitions(first + blend(first[..1], second[..1]) + second).contains("fade")
+}
+
+test "a washed-out frame at a cut is a flash, and not a fade of one frame" {
+  (first, second) = (Scene.new(3, warm), Scene.new(4, cool))
+  washed = fade_in(second.still(4), white)[..1]
+  expect not transitions(first.still(12) + washed + second.still(12)).contains("fade")
+}
