@@ -115,3 +115,10 @@ test "a washed-out frame at a cut is a flash, and not a fade of one frame" {
   washed = fade_in(second.still(4), white)[..1]
   expect not transitions(first.still(12) + washed + second.still(12)).contains("fade")
 }
+
+test "a dim picture's fade to white has all of its frames, though the last few are blank" {
+  (dim, ramp) = (lit(Scene.new(3, cool).view(), each(30, 50)), each(8, 12, 14))
+  film = hold(dim, 12) + fade_out(hold(dim, ramp), white) + Scene.new(4, warm).still(12)
+  expect transitions(film) == "fade 12-{12 + ramp}"
+  expect transitions(film.reversed()) == "fade 12-{12 + ramp}"
+}
