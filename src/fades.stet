@@ -79,11 +79,10 @@ fn find_from_faint(
     return span(at, step, hold, top)
   }
 
-  if ramp[0].contrast <= max_faded_share * ramp[top].contrast {
-    span(at, step, 1, top)
-  } else {
-    none
-  }
+  // What stays has to be a trace of the same picture, and not a dark shot that it dissolved into.
+  if ramp[0].contrast > max_faded_share * ramp[top].contrast { return none }
+  if not picture.have_same_shapes(frames[at].picture, frames[at + step].picture) { return none }
+  span(at, step, 1, top)
 }
 
 // Movement and grain can make one step of a steady fade seem to be this many.
@@ -195,7 +194,10 @@ fn climb(frames: [Frame], at: Int, step: Step, level: F64, longest: u16) -> List
   while tones.size < Int(longest) + 3 and can_step(frames, at + (tones.size - 1) * step, step) {
     invariant tones.size >= 2 and 0 <= at + (tones.size - 1) * step < frames.size
 
-    tones.push(frames[at + tones.size * step].picture.tone)
+    // A flash over the ramp counts as a stall. If the ramp began in it, it may be the ramp itself.
+    next = frames[at + tones.size * step]
+    is_hidden = next.is_flash and not frames[at + step].is_flash
+    tones.push(if is_hidden { tones[tones.size - 1] } else { next.picture.tone })
   }
 
   tones.truncate(find_top(tones.map(tone => tone.distance_from(level))) + 1)

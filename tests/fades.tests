@@ -122,3 +122,16 @@ test "a dim picture's fade to white has all of its frames, though the last few a
   expect transitions(film) == "fade 12-{12 + ramp}"
   expect transitions(film.reversed()) == "fade 12-{12 + ramp}"
 }
+
+test "a flash in a fade or just before it doesn't hide it" {
+  (scene, flash_at) = (Scene.new(3, cool), each(10, 16))
+  var film = scene.still(12) + fade_out(scene.still(12), black) + hold(flat(black), each(0, 3))
+  film[flash_at] = flat(white)
+  expect transitions(film) == "fade 12-{film.size}"
+}
+
+test "a dissolve out of a very dark shot isn't a fade" {
+  (night, day) = (hold(lit(Scene.new(3, cool).view(), 8), 12), Scene.new(4, warm).still(12))
+  bright = day.map(image => lit(image, 130))
+  expect not transitions(night + blend(night[..7], bright[..7]) + bright).contains("fade")
+}
