@@ -172,7 +172,7 @@ fn faint_length(
 
 // The start and end of a fade whose picture is whole `top` steps from `at`, and which has `hold`
 // frames from `at` on in the other direction.
-fn span(at: Int, step: Step, hold: Int, top: Int) -> (Int, Int) {
+fn span(at: Size, step: Step, hold: Size, top: Size) -> (Int, Int) {
   if step > 0 { (at + 1 - hold, at + top) } else { (at + 1 - top, at + hold) }
 }
 

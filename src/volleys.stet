@@ -8,11 +8,14 @@ import ./frame { Frame }
 // How a volley ends. A picture that `stays` does so for longer than a flash could.
 type Ending = stays | cut | film_ends | out_of_sight
 
-// A run of flashes and of brief returns to one picture.
-data Volley {
-  // Where one picture takes over from another. The last is where the volley ends.
-  turns: List<Int>,
-  ending: Ending,
+// A run of flashes and of brief returns to one picture. `turns` are where one picture takes over
+// from another, including at a cut that ends it.
+data Volley { turns: List<Int>, ending: Ending }
+
+spec fn are_in_order(turns: [Int], frame_count: Int) -> Bool {
+  every i in 0..turns.size {
+    0 < turns[i] < frame_count and (i == 0 or turns[i - 1] < turns[i])
+  }
 }
 
 // If flashes follow the frame at `at`, but it's that picture which is really the flash, makes it
@@ -20,19 +23,26 @@ data Volley {
 // found again. Flashes have been looked for up to position `searched`.
 pub fn settle(edit frames: [Frame], at: Int, longest: u8, searched: Int) -> Bool {
   require 0 <= at < frames.size
+  claim frame.is_same_film(old frames, frames)
+  claim result or identical(frames, old frames)
+  claim frame.adds_no_cut(old frames[..=at], frames[..=at])
+  claim if result {
+    every later in at + 1..frames.size { frames[later].role != :cut }
+  }
 
   if not is_before_unlikely_flash(frames, at) { return false }
 
   volley = follow(frames, at, longest, searched)
   if not is_mistaken(frames, at, volley, longest) { return false }
 
-  for edit frame in frames[max(at + 1 - longest, 0)..(volley.turns.last() else at + 1)] {
-    if not frame.is_flash { frame.gives_way = true }
+  end = if volley.ending == :cut and volley.turns.last() is some(cut) { cut } else { frames.size }
+  for near in max(at + 1 - longest, 0)..end {
+    if not frames[near].is_flash { frames[near].gives_way = true }
   }
 
-  for edit frame in frames[at + 1..] {
-    frame.is_flash = false
-    if frame.role == :cut { frame.role = :shot }
+  for later in at + 1..frames.size {
+    frames[later].is_flash = false
+    if frames[later].role == :cut { frames[later].role = :shot }
   }
 
   true
@@ -51,8 +61,10 @@ fn is_before_unlikely_flash(frames: [Frame], at: Int) -> Bool {
   false
 }
 
+// Follows the volley that starts after `at`, as far as it can be seen.
 fn follow(frames: [Frame], at: Int, longest: u8, searched: Int) -> Volley {
   require 0 <= at < frames.size
+  claim are_in_order(result.turns, frames.size)
 
   var turns = List<Int>()
   for next in at + 1..frames.size {
@@ -67,29 +79,33 @@ fn follow(frames: [Frame], at: Int, longest: u8, searched: Int) -> Volley {
   }
 
   if frames.size - (turns.last() else at + 1) > longest { return Volley { turns, ending: :stays } }
-  turns.push(frames.size)
   Volley { turns, ending: if searched >= frames.size { :film_ends } else { :out_of_sight } }
 }
 
 // Whether the first picture, which is the likelier flash, has no better claim to be the shot.
 fn is_mistaken(frames: [Frame], at: Int, volley: Volley, longest: u8) -> Bool {
   require 0 <= at < frames.size
+  proved require are_in_order(volley.turns, frames.size)
 
   // The flashes are all within one shot, whatever they show.
   if volley.ending == :stays { return false }
 
+  // It was only just cut to.
   first = volley.turns.first() else return false
   for start in reverse max(first - longest, 0)..at + 1 {
     if frames[start].role == :cut { return true }
     if frames[start].is_flash { break }
   }
 
-  // A picture that had the shot to itself gives way only to one that takes it over.
+  // With no cut before it, there has to be one after. And unless the film has only just begun, it
+  // had the shot to itself, and gives way only to a picture that takes that over.
   volley.ending == :cut and (first <= longest or is_taken_over(frames, volley.turns, longest))
 }
 
 // Whether the other picture comes back after each turn of the first, including its last.
 fn is_taken_over(frames: [Frame], turns: [Int], longest: u8) -> Bool {
+  proved require are_in_order(turns, frames.size)
+
   for turn in 1..turns.size {
     (start, end) = (turns[turn - 1], turns[turn])
     if frames[start..end].all(frame => frame.is_flash) { continue }

@@ -109,7 +109,7 @@ fn judge(edit frames: [Frame], newest: Size, limits: Limits, released: ProofOnly
   claim has_no_flash_cut(released, frames, limits.flash)
   claim every at in 0..frames.size {
     if frames[at].role == :cut {
-      old frames[at].role == :cut or at == newest - limits.cut_lag()
+      old frames[at].role == :cut or at <= newest - limits.cut_lag()
     }
   }
 
@@ -121,16 +121,56 @@ fn judge(edit frames: [Frame], newest: Size, limits: Limits, released: ProofOnly
 
   gradual_at = newest - limits.gradual_lag()
   if 0 <= gradual_at < frames.size {
-    if volleys.settle(edit frames, gradual_at, limits.flash, flash_at) {
-      for at in gradual_at + 1..min(flash_at + 1, frames.size) {
-        flashes.mark(edit frames, at, limits.flash)
-      }
-
-      for at in gradual_at + 1..min(cut_at + 1, frames.size) { mark_cut(edit frames, at) }
-    }
-
+    settle_volley(edit frames, gradual_at, newest, limits, released)
     fades.mark(edit frames, gradual_at, limits.transition, limits.flash)
     dissolves.mark(edit frames, gradual_at, limits.transition)
+  }
+}
+
+// If the wrong picture was taken for the flash after `from`, puts that right, and brings the
+// searches for flashes and cuts back up to where they were.
+fn settle_volley(
+  edit frames: [Frame],
+  from: Int,
+  newest: Size,
+  limits: Limits,
+  released: ProofOnly<List<Frame>>,
+) {
+  spec flash_end = newest + 1 - limits.flash
+
+  require 0 <= from < frames.size
+  proved require released.is_empty() or from > limits.flash
+  proved require every at in 0..flash_end { is_checked(frames, at, limits.flash) }
+  proved require has_no_flash_cut(released, frames, limits.flash)
+  claim is_same_film(old frames, frames)
+  claim every at in 0..flash_end { is_checked(frames, at, limits.flash) }
+  claim has_no_flash_cut(released, frames, limits.flash)
+  claim every at in 0..frames.size {
+    if frames[at].role == :cut {
+      old frames[at].role == :cut or at <= newest - limits.cut_lag()
+    }
+  }
+
+  flash_at = newest - limits.flash_lag()
+  if not volleys.settle(edit frames, from, limits.flash, flash_at) { return }
+
+  spec settled = frames
+  for next in from + 1..min(flash_at + 1, frames.size) {
+    invariant frame.adds_no_cut(settled, frames)
+    invariant every at in 0..min(next, flash_end) { is_checked(frames, at, limits.flash) }
+
+    flashes.mark(edit frames, next, limits.flash)
+  }
+
+  for next in from + 1..min(newest - limits.cut_lag() + 1, frames.size) {
+    invariant frame.is_marked_up(settled, frames)
+    invariant every at in 0..flash_end { is_checked(frames, at, limits.flash) }
+    invariant has_no_flash_cut(released, frames, limits.flash)
+    invariant every at in 0..frames.size {
+      if frames[at].role == :cut { settled[at].role == :cut or at <= newest - limits.cut_lag() }
+    }
+
+    mark_cut(edit frames, next)
   }
 }
 
