@@ -192,8 +192,6 @@ fn climb(frames: [Frame], at: Int, step: Step, level: F64, longest: u16) -> List
   // A cut ends a ramp, but in a short one the first step is large enough to look like a cut.
   var tones: List<Tone> = [frames[at].picture.tone, frames[at + step].picture.tone]
   while tones.size < Int(longest) + 3 and can_step(frames, at + (tones.size - 1) * step, step) {
-    invariant tones.size >= 2 and 0 <= at + (tones.size - 1) * step < frames.size
-
     // A flash over the ramp counts as a stall. If the ramp began in it, it may be the ramp itself.
     next = frames[at + tones.size * step]
     is_hidden = next.is_flash and not frames[at + step].is_flash

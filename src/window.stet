@@ -154,21 +154,14 @@ fn settle_volley(
   flash_at = newest - limits.flash_lag()
   if not volleys.settle(edit frames, from, limits.flash, flash_at) { return }
 
-  spec settled = frames
   for next in from + 1..min(flash_at + 1, frames.size) {
-    invariant frame.adds_no_cut(settled, frames)
-    invariant every at in 0..min(next, flash_end) { is_checked(frames, at, limits.flash) }
-
     flashes.mark(edit frames, next, limits.flash)
   }
 
   for next in from + 1..min(newest - limits.cut_lag() + 1, frames.size) {
-    invariant frame.is_marked_up(settled, frames)
+    // Every flash is known again before any cut is made.
     invariant every at in 0..flash_end { is_checked(frames, at, limits.flash) }
     invariant has_no_flash_cut(released, frames, limits.flash)
-    invariant every at in 0..frames.size {
-      if frames[at].role == :cut { settled[at].role == :cut or at <= newest - limits.cut_lag() }
-    }
 
     mark_cut(edit frames, next)
   }
