@@ -32,6 +32,8 @@ These are the answers that were chosen, for the owner to confirm.
 - A whip pan, which streaks the picture for under 12 frames, is part of its shot.
 - A single blended frame between two shots is a dissolve of one frame. A dissolve isn't looked for
   during a quick pan, and a wipe isn't looked for at all.
+- A flash that dies away evenly from white may come back as a fade, if it's at a cut or lasts longer
+  than the flash limit.
 - A fade may go to any flat color, and a film may begin or end with one. It needs no blank frame, if
   one more step would have reached that color. All of its partly faded frames belong to it.
 - Without a blank frame, a single faded frame is a fade only if it's about halfway. A dip that's back

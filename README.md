@@ -62,7 +62,8 @@ The rule has its limits:
 - The finder sees how the turns end only if that's within about four seconds (`longest_transition`
   and a little more). Longer ones that start at a cut go by the rule even if the flat or brighter
   picture stays in the end, so it gets a cut where it first leaves and another where it comes to
-  stay. If that picture was the shot before they started, it keeps all but their last four seconds.
+  stay. If that picture was the shot before they started, or opens the film, it keeps all but their
+  last four seconds.
 
 ## How it works
 | In src/ | |
@@ -80,8 +81,8 @@ The rule has its limits:
 For any frames and any settings:
 - Every frame that's accepted is in exactly one shot or transition, and they come back in order.
 - If exactly the same picture comes back after at most `longest_flash` frames, there's no cut from
-  where it left to where it came back. The one exception is a picture that was itself taken for
-  part of a flash.
+  where it left to where it came back. The exception is a picture that was itself taken for a flash:
+  either part of one, or the flat or brighter side of turns with a picture that's in between.
 - Every shot has a representative, which is one of its own frames. It's never among the shot's first
   or last 12 frames, or its outer quarters if those are shorter.
 - A frame is refused exactly when its size or stride doesn't fit the settings, and then nothing
@@ -94,9 +95,10 @@ throw if one failed, as it does if memory runs out.
 
 ## What's only tested
 Finding the transitions is only tested. So the proofs keep a representative clear of the
-transitions that were found, and not of one that was missed. Also only tested are a flash after
-which the picture has moved or is grainy, the choice of a sharp and typical frame, a few pixel sums
-that are argued in comments not to wrap, and all of the C++.
+transitions that were found, and not of one that was missed. Which pictures are taken for flashes is
+only tested too, and so it's tests that show that flashes don't move or hide a cut. Also only tested
+are a flash after which the picture has moved or is grainy, the choice of a sharp and typical frame,
+a few pixel sums that are argued in comments not to wrap, and all of the C++.
 
 All of the test footage is made up, and **no real film has been tried**. test/hosts.sh renders half
 an hour with a known edit, with actors, shake, zooms, grain and dark scenes. It was among the films
@@ -111,3 +113,7 @@ that the library was tuned on, so expect real ones to score lower.
 None of its 154 flashes makes a cut, and 2 of its 102 whip pans make those false dissolves. A
 dissolve between two fast-moving shots is the likeliest thing to be missed, or to have an end
 that's some frames out.
+
+Drawn scenes with volleys of flashes around their cuts, and short fades with no blank frame, come
+back exactly if their pictures are still and in daylight. A short fade of a very dark or fast-moving
+picture can be missed. So can a cut on a flash, from a very busy shot to one with the same colors.
