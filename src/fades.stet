@@ -22,7 +22,26 @@ pub fn mark(edit frames: [Frame], at: Int, longest: u16, longest_flash: u8) {
       find_from_faint(frames, at, step, longest, longest_flash)
     }
 
-    if found is some((start, end)) { frame.mark_transition(edit frames, start, end, :fade) }
+    (start, end) = found else continue
+    drop_false_dissolve(edit frames, start, end, step)
+    frame.mark_transition(edit frames, start, end, :fade)
+  }
+}
+
+// A ramp may have been taken for a dissolve before its bottom was reached. One that's mostly in the
+// fade was the fade, so the rest of it, beyond the ramp in the direction of `step`, is shot again.
+fn drop_false_dissolve(edit frames: [Frame], start: Int, end: Int, step: Step) {
+  require 0 <= start <= end <= frames.size
+  claim frame.adds_no_cut(old frames, frames)
+
+  var first = start, last = end
+  while step < 0 and first > 0 and frames[first - 1].role == :dissolve { first -= 1 }
+  while step > 0 and last < frames.size and frames[last].role == :dissolve { last += 1 }
+
+  inside = frames[start..end].count(frame => frame.role == :dissolve)
+  if inside <= (start - first) + (last - end) { return }
+  for at in first..last {
+    if frames[at].role == :dissolve { frames[at].role = :shot }
   }
 }
 

@@ -62,6 +62,13 @@ test "a steady fade has all of its partly faded frames, wherever its flat moment
     == "fade {copies * start}-{copies * end}"
 }
 
+test "a panning picture's fade doesn't grow by being taken for a dissolve first" {
+  color: Color = [11, 22, 22]
+  fall = rise(Scene.new(3, warm), 1, color, Ramp { length: 13, offset: 5 }).reversed()
+  climb = rise(Scene.new(4, cool), 1, color, Ramp { length: 6, offset: 5 })
+  expect transitions(fall + climb) == "fade 8-27"
+}
+
 type Percent = Int where 20 <= it <= 90
 
 test "a light that changes part of the way and stays is no transition" (
