@@ -65,6 +65,21 @@ pub fn Scene.pan(self, count: Int, speed: Int) -> Clip {
   List.filled_by(count, frame => @view(frame * speed))
 }
 
+// The same, with an actor in front who's a third of the frame wide. The actor walks back and forth
+// across the middle half of the frame, at 2 pixels a frame.
+pub fn Scene.with_actor(self, costume: Scene, count: Int, speed: Int) -> Clip {
+  var clip = @pan(count, speed)
+  figure = costume.view()
+  for frame, edit image in clip {
+    left = width / 12 + ((2 * frame) % width - width / 2).abs()
+    for y in height / 8..height - height / 16 {
+      image[y * stride + 3 * left..][..width].copy_from(figure[y * stride..][..width])
+    }
+  }
+
+  clip
+}
+
 // What a camera sees if it moves `distance` pixels to the right while its shutter is open.
 pub fn Scene.smear(self, left: Int, distance: Int) -> Image {
   var sums = List.filled(stride * height, 0)

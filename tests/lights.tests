@@ -1,0 +1,60 @@
+// Changes the light on scenes in which an actor or the camera moves.
+
+import ./footage { Clip, Scene, blend, cool, green, lit, transitions, warm }
+
+// An actor in front of a fixed camera, and of one that pans.
+fn walk(seed: Int, count: Int) -> Clip { take_of(seed, count, 0) }
+fn track(seed: Int, count: Int) -> Clip { take_of(seed, count, 1) }
+
+fn take_of(seed: Int, count: Int, speed: Int) -> Clip {
+  Scene.new(seed, if seed % 2 == 0 { warm } else { cool })
+    .with_actor(Scene.new(seed + 50, green), count, speed)
+}
+
+// A light's strength in percent, for each of some frames.
+fn steady(percent: Int, count: Int) -> List<Int> { List.filled(count, percent) }
+
+fn ramp(from: Int, to: Int, count: Int) -> List<Int> {
+  List.filled_by(count, at => from + (to - from) * (at + 1) / (count + 1))
+}
+
+fn under(light: [Int], clip: Clip) -> Clip {
+  List.filled_by(clip.size, at => lit(clip[at], light[at]))
+}
+
+test "lights that come up on a walking actor are no transition" {
+  light = steady(33, 48) + ramp(33, 100, 24) + steady(100, 48)
+  expect transitions(under(light, walk(each(1..4), 120))) == ""
+}
+
+test "lights that dim to half during a tracking shot are no transition" {
+  light = steady(100, 48) + ramp(100, 50, 24) + steady(50, 48)
+  expect transitions(under(light, track(each(1..4), 120))) == ""
+}
+
+test "lights that slowly dim to a quarter during a tracking shot are no transition" {
+  light = steady(100, 48) + ramp(100, 25, 48) + steady(25, 48)
+  expect transitions(under(light, track(each(1..4), 144))) == ""
+}
+
+test "lights that sag and recover during a tracking shot are no transition" {
+  sag = ramp(100, 33, 12) + steady(33, 12) + ramp(33, 100, 12)
+  expect transitions(under(steady(100, 48) + sag + steady(100, 48), track(each(1..4), 132))) == ""
+}
+
+test "a cut is found while the lights are dimming" {
+  dimming = under(steady(100, 48) + ramp(100, 33, 24), track(1, 72))
+  expect transitions(dimming + track(each(2, 3), 48)) == "cut 72"
+}
+
+test "a tracking shot that dims all the way has faded" {
+  light = steady(100, 48) + ramp(100, 0, 24)
+  expect transitions(under(light, track(each(1..4), 72))) == "fade 48-72"
+}
+
+test "a dissolve into or out of a dark shot is found, with an actor in each" {
+  (day, night) = (walk(1, 72), under(steady(33, 72), walk(each(2, 3), 72)))
+  film = day[..48] + blend(day[48..], night[..24]) + night[24..]
+  expect transitions(film) == "dissolve 48-72"
+  expect transitions(film.reversed()) == "dissolve 48-72"
+}
