@@ -7,6 +7,7 @@ make -s -j4 -f hosts/cpp/Makefile
 dist/finder_test
 dist/film_test
 dist/scenes_test
+dist/lights_test
 
 # Prints some 16 by 9 frames whose bytes all have one octal value.
 card() { head -c $((16 * 9 * 3 * $2)) /dev/zero | tr '\0' "\\$1"; }

@@ -3,7 +3,7 @@ CFLAGS = -O2
 CXXFLAGS = -std=c++17 -O2 -Wall -Wextra
 LIBRARY = dist/shotfinder_rt.o dist/shotfinder_try.o dist/c/libshotfinder.a
 
-all: dist/list_shots dist/finder_test dist/film_test dist/scenes_test
+all: dist/list_shots dist/finder_test dist/film_test dist/scenes_test dist/lights_test
 
 dist/%.o: dist/c/%.c dist/c/libshotfinder.a
 	$(CC) $(CFLAGS) -c $< -o $@
