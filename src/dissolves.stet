@@ -2,6 +2,7 @@
 // following the change outward.
 
 import ./frame { Frame, Step }
+import ./lights
 import ./picture
 import ./thumbnail { Sketch, sketch_size }
 
@@ -11,7 +12,7 @@ pub fn mark(edit frames: [Frame], at: Int, longest: u16) {
   require 0 <= at < frames.size
   claim frame.adds_no_cut(old frames, frames)
 
-  if frames[at].role == :dissolve or not is_usable(frames[at]) { return }
+  if frames[at].role == :dissolve or frames[at].is_relit or not is_usable(frames[at]) { return }
 
   radius = find_radius(frames, at, longest) else return
 
@@ -28,6 +29,12 @@ pub fn mark(edit frames: [Frame], at: Int, longest: u16) {
 
   // A soft scene that slowly drifts can pass for a mix too, but it ends much as it began.
   if picture.difference(frames[first].picture, frames[last].picture) < min_difference { return }
+
+  // A light that changes while things move passes all of those tests.
+  if lights.is_gradual_change(frames[first..=last]) {
+    for inside in first + 1..last { frames[inside].is_relit = true }
+    return
+  }
 
   frame.mark_transition(edit frames, first + 1, last, :dissolve)
 }

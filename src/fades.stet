@@ -5,7 +5,7 @@ import ./colors
 import ./flashes
 import ./frame { Frame, Step }
 import ./picture
-import ./tone { Tone }
+import ./tone { Tone, max_faded_share }
 
 // If the frame at `at` is the faintest of a fade, marks that fade. It looks at `longest` + 2 frames
 // on each side, or a little more than `longest_flash`.
@@ -64,9 +64,6 @@ fn find_from_blank(frames: [Frame], at: Int, step: Step, longest: u16) -> (Int, 
   lit_count = frames[start..end].count(frame => not (frame.is_flash or is_blank(frame)))
   if lit_count <= flash_count { none } else { (start, end) }
 }
-
-// A picture that stays at more than this share of its contrast is only under a dimmer light.
-const max_faded_share = 0.1
 
 // The same, if the frame at `at` isn't blank, but one more step like the last would make it so.
 fn find_from_faint(

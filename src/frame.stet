@@ -11,6 +11,8 @@ pub data Frame {
   is_flash: Bool = false,
   // It takes turns with another picture next to a cut, and looks more like a flash than that does.
   gives_way: Bool = false,
+  // It's in a change of light that looked like a dissolve, and needn't be tried for one again.
+  is_relit: Bool = false,
   role: Role = :shot,
 }
 

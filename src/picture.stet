@@ -4,10 +4,12 @@ import ./blocks
 import ./colors { Histogram }
 import ./margins { Margins }
 import ./texture { Plane, Texture }
-import ./thumbnail { Raster, Sketch }
+import ./thumbnail { Raster, Sketch, Thumbnail }
 import ./tone { Tone }
 
 pub data Picture {
+  thumbnail: Box<Thumbnail>,
+  margins: Margins,
   colors: Histogram,
   texture: Box<Texture>,
   sketch: Box<Sketch>,
@@ -27,6 +29,8 @@ pub fn Picture.of(raster: Raster) -> Picture {
   details = margins.detail(light)
   tone = Tone.of(margins.inside(light))
   Picture {
+    thumbnail: Box.of(small),
+    margins,
     colors: colors.histogram(small),
     texture: Box.of(texture.of(details)),
     sketch: Box.of(thumbnail.sketch(small)),

@@ -25,6 +25,17 @@ pub simd fn brightness(picture: Thumbnail) -> Plane {
   plane
 }
 
+// The red, green and blue of a picture, without the fine detail that changes with a small move.
+pub fn softened(picture: Thumbnail) -> [Plane; 3] {
+  var planes = [[F32(0); area]; 3]
+  for channel in 0..3 {
+    for at, color in picture { planes[channel][at] = F32(color[channel]) }
+    planes[channel] = blur<1>(planes[channel])
+  }
+
+  planes
+}
+
 // Keeps the features that are a few pixels wide. Finer ones change too much with a small move.
 pub simd fn detail(light: Plane) -> Plane {
   var plane = blur<1>(light)

@@ -29,6 +29,9 @@ pub fn Tone.of(light: [F32]) -> Tone {
 // Whether there's nothing to see but one flat level and some grain.
 pub fn Tone.is_blank(self) -> Bool { @contrast < 2.0 }
 
+// A picture that stays at more than this share of its contrast is only under a dimmer light.
+pub const max_faded_share = 0.1
+
 // Of two pictures that take turns, a flat one is the flash, and otherwise the brighter one is.
 pub fn Tone.is_likelier_flash(self, other: Tone) -> Bool {
   if @is_blank() != other.is_blank() { @is_blank() } else { @mean > other.mean }

@@ -58,3 +58,21 @@ test "a dissolve into or out of a dark shot is found, with an actor in each" {
   expect transitions(film) == "dissolve 48-72"
   expect transitions(film.reversed()) == "dissolve 48-72"
 }
+
+test "a flash doesn't make a change of light a dissolve" {
+  var film = under(steady(100, 24) + ramp(100, 25, 48) + steady(25, 24), track(1, 96))
+  film[each(30, 48, 66)] = footage.flat(footage.white)
+  expect transitions(film) == ""
+}
+
+test "a dissolve between two takes of one view is a light if one of them is darker" {
+  (first, second) = (walk(1, 48), under(steady(33, 48), walk(1, 72)[24..].reversed()))
+  expect transitions(first[..24] + blend(first[24..], second[..24]) + second[24..]) == ""
+}
+
+test "a dissolve is found, though the light goes on dimming after it" {
+  light = steady(70, 24) + ramp(70, 30, 12) + steady(30, 24)
+  (first, second) = (walk(1, 48), under(light, walk(2, 60)))
+  film = first[..24] + blend(first[24..], second[..24]) + second[24..]
+  expect transitions(film) == "dissolve 24-48"
+}
