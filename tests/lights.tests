@@ -1,6 +1,6 @@
 // Changes the light on scenes in which an actor or the camera moves.
 
-import ./footage { Clip, Scene, blend, cool, green, lit, transitions, warm }
+import ./footage { Clip, Image, Scene, blend, cool, green, lit, transitions, warm }
 
 // An actor in front of a fixed camera, and of one that pans.
 fn walk(seed: Int, count: Int) -> Clip { take_of(seed, count, 0) }
@@ -76,3 +76,12 @@ test "a dissolve is found, though the light goes on dimming after it" {
   film = first[..24] + blend(first[24..], second[..24]) + second[24..]
   expect transitions(film) == "dissolve 24-48"
 }
+
+test "a light that's switched part of the way on a soft, moving scene isn't a cut" {
+  film = under(steady(100, 16) + steady(each(25, 33), 16), track(each(1..4), 32).map(hazy))
+  expect transitions(film) == ""
+  expect transitions(film.reversed()) == ""
+}
+
+// The same image, with a quarter of its contrast.
+fn hazy(image: Image) -> Image { image.map(level => level / 4 + 120) }
