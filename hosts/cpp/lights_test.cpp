@@ -21,6 +21,7 @@ class Scene {
   Dice dice;
   bool is_gray = false;
   int side_bar = 0;
+  float softness = 0;  // The share of daylight's contrast that its takes lack.
 
   explicit Scene(unsigned seed) : dice{std::mt19937(seed)}, grain_(dice.real(0, 4)) {}
 
@@ -55,13 +56,14 @@ class Scene {
 
   void hold(const Camera &camera, int count, float strength) { light(camera, count, strength, strength); }
 
+  // With no frames, it's a cut.
   void dissolve(const Camera &from, float from_strength, const Camera &to, float to_strength, int count) {
     for (int k = 1; k <= count; k++) {
       Image image = lit(from(size_), from_strength), next = lit(to(size_), to_strength);
       for (size_t i = 0; i < image.size(); i++) image[i] = mix(image[i], next[i], k / (count + 1.f));
       show(image);
     }
-    expect(Kind::dissolve, count);
+    expect(count > 0 ? Kind::dissolve : Kind::cut, count);
   }
 
   // Notes a real transition, which is the last `count` frames that were shown.
@@ -80,7 +82,7 @@ class Scene {
   Lighting daylight() {
     Lighting lighting(dice);
     for (float &channel : lighting.tint) channel = dice.real(90, 170);
-    lighting.contrast = dice.real(0.5f, 0.9f);
+    lighting.contrast = dice.real(0.5f, 0.9f) * (1 - softness);
     return lighting;
   }
 
@@ -153,6 +155,8 @@ void dissolve_walks(Scene &scene, int count, float from, float to) {
   scene.hold(second, 48, to);
 }
 
+void soften(Scene &scene) { scene.softness = scene.dice.real(0, 0.9f); }
+
 // Full light and a dimmer one, in either order.
 std::pair<float, float> draw_strengths(Scene &scene, float least) {
   float dim = scene.dice.real(least, 0.6f);
@@ -166,11 +170,11 @@ void any_light(Scene &scene, int shortest, int longest) {
 }
 
 // Bars are the same in both scenes, and so are the colors of a black-and-white film.
-void any_dark_dissolve(Scene &scene) {
+void any_dark_transition(Scene &scene, int shortest, int longest) {
   scene.is_gray = scene.dice.chance(0.3f);
   scene.side_bar = scene.dice.chance(0.3f) ? 20 : 0;
   auto [from, to] = draw_strengths(scene, 0.15f);
-  dissolve_walks(scene, scene.dice.whole(4, 48), from, to);
+  dissolve_walks(scene, scene.dice.whole(shortest, longest), from, to);
 }
 
 void dissolve_and_dim(Scene &scene) {
@@ -198,8 +202,10 @@ const Case cases[] = {
     {"a track fades out", fade_out, 90, 1},
     {"a walk dissolves into a dark one", [](Scene &s) { dissolve_walks(s, 24, 1, third); }, 85, 3},
     {"any gradual light on any movement", [](Scene &s) { any_light(s, 4, 64); }, 93},
-    {"any dissolve into or out of a dark shot", any_dark_dissolve, 90, 6},
+    {"any dissolve into or out of a dark shot", [](Scene &s) { any_dark_transition(s, 4, 48); }, 90, 6},
     {"a dissolve runs into a dimming light", dissolve_and_dim, 80, 15},
+    {"any sudden light on any movement", [](Scene &s) { soften(s), any_light(s, 0, 0); }, 100},
+    {"any cut into or out of a dark shot", [](Scene &s) { soften(s), any_dark_transition(s, 0, 0); }, 100},
 };
 
 int count_right(const Case &drawn, int scenes) {
