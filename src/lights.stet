@@ -16,8 +16,8 @@ fn is_partly_dimmed(darker: Tone, brighter: Tone) -> Bool {
 
 // These were set by trial. The first is strict enough to tell a scene from its double exposure with
 // another, and the second allows for more movement.
-const unmixed = Likeness { max_error: 0.33, min_share: 0.12 }
-const still_in_view = Likeness { max_error: 0.4, min_share: 0.08 }
+const unmixed = Likeness { max_error: 0.38, min_share: 0.11 }
+const still_in_view = Likeness { max_error: 0.47, min_share: 0.08 }
 
 // Whether the light changes part of the way during `span`, and the scene doesn't.
 pub fn is_gradual_change(span: [Frame]) -> Bool {

@@ -103,13 +103,10 @@ inline fn Patch.error(self, other: Patch) -> F64 {
   F64(sums.sum())
 }
 
-// The error that a flat patch of the same color would leave.
+// The error that's left if each row is flat. A horizon or a sky has none, since it can be the same
+// in two different scenes.
 fn Patch.variation(self) -> F64 {
   var flat = self
-  for channel in 0..3 {
-    mean = @levels[channel * side..][..side].sum(row => row.sum()) / F32(side * side)
-    for y in 0..side { flat.levels[channel * side + y] = [mean; side] }
-  }
-
+  for edit row in flat.levels { row = [row.sum() / F32(side); side] }
   @error(flat)
 }

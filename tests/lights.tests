@@ -77,6 +77,19 @@ test "a dissolve is found, though the light goes on dimming after it" {
   expect transitions(film) == "dissolve 24-48"
 }
 
+test "a dissolve into a dark shot is found, though both scenes have the same horizon" {
+  (day, night) = (walk(1, 48).map(outdoors), under(steady(33, 48), walk(2, 48).map(outdoors)))
+  expect transitions(day[..24] + blend(day[24..], night[..24]) + night[24..]) == "dissolve 24-48"
+}
+
+// The same image, with open sky and grass in its right half.
+fn outdoors(image: Image) -> Image {
+  List.filled_by(image.size, at => {
+    color = if at < image.size * 2 / 5 { footage.white } else { green }
+    if at % footage.stride < footage.stride / 2 { image[at] } else { color[at % 3] }
+  })
+}
+
 test "a light that's switched part of the way on a soft, moving scene isn't a cut" {
   film = under(steady(100, 16) + steady(each(25, 33), 16), track(each(1..4), 32).map(hazy))
   expect transitions(film) == ""
