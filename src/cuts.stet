@@ -2,6 +2,7 @@
 
 import ./colors
 import ./frame { Frame }
+import ./lights
 import ./picture { Picture }
 
 // How many frames on each side of a change have a say in it.
@@ -31,11 +32,9 @@ pub fn is_cut(frames: [Frame], at: Int) -> Bool {
   before = lasting_changes(frames, max(at - reach, 0), at)
   after = lasting_changes(frames, at + 1, min(at + 1 + reach, frames.size))
   lurch = min(max(before.last() else 0.0, after.first() else 0.0), max_lurch)
-  change
-    >= max(
-      max(busyness(before.last_items(busy_reach)), busyness(after.first_items(busy_reach))),
-      lurch,
-    ) + margin
+  busy = max(busyness(before.last_items(busy_reach)), busyness(after.first_items(busy_reach)))
+  change >= max(busy, lurch) + margin
+    and not (at > 0 and lights.is_sudden_change(frames[at - 1].picture, frames[at].picture))
 }
 
 // A whip pan stays within one scene, so it changes no more of the colors than this in one frame.

@@ -67,6 +67,15 @@ fn find_even_mix(levels: [F64]) -> (Int, Int) {
   (dark, last)
 }
 
+// Little moves from one frame to the next, so most of a scene is still there.
+const hardly_moved = Likeness { max_error: 0.75, min_share: 0.55 }
+
+// Whether the light changes part of the way from one frame to the next, and the scene doesn't.
+pub fn is_sudden_change(before: Picture, after: Picture) -> Bool {
+  (is_partly_dimmed(before.tone, after.tone) or is_partly_dimmed(after.tone, before.tone))
+    and is_same_scene(before, after, hardly_moved)
+}
+
 fn is_same_scene(a: Picture, b: Picture, likeness: Likeness) -> Bool {
   if a.tone.mean > b.tone.mean {
     patches.are_found(a, b, likeness)
