@@ -169,6 +169,16 @@ fn settle_volley(
 
 fn mark_cut(edit frames: [Frame], at: Int) {
   require 0 <= at < frames.size
+  claim is_same_film(old frames, frames)
+  claim every other in 0..frames.size {
+    frames[other].is_flash == old frames[other].is_flash
+      and frames[other].gives_way == old frames[other].gives_way
+      and (other == at or frames[other].role == old frames[other].role)
+  }
+
+  claim if frames[at].role == :cut and old frames[at].role != :cut {
+    not frames[at].change < picture.large_difference and not frame.touches_flash(frames, at)
+  }
 
   if frames[at].role == :shot and cuts.is_cut(frames, at) { frames[at].role = :cut }
 }
