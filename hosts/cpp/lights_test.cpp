@@ -208,7 +208,9 @@ const Case cases[] = {
     {"any cut into or out of a dark shot", [](Scene &s) { soften(s), any_dark_transition(s, 0, 0); }, 100},
 };
 
-int count_right(const Case &drawn, int scenes) {
+constexpr int scenes = 30;
+
+int count_right(const Case &drawn) {
   int right = 0;
   for (int seed = 0; seed < scenes; seed++) {
     Scene scene(1000 * (&drawn - cases) + seed);
@@ -220,11 +222,9 @@ int count_right(const Case &drawn, int scenes) {
 
 }  // namespace
 
-// The argument, if there is one, is how many scenes to draw for each case.
-int main(int argc, char **argv) {
-  int scenes = argc > 1 ? std::stoi(argv[1]) : 30;
+int main() {
   std::vector<std::future<int>> counts;
-  for (const Case &drawn : cases) counts.push_back(std::async(std::launch::async, count_right, std::cref(drawn), scenes));
+  for (const Case &drawn : cases) counts.push_back(std::async(std::launch::async, count_right, std::cref(drawn)));
 
   bool has_failed = false;
   for (size_t i = 0; i < counts.size(); i++) {
