@@ -3,14 +3,9 @@
 ## Open questions
 These are the answers that were chosen, for the owner to confirm.
 
-- **Is a picture that's seen only briefly, just before and just after another, two flashes?** Yes,
-  if it's flat or the brighter one and has a cut next to it. So a very short shot with a darker
-  insert in its middle comes back as three shots.
-- **What if two pictures take turns for longer than the finder looks ahead?** That's about four
-  seconds. README.md says where the cuts then go. To do better, it would have to hold back frames
-  and answers for as long as the turns went on.
-- **Is it a fade or a light, if a picture dims to within one step of black and then stays there?** A
-  fade if a tenth of its contrast or less is left, and otherwise a light.
+- **How much darker does a second take of one view have to be, for a dissolve or a cut to it to be a
+  light?** Under 85% of the brightness, since movement alone changes it nearly that much. Between
+  takes that are nearer in brightness, it's judged like any other dissolve or cut.
 
 ## Rules that must always hold
 1. Every frame that I push belongs to exactly one shot or transition. None is lost or counted twice.
@@ -21,6 +16,8 @@ These are the answers that were chosen, for the owner to confirm.
 5. A frame that's refused changes nothing, and no picture crashes my tool.
 6. Flashes don't hide a real cut, and two that look alike don't move one.
 7. A fade is reported as a fade, even if none of its frames is fully blank.
+8. A light that changes part of the way doesn't split my shot, also when people or the camera move.
+9. A real dissolve into or out of a dark shot is still found.
 
 ## Other rules
 - A brief flash is a quarter of a second at most, unless the caller says otherwise. A real insert
@@ -29,6 +26,11 @@ These are the answers that were chosen, for the owner to confirm.
 - In a very busy scene, the same colors after a flash count as the same picture.
 - A flash between two different pictures isn't covered by rule 2. It comes back as a shot of its
   own, with a cut on each side.
+- A picture that's seen only briefly, just before and just after another, is two flashes if it's
+  flat or the brighter one and has a cut next to it. So a very short shot with a darker insert in
+  its middle comes back as three shots.
+- Frames and answers aren't held back for turns between two pictures that outlast the look ahead,
+  which is about four seconds. README.md says where the cuts then go.
 - A whip pan, which streaks the picture for under 12 frames, is part of its shot.
 - A single blended frame between two shots is a dissolve of one frame. A dissolve isn't looked for
   during a quick pan, and a wipe isn't looked for at all.
@@ -38,7 +40,8 @@ These are the answers that were chosen, for the owner to confirm.
   one more step would have reached that color. All of its partly faded frames belong to it.
 - Without a blank frame, a single faded frame is a fade only if it's about halfway. A dip that's back
   to the same picture within the flash limit is a flash.
-- A light that dims part of the way is no transition.
+- A picture that dims to within one step of black and then stays there has faded if a tenth of its
+  contrast or less is left. Otherwise it's a light.
 - Up to three seconds of black next to a fade belongs to the fade, so a fade out, a pause and a fade
   in are one transition. Any other black is a shot.
 - Transitions that touch are returned as one, which is a fade if any part of it is.
@@ -47,5 +50,5 @@ These are the answers that were chosen, for the owner to confirm.
   a flash only if every frame that's left is one.
 - Shapes in the top 15% and the bottom 23% of a frame are ignored, since logos and subtitles go
   there. So are black bars of up to a quarter of the frame on each of two opposite sides.
-- A change of lighting that leaves the scene in view isn't a cut, even if it lasts. One from near
-  darkness may be.
+- A change of lighting that leaves the scene in view isn't a cut, even if it's sudden and lasts. One
+  from near darkness may be.

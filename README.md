@@ -65,6 +65,20 @@ The rule has its limits:
   stay. If that picture was the shot before they started, or opens the film, it keeps all but their
   last four seconds.
 
+## A light or a dissolve
+**If the same scene stays in view and only gets brighter or darker, it's a light.** That's no
+transition, and its frames stay in the shot, also while people or the camera move. A picture that
+goes all the way, to a tenth of its contrast or less, isn't covered by this.
+
+The rule has its limits:
+- A real dissolve between two takes of the same view, one darker than the other, can look just like
+  a light, and the frames can't settle which it is. It's taken for a light, so the two takes come
+  back as one shot. The same goes for a cut between them, if little has moved.
+- The scene is known by the parts of it that stay in view. If nearly all of it moves away or changes
+  shape while the light changes, or the light changes color too, there may still be a dissolve.
+- Two different scenes are harder to tell apart in black and white, where about 1 in 100 dissolves
+  into or out of a dark shot is taken for a light.
+
 ## How it works
 | In src/ | |
 |-|-|
@@ -74,6 +88,7 @@ The rule has its limits:
 | volleys | Settles which is the flash, where two pictures take turns next to a cut |
 | cuts | Weighs a lasting change against how busy the scene is |
 | fades, dissolves | Follow a picture out of a flat color, or out of a double exposure |
+| lights, patches | Tell a change of light from a dissolve or a cut, by finding the same scene again |
 | window | Holds the latest frames, and runs those stages in turn |
 | timeline, representative | Gather frames into segments, and choose one frame for each shot |
 
@@ -97,8 +112,9 @@ throw if one failed, as it does if memory runs out.
 Finding the transitions is only tested. So the proofs keep a representative clear of the
 transitions that were found, and not of one that was missed. Which pictures are taken for flashes is
 only tested too, and so it's tests that show that flashes don't move or hide a cut. Also only tested
-are a flash after which the picture has moved or is grainy, the choice of a sharp and typical frame,
-a few pixel sums that are argued in comments not to wrap, and all of the C++.
+are a flash after which the picture has moved or is grainy, telling a light from a transition, the
+choice of a sharp and typical frame, a few pixel sums that are argued in comments not to wrap, and
+all of the C++.
 
 All of the test footage is made up, and **no real film has been tried**. test/hosts.sh renders half
 an hour with a known edit, with actors, shake, zooms, grain and dark scenes. It was among the films
@@ -117,3 +133,6 @@ that's some frames out.
 Drawn scenes with volleys of flashes around their cuts, and short fades with no blank frame, come
 back exactly if their pictures are still and in daylight. A short fade of a very dark or fast-moving
 picture can be missed. So can a cut on a flash, from a very busy shot to one with the same colors.
+
+Of drawn scenes with assorted movement and a changing light, about 1 in 100 still gets a false
+dissolve. A light that's switched on a very soft picture makes a cut about 2 times in 100.
