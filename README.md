@@ -102,19 +102,19 @@ For any frames and any settings:
   or last 12 frames, or its outer quarters if those are shorter.
 - A frame is refused exactly when its size or stride doesn't fit the settings, and then nothing
   changes.
-- No index is out of range, and no checked sum overflows, apart from the count of frames at 2^63.
+- No index is out of range, and no sum of whole numbers overflows or wraps, apart from the count of
+  frames at 2^63.
 
-Three facts are checked at run time instead: that a frame rate's lengths fit in the settings, that a
-color's share is at most the whole, and that a pan leaves room for a block. The C++ wrapper would
-throw if one failed, as it does if memory runs out.
+Two facts are checked at run time instead: that a frame rate's lengths fit in the settings, and that
+a pan leaves room for a block. The C++ wrapper would throw if one failed, as it does if memory runs
+out.
 
 ## What's only tested
 Finding the transitions is only tested. So the proofs keep a representative clear of the
 transitions that were found, and not of one that was missed. Which pictures are taken for flashes is
 only tested too, and so it's tests that show that flashes don't move or hide a cut. Also only tested
 are a flash after which the picture has moved or is grainy, telling a light from a transition, the
-choice of a sharp and typical frame, a few pixel sums that are argued in comments not to wrap, and
-all of the C++.
+choice of a sharp and typical frame, and all of the C++.
 
 All of the test footage is made up, and **no real film has been tried**. test/hosts.sh renders half
 an hour with a known edit, with actors, shake, zooms, grain and dark scenes. It was among the films

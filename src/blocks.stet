@@ -195,6 +195,8 @@ const padded_width = width + 2 * max_pan_across
 const first_row = (margins.logo_rows + 1) / 2
 const end_row = (height - margins.subtitle_rows + 1) / 2
 
+const max_product = 128 * 128
+
 // Finds the shift of the whole picture at which the most texture agrees. It tries every other
 // shift on every other row, so it may be a pixel out.
 pub simd fn find_pan(a: Texture, b: Texture) -> Shift {
@@ -209,17 +211,18 @@ pub simd fn find_pan(a: Texture, b: Texture) -> Shift {
   var best = no_shift, most_agreement: i32 = 0
   for down in -max_pan_down / 2..max_pan_down / 2 + 1 {
     for across in -max_pan_across / 2..max_pan_across / 2 + 1 {
-      // These are at most 2^11 products of two bytes, so the sum can't wrap.
       var columns = [i32(0); width]
       for y in max(-down, first_row)..min(height / 2 - down, end_row) {
+        invariant every sum in columns { -y * max_product <= sum <= y * max_product }
+
         start = (y + down) * padded_width + max_pan_across + 2 * across
         for x in 0..width {
-          columns[x] = columns[x] +% i32(i16(a[2 * y * width + x]) * i16(padded[start + x]))
+          columns[x] = columns[x] + i32(i16(a[2 * y * width + x]) * i16(padded[start + x]))
         }
       }
 
       var agreement: i32 = 0
-      for x in 0..width { agreement = agreement +% columns[x] }
+      for x in 0..width { agreement += columns[x] }
       if agreement > most_agreement {
         (best, most_agreement) = (Shift { across: 2 * across, down: 2 * down }, agreement)
       }

@@ -1,6 +1,6 @@
 // The distribution of a picture's colors, which stays much the same when things in it move.
 
-import ./thumbnail { Thumbnail }
+import ./thumbnail { Color, Thumbnail }
 
 const levels = 4
 pub const bin_count = levels * levels * levels
@@ -10,39 +10,47 @@ const whole = 1 << 15
 
 pub type Histogram = [u16; bin_count]
 
-// Each pixel is shared among the eight nearest bins, so that a small change of color is a small
-// change here too, even in a flat picture that lies at the edge of a bin.
+// Counts every other pixel of every other row.
 pub fn histogram(picture: Thumbnail) -> Histogram {
-  // The bins end by adding up to `total_weight`, so none can wrap.
   var bins = [u32(0); bin_count]
   for y in 0..thumbnail.height by 2 {
+    invariant every weight in bins { weight <= y / 2 * row_weight }
+
     for x in 0..thumbnail.width by 2 {
-      color = picture[y * thumbnail.width + x]
-      (red, red_weights) = nearest_levels(color[0])
-      (green, green_weights) = nearest_levels(color[1])
-      (blue, blue_weights) = nearest_levels(color[2])
-      for r in 0..2 {
-        for g in 0..2 {
-          for b in 0..2 {
-            bin = ((red + r) * levels + green + g) * levels + blue + b
-            bins[bin] = bins[bin] +% u32(red_weights[r] * green_weights[g] * blue_weights[b])
-          }
-        }
-      }
+      invariant every weight in bins { weight <= y / 2 * row_weight + x / 2 * pixel_weight }
+
+      add_pixel(edit bins, picture[y * thumbnail.width + x])
     }
   }
 
   var shares = [u16(0); bin_count]
-  for bin, weight in bins {
-    shares[bin] =
-      u16.of(Int(weight) * whole / total_weight) else panic("a bin is at most the whole")
-  }
-
+  for bin, weight in bins { shares[bin] = u16(Int(weight) * whole / total_weight) }
   shares
 }
 
 const level_spacing = 255 / (levels - 1)
-const total_weight = thumbnail.area / 4 * level_spacing * level_spacing * level_spacing
+const pixel_weight = level_spacing * level_spacing * level_spacing
+const row_weight = thumbnail.width / 2 * pixel_weight
+const total_weight = thumbnail.height / 2 * row_weight
+
+// A pixel is shared among the eight nearest bins, so that a small change of color is a small change
+// here too, even in a flat picture that lies at the edge of a bin.
+inline fn add_pixel(edit bins: [u32; bin_count], color: Color) {
+  proved require every weight in bins { weight <= total_weight }
+  claim every bin in 0..bin_count { bins[bin] <= old bins[bin] + pixel_weight }
+
+  (red, red_weights) = nearest_levels(color[0])
+  (green, green_weights) = nearest_levels(color[1])
+  (blue, blue_weights) = nearest_levels(color[2])
+  for r in 0..2 {
+    for g in 0..2 {
+      for b in 0..2 {
+        bin = ((red + r) * levels + green + g) * levels + blue + b
+        bins[bin] += u32(red_weights[r] * green_weights[g] * blue_weights[b])
+      }
+    }
+  }
+}
 
 // Returns the level below a value, and the weights of that level and the next.
 inline fn nearest_levels(value: u8) -> (Int, [Int; 2]) {

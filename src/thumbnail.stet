@@ -36,13 +36,14 @@ pub simd fn Raster.sharpness(self) -> F64 {
 }
 
 inline fn squared_steps(one: [u8], other: [u8]) -> u64 {
-  require one.size == other.size
+  require one.size == other.size, one.size <= 3 * u16.max_value()
 
-  // A row has under 2^18 bytes, so the sum can't wrap.
   var sum: u64 = 0
   for at in 0..one.size {
+    invariant sum <= at * 255 * 255
+
     step = u16(max(one[at], other[at]) - min(one[at], other[at]))
-    sum = sum +% u64(step *% step)
+    sum = sum + u64(step * step)
   }
 
   sum
@@ -58,7 +59,11 @@ pub simd fn shrink(raster: Raster) -> Thumbnail {
   for y in 0..height {
     (top, bottom) = share(y, height, raster.height)
     column_sums.fill(0)
-    for source_y in top..bottom { add_row(edit column_sums, raster.row(source_y)) }
+    for source_y in top..bottom {
+      invariant every sum in column_sums { sum <= (source_y - top) * 255 }
+
+      add_row(edit column_sums, raster.row(source_y))
+    }
 
     for x in 0..width {
       (left, right) = share(x, width, raster.width)
@@ -86,9 +91,10 @@ inline fn share(part: Int, parts: Int, side: Side) -> (Int, Int) {
 
 inline fn add_row(edit sums: [u32], row: [u8]) {
   require sums.size == row.size
+  proved require every sum in sums { sum + 255 <= u32.max_value() }
+  claim every i in 0..row.size { sums[i] == old sums[i] + row[i] }
 
-  // A column has under 2^16 bytes, so its sum can't wrap.
-  for i, byte in row { sums[i] = sums[i] +% u32(byte) }
+  for i, byte in row { sums[i] = sums[i] + u32(byte) }
 }
 
 // Rounds a level to the nearest that a pixel can hold.
