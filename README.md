@@ -105,9 +105,8 @@ For any frames and any settings:
 - No index is out of range, and no sum of whole numbers overflows or wraps, apart from the count of
   frames at 2^63.
 
-Two facts are checked at run time instead: that a frame rate's lengths fit in the settings, and that
-a pan leaves room for a block. The C++ wrapper would throw if one failed, as it does if memory runs
-out.
+That a frame rate's lengths fit in the settings is checked at run time instead. The C++ wrapper would
+throw if they didn't, as it does if memory runs out.
 
 ## What's only tested
 Finding the transitions is only tested. So the proofs keep a representative clear of the

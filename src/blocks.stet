@@ -48,7 +48,7 @@ pub fn compare(a: Texture, b: Texture) -> Match {
 
 simd fn compare_shifted(a: Texture, b: Texture, pan: Shift) -> Match {
   var total: u32 = 0, unmatched: u32 = 0
-  for corner in spread_blocks(pan, pan) else panic("one pan leaves room for a block") {
+  for corner in spread_blocks(pan, pan) else never {
     best = best_fit_with_pan(a, corner, b, pan)
     total += u32(strength(a, corner)) + strength(b, best.corner)
     unmatched += best.error
@@ -59,6 +59,7 @@ simd fn compare_shifted(a: Texture, b: Texture, pan: Shift) -> Match {
 
 // Spreads the blocks over the part of a picture that's still in view after either of two pans.
 fn spread_blocks(one: Shift, other: Shift) -> [Corner; block_columns * block_rows]? {
+  claim if one == other { result is not none }
   claim if result is some(corners) {
     every corner in corners {
       has_room(corner, no_shift) and has_room(corner, one) and has_room(corner, other)
