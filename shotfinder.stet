@@ -4,7 +4,7 @@
 must only panic explicitly
 
 import ./src/flashes { never_returns }
-import ./src/frame { Frame }
+import ./src/frame { Frame, is_same_film }
 import ./src/picture { Picture }
 import ./src/thumbnail { Raster, Side }
 import ./src/timeline { Segment, Timeline, covers, is_sound }
@@ -51,6 +51,7 @@ pub type Finder { settings: Settings, window: Window, timeline: Timeline, pushed
 
 export fn Finder.new(settings: Settings) -> Finder {
   claim result.frames_pushed() == 0 and result.frames_reported() == 0
+  claim result.settings == settings
 
   Finder {
     settings,
@@ -79,6 +80,21 @@ export fn Finder.push(edit self, pixels: [u8], stride: u32) -> List<Segment> fai
     == (stride >= row_size and padded_size - (stride - row_size) <= pixels.size <= padded_size)
   claim if fails { identical(self, old self) }
   claim if succeeds { @frames_pushed() == (old self).frames_pushed() + 1 }
+
+  // The film gains the picture of these pixels, and keeps those that it had. What has been settled
+  // about a frame stays as it is.
+  claim if succeeds {
+    is_same_film((old @window).film(), @window.film()[..old @pushed])
+      and identical(@window.film()[old @pushed].picture, Picture.of(Raster {
+        bytes: pixels,
+        width: @settings.width,
+        height: @settings.height,
+        stride,
+      }))
+  }
+
+  claim identical(@window.released[..old @window.released.size], old @window.released)
+  claim @settings == old @settings
   claim if succeeds {
     covers(result, (old self).frames_reported(), @frames_reported())
   }
@@ -99,13 +115,12 @@ export fn Finder.push(edit self, pixels: [u8], stride: u32) -> List<Segment> fai
 
 // Ends the film, and returns the rest of its segments.
 export fn Finder.finish(take self) -> List<Segment> {
+  spec film = old @window.released + (old @window).finish()
+
+  claim is_same_film((old @window).film(), film)
   claim covers(result, (old self).frames_reported(), (old self).frames_pushed())
   claim every segment in result { is_sound(segment) }
-  claim no_cut_is_a_flash(
-    result,
-    old @window.released + (old @window).finish(),
-    old @settings.longest_flash,
-  )
+  claim no_cut_is_a_flash(result, film, old @settings.longest_flash)
 
   var segments = List<Segment>()
   for frame in @window.finish() {

@@ -19,6 +19,27 @@ test "a frame that doesn't match the settings is refused, and isn't counted" {
   expect finder.frames_pushed() == 1
 }
 
+test "the padding between rows changes nothing, whatever is in it" {
+  scene = Scene.new(1, warm)
+  var film = hold(scene.smear(0, 3), 12) + [flat(black)] + hold(scene.smear(0, 3), 17)
+  film[20] = scene.view()
+  film.append(Scene.new(2, cool).still(10))
+
+  var finder = Finder.new(footage.settings), segments = List<Segment>(), rng = random.new(1)
+  for image in film {
+    padding = rng.below(400)
+    var padded = List<u8>()
+    for row in image.chunks(footage.stride) { padded.append(row + rng.bytes(padding)) }
+    segments.append(finder.push(padded, u32(footage.stride + padding)))
+  }
+
+  expect segments + finder.finish() == [
+    Segment { kind: :shot, start: 0, end: 30, representative: 20 },
+    Segment { kind: :cut, start: 30, end: 30 },
+    Segment { kind: :shot, start: 30, end: 40, representative: 35 },
+  ]
+}
+
 test "the usual lengths follow the frame rate" {
   lengths = [0.1, 23.976, 60.0, 1000.0].map(rate => {
     settings = Settings.new(1, 1, rate)

@@ -61,6 +61,10 @@ pub fn Window.push(edit self, take current: Picture) -> Frame? {
     never_returns(@film(), old @released.size, @limits.flash)
   }
 
+  claim identical(
+    @released,
+    if result is some(oldest) { old @released + [oldest] } else { old @released },
+  )
   claim is_same_film((old self).film(), @film()[..@film().size - 1])
   claim identical(@film()[@film().size - 1].picture, old current)
 
