@@ -4,10 +4,10 @@
 must only panic explicitly
 
 import ./src/flashes { never_returns }
-import ./src/frame { Frame, is_same_film }
+import ./src/frame { Frame, is_same_film, verdicts_on }
 import ./src/picture { Picture }
 import ./src/thumbnail { Raster, Side }
-import ./src/timeline { Segment, Timeline, covers, is_sound }
+import ./src/timeline { Segment, Timeline, agrees_with, covers, is_sound }
 import ./src/window { Limits, Window }
 
 pub data Settings {
@@ -47,6 +47,7 @@ pub type BadFrame = stride_too_small | wrong_size
 pub type Finder { settings: Settings, window: Window, timeline: Timeline, pushed: Int = 0 }
   claim @pushed == @timeline.size + @window.frames.size
   claim @timeline.size == @window.released.size
+  claim @timeline.verdicts == verdicts_on(@window.released)
   claim @window.limits.flash == @settings.longest_flash
 
 export fn Finder.new(settings: Settings) -> Finder {
@@ -103,6 +104,9 @@ export fn Finder.push(edit self, pixels: [u8], stride: u32) -> List<Segment> fai
     every segment in result { is_sound(segment) }
   }
 
+  // Every segment so far is what its frames were judged to be.
+  claim if succeeds { @timeline.returned == old @timeline.returned + result }
+  claim agrees_with(@timeline.returned, verdicts_on(@window.released))
   claim if succeeds {
     no_cut_is_a_flash(result, @window.film(), @settings.longest_flash)
   }
@@ -116,18 +120,26 @@ export fn Finder.push(edit self, pixels: [u8], stride: u32) -> List<Segment> fai
 // Ends the film, and returns the rest of its segments.
 export fn Finder.finish(take self) -> List<Segment> {
   spec film = old @window.released + (old @window).finish()
+  spec all = old @timeline.returned + result
 
   claim is_same_film((old @window).film(), film)
   claim covers(result, (old self).frames_reported(), (old self).frames_pushed())
   claim every segment in result { is_sound(segment) }
+  claim agrees_with(all, verdicts_on(film))
   claim no_cut_is_a_flash(result, film, old @settings.longest_flash)
 
-  var segments = List<Segment>()
-  for frame in @window.finish() {
-    segments.append(@timeline.add(frame.role, frame.candidate()))
+  spec released = @window.released
+  spec returned = @timeline.returned
+  rest = (take @window).finish()
+  var gathered = take @timeline, segments = List<Segment>()
+  for at, frame in rest {
+    invariant gathered.returned == returned + segments
+    invariant gathered.verdicts == verdicts_on(released + rest[..at])
+
+    segments.append(gathered.add(frame.role, frame.candidate()))
   }
 
-  if @timeline.finish() is some(last) { segments.push(last) }
+  if gathered.finish() is some(last) { segments.push(last) }
   segments
 }
 

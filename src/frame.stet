@@ -2,7 +2,7 @@
 
 import ./picture { Picture }
 import ./representative { Candidate }
-import ./timeline { Role }
+import ./timeline { Role, Verdict }
 
 pub data Frame {
   picture: Picture,
@@ -21,6 +21,10 @@ pub type Step = Int where it == 1 or it == -1
 
 pub fn Frame.candidate(self) -> Candidate {
   Candidate { colors: @picture.colors, sharpness: @picture.sharpness, is_flash: @is_flash }
+}
+
+pub spec fn verdicts_on(frames: [Frame]) -> [Verdict] {
+  frames.map(frame => Verdict { role: frame.role, is_flash: frame.is_flash })
 }
 
 pub fn Frame.gives_way_to(self, other: Frame) -> Bool {

@@ -17,6 +17,32 @@ pub data Segment {
 // What a frame was found to be. A `cut` frame is the first of a new shot.
 pub type Role = shot | cut | fade | dissolve
 
+// All that was decided about a frame.
+pub data Verdict { role: Role, is_flash: Bool }
+
+pub spec fn Verdict.is_in_shot(self) -> Bool { @role is :shot | :cut }
+
+// The frames from `start` up to `end` were judged to be what a segment of this kind holds. A shot
+// has no frame of a transition and no cut inside it, and a transition has no frame of a shot.
+pub spec fn is_judged(kind: Kind, start: Int, end: Int, verdicts: [Verdict]) -> Bool {
+  0 <= start <= end <= verdicts.size and match kind {
+    :shot => every at in start..end {
+      verdicts[at].role == :shot or (verdicts[at].role == :cut and at == start)
+    }
+    :cut => start < verdicts.size and verdicts[start].role == :cut
+    :dissolve => every at in start..end { verdicts[at].role == :dissolve }
+    :fade => (every at in start..end { not verdicts[at].is_in_shot() })
+      and any at in start..end { verdicts[at].role == :fade }
+  }
+}
+
+// Each segment is what its frames were judged to be.
+pub spec fn agrees_with(segments: [Segment], verdicts: [Verdict]) -> Bool {
+  every segment in segments {
+    is_judged(segment.kind, segment.start, segment.end, verdicts)
+  }
+}
+
 // The segments follow one another with no gap or overlap, from frame `from` up to frame `to`.
 pub spec fn covers(segments: [Segment], from: Int, to: Int) -> Bool {
   if segments.is_empty() { return from == to }
@@ -47,12 +73,18 @@ pub type Timeline {
   open: Kind = :shot,
   // Those frames, if it's a shot.
   candidates: List<Candidate> = [],
+  // The verdict on each frame that has been added, and the segments that have been returned.
+  pub readonly verdicts: ProofOnly<List<Verdict>> = proof_only([]),
+  pub readonly returned: ProofOnly<List<Segment>> = proof_only([]),
 }
   claim 0 <= @reported <= @size and @open != :cut
   claim @candidates.size == if @open == :shot { @size - @reported } else { 0 }
+  claim @verdicts.size == @size and covers(@returned, 0, @reported)
+  claim agrees_with(@returned, @verdicts)
+  claim @reported == @size or is_judged(@open, @reported, @size, @verdicts)
 
 pub fn Timeline.new() -> Timeline {
-  claim result.reported == 0 and result.size == 0
+  claim result.reported == 0 and result.size == 0 and result.returned.is_empty()
 
   Timeline {}
 }
@@ -60,6 +92,8 @@ pub fn Timeline.new() -> Timeline {
 // Adds the next frame, and returns the segments that it brings to an end.
 pub fn Timeline.add(edit self, role: Role, candidate: Candidate) -> List<Segment> {
   claim @size == old @size + 1
+  claim @verdicts == old @verdicts + [Verdict { role, is_flash: candidate.is_flash }]
+  claim @returned == old @returned + result
   claim covers(result, old @reported, @reported)
   claim every segment in result { is_sound(segment) }
   claim every segment in result {
@@ -82,6 +116,8 @@ pub fn Timeline.add(edit self, role: Role, candidate: Candidate) -> List<Segment
   }
 
   if kind == :shot { @candidates.push(candidate) }
+  @verdicts = proof_only(@verdicts + [Verdict { role, is_flash: candidate.is_flash }])
+  @returned = proof_only(@returned + ended)
   @size += 1
   ended
 }
@@ -92,6 +128,8 @@ pub fn Timeline.finish(self) -> Segment? {
     some(last) => last.start == @reported and last.end == @size and is_sound(last)
     none => @reported == @size
   }
+
+  claim agrees_with(if result is some(last) { @returned + [last] } else { @returned }, @verdicts)
 
   if @reported == @size { none } else { @open_segment() }
 }
