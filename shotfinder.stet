@@ -7,7 +7,9 @@ import ./src/flashes { never_returns }
 import ./src/frame { Frame, is_same_film, verdicts_on }
 import ./src/picture { Picture }
 import ./src/thumbnail { Raster, Side }
-import ./src/timeline { Segment, Timeline, agrees_with, covers, is_sound }
+import ./src/timeline {
+  Segment, Timeline, agrees_with, covers, has_every_cut, is_sound, take_turns,
+}
 import ./src/window { Limits, Window }
 
 pub data Settings {
@@ -104,9 +106,11 @@ export fn Finder.push(edit self, pixels: [u8], stride: u32) -> List<Segment> fai
     every segment in result { is_sound(segment) }
   }
 
-  // Every segment so far is what its frames were judged to be.
+  // Every segment so far is what its frames were judged to be, and no cut is left out.
   claim if succeeds { @timeline.returned == old @timeline.returned + result }
   claim agrees_with(@timeline.returned, verdicts_on(@window.released))
+  claim has_every_cut(@timeline.returned, verdicts_on(@window.released))
+  claim take_turns(@timeline.returned)
   claim if succeeds {
     no_cut_is_a_flash(result, @window.film(), @settings.longest_flash)
   }
@@ -126,6 +130,8 @@ export fn Finder.finish(take self) -> List<Segment> {
   claim covers(result, (old self).frames_reported(), (old self).frames_pushed())
   claim every segment in result { is_sound(segment) }
   claim agrees_with(all, verdicts_on(film))
+  claim has_every_cut(all, verdicts_on(film))
+  claim take_turns(all)
   claim no_cut_is_a_flash(result, film, old @settings.longest_flash)
 
   spec released = @window.released

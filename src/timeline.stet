@@ -29,7 +29,7 @@ pub spec fn is_judged(kind: Kind, start: Int, end: Int, verdicts: [Verdict]) -> 
     :shot => every at in start..end {
       verdicts[at].role == :shot or (verdicts[at].role == :cut and at == start)
     }
-    :cut => start < verdicts.size and verdicts[start].role == :cut
+    :cut => is_cut_between_shots(verdicts, start)
     :dissolve => every at in start..end { verdicts[at].role == :dissolve }
     :fade => (every at in start..end { not verdicts[at].is_in_shot() })
       and any at in start..end { verdicts[at].role == :fade }
@@ -41,6 +41,26 @@ pub spec fn agrees_with(segments: [Segment], verdicts: [Verdict]) -> Bool {
   every segment in segments {
     is_judged(segment.kind, segment.start, segment.end, verdicts)
   }
+}
+
+// Shots and transitions take turns.
+pub spec fn take_turns(segments: [Segment]) -> Bool {
+  every i in 1..segments.size {
+    (segments[i - 1].kind == :shot) != (segments[i].kind == :shot)
+  }
+}
+
+// No cut that was judged between two shots is left out.
+pub spec fn has_every_cut(segments: [Segment], verdicts: [Verdict]) -> Bool {
+  every at in 0..verdicts.size {
+    if is_cut_between_shots(verdicts, at) {
+      any segment in segments { segment.kind == :cut and segment.start == at }
+    }
+  }
+}
+
+spec fn is_cut_between_shots(verdicts: [Verdict], at: Int) -> Bool {
+  0 < at < verdicts.size and verdicts[at].role == :cut and verdicts[at - 1].is_in_shot()
 }
 
 // The segments follow one another with no gap or overlap, from frame `from` up to frame `to`.
@@ -81,6 +101,10 @@ pub type Timeline {
   claim @candidates.size == if @open == :shot { @size - @reported } else { 0 }
   claim @verdicts.size == @size and covers(@returned, 0, @reported)
   claim agrees_with(@returned, @verdicts)
+  claim take_turns(@returned) and has_every_cut(@returned, @verdicts)
+  claim if @returned.last() is some(last) {
+    @reported < @size and (last.kind == :shot) != (@open == :shot)
+  }
   claim @reported == @size or is_judged(@open, @reported, @size, @verdicts)
 
 pub fn Timeline.new() -> Timeline {
@@ -124,12 +148,14 @@ pub fn Timeline.add(edit self, role: Role, candidate: Candidate) -> List<Segment
 
 // Returns the last segment, or none if the film had no frames.
 pub fn Timeline.finish(self) -> Segment? {
+  spec all = if result is some(last) { @returned + [last] } else { @returned }
+
   claim match result {
     some(last) => last.start == @reported and last.end == @size and is_sound(last)
     none => @reported == @size
   }
 
-  claim agrees_with(if result is some(last) { @returned + [last] } else { @returned }, @verdicts)
+  claim agrees_with(all, @verdicts) and take_turns(all) and has_every_cut(all, @verdicts)
 
   if @reported == @size { none } else { @open_segment() }
 }
