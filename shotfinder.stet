@@ -8,7 +8,7 @@ import ./src/frame { Frame, is_same_film, verdicts_on }
 import ./src/picture { Picture }
 import ./src/thumbnail { Raster, Side }
 import ./src/timeline {
-  Segment, Timeline, agrees_with, covers, has_every_cut, is_sound, take_turns,
+  Segment, Timeline, agrees_with, avoids_flashes, covers, has_every_cut, is_sound, take_turns,
 }
 import ./src/window { Limits, Window }
 
@@ -110,6 +110,7 @@ export fn Finder.push(edit self, pixels: [u8], stride: u32) -> List<Segment> fai
   claim if succeeds { @timeline.returned == old @timeline.returned + result }
   claim agrees_with(@timeline.returned, verdicts_on(@window.released))
   claim has_every_cut(@timeline.returned, verdicts_on(@window.released))
+  claim avoids_flashes(@timeline.returned, verdicts_on(@window.released))
   claim take_turns(@timeline.returned)
   claim if succeeds {
     no_cut_is_a_flash(result, @window.film(), @settings.longest_flash)
@@ -131,6 +132,7 @@ export fn Finder.finish(take self) -> List<Segment> {
   claim every segment in result { is_sound(segment) }
   claim agrees_with(all, verdicts_on(film))
   claim has_every_cut(all, verdicts_on(film))
+  claim avoids_flashes(all, verdicts_on(film))
   claim take_turns(all)
   claim no_cut_is_a_flash(result, film, old @settings.longest_flash)
 

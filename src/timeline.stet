@@ -43,6 +43,20 @@ pub spec fn agrees_with(segments: [Segment], verdicts: [Verdict]) -> Bool {
   }
 }
 
+// A representative is a flash only if every frame that's as clear of its shot's ends is one.
+pub spec fn avoids_flashes(segments: [Segment], verdicts: [Verdict]) -> Bool {
+  every segment in segments { avoids_flash(segment, verdicts) }
+}
+
+spec fn avoids_flash(segment: Segment, verdicts: [Verdict]) -> Bool {
+  frame = segment.representative else return true
+  clear = min((segment.end - segment.start) / 4, 12)
+  0 <= segment.start <= frame < segment.end <= verdicts.size
+    and if verdicts[frame].is_flash {
+      every at in segment.start + clear..segment.end - clear { verdicts[at].is_flash }
+    }
+}
+
 // Shots and transitions take turns.
 pub spec fn take_turns(segments: [Segment]) -> Bool {
   every i in 1..segments.size {
@@ -100,7 +114,10 @@ pub type Timeline {
   claim 0 <= @reported <= @size and @open != :cut
   claim @candidates.size == if @open == :shot { @size - @reported } else { 0 }
   claim @verdicts.size == @size and covers(@returned, 0, @reported)
-  claim agrees_with(@returned, @verdicts)
+  claim every at, candidate in @candidates {
+    candidate.is_flash == @verdicts[@reported + at].is_flash
+  }
+  claim agrees_with(@returned, @verdicts) and avoids_flashes(@returned, @verdicts)
   claim take_turns(@returned) and has_every_cut(@returned, @verdicts)
   claim if @returned.last() is some(last) {
     @reported < @size and (last.kind == :shot) != (@open == :shot)
@@ -155,13 +172,15 @@ pub fn Timeline.finish(self) -> Segment? {
     none => @reported == @size
   }
 
-  claim agrees_with(all, @verdicts) and take_turns(all) and has_every_cut(all, @verdicts)
+  claim agrees_with(all, @verdicts) and avoids_flashes(all, @verdicts)
+  claim take_turns(all) and has_every_cut(all, @verdicts)
 
   if @reported == @size { none } else { @open_segment() }
 }
 
 fn Timeline.open_segment(self) -> Segment {
   require @reported < @size
+  claim avoids_flash(result, @verdicts)
 
   segment = Segment { kind: @open, start: @reported, end: @size }
   if @open != :shot { return segment }
