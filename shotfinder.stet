@@ -3,7 +3,7 @@
 // A panic would cost the caller its finder, so each index and sum has to be proved safe.
 must only panic explicitly
 
-import ./src/flashes { never_returns }
+import ./src/flashes { has_only_brief_flashes, never_returns }
 import ./src/frame { Frame, is_same_film, verdicts_on }
 import ./src/picture { Picture }
 import ./src/thumbnail { Raster, Side }
@@ -116,6 +116,9 @@ export fn Finder.push(edit self, pixels: [u8], stride: u32) -> List<Segment> fai
     no_cut_is_a_flash(result, @window.film(), @settings.longest_flash)
   }
 
+  // That excuses a picture which was itself taken for a flash, so this limits which ones are.
+  claim has_only_brief_flashes(@window.film(), @settings.longest_flash)
+
   current = Picture.of(checked_raster(@settings, pixels, stride))
   @pushed += 1
   settled = @window.push(current) else return []
@@ -135,6 +138,7 @@ export fn Finder.finish(take self) -> List<Segment> {
   claim avoids_flashes(all, verdicts_on(film))
   claim take_turns(all)
   claim no_cut_is_a_flash(result, film, old @settings.longest_flash)
+  claim has_only_brief_flashes(film, old @settings.longest_flash)
 
   spec released = @window.released
   spec returned = @timeline.returned

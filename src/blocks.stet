@@ -175,6 +175,8 @@ inline fn best_fit(a: Texture, corner: Corner, b: Texture, near: Corner) -> Fit 
 inline fn block_error(a: Texture, corner: Corner, b: Texture, other: Corner) -> u16 {
   var columns = [u16(0); block_width]
   for y in 0..block_height {
+    invariant every column in columns { column <= 255 * y }
+
     for x in 0..block_width {
       offset = y * width + x
       columns[x] = columns[x] + (i16(a[corner + offset]) - i16(b[other + offset])).abs()
@@ -182,7 +184,12 @@ inline fn block_error(a: Texture, corner: Corner, b: Texture, other: Corner) -> 
   }
 
   var sum: i32 = 0
-  for x in 0..block_width { sum += i32(columns[x]) }
+  for x in 0..block_width {
+    invariant 0 <= sum <= 255 * block_height * x
+
+    sum += i32(columns[x])
+  }
+
   u16(sum)
 }
 

@@ -10,7 +10,7 @@ import ./thumbnail { Sketch, sketch_size }
 // 1 frames on each side.
 pub fn mark(edit frames: [Frame], at: Int, longest: u16) {
   require 0 <= at < frames.size
-  claim frame.adds_no_cut(old frames, frames)
+  claim frame.adds_no_cut(old frames, frames) and frame.keeps_marks(old frames, frames)
 
   if frames[at].role == :dissolve or frames[at].is_relit or not is_usable(frames[at]) { return }
 

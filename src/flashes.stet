@@ -2,7 +2,7 @@
 
 import ./colors
 import ./frame { Frame, Step }
-import ./picture
+import ./picture { Picture }
 
 // The frames at `before` and `after` could be on either side of a flash that explains the change
 // at `at`. A flash's own frames don't count as what came before, or two flashes that look alike
@@ -26,7 +26,7 @@ pub spec fn never_returns(frames: [Frame], at: Int, longest: Int) -> Bool {
 }
 
 // The change at `at` is too small for a cut, or is marked as a flash, or isn't undone.
-pub spec fn is_checked(frames: [Frame], at: Int, longest: Int) -> Bool {
+spec fn is_checked(frames: [Frame], at: Int, longest: Int) -> Bool {
   if not 0 < at < frames.size { return true }
   frames[at].change < picture.large_difference
     or frames[at].is_flash
@@ -34,10 +34,70 @@ pub spec fn is_checked(frames: [Frame], at: Int, longest: Int) -> Bool {
     or never_returns(frames, at, longest)
 }
 
+// Each run of frames that are marked as a flash lies between two that aren't, and could be one.
+pub spec fn has_only_brief_flashes(frames: [Frame], longest: Int) -> Bool {
+  opaque
+
+  if frames.is_empty() { return true }
+  not frames[0].is_flash
+    and not frames[frames.size - 1].is_flash
+    and every before in 0..frames.size {
+      every after in before + 2..frames.size {
+        if is_marked_between(frames, before, after) { may_be_flash(frames, before, after, longest) }
+      }
+    }
+}
+
+spec fn is_marked_between(frames: [Frame], before: Int, after: Int) -> Bool {
+  require 0 <= before < after < frames.size
+
+  not frames[before].is_flash
+    and not frames[after].is_flash
+    and every between in before + 1..after { frames[between].is_flash }
+}
+
+// The frames between these two are few enough for a flash, and hold an abrupt change that's undone.
+spec fn may_be_flash(frames: [Frame], before: Int, after: Int, longest: Int) -> Bool {
+  require 0 <= before < after < frames.size
+
+  after - before - 1 <= longest
+    and are_alike(frames[before].picture, frames[after].picture)
+    and any at in before + 1..=after { not is_calm(frames[at - 1], frames[at]) }
+}
+
+// Neither the shapes nor the colors change much from one frame to the next.
+pub spec fn is_calm(last: Frame, next: Frame) -> Bool {
+  next.change < 0.25 and colors.distance(last.picture.colors, next.picture.colors) < 0.25
+}
+
+spec fn are_alike(a: Picture, b: Picture) -> Bool {
+  opaque
+
+  a.is_same(b) or picture.difference(a, b) < 0.42 or colors.distance(a.colors, b.colors) < 0.15
+}
+
+// The search for flashes has looked at each change before `next`, and has marked nothing but
+// flashes, among `frames` or the `earlier` ones.
+pub spec fn is_searched(earlier: [Frame], frames: [Frame], next: Int, longest: Int) -> Bool {
+  has_only_brief_flashes(earlier + frames, longest)
+    and has_no_flash_ahead(frames, next)
+    and every at in 0..next { is_checked(frames, at, longest) }
+}
+
+// The only marks from `next` on are those of a flash that began before it.
+spec fn has_no_flash_ahead(frames: [Frame], next: Int) -> Bool {
+  every ahead in max(next, 0)..frames.size {
+    if frames[ahead].is_flash {
+      next > 0 and every at in next - 1..ahead { frames[at].is_flash }
+    }
+  }
+}
+
 // If the change at `at` is undone within `longest` frames, marks the frames in between as a flash.
-pub fn mark(edit frames: [Frame], at: Int, longest: u8) {
+pub fn mark(edit frames: [Frame], at: Int, longest: u8, earlier: ProofOnly<List<Frame>>) {
   require 0 <= at < frames.size
-  claim is_checked(frames, at, longest)
+  proved require is_searched(earlier, frames, at, longest)
+  claim is_searched(earlier, frames, at + 1, longest)
   claim frame.adds_no_cut(old frames, frames)
 
   if at == 0 or frame.touches_flash(frames, at) or not is_abrupt(frames, at) { return }
@@ -58,6 +118,10 @@ pub fn is_abrupt(frames: [Frame], at: Int) -> Bool {
 fn find_return(frames: [Frame], at: Int, longest: u8) -> (Int, Int)? {
   require 0 <= at < frames.size
   claim if result is some((before, after)) { may_enclose(frames, before, at, after, longest) }
+  claim if result is some((before, after)) {
+    are_alike(frames[before].picture, frames[after].picture)
+  }
+
   claim if result is none { never_returns(frames, at, longest) }
 
   var best: (Int, Int)? = none, least = F64.infinity()

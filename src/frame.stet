@@ -61,10 +61,17 @@ pub spec fn adds_no_cut(before: [Frame], after: [Frame]) -> Bool {
   }
 }
 
+// `after` has the same frames as `before`, and the same ones are flashes or give way.
+pub spec fn keeps_marks(before: [Frame], after: [Frame]) -> Bool {
+  is_same_film(before, after) and every at in 0..after.size {
+    after[at].is_flash == before[at].is_flash and after[at].gives_way == before[at].gives_way
+  }
+}
+
 // Makes some frames part of a fade or a dissolve. A fade wins if they're in both.
 pub fn mark_transition(edit frames: [Frame], start: Int, end: Int, role: Role) {
   require 0 <= start, end <= frames.size, role != :cut
-  claim adds_no_cut(old frames, frames)
+  claim adds_no_cut(old frames, frames) and keeps_marks(old frames, frames)
 
   for at in start..end {
     if frames[at].role != :fade { frames[at].role = role }

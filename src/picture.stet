@@ -56,6 +56,8 @@ pub const large_difference = 0.25
 // about 1.5 if their colors differ too. A change of color alone counts for little, since a light
 // does that, unless there's too little texture to go by.
 pub fn difference(a: Picture, b: Picture) -> F64 {
+  claim never panics
+
   recolored = colors.distance(a.colors, b.colors)
   fit = blocks.compare(a.texture, b.texture)
   total = F64(fit.total) + grain_total

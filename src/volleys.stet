@@ -26,8 +26,11 @@ pub fn settle(edit frames: [Frame], at: Int, longest: u8, searched: Int) -> Bool
   claim frame.is_same_film(old frames, frames)
   claim result or identical(frames, old frames)
   claim frame.adds_no_cut(old frames[..=at], frames[..=at])
+  claim every earlier in 0..=at { frames[earlier].is_flash == old frames[earlier].is_flash }
   claim if result {
-    every later in at + 1..frames.size { frames[later].role != :cut }
+    not frames[at].is_flash and every later in at + 1..frames.size {
+      frames[later].role != :cut and not frames[later].is_flash
+    }
   }
 
   if not is_before_unlikely_flash(frames, at) { return false }

@@ -3,7 +3,7 @@
 import ./cuts
 import ./dissolves
 import ./fades
-import ./flashes { is_checked, never_returns }
+import ./flashes { has_only_brief_flashes, is_searched, never_returns }
 import ./frame { Frame, is_same_film }
 import ./picture { Picture }
 import ./volleys
@@ -30,7 +30,7 @@ pub type Window {
 }
   claim @frames.size <= @limits.delay()
   claim @released.is_empty() or @frames.size == @limits.delay()
-  claim every at in 0..@frames.size - @limits.flash { is_checked(@frames, at, @limits.flash) }
+  claim is_searched(@released, @frames, @frames.size - @limits.flash, @limits.flash)
   claim every at in 0..@frames.size {
     if @frames[at].role == :cut { at + @limits.flash < @frames.size }
   }
@@ -87,13 +87,14 @@ pub fn Window.push(edit self, take current: Picture) -> Frame? {
 pub fn Window.finish(take self) -> List<Frame> {
   claim is_same_film(old @frames, result)
   claim has_no_flash_cut(old @released, result, old @limits.flash)
+  claim has_only_brief_flashes(old @released + result, old @limits.flash)
 
   Window { limits, frames, released } = take self
   var rest = frames
   for newest in rest.size..rest.size + limits.delay() {
     // The search for flashes stays ahead of the search for cuts, as it does in `push`.
     invariant is_same_film(old @frames, rest)
-    invariant every at in 0..newest - limits.flash { is_checked(rest, at, limits.flash) }
+    invariant is_searched(released, rest, newest - limits.flash, limits.flash)
     invariant has_no_flash_cut(released, rest, limits.flash)
 
     judge(edit rest, newest, limits, released)
@@ -106,10 +107,10 @@ pub fn Window.finish(take self) -> List<Frame> {
 // that's a position with no frame.
 fn judge(edit frames: [Frame], newest: Size, limits: Limits, released: ProofOnly<List<Frame>>) {
   proved require released.is_empty() or newest >= limits.delay()
-  proved require every at in 0..newest - limits.flash { is_checked(frames, at, limits.flash) }
+  proved require is_searched(released, frames, newest - limits.flash, limits.flash)
   proved require has_no_flash_cut(released, frames, limits.flash)
   claim is_same_film(old frames, frames)
-  claim every at in 0..newest + 1 - limits.flash { is_checked(frames, at, limits.flash) }
+  claim is_searched(released, frames, newest + 1 - limits.flash, limits.flash)
   claim has_no_flash_cut(released, frames, limits.flash)
   claim every at in 0..frames.size {
     if frames[at].role == :cut {
@@ -118,7 +119,7 @@ fn judge(edit frames: [Frame], newest: Size, limits: Limits, released: ProofOnly
   }
 
   flash_at = newest - limits.flash_lag()
-  if 0 <= flash_at < frames.size { flashes.mark(edit frames, flash_at, limits.flash) }
+  if 0 <= flash_at < frames.size { flashes.mark(edit frames, flash_at, limits.flash, released) }
 
   cut_at = newest - limits.cut_lag()
   if 0 <= cut_at < frames.size { mark_cut(edit frames, cut_at) }
@@ -142,12 +143,12 @@ fn settle_volley(
 ) {
   spec flash_end = newest + 1 - limits.flash
 
-  require 0 <= from < frames.size
+  require 0 <= from < frames.size, from + limits.flash <= newest
   proved require released.is_empty() or from > limits.flash
-  proved require every at in 0..flash_end { is_checked(frames, at, limits.flash) }
+  proved require is_searched(released, frames, flash_end, limits.flash)
   proved require has_no_flash_cut(released, frames, limits.flash)
   claim is_same_film(old frames, frames)
-  claim every at in 0..flash_end { is_checked(frames, at, limits.flash) }
+  claim is_searched(released, frames, flash_end, limits.flash)
   claim has_no_flash_cut(released, frames, limits.flash)
   claim every at in 0..frames.size {
     if frames[at].role == :cut {
@@ -159,12 +160,15 @@ fn settle_volley(
   if not volleys.settle(edit frames, from, limits.flash, flash_at) { return }
 
   for next in from + 1..min(flash_at + 1, frames.size) {
-    flashes.mark(edit frames, next, limits.flash)
+    invariant is_searched(released, frames, next, limits.flash)
+    invariant has_no_flash_cut(released, frames, limits.flash)
+
+    flashes.mark(edit frames, next, limits.flash, released)
   }
 
   for next in from + 1..min(newest - limits.cut_lag() + 1, frames.size) {
     // Every flash is known again before any cut is made.
-    invariant every at in 0..flash_end { is_checked(frames, at, limits.flash) }
+    invariant is_searched(released, frames, flash_end, limits.flash)
     invariant has_no_flash_cut(released, frames, limits.flash)
 
     mark_cut(edit frames, next)
@@ -173,11 +177,9 @@ fn settle_volley(
 
 fn mark_cut(edit frames: [Frame], at: Int) {
   require 0 <= at < frames.size
-  claim is_same_film(old frames, frames)
+  claim frame.keeps_marks(old frames, frames)
   claim every other in 0..frames.size {
-    frames[other].is_flash == old frames[other].is_flash
-      and frames[other].gives_way == old frames[other].gives_way
-      and (other == at or frames[other].role == old frames[other].role)
+    other == at or frames[other].role == old frames[other].role
   }
 
   claim if frames[at].role == :cut and old frames[at].role != :cut {
