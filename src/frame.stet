@@ -3,18 +3,22 @@
 import ./picture { Picture }
 import ./representative { Candidate }
 import ./timeline { Role, Verdict }
+import ./volleys
 
-pub data Frame {
-  picture: Picture,
+pub type Frame {
+  pub picture: Picture,
   // How much its picture differs from that of the frame before.
-  change: F64,
-  is_flash: Bool = false,
+  pub change: F64,
+  pub is_flash: Bool = false,
   // It takes turns with another picture next to a cut, and looks more like a flash than that does.
-  gives_way: Bool = false,
+  // A flash that follows it may then make a cut, so only `give_way` can set this.
+  pub readonly gives_way: Bool = false,
   // It's in a change of light that looked like a dissolve, and needn't be tried for one again.
-  is_relit: Bool = false,
-  role: Role = :shot,
+  pub is_relit: Bool = false,
+  pub role: Role = :shot,
 }
+
+pub fn Frame.new(take current: Picture, change: F64) -> Frame { Frame { picture: current, change } }
 
 // A step to the next frame or to the one before.
 pub type Step = Int where it == 1 or it == -1
@@ -75,5 +79,25 @@ pub fn mark_transition(edit frames: [Frame], start: Int, end: Int, role: Role) {
 
   for at in start..end {
     if frames[at].role != :fade { frames[at].role = role }
+  }
+}
+
+// Makes the frames of a volley give way, apart from its flashes. It starts after `at`, and the
+// picture's first turn may be up to `longest` frames before that.
+pub fn give_way(edit frames: [Frame], at: Int, end: Int, longest: u8) {
+  require 0 <= at < end <= frames.size
+  proved require volleys.is_unlikely_flash_after(frames, at)
+  proved require volleys.keeps_changing(frames, at + 1, end, longest)
+  proved require volleys.is_next_to_cut(frames, at, end, longest)
+  claim is_same_film(old frames, frames)
+  claim every near in 0..frames.size {
+    frames[near].role == old frames[near].role
+      and frames[near].is_flash == old frames[near].is_flash
+      and frames[near].gives_way
+        == (old frames[near].gives_way or (at - longest < near < end and not frames[near].is_flash))
+  }
+
+  for near in max(at + 1 - longest, 0)..end {
+    if not frames[near].is_flash { frames[near].gives_way = true }
   }
 }

@@ -2,7 +2,7 @@
 // flashes takes whichever came first for the shot, since it can't yet see how the turns end.
 
 import ./cuts
-import ./flashes
+import ./flashes { is_calm }
 import ./frame { Frame }
 
 // How a volley ends. A picture that `stays` does so for longer than a flash could.
@@ -18,11 +18,44 @@ spec fn are_in_order(turns: [Int], frame_count: Int) -> Bool {
   }
 }
 
+// A flash starts just after `at`, and the picture at `at` is flat where one of the flash's isn't,
+// or is the brighter.
+pub spec fn is_unlikely_flash_after(frames: [Frame], at: Int) -> Bool {
+  require 0 <= at < frames.size
+
+  not frames[at].is_flash and any other in at + 1..frames.size {
+    (one, next) = (frames[at].picture.tone, frames[other].picture.tone)
+    (every between in at + 1..=other { frames[between].is_flash })
+      and if one.is_blank() == next.is_blank() { one.mean > next.mean } else { one.is_blank() }
+  }
+}
+
+// From `start` up to `end`, no picture is in view for more than `longest` frames at a time.
+pub spec fn keeps_changing(frames: [Frame], start: Int, end: Int, longest: Int) -> Bool {
+  require 0 <= start, end <= frames.size, longest >= 0
+
+  every first in start..end - longest { not is_calm_over(frames, first, first + longest) }
+}
+
+// There's no abrupt change from the frame at `first` through the one at `last`.
+spec fn is_calm_over(frames: [Frame], first: Int, last: Int) -> Bool {
+  every at in max(first + 1, 1)..min(last + 1, frames.size) { is_calm(frames[at - 1], frames[at]) }
+}
+
+// The picture at `at` was only just cut to, or there's a cut at `end`.
+pub spec fn is_next_to_cut(frames: [Frame], at: Int, end: Int, longest: Int) -> Bool {
+  require 0 <= at < end <= frames.size
+
+  (any start in max(at + 1 - longest, 0)..=at { frames[start].role == :cut })
+    or (end < frames.size and cuts.is_cut(frames, end))
+}
+
 // If flashes follow the frame at `at`, but it's that picture which is really the flash, makes it
 // give way and returns true. The flashes and cuts after `at` are then forgotten, and have to be
 // found again. Flashes have been looked for up to position `searched`.
 pub fn settle(edit frames: [Frame], at: Int, longest: u8, searched: Int) -> Bool {
   require 0 <= at < frames.size
+  proved require searched + longest + 1 >= frames.size
   claim frame.is_same_film(old frames, frames)
   claim result or identical(frames, old frames)
   claim frame.adds_no_cut(old frames[..=at], frames[..=at])
@@ -39,10 +72,7 @@ pub fn settle(edit frames: [Frame], at: Int, longest: u8, searched: Int) -> Bool
   if not is_mistaken(frames, at, volley, longest) { return false }
 
   end = if volley.ending == :cut and volley.turns.last() is some(cut) { cut } else { frames.size }
-  for near in max(at + 1 - longest, 0)..end {
-    if not frames[near].is_flash { frames[near].gives_way = true }
-  }
-
+  frame.give_way(edit frames, at, end, longest)
   for later in at + 1..frames.size {
     frames[later].is_flash = false
     if frames[later].role == :cut { frames[later].role = :shot }
@@ -54,6 +84,7 @@ pub fn settle(edit frames: [Frame], at: Int, longest: u8, searched: Int) -> Bool
 // Whether a flash starts just after `at`, and has a picture that's less like a flash than that one.
 fn is_before_unlikely_flash(frames: [Frame], at: Int) -> Bool {
   require 0 <= at < frames.size
+  claim if result { is_unlikely_flash_after(frames, at) }
 
   if frames[at].is_flash { return false }
   for next in frames[at + 1..] {
@@ -67,10 +98,24 @@ fn is_before_unlikely_flash(frames: [Frame], at: Int) -> Bool {
 // Follows the volley that starts after `at`, as far as it can be seen.
 fn follow(frames: [Frame], at: Int, longest: u8, searched: Int) -> Volley {
   require 0 <= at < frames.size
+  proved require searched + longest + 1 >= frames.size
   claim are_in_order(result.turns, frames.size)
+  claim every turn in result.turns { turn > at }
+  claim match result.ending {
+    :stays => true
+    :cut => result.turns.last() is some(cut)
+      and cuts.is_cut(frames, cut)
+      and keeps_changing(frames, at + 1, cut, longest)
+    :film_ends | :out_of_sight => keeps_changing(frames, at + 1, frames.size, longest)
+  }
 
   var turns = List<Int>()
   for next in at + 1..frames.size {
+    invariant keeps_changing(frames, at + 1, turns.last() else at + 1, longest)
+    invariant every turn in turns {
+      at < turn < next and not is_calm(frames[turn - 1], frames[turn])
+    }
+
     if next - (turns.last() else at + 1) > longest { return Volley { turns, ending: :stays } }
 
     if frame.touches_flash(frames, next) {

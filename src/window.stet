@@ -74,7 +74,7 @@ pub fn Window.push(edit self, take current: Picture) -> Frame? {
     0.0
   }
 
-  @frames.push(Frame { picture: current, change })
+  @frames.push(Frame.new(current, change))
   judge(edit @frames, @frames.size - 1, @limits, @released)
   if @frames.size <= @limits.delay() { return none }
 
@@ -106,6 +106,7 @@ pub fn Window.finish(take self) -> List<Frame> {
 // Does the work that falls due when a frame arrives at position `newest`. After the film's end,
 // that's a position with no frame.
 fn judge(edit frames: [Frame], newest: Size, limits: Limits, released: ProofOnly<List<Frame>>) {
+  proved require frames.size <= newest + 1
   proved require released.is_empty() or newest >= limits.delay()
   proved require is_searched(released, frames, newest - limits.flash, limits.flash)
   proved require has_no_flash_cut(released, frames, limits.flash)
@@ -144,6 +145,7 @@ fn settle_volley(
   spec flash_end = newest + 1 - limits.flash
 
   require 0 <= from < frames.size, from + limits.flash <= newest
+  proved require frames.size <= newest + 1
   proved require released.is_empty() or from > limits.flash
   proved require is_searched(released, frames, flash_end, limits.flash)
   proved require has_no_flash_cut(released, frames, limits.flash)
@@ -158,6 +160,10 @@ fn settle_volley(
 
   flash_at = newest - limits.flash_lag()
   if not volleys.settle(edit frames, from, limits.flash, flash_at) { return }
+
+  // The marks that were taken back are all too late to bear on the cuts that are left.
+  prove has_no_flash_cut(released, frames, limits.flash)
+  prove is_searched(released, frames, from + 1, limits.flash)
 
   for next in from + 1..min(flash_at + 1, frames.size) {
     invariant is_searched(released, frames, next, limits.flash)
