@@ -10,7 +10,10 @@ import ./thumbnail { Sketch, sketch_size }
 // 1 frames on each side.
 pub fn mark(edit frames: [Frame], at: Int, longest: u16) {
   require 0 <= at < frames.size
-  claim frame.adds_no_cut(old frames, frames) and frame.keeps_marks(old frames, frames)
+  claim frame.only_marks_transitions(old frames, frames)
+  claim every other in 0..frames.size {
+    frames[other].role == :dissolve or frames[other].role == old frames[other].role
+  }
 
   if frames[at].role == :dissolve or frames[at].is_relit or not is_usable(frames[at]) { return }
 

@@ -11,7 +11,7 @@ import ./tone { Tone, max_faded_share }
 // on each side, or a little more than `longest_flash`.
 pub fn mark(edit frames: [Frame], at: Int, longest: u16, longest_flash: u8) {
   require 0 <= at < frames.size
-  claim frame.adds_no_cut(old frames, frames) and frame.keeps_marks(old frames, frames)
+  claim frame.only_marks_transitions(old frames, frames)
 
   for step in [-1, 1] {
     if not 0 <= at + step < frames.size or is_blank(frames[at + step]) { continue }
@@ -32,7 +32,7 @@ pub fn mark(edit frames: [Frame], at: Int, longest: u16, longest_flash: u8) {
 // fade was the fade, so the rest of it, beyond the ramp in the direction of `step`, is shot again.
 fn drop_false_dissolve(edit frames: [Frame], start: Int, end: Int, step: Step) {
   require 0 <= start <= end <= frames.size
-  claim frame.adds_no_cut(old frames, frames) and frame.keeps_marks(old frames, frames)
+  claim frame.only_marks_transitions(old frames, frames)
 
   var first = start, last = end
   while step < 0 and first > 0 and frames[first - 1].role == :dissolve { first -= 1 }

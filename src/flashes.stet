@@ -79,6 +79,8 @@ spec fn are_alike(a: Picture, b: Picture) -> Bool {
 // The search for flashes has looked at each change before `next`, and has marked nothing but
 // flashes, among `frames` or the `earlier` ones.
 pub spec fn is_searched(earlier: [Frame], frames: [Frame], next: Int, longest: Int) -> Bool {
+  opaque
+
   has_only_brief_flashes(earlier + frames, longest)
     and has_no_flash_ahead(frames, next)
     and every at in 0..next { is_checked(frames, at, longest) }
@@ -98,7 +100,7 @@ pub fn mark(edit frames: [Frame], at: Int, longest: u8, earlier: ProofOnly<List<
   require 0 <= at < frames.size
   proved require is_searched(earlier, frames, at, longest)
   claim is_searched(earlier, frames, at + 1, longest)
-  claim frame.adds_no_cut(old frames, frames)
+  claim frame.only_adds_flashes(old frames, frames)
 
   if at == 0 or frame.touches_flash(frames, at) or not is_abrupt(frames, at) { return }
 

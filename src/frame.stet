@@ -50,18 +50,12 @@ pub spec fn is_same_film(before: [Frame], after: [Frame]) -> Bool {
   }
 }
 
-// The same, and none has stopped being a flash or giving way.
-pub spec fn is_marked_up(before: [Frame], after: [Frame]) -> Bool {
+// The same, and all that has changed is that some may have become flashes.
+pub spec fn only_adds_flashes(before: [Frame], after: [Frame]) -> Bool {
   is_same_film(before, after) and every at in 0..after.size {
-    (after[at].is_flash or not before[at].is_flash)
-      and (after[at].gives_way or not before[at].gives_way)
-  }
-}
-
-// The same, and none has become a cut.
-pub spec fn adds_no_cut(before: [Frame], after: [Frame]) -> Bool {
-  is_marked_up(before, after) and every at in 0..after.size {
-    if after[at].role == :cut { before[at].role == :cut }
+    (if before[at].is_flash { after[at].is_flash })
+      and after[at].gives_way == before[at].gives_way
+      and after[at].role == before[at].role
   }
 }
 
@@ -72,10 +66,36 @@ pub spec fn keeps_marks(before: [Frame], after: [Frame]) -> Bool {
   }
 }
 
+// The same, and none has become a cut or left a fade. A cut may have become part of a transition.
+pub spec fn only_marks_transitions(before: [Frame], after: [Frame]) -> Bool {
+  keeps_marks(before, after) and every at in 0..after.size {
+    match after[at].role {
+      :shot => before[at].role is :shot | :dissolve
+      :cut => before[at].role == :cut
+      :dissolve => before[at].role != :fade
+      :fade => true
+    }
+  }
+}
+
+// What was decided about the frames of `before` still holds in `after`, which may have more. A
+// flash or a cut is taken back only if it follows the frame at `settled`, and that gives way.
+pub spec fn keeps_decisions(before: [Frame], after: [Frame], settled: Int) -> Bool {
+  before.size <= after.size and every at in 0..before.size {
+    (was, now) = (before[at], after[at])
+    (if was.gives_way { now.gives_way })
+      and (if was.role == :fade { now.role == :fade })
+      and if (was.is_flash and not now.is_flash) or (was.role == :cut and now.role == :shot) {
+        0 <= settled < at and after[settled].gives_way
+      }
+  }
+}
+
 // Makes some frames part of a fade or a dissolve. A fade wins if they're in both.
 pub fn mark_transition(edit frames: [Frame], start: Int, end: Int, role: Role) {
-  require 0 <= start, end <= frames.size, role != :cut
-  claim adds_no_cut(old frames, frames) and keeps_marks(old frames, frames)
+  require 0 <= start, end <= frames.size, role is :fade | :dissolve
+  claim only_marks_transitions(old frames, frames)
+  claim every at in start..end { frames[at].role == role or frames[at].role == :fade }
 
   for at in start..end {
     if frames[at].role != :fade { frames[at].role = role }

@@ -58,11 +58,17 @@ pub fn settle(edit frames: [Frame], at: Int, longest: u8, searched: Int) -> Bool
   proved require searched + longest + 1 >= frames.size
   claim frame.is_same_film(old frames, frames)
   claim result or identical(frames, old frames)
-  claim frame.adds_no_cut(old frames[..=at], frames[..=at])
-  claim every earlier in 0..=at { frames[earlier].is_flash == old frames[earlier].is_flash }
+  claim frame.keeps_decisions(old frames, frames, at)
+  claim every earlier in 0..=at {
+    frames[earlier].is_flash == old frames[earlier].is_flash
+      and frames[earlier].role == old frames[earlier].role
+  }
+
   claim if result {
     not frames[at].is_flash and every later in at + 1..frames.size {
-      frames[later].role != :cut and not frames[later].is_flash
+      frames[later].role
+          == (if old frames[later].role == :cut { :shot } else { old frames[later].role })
+        and not frames[later].is_flash
     }
   }
 

@@ -1,10 +1,12 @@
 // The latest frames, which are held until enough is known of what follows them.
 
+part window_lemmas
+
 import ./cuts
 import ./dissolves
 import ./fades
 import ./flashes { has_only_brief_flashes, is_searched, never_returns }
-import ./frame { Frame, is_same_film }
+import ./frame { Frame, is_same_film, keeps_decisions }
 import ./picture { Picture }
 import ./volleys
 
@@ -38,6 +40,8 @@ pub type Window {
 
 // Wherever `frames` has a cut, no picture comes back across it, even from among the earlier frames.
 pub spec fn has_no_flash_cut(earlier: [Frame], frames: [Frame], longest: Int) -> Bool {
+  opaque
+
   every at in 0..frames.size {
     if frames[at].role == :cut { never_returns(earlier + frames, earlier.size + at, longest) }
   }
@@ -67,6 +71,9 @@ pub fn Window.push(edit self, take current: Picture) -> Frame? {
   )
   claim is_same_film((old self).film(), @film()[..@film().size - 1])
   claim identical(@film()[@film().size - 1].picture, old current)
+
+  // Marks stay, unless the volley that's settled in this call takes them back.
+  claim keeps_decisions((old self).film(), @film(), @film().size - 1 - @limits.gradual_lag())
 
   change = if @frames.last() is some(last) {
     picture.difference(last.picture, current)
@@ -111,6 +118,7 @@ fn judge(edit frames: [Frame], newest: Size, limits: Limits, released: ProofOnly
   proved require is_searched(released, frames, newest - limits.flash, limits.flash)
   proved require has_no_flash_cut(released, frames, limits.flash)
   claim is_same_film(old frames, frames)
+  claim keeps_decisions(old frames, frames, newest - limits.gradual_lag())
   claim is_searched(released, frames, newest + 1 - limits.flash, limits.flash)
   claim has_no_flash_cut(released, frames, limits.flash)
   claim every at in 0..frames.size {
@@ -121,15 +129,22 @@ fn judge(edit frames: [Frame], newest: Size, limits: Limits, released: ProofOnly
 
   flash_at = newest - limits.flash_lag()
   if 0 <= flash_at < frames.size { flashes.mark(edit frames, flash_at, limits.flash, released) }
+  proof flashes_do_no_harm(released, old frames, frames, limits.flash)
+  prove is_searched(released, frames, flash_at + 1, limits.flash)
 
+  spec uncut = frames
   cut_at = newest - limits.cut_lag()
   if 0 <= cut_at < frames.size { mark_cut(edit frames, cut_at) }
+  proof roles_do_no_harm(released, uncut, frames, flash_at + 1, limits.flash)
 
   gradual_at = newest - limits.gradual_lag()
   if 0 <= gradual_at < frames.size {
     settle_volley(edit frames, gradual_at, newest, limits, released)
+
+    spec settled = frames
     fades.mark(edit frames, gradual_at, limits.transition, limits.flash)
     dissolves.mark(edit frames, gradual_at, limits.transition)
+    proof roles_do_no_harm(released, settled, frames, flash_at + 1, limits.flash)
   }
 }
 
@@ -150,12 +165,13 @@ fn settle_volley(
   proved require is_searched(released, frames, flash_end, limits.flash)
   proved require has_no_flash_cut(released, frames, limits.flash)
   claim is_same_film(old frames, frames)
+  claim keeps_decisions(old frames, frames, from)
   claim is_searched(released, frames, flash_end, limits.flash)
   claim has_no_flash_cut(released, frames, limits.flash)
   claim every at in 0..frames.size {
-    if frames[at].role == :cut {
-      old frames[at].role == :cut or at <= newest - limits.cut_lag()
-    }
+    frames[at].role == old frames[at].role
+      or frames[at].role == :shot
+      or (frames[at].role == :cut and at <= newest - limits.cut_lag())
   }
 
   flash_at = newest - limits.flash_lag()
@@ -169,7 +185,9 @@ fn settle_volley(
     invariant is_searched(released, frames, next, limits.flash)
     invariant has_no_flash_cut(released, frames, limits.flash)
 
+    spec unmarked = frames
     flashes.mark(edit frames, next, limits.flash, released)
+    proof flashes_do_no_harm(released, unmarked, frames, limits.flash)
   }
 
   for next in from + 1..min(newest - limits.cut_lag() + 1, frames.size) {
@@ -177,7 +195,9 @@ fn settle_volley(
     invariant is_searched(released, frames, flash_end, limits.flash)
     invariant has_no_flash_cut(released, frames, limits.flash)
 
+    spec uncut = frames
     mark_cut(edit frames, next)
+    proof roles_do_no_harm(released, uncut, frames, flash_end, limits.flash)
   }
 }
 
@@ -188,8 +208,11 @@ fn mark_cut(edit frames: [Frame], at: Int) {
     other == at or frames[other].role == old frames[other].role
   }
 
-  claim if frames[at].role == :cut and old frames[at].role != :cut {
-    not frames[at].change < picture.large_difference and not frame.touches_flash(frames, at)
+  claim if frames[at].role != old frames[at].role {
+    old frames[at].role == :shot
+      and frames[at].role == :cut
+      and not frames[at].change < picture.large_difference
+      and not frame.touches_flash(frames, at)
   }
 
   if frames[at].role == :shot and cuts.is_cut(frames, at) { frames[at].role = :cut }
