@@ -37,6 +37,8 @@ pub const full_total =
   2 * block_columns * block_rows * block_width * block_height * texture.full_strength
 
 pub fn compare(a: Texture, b: Texture) -> Match {
+  claim if a == b { result.unmatched == 0 }
+
   // Most frames are much like the one before, and don't need the search for a pan.
   still = compare_shifted(a, b, no_shift)
   if Int(still.unmatched) * 8 <= still.total { return still }
@@ -47,6 +49,8 @@ pub fn compare(a: Texture, b: Texture) -> Match {
 }
 
 simd fn compare_shifted(a: Texture, b: Texture, pan: Shift) -> Match {
+  claim if a == b and pan == no_shift { result.unmatched == 0 }
+
   var total: u32 = 0, unmatched: u32 = 0
   for corner in spread_blocks(pan, pan) else never {
     best = best_fit_with_pan(a, corner, b, pan)
@@ -160,6 +164,8 @@ inline fn best_fit_with_pan(a: Texture, corner: Corner, b: Texture, pan: Shift) 
 
 // Finds the block of `b` within `slack` of `near` that's most like one block of `a`.
 inline fn best_fit(a: Texture, corner: Corner, b: Texture, near: Corner) -> Fit {
+  claim if a == b and near == corner { result.error == 0 }
+
   var best = Fit { corner: near, error: u16.max_value() }
   for down in -slack..slack + 1 {
     for across in -slack..slack + 1 {
@@ -173,6 +179,8 @@ inline fn best_fit(a: Texture, corner: Corner, b: Texture, near: Corner) -> Fit 
 }
 
 inline fn block_error(a: Texture, corner: Corner, b: Texture, other: Corner) -> u16 {
+  claim if a == b and other == corner { result == 0 }
+
   var columns = [u16(0); block_width]
   for y in 0..block_height {
     invariant every column in columns { column <= 255 * y }

@@ -61,6 +61,8 @@ inline fn nearest_levels(value: u8) -> (Int, [Int; 2]) {
 
 // The share of one picture that would have to change color to match the other, from 0 to 1.
 pub fn distance(a: Histogram, b: Histogram) -> F64 {
+  claim if a == b { result == 0.0 }
+
   var moved = 0
   for bin in 0..bin_count { moved += (Int(a[bin]) - Int(b[bin])).abs() }
   F64(moved) / F64(2 * whole)

@@ -57,6 +57,7 @@ pub const large_difference = 0.25
 // does that, unless there's too little texture to go by.
 pub fn difference(a: Picture, b: Picture) -> F64 {
   claim never panics
+  claim if a.is_same(b) { result == 0.0 }
 
   recolored = colors.distance(a.colors, b.colors)
   fit = blocks.compare(a.texture, b.texture)

@@ -82,9 +82,11 @@ pub fn Window.push(edit self, take current: Picture) -> Frame? {
   }
 
   @frames.push(Frame.new(current, change))
+  proof arrival_does_no_harm(@released, old @frames, @frames, @limits.flash)
   judge(edit @frames, @frames.size - 1, @limits, @released)
   if @frames.size <= @limits.delay() { return none }
 
+  proof release_does_no_harm(@released, @frames, @frames.size - @limits.flash, @limits.flash)
   oldest = @frames.remove(0)
   @released = proof_only(@released + [oldest])
   oldest
