@@ -6,6 +6,7 @@ must only panic explicitly
 import ./src/flashes { has_only_brief_flashes, never_returns }
 import ./src/frame { Frame, is_same_film, verdicts_on }
 import ./src/picture { Picture }
+import ./src/stillness { breaks_a_still }
 import ./src/thumbnail { Raster, Side }
 import ./src/timeline {
   Segment, Timeline, agrees_with, avoids_flashes, covers, has_every_cut, is_sound, take_turns,
@@ -119,6 +120,11 @@ export fn Finder.push(edit self, pixels: [u8], stride: u32) -> List<Segment> fai
   // That excuses a picture which was itself taken for a flash, so this limits which ones are.
   claim has_only_brief_flashes(@window.film(), @settings.longest_flash)
 
+  // A flash over a still picture makes no cut, whatever was taken for a flash.
+  claim if succeeds {
+    no_cut_breaks_a_still(result, @window.film(), @settings.longest_flash)
+  }
+
   current = Picture.of(checked_raster(@settings, pixels, stride))
   @pushed += 1
   settled = @window.push(current) else return []
@@ -139,6 +145,7 @@ export fn Finder.finish(take self) -> List<Segment> {
   claim take_turns(all)
   claim no_cut_is_a_flash(result, film, old @settings.longest_flash)
   claim has_only_brief_flashes(film, old @settings.longest_flash)
+  claim no_cut_breaks_a_still(result, film, old @settings.longest_flash)
 
   spec released = @window.released
   spec returned = @timeline.returned
@@ -160,6 +167,13 @@ export fn Finder.finish(take self) -> List<Segment> {
 spec fn no_cut_is_a_flash(segments: [Segment], film: [Frame], longest_flash: Int) -> Bool {
   every segment in segments {
     if segment.kind == :cut { never_returns(film, segment.start, longest_flash) }
+  }
+}
+
+// The same, for a picture that's still on both sides of the flash. This reads only the pictures.
+spec fn no_cut_breaks_a_still(segments: [Segment], film: [Frame], longest_flash: Int) -> Bool {
+  every segment in segments {
+    if segment.kind == :cut { not breaks_a_still(film, segment.start, longest_flash) }
   }
 }
 

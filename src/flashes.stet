@@ -3,6 +3,7 @@
 import ./colors
 import ./frame { Frame, Step }
 import ./picture { Picture }
+import ./stillness { is_calm }
 
 // The frames at `before` and `after` could be on either side of a flash that explains the change
 // at `at`. A flash's own frames don't count as what came before, or two flashes that look alike
@@ -14,6 +15,11 @@ pub spec fn may_enclose(frames: [Frame], before: Int, at: Int, after: Int, longe
     and every between in before + 1..after { not frames[before].gives_way_to(frames[between]) }
 }
 
+spec fn is_return(frames: [Frame], before: Int, at: Int, after: Int, longest: Int) -> Bool {
+  may_enclose(frames, before, at, after, longest)
+    and frames[before].picture.is_same(frames[after].picture)
+}
+
 // No picture from before the change at `at` comes back within `longest` frames of leaving.
 pub spec fn never_returns(frames: [Frame], at: Int, longest: Int) -> Bool {
   every before in 0..at {
@@ -21,6 +27,19 @@ pub spec fn never_returns(frames: [Frame], at: Int, longest: Int) -> Bool {
       if may_enclose(frames, before, at, after, longest) {
         not frames[before].picture.is_same(frames[after].picture)
       }
+    }
+  }
+}
+
+// Wherever `frames` has a cut, there's a large change, and no picture comes back across it, even
+// from among the earlier frames.
+pub spec fn has_no_flash_cut(earlier: [Frame], frames: [Frame], longest: Int) -> Bool {
+  opaque
+
+  every at in 0..frames.size {
+    if frames[at].role == :cut {
+      not frames[at].change < picture.large_difference
+        and never_returns(earlier + frames, earlier.size + at, longest)
     }
   }
 }
@@ -62,12 +81,7 @@ spec fn may_be_flash(frames: [Frame], before: Int, after: Int, longest: Int) -> 
 
   after - before - 1 <= longest
     and are_alike(frames[before].picture, frames[after].picture)
-    and any at in before + 1..=after { not is_calm(frames[at - 1], frames[at]) }
-}
-
-// Neither the shapes nor the colors change much from one frame to the next.
-pub spec fn is_calm(last: Frame, next: Frame) -> Bool {
-  next.change < 0.25 and colors.distance(last.picture.colors, next.picture.colors) < 0.25
+    and any at in before + 1..=after { not is_calm(frames, at) }
 }
 
 spec fn are_alike(a: Picture, b: Picture) -> Bool {
@@ -95,12 +109,27 @@ spec fn has_no_flash_ahead(frames: [Frame], next: Int) -> Bool {
   }
 }
 
+// Each new mark is near an abrupt change at `at`, and none is on a picture that comes back after
+// it.
+pub spec fn is_marked_near(before: [Frame], after: [Frame], at: Int, longest: Int) -> Bool {
+  require 0 <= at < before.size == after.size
+
+  every marked in 0..after.size {
+    if after[marked].is_flash and not before[marked].is_flash {
+      at - longest <= marked < at + longest
+        and not is_calm(before, at)
+        and every back in at..before.size { not is_return(before, marked, at, back, longest) }
+    }
+  }
+}
+
 // If the change at `at` is undone within `longest` frames, marks the frames in between as a flash.
 pub fn mark(edit frames: [Frame], at: Int, longest: u8, earlier: ProofOnly<List<Frame>>) {
   require 0 <= at < frames.size
   proved require is_searched(earlier, frames, at, longest)
   claim is_searched(earlier, frames, at + 1, longest)
   claim frame.only_adds_flashes(old frames, frames)
+  claim is_marked_near(old frames, frames, at, longest)
 
   if at == 0 or frame.touches_flash(frames, at) or not is_abrupt(frames, at) { return }
 
@@ -122,6 +151,12 @@ fn find_return(frames: [Frame], at: Int, longest: u8) -> (Int, Int)? {
   claim if result is some((before, after)) { may_enclose(frames, before, at, after, longest) }
   claim if result is some((before, after)) {
     are_alike(frames[before].picture, frames[after].picture)
+  }
+
+  claim if result is some((before, _)) {
+    every nearer in before + 1..at {
+      every after in at..frames.size { not is_return(frames, nearer, at, after, longest) }
+    }
   }
 
   claim if result is none { never_returns(frames, at, longest) }

@@ -2,8 +2,9 @@
 // flashes takes whichever came first for the shot, since it can't yet see how the turns end.
 
 import ./cuts
-import ./flashes { is_calm }
+import ./flashes
 import ./frame { Frame }
+import ./stillness { is_calm, is_calm_over }
 
 // How a volley ends. A picture that `stays` does so for longer than a flash could.
 type Ending = stays | cut | film_ends | out_of_sight
@@ -37,17 +38,24 @@ pub spec fn keeps_changing(frames: [Frame], start: Int, end: Int, longest: Int) 
   every first in start..end - longest { not is_calm_over(frames, first, first + longest) }
 }
 
-// There's no abrupt change from the frame at `first` through the one at `last`.
-spec fn is_calm_over(frames: [Frame], first: Int, last: Int) -> Bool {
-  every at in max(first + 1, 1)..min(last + 1, frames.size) { is_calm(frames[at - 1], frames[at]) }
-}
-
 // The picture at `at` was only just cut to, or there's a cut at `end`.
 pub spec fn is_next_to_cut(frames: [Frame], at: Int, end: Int, longest: Int) -> Bool {
   require 0 <= at < end <= frames.size
 
   (any start in max(at + 1 - longest, 0)..=at { frames[start].role == :cut })
     or (end < frames.size and cuts.is_cut(frames, end))
+}
+
+// The frame at `near` is in a volley that starts after `at` and is next to a cut, or is just before
+// it.
+pub spec fn is_in_volley(frames: [Frame], near: Int, at: Int, longest: Int, searched: Int) -> Bool {
+  require 0 <= at < frames.size, longest >= 0
+
+  at - longest < near and any end in max(at, near) + 1..=frames.size {
+    keeps_changing(frames, at + 1, end, longest)
+      and is_next_to_cut(frames, at, end, longest)
+      and (end == frames.size or end <= searched)
+  }
 }
 
 // If flashes follow the frame at `at`, but it's that picture which is really the flash, makes it
@@ -59,6 +67,12 @@ pub fn settle(edit frames: [Frame], at: Int, longest: u8, searched: Int) -> Bool
   claim frame.is_same_film(old frames, frames)
   claim result or identical(frames, old frames)
   claim frame.keeps_decisions(old frames, frames, at)
+  claim every near in 0..frames.size {
+    if frames[near].gives_way and not old frames[near].gives_way {
+      is_in_volley(old frames, near, at, longest, searched)
+    }
+  }
+
   claim every earlier in 0..=at {
     frames[earlier].is_flash == old frames[earlier].is_flash
       and frames[earlier].role == old frames[earlier].role
@@ -110,6 +124,7 @@ fn follow(frames: [Frame], at: Int, longest: u8, searched: Int) -> Volley {
   claim match result.ending {
     :stays => true
     :cut => result.turns.last() is some(cut)
+      and cut <= searched
       and cuts.is_cut(frames, cut)
       and keeps_changing(frames, at + 1, cut, longest)
     :film_ends | :out_of_sight => keeps_changing(frames, at + 1, frames.size, longest)
@@ -118,9 +133,7 @@ fn follow(frames: [Frame], at: Int, longest: u8, searched: Int) -> Volley {
   var turns = List<Int>()
   for next in at + 1..frames.size {
     invariant keeps_changing(frames, at + 1, turns.last() else at + 1, longest)
-    invariant every turn in turns {
-      at < turn < next and not is_calm(frames[turn - 1], frames[turn])
-    }
+    invariant every turn in turns { at < turn < next and not is_calm(frames, turn) }
 
     if next - (turns.last() else at + 1) > longest { return Volley { turns, ending: :stays } }
 

@@ -5,9 +5,13 @@ part window_lemmas
 import ./cuts
 import ./dissolves
 import ./fades
-import ./flashes { has_only_brief_flashes, is_searched, never_returns }
+import ./flashes { has_no_flash_cut, has_only_brief_flashes, is_searched, never_returns }
 import ./frame { Frame, is_same_film, keeps_decisions }
 import ./picture { Picture }
+import ./stillness {
+  breaks_a_still, is_still_around, is_before_interruption, is_calm_over, is_calm_when_still,
+  is_interruption, is_spared,
+}
 import ./volleys
 
 // The most frames in a flash and in a transition.
@@ -37,15 +41,8 @@ pub type Window {
     if @frames[at].role == :cut { at + @limits.flash < @frames.size }
   }
   claim has_no_flash_cut(@released, @frames, @limits.flash)
-
-// Wherever `frames` has a cut, no picture comes back across it, even from among the earlier frames.
-pub spec fn has_no_flash_cut(earlier: [Frame], frames: [Frame], longest: Int) -> Bool {
-  opaque
-
-  every at in 0..frames.size {
-    if frames[at].role == :cut { never_returns(earlier + frames, earlier.size + at, longest) }
-  }
-}
+  claim is_calm_when_still(@released + @frames)
+  claim is_spared(@released, @frames, @frames.size - 1, @limits.flash)
 
 // Every frame so far.
 pub spec fn Window.film(self) -> [Frame] { @released + @frames }
@@ -63,6 +60,7 @@ pub fn Window.push(edit self, take current: Picture) -> Frame? {
   claim @released.size == old @released.size + Int(result is not none)
   claim if result is some(oldest) and oldest.role == :cut {
     never_returns(@film(), old @released.size, @limits.flash)
+      and not breaks_a_still(@film(), old @released.size, @limits.flash)
   }
 
   claim identical(
@@ -86,7 +84,8 @@ pub fn Window.push(edit self, take current: Picture) -> Frame? {
   judge(edit @frames, @frames.size - 1, @limits, @released)
   if @frames.size <= @limits.delay() { return none }
 
-  proof release_does_no_harm(@released, @frames, @frames.size - @limits.flash, @limits.flash)
+  proof cuts_spare_stills(@released, @frames, @frames.size - 1, @limits.flash)
+  proof release_does_no_harm(@released, @frames, @limits.flash)
   oldest = @frames.remove(0)
   @released = proof_only(@released + [oldest])
   oldest
@@ -97,6 +96,11 @@ pub fn Window.finish(take self) -> List<Frame> {
   claim is_same_film(old @frames, result)
   claim has_no_flash_cut(old @released, result, old @limits.flash)
   claim has_only_brief_flashes(old @released + result, old @limits.flash)
+  claim every at in 0..result.size {
+    if result[at].role == :cut {
+      not breaks_a_still(old @released + result, old @released.size + at, old @limits.flash)
+    }
+  }
 
   Window { limits, frames, released } = take self
   var rest = frames
@@ -105,10 +109,12 @@ pub fn Window.finish(take self) -> List<Frame> {
     invariant is_same_film(old @frames, rest)
     invariant is_searched(released, rest, newest - limits.flash, limits.flash)
     invariant has_no_flash_cut(released, rest, limits.flash)
+    invariant is_spared(released, rest, newest - 1, limits.flash)
 
     judge(edit rest, newest, limits, released)
   }
 
+  proof cuts_spare_stills(released, rest, rest.size + limits.delay() - 1, limits.flash)
   rest
 }
 
@@ -119,6 +125,8 @@ fn judge(edit frames: [Frame], newest: Size, limits: Limits, released: ProofOnly
   proved require released.is_empty() or newest >= limits.delay()
   proved require is_searched(released, frames, newest - limits.flash, limits.flash)
   proved require has_no_flash_cut(released, frames, limits.flash)
+  proved require is_spared(released, frames, newest, limits.flash)
+  claim is_spared(released, frames, newest, limits.flash)
   claim is_same_film(old frames, frames)
   claim keeps_decisions(old frames, frames, newest - limits.gradual_lag())
   claim is_searched(released, frames, newest + 1 - limits.flash, limits.flash)
@@ -130,14 +138,17 @@ fn judge(edit frames: [Frame], newest: Size, limits: Limits, released: ProofOnly
   }
 
   flash_at = newest - limits.flash_lag()
-  if 0 <= flash_at < frames.size { flashes.mark(edit frames, flash_at, limits.flash, released) }
-  proof flashes_do_no_harm(released, old frames, frames, limits.flash)
+  if 0 <= flash_at < frames.size {
+    flashes.mark(edit frames, flash_at, limits.flash, released)
+    proof flashes_do_no_harm(released, old frames, frames, flash_at, newest, limits.flash)
+  }
+
   prove is_searched(released, frames, flash_at + 1, limits.flash)
 
   spec uncut = frames
   cut_at = newest - limits.cut_lag()
   if 0 <= cut_at < frames.size { mark_cut(edit frames, cut_at) }
-  proof roles_do_no_harm(released, uncut, frames, flash_at + 1, limits.flash)
+  proof roles_do_no_harm(released, uncut, frames, newest, limits.flash)
 
   gradual_at = newest - limits.gradual_lag()
   if 0 <= gradual_at < frames.size {
@@ -146,7 +157,7 @@ fn judge(edit frames: [Frame], newest: Size, limits: Limits, released: ProofOnly
     spec settled = frames
     fades.mark(edit frames, gradual_at, limits.transition, limits.flash)
     dissolves.mark(edit frames, gradual_at, limits.transition)
-    proof roles_do_no_harm(released, settled, frames, flash_at + 1, limits.flash)
+    proof roles_do_no_harm(released, settled, frames, newest, limits.flash)
   }
 }
 
@@ -161,11 +172,13 @@ fn settle_volley(
 ) {
   spec flash_end = newest + 1 - limits.flash
 
-  require 0 <= from < frames.size, from + limits.flash <= newest
+  require 0 <= from < frames.size, from + limits.gradual_lag() == newest
   proved require frames.size <= newest + 1
   proved require released.is_empty() or from > limits.flash
   proved require is_searched(released, frames, flash_end, limits.flash)
   proved require has_no_flash_cut(released, frames, limits.flash)
+  proved require is_spared(released, frames, newest, limits.flash)
+  claim is_spared(released, frames, newest, limits.flash)
   claim is_same_film(old frames, frames)
   claim keeps_decisions(old frames, frames, from)
   claim is_searched(released, frames, flash_end, limits.flash)
@@ -182,24 +195,27 @@ fn settle_volley(
   // The marks that were taken back are all too late to bear on the cuts that are left.
   prove has_no_flash_cut(released, frames, limits.flash)
   prove is_searched(released, frames, from + 1, limits.flash)
+  proof giving_way_does_no_harm(released, old frames, frames, from, newest, limits.flash)
 
   for next in from + 1..min(flash_at + 1, frames.size) {
     invariant is_searched(released, frames, next, limits.flash)
     invariant has_no_flash_cut(released, frames, limits.flash)
+    invariant is_spared(released, frames, newest, limits.flash)
 
     spec unmarked = frames
     flashes.mark(edit frames, next, limits.flash, released)
-    proof flashes_do_no_harm(released, unmarked, frames, limits.flash)
+    proof flashes_do_no_harm(released, unmarked, frames, next, newest, limits.flash)
   }
 
   for next in from + 1..min(newest - limits.cut_lag() + 1, frames.size) {
     // Every flash is known again before any cut is made.
     invariant is_searched(released, frames, flash_end, limits.flash)
     invariant has_no_flash_cut(released, frames, limits.flash)
+    invariant is_spared(released, frames, newest, limits.flash)
 
     spec uncut = frames
     mark_cut(edit frames, next)
-    proof roles_do_no_harm(released, uncut, frames, flash_end, limits.flash)
+    proof roles_do_no_harm(released, uncut, frames, newest, limits.flash)
   }
 }
 

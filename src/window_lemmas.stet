@@ -1,33 +1,54 @@
-// Why each stage leaves the window's claims true.
+// Why each stage leaves the window's claims true. In these, `before` and `after` are the frames on
+// either side of a stage, and `earlier` are those that have left the window.
 
 part of window
 
 // A new frame is too far ahead to bear on any change that has been looked at.
 proof fn arrival_does_no_harm(earlier: [Frame], before: [Frame], after: [Frame], longest: Size) {
   require after.size == before.size + 1, identical(after[..before.size], before)
-  require not after[before.size].is_flash, after[before.size].role == :shot
+  require not after[before.size].is_flash,
+    not after[before.size].gives_way,
+    after[before.size].role == :shot
   require every at in 0..before.size {
     if before[at].role == :cut { at + longest < before.size }
   }
 
   require is_searched(earlier, before, before.size - longest, longest)
   require has_no_flash_cut(earlier, before, longest)
+  require is_spared(earlier, before, before.size - 1, longest)
   claim is_searched(earlier, after, before.size - longest, longest)
   claim has_no_flash_cut(earlier, after, longest)
+  claim is_spared(earlier, after, before.size, longest)
 }
 
-proof fn release_does_no_harm(earlier: [Frame], frames: [Frame], next: Int, longest: Size) {
-  require not frames.is_empty(), next > 1
+proof fn release_does_no_harm(earlier: [Frame], frames: [Frame], longest: Size) {
+  spec next = frames.size - longest
+
+  require next > 1
   require is_searched(earlier, frames, next, longest), has_no_flash_cut(earlier, frames, longest)
+  require is_spared(earlier, frames, frames.size - 1, longest)
+
   claim is_searched(earlier + [frames[0]], frames[1..], next - 1, longest)
   claim has_no_flash_cut(earlier + [frames[0]], frames[1..], longest)
+  claim is_spared(earlier + [frames[0]], frames[1..], frames.size - 2, longest)
 }
 
-// A new flash can only excuse a cut.
-proof fn flashes_do_no_harm(earlier: [Frame], before: [Frame], after: [Frame], longest: Int) {
-  require frame.only_adds_flashes(before, after)
-  require has_no_flash_cut(earlier, before, longest)
+// A new flash can only excuse a cut. It can't cover the frame before an interruption, since there's
+// no abrupt change near that but in the interruption itself, and there the picture is seen to
+// return.
+proof fn flashes_do_no_harm(
+  earlier: [Frame],
+  before: [Frame],
+  after: [Frame],
+  at: Int,
+  newest: Int,
+  longest: Size,
+) {
+  require 0 <= at < before.size, at + longest <= newest
+  require frame.only_adds_flashes(before, after), flashes.is_marked_near(before, after, at, longest)
+  require has_no_flash_cut(earlier, before, longest), is_spared(earlier, before, newest, longest)
   claim has_no_flash_cut(earlier, after, longest)
+  claim is_spared(earlier, after, newest, longest)
 }
 
 // Roles may change, so long as each new cut is at a large change that the search for flashes has
@@ -36,9 +57,11 @@ proof fn roles_do_no_harm(
   earlier: [Frame],
   before: [Frame],
   after: [Frame],
-  next: Int,
-  longest: Int,
+  newest: Int,
+  longest: Size,
 ) {
+  spec next = newest + 1 - longest
+
   require frame.keeps_marks(before, after)
   require every at in 0..after.size {
     if after[at].role == :cut and before[at].role != :cut {
@@ -51,6 +74,95 @@ proof fn roles_do_no_harm(
   }
 
   require is_searched(earlier, before, next, longest), has_no_flash_cut(earlier, before, longest)
+  require is_spared(earlier, before, newest, longest)
+
   claim is_searched(earlier, after, next, longest)
   claim has_no_flash_cut(earlier, after, longest)
+  claim is_spared(earlier, after, newest, longest)
+}
+
+proof fn giving_way_does_no_harm(
+  earlier: [Frame],
+  before: [Frame],
+  after: [Frame],
+  from: Int,
+  newest: Int,
+  longest: Size,
+) {
+  require 0 <= from < before.size, from + 2 * longest < newest
+  require is_same_film(before, after)
+  require every at in 0..after.size {
+    (if after[at].is_flash { before[at].is_flash })
+      and if after[at].gives_way and not before[at].gives_way {
+        volleys.is_in_volley(before, at, from, longest, newest - longest)
+      }
+  }
+
+  require is_searched(earlier, before, newest + 1 - longest, longest)
+  require has_no_flash_cut(earlier, before, longest), is_spared(earlier, before, newest, longest)
+  claim is_spared(earlier, after, newest, longest)
+
+  prove every near in 0..before.size {
+    if is_before_interruption(earlier, before, near, newest, longest) {
+      not volleys.is_in_volley(before, near, from, longest, newest - longest)
+    }
+  } by {
+    interruption_is_no_volley(earlier, before, near, from, newest, longest)
+  }
+}
+
+// A volley never rests for long, so one that took in the frame before an interruption would have to
+// start near it and end soon after. There's no cut that near.
+proof fn interruption_is_no_volley(
+  earlier: [Frame],
+  frames: [Frame],
+  near: Int,
+  from: Int,
+  newest: Int,
+  longest: Size,
+) {
+  require 0 <= from < frames.size, from + 2 * longest < newest, 0 <= near < frames.size
+  require is_before_interruption(earlier, frames, near, newest, longest)
+  require is_searched(earlier, frames, newest + 1 - longest, longest)
+  require has_no_flash_cut(earlier, frames, longest), is_spared(earlier, frames, newest, longest)
+  claim not volleys.is_in_volley(frames, near, from, longest, newest - longest)
+
+  prove not frames[near].is_flash and not frames[near].gives_way
+  prove every back in near + 2..near + longest + 2 {
+    if (back < frames.size or back > newest)
+        and is_interruption(earlier + frames, earlier.size + near, earlier.size + back, longest) {
+      not volleys.is_in_volley(frames, near, from, longest, newest - longest)
+    }
+  } by {
+    prove is_interruption(frames, near, back, longest)
+    prove is_calm_over(frames, near - longest, near)
+    prove is_calm_over(frames, back + longest, back + 2 * longest)
+    prove every at in near + 1..=back {
+      if back < frames.size {
+        not never_returns(frames, at, longest)
+          and not never_returns(earlier + frames, earlier.size + at, longest)
+      }
+    }
+  }
+}
+
+// A still picture is calm, so nothing excuses a cut at a flash over it.
+proof fn cuts_spare_stills(earlier: [Frame], frames: [Frame], newest: Int, longest: Size) {
+  spec film = earlier + frames
+
+  require is_calm_when_still(film)
+  require has_no_flash_cut(earlier, frames, longest), is_spared(earlier, frames, newest, longest)
+
+  claim every at in 0..frames.size {
+    if frames[at].role == :cut { not breaks_a_still(film, earlier.size + at, longest) }
+  }
+
+  prove every before in 0..film.size {
+    every after in before + 2..min(before + longest + 2, film.size) {
+      if is_still_around(film, before, after, longest) {
+        is_interruption(film, before, after, longest)
+          and is_before_interruption(earlier, frames, before - earlier.size, newest, longest)
+      }
+    }
+  }
 }
