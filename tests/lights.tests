@@ -1,6 +1,6 @@
 // Changes the light on scenes in which an actor or the camera moves.
 
-import ./footage { Clip, Image, Scene, blend, cool, green, lit, transitions, warm }
+import ./footage { Clip, Image, Scene, blend, cool, green, hold, lit, transitions, warm }
 
 // An actor in front of a fixed camera, and of one that pans.
 fn walk(seed: Int, count: Int) -> Clip { take_of(seed, count, 0) }
@@ -98,3 +98,37 @@ test "a light that's switched part of the way on a soft, moving scene isn't a cu
 
 // The same image, with a quarter of its contrast.
 fn hazy(image: Image) -> Image { image.map(level => level / 4 + 120) }
+
+// Another take of the same view, just as bright, in which the leftmost `columns` are mirrored.
+fn retake(image: Image, columns: Int) -> Image {
+  List.filled_by(image.size, at => {
+    x = at % footage.stride / 3
+    if x < columns { image[at + 3 * (columns - 1 - 2 * x)] } else { image[at] }
+  })
+}
+
+test "a dissolve to another take is a light from 85% of the brightness down to a tenth" {
+  view = Scene.new(each(1, 3), warm).view()
+  (percent, expected) = each((86, "dissolve 12-24"), (84, ""), (11, ""), (9, "dissolve 12-24"))
+  (first, second) = (hold(view, 12), hold(lit(retake(view, 72), percent), 12))
+  film = first + blend(first, second) + second
+  expect transitions(film) == expected
+  expect transitions(film.reversed()) == expected
+}
+
+test "a cut to another take is a light under 85% of the brightness, if little has moved" {
+  // In these scenes, that's enough of a change for a cut, and most of the view is still there.
+  view = Scene.new(each(9, 20), warm).view()
+  (percent, expected) = each((86, "cut 12"), (84, ""))
+  film = hold(view, 12) + hold(lit(retake(view, 38), percent), 12)
+  expect transitions(film) == expected
+  expect transitions(film.reversed()) == expected
+}
+
+test "a light that's switched down to a tenth or less is a cut" {
+  view = Scene.new(each(1..4), warm).view()
+  (percent, expected) = each((11, ""), (9, "cut 12"))
+  film = hold(view, 12) + hold(lit(view, percent), 12)
+  expect transitions(film) == expected
+  expect transitions(film.reversed()) == expected
+}
