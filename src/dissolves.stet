@@ -154,7 +154,12 @@ fn find_end(frames: [Frame], at: Int, step: Step, gauge: Gauge, longest: u16) ->
     next = at + distance * step
     if not 0 <= next < frames.size { break }
     if distance > abrupt_radius and frames[max(next, next - step)].role == :cut { break }
-    if frames[next].role == :fade { return next }
+
+    // A dissolve runs into a fade only if it was still advancing. Otherwise there's a shot between.
+    if frames[next].role == :fade {
+      return if end == next - step { next } else { end }
+    }
+
     if frames[next].is_flash { continue }
 
     lead = F64(step) * gauge.read(frames[next]) - least_rate * F64(distance)

@@ -1,4 +1,4 @@
-import ./footage { Scene, blend, cool, green, hold, lit, transitions, warm }
+import ./footage { Scene, black, blend, cool, flat, green, hold, lit, transitions, warm }
 
 test "a dissolve is found from its first mixed frame to its last" {
   (first, second) = (Scene.new(1, warm), Scene.new(2, each(warm, cool)))
@@ -39,4 +39,19 @@ test "a soft flash just after a cut doesn't make it a dissolve" {
   (dark, room) = (lit(Scene.new(1, cool).view(), 15), lit(Scene.new(2, warm).view(), 50))
   film = hold(dark, 15) + hold(room, each(1, 2, 3)) + [lit(room, 200)] + hold(room, 15)
   expect transitions(film) == "cut 15"
+}
+
+test "a short shot between a fade and a dissolve is kept, and so is the dissolve" {
+  (first, second, stay) = (Scene.new(11, cool), Scene.new(1, warm), each(2, 4, 6))
+  fade_in = hold(flat(black), 3) + blend(hold(flat(black), 8), first.still(8))
+  film = fade_in + first.still(stay) + blend(first.still(24), second.still(24)) + second.still(12)
+  expect transitions(film) == "fade 0-11, dissolve {11 + stay}-{35 + stay}"
+  expect transitions(film.reversed()) == "dissolve 12-36, fade {36 + stay}-{film.size}"
+}
+
+test "a dissolve that a fade runs straight into is part of that fade" {
+  (first, second) = (Scene.new(11, cool), Scene.new(1, warm))
+  fade_in = hold(flat(black), 3) + blend(hold(flat(black), 8), first.still(8))
+  film = fade_in + blend(first.still(24), second.still(24)) + second.still(12)
+  expect transitions(film) == "fade 0-35"
 }
