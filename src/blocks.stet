@@ -48,6 +48,12 @@ pub fn compare(a: Texture, b: Texture) -> Match {
   if is_better { panned } else { still }
 }
 
+// The same, after a pan that's further than a block can move by itself. The pan that fits best may
+// be only the move of an actor whom the camera is following, and this is then the backdrop's.
+pub fn compare_backdrops(a: Texture, b: Texture) -> Match {
+  compare_shifted(a, b, find_pan(a, b, least: slack + 1))
+}
+
 simd fn compare_shifted(a: Texture, b: Texture, pan: Shift) -> Match {
   claim if a == b and pan == no_shift { result.unmatched == 0 }
 
@@ -214,8 +220,9 @@ const end_row = (height - margins.subtitle_rows + 1) / 2
 const max_product = 128 * 128
 
 // Finds the shift of the whole picture at which the most texture agrees. It tries every other
-// shift on every other row, so it may be a pixel out.
-pub simd fn find_pan(a: Texture, b: Texture) -> Shift {
+// shift on every other row, so it may be a pixel out. It has to be `least` pixels or more across or
+// down.
+pub simd fn find_pan(a: Texture, b: Texture, least: Int = 0) -> Shift {
   // Rows of `b` with nothing on either side, so that every shift has the same inner loop.
   var padded = [i8(0); padded_width * height / 2]
   for y in 0..height / 2 {
@@ -239,7 +246,7 @@ pub simd fn find_pan(a: Texture, b: Texture) -> Shift {
 
       var agreement: i32 = 0
       for x in 0..width { agreement += columns[x] }
-      if agreement > most_agreement {
+      if agreement > most_agreement and 2 * max(across.abs(), down.abs()) >= least {
         (best, most_agreement) = (Shift { across: 2 * across, down: 2 * down }, agreement)
       }
     }

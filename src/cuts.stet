@@ -33,8 +33,18 @@ pub fn is_cut(frames: [Frame], at: Int) -> Bool {
   after = lasting_changes(frames, at + 1, min(at + 1 + reach, frames.size))
   lurch = min(max(before.last() else 0.0, after.first() else 0.0), max_lurch)
   busy = max(busyness(before.last_items(busy_reach)), busyness(after.first_items(busy_reach)))
-  change >= max(busy, lurch) + margin
-    and not (at > 0 and lights.is_sudden_change(frames[at - 1].picture, frames[at].picture))
+  if not change >= max(busy, lurch) + margin { return false }
+  if at == 0 { return true }
+
+  (last, next) = (frames[at - 1].picture, frames[at].picture)
+  not lights.is_sudden_change(last, next) and not is_tracking_pan(last, next, change, busy)
+}
+
+// Whether the camera is following an actor, whose move was taken for the pan. The backdrop's pan
+// has to fit much better, since any does a little by chance. What's left has to be like the changes
+// nearby, or this would hide a jump cut in which only the actor has moved.
+fn is_tracking_pan(last: Picture, next: Picture, change: F64, busy: F64) -> Bool {
+  picture.difference_when_tracking(last, next) < min(0.75 * change, 1.5 * busy)
 }
 
 // A whip pan stays within one scene, so it changes no more of the colors than this in one frame.

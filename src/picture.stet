@@ -59,8 +59,16 @@ pub fn difference(a: Picture, b: Picture) -> F64 {
   claim never panics
   claim if a.is_same(b) { result == 0.0 }
 
+  difference_after(blocks.compare(a.texture, b.texture), a, b)
+}
+
+// The same, if the camera is panning to follow an actor.
+pub fn difference_when_tracking(a: Picture, b: Picture) -> F64 {
+  difference_after(blocks.compare_backdrops(a.texture, b.texture), a, b)
+}
+
+fn difference_after(fit: blocks.Match, a: Picture, b: Picture) -> F64 {
   recolored = colors.distance(a.colors, b.colors)
-  fit = blocks.compare(a.texture, b.texture)
   total = F64(fit.total) + grain_total
   flatness = grain_total / total
   (F64(fit.unmatched) / total + recolored * flatness * flatness) * (1.0 + recolored / 2.0)

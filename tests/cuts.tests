@@ -73,3 +73,28 @@ test "there's a cut to a still picture that's all streaks" {
   streaks = Scene.new(2, warm).smear(0, 30)
   expect transitions(Scene.new(1, warm).still(10) + hold(streaks, 10)) == "cut 10"
 }
+
+test "a cut to or from a whip pan of another scene is found" {
+  scene = Scene.new(each(11..14), cool)
+  whip = List.filled_by(4, frame => scene.smear(30 + 50 * frame, 30))
+  film = Scene.new(1, warm).still(10) + whip + hold(scene.view(240), 10)
+  expect transitions(film) == "cut 10"
+  expect transitions(film.reversed()) == "cut 14"
+}
+
+test "a cut to a darker scene with the same colors isn't a light" {
+  darker = lit(Scene.new(each(2..6), warm).view(), each(15, 40, 80))
+  film = Scene.new(1, warm).still(12) + hold(darker, 12)
+  expect transitions(film) == "cut 12"
+  expect transitions(film.reversed()) == "cut 12"
+}
+
+test "a quick pan that follows an actor isn't a cut" {
+  scene = Scene.new(each(1..9), warm)
+  expect transitions(scene.with_actor(Scene.new(50, cool), 30, each(8, 12))) == ""
+}
+
+test "a jump cut is found, though the backdrop stays and the actor is only somewhere else" {
+  clip = Scene.new(each(1..6), warm).with_actor(Scene.new(50, cool), 17, 0)
+  expect transitions(hold(clip[0], 12) + hold(clip[each(8, 16)], 12)) == "cut 12"
+}

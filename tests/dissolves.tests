@@ -55,3 +55,25 @@ test "a dissolve that a fade runs straight into is part of that fade" {
   film = fade_in + blend(first.still(24), second.still(24)) + second.still(12)
   expect transitions(film) == "fade 0-35"
 }
+
+test "a dissolve stops short of a cut that takes the picture further the same way" {
+  (first, second, stay) = (Scene.new(1, warm), lit(Scene.new(11, cool).view(), 70), each(1, 3))
+  film = first.still(12) + blend(first.still(12), hold(second, 12)) + hold(second, stay)
+  expect transitions(film + hold(lit(Scene.new(31, cool).view(), 30), 12))
+    == "dissolve 12-24, cut {24 + stay}"
+}
+
+test "a flash in a dissolve or next to it doesn't move its ends" {
+  (first, second) = (Scene.new(1, warm), Scene.new(11, cool))
+  var film = first.still(12) + blend(first.still(24), second.still(24)) + second.still(12)
+  film[each(10, 14, 24, 34, 37)] = flat(each(footage.white, black))
+  expect transitions(film) == "dissolve 12-36"
+}
+
+test "a dissolve stays a transition when a fade follows at once" {
+  (first, second) = (Scene.new(1, warm), Scene.new(11, cool))
+  dissolve = blend(first.still(24), second.still(24))
+  fade_out = blend(second.still(8), hold(flat(black), 8)) + hold(flat(black), 3)
+  segments = footage.divide(first.still(12) + dissolve + fade_out)
+  expect segments[0].end == 12 and segments[1].end >= 35
+}

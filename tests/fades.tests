@@ -135,3 +135,20 @@ test "a dissolve out of a very dark shot isn't a fade" {
   bright = day.map(image => lit(image, 130))
   expect not transitions(night + blend(night[..7], bright[..7]) + bright).contains("fade")
 }
+
+test "a single faded frame is a fade only if it's about halfway" {
+  (first, second) = (Scene.new(1, warm), Scene.new(11, cool))
+  (percent, is_fade) = each((30, false), (38, false), (42, true), (53, true), (60, false))
+  film = first.still(12) + [lit(first.view(), percent)] + second.still(12)
+  expect transitions(film) == if is_fade { "fade 12-13" } else { "cut 13" }
+}
+
+test "a picture that's cut away has faded if about one more step would have reached black" {
+  (first, second) = (Scene.new(1, warm), Scene.new(11, cool))
+
+  // Five even steps to 16% leave one more, and five to 23% leave one and a half.
+  (percent, expected) = each((16, "fade 12-17"), (23, "cut 17"))
+  faint = lit(first.view(), percent)
+  film = first.still(12) + blend(first.still(4), hold(faint, 4)) + [faint] + second.still(12)
+  expect transitions(film) == expected
+}

@@ -129,3 +129,9 @@ test "the picture may come back darker, while the camera's exposure recovers" {
   room = Scene.new(1, warm).view()
   expect transitions(hold(room, 12) + hold(flat(white), 2) + hold(lit(room, 60), 12)) == ""
 }
+
+test "a flash is no transition, though an actor and the camera go on moving behind it" {
+  var film = Scene.new(each(1..4), warm).with_actor(Scene.new(50, cool), 30, each(0, 3, 8))
+  film[12..18].fill(flat(white))
+  expect transitions(film) == ""
+}

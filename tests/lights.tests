@@ -132,3 +132,12 @@ test "a light that's switched down to a tenth or less is a cut" {
   expect transitions(film) == expected
   expect transitions(film.reversed()) == expected
 }
+
+test "a dissolve into a dark shot is found, though the light was already dimming" {
+  light = steady(100, 24) + ramp(100, 45, 24) + steady(45, 12)
+  (first, second) = (under(light, walk(1, 60)), under(steady(25, 36), walk(each(2, 3), 36)))
+  film = first[..48] + blend(first[48..], second[..12]) + second[12..]
+  found = footage.divide(film).filter(segment => segment.kind != :shot)
+  expect found.size == 1 and found[0].kind == :dissolve
+  expect found[0].start <= 49 and 59 <= found[0].end <= 61
+}
