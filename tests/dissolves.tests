@@ -1,3 +1,4 @@
+import ../src/timeline { Segment }
 import ./footage { Scene, black, blend, cool, flat, green, hold, lit, transitions, warm }
 
 test "a dissolve is found from its first mixed frame to its last" {
@@ -61,6 +62,14 @@ test "a dissolve stops short of a cut that takes the picture further the same wa
   film = first.still(12) + blend(first.still(12), hold(second, 12)) + hold(second, stay)
   expect transitions(film + hold(lit(Scene.new(31, cool).view(), 30), 12))
     == "dissolve 12-24, cut {24 + stay}"
+}
+
+test "a cut is kept if it breaks off a dissolve" {
+  (first, second) = (Scene.new(1, warm), Scene.new(11, cool))
+  film = first.still(12) + blend(first.still(24), second.still(24))[..20]
+  found = footage.divide(film + Scene.new(each(31..34), cool).still(12))
+  expect found.map(segment => segment.kind).count(kind => kind == :dissolve) == 1
+  expect found.has(Segment { kind: :cut, start: 32, end: 32 })
 }
 
 test "a flash in a dissolve or next to it doesn't move its ends" {

@@ -141,3 +141,10 @@ test "a dissolve into a dark shot is found, though the light was already dimming
   expect found.size == 1 and found[0].kind == :dissolve
   expect found[0].start <= 49 and 59 <= found[0].end <= 61
 }
+
+test "a cut to a darker take is found if much of the view has changed" {
+  view = Scene.new(each(1..4), warm).view()
+  film = hold(view, 12) + hold(lit(retake(view, 54), 50), 12)
+  expect transitions(film) == "cut 12"
+  expect transitions(film.reversed()) == "cut 12"
+}
