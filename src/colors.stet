@@ -14,8 +14,6 @@ pub type Histogram = [u16; bin_count]
 pub fn histogram(picture: Thumbnail) -> Histogram {
   var bins = [u32(0); bin_count]
   for y in 0..thumbnail.height by 2 {
-    invariant every weight in bins { weight <= y / 2 * row_weight }
-
     for x in 0..thumbnail.width by 2 {
       invariant every weight in bins { weight <= y / 2 * row_weight + x / 2 * pixel_weight }
 

@@ -40,6 +40,7 @@ inline fn squared_steps(one: [u8], other: [u8]) -> u64 {
 
   var sum: u64 = 0
   for at in 0..one.size {
+    // A row has under 2^18 bytes, so this is far from overflowing.
     invariant sum <= at * 255 * 255
 
     step = u16(max(one[at], other[at]) - min(one[at], other[at]))

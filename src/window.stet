@@ -105,11 +105,10 @@ pub fn Window.finish(take self) -> List<Frame> {
   Window { limits, frames, released } = take self
   var rest = frames
   for newest in rest.size..rest.size + limits.delay() {
-    // The search for flashes stays ahead of the search for cuts, as it does in `push`.
     invariant is_same_film(old @frames, rest)
+
+    // The search for flashes stays ahead of the search for cuts, as it does in `push`.
     invariant is_searched(released, rest, newest - limits.flash, limits.flash)
-    invariant has_no_flash_cut(released, rest, limits.flash)
-    invariant is_spared(released, rest, newest - 1, limits.flash)
 
     judge(edit rest, newest, limits, released)
   }
@@ -142,8 +141,6 @@ fn judge(edit frames: [Frame], newest: Size, limits: Limits, released: ProofOnly
     flashes.mark(edit frames, flash_at, limits.flash, released)
     proof flashes_do_no_harm(released, old frames, frames, flash_at, newest, limits.flash)
   }
-
-  prove is_searched(released, frames, flash_at + 1, limits.flash)
 
   spec uncut = frames
   cut_at = newest - limits.cut_lag()
@@ -192,9 +189,7 @@ fn settle_volley(
   flash_at = newest - limits.flash_lag()
   if not volleys.settle(edit frames, from, limits.flash, flash_at) { return }
 
-  // The marks that were taken back are all too late to bear on the cuts that are left.
-  prove has_no_flash_cut(released, frames, limits.flash)
-  prove is_searched(released, frames, from + 1, limits.flash)
+  proof forgetting_does_no_harm(released, old frames, frames, from, flash_end, limits.flash)
   proof giving_way_does_no_harm(released, old frames, frames, from, newest, limits.flash)
 
   for next in from + 1..min(flash_at + 1, frames.size) {

@@ -81,6 +81,31 @@ proof fn roles_do_no_harm(
   claim is_spared(earlier, after, newest, longest)
 }
 
+// The flashes and cuts after `from` can be forgotten, since they're too late to bear on the rest.
+proof fn forgetting_does_no_harm(
+  earlier: [Frame],
+  before: [Frame],
+  after: [Frame],
+  from: Int,
+  next: Int,
+  longest: Size,
+) {
+  require 0 <= from < before.size,
+    from < next,
+    is_same_film(before, after),
+    not before[from].is_flash
+  require every at in 0..after.size {
+    (if before[at].gives_way { after[at].gives_way })
+      and after[at].is_flash == (at <= from and before[at].is_flash)
+      and if after[at].role == :cut { at <= from and before[at].role == :cut }
+  }
+
+  require is_searched(earlier, before, next, longest), has_no_flash_cut(earlier, before, longest)
+  claim is_searched(earlier, after, from + 1, longest)
+  claim has_no_flash_cut(earlier, after, longest)
+}
+
+// No frame before an interruption gives way, since it's in no volley.
 proof fn giving_way_does_no_harm(
   earlier: [Frame],
   before: [Frame],
@@ -135,7 +160,6 @@ proof fn interruption_is_no_volley(
     }
   } by {
     prove is_interruption(frames, near, back, longest)
-    prove is_calm_over(frames, near - longest, near)
     prove is_calm_over(frames, back + longest, back + 2 * longest)
     prove every at in near + 1..=back {
       if back < frames.size {
