@@ -52,6 +52,7 @@ pub type Finder { settings: Settings, window: Window, timeline: Timeline, pushed
   claim @timeline.size == @window.released.size
   claim @timeline.verdicts == verdicts_on(@window.released)
   claim @window.limits.flash == @settings.longest_flash
+  claim @window.limits.transition == @settings.longest_transition
 
 export fn Finder.new(settings: Settings) -> Finder {
   claim result.frames_pushed() == 0 and result.frames_reported() == 0
@@ -107,12 +108,15 @@ export fn Finder.push(edit self, pixels: [u8], stride: u32) -> List<Segment> fai
     every segment in result { is_sound(segment) }
   }
 
-  // Every segment so far is what its frames were judged to be, and no cut is left out.
+  // Every segment so far is what its frames were judged to be, and no cut is left out. A
+  // representative avoids the frames that were taken for a flash.
   claim if succeeds { @timeline.returned == old @timeline.returned + result }
   claim agrees_with(@timeline.returned, verdicts_on(@window.released))
   claim has_every_cut(@timeline.returned, verdicts_on(@window.released))
   claim avoids_flashes(@timeline.returned, verdicts_on(@window.released))
   claim take_turns(@timeline.returned)
+
+  // A flash that the same picture follows makes no cut.
   claim if succeeds {
     no_cut_is_a_flash(result, @window.film(), @settings.longest_flash)
   }

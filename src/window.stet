@@ -102,6 +102,17 @@ pub fn Window.finish(take self) -> List<Frame> {
     }
   }
 
+  // Marks stay, but for the flashes of a volley that hadn't been settled yet.
+  claim every at, was in old @frames {
+    (if was.gives_way { result[at].gives_way })
+      and (if was.role == :fade { result[at].role == :fade })
+      and if was.is_flash and not result[at].is_flash {
+        any settled in max(old @frames.size - (old @limits).gradual_lag(), 0)..at {
+          result[settled].gives_way
+        }
+      }
+  }
+
   Window { limits, frames, released } = take self
   var rest = frames
   for newest in rest.size..rest.size + limits.delay() {
