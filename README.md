@@ -91,29 +91,61 @@ The rule has its limits:
 | lights, patches | Tell a change of light from a dissolve or a cut, by finding the same scene again |
 | window | Holds the latest frames, and runs those stages in turn |
 | timeline, representative | Gather frames into segments, and choose one frame for each shot |
+| stillness, window_lemmas | Are only for the proofs that a flash makes no cut |
 
 ## What's proved
-For any frames and any settings:
+These hold for any frames and any settings. A frame's picture is what's measured from the pixels
+that were pushed for it, and never changes. Two frames have the same picture if the same bytes were
+pushed with the same stride.
+
+**Segments**
 - Every frame that's accepted is in exactly one shot or transition, and they come back in order.
-- If exactly the same picture comes back after at most `longest_flash` frames, there's no cut from
-  where it left to where it came back. The exception is a picture that was itself taken for a flash:
-  either part of one, or the flat or brighter side of turns with a picture that's in between.
+- Shots and transitions take turns.
+- A frame that ends up judged a fade or a dissolve is in a transition, and every other is in a shot.
+  A transition is a fade exactly if one of its frames was judged to be.
+- A cut is reported exactly where one ends up judged, just after a frame of a shot.
 - Every shot has a representative, which is one of its own frames. It's never among the shot's first
-  or last 12 frames, or its outer quarters if those are shorter.
+  or last 12 frames, or its outer quarters if those are shorter. It was taken for a flash only if
+  every frame that's left was.
+
+**Flashes**
+- If a still picture goes away for at most `longest_flash` frames and comes back, there's no cut
+  from where it left to where it came back. This has no exceptions, but the picture has to be the
+  same for more than twice `longest_flash` frames on each side, or as far as the film goes.
+- That also holds for a picture that's seen for less time, if exactly the same one comes back. The
+  exception is one that was itself taken for part of a flash, or that *gives way* to a picture in
+  between, by the rule for which is the flash.
+- Frames are taken for a flash only in a run of at most `longest_flash`, with an abrupt change,
+  between two pictures that are alike in their shapes or their colors.
+- Frames give way only in turns that start with the likelier flash of two pictures, and in which
+  nothing stays for more than `longest_flash` frames. There has to be a cut just before the turns or
+  at their end, though that cut may then move or go. The frames up to a flash's length before the
+  turns give way with them.
+- A frame that's taken for a flash stays one, unless an earlier frame gives way.
+
+**Safety**
 - A frame is refused exactly when its size or stride doesn't fit the settings, and then nothing
   changes.
 - No index is out of range, and no sum of whole numbers overflows or wraps, apart from the count of
   frames at 2^63.
 
-That a frame rate's lengths fit in the settings is checked at run time instead. The C++ wrapper would
-throw if they didn't, as it does if memory runs out.
+That a frame rate's lengths fit in the settings is checked at run time instead. The C++ wrapper
+would throw if they didn't, as it does if memory runs out.
 
 ## What's only tested
-Finding the transitions is only tested. So the proofs keep a representative clear of the
-transitions that were found, and not of one that was missed. Which pictures are taken for flashes is
-only tested too, and so it's tests that show that flashes don't move or hide a cut. Also only tested
-are a flash after which the picture has moved or is grainy, telling a light from a transition, the
-choice of a sharp and typical frame, and all of the C++.
+Judging the frames is only tested, and a finder that never found a transition would meet every
+claim above. So the proofs keep a representative clear of the transitions and flashes that were
+found, and not of one that was missed, and it's tests that show that flashes don't move or hide a
+cut. Also only tested are:
+- what's measured from the pixels, including how alike two different pictures are, and that the
+  padding between rows is ignored
+- a flash after which the picture has moved or is grainy
+- telling a light or a pan from a transition. The two limits of the rule for a light, 85% of the
+  brightness and a tenth of the contrast, are tested from both sides
+- the choice of a sharp and typical frame
+- all of the C++
+
+Many limits in src/ were set by trial, and can move some way with every test passing.
 
 All of the test footage is made up, and **no real film has been tried**. test/hosts.sh renders half
 an hour with a known edit, with actors, shake, zooms, grain and dark scenes. It was among the films
@@ -135,3 +167,7 @@ picture can be missed. So can a cut on a flash, from a very busy shot to one wit
 
 Of drawn scenes with assorted movement and a changing light, about 1 in 100 still gets a false
 dissolve. A light that's switched on a very soft picture makes a cut about 2 times in 100.
+
+A flash of six frames over a quick pan that follows an actor makes cuts about 1 time in 200. A jump
+cut in which only the actor has moved can be taken for movement. A short dissolve to a brighter
+picture, within a few frames of a fade in, can come back as part of that fade.
