@@ -50,3 +50,15 @@ test "a subtitle makes no cut in a dark shot, and doesn't make its frame the sha
   film = hold(room, 10) + hold(lettered(room, 44, 51, 0), 8) + hold(room, 22)
   expect footage.divide(film).map(segment => segment.representative) == [some(20)]
 }
+
+test "a subtitle in a wide black bar makes no cut" {
+  soft = Scene.new(1, cool).view().map(level => level / 8 + 120)
+  wide = boxed(soft, 12, 0, 0)
+  expect transitions(hold(wide, 12) + hold(lettered(wide, 45, 50, 0), 12) + hold(wide, 12)) == ""
+}
+
+test "lettering in a black bar doesn't hide a fade" {
+  (rows, columns, top, bottom) = each((12, 0, 45, 50), (12, 0, 2, 7), (0, 12, 2, 7))
+  film = short_film().map(image => lettered(boxed(image, rows, columns, 0), top, bottom, 0))
+  expect transitions(film) == edit_list
+}
