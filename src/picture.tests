@@ -1,4 +1,4 @@
-import ../tests/footage { Image, Scene, blend, cool, green, lit, warm }
+import ../tests/footage { Image, Scene, blend, boxed, cool, flat, green, lit, warm, white }
 
 fn picture_of(image: Image) -> Picture {
   (width, height, stride) = (footage.width, footage.height, footage.stride)
@@ -24,4 +24,41 @@ test "a pan, a wipe, a change of light and a third scene aren't blends" {
   expect not looks_blended(first, lit(first, each(40, 50, 60)), second)
   expect not looks_blended(lit(first, 10), lit(first, 55), first)
   expect not looks_blended(first, lit(Scene.new(3, green).view(), 60), second)
+}
+
+// Bars may cover up to a quarter of the frame on each side.
+data Bars { rows: BarRows, columns: BarColumns, is_full_range: Bool }
+type BarRows = Int where 0 <= it <= footage.height / 4
+type BarColumns = Int where 0 <= it <= footage.width / 4
+
+// A stroke of a logo or a subtitle. It's anywhere in the top 15% or the bottom 23% of the frame,
+// apart from the very edge.
+data Stroke { row: StrokeRow, from: Column, to: Column, level: u8 }
+type StrokeRow = Int where 1 <= it <= 6 or 41 <= it <= 51
+type Column = Int where 0 <= it <= footage.width
+
+fn dressed(image: Image, bars: Bars, strokes: [Stroke]) -> Picture {
+  var shown = boxed(image, bars.rows, bars.columns, if bars.is_full_range { 0 } else { 16 })
+  for Stroke { row, from, to, level } in strokes {
+    shown[row * footage.stride..][3 * min(from, to)..3 * max(from, to)].fill(level)
+  }
+
+  picture_of(shown)
+}
+
+test "lettering changes none of a picture's shapes, whatever bars it has" (
+  bars: Bars,
+  strokes: List<Stroke>,
+) {
+  view = Scene.new(1, warm).view()
+  (clean, lettered) = (dressed(view, bars, []), dressed(view, bars, strokes))
+  expect lettered.tone == clean.tone
+  expect lettered.texture == clean.texture
+}
+
+test "a flat picture is blank, whatever bars and lettering it has" (
+  bars: Bars,
+  strokes: List<Stroke>,
+) {
+  expect dressed(flat(white), bars, strokes).tone.is_blank()
 }

@@ -100,6 +100,14 @@ pub fn lit(image: Image, percent: Int) -> Image {
   image.map(level => to_level(Int(level) * percent / 100))
 }
 
+// The same image behind black bars, which cover some rows or columns on two opposite sides.
+pub fn boxed(image: Image, rows: Int, columns: Int, level: u8) -> Image {
+  List.filled_by(image.size, at => {
+    (x, y) = (at / 3 % width, at / 3 / width)
+    if rows <= y < height - rows and columns <= x < width - columns { image[at] } else { level }
+  })
+}
+
 // One clip turning evenly into another of the same length. Every frame has some of both.
 pub fn blend(from: [Image], to: [Image]) -> Clip {
   List.filled_by(from.size, frame => {

@@ -1,12 +1,5 @@
 import ./footage {
-  Clip, Image, Scene, blend, cool, flat, height, hold, lit, transitions, warm, white, width,
-}
-
-fn boxed(image: Image, rows: Int, columns: Int, black: u8) -> Image {
-  List.filled_by(image.size, at => {
-    (x, y) = (at / 3 % width, at / 3 / width)
-    if rows <= y < height - rows and columns <= x < width - columns { image[at] } else { black }
-  })
+  Clip, Image, Scene, blend, boxed, cool, flat, hold, lit, transitions, warm, white,
 }
 
 const edit_list = "cut 10, dissolve 20-32, fade 42-55"
