@@ -13,56 +13,75 @@ pub data Margins { top: Int, bottom: Int, side: Int }
 pub const logo_rows = 7
 pub const subtitle_rows = 11
 
+// The line next to a bar is usually part bar and part picture, so it's left out too. A dark frame
+// may seem to have wider bars than it does, but those hide nothing, since they're flat.
 pub fn Margins.of(light: Plane) -> Margins {
-  (rows, columns) = find_bars(light)
-  Margins { top: max(rows, logo_rows), bottom: max(rows, subtitle_rows), side: columns }
+  top = if is_bar_row(light, 0) and is_bar_row(light, height - 1) {
+    bar_rows(light) + 1
+  } else {
+    logo_rows
+  }
+
+  columns = bar_columns(light)
+  Margins { top, bottom: max(top, subtitle_rows), side: columns + Int(columns > 0) }
+}
+
+// How many rows are covered by the bars at the top and the bottom. A logo or a subtitle may be in a
+// bar, so their rows aren't looked at.
+fn bar_rows(light: Plane) -> Int {
+  var rows = logo_rows
+  while rows < height / 4
+      and is_bar_row(light, rows)
+      and (rows < subtitle_rows or is_bar_row(light, height - 1 - rows)) {
+    rows += 1
+  }
+
+  rows
+}
+
+// How many columns are covered by the wider of the bars at the sides. Rounding can make them differ
+// by one.
+fn bar_columns(light: Plane) -> Int {
+  for x in 0..width / 4 {
+    (left, right) = (is_bar_column(light, x), is_bar_column(light, width - 1 - x))
+    if not (left and right) { return x + Int(left or right) }
+  }
+
+  width / 4
+}
+
+fn is_bar_row(light: Plane, y: Int) -> Bool {
+  require 0 <= y < height
+
+  light[y * width..(y + 1) * width].all(level => is_black(level, light[0]))
+}
+
+fn is_bar_column(light: Plane, x: Int) -> Bool {
+  require 0 <= x < width
+
+  for y in logo_rows..height - subtitle_rows {
+    if not is_black(light[y * width + x], light[logo_rows * width]) { return false }
+  }
+
+  true
 }
 
 // Black is 16 in video that wasn't brought to full range.
 const max_black: F32 = 20.0
 const max_unevenness: F32 = 2.0
 
-// Returns how many rows and columns are covered by black bars on opposite sides. A dark frame may
-// seem to have wider bars than it does, but those hide nothing, since they're flat.
-fn find_bars(light: Plane) -> (Int, Int) {
-  if light[0] > max_black { return (0, 0) }
-
-  var rows = 0, columns = 0
-  while rows < height / 4 and is_bar_row(light, rows) and is_bar_row(light, height - 1 - rows) {
-    rows += 1
-  }
-
-  while columns < width / 4
-      and is_bar_column(light, columns)
-      and is_bar_column(light, width - 1 - columns) {
-    columns += 1
-  }
-
-  // The next line is usually part bar and part picture.
-  (rows + Int(rows > 0), columns + Int(columns > 0))
+// Whether a pixel is as black as the first one of its bar.
+fn is_black(level: F32, first: F32) -> Bool {
+  first <= max_black and (level - first).abs() <= max_unevenness
 }
 
-fn is_bar_row(light: Plane, y: Int) -> Bool {
-  require 0 <= y < height
-
-  light[y * width..(y + 1) * width].all(level => (level - light[0]).abs() <= max_unevenness)
-}
-
-fn is_bar_column(light: Plane, x: Int) -> Bool {
-  require 0 <= x < width
-
-  for y in 0..height {
-    if (light[y * width + x] - light[0]).abs() > max_unevenness { return false }
-  }
-
-  true
-}
-
-// The pixels between the margins.
+// The pixels between the margins. The outermost columns never count, since they may hold a bar
+// that's too thin to be found.
 pub fn Margins.inside(self, plane: Plane) -> List<F32> {
+  side = max(@side, 1)
   var pixels = List<F32>()
   for y in @top..height - @bottom {
-    pixels.extend(plane[y * width + @side..(y + 1) * width - @side])
+    pixels.extend(plane[y * width + side..(y + 1) * width - side])
   }
 
   pixels
