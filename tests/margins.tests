@@ -55,3 +55,10 @@ test "lettering in a black bar doesn't hide a fade" {
   film = short_film().map(image => lettered(boxed(image, rows, columns, 0), top, bottom, 0))
   expect transitions(film) == edit_list
 }
+
+test "a logo doesn't make a blurred frame the sharpest" {
+  scene = Scene.new(1, cool)
+  (sharp, blurred) = (scene.view(), scene.smear(0, 3))
+  film = hold(blurred, 14) + [sharp] + hold(blurred, 5) + hold(lettered(blurred, 2, 5, 0), 20)
+  expect footage.divide(film).map(segment => segment.representative) == [some(14)]
+}
