@@ -54,6 +54,7 @@ test "lettering changes none of a picture's shapes, whatever bars it has" (
   (clean, lettered) = (dressed(view, bars, []), dressed(view, bars, strokes))
   expect lettered.tone == clean.tone
   expect lettered.texture == clean.texture
+  expect lettered.sharpness == clean.sharpness
 }
 
 test "a flat picture is blank, whatever bars and lettering it has" (
@@ -61,4 +62,8 @@ test "a flat picture is blank, whatever bars and lettering it has" (
   strokes: List<Stroke>,
 ) {
   expect dressed(flat(white), bars, strokes).tone.is_blank()
+}
+
+test "the edges of bars aren't sharp detail" (bars: Bars) {
+  expect dressed(flat(white), bars, []).sharpness == 0.0
 }
