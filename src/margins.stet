@@ -75,10 +75,12 @@ fn is_black(level: F32, first: F32) -> Bool {
   first <= max_black and (level - first).abs() <= max_unevenness
 }
 
-// The pixels between the margins. The outermost columns never count, since they may hold a bar
-// that's too thin to be found.
+// How many columns to leave out at each side, to be clear of a bar that's too thin to be found.
+pub fn Margins.clear_side(self) -> Int { max(@side, 1) }
+
+// The pixels between the margins.
 pub fn Margins.inside(self, plane: Plane) -> List<F32> {
-  side = max(@side, 1)
+  side = @clear_side()
   var pixels = List<F32>()
   for y in @top..height - @bottom {
     pixels.extend(plane[y * width + side..(y + 1) * width - side])

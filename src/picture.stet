@@ -36,7 +36,7 @@ pub fn Picture.of(raster: Raster) -> Picture {
     sketch: Box.of(thumbnail.sketch(small)),
     details: Box.of(details),
     energy: texture.energy(details),
-    sharpness: raster.sharpness() / (tone.mean + 1.0).powi(2),
+    sharpness: raster.sharpness(margins) / (tone.mean + 1.0).powi(2),
     streakiness: texture.streakiness(details),
     tone,
   }

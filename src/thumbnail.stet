@@ -1,5 +1,7 @@
 // Shrinks a frame of any size to one fixed size, so that every threshold has one meaning.
 
+import ./margins { Margins }
+
 pub const width = 64
 pub const height = 48
 pub const area = width * height
@@ -21,18 +23,24 @@ pub fn Raster.row(self, y: Int) -> [u8] {
 }
 
 // The mean square of the steps between neighboring pixels, which any blur lowers. It's measured
-// before the frame is shrunk, since that hides a slight one. The lowest quarter is left out, or the
-// frame with the most subtitles would be the sharpest.
-pub simd fn Raster.sharpness(self) -> F64 {
+// before the frame is shrunk, since that hides a slight one, but only between the margins, or the
+// frame with the most lettering would be the sharpest.
+pub simd fn Raster.sharpness(self, margins: Margins) -> F64 {
+  top = share(margins.top, height, @height).0
+  bottom = share(height - 1 - margins.bottom, height, @height).1
+  left = share(margins.clear_side(), width, @width).0
+  right = share(width - 1 - margins.clear_side(), width, @width).1
+
   var sum = 0.0
-  rows = Int(@height) - Int(@height) / 4
-  for y in 0..rows {
-    row = @row(y)
+  for y in top..bottom {
+    row = @row(y)[3 * left..3 * right]
     sum += F64(squared_steps(row[3..], row[..row.size - 3]))
-    if y > 0 { sum += F64(squared_steps(row, @row(y - 1))) }
+    if y > top {
+      sum += F64(squared_steps(row, @row(y - 1)[3 * left..3 * right]))
+    }
   }
 
-  sum / (F64(@width) * F64(rows))
+  sum / (F64(right - left) * F64(bottom - top))
 }
 
 inline fn squared_steps(one: [u8], other: [u8]) -> u64 {
