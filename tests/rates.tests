@@ -26,3 +26,34 @@ test "a fade has all of its frames at 60 frames a second" {
   film = scene.still(8) + blend(scene.still(10), hold(flat(black), 10)) + hold(flat(black), 2)
   expect transitions(stored(film, 60), settings_at(60)) == "fade 20-50"
 }
+
+type Passage = busy_scene | whip_pan | montage | fade | dip | one_faded_frame | dissolve
+
+// A passage with a still picture on each side of it.
+fn film_with(passage: Passage, seed: Int) -> Clip {
+  (first, second) = (Scene.new(seed, warm), Scene.new(seed + 10, cool))
+  length = 3 * seed
+  out = blend(first.still(length), hold(flat(black), length))
+  back = blend(hold(flat(black), length), second.still(length))
+  middle: Clip = match passage {
+    :busy_scene => churn(12, footage.green)
+    :whip_pan => second.still(8) + List.filled_by(7 + seed, at => second.smear(30 + 50 * at, 30))
+    :montage =>
+      [1, 2, 3, 4, 5].flat_map(shot => Scene.new(20 + shot, [warm, cool][shot % 2]).still(4))
+    :fade => out + hold(flat(black), seed) + back
+    :dip => out + back
+    :one_faded_frame => [footage.lit(first.view(), 50)]
+    :dissolve => blend(first.still(length), second.still(length))
+  }
+
+  first.still(7 + seed) + middle + second.still(8)
+}
+
+test "a film has the same edit at whatever rate it's stored" {
+  set_time_limit(300s)
+  (seed, rate) = each((1, 30), (2, 48), (3, 50), (1, 60), (4, 60), (2, 100))
+  film = film_with(each(Passage.all), seed)
+  expected = footage.divide(film).map(segment => (segment.kind, frame_of(segment.start, rate)))
+  found = footage.divide(stored(film, rate), settings_at(rate))
+  expect found.map(segment => (segment.kind, segment.start)) == expected
+}
