@@ -31,7 +31,9 @@ These are the answers that were chosen, for the owner to confirm.
   its middle comes back as three shots.
 - Frames and answers aren't held back for turns between two pictures that outlast the look ahead,
   which is about four seconds. README.md says where the cuts then go.
-- A whip pan, which streaks the picture for under 12 frames, is part of its shot.
+- A picture that's shown for up to `repeats` more frames counts once in how busy a scene is. So four
+  or more shots in a row that each last for just one or two such pictures are a busy scene.
+- A whip pan, which streaks the picture for under 12 pictures and their repeats, is part of its shot.
 - A single blended frame between two shots is a dissolve of one frame. A dissolve isn't looked for
   during a quick pan, and a wipe isn't looked for at all.
 - A flash that dies away evenly from white may come back as a fade, if it's at a cut or lasts longer

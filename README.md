@@ -43,6 +43,8 @@ int main() {
 - A segment comes back about seven seconds of film after it ends, and `finish` returns the rest.
 - `settings_for` allows a quarter of a second for a flash and three seconds for a transition. To
   change those, set `longest_flash` and `longest_transition`, in frames. Lower ones shorten the wait.
+- Above 30 frames a second, `settings_for` allows for a film of 24 pictures a second whose frames
+  are repeated. For an animation that shows each drawing three times, set `repeats` to 2.
 - A frame of the wrong size throws `std::invalid_argument`, and the finder carries on without it.
 - Two hours at 160 by 90 take about half a minute on one core, and under 15 MB. The current shot
   adds a few hundred bytes for each of its frames.

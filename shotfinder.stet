@@ -21,19 +21,23 @@ pub data Settings {
   longest_flash: u8,
   // How many frames to allow for a dissolve, or for each part of a fade: out, blank and in.
   longest_transition: u16,
+  // How many frames in a row may only show the picture before them again, as they do when a film of
+  // 24 pictures a second is stored at a higher rate.
+  repeats: u8 = 0,
 }
 
 // Frames in a second. The upper limit is so that the lengths in Settings fit their types.
 pub type FrameRate = F64 where 0.0 < it <= 1000.0
 
 // The usual settings for a film, in which a flash lasts up to a quarter of a second, and a
-// transition up to three seconds.
+// transition up to three seconds. Above 30 frames a second, there may be only 24 new pictures.
 export fn Settings.new(width: Side, height: Side, rate: FrameRate) -> Settings {
   Settings {
     width,
     height,
     longest_flash: u8(frames_in(0.25, rate, 255)),
     longest_transition: u16(frames_in(3.0, rate, 65_535)),
+    repeats: u8(((rate - 30.0) / 24.0).ceil().to_int_clamped(0, 255)),
   }
 }
 
@@ -53,6 +57,7 @@ pub type Finder { settings: Settings, window: Window, timeline: Timeline, pushed
   claim @timeline.verdicts == verdicts_on(@window.released)
   claim @window.limits.flash == @settings.longest_flash
   claim @window.limits.transition == @settings.longest_transition
+  claim @window.limits.repeats == @settings.repeats
 
 export fn Finder.new(settings: Settings) -> Finder {
   claim result.frames_pushed() == 0 and result.frames_reported() == 0
@@ -63,6 +68,7 @@ export fn Finder.new(settings: Settings) -> Finder {
     window: Window.new(Limits {
       flash: settings.longest_flash,
       transition: settings.longest_transition,
+      repeats: settings.repeats,
     }),
     timeline: Timeline.new(),
   }

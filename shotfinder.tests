@@ -49,6 +49,11 @@ test "the usual lengths follow the frame rate" {
   expect lengths == [(1, 1), (6, 72), (15, 180), (250, 3000)]
 }
 
+test "repeats are allowed for above 30 frames a second" {
+  rates = [0.1, 30.0, 48.0, 50.0, 59.94, 120.0, 1000.0]
+  expect rates.map(rate => Int(Settings.new(1, 1, rate).repeats)) == [0, 0, 1, 1, 2, 4, 41]
+}
+
 // Checks rules 1 and 3 frame by frame.
 fn is_divided_soundly(segments: [Segment], frame_count: Int) -> Bool {
   for frame in 0..frame_count {
@@ -74,6 +79,7 @@ test "the least and the greatest settings divide a film soundly" {
     ..footage.settings,
     longest_flash: each(u8(0), 255),
     longest_transition: each(u16(0), 1, 65_535),
+    repeats: each(u8(0), 255),
   }
 
   expect is_divided_soundly(divide(film, settings), film.size)
@@ -90,9 +96,10 @@ test "any frames of any small size are divided soundly" (
   height: TinySide,
   longest_flash: Few,
   longest_transition: Few,
+  repeats: Few,
   film: Noise,
 ) {
-  var finder = Finder.new(Settings { width, height, longest_flash, longest_transition })
+  var finder = Finder.new(Settings { width, height, longest_flash, longest_transition, repeats })
   var segments = List<Segment>()
   for (seed, brightness) in film {
     var rng = random.new(seed)

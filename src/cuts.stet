@@ -5,10 +5,10 @@ import ./frame { Frame }
 import ./lights
 import ./picture { Picture }
 
-// How many frames on each side of a change have a say in it.
-pub const reach = 12
+// How many frames on each side of a change have a say in it. That's 12 pictures and their repeats.
+pub fn reach(repeats: u8) -> Int { 12 * (Int(repeats) + 1) }
 
-// The nearest of those, apart from flashes, show how busy the scene is.
+// The nearest of those pictures, apart from flashes, show how busy the scene is.
 const busy_reach = 6
 
 // How far a cut's change has to rise above the scene's own.
@@ -19,7 +19,7 @@ const margin = 0.15
 const max_lurch = 0.35
 
 // Whether the frame at `at` is the first of a new shot.
-pub fn is_cut(frames: [Frame], at: Int) -> Bool {
+pub fn is_cut(frames: [Frame], at: Int, repeats: u8) -> Bool {
   require 0 <= at < frames.size
   claim if result {
     not frames[at].change < picture.large_difference and not frame.touches_flash(frames, at)
@@ -27,12 +27,13 @@ pub fn is_cut(frames: [Frame], at: Int) -> Bool {
 
   change = frames[at].change
   if change < picture.large_difference or frame.touches_flash(frames, at) { return false }
-  if at > 0 and is_edge_of_whip_pan(frames, at) { return false }
+  if at > 0 and is_edge_of_whip_pan(frames, at, repeats) { return false }
 
-  before = lasting_changes(frames, max(at - reach, 0), at)
-  after = lasting_changes(frames, at + 1, min(at + 1 + reach, frames.size))
-  lurch = min(max(before.last() else 0.0, after.first() else 0.0), max_lurch)
-  busy = max(busyness(before.last_items(busy_reach)), busyness(after.first_items(busy_reach)))
+  (start, end) = (max(at - reach(repeats), 0), min(at + 1 + reach(repeats), frames.size))
+  before = by_picture(lasting_changes(frames, start, at).reversed(), repeats)
+  after = by_picture(lasting_changes(frames, at + 1, end), repeats)
+  lurch = min(max(before.first() else 0.0, after.first() else 0.0), max_lurch)
+  busy = max(busyness(before.first_items(busy_reach)), busyness(after.first_items(busy_reach)))
   if not change >= max(busy, lurch) + margin { return false }
   if at == 0 { return true }
 
@@ -52,14 +53,14 @@ const max_whip_recoloring = 0.35
 
 // Blocks can't match a sharp picture to a smeared one. A whip pan is known instead by streaks that
 // soon pass, unlike those of a horizon or a blind.
-fn is_edge_of_whip_pan(frames: [Frame], at: Int) -> Bool {
+fn is_edge_of_whip_pan(frames: [Frame], at: Int, repeats: u8) -> Bool {
   require 0 < at < frames.size
 
   (before, after) = (frames[at - 1].picture, frames[at].picture)
   if colors.distance(before.colors, after.colors) > max_whip_recoloring { return false }
 
-  is_passing_smear(after, before, frames[at..].first_items(reach))
-    or is_passing_smear(before, after, frames[..at].last_items(reach))
+  is_passing_smear(after, before, frames[at..].first_items(reach(repeats)))
+    or is_passing_smear(before, after, frames[..at].last_items(reach(repeats)))
 }
 
 // Whether `smeared` is much more streaked than `sharp`, and than some frame on its other side.
@@ -78,6 +79,12 @@ fn lasting_changes(frames: [Frame], start: Int, end: Int) -> List<F64> {
   }
 
   changes
+}
+
+// A repeat says nothing of how busy a scene is, so this keeps the largest change of each run of
+// frames that's long enough to have a new picture.
+fn by_picture(changes: [F64], repeats: u8) -> List<F64> {
+  changes.chunks(Int(repeats) + 1).filter_map(run => run.max())
 }
 
 // A flash between two shots is a shot too, but it says no more of those scenes than any other does.

@@ -9,7 +9,7 @@ import ./tone { Tone, max_faded_share }
 
 // If the frame at `at` is the faintest of a fade, marks that fade. It looks at `longest` + 2 frames
 // on each side, or a little more than `longest_flash`.
-pub fn mark(edit frames: [Frame], at: Int, longest: u16, longest_flash: u8) {
+pub fn mark(edit frames: [Frame], at: Int, longest: u16, longest_flash: u8, repeats: u8) {
   require 0 <= at < frames.size
   claim frame.only_marks_transitions(old frames, frames)
 
@@ -17,9 +17,9 @@ pub fn mark(edit frames: [Frame], at: Int, longest: u16, longest_flash: u8) {
     if not 0 <= at + step < frames.size or is_blank(frames[at + step]) { continue }
 
     found = if is_blank(frames[at]) {
-      find_from_blank(frames, at, step, longest)
+      find_from_blank(frames, at, step, longest, repeats)
     } else {
-      find_from_faint(frames, at, step, longest, longest_flash)
+      find_from_faint(frames, at, step, longest, longest_flash, repeats)
     }
 
     (start, end) = found else continue
@@ -49,10 +49,10 @@ fn is_blank(frame: Frame) -> Bool { frame.picture.tone.is_blank() }
 
 // Returns the start and end of a fade whose picture emerges from the blank frame at `at`, in the
 // direction of `step`.
-fn find_from_blank(frames: [Frame], at: Int, step: Step, longest: u16) -> (Int, Int)? {
+fn find_from_blank(frames: [Frame], at: Int, step: Step, longest: u16, repeats: u8) -> (Int, Int)? {
   require 0 <= at < frames.size, 0 <= at + step < frames.size
 
-  ramp = climb(frames, at, step, frames[at].picture.tone.mean, longest)
+  ramp = climb(frames, at, step, frames[at].picture.tone.mean, longest, repeats)
   top = ramp.size - 1
   if top < 2 or not is_dimmed(ramp[(top + 2) / 3], ramp[top]) { return none }
   if ramp[top].contrast <= 2.0 * ramp[0].contrast { return none }
@@ -72,11 +72,12 @@ fn find_from_faint(
   step: Step,
   longest: u16,
   longest_flash: u8,
+  repeats: u8,
 ) -> (Int, Int)? {
   require 0 <= at < frames.size, 0 <= at + step < frames.size
 
   level = try frames[at].picture.tone.flat_level(frames[at + step].picture.tone)
-  ramp = climb(frames, at, step, level, longest)
+  ramp = climb(frames, at, step, level, longest, repeats)
   top = ramp.size - 1
   if not is_steady(ramp, level) or not is_dimmed(ramp[top / 3], ramp[top]) { return none }
 
@@ -91,7 +92,7 @@ fn find_from_faint(
   if frames[whole].is_flash or frames[whole - step].is_flash { return none }
   if is_back_soon(frames, whole, top, -step, level, longest_flash) { return none }
 
-  if faint_length(frames, at, -step, top, level, longest_flash) is some(hold) {
+  if faint_length(frames, at, -step, top, level, longest_flash, repeats) is some(hold) {
     return span(at, step, hold, top)
   }
 
@@ -151,7 +152,8 @@ fn is_back_soon(
   false
 }
 
-// The faintest frames of a fade out and of the fade in after it may each be shown twice.
+// The faintest frames of a fade out and of the fade in after it may each be shown twice, apart
+// from the repeats that the settings allow for.
 const max_faint_frames = 4
 
 // Counts the frames at the bottom of a fade of `top` steps toward `level`, from `at` on in the
@@ -163,11 +165,12 @@ fn faint_length(
   top: Int,
   level: F64,
   longest_flash: u8,
+  repeats: u8,
 ) -> Int? {
   require 0 <= at < frames.size, 1 <= top < frames.size
   claim if result is some(count) { count >= 1 and -1 <= at + count * step <= frames.size }
 
-  for count in 1..=min(top + 1, max_faint_frames) {
+  for count in 1..=min(top + 1, max_faint_frames) + 2 * Int(repeats) {
     last = at + (count - 1) * step
     next = frames.get(last + step) else return count
 
@@ -201,7 +204,14 @@ const least_rate = 0.4
 
 // Follows a picture as it emerges from a flat level, from `at` in the direction of `step`. Returns
 // the tone of each frame, up to and including the first that's whole.
-fn climb(frames: [Frame], at: Int, step: Step, level: F64, longest: u16) -> List<Tone> {
+fn climb(
+  frames: [Frame],
+  at: Int,
+  step: Step,
+  level: F64,
+  longest: u16,
+  repeats: u8,
+) -> List<Tone> {
   require 0 <= at < frames.size, 0 <= at + step < frames.size
   claim result.size >= 2 and 0 <= at + (result.size - 1) * step < frames.size
 
@@ -214,19 +224,19 @@ fn climb(frames: [Frame], at: Int, step: Step, level: F64, longest: u16) -> List
     tones.push(if is_hidden { tones[tones.size - 1] } else { next.picture.tone })
   }
 
-  tones.truncate(find_top(tones.map(tone => tone.distance_from(level))) + 1)
+  tones.truncate(find_top(tones.map(tone => tone.distance_from(level)), repeats) + 1)
   tones
 }
 
-// Returns where some levels stop rising. A repeated frame or a movement can stall them for a
-// while, so it looks further ahead the longer that they've risen.
-fn find_top(levels: [F64]) -> Int {
+// Returns where some levels stop rising. Repeated frames or a movement can stall them for a while,
+// so it looks further ahead the longer that they've risen.
+fn find_top(levels: [F64], repeats: u8) -> Int {
   require levels.size >= 2
   claim 1 <= result < levels.size
 
   var top = 1, next = 2
-  while next < levels.size and next - top <= 2 + top / 4 {
-    least_rise = least_rate * (levels[top] - levels[0]) * F64(next - top) / F64(top)
+  while next < levels.size and next - top <= 2 + Int(repeats) + top / 4 {
+    least_rise = least_rate * (levels[top] - levels[0]) * F64(next - top) / F64(top + repeats)
     if levels[next] > levels[top] + least_rise { top = next }
     next += 1
   }

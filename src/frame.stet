@@ -104,11 +104,11 @@ pub fn mark_transition(edit frames: [Frame], start: Int, end: Int, role: Role) {
 
 // Makes the frames of a volley give way, apart from its flashes. It starts after `at`, and the
 // picture's first turn may be up to `longest` frames before that.
-pub fn give_way(edit frames: [Frame], at: Int, end: Int, longest: u8) {
+pub fn give_way(edit frames: [Frame], at: Int, end: Int, longest: u8, repeats: u8) {
   require 0 <= at < end <= frames.size
   proved require volleys.is_unlikely_flash_after(frames, at)
   proved require volleys.keeps_changing(frames, at + 1, end, longest)
-  proved require volleys.is_next_to_cut(frames, at, end, longest)
+  proved require volleys.is_next_to_cut(frames, at, end, longest, repeats)
   claim is_same_film(old frames, frames)
   claim every near in 0..frames.size {
     frames[near].role == old frames[near].role

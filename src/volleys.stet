@@ -39,21 +39,28 @@ pub spec fn keeps_changing(frames: [Frame], start: Int, end: Int, longest: Int) 
 }
 
 // The picture at `at` was only just cut to, or there's a cut at `end`.
-pub spec fn is_next_to_cut(frames: [Frame], at: Int, end: Int, longest: Int) -> Bool {
+pub spec fn is_next_to_cut(frames: [Frame], at: Int, end: Int, longest: Int, repeats: u8) -> Bool {
   require 0 <= at < end <= frames.size
 
   (any start in max(at + 1 - longest, 0)..=at { frames[start].role == :cut })
-    or (end < frames.size and cuts.is_cut(frames, end))
+    or (end < frames.size and cuts.is_cut(frames, end, repeats))
 }
 
 // The frame at `near` is in a volley that starts after `at` and is next to a cut, or is just before
 // it.
-pub spec fn is_in_volley(frames: [Frame], near: Int, at: Int, longest: Int, searched: Int) -> Bool {
+pub spec fn is_in_volley(
+  frames: [Frame],
+  near: Int,
+  at: Int,
+  longest: Int,
+  repeats: u8,
+  searched: Int,
+) -> Bool {
   require 0 <= at < frames.size, longest >= 0
 
   at - longest < near and any end in max(at, near) + 1..=frames.size {
     keeps_changing(frames, at + 1, end, longest)
-      and is_next_to_cut(frames, at, end, longest)
+      and is_next_to_cut(frames, at, end, longest, repeats)
       and (end == frames.size or end <= searched)
   }
 }
@@ -61,7 +68,7 @@ pub spec fn is_in_volley(frames: [Frame], near: Int, at: Int, longest: Int, sear
 // If flashes follow the frame at `at`, but it's that picture which is really the flash, makes it
 // give way and returns true. The flashes and cuts after `at` are then forgotten, and have to be
 // found again. Flashes have been looked for up to position `searched`.
-pub fn settle(edit frames: [Frame], at: Int, longest: u8, searched: Int) -> Bool {
+pub fn settle(edit frames: [Frame], at: Int, longest: u8, repeats: u8, searched: Int) -> Bool {
   require 0 <= at < frames.size
   proved require searched + longest + 1 >= frames.size
   claim frame.is_same_film(old frames, frames)
@@ -69,7 +76,7 @@ pub fn settle(edit frames: [Frame], at: Int, longest: u8, searched: Int) -> Bool
   claim frame.keeps_decisions(old frames, frames, at)
   claim every near in 0..frames.size {
     if frames[near].gives_way and not old frames[near].gives_way {
-      is_in_volley(old frames, near, at, longest, searched)
+      is_in_volley(old frames, near, at, longest, repeats, searched)
     }
   }
 
@@ -88,11 +95,11 @@ pub fn settle(edit frames: [Frame], at: Int, longest: u8, searched: Int) -> Bool
 
   if not is_before_unlikely_flash(frames, at) { return false }
 
-  volley = follow(frames, at, longest, searched)
+  volley = follow(frames, at, longest, repeats, searched)
   if not is_mistaken(frames, at, volley, longest) { return false }
 
   end = if volley.ending == :cut and volley.turns.last() is some(cut) { cut } else { frames.size }
-  frame.give_way(edit frames, at, end, longest)
+  frame.give_way(edit frames, at, end, longest, repeats)
   for later in at + 1..frames.size {
     frames[later].is_flash = false
     if frames[later].role == :cut { frames[later].role = :shot }
@@ -116,7 +123,7 @@ fn is_before_unlikely_flash(frames: [Frame], at: Int) -> Bool {
 }
 
 // Follows the volley that starts after `at`, as far as it can be seen.
-fn follow(frames: [Frame], at: Int, longest: u8, searched: Int) -> Volley {
+fn follow(frames: [Frame], at: Int, longest: u8, repeats: u8, searched: Int) -> Volley {
   require 0 <= at < frames.size
   proved require searched + longest + 1 >= frames.size
   claim are_in_order(result.turns, frames.size)
@@ -125,7 +132,7 @@ fn follow(frames: [Frame], at: Int, longest: u8, searched: Int) -> Volley {
     :stays => true
     :cut => result.turns.last() is some(cut)
       and cut <= searched
-      and cuts.is_cut(frames, cut)
+      and cuts.is_cut(frames, cut, repeats)
       and keeps_changing(frames, at + 1, cut, longest)
     :film_ends | :out_of_sight => keeps_changing(frames, at + 1, frames.size, longest)
   }
@@ -139,7 +146,7 @@ fn follow(frames: [Frame], at: Int, longest: u8, searched: Int) -> Volley {
 
     if frame.touches_flash(frames, next) {
       if flashes.is_abrupt(frames, next) { turns.push(next) }
-    } else if cuts.is_cut(frames, next) {
+    } else if cuts.is_cut(frames, next, repeats) {
       turns.push(next)
       return Volley { turns, ending: if next <= searched { :cut } else { :out_of_sight } }
     }

@@ -14,18 +14,18 @@ import ./stillness {
 }
 import ./volleys
 
-// The most frames in a flash and in a transition.
-pub data Limits { flash: u8, transition: u16 }
+// The most frames in a flash, in a transition and in a run that only repeats a picture.
+pub data Limits { flash: u8, transition: u16, repeats: u8 }
 
 // Each stage looks at a frame once this many have arrived after it. A flash is marked backward as
 // well as forward, so cuts wait until every mark within their reach is final.
 fn Limits.flash_lag(self) -> Int { @flash }
-fn Limits.cut_lag(self) -> Int { @flash_lag() + @flash + cuts.reach }
+fn Limits.cut_lag(self) -> Int { @flash_lag() + @flash + cuts.reach(@repeats) }
 fn Limits.gradual_lag(self) -> Int { @cut_lag() + @transition + 2 }
 
 // A frame is kept for as long as the judging of a later one may look back at it.
 pub fn Limits.delay(self) -> Int {
-  @gradual_lag() + max(max(@transition + 2, @flash + 1), cuts.reach)
+  @gradual_lag() + max(max(@transition + 2, @flash + 1), cuts.reach(@repeats))
 }
 
 pub type Window {
@@ -155,7 +155,7 @@ fn judge(edit frames: [Frame], newest: Size, limits: Limits, released: ProofOnly
 
   spec uncut = frames
   cut_at = newest - limits.cut_lag()
-  if 0 <= cut_at < frames.size { mark_cut(edit frames, cut_at) }
+  if 0 <= cut_at < frames.size { mark_cut(edit frames, cut_at, limits.repeats) }
   proof roles_do_no_harm(released, uncut, frames, newest, limits.flash)
 
   gradual_at = newest - limits.gradual_lag()
@@ -163,7 +163,7 @@ fn judge(edit frames: [Frame], newest: Size, limits: Limits, released: ProofOnly
     settle_volley(edit frames, gradual_at, newest, limits, released)
 
     spec settled = frames
-    fades.mark(edit frames, gradual_at, limits.transition, limits.flash)
+    fades.mark(edit frames, gradual_at, limits.transition, limits.flash, limits.repeats)
     dissolves.mark(edit frames, gradual_at, limits.transition)
     proof roles_do_no_harm(released, settled, frames, newest, limits.flash)
   }
@@ -198,10 +198,18 @@ fn settle_volley(
   }
 
   flash_at = newest - limits.flash_lag()
-  if not volleys.settle(edit frames, from, limits.flash, flash_at) { return }
+  if not volleys.settle(edit frames, from, limits.flash, limits.repeats, flash_at) { return }
 
   proof forgetting_does_no_harm(released, old frames, frames, from, flash_end, limits.flash)
-  proof giving_way_does_no_harm(released, old frames, frames, from, newest, limits.flash)
+  proof giving_way_does_no_harm(
+    released,
+    old frames,
+    frames,
+    from,
+    newest,
+    limits.flash,
+    limits.repeats,
+  )
 
   for next in from + 1..min(flash_at + 1, frames.size) {
     invariant is_searched(released, frames, next, limits.flash)
@@ -220,12 +228,12 @@ fn settle_volley(
     invariant is_spared(released, frames, newest, limits.flash)
 
     spec uncut = frames
-    mark_cut(edit frames, next)
+    mark_cut(edit frames, next, limits.repeats)
     proof roles_do_no_harm(released, uncut, frames, newest, limits.flash)
   }
 }
 
-fn mark_cut(edit frames: [Frame], at: Int) {
+fn mark_cut(edit frames: [Frame], at: Int, repeats: u8) {
   require 0 <= at < frames.size
   claim frame.keeps_marks(old frames, frames)
   claim every other in 0..frames.size {
@@ -239,5 +247,5 @@ fn mark_cut(edit frames: [Frame], at: Int) {
       and not frame.touches_flash(frames, at)
   }
 
-  if frames[at].role == :shot and cuts.is_cut(frames, at) { frames[at].role = :cut }
+  if frames[at].role == :shot and cuts.is_cut(frames, at, repeats) { frames[at].role = :cut }
 }

@@ -113,13 +113,14 @@ proof fn giving_way_does_no_harm(
   from: Int,
   newest: Int,
   longest: Size,
+  repeats: u8,
 ) {
   require 0 <= from < before.size, from + 2 * longest < newest
   require is_same_film(before, after)
   require every at in 0..after.size {
     (if after[at].is_flash { before[at].is_flash })
       and if after[at].gives_way and not before[at].gives_way {
-        volleys.is_in_volley(before, at, from, longest, newest - longest)
+        volleys.is_in_volley(before, at, from, longest, repeats, newest - longest)
       }
   }
 
@@ -129,10 +130,10 @@ proof fn giving_way_does_no_harm(
 
   prove every near in 0..before.size {
     if is_before_interruption(earlier, before, near, newest, longest) {
-      not volleys.is_in_volley(before, near, from, longest, newest - longest)
+      not volleys.is_in_volley(before, near, from, longest, repeats, newest - longest)
     }
   } by {
-    interruption_is_no_volley(earlier, before, near, from, newest, longest)
+    interruption_is_no_volley(earlier, before, near, from, newest, longest, repeats)
   }
 }
 
@@ -145,18 +146,19 @@ proof fn interruption_is_no_volley(
   from: Int,
   newest: Int,
   longest: Size,
+  repeats: u8,
 ) {
   require 0 <= from < frames.size, from + 2 * longest < newest, 0 <= near < frames.size
   require is_before_interruption(earlier, frames, near, newest, longest)
   require is_searched(earlier, frames, newest + 1 - longest, longest)
   require has_no_flash_cut(earlier, frames, longest), is_spared(earlier, frames, newest, longest)
-  claim not volleys.is_in_volley(frames, near, from, longest, newest - longest)
+  claim not volleys.is_in_volley(frames, near, from, longest, repeats, newest - longest)
 
   prove not frames[near].is_flash and not frames[near].gives_way
   prove every back in near + 2..near + longest + 2 {
     if (back < frames.size or back > newest)
         and is_interruption(earlier + frames, earlier.size + near, earlier.size + back, longest) {
-      not volleys.is_in_volley(frames, near, from, longest, newest - longest)
+      not volleys.is_in_volley(frames, near, from, longest, repeats, newest - longest)
     }
   } by {
     prove is_interruption(frames, near, back, longest)

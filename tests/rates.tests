@@ -57,3 +57,8 @@ test "a film has the same edit at whatever rate it's stored" {
   found = footage.divide(stored(film, rate), settings_at(rate))
   expect found.map(segment => (segment.kind, segment.start)) == expected
 }
+
+test "a caller can allow for an animation whose drawings are each shown three times" {
+  film = churn(10, cool).flat_map(image => hold(image, 3))
+  expect transitions(film, Settings { ..footage.settings, repeats: 2 }) == ""
+}
