@@ -135,3 +135,9 @@ test "a flash is no transition, though an actor and the camera go on moving behi
   film[12..18].fill(flat(white))
   expect transitions(film) == ""
 }
+
+test "a flash is no transition, though the pan behind it leaves little of the view" {
+  var film = Scene.new(each(1, 4, 5, 12), warm).with_actor(Scene.new(50, cool), 22, 3)
+  film[8..14].fill(flat(white))
+  expect transitions(film) == ""
+}

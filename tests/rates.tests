@@ -27,6 +27,12 @@ test "a fade has all of its frames at 60 frames a second" {
   expect transitions(stored(film, 60), settings_at(60)) == "fade 20-50"
 }
 
+test "a flash over a busy scene makes no cut at 60 frames a second" {
+  var film = churn(16, cool)
+  film[each(7, 8)] = flat(footage.white)
+  expect transitions(stored(film, 60), settings_at(60)) == ""
+}
+
 type Passage = busy_scene | whip_pan | montage | fade | dip | one_faded_frame | dissolve
 
 // A passage with a still picture on each side of it.
