@@ -33,7 +33,7 @@ test "a flash over a busy scene makes no cut at 60 frames a second" {
   expect transitions(stored(film, 60), settings_at(60)) == ""
 }
 
-type Passage = busy_scene | whip_pan | montage | fade | dip | one_faded_frame | dissolve
+type Passage = busy_scene | whip_pan | montage | flash | fade | dip | one_faded_frame | dissolve
 
 // A passage with a still picture on each side of it.
 fn film_with(passage: Passage, seed: Int) -> Clip {
@@ -46,6 +46,11 @@ fn film_with(passage: Passage, seed: Int) -> Clip {
     :whip_pan => second.still(8) + List.filled_by(7 + seed, at => second.smear(30 + 50 * at, 30))
     :montage =>
       [1, 2, 3, 4, 5].flat_map(shot => Scene.new(20 + shot, [warm, cool][shot % 2]).still(4))
+    :flash => {
+      var clip = second.with_actor(Scene.new(50, warm), 22, 2 * seed)
+      clip[8..14].fill(flat(footage.white))
+      clip
+    }
     :fade => out + hold(flat(black), seed) + back
     :dip => out + back
     :one_faded_frame => [footage.lit(first.view(), 50)]

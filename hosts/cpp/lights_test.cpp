@@ -185,6 +185,24 @@ void dissolve_and_dim(Scene &scene) {
   scene.hold(second, 24, 0.3f);
 }
 
+// A flash whites out a quarter of a second, and the two cameras may be the same.
+void flash_between(Scene &scene, const Camera &first, const Camera &second, bool is_cut) {
+  scene.hold(first, 16, 1);
+  if (is_cut) scene.expect(Kind::cut, 0);
+  scene.hold([](int) { return Image(width * height, {255, 255, 255}); }, 6, 1);
+  if (is_cut) scene.expect(Kind::cut, 0);
+  scene.hold(second, 16, 1);
+}
+
+void flash_over(Scene &scene, const Camera &camera) { flash_between(scene, camera, camera, false); }
+
+Camera any_pan(Scene &scene) { return scene.walk(scene.dice.whole(-20, 20)); }
+
+void cut_on_flash(Scene &scene) {
+  Camera first = any_pan(scene), second = any_pan(scene);
+  flash_between(scene, first, second, true);
+}
+
 struct Case {
   std::string name;
   std::function<void(Scene &)> play;
@@ -206,6 +224,9 @@ const Case cases[] = {
     {"a dissolve runs into a dimming light", dissolve_and_dim, 80, 15},
     {"any sudden light on any movement", [](Scene &s) { soften(s), any_light(s, 0, 0); }, 100},
     {"any cut into or out of a dark shot", [](Scene &s) { soften(s), any_dark_transition(s, 0, 0); }, 100},
+    {"the longest flash over a pan of any speed", [](Scene &s) { flash_over(s, any_pan(s)); }, 100},
+    {"the longest flash over any movement", [](Scene &s) { flash_over(s, s.any_take()); }, 100},
+    {"a cut on a flash between any two pans", cut_on_flash, 90},
 };
 
 constexpr int scenes = 30;
