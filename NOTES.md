@@ -23,7 +23,8 @@ These are the answers that were chosen, for the owner to confirm.
 - A brief flash is a quarter of a second at most, unless the caller says otherwise. A real insert
   that short, between two parts of one shot, is taken for a flash too.
 - A flash may be of anything, dark or bright, and its frames belong to the shot around it.
-- In a very busy scene, the same colors after a flash count as the same picture.
+- In a very busy scene, the same colors after a flash count as the same picture. In any moving
+  scene, so does a part of the view that's still there, if the colors are near.
 - A flash between two different pictures isn't covered by rule 2. It comes back as a shot of its
   own, with a cut on each side.
 - A picture that's seen only briefly, just before and just after another, is two flashes if it's

@@ -118,7 +118,7 @@ pushed with the same stride.
   exception is one that was itself taken for part of a flash, or that *gives way* to a picture in
   between, by the rule for which is the flash.
 - Frames are taken for a flash only in a run of at most `longest_flash`, with an abrupt change,
-  between two pictures that are alike in their shapes or their colors.
+  between two pictures that are alike in their shapes or their colors, or have patches in common.
 - Frames give way only in turns that start with the likelier flash of two pictures, and in which
   nothing stays for more than `longest_flash` frames. There has to be a cut just before the turns or
   at their end, though that cut may then move or go. The frames up to a flash's length before the

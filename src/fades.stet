@@ -90,7 +90,7 @@ fn find_from_faint(
   }
 
   if frames[whole].is_flash or frames[whole - step].is_flash { return none }
-  if is_back_soon(frames, whole, top, -step, level, longest_flash) { return none }
+  if is_back_soon(frames, whole, top, -step, level, longest_flash, repeats) { return none }
 
   if faint_length(frames, at, -step, top, level, longest_flash, repeats) is some(hold) {
     return span(at, step, hold, top)
@@ -136,6 +136,7 @@ fn is_back_soon(
   step: Step,
   level: F64,
   longest: u8,
+  repeats: u8,
 ) -> Bool {
   require 0 <= whole < frames.size, 1 <= top < frames.size
 
@@ -144,7 +145,7 @@ fn is_back_soon(
     other = whole + distance * step
     if not 0 <= other < frames.size { break }
     if frames[other].picture.tone.distance_from(level) > 0.9 * strength
-        and flashes.comes_back(frames, min(whole, other), max(whole, other), longest) {
+        and flashes.comes_back(frames, min(whole, other), max(whole, other), longest, repeats) {
       return true
     }
   }

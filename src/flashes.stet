@@ -2,6 +2,7 @@
 
 import ./colors
 import ./frame { Frame, Step }
+import ./patches
 import ./picture { Picture }
 import ./stillness { is_calm }
 
@@ -87,7 +88,13 @@ spec fn may_be_flash(frames: [Frame], before: Int, after: Int, longest: Int) -> 
 spec fn are_alike(a: Picture, b: Picture) -> Bool {
   opaque
 
-  a.is_same(b) or picture.difference(a, b) < 0.42 or colors.distance(a.colors, b.colors) < 0.15
+  recolored = colors.distance(a.colors, b.colors)
+  has_same_patches =
+    patches.are_found(a, b, patches.close) or patches.are_found(a, b, patches.loose)
+  a.is_same(b)
+    or picture.difference(a, b) < 0.42
+    or recolored < 0.2
+    or (recolored < 0.35 and has_same_patches)
 }
 
 // The search for flashes has looked at each change before `next`, and has marked nothing but
@@ -124,7 +131,13 @@ pub spec fn is_marked_near(before: [Frame], after: [Frame], at: Int, longest: In
 }
 
 // If the change at `at` is undone within `longest` frames, marks the frames in between as a flash.
-pub fn mark(edit frames: [Frame], at: Int, longest: u8, earlier: ProofOnly<List<Frame>>) {
+pub fn mark(
+  edit frames: [Frame],
+  at: Int,
+  longest: u8,
+  repeats: u8,
+  earlier: ProofOnly<List<Frame>>,
+) {
   require 0 <= at < frames.size
   proved require is_searched(earlier, frames, at, longest)
   claim is_searched(earlier, frames, at + 1, longest)
@@ -133,7 +146,7 @@ pub fn mark(edit frames: [Frame], at: Int, longest: u8, earlier: ProofOnly<List<
 
   if at == 0 or frame.touches_flash(frames, at) or not is_abrupt(frames, at) { return }
 
-  (before, after) = find_return(frames, at, longest) else return
+  (before, after) = find_return(frames, at, longest, repeats) else return
   for between in before + 1..after { frames[between].is_flash = true }
 }
 
@@ -146,7 +159,7 @@ pub fn is_abrupt(frames: [Frame], at: Int) -> Bool {
 }
 
 // Finds the frames on either side of a change that are most alike, if they're alike enough.
-fn find_return(frames: [Frame], at: Int, longest: u8) -> (Int, Int)? {
+fn find_return(frames: [Frame], at: Int, longest: u8, repeats: u8) -> (Int, Int)? {
   require 0 <= at < frames.size
   claim if result is some((before, after)) { may_enclose(frames, before, at, after, longest) }
   claim if result is some((before, after)) {
@@ -175,14 +188,14 @@ fn find_return(frames: [Frame], at: Int, longest: u8) -> (Int, Int)? {
 
       drift = picture.difference(frames[before].picture, frames[after].picture)
       recolored = recoloring(frames[before], frames[after])
-      if not is_same_scene(frames[before].change, drift, recolored) { continue }
+      if drift >= max_drift and recolored >= max_recoloring { continue }
 
       // The scene's own motion takes longer to measure, so it's left to the last.
       difference = max(drift, recolored)
       between = frames[min(at, after - 1)]
       if difference < least
           and stands_out(frames[before], between, frames[after], difference)
-          and comes_back(frames, before, after, longest) {
+          and comes_back(frames, before, after, longest, repeats) {
         (best, least) = ((before, after), difference)
       }
     }
@@ -193,33 +206,60 @@ fn find_return(frames: [Frame], at: Int, longest: u8) -> (Int, Int)? {
 
 // Whether the picture at `after` is the one at `before`, as far as a flash between lets that be
 // told.
-pub fn comes_back(frames: [Frame], before: Int, after: Int, longest: u8) -> Bool {
+pub fn comes_back(frames: [Frame], before: Int, after: Int, longest: u8, repeats: u8) -> Bool {
   require 0 <= before < after < frames.size
+  claim if result { are_alike(frames[before].picture, frames[after].picture) }
 
-  drift = picture.difference(frames[before].picture, frames[after].picture)
-  recolored = recoloring(frames[before], frames[after])
-  is_same_scene(0.0, drift, recolored)
-    or is_same_scene(motion(frames, before, after, longest), drift, recolored)
+  (last, next) = (frames[before].picture, frames[after].picture)
+  (drift, recolored) = (picture.difference(last, next), recoloring(frames[before], frames[after]))
+  if drift < picture.large_difference { return true }
+
+  // A scene that was moving goes on moving behind a flash, so it comes back less like itself.
+  (going_in, coming_out) = motion(frames, before, after, longest, repeats)
+  if drift < min(picture.large_difference + 2.0 * going_in, max_drift) { return true }
+
+  // It may have moved too far for blocks to follow, and still have the same colors or patches.
+  if going_in < least_motion or recolored >= max_recoloring { return false }
+  if going_in < restless_change { return patches.are_found(last, next, patches.close) }
+
+  recolored < (if coming_out < restless_change { 0.15 } else { 0.2 })
+    or patches.are_found(last, next, patches.loose)
 }
 
-// How much the scene changes in a frame, going into a flash that lies between `before` and `after`.
-// One change by itself may be a cut, so it counts only as far as another nearby bears it out.
-fn motion(frames: [Frame], before: Int, after: Int, longest: u8) -> F64 {
+// Unrelated pictures can differ by little more than this.
+const max_drift = 0.42
+
+// A scene that changes by less than this in each picture is at rest.
+const least_motion = 0.03
+
+// One that changes by this much may look unrelated after a flash. Then its colors are enough to go
+// by, and they may differ more if it's just as restless afterward.
+const restless_change = 0.15
+
+// No pan changes more of the colors than this, while part of the view stays.
+const max_recoloring = 0.35
+
+// How much the scene changes in a picture, going into a flash that lies between `before` and
+// `after`, and coming out of it. One change by itself may be a cut, so the first counts only as far
+// as another nearby bears it out.
+fn motion(frames: [Frame], before: Int, after: Int, longest: u8, repeats: u8) -> (F64, F64) {
   require 0 <= before < after < frames.size
 
-  earlier = changes_in_scene(frames, before, -1, longest)
-  others = changes_in_scene(frames, after, 1, longest) + earlier[min(1, earlier.size)..]
-  min(earlier.first() else frames[before].change, others.max() else 0.0)
+  earlier = changes_in_scene(frames, before, -1, longest, repeats)
+  later = changes_in_scene(frames, after, 1, longest, repeats)
+  others = later + earlier[min(1, earlier.size)..]
+  (min(earlier.first() else frames[before].change, others.max() else 0.0), later.first() else 0.0)
 }
 
-// The changes over the next two steps from `from`, in the direction of `step`. Frames with other
+// The changes over the next two pictures from `from`, in the direction of `step`. Frames with other
 // colors are passed over, as they're of another flash or another shot.
-fn changes_in_scene(frames: [Frame], from: Int, step: Step, longest: u8) -> List<F64> {
+fn changes_in_scene(frames: [Frame], from: Int, step: Step, longest: u8, repeats: u8) -> List<F64> {
   require 0 <= from < frames.size
 
   var changes = List<F64>(), last = from
-  for distance in 1..Int(longest) + 3 {
-    next = from + distance * step
+  stride = Int(repeats) + 1
+  for distance in 1..Int(longest) / stride + 3 {
+    next = from + distance * stride * step
     if not 0 <= next < frames.size or changes.size == 2 { break }
     if recoloring(frames[last], frames[next]) >= picture.large_difference { continue }
 
@@ -228,20 +268,6 @@ fn changes_in_scene(frames: [Frame], from: Int, step: Step, longest: u8) -> List
   }
 
   changes
-}
-
-// Unrelated pictures can differ by little more than this.
-const max_drift = 0.42
-
-// A scene that changes by this much in each frame may look unrelated after a flash, and then only
-// its colors are left to go by.
-const restless_change = 0.15
-const max_restless_recoloring = 0.15
-
-// A scene that was moving goes on moving behind a flash, so it comes back less like itself.
-fn is_same_scene(change: F64, drift: F64, recolored: F64) -> Bool {
-  drift < min(picture.large_difference + 2.0 * change, max_drift)
-    or (change >= restless_change and recolored < max_restless_recoloring)
 }
 
 // Whether a frame is further from two others than they are from each other, which is `difference`.

@@ -14,11 +14,6 @@ fn is_partly_dimmed(darker: Tone, brighter: Tone) -> Bool {
     and darker.contrast > max_faded_share * brighter.contrast
 }
 
-// These were set by trial. The first is strict enough to tell a scene from its double exposure with
-// another, and the second allows for more movement.
-const unmixed = Likeness { max_error: 0.38, min_share: 0.11 }
-const still_in_view = Likeness { max_error: 0.47, min_share: 0.08 }
-
 // Whether the light changes part of the way during `span`, and the scene doesn't.
 pub fn is_gradual_change(span: [Frame]) -> Bool {
   pictures = span.filter(frame => not frame.is_flash).map(frame => frame.picture)
@@ -33,12 +28,12 @@ pub fn is_gradual_change(span: [Frame]) -> Bool {
   }
 
   (dark, even) = find_even_mix(rise.map(picture => picture.tone.mean))
-  if not is_same_scene(rise[dark], rise[even], unmixed) { return false }
+  if not is_same_scene(rise[dark], rise[even], patches.close) { return false }
 
   // A real dissolve may come just before or after a change of light, so every quarter is tried too.
   for quarter in 0..4 {
     (from, to) = ((pictures.size - 1) * quarter / 4, (pictures.size - 1) * (quarter + 1) / 4)
-    if not is_same_scene(pictures[from], pictures[to], still_in_view) { return false }
+    if not is_same_scene(pictures[from], pictures[to], patches.loose) { return false }
   }
 
   true

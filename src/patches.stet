@@ -1,5 +1,6 @@
-// Looks for small patches of one picture in another that's under a different light. They're sought
-// far away, and only some need be found, so people and the camera may have moved for many frames.
+// Looks for small patches of one picture in another, which may be under a different light. They're
+// sought far away, and only some need be found, so people and the camera may have moved for many
+// frames.
 
 import ./margins { Margins }
 import ./picture { Picture }
@@ -20,6 +21,11 @@ data Corner { x: Int, y: Int } where 0 <= x <= width - side and 0 <= y <= height
 // A patch may get `max_error` of its pattern wrong, and those that are found have to hold
 // `min_share` of the picture's texture.
 pub data Likeness { max_error: F64, min_share: F64 }
+
+// These were set by trial. The first is strict enough to tell a scene from its double exposure with
+// another, and the second allows for more movement.
+pub const close = Likeness { max_error: 0.38, min_share: 0.11 }
+pub const loose = Likeness { max_error: 0.47, min_share: 0.08 }
 
 // Whether some of `brighter` is in `darker` too. Any one patch may fit somewhere by chance, so they
 // count together only if they've all moved the same way, as those of a backdrop or an actor do.

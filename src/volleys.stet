@@ -96,7 +96,7 @@ pub fn settle(edit frames: [Frame], at: Int, longest: u8, repeats: u8, searched:
   if not is_before_unlikely_flash(frames, at) { return false }
 
   volley = follow(frames, at, longest, repeats, searched)
-  if not is_mistaken(frames, at, volley, longest) { return false }
+  if not is_mistaken(frames, at, volley, longest, repeats) { return false }
 
   end = if volley.ending == :cut and volley.turns.last() is some(cut) { cut } else { frames.size }
   frame.give_way(edit frames, at, end, longest, repeats)
@@ -157,7 +157,7 @@ fn follow(frames: [Frame], at: Int, longest: u8, repeats: u8, searched: Int) -> 
 }
 
 // Whether the first picture, which is the likelier flash, has no better claim to be the shot.
-fn is_mistaken(frames: [Frame], at: Int, volley: Volley, longest: u8) -> Bool {
+fn is_mistaken(frames: [Frame], at: Int, volley: Volley, longest: u8, repeats: u8) -> Bool {
   require 0 <= at < frames.size
   proved require are_in_order(volley.turns, frames.size)
 
@@ -173,17 +173,18 @@ fn is_mistaken(frames: [Frame], at: Int, volley: Volley, longest: u8) -> Bool {
 
   // With no cut before it, there has to be one after. And unless the film has only just begun, it
   // had the shot to itself, and gives way only to a picture that takes that over.
-  volley.ending == :cut and (first <= longest or is_taken_over(frames, volley.turns, longest))
+  volley.ending == :cut
+    and (first <= longest or is_taken_over(frames, volley.turns, longest, repeats))
 }
 
 // Whether the other picture comes back after each turn of the first, including its last.
-fn is_taken_over(frames: [Frame], turns: [Int], longest: u8) -> Bool {
+fn is_taken_over(frames: [Frame], turns: [Int], longest: u8, repeats: u8) -> Bool {
   proved require are_in_order(turns, frames.size)
 
   for turn in 1..turns.size {
     (start, end) = (turns[turn - 1], turns[turn])
     if frames[start..end].all(frame => frame.is_flash) { continue }
-    if not flashes.comes_back(frames, start - 1, end, longest) { return false }
+    if not flashes.comes_back(frames, start - 1, end, longest, repeats) { return false }
   }
 
   true

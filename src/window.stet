@@ -149,7 +149,7 @@ fn judge(edit frames: [Frame], newest: Size, limits: Limits, released: ProofOnly
 
   flash_at = newest - limits.flash_lag()
   if 0 <= flash_at < frames.size {
-    flashes.mark(edit frames, flash_at, limits.flash, released)
+    flashes.mark(edit frames, flash_at, limits.flash, limits.repeats, released)
     proof flashes_do_no_harm(released, old frames, frames, flash_at, newest, limits.flash)
   }
 
@@ -217,7 +217,7 @@ fn settle_volley(
     invariant is_spared(released, frames, newest, limits.flash)
 
     spec unmarked = frames
-    flashes.mark(edit frames, next, limits.flash, released)
+    flashes.mark(edit frames, next, limits.flash, limits.repeats, released)
     proof flashes_do_no_harm(released, unmarked, frames, next, newest, limits.flash)
   }
 
