@@ -152,3 +152,10 @@ test "a picture that's cut away has faded if about one more step would have reac
   film = first.still(12) + blend(first.still(4), hold(faint, 4)) + [faint] + second.still(12)
   expect transitions(film) == expected
 }
+
+test "a flash of several frames doesn't cut a fade short" {
+  scene = Scene.new(3, cool)
+  var film = scene.still(12) + fade_out(scene.still(24), black) + hold(flat(black), 3)
+  film[28..31].fill(flat(white))
+  expect transitions(film) == "fade 12-39"
+}
