@@ -159,3 +159,12 @@ test "a flash of several frames doesn't cut a fade short" {
   film[28..31].fill(flat(white))
   expect transitions(film) == "fade 12-39"
 }
+
+test "a flash anywhere inside a fade leaves both of its ends where they are" {
+  scene = Scene.new(3, cool)
+  (start, length) = (each(13, 18, 24, 30, 34), each(2, 4, 6))
+  var film = scene.still(12) + fade_out(scene.still(30), black) + hold(flat(black), 3)
+  film[start..start + length].fill(flat(white))
+  expect transitions(film) == "fade 12-45"
+  expect transitions(film.reversed()) == "fade 0-33"
+}
