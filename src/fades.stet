@@ -218,31 +218,28 @@ fn climb(
 
   // A cut ends a ramp, but in a short one the first step is large enough to look like a cut.
   var tones: List<Tone> = [frames[at].picture.tone, frames[at + step].picture.tone]
+  var top = 1, stalled = 0
   while tones.size < Int(longest) + 3 and can_step(frames, at + (tones.size - 1) * step, step) {
-    // A flash over the ramp counts as a stall. If the ramp began in it, it may be the ramp itself.
+    // A flash over the ramp is passed over. If the ramp began in it, it may be the ramp itself.
     next = frames[at + tones.size * step]
     is_hidden = next.is_flash and not frames[at + step].is_flash
     tones.push(if is_hidden { tones[tones.size - 1] } else { next.picture.tone })
+    if is_hidden { continue }
+
+    // Repeated frames or a movement can stall it for a while, which is longer the more it has
+    // risen.
+    stalled += 1
+    if stalled > 2 + Int(repeats) + top / 4 { break }
+
+    (lowest, highest) = (tones[0].distance_from(level), tones[top].distance_from(level))
+    least_rise = least_rate * (highest - lowest) * F64(stalled) / F64(top + repeats)
+    if next.picture.tone.distance_from(level) > highest + least_rise {
+      (top, stalled) = (tones.size - 1, 0)
+    }
   }
 
-  tones.truncate(find_top(tones.map(tone => tone.distance_from(level)), repeats) + 1)
+  tones.truncate(top + 1)
   tones
-}
-
-// Returns where some levels stop rising. Repeated frames or a movement can stall them for a while,
-// so it looks further ahead the longer that they've risen.
-fn find_top(levels: [F64], repeats: u8) -> Int {
-  require levels.size >= 2
-  claim 1 <= result < levels.size
-
-  var top = 1, next = 2
-  while next < levels.size and next - top <= 2 + Int(repeats) + top / 4 {
-    least_rise = least_rate * (levels[top] - levels[0]) * F64(next - top) / F64(top + repeats)
-    if levels[next] > levels[top] + least_rise { top = next }
-    next += 1
-  }
-
-  top
 }
 
 // Counts the blank frames from `at` on, in the direction of `step`. More than `longest` of them are

@@ -214,6 +214,11 @@ pub fn comes_back(frames: [Frame], before: Int, after: Int, longest: u8, repeats
   (drift, recolored) = (picture.difference(last, next), recoloring(frames[before], frames[after]))
   if drift < picture.large_difference { return true }
 
+  // A picture that's fading comes back fainter or stronger.
+  if drift < max_drift and not last.tone.is_blank() and picture.have_same_shapes(last, next) {
+    return true
+  }
+
   // A scene that was moving goes on moving behind a flash, so it comes back less like itself.
   (going_in, coming_out) = motion(frames, before, after, longest, repeats)
   if drift < min(picture.large_difference + 2.0 * going_in, max_drift) { return true }
