@@ -1,4 +1,4 @@
-import ./footage { Clip, Scene, churn, cool, flat, green, hold, lit, transitions, warm }
+import ./footage { Clip, Scene, churn, cool, flat, grainy, green, hold, lit, transitions, warm }
 
 test "one scene has no transitions" { expect transitions(Scene.new(1, warm).still(30)) == "" }
 
@@ -97,4 +97,9 @@ test "a quick pan that follows an actor isn't a cut" {
 test "a jump cut is found, though the backdrop stays and the actor is only somewhere else" {
   clip = Scene.new(each(1..6), warm).with_actor(Scene.new(50, cool), 17, 0)
   expect transitions(hold(clip[0], 12) + hold(clip[each(8, 16)], 12)) == "cut 12"
+}
+
+test "there's no cut between two grainy black frames" {
+  film = Scene.new(1, warm).still(10) + grainy(flat([16; 3]), 2, 3) + Scene.new(2, cool).still(10)
+  expect transitions(film) == "cut 10, cut 12"
 }

@@ -100,6 +100,19 @@ pub fn lit(image: Image, percent: Int) -> Image {
   image.map(level => to_level(Int(level) * percent / 100))
 }
 
+// Some frames of the same image, in each of which every pixel is up to `amount` levels out.
+pub fn grainy(image: Image, count: Int, amount: Int) -> Clip {
+  var rng = random.new(count), clip = hold(image, count)
+  for edit frame in clip {
+    for at in 0..frame.size by 3 {
+      grain = rng.between(-amount, amount)
+      for edit level in frame[at..at + 3] { level = to_level(Int(level) + grain) }
+    }
+  }
+
+  clip
+}
+
 // The same image behind black bars, which cover some rows or columns on two opposite sides.
 pub fn boxed(image: Image, rows: Int, columns: Int, level: u8) -> Image {
   List.filled_by(image.size, at => {
