@@ -103,3 +103,10 @@ test "there's no cut between two grainy black frames" {
   film = Scene.new(1, warm).still(10) + grainy(flat([16; 3]), 2, 3) + Scene.new(2, cool).still(10)
   expect transitions(film) == "cut 10, cut 12"
 }
+
+test "a plain card is one shot, however short and grainy it is" {
+  card = grainy(flat(each([16; 3], [235; 3], green)), each(1..5), each(1, 2, 3))
+  film = Scene.new(1, warm).still(8) + card + Scene.new(2, cool).still(8)
+  expect transitions(film) == "cut 8, cut {8 + card.size}"
+  expect transitions(card) == ""
+}
