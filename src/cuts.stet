@@ -38,7 +38,16 @@ pub fn is_cut(frames: [Frame], at: Int, repeats: u8) -> Bool {
   if at == 0 { return true }
 
   (last, next) = (frames[at - 1].picture, frames[at].picture)
-  not lights.is_sudden_change(last, next) and not is_tracking_pan(last, next, change, busy)
+  not is_only_grain(last, next)
+    and not lights.is_sudden_change(last, next)
+    and not is_tracking_pan(last, next, change, busy)
+}
+
+// Two blank pictures have no shapes to differ in, so only their colors can make a cut.
+fn is_only_grain(last: Picture, next: Picture) -> Bool {
+  last.tone.is_blank()
+    and next.tone.is_blank()
+    and colors.distance(last.colors, next.colors) < picture.large_difference
 }
 
 // Whether the camera is following an actor, whose move was taken for the pan. The backdrop's pan
