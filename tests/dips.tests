@@ -1,6 +1,7 @@
 // Draws short fades, which may have no blank frame, and changes of light that aren't fades.
 
-import ./footage { Clip, Image, Scene, cool, hold, transitions, warm }
+import ../shotfinder { Settings }
+import ./footage { Clip, Image, Scene, black, blend, cool, flat, hold, lit, transitions, warm }
 import ../src/thumbnail { Color }
 
 // What's left of an image when it has faded toward a color.
@@ -79,7 +80,7 @@ test "a light that changes part of the way and stays is no transition" (
   room = Scene.new(3, warm).view()
   film = List.filled_by(length + 16, at => {
     done = F64((at - 8).clamp(0, length)) / F64(length)
-    faded(room, footage.black, 1.0 - done * F64(100 - level) / 100.0)
+    faded(room, black, 1.0 - done * F64(100 - level) / 100.0)
   })
 
   expect transitions(if is_rising { film.reversed() } else { film }) == ""
@@ -104,4 +105,17 @@ test "a dip that's as brief as a flash, and comes back to the same picture, is n
   fall = List.filled_by(down, at => faded(room, color, F64(down - at) / F64(down + 1)))
   climb = List.filled_by(up, at => faded(room, color, F64(at + 1) / F64(up + 1)))
   expect transitions(hold(room, 8) + fall + climb + hold(room, 8)) == ""
+}
+
+// A picture that goes to black in `down` frames, is `blank` for some, and comes back in `up`.
+fn dip_of(image: Image, down: Int, blank: Int, up: Int) -> Clip {
+  blend(hold(image, down), hold(flat(black), down))
+    + hold(flat(black), blank)
+    + blend(hold(flat(black), up), hold(image, up))
+}
+
+test "a dark picture that dips for a quarter of a second at 60 frames a second hasn't faded" {
+  room = lit(Scene.new(3, warm).view(), 10)
+  settings = Settings.new(footage.width, footage.height, 60.0)
+  expect transitions(hold(room, 8) + dip_of(room, 9, 0, 6) + hold(room, 8), settings) == ""
 }
