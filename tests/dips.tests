@@ -119,3 +119,11 @@ test "a dark picture that dips for a quarter of a second at 60 frames a second h
   settings = Settings.new(footage.width, footage.height, 60.0)
   expect transitions(hold(room, 8) + dip_of(room, 9, 0, 6) + hold(room, 8), settings) == ""
 }
+
+test "however dark or gentle a dip is, it's no transition if it's as brief as a flash" {
+  room = lit(Scene.new(3, warm).view(), each(10, 15, 25, 50))
+  (down, blank, up) = each((5, 1, 0), (3, 0, 3), (7, 1, 7), (8, 3, 2), (9, 0, 6))
+  dip = dip_of(room, down, blank, up)
+  settings = Settings { ..footage.settings, longest_flash: u8(dip.size) }
+  expect transitions(hold(room, 8) + dip + hold(room, 8), settings) == ""
+}
