@@ -17,7 +17,7 @@ pub fn mark(edit frames: [Frame], at: Int, longest: u16, longest_flash: u8, repe
     if not 0 <= at + step < frames.size or is_blank(frames[at + step]) { continue }
 
     found = if is_blank(frames[at]) {
-      find_from_blank(frames, at, step, longest, repeats)
+      find_from_blank(frames, at, step, longest, longest_flash, repeats)
     } else {
       find_from_faint(frames, at, step, longest, longest_flash, repeats)
     }
@@ -49,13 +49,25 @@ fn is_blank(frame: Frame) -> Bool { frame.picture.tone.is_blank() }
 
 // Returns the start and end of a fade whose picture emerges from the blank frame at `at`, in the
 // direction of `step`.
-fn find_from_blank(frames: [Frame], at: Int, step: Step, longest: u16, repeats: u8) -> (Int, Int)? {
+fn find_from_blank(
+  frames: [Frame],
+  at: Int,
+  step: Step,
+  longest: u16,
+  longest_flash: u8,
+  repeats: u8,
+) -> (Int, Int)? {
   require 0 <= at < frames.size, 0 <= at + step < frames.size
 
   ramp = climb(frames, at, step, frames[at].picture.tone.mean, longest, repeats)
   top = ramp.size - 1
   if top < 2 or not is_dimmed(ramp[(top + 2) / 3], ramp[top]) { return none }
   if ramp[top].contrast <= 2.0 * ramp[0].contrast { return none }
+
+  level = ramp[0].mean
+  if is_back_soon(frames, at + top * step, top, -step, level, longest_flash, repeats) {
+    return none
+  }
 
   (start, end) = span(at, step, hold_length(frames, at, -step, longest), top)
 
