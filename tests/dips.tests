@@ -127,3 +127,8 @@ test "however dark or gentle a dip is, it's no transition if it's as brief as a 
   settings = Settings { ..footage.settings, longest_flash: u8(dip.size) }
   expect transitions(hold(room, 8) + dip + hold(room, 8), settings) == ""
 }
+
+test "a dark picture's fade is found, though its blank frames look like a flash" {
+  room = lit(Scene.new(3, warm).view(), 15)
+  expect transitions(hold(room, 8) + dip_of(room, 8, 3, 2) + hold(room, 8)) == "fade 8-21"
+}
