@@ -132,3 +132,10 @@ test "a dark picture's fade is found, though its blank frames look like a flash"
   room = lit(Scene.new(3, warm).view(), 15)
   expect transitions(hold(room, 8) + dip_of(room, 8, 3, 2) + hold(room, 8)) == "fade 8-21"
 }
+
+test "a dark picture's dip is a fade if it's longer than a flash" {
+  room = lit(Scene.new(3, warm).view(), each(15, 20, 30, 50))
+  (down, blank, up) = (each(3, 5, 8), each(1, 3), each(3, 6))
+  dip = dip_of(room, down, blank, up)
+  expect transitions(hold(room, 8) + dip + hold(room, 8)) == "fade 8-{8 + dip.size}"
+}
