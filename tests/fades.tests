@@ -168,3 +168,9 @@ test "a flash anywhere inside a fade leaves both of its ends where they are" {
   expect transitions(film) == "fade 12-45"
   expect transitions(film.reversed()) == "fade 0-33"
 }
+
+test "a flash that doubles the light just after a cut isn't a fade in" {
+  room = Scene.new(3, cool).view()
+  dim = lit(room, 50)
+  expect transitions(Scene.new(1, warm).still(12) + [dim, room] + hold(dim, 12)) == "cut 12"
+}

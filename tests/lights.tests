@@ -148,3 +148,14 @@ test "a cut to a darker take is found if much of the view has changed" {
   expect transitions(film) == "cut 12"
   expect transitions(film.reversed()) == "cut 12"
 }
+
+// In black and white, no colors help to tell two scenes apart.
+fn gray(image: Image) -> Image { List.filled_by(image.size, at => image[at / 3 * 3 + 1]) }
+
+test "a cut or a dissolve to a darker scene is found in black and white" {
+  seed = each(1..7)
+  day = hold(gray(Scene.new(seed, warm).view()), 12)
+  night = hold(lit(gray(Scene.new(seed + 20, warm).view()), each(25, 60)), 12)
+  expect transitions(day + night) == "cut 12"
+  expect transitions(day + blend(day, night) + night) == "dissolve 12-24"
+}

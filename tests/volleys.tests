@@ -116,3 +116,14 @@ test "flashes within one shot make no cut, whatever they show and however near a
   film = Scene.new(1, warm).still(8) + shot + Scene.new(3, warm).still(8)
   expect transitions(film) == "cut 8, cut {8 + shot.size}"
 }
+
+test "a picture that ends the film has stayed if it's there for longer than a flash" {
+  film = other(12) + bright(2) + dim(3)
+  expect transitions(film + bright(7)) == "cut 12"
+  expect transitions(film + bright(6)) == "cut 12, cut 14, cut 17"
+}
+
+test "a picture takes a shot over in turns, even if it changes during one of them" {
+  changing = dim(2) + hold(lit(Scene.new(2, cool).view(), 40), 2) + dim(1)
+  expect transitions(bright(12) + changing + bright(2) + dim(12)) == "cut 12"
+}
