@@ -43,11 +43,14 @@ pub fn is_cut(frames: [Frame], at: Int, repeats: u8) -> Bool {
     and not is_tracking_pan(last, next, change, busy)
 }
 
+// Grain changes less of a picture's colors than this.
+const max_grain_recoloring = 0.05
+
 // Two blank pictures have no shapes to differ in, so only their colors can make a cut.
 fn is_only_grain(last: Picture, next: Picture) -> Bool {
   last.tone.is_blank()
     and next.tone.is_blank()
-    and colors.distance(last.colors, next.colors) < picture.large_difference
+    and colors.distance(last.colors, next.colors) < max_grain_recoloring
 }
 
 // Whether the camera is following an actor, whose move was taken for the pan. The backdrop's pan
