@@ -6,6 +6,17 @@ These are the answers that were chosen, for the owner to confirm.
 - **How much darker does a second take of one view have to be, for a dissolve or a cut to it to be a
   light?** Under 85% of the brightness, since movement alone changes it nearly that much. Between
   takes that are nearer in brightness, it's judged like any other dissolve or cut.
+- **Is a change in a small part of the frame a cut?** Not for now. So one title card that follows
+  another on the same ground is usually missed, and a jump cut in which only the actor has moved is
+  missed about half the time. Finding them would also make cuts where a caption or a lamp comes on.
+- **May a flash hide a cut between two very busy shots with nearly the same colors?** Yes, since the
+  frames can't settle it and rule 2 comes first. The other choice is more cuts on flashes.
+- **Is a shot of a few frames between a fade and a dissolve worth keeping?** It isn't always kept.
+  If the dissolve's other picture is brighter, all three can come back as one fade. Keeping it means
+  allowing a fade less of a stall, which would cut short some fades of moving pictures.
+- **Is three seconds enough for a transition?** It's the default. A dissolve of twice that is missed,
+  and so is the start of a longer fade. Raising `longest_transition` finds them, and takes more
+  memory and a longer wait.
 
 ## Rules that must always hold
 1. Every frame that I push belongs to exactly one shot or transition. None is lost or counted twice.
@@ -34,7 +45,8 @@ These are the answers that were chosen, for the owner to confirm.
   which is about four seconds. README.md says where the cuts then go.
 - A picture that's shown for up to `repeats` more frames counts once in how busy a scene is. So four
   or more shots in a row that each last for just one or two such pictures are a busy scene.
-- A whip pan, which streaks the picture for under 12 pictures and their repeats, is part of its shot.
+- A whip pan, which streaks the picture for under 12 pictures and their repeats, is part of its
+  shot. README.md says how often one is mistaken.
 - A single blended frame between two shots is a dissolve of one frame. A dissolve isn't looked for
   during a quick pan, and a wipe isn't looked for at all.
 - A flash that dies away evenly from white may come back as a fade, if it's at a cut or lasts longer
@@ -52,6 +64,7 @@ These are the answers that were chosen, for the owner to confirm.
   never among the shot's first or last 12 frames, or its outer quarters if those are shorter. It's
   a flash only if every frame that's left is one.
 - Shapes in the top 15% and the bottom 23% of a frame are ignored, since logos and subtitles go
-  there. So are black bars of up to a quarter of the frame on each of two opposite sides.
+  there. So are those of black bars, of up to a quarter of the frame on each of two opposite sides,
+  if no lettering touches the frame's top or bottom edge. The colors of all of these still count.
 - A change of lighting that leaves the scene in view isn't a cut, even if it's sudden and lasts. One
   from near darkness may be.

@@ -90,7 +90,8 @@ The rule has its limits:
 | volleys | Settles which is the flash, where two pictures take turns next to a cut |
 | cuts | Weighs a lasting change against how busy the scene is |
 | fades, dissolves | Follow a picture out of a flat color, or out of a double exposure |
-| lights, patches | Tell a change of light from a dissolve or a cut, by finding the same scene again |
+| patches | Finds the same scene again, after it has moved or under another light |
+| lights | Tells a change of light from a dissolve or a cut |
 | window | Holds the latest frames, and runs those stages in turn |
 | timeline, representative | Gather frames into segments, and choose one frame for each shot |
 | stillness, window_lemmas | Are only for the proofs that a flash makes no cut |
@@ -141,7 +142,8 @@ found, and not of one that was missed, and it's tests that show that flashes don
 cut. Also only tested are:
 - what's measured from the pixels, including how alike two different pictures are, and that the
   padding between rows is ignored
-- a flash after which the picture has moved or is grainy
+- a flash after which the picture has moved or is grainy, and that a flash makes no fade or dissolve
+- that a film has the same edit when its pictures are repeated for a higher frame rate
 - telling a light or a pan from a transition. The two limits of the rule for a light, 85% of the
   brightness and a tenth of the contrast, are tested from both sides
 - the choice of a sharp and typical frame
@@ -170,6 +172,18 @@ picture can be missed. So can a cut on a flash, from a very busy shot to one wit
 Of drawn scenes with assorted movement and a changing light, about 1 in 100 still gets a false
 dissolve. A light that's switched on a very soft picture makes a cut about 2 times in 100.
 
-A flash of six frames over a quick pan that follows an actor makes cuts about 1 time in 200. A jump
-cut in which only the actor has moved can be taken for movement. A short dissolve to a brighter
-picture, within a few frames of a fade in, can come back as part of that fade.
+These were also seen in drawn scenes. NOTES.md asks the owner about those that are a choice.
+
+| What's drawn | What can go wrong | How often |
+|-|-|-:|
+| The longest flash over a quick pan that follows an actor | It makes cuts | 1 in 400 |
+| A flash of any kind over a very busy scene | It splits the shot | 1 in 80 |
+| A flash in a dissolve | The dissolve is cut short, or becomes cuts | 1 in 25 |
+| A whip pan of up to a frame's width in each frame | It makes a cut or a dissolve | 1 in 20 |
+| The same, up, down or on a slant | The same | 1 in 6 |
+| A jump cut in which only the actor has moved | It's missed | 1 in 2 |
+| A cut between two lines of titles on black | It's missed | 9 in 10 |
+| A cut between plain cards, with wide bars on all four sides | It's missed | 1 in 4 |
+| A shot of 2 to 10 frames between a fade and a dissolve | It joins the fade | 1 in 3 |
+| A fade to black with heavy grain, of 4 to 16 levels | It's a dissolve to a black shot | 4 in 5 |
+| A shot that's dim and blurred for nearly half its length | Grain gets a dim frame chosen | 1 in 6 |
