@@ -13,7 +13,7 @@ These are the answers that were chosen, for the owner to confirm.
   frames can't settle it and rule 2 comes first. The other choice is more cuts on flashes.
 - **Is a shot of a few frames between a fade and a dissolve worth keeping?** It isn't always kept.
   If the dissolve's other picture is brighter, all three can come back as one fade. Keeping it means
-  allowing a fade less of a stall, which would cut short some fades of moving pictures.
+  telling that pause from the stalls that movement causes in a real fade.
 - **Is three seconds enough for a transition?** It's the default. A dissolve of twice that is missed,
   and so is the start of a longer fade. Raising `longest_transition` finds them, and takes more
   memory and a longer wait.

@@ -183,7 +183,7 @@ These were also seen in drawn scenes. NOTES.md asks the owner about those that a
 | The same, up, down or on a slant | The same | 1 in 6 |
 | A jump cut in which only the actor has moved | It's missed | 1 in 2 |
 | A cut between two lines of titles on black | It's missed | 9 in 10 |
-| A cut between plain cards, with wide bars on all four sides | It's missed | 1 in 4 |
+| A cut between plain cards, with the widest bars on all four sides | It's missed | 1 in 5 |
 | A shot of 2 to 10 frames between a fade and a dissolve | It joins the fade | 1 in 3 |
 | A fade to black with heavy grain, of 4 to 16 levels | It's a dissolve to a black shot | 4 in 5 |
 | A shot that's dim and blurred for nearly half its length | Grain gets a dim frame chosen | 1 in 6 |
