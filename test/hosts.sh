@@ -4,10 +4,6 @@ set -eu
 
 stet build --lib c shotfinder.stet -o dist/c
 make -s -j4 -f hosts/cpp/Makefile
-dist/finder_test
-dist/film_test
-dist/scenes_test
-dist/lights_test
 
 # Prints some 16 by 9 frames whose bytes all have one octal value.
 card() { head -c $((16 * 9 * 3 * $2)) /dev/zero | tr '\0' "\\$1"; }
@@ -28,8 +24,17 @@ cut,25,25,
 shot,25,40,32
 END
 
-# Two hours at 24 frames a second, nearly all in one shot.
-{ card 050 172700; card 310 100; } | dist/list_shots 16 9 24 >dist/feature.csv
+# Two hours at 24 frames a second, nearly all in one shot. It uses one core, so the rest go meanwhile.
+{ card 050 172700; card 310 100; } | dist/list_shots 16 9 24 >dist/feature.csv &
+feature=$!
+trap wait EXIT
+
+dist/finder_test
+dist/film_test
+dist/scenes_test
+dist/lights_test
+
+wait $feature
 diff - dist/feature.csv <<END
 kind,start,end,representative
 shot,0,172700,86350
