@@ -1,0 +1,157 @@
+// Draws short films at 160 by 90 whose edits are known, and counts how many are divided rightly.
+#pragma once
+
+#include <future>
+#include <iostream>
+#include <string>
+
+#include "made_up_film.hpp"
+
+namespace made_up {
+
+using shots::Kind;
+using shots::Segment;
+
+// Renders a take's frame at a time.
+using Camera = std::function<Image(int)>;
+
+// One short film, which is divided as it's shown.
+class Scene {
+ public:
+  Dice dice;
+  bool is_gray = false;
+  int side_bar = 0;
+  float softness = 0;  // The share of daylight's contrast that its takes lack.
+
+  explicit Scene(unsigned seed) : dice{std::mt19937(seed)}, grain_(dice.real(0, 4)) {}
+
+  // Any of the made-up film's takes, with whatever movement it has.
+  Camera any_take() {
+    return [take = Take(dice, daylight())](int t) { return take.frame(t); };
+  }
+
+  // A figure a third of the frame wide walks back and forth across the middle half of the frame, at
+  // 2 pixels a frame, while the backdrop pans at `pan`.
+  Camera walk(int pan = 0) {
+    Backdrop backdrop(dice, daylight()), costume(dice, daylight());
+    int start = dice.whole(0, width);
+    return [=](int t) {
+      Image image(width * height);
+      int middle = width / 4 + std::abs((start + 2 * t) % width - width / 2);
+      for (int i = 0; i < width * height; i++) {
+        int x = i % width, y = i / width;
+        bool is_figure = std::abs(x - middle) <= width / 6 && y >= 10 && y < height - 5;
+        image[i] = is_figure ? costume.at(2 * (x - middle), 2 * y) : backdrop.at(x + pan * t, y);
+      }
+      return image;
+    };
+  }
+
+  Camera track() { return walk(1); }
+
+  // Shows the frames between two strengths of light, in even steps.
+  void light(const Camera &camera, int count, float from, float to) {
+    for (int k = 1; k <= count; k++) show(lit(camera(size_), from + (to - from) * k / (count + 1)));
+  }
+
+  void hold(const Camera &camera, int count, float strength) { light(camera, count, strength, strength); }
+
+  // With no frames, it's a cut.
+  void dissolve(const Camera &from, float from_strength, const Camera &to, float to_strength, int count) {
+    for (int k = 1; k <= count; k++) {
+      Image image = lit(from(size_), from_strength), next = lit(to(size_), to_strength);
+      for (size_t i = 0; i < image.size(); i++) image[i] = mix(image[i], next[i], k / (count + 1.f));
+      show(image);
+    }
+    expect(count > 0 ? Kind::dissolve : Kind::cut, count);
+  }
+
+  // Notes a real transition, which is the last `count` frames that were shown.
+  void expect(Kind kind, int count) { expected_.push_back({kind, size_ - count, size_, std::nullopt}); }
+
+  // Whether just the real transitions were found, with each end at most `slack` frames out.
+  bool is_divided_rightly(int slack) {
+    keep(finder_.finish());
+    auto is_near = [&](const Segment &a, const Segment &b) {
+      return a.kind == b.kind && std::abs(a.start - b.start) <= slack && std::abs(a.end - b.end) <= slack;
+    };
+    return std::equal(found_.begin(), found_.end(), expected_.begin(), expected_.end(), is_near);
+  }
+
+ private:
+  Lighting daylight() {
+    Lighting lighting(dice);
+    for (float &channel : lighting.tint) channel = dice.real(90, 170);
+    lighting.contrast = dice.real(0.5f, 0.9f) * (1 - softness);
+    return lighting;
+  }
+
+  static Image lit(Image image, float strength) {
+    for (Color &color : image) {
+      for (float &channel : color) channel = std::clamp(channel, 0.f, 255.f) * strength;
+    }
+    return image;
+  }
+
+  void show(const Image &image) {
+    std::vector<uint8_t> bytes(3 * image.size());
+    for (int i = 0; i < width * height; i++) {
+      if (i % width < side_bar || i % width >= width - side_bar) continue;
+      float grain = dice.real(-grain_, grain_);
+      for (int c = 0; c < 3; c++) bytes[3 * i + c] = std::clamp(image[i][is_gray ? 1 : c] + grain, 0.f, 255.f);
+    }
+    keep(finder_.push(bytes.data(), bytes.size(), 3 * width));
+    size_++;
+  }
+
+  void keep(const std::vector<Segment> &segments) {
+    for (const Segment &segment : segments) {
+      if (segment.kind != Kind::shot) found_.push_back(segment);
+    }
+  }
+
+  float grain_;
+  shots::Finder finder_{shots::settings_for(width, height, 24)};
+  int size_ = 0;
+  std::vector<Segment> found_, expected_;
+};
+
+struct Case {
+  std::string name;
+  std::function<void(Scene &)> play;
+  int least_percent;
+  int slack = 0;
+};
+
+inline int count_right(const Case &drawn, int first_seed, int scenes) {
+  int right = 0;
+  for (int seed = first_seed; seed < first_seed + scenes; seed++) {
+    Scene scene(seed);
+    drawn.play(scene);
+    right += scene.is_divided_rightly(drawn.slack);
+  }
+  return right;
+}
+
+// Draws `scenes` films of each case, and returns the exit status. The program's arguments may give
+// another count, and then some words that a case's name has to contain.
+inline int run(const std::vector<Case> &cases, int scenes, int argc, char **argv) {
+  if (argc > 1) scenes = std::stoi(argv[1]);
+  std::vector<std::future<int>> counts(cases.size());
+  for (size_t i = 0; i < cases.size(); i++) {
+    if (argc > 2 && cases[i].name.find(argv[2]) == std::string::npos) continue;
+    counts[i] = std::async(std::launch::async, count_right, std::cref(cases[i]), 1000 * i, scenes);
+  }
+
+  bool has_failed = false;
+  for (size_t i = 0; i < cases.size(); i++) {
+    if (!counts[i].valid()) continue;
+    int right = counts[i].get();
+    bool is_good = 100 * right >= cases[i].least_percent * scenes;
+    std::cout << (is_good ? "" : "FAILED: ") << cases[i].name << ": " << right << " of " << scenes << " right\n";
+    has_failed |= !is_good;
+  }
+  return has_failed;
+}
+
+}  // namespace made_up
