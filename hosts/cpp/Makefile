@@ -1,14 +1,15 @@
 # Builds the C++ programs into dist/, against the library in dist/c. Run it from the project's top.
+OUT = dist
 CFLAGS = -O2
 CXXFLAGS = -std=c++17 -O2 -Wall -Wextra
-LIBRARY = dist/shotfinder_rt.o dist/shotfinder_try.o dist/c/libshotfinder.a
+LIBRARY = $(OUT)/shotfinder_rt.o $(OUT)/shotfinder_try.o $(OUT)/c/libshotfinder.a
 
-all: dist/list_shots dist/finder_test dist/film_test dist/scenes_test dist/lights_test
+all: $(OUT)/list_shots $(OUT)/finder_test $(OUT)/film_test $(OUT)/scenes_test $(OUT)/lights_test
 
-dist/%.o: dist/c/%.c dist/c/libshotfinder.a
+$(OUT)/%.o: $(OUT)/c/%.c $(OUT)/c/libshotfinder.a
 	$(CC) $(CFLAGS) -c $< -o $@
 
-dist/%: hosts/cpp/%.cpp $(wildcard hosts/cpp/*.hpp) $(LIBRARY)
-	$(CXX) $(CXXFLAGS) -Idist/c $< $(LIBRARY) -pthread -o $@
+$(OUT)/%: hosts/cpp/%.cpp $(wildcard hosts/cpp/*.hpp) $(LIBRARY)
+	$(CXX) $(CXXFLAGS) -I$(OUT)/c $< $(LIBRARY) -pthread -o $@
 
 .SECONDARY:

@@ -15,6 +15,23 @@ using shots::Segment;
 // Renders a take's frame at a time.
 using Camera = std::function<Image(int)>;
 
+template <typename Paint>
+Image painted(Paint color_at) {
+  Image image(width * height);
+  for (int i = 0; i < width * height; i++) image[i] = color_at(i % width, i / width);
+  return image;
+}
+
+inline Image view(const Backdrop &backdrop, float left, float top) {
+  return painted([&](int x, int y) { return backdrop.at(left + x, top + y); });
+}
+
+inline Camera fixed(Image image) {
+  return [=](int) { return image; };
+}
+
+inline Camera plain(float level) { return fixed(Image(width * height, {level, level, level})); }
+
 // One short film, which is divided as it's shown.
 class Scene {
  public:
@@ -22,8 +39,19 @@ class Scene {
   bool is_gray = false;
   int side_bar = 0;
   float softness = 0;  // The share of daylight's contrast that its takes lack.
+  float grain;         // The most levels that a pixel is out by.
 
-  explicit Scene(unsigned seed) : dice{std::mt19937(seed)}, grain_(dice.real(0, 4)) {}
+  explicit Scene(unsigned seed) : dice{std::mt19937(seed)}, grain(dice.real(0, 4)) {}
+
+  int size() const { return size_; }
+
+  // A detailed daylight view that goes on in every direction.
+  Backdrop scenery() {
+    Lighting lighting = daylight();
+    return Backdrop(dice, lighting, dice.real(0.3f, 1.5f));
+  }
+
+  Camera still() { return fixed(view(scenery(), 0, 0)); }
 
   // Any of the made-up film's takes, with whatever movement it has.
   Camera any_take() {
@@ -54,7 +82,7 @@ class Scene {
     for (int k = 1; k <= count; k++) show(lit(camera(size_), from + (to - from) * k / (count + 1)));
   }
 
-  void hold(const Camera &camera, int count, float strength) { light(camera, count, strength, strength); }
+  void hold(const Camera &camera, int count, float strength = 1) { light(camera, count, strength, strength); }
 
   // With no frames, it's a cut.
   void dissolve(const Camera &from, float from_strength, const Camera &to, float to_strength, int count) {
@@ -78,7 +106,17 @@ class Scene {
     return std::equal(found_.begin(), found_.end(), expected_.begin(), expected_.end(), is_near);
   }
 
+  std::string report() const { return "found" + list(found_) + " but expected" + list(expected_); }
+
  private:
+  static std::string list(const std::vector<Segment> &segments) {
+    std::string text = segments.empty() ? " none," : "";
+    for (const Segment &s : segments) {
+      text += " " + (name(s.kind) + (" " + std::to_string(s.start))) + "-" + std::to_string(s.end) + ",";
+    }
+    return text;
+  }
+
   Lighting daylight() {
     Lighting lighting(dice);
     for (float &channel : lighting.tint) channel = dice.real(90, 170);
@@ -97,8 +135,8 @@ class Scene {
     std::vector<uint8_t> bytes(3 * image.size());
     for (int i = 0; i < width * height; i++) {
       if (i % width < side_bar || i % width >= width - side_bar) continue;
-      float grain = dice.real(-grain_, grain_);
-      for (int c = 0; c < 3; c++) bytes[3 * i + c] = std::clamp(image[i][is_gray ? 1 : c] + grain, 0.f, 255.f);
+      float error = dice.real(-grain, grain);
+      for (int c = 0; c < 3; c++) bytes[3 * i + c] = std::clamp(image[i][is_gray ? 1 : c] + error, 0.f, 255.f);
     }
     keep(finder_.push(bytes.data(), bytes.size(), 3 * width));
     size_++;
@@ -110,7 +148,6 @@ class Scene {
     }
   }
 
-  float grain_;
   shots::Finder finder_{shots::settings_for(width, height, 24)};
   int size_ = 0;
   std::vector<Segment> found_, expected_;
@@ -123,24 +160,26 @@ struct Case {
   int slack = 0;
 };
 
-inline int count_right(const Case &drawn, int first_seed, int scenes) {
+inline int count_right(const Case &drawn, int first_seed, int scenes, bool shows_faults) {
   int right = 0;
   for (int seed = first_seed; seed < first_seed + scenes; seed++) {
     Scene scene(seed);
     drawn.play(scene);
-    right += scene.is_divided_rightly(drawn.slack);
+    bool is_right = scene.is_divided_rightly(drawn.slack);
+    if (!is_right && shows_faults) std::cout << drawn.name + ", seed " + std::to_string(seed) + ": " + scene.report() + "\n";
+    right += is_right;
   }
   return right;
 }
 
 // Draws `scenes` films of each case, and returns the exit status. The program's arguments may give
-// another count, and then some words that a case's name has to contain.
+// another count, and then some words that a case's name has to contain, to have its faults listed.
 inline int run(const std::vector<Case> &cases, int scenes, int argc, char **argv) {
   if (argc > 1) scenes = std::stoi(argv[1]);
   std::vector<std::future<int>> counts(cases.size());
   for (size_t i = 0; i < cases.size(); i++) {
     if (argc > 2 && cases[i].name.find(argv[2]) == std::string::npos) continue;
-    counts[i] = std::async(std::launch::async, count_right, std::cref(cases[i]), 1000 * i, scenes);
+    counts[i] = std::async(std::launch::async, count_right, std::cref(cases[i]), 1000 * i, scenes, argc > 2);
   }
 
   bool has_failed = false;

@@ -46,12 +46,13 @@ struct Lighting {
 class Backdrop {
  public:
   Backdrop(Dice &dice, const Lighting &lighting) : pixels_(side * side, lighting.tint) {
-    float clutter = 0.03f + std::pow(dice.real(0, 1), 3);
-    for (float radius = 90; radius > 1.5f; radius *= 0.6f) {
-      float cover = radius > 40 ? 1.2f : radius > 20 ? 0.35f : 0.25f * clutter;
-      for (int n = cover * side * side / (2 * radius * radius); n > 0; n--) paint(dice, lighting, radius);
-    }
+    fill(dice, lighting, 0.03f + std::pow(dice.real(0, 1), 3));
     if (dice.chance(0.3f)) soften(dice.whole(3, 8));
+  }
+
+  // One that's in focus, and is covered to some share with small things.
+  Backdrop(Dice &dice, const Lighting &lighting, float clutter) : pixels_(side * side, lighting.tint) {
+    fill(dice, lighting, clutter);
   }
 
   Color at(float x, float y) const {
@@ -63,6 +64,13 @@ class Backdrop {
  private:
   static constexpr int side = 512;
   static int index(int x, int y) { return (y & (side - 1)) * side + (x & (side - 1)); }
+
+  void fill(Dice &dice, const Lighting &lighting, float clutter) {
+    for (float radius = 90; radius > 1.5f; radius *= 0.6f) {
+      float cover = radius > 40 ? 1.2f : radius > 20 ? 0.35f : 0.25f * clutter;
+      for (int n = cover * side * side / (2 * radius * radius); n > 0; n--) paint(dice, lighting, radius);
+    }
+  }
 
   void paint(Dice &dice, const Lighting &lighting, float radius) {
     int x0 = dice.whole(0, side), y0 = dice.whole(0, side);
