@@ -26,6 +26,13 @@ inline Image view(const Backdrop &backdrop, float left, float top) {
   return painted([&](int x, int y) { return backdrop.at(left + x, top + y); });
 }
 
+inline Image lit(Image image, float strength) {
+  for (Color &color : image) {
+    for (float &channel : color) channel = std::clamp(channel, 0.f, 255.f) * strength;
+  }
+  return image;
+}
+
 inline Camera fixed(Image image) {
   return [=](int) { return image; };
 }
@@ -122,13 +129,6 @@ class Scene {
     for (float &channel : lighting.tint) channel = dice.real(90, 170);
     lighting.contrast = dice.real(0.5f, 0.9f) * (1 - softness);
     return lighting;
-  }
-
-  static Image lit(Image image, float strength) {
-    for (Color &color : image) {
-      for (float &channel : color) channel = std::clamp(channel, 0.f, 255.f) * strength;
-    }
-    return image;
   }
 
   void show(const Image &image) {

@@ -48,12 +48,154 @@ void two_captions(Scene &scene) {
   scene.hold(camera, 48);
 }
 
+// A way of lettering cards, on a ground of any color, which may be between black bars.
+struct Style {
+  Pen pen;
+  Image ground;
+  int bar;
+
+  explicit Style(Scene &scene) : bar(scene.dice.chance(0.25f) ? 12 : 0) {
+    Dice &dice = scene.dice;
+    bool is_dark = dice.chance(0.7f), is_black = is_dark && dice.chance(0.5f);
+    Color color;
+    for (int c = 0; c < 3; c++) {
+      color[c] = is_black ? 16 : is_dark ? dice.real(0, 90) : dice.real(170, 255);
+      pen.color[c] = is_dark ? dice.real(170, 255) : dice.real(0, 90);
+    }
+    ground = Image(width * height, color);
+    pen.scale = dice.chance(0.5f) ? 1 : dice.real(0.8f, 1.5f);
+    scene.grain = dice.chance(0.3f) ? 0 : dice.real(0, 8);
+  }
+
+  Image at(const Lines &lines, float middle_x = width / 2, float middle_y = 42) const {
+    Image image = pen.written(ground, lines, middle_x, middle_y);
+    std::fill_n(image.begin(), bar * width, Color{});
+    std::fill_n(image.rbegin(), bar * width, Color{});
+    return image;
+  }
+};
+
+Camera any_card(Scene &scene, const Style &style) {
+  Lines lines = any_lines(scene, scene.dice.whole(1, 2));
+  float x = scene.dice.whole(70, 90), y = scene.dice.whole(32, 52), weave = scene.dice.chance(0.3f) ? 0.4f : 0;
+  return [=](int t) { return style.at(lines, x + weave * std::sin(1.3f * t), y + weave * std::sin(2.1f * t)); };
+}
+
+void any_cards(Scene &scene) {
+  Style style(scene);
+  for (int card = 0; card < 4; card++) cut_to(scene, any_card(scene, style), scene.dice.whole(7, 20));
+}
+
+void cards_with_one_heading(Scene &scene) {
+  Style style(scene);
+  std::string heading = any_line(scene.dice);
+  for (const char *number : {"ONE", "TWO", "SIX"}) cut_to(scene, fixed(style.at({heading, number})), 16);
+}
+
+void cards_with_gaps(Scene &scene) {
+  Style style(scene);
+  for (int card = 0; card < 2; card++) {
+    cut_to(scene, fixed(style.ground), scene.dice.whole(7, 12));
+    cut_to(scene, any_card(scene, style), 16);
+  }
+}
+
+// The flash may be of other lettering, or of the bare ground.
+void flashes_among_cards(Scene &scene) {
+  Style style(scene);
+  for (int card = 0; card < 3; card++) {
+    Camera camera = any_card(scene, style);
+    const Camera flashes[] = {plain(style.ground[0][1] < 128 ? 255 : 0), any_card(scene, style), fixed(style.ground)};
+    cut_to(scene, camera, scene.dice.whole(7, 12));
+    scene.hold(flashes[scene.dice.whole(0, 2)], scene.dice.whole(1, 6));
+    scene.hold(camera, scene.dice.whole(7, 12));
+  }
+}
+
+void flash_between_cards(Scene &scene) {
+  Style style(scene);
+  cut_to(scene, any_card(scene, style), 16);
+  cut_to(scene, plain(style.ground[0][1] < 128 ? 255 : 0), scene.dice.whole(1, 6));
+  cut_to(scene, any_card(scene, style), 16);
+}
+
+// The credits go up, down or across, may come in from an empty frame, and may have a flash in them.
+void any_roll(Scene &scene) {
+  Style style(scene);
+  Dice &dice = scene.dice;
+  bool is_crawl = dice.chance(0.2f), is_stepped = dice.chance(0.5f);
+  float speed = (dice.chance(0.8f) ? -1 : 1) * (dice.chance(0.7f) ? dice.real(0.1f, 2) : dice.real(2, 5));
+  float start = dice.chance(0.5f) ? 0 : speed < 0 ? 130 : -130;
+  Lines lines = any_lines(scene, is_crawl ? 1 : 16);
+  for (std::string &line : lines) line = is_crawl ? line + line + line : dice.chance(0.3f) ? "" : line;
+  Camera camera = [&](int t) {
+    float moved = is_stepped ? std::floor(start + speed * t) : start + speed * t;
+    return is_crawl ? style.at(lines, 80 + moved, 42) : style.at(lines, 80, 42 + moved);
+  };
+  scene.hold(camera, dice.whole(10, 25));
+  scene.hold(plain(style.ground[0][1] < 128 ? 255 : 0), dice.chance(0.3f) ? dice.whole(1, 3) : 0);
+  scene.hold(camera, 50);
+}
+
+// The lines that were there may move up to make room.
+void lines_added(Scene &scene) {
+  Style style(scene);
+  style.pen.scale = 1;
+  bool is_centered = scene.dice.chance(0.5f);
+  Lines lines;
+  for (int count = 1; count <= 3; count++) {
+    lines.push_back(any_line(scene.dice));
+    scene.hold(fixed(style.at(lines, 80, is_centered ? 42 : 28 + line_height * (count - 1) / 2)), 16);
+  }
+}
+
+void any_captions(Scene &scene) {
+  Camera camera = scene.dice.chance(0.5f) ? scene.still() : scene.walk(scene.dice.whole(-1, 1));
+  float y = scene.dice.whole(20, 80), strength = scene.dice.real(0.3f, 1);
+  for (int count : {0, 1, 1, 0}) {
+    Lines lines = any_lines(scene, count);
+    scene.hold([&](int t) { return Pen().written(lit(camera(t), strength), lines, 80, y); }, 14);
+  }
+}
+
+// They may reach a little way out of their usual places.
+void subtitles_and_logos(Scene &scene) {
+  Style style(scene);
+  style.pen.scale = 1, style.bar = 0;
+  Image card = style.at(any_lines(scene, scene.dice.whole(0, 1)));
+  float low = scene.dice.whole(68, 84), high = scene.dice.whole(6, 14);
+  for (int k = 0; k < 5; k++) {
+    Image image = card;
+    if (k % 3) style.pen.write(image, any_line(scene.dice), 80, low);
+    if (k > 1) style.pen.write(image, any_line(scene.dice).substr(0, 3), 140, high);
+    scene.hold(fixed(image), 12);
+  }
+}
+
+void cards_that_fade(Scene &scene) {
+  Camera first = white_on_black(scene, 2), second = white_on_black(scene, 2);
+  int ramp = scene.dice.whole(4, 16), pause = scene.dice.whole(1, 10);
+  scene.hold(first, 16), scene.light(first, ramp, 1, 0), scene.hold(black, pause), scene.light(second, ramp, 0, 1);
+  scene.expect(Kind::fade, 2 * ramp + pause);
+  scene.hold(second, 16);
+}
+
 const std::vector<Case> cases = {
     {"cards: three of one line", [](Scene &s) { three_cards(s, 1); }, 100},
     {"cards: three of two lines", [](Scene &s) { three_cards(s, 2); }, 100},
     {"cards: credits that roll a pixel a frame", plain_roll, 100},
     {"cards: a white flash on one", flash_on_card, 100},
     {"cards: two captions over a scene", two_captions, 100},
+    {"cards: any, on any ground", any_cards, 100},
+    {"cards: some with the same heading", cards_with_one_heading, 100},
+    {"cards: some with bare ground between", cards_with_gaps, 100},
+    {"cards: any flash on each", flashes_among_cards, 100},
+    {"cards: a flash between two", flash_between_cards, 100},
+    {"cards: any rolling credits", any_roll, 100},
+    {"cards: lines that are added", lines_added, 100},
+    {"cards: captions over any scene", any_captions, 100},
+    {"cards: subtitles and logos on a plain ground", subtitles_and_logos, 100},
+    {"cards: two with a fade between", cards_that_fade, 100, 1},
 };
 
 }  // namespace

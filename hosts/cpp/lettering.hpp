@@ -40,7 +40,7 @@ struct Pen {
   // The same for some lines, one under another.
   Image written(Image image, const std::vector<std::string> &lines, float middle_x = width / 2,
                 float middle_y = height / 2) const {
-    float y = middle_y - std::floor(line_height * scale * (lines.size() - 1) / 2);
+    float y = middle_y - std::floor(line_height * scale * (lines.size() - 1.f) / 2);
     for (const std::string &line : lines) write(image, line, middle_x, y), y += line_height * scale;
     return image;
   }
