@@ -6,9 +6,9 @@ These are the answers that were chosen, for the owner to confirm.
 - **How much darker does a second take of one view have to be, for a dissolve or a cut to it to be a
   light?** Under 85% of the brightness, since movement alone changes it nearly that much. Between
   takes that are nearer in brightness, it's judged like any other dissolve or cut.
-- **Is a change in a small part of the frame a cut?** Not for now. So one title card that follows
-  another on the same ground is usually missed, and a jump cut in which only the actor has moved is
-  missed about half the time. Finding them would also make cuts where a caption or a lamp comes on.
+- **Is there a cut where a title card comes on at once over its bare ground, or goes off?** Yes. The
+  rule for cards only speaks of lettering that replaces other lettering, but without this, cards with
+  black between them would run together. So that black is a shot too, if it's longer than a flash.
 - **May a flash hide a cut between two very busy shots with nearly the same colors?** Yes, since the
   frames can't settle it and rule 2 comes first. The other choice is more cuts on flashes.
 - **Is a shot of a few frames between a fade and a dissolve worth keeping?** It isn't always kept.
@@ -29,6 +29,8 @@ These are the answers that were chosen, for the owner to confirm.
 7. A fade is reported as a fade, even if none of its frames is fully blank.
 8. A light that changes part of the way doesn't split my shot, also when people or the camera move.
 9. A real dissolve into or out of a dark shot is still found.
+10. Each title card that's cut to is a shot of its own, and lettering that rolls or lies over a
+    picture doesn't split my shot.
 
 ## Other rules
 - A brief flash is a quarter of a second at most, unless the caller says otherwise. A real insert
@@ -47,6 +49,9 @@ These are the answers that were chosen, for the owner to confirm.
   or more shots in a row that each last for just one or two such pictures are a busy scene.
 - A whip pan, which streaks the picture for under 12 pictures and their repeats, is part of its
   shot. README.md says how often one is mistaken.
+- Apart from title cards, a change in a small part of the frame needn't be a cut. So a jump cut in
+  which only the actor has moved may be missed, and a change in just a third of the rows between the
+  logo and the subtitles is taken for a caption.
 - A single blended frame between two shots is a dissolve of one frame. A dissolve isn't looked for
   during a quick pan, and a wipe isn't looked for at all.
 - A flash that dies away evenly from white may come back as a fade, if it's at a cut or lasts longer

@@ -1,5 +1,6 @@
 // Decides whether a change is a cut, by how far it stands out from the changes around it.
 
+import ./captions
 import ./colors
 import ./frame { Frame }
 import ./lights
@@ -22,7 +23,7 @@ const max_lurch = 0.35
 pub fn is_cut(frames: [Frame], at: Int, repeats: u8) -> Bool {
   require 0 <= at < frames.size
   claim if result {
-    not frames[at].change < picture.large_difference and not frame.touches_flash(frames, at)
+    not frames[at].is_like_last() and not frame.touches_flash(frames, at)
   }
 
   change = frames[at].change
@@ -39,6 +40,8 @@ pub fn is_cut(frames: [Frame], at: Int, repeats: u8) -> Bool {
 
   (last, next) = (frames[at - 1].picture, frames[at].picture)
   not is_only_grain(last, next)
+    and not picture.are_one_card(last, next)
+    and not captions.is_only_change(last, next)
     and not lights.is_sudden_change(last, next)
     and not is_tracking_pan(last, next, change, busy)
 }

@@ -98,7 +98,7 @@ fn has_quick_pan(frames: [Frame]) -> Bool {
 }
 
 fn is_usable(frame: Frame) -> Bool {
-  frame.role != :fade and not frame.is_flash and not frame.picture.tone.is_blank()
+  frame.role != :fade and not frame.is_flash and not frame.picture.is_bare()
 }
 
 // Measures how far a picture has gone along a dissolve, in frames of the dissolve's own progress.

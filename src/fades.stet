@@ -1,6 +1,7 @@
 // Finds fades, by starting at a flat color and following the picture as it emerges. That color may
 // be a blank frame's, or may only be reached between two frames.
 
+import ./cards
 import ./colors
 import ./flashes
 import ./frame { Frame, Step }
@@ -62,6 +63,7 @@ fn find_from_blank(
   ramp = climb(frames, at, step, frames[at].picture.tone.mean, longest, repeats)
   top = ramp.size - 1
   if top < 2 or not is_dimmed(ramp[(top + 2) / 3], ramp[top]) { return none }
+  if cards.is_rolling_in(frames[at + top / 2 * step], frames[at + top * step]) { return none }
   if ramp[top].contrast <= 2.0 * ramp[0].contrast { return none }
 
   level = ramp[0].mean
@@ -105,6 +107,7 @@ fn find_from_faint(
   ramp = climb(frames, at, step, level, longest, repeats)
   top = ramp.size - 1
   if not is_steady(ramp, level) or not is_dimmed(ramp[top / 3], ramp[top]) { return none }
+  if cards.is_rolling_in(frames[at + top / 2 * step], frames[at + top * step]) { return none }
 
   // So few steps could be a glimpse of some fainter picture, or the blur of a quick pan.
   whole = at + top * step

@@ -1,5 +1,6 @@
 // Looks a short way ahead to see whether a change lasts.
 
+import ./cards
 import ./colors
 import ./frame { Frame, Step }
 import ./patches
@@ -39,8 +40,7 @@ pub spec fn has_no_flash_cut(earlier: [Frame], frames: [Frame], longest: Int) ->
 
   every at in 0..frames.size {
     if frames[at].role == :cut {
-      not frames[at].change < picture.large_difference
-        and never_returns(earlier + frames, earlier.size + at, longest)
+      not frames[at].is_like_last() and never_returns(earlier + frames, earlier.size + at, longest)
     }
   }
 }
@@ -48,7 +48,7 @@ pub spec fn has_no_flash_cut(earlier: [Frame], frames: [Frame], longest: Int) ->
 // The change at `at` is too small for a cut, or is marked as a flash, or isn't undone.
 spec fn is_checked(frames: [Frame], at: Int, longest: Int) -> Bool {
   if not 0 < at < frames.size { return true }
-  frames[at].change < picture.large_difference
+  frames[at].is_like_last()
     or frames[at].is_flash
     or frames[at - 1].is_flash
     or never_returns(frames, at, longest)
@@ -154,7 +154,7 @@ pub fn mark(
 pub fn is_abrupt(frames: [Frame], at: Int) -> Bool {
   require 0 < at < frames.size
 
-  not (frames[at].change < picture.large_difference
+  not (frames[at].is_like_last()
     and recoloring(frames[at - 1], frames[at]) < picture.large_difference)
 }
 
@@ -209,6 +209,8 @@ fn find_return(frames: [Frame], at: Int, longest: u8, repeats: u8) -> (Int, Int)
 pub fn comes_back(frames: [Frame], before: Int, after: Int, longest: u8, repeats: u8) -> Bool {
   require 0 <= before < after < frames.size
   claim if result { are_alike(frames[before].picture, frames[after].picture) }
+
+  if cards.is_replaced(frames, before, after, repeats) { return false }
 
   (last, next) = (frames[before].picture, frames[after].picture)
   (drift, recolored) = (picture.difference(last, next), recoloring(frames[before], frames[after]))
@@ -285,6 +287,7 @@ fn stands_out(before: Frame, between: Frame, after: Frame, difference: F64) -> B
 // A soft flash changes only the colors. It could never make a cut, but it has to be known, or it
 // might be chosen to represent its shot or be taken for the end of a dissolve.
 fn visible_difference(a: Frame, b: Frame) -> F64 {
+  if picture.have_other_lettering(a.picture, b.picture) { return 1.0 }
   max(picture.difference(a.picture, b.picture), recoloring(a, b))
 }
 

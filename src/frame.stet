@@ -9,6 +9,8 @@ pub type Frame {
   pub picture: Picture,
   // How much its picture differs from that of the frame before.
   pub change: F64,
+  // It and the frame before are cards whose lettering differs, which is only a small `change`.
+  pub has_other_lettering: Bool = false,
   pub is_flash: Bool = false,
   // It takes turns with another picture next to a cut, and looks more like a flash than that does.
   // A flash that follows it may then make a cut, so only `give_way` can set this.
@@ -18,7 +20,14 @@ pub type Frame {
   pub role: Role = :shot,
 }
 
-pub fn Frame.new(take current: Picture, change: F64) -> Frame { Frame { picture: current, change } }
+pub fn Frame.new(take current: Picture, change: F64, has_other_lettering: Bool = false) -> Frame {
+  Frame { picture: current, change, has_other_lettering }
+}
+
+// Whether it's too much like the frame before for a cut to come between them.
+pub fn Frame.is_like_last(self) -> Bool {
+  @change < picture.large_difference and not @has_other_lettering
+}
 
 // A step to the next frame or to the one before.
 pub type Step = Int where it == 1 or it == -1
@@ -47,6 +56,7 @@ pub spec fn is_same_film(before: [Frame], after: [Frame]) -> Bool {
   after.size == before.size and every at in 0..after.size {
     identical(after[at].picture, before[at].picture)
       and identical(after[at].change, before[at].change)
+      and after[at].has_other_lettering == before[at].has_other_lettering
   }
 }
 

@@ -13,6 +13,9 @@ pub data Margins { top: Int, bottom: Int, side: Int }
 pub const logo_rows = 7
 pub const subtitle_rows = 11
 
+// Those of a frame with no bars.
+pub fn Margins.least() -> Margins { Margins { top: logo_rows, bottom: subtitle_rows, side: 0 } }
+
 // The line next to a bar is usually part bar and part picture, so it's left out too. A dark frame
 // may seem to have wider bars than it does, but those hide nothing, since they're flat.
 pub fn Margins.of(light: Plane) -> Margins {
@@ -67,7 +70,7 @@ fn is_bar_column(light: Plane, x: Int) -> Bool {
 }
 
 // Black is 16 in video that wasn't brought to full range.
-const max_black: F32 = 20.0
+pub const max_black: F32 = 20.0
 const max_unevenness: F32 = 2.0
 
 // Whether a pixel is as black as the first one of its bar.

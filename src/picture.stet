@@ -1,7 +1,9 @@
 // What's kept of a frame's pixels, and how much two such pictures differ.
 
+import math
 import ./blocks
 import ./colors { Histogram }
+import ./lettering { Card }
 import ./margins { Margins }
 import ./texture { Plane, Texture }
 import ./thumbnail { Raster, Sketch, Thumbnail }
@@ -20,6 +22,8 @@ pub data Picture {
   sharpness: F64,
   streakiness: F64,
   tone: Tone,
+  // This is none unless the picture is a plain ground, with or without lettering.
+  card: Card?,
 }
 
 pub fn Picture.of(raster: Raster) -> Picture {
@@ -39,6 +43,7 @@ pub fn Picture.of(raster: Raster) -> Picture {
     sharpness: raster.sharpness(margins) / (tone.mean + 1.0).powi(2),
     streakiness: texture.streakiness(details),
     tone,
+    card: Card.of(raster, light, margins, tone),
   }
 }
 
@@ -48,6 +53,25 @@ pub fn Picture.is_same(self, other: Picture) -> Bool {
 
   @colors == other.colors and @texture == other.texture
 }
+
+// Whether two pictures are cards, and neither has the other's lettering.
+pub fn have_other_lettering(a: Picture, b: Picture) -> Bool {
+  claim if a.is_same(b) { not result }
+
+  a.card is some(one) and b.card is some(other) and not a.is_same(b) and one.differs_from(other)
+}
+
+// Whether two pictures are one card, whose lettering has at most moved or been added to.
+pub fn are_one_card(a: Picture, b: Picture) -> Bool {
+  a.card is some(one)
+    and b.card is some(other)
+    and not (a.tone.is_blank() and b.tone.is_blank())
+    and colors.distance(a.colors, b.colors) < large_difference
+    and not one.differs_from(other)
+}
+
+// Whether there's only a plain ground, with at most the edge of some lettering.
+pub fn Picture.is_bare(self) -> Bool { @card is some(card) and not card.has_lettering() }
 
 // Pictures that differ by this much may well be from different shots.
 pub const large_difference = 0.25
@@ -111,6 +135,13 @@ pub fn is_blend(before: Picture, middle: Picture, after: Picture, max_unexplaine
 pub fn have_same_shapes(a: Picture, b: Picture) -> Bool {
   fit = blocks.compare(texture.scaled(a.details, a.energy), texture.scaled(b.details, b.energy))
   F64(fit.unmatched) <= large_difference * F64(fit.total)
+}
+
+// How well two pictures' details agree where they are, whatever their strength. It's 1 at most, and
+// about 0 for unrelated ones.
+pub fn overlap(a: Picture, b: Picture) -> F64 {
+  // The addition is for a flat picture, which has no energy.
+  F64(math.dot(a.details, b.details)) / F64(thumbnail.area) / (a.energy * b.energy + 0.0001).sqrt()
 }
 
 // Whether the camera swung by an eighth of the picture or more between two frames.

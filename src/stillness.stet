@@ -31,6 +31,7 @@ pub spec fn is_calm(frames: [Frame], at: Int) -> Bool {
   require 0 <= at < frames.size
 
   frames[at].change < 0.25
+    and not frames[at].has_other_lettering
     and (at == 0
       or colors.distance(frames[at - 1].picture.colors, frames[at].picture.colors) < 0.25)
 }

@@ -2,7 +2,7 @@
 // when it's lit by a flash or dimmed by a fade.
 
 import math
-import ./thumbnail { Thumbnail, area, height, width }
+import ./thumbnail { Color, Thumbnail, area, height, width }
 
 // One number for each pixel of a thumbnail.
 pub type Plane = [F32; area]
@@ -18,11 +18,12 @@ const grain: F32 = 1.5
 
 pub simd fn brightness(picture: Thumbnail) -> Plane {
   var plane = [F32(0); area]
-  for at, color in picture {
-    plane[at] = 0.3 * F32(color[0]) + 0.6 * F32(color[1]) + 0.1 * F32(color[2])
-  }
-
+  for at, color in picture { plane[at] = brightness_of(color) }
   plane
+}
+
+pub inline fn brightness_of(color: Color) -> F32 {
+  0.3 * F32(color[0]) + 0.6 * F32(color[1]) + 0.1 * F32(color[2])
 }
 
 // The red, green and blue of a picture, without the fine detail that changes with a small move.

@@ -1,6 +1,7 @@
 // Shrinks a frame of any size to one fixed size, so that every threshold has one meaning.
 
 import ./margins { Margins }
+import ./texture
 
 pub const width = 64
 pub const height = 48
@@ -89,6 +90,24 @@ pub simd fn shrink(raster: Raster) -> Thumbnail {
   }
 
   thumbnail
+}
+
+// The mean brightness of two by two cells, if the frame is divided into `columns` and `rows` of
+// them. Taking in the next cell each way hides a move of less than one.
+pub fn Raster.soft_brightness(self, x: Int, columns: Side, y: Int, rows: Side) -> F64 {
+  require 0 <= x < columns - 1, 0 <= y < rows - 1
+
+  (left, right) = (share(x, columns, @width).0, share(x + 1, columns, @width).1)
+  (top, bottom) = (share(y, rows, @height).0, share(y + 1, rows, @height).1)
+  var sum = 0.0
+  for source_y in top..bottom {
+    row = @row(source_y)
+    for at in left..right {
+      sum += F64(texture.brightness_of([row[3 * at], row[3 * at + 1], row[3 * at + 2]]))
+    }
+  }
+
+  sum / (F64(right - left) * F64(bottom - top))
 }
 
 // The pixels that go into one of `parts` equal parts of a side. There's always at least one, so a

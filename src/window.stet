@@ -2,6 +2,7 @@
 
 part window_lemmas
 
+import ./cards
 import ./cuts
 import ./dissolves
 import ./fades
@@ -73,13 +74,13 @@ pub fn Window.push(edit self, take current: Picture) -> Frame? {
   // Marks stay, unless the volley that's settled in this call takes them back.
   claim keeps_decisions((old self).film(), @film(), @film().size - 1 - @limits.gradual_lag())
 
-  change = if @frames.last() is some(last) {
-    picture.difference(last.picture, current)
+  (change, has_other_lettering) = if @frames.last() is some(last) {
+    (picture.difference(last.picture, current), picture.have_other_lettering(last.picture, current))
   } else {
-    0.0
+    (0.0, false)
   }
 
-  @frames.push(Frame.new(current, change))
+  @frames.push(Frame.new(current, change, has_other_lettering))
   proof arrival_does_no_harm(@released, old @frames, @frames, @limits.flash)
   judge(edit @frames, @frames.size - 1, @limits, @released)
   if @frames.size <= @limits.delay() { return none }
@@ -155,7 +156,7 @@ fn judge(edit frames: [Frame], newest: Size, limits: Limits, released: ProofOnly
 
   spec uncut = frames
   cut_at = newest - limits.cut_lag()
-  if 0 <= cut_at < frames.size { mark_cut(edit frames, cut_at, limits.repeats) }
+  if 0 <= cut_at < frames.size { mark_cut(edit frames, cut_at, limits) }
   proof roles_do_no_harm(released, uncut, frames, newest, limits.flash)
 
   gradual_at = newest - limits.gradual_lag()
@@ -228,12 +229,12 @@ fn settle_volley(
     invariant is_spared(released, frames, newest, limits.flash)
 
     spec uncut = frames
-    mark_cut(edit frames, next, limits.repeats)
+    mark_cut(edit frames, next, limits)
     proof roles_do_no_harm(released, uncut, frames, newest, limits.flash)
   }
 }
 
-fn mark_cut(edit frames: [Frame], at: Int, repeats: u8) {
+fn mark_cut(edit frames: [Frame], at: Int, limits: Limits) {
   require 0 <= at < frames.size
   claim frame.keeps_marks(old frames, frames)
   claim every other in 0..frames.size {
@@ -243,9 +244,13 @@ fn mark_cut(edit frames: [Frame], at: Int, repeats: u8) {
   claim if frames[at].role != old frames[at].role {
     old frames[at].role == :shot
       and frames[at].role == :cut
-      and not frames[at].change < picture.large_difference
+      and not frames[at].is_like_last()
       and not frame.touches_flash(frames, at)
   }
 
-  if frames[at].role == :shot and cuts.is_cut(frames, at, repeats) { frames[at].role = :cut }
+  if frames[at].role != :shot { return }
+  if cuts.is_cut(frames, at, limits.repeats)
+      or cards.is_cut(frames, at, limits.flash, limits.repeats) {
+    frames[at].role = :cut
+  }
 }

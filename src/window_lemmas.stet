@@ -67,7 +67,7 @@ proof fn roles_do_no_harm(
     if after[at].role == :cut and before[at].role != :cut {
       at < next
         and (earlier.is_empty() or at > longest)
-        and not after[at].change < picture.large_difference
+        and not after[at].is_like_last()
         and not after[at].is_flash
         and (at == 0 or not after[at - 1].is_flash)
     }

@@ -195,7 +195,7 @@ const std::vector<Case> cases = {
     {"cards: lines that are added", lines_added, 100},
     {"cards: captions over any scene", any_captions, 100},
     {"cards: subtitles and logos on a plain ground", subtitles_and_logos, 100},
-    {"cards: two with a fade between", cards_that_fade, 100, 1},
+    {"cards: two with a fade between", cards_that_fade, 100, 3},
 };
 
 }  // namespace

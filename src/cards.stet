@@ -1,0 +1,64 @@
+// Decides whether one title card has replaced another. Its lettering is too small a part of the
+// frame for any other change to show that.
+
+import ./colors
+import ./frame { Frame, Step }
+import ./picture
+
+// Whether other lettering comes at `at`, and stays for more than `longest_flash` frames.
+pub fn is_cut(frames: [Frame], at: Int, longest_flash: u8, repeats: u8) -> Bool {
+  require 0 <= at < frames.size
+  claim if result {
+    frames[at].has_other_lettering and not frame.touches_flash(frames, at)
+  }
+
+  if at == 0 or not frames[at].has_other_lettering or frame.touches_flash(frames, at) {
+    return false
+  }
+
+  if at + longest_flash >= frames.size { return false }
+  for next in at + 1..=at + longest_flash {
+    has_gone = frames[next].has_other_lettering or frames[next].picture.card is none
+    if has_gone and not frame.touches_flash(frames, next) { return false }
+  }
+
+  is_replaced(frames, at - 1, at, repeats)
+}
+
+// Whether the frames at `before` and `after` are different cards. Credits may roll too far to be
+// followed, so one of the two has to be at rest.
+pub fn is_replaced(frames: [Frame], before: Int, after: Int, repeats: u8) -> Bool {
+  require 0 <= before < after < frames.size
+
+  picture.have_other_lettering(frames[before].picture, frames[after].picture)
+    and (is_at_rest(frames, before, -1, repeats) or is_at_rest(frames, after, 1, repeats))
+}
+
+fn is_at_rest(frames: [Frame], at: Int, step: Step, repeats: u8) -> Bool {
+  require 0 <= at < frames.size
+
+  next = frames.get(at + step * (Int(repeats) + 1)) else return false
+  frames[at].picture.card is some(card)
+    and next.picture.card is some(other)
+    and card.is_at_rest_in(other)
+}
+
+// Lettering that comes into view changes no more of the colors than this.
+const max_recoloring = 0.1
+
+// Whether the lettering of `whole` came in over the edge. That brings up the picture's contrast as
+// a fade does, but halfway through a fade it's all there already, and is only dimmer.
+pub fn is_rolling_in(halfway: Frame, whole: Frame) -> Bool {
+  last = whole.picture.card else return false
+  if colors.distance(halfway.picture.colors, whole.picture.colors) > max_recoloring { return false }
+  if not last.has_lettering() { return true }
+
+  if halfway.picture.card is some(first) {
+    if F64(first.strength) >= 0.75 * F64(last.strength) { return true }
+
+    // Credits may fade while they roll.
+    if first.has_lettering() { return false }
+  }
+
+  picture.overlap(halfway.picture, whole.picture) < 0.92
+}
