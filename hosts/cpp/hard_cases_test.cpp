@@ -180,6 +180,32 @@ void cards_that_fade(Scene &scene) {
   scene.hold(second, 16);
 }
 
+// Grain
+
+// What's left of a camera's picture when it has faded toward a level.
+Camera faded(const Camera &camera, float level, float share_left) {
+  return [=](int t) {
+    Image image = lit(camera(t), 1);
+    for (Color &color : image) color = mix({level, level, level}, color, share_left);
+    return image;
+  };
+}
+
+void fade_between(Scene &scene, const Camera &first, const Camera &second, float level, int out, int pause, int in) {
+  scene.hold(first, 36);
+  for (int k = out; k > 0; k--) scene.hold(faded(first, level, k / (out + 1.f)), 1);
+  scene.hold(plain(level), pause);
+  for (int k = 1; k <= in; k++) scene.hold(faded(second, level, k / (in + 1.f)), 1);
+  scene.expect(Kind::fade, out + pause + in);
+  scene.hold(second, 36);
+}
+
+void grainy_fade(Scene &scene) {
+  scene.grain = 8;
+  Camera first = scene.still(), second = scene.still();
+  fade_between(scene, first, second, 16, 24, 12, 24);
+}
+
 const std::vector<Case> cases = {
     {"cards: three of one line", [](Scene &s) { three_cards(s, 1); }, 100},
     {"cards: three of two lines", [](Scene &s) { three_cards(s, 2); }, 100},
@@ -196,6 +222,7 @@ const std::vector<Case> cases = {
     {"cards: captions over any scene", any_captions, 100},
     {"cards: subtitles and logos on a plain ground", subtitles_and_logos, 100},
     {"cards: two with a fade between", cards_that_fade, 100, 3},
+    {"grain: a fade out and in", grainy_fade, 100},
 };
 
 }  // namespace
