@@ -206,6 +206,35 @@ void grainy_fade(Scene &scene) {
   fade_between(scene, first, second, 16, 24, 12, 24);
 }
 
+Camera still_or_walk(Scene &scene) { return scene.dice.chance(0.7f) ? scene.still() : scene.walk(); }
+
+float any_flat_level(Scene &scene) { return std::array{0, 16, 16, 235, 255}[scene.dice.whole(0, 4)]; }
+
+// It may have only one of its two ramps.
+void any_grainy_fade(Scene &scene, int least_pause, int most_pause) {
+  Dice &dice = scene.dice;
+  scene.grain = dice.real(4, 16);
+  scene.side_bar = dice.chance(0.2f) ? 20 : 0;
+  Camera first = still_or_walk(scene), second = still_or_walk(scene);
+  float level = any_flat_level(scene);
+  int out = dice.chance(0.15f) ? 0 : dice.whole(4, 36), in = out > 0 && dice.chance(0.15f) ? 0 : dice.whole(4, 36);
+  fade_between(scene, first, second, level, out, dice.whole(least_pause, most_pause), in);
+}
+
+void grainy_plain_shot(Scene &scene) {
+  scene.grain = scene.dice.real(4, 16);
+  cut_to(scene, scene.still(), 16);
+  cut_to(scene, plain(any_flat_level(scene)), scene.dice.whole(2, 30));
+  cut_to(scene, scene.still(), 16);
+}
+
+void grainy_dissolve_to_dark(Scene &scene) {
+  scene.grain = 8;
+  Camera first = scene.still(), second = scene.still();
+  float dim = scene.dice.real(0.2f, 0.4f);
+  scene.hold(first, 24), scene.dissolve(first, 1, second, dim, scene.dice.whole(8, 24)), scene.hold(second, 24, dim);
+}
+
 const std::vector<Case> cases = {
     {"cards: three of one line", [](Scene &s) { three_cards(s, 1); }, 100},
     {"cards: three of two lines", [](Scene &s) { three_cards(s, 2); }, 100},
@@ -223,6 +252,10 @@ const std::vector<Case> cases = {
     {"cards: subtitles and logos on a plain ground", subtitles_and_logos, 100},
     {"cards: two with a fade between", cards_that_fade, 100, 3},
     {"grain: a fade out and in", grainy_fade, 100},
+    {"grain: any fade, with up to 16 levels", [](Scene &s) { any_grainy_fade(s, 1, 24); }, 100, 2},
+    {"grain: the same with no blank frame", [](Scene &s) { any_grainy_fade(s, 0, 0); }, 100, 2},
+    {"grain: a plain shot between two cuts", grainy_plain_shot, 100},
+    {"grain: a dissolve into a dark shot", grainy_dissolve_to_dark, 100, 2},
 };
 
 }  // namespace
