@@ -3,6 +3,7 @@
 import math
 import ./blocks
 import ./colors { Histogram }
+import ./grain
 import ./lettering { Card }
 import ./margins { Margins }
 import ./texture { Plane, Texture }
@@ -31,7 +32,7 @@ pub fn Picture.of(raster: Raster) -> Picture {
   light = texture.brightness(small)
   margins = Margins.of(light)
   details = margins.detail(light)
-  tone = Tone.of(margins.inside(light))
+  tone = Tone.of(margins.inside(light), grain.variance(light, margins))
   Picture {
     thumbnail: Box.of(small),
     margins,

@@ -3,13 +3,14 @@
 
 pub data Tone {
   mean: F64,
-  // The standard deviation.
+  // The standard deviation, apart from grain.
   contrast: F64,
   // From the darkest pixel to the brightest.
   range: F64,
 }
 
-pub fn Tone.of(light: [F32]) -> Tone {
+// `grain` is how much of the variance isn't part of the picture.
+pub fn Tone.of(light: [F32], grain: F64 = 0.0) -> Tone {
   require not light.is_empty()
 
   var sum = 0.0, squares = 0.0, darkest = light[0], brightest = light[0]
@@ -21,8 +22,8 @@ pub fn Tone.of(light: [F32]) -> Tone {
 
   mean = sum / F64(light.size)
 
-  // Rounding can leave a flat picture's variance just below 0.
-  variance = max(squares / F64(light.size) - mean * mean, 0.0)
+  // Rounding or grain can leave a flat picture's variance just below 0.
+  variance = max(squares / F64(light.size) - mean * mean - grain, 0.0)
   Tone { mean, contrast: variance.sqrt(), range: F64(brightest - darkest) }
 }
 

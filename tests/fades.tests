@@ -174,3 +174,9 @@ test "a flash that doubles the light just after a cut isn't a fade in" {
   dim = lit(room, 50)
   expect transitions(Scene.new(1, warm).still(12) + [dim, room] + hold(dim, 12)) == "cut 12"
 }
+
+test "grain isn't contrast, so a grainy black is blank and belongs to its fade" {
+  scene = Scene.new(3, warm)
+  dark = footage.grainy(flat([16; 3]), 6, each(4, 8))
+  expect transitions(scene.still(12) + fade_out(scene.still(12), [16; 3]) + dark) == "fade 12-30"
+}

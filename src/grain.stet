@@ -1,0 +1,36 @@
+// Measures grain, which is the part of a picture that has nothing to do with the pixels around it.
+
+import ./margins { Margins }
+import ./texture { Plane }
+import ./thumbnail { height, width }
+
+// The heaviest grain, of 16 levels either way, has about this variance in a thumbnail.
+const max_variance: F32 = 25.0
+
+// Grain is seldom more than three standard deviations out, and the corner of a shape often is.
+const max_spread: F32 = 9.0
+
+// The variance of the grain in a thumbnail's brightness, between its margins.
+pub simd fn variance(light: Plane, margins: Margins) -> F64 {
+  side = margins.clear_side()
+  var estimate = max_variance
+  for _ in 0..2 {
+    var sums = [F32(0); width], counts = [F32(0); width]
+    for y in margins.top + 1..height - margins.bottom {
+      for x in 1..width {
+        // This is 0 on a slope or a straight edge, and its mean is the variance of any grain.
+        at = y * width + x
+        twist = light[at] - light[at - 1] - light[at - width] + light[at - width - 1]
+        share = twist * twist / 4.0
+        is_grain = share <= max_spread * estimate
+        sums[x] += if is_grain { share } else { 0.0 }
+        counts[x] += if is_grain { 1.0 } else { 0.0 }
+      }
+    }
+
+    // The addition is for a picture that's all corners.
+    estimate = sums[side + 1..width - side].sum() / (counts[side + 1..width - side].sum() + 1.0)
+  }
+
+  F64(min(estimate, max_variance))
+}
