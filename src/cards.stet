@@ -37,10 +37,14 @@ pub fn is_replaced(frames: [Frame], before: Int, after: Int, repeats: u8) -> Boo
 fn is_at_rest(frames: [Frame], at: Int, step: Step, repeats: u8) -> Bool {
   require 0 <= at < frames.size
 
-  next = frames.get(at + step * (Int(repeats) + 1)) else return false
-  frames[at].picture.card is some(card)
-    and next.picture.card is some(other)
-    and card.is_at_rest_in(other)
+  // A print that weaves is soon back in its place, and credits that roll never are.
+  card = frames[at].picture.card else return false
+  for pictures in 1..=5 {
+    next = frames.get(at + step * pictures * (Int(repeats) + 1)) else break
+    if next.picture.card is some(other) and card.is_at_rest_in(other) { return true }
+  }
+
+  false
 }
 
 // Lettering that comes into view changes no more of the colors than this.

@@ -34,8 +34,9 @@ pub fn Card.of(raster: Raster, light: Plane, margins: Margins, tone: Tone) -> Ca
   if tone.is_blank() { return Card {} }
 
   // A black ground is taken for bars wherever there's no lettering.
-  ground = try plain_ground(light, margins)
-  view = if ground <= F64(max_black) { Margins.least() } else { margins }
+  least = Margins.least()
+  ground = try (plain_ground(light, margins) else plain_ground(light, least))
+  view = if ground <= F64(max_black) { least } else { margins }
   (top, bottom) = cells_inside(view.top, view.bottom, thumbnail.height, height)
   (left, right) = cells_inside(view.clear_side(), view.clear_side(), thumbnail.width, width)
 
@@ -90,7 +91,11 @@ fn plain_ground(light: Plane, margins: Margins) -> F64? {
   }
 
   if means.is_empty() or 3 * means.size < tiles { return none }
-  ground = Tone.of(means)
+
+  // The strokes of small letters can fill a tile evenly, so the odd ones are left out.
+  means.sort_by(mean => mean)
+  odd = means.size / 20
+  ground = Tone.of(means[odd..means.size - odd])
   if ground.is_blank() { ground.mean } else { none }
 }
 
