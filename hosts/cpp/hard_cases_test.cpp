@@ -235,6 +235,39 @@ void grainy_dissolve_to_dark(Scene &scene) {
   scene.hold(first, 24), scene.dissolve(first, 1, second, dim, scene.dice.whole(8, 24)), scene.hold(second, 24, dim);
 }
 
+// Whip pans
+
+// A camera that swings over a backdrop in one direction, and may drift before and after.
+struct Whip {
+  Backdrop backdrop;
+  float angle, shutter = 0.5f, drift = 0, x = 0, y = 0;
+
+  void rest(Scene &scene, int count) {
+    if (drift == 0) return scene.hold(fixed(view(backdrop, x, y)), count);
+    for (; count > 0; count--) scene.hold(fixed(view(backdrop, x += drift, y)), 1);
+  }
+
+  // Each frame is smeared over the part of its move for which the shutter is open.
+  void swing(Scene &scene, const std::vector<float> &moves) {
+    for (float move : moves) {
+      float across = move * std::cos(angle), down = move * std::sin(angle);
+      x += across, y += down;
+      Image image = view(backdrop, x, y);
+      for (int k = 1, samples = std::min(move * shutter, 40.f); k < samples; k++) {
+        Image earlier = view(backdrop, x - across * shutter * k / samples, y - down * shutter * k / samples);
+        for (size_t i = 0; i < image.size(); i++) image[i] = mix(image[i], earlier[i], 1.f / (k + 1));
+      }
+      scene.hold(fixed(image), 1);
+    }
+  }
+};
+
+void plain_whip(Scene &scene, float angle, const std::vector<float> &moves) {
+  scene.grain = 0;
+  Whip whip{scene.scenery(), angle};
+  whip.rest(scene, 48), whip.swing(scene, moves), whip.rest(scene, 48);
+}
+
 const std::vector<Case> cases = {
     {"cards: three of one line", [](Scene &s) { three_cards(s, 1); }, 100},
     {"cards: three of two lines", [](Scene &s) { three_cards(s, 2); }, 100},
@@ -256,6 +289,8 @@ const std::vector<Case> cases = {
     {"grain: the same with no blank frame", [](Scene &s) { any_grainy_fade(s, 0, 0); }, 100, 2},
     {"grain: a plain shot between two cuts", grainy_plain_shot, 100},
     {"grain: a dissolve into a dark shot", grainy_dissolve_to_dark, 100, 2},
+    {"whips: one that goes down", [](Scene &s) { plain_whip(s, tau / 4, {15, 45, 75, 75, 45, 15}); }, 100},
+    {"whips: one that goes sideways", [](Scene &s) { plain_whip(s, 0, {30, 100, 150, 150, 100, 30}); }, 100},
 };
 
 }  // namespace
