@@ -22,8 +22,40 @@ Image painted(Paint color_at) {
   return image;
 }
 
-inline Image view(const Backdrop &backdrop, float left, float top) {
-  return painted([&](int x, int y) { return backdrop.at(left + x, top + y); });
+// Gives the color at any point of a view that goes on in every direction.
+using Scenery = std::function<Color(float, float)>;
+
+inline Image view(const Scenery &scenery, float left, float top) {
+  return painted([&](int x, int y) { return scenery(left + x, top + y); });
+}
+
+// Three layers of small tiles or of clouds. Unlike a Backdrop it never repeats, and a long smear
+// leaves little of it.
+inline Scenery mottled(Dice &dice, const Lighting &lighting) {
+  uint32_t seed = dice.engine();
+  float finest = dice.real(2, 6), growth = dice.real(0.6f, 1.3f);
+  bool is_smooth = dice.chance(0.5f);
+  auto tile = [=](int x, int y, int layer) {
+    uint32_t hash = (x * 0x9e3779b1u) ^ (y * 0x85ebca77u) ^ (seed + layer * 0xc2b2ae3du);
+    hash = (hash ^ hash >> 15) * 0x2c1b3c6du, hash = (hash ^ hash >> 13) * 0x297a2d39u, hash ^= hash >> 16;
+    auto part = [&](int byte) { return (hash >> 8 * byte & 255) / 255.f - 0.5f; };
+    return Color{part(3) + 0.4f * part(0), part(3) + 0.4f * part(1), part(3) + 0.4f * part(2)};
+  };
+  return [=](float x, float y) {
+    Color color = lighting.tint;
+    float size = finest, strength = 110 * lighting.contrast;
+    for (int layer = 0; layer < 3; layer++, size *= 2.3f, strength *= growth) {
+      int left = std::floor(x / size), top = std::floor(y / size);
+      float across = x / size - left, down = y / size - top;
+      Color shade = tile(left, top, layer);
+      if (is_smooth) {
+        shade = mix(mix(shade, tile(left + 1, top, layer), across),
+                    mix(tile(left, top + 1, layer), tile(left + 1, top + 1, layer), across), down);
+      }
+      for (int c = 0; c < 3; c++) color[c] += strength * shade[c];
+    }
+    return color;
+  };
 }
 
 inline Image lit(Image image, float strength) {
@@ -52,10 +84,11 @@ class Scene {
 
   int size() const { return size_; }
 
-  // A detailed daylight view that goes on in every direction.
-  Backdrop scenery() {
+  // A detailed view in daylight.
+  Scenery scenery() {
     Lighting lighting = daylight();
-    return Backdrop(dice, lighting, dice.real(0.3f, 1.5f));
+    if (dice.chance(0.5f)) return mottled(dice, lighting);
+    return [backdrop = Backdrop(dice, lighting, dice.real(0.3f, 1.5f))](float x, float y) { return backdrop.at(x, y); };
   }
 
   Camera still() { return fixed(view(scenery(), 0, 0)); }

@@ -239,7 +239,7 @@ void grainy_dissolve_to_dark(Scene &scene) {
 
 // A camera that swings over a backdrop in one direction, and may drift before and after.
 struct Whip {
-  Backdrop backdrop;
+  Scenery backdrop;
   float angle, shutter = 0.5f, drift = 0, x = 0, y = 0;
 
   void rest(Scene &scene, int count) {
@@ -268,6 +268,51 @@ void plain_whip(Scene &scene, float angle, const std::vector<float> &moves) {
   whip.rest(scene, 48), whip.swing(scene, moves), whip.rest(scene, 48);
 }
 
+Whip any_whip(Scene &scene) {
+  Dice &dice = scene.dice;
+  scene.grain = dice.chance(0.3f) ? 8 : dice.real(0, 4);
+  Whip whip{scene.scenery(), dice.chance(0.4f) ? dice.whole(0, 3) * tau / 4 : dice.real(0, tau)};
+  whip.shutter = dice.chance(0.7f) ? 0.5f : dice.real(0.3f, 1);
+  whip.drift = dice.chance(0.7f) ? 0 : dice.real(-2, 2);
+  return whip;
+}
+
+// Up to 11 moves of up to a frame's width, which may start and stop at once.
+std::vector<float> any_moves(Dice &dice) {
+  std::vector<float> moves(dice.whole(2, 11), dice.real(40, width));
+  if (dice.chance(0.3f)) return moves;
+  for (size_t k = 0; k < moves.size(); k++) moves[k] *= std::sin(tau / 2 * (k + 0.5f) / moves.size());
+  return moves;
+}
+
+void whip_in_shot(Scene &scene) {
+  Whip whip = any_whip(scene);
+  whip.rest(scene, 20), whip.swing(scene, any_moves(scene.dice)), whip.rest(scene, 20);
+}
+
+// With no frames, the transition is a cut.
+void whip_near_transition(Scene &scene, int length) {
+  Whip whip = any_whip(scene);
+  whip.drift = 0;
+  whip.rest(scene, 16), whip.swing(scene, any_moves(scene.dice)), whip.rest(scene, scene.dice.whole(3, 10));
+  Camera next = scene.still();
+  scene.dissolve(fixed(view(whip.backdrop, whip.x, whip.y)), 1, next, 1, length);
+  scene.hold(next, 16);
+}
+
+// Blinds or a row of trees streak a picture too.
+Camera streaked_still(Scene &scene) {
+  Scenery backdrop = scene.scenery();
+  float across = scene.dice.real(0.1f, 1), down = scene.dice.real(0.1f, 1);
+  return fixed(painted([&](int x, int y) { return backdrop(across * x, down * y); }));
+}
+
+void transitions_of_streaks(Scene &scene) {
+  Camera first = streaked_still(scene), second = streaked_still(scene), third = streaked_still(scene);
+  scene.hold(first, 16), scene.dissolve(first, 1, second, 1, scene.dice.whole(0, 11)), scene.hold(second, 16);
+  fade_between(scene, second, third, any_flat_level(scene), scene.dice.whole(3, 5), 1, scene.dice.whole(3, 5));
+}
+
 const std::vector<Case> cases = {
     {"cards: three of one line", [](Scene &s) { three_cards(s, 1); }, 100},
     {"cards: three of two lines", [](Scene &s) { three_cards(s, 2); }, 100},
@@ -291,6 +336,10 @@ const std::vector<Case> cases = {
     {"grain: a dissolve into a dark shot", grainy_dissolve_to_dark, 100, 2},
     {"whips: one that goes down", [](Scene &s) { plain_whip(s, tau / 4, {15, 45, 75, 75, 45, 15}); }, 100},
     {"whips: one that goes sideways", [](Scene &s) { plain_whip(s, 0, {30, 100, 150, 150, 100, 30}); }, 100},
+    {"whips: any, in any direction", whip_in_shot, 100},
+    {"whips: one just before a cut", [](Scene &s) { whip_near_transition(s, 0); }, 100},
+    {"whips: one just before a dissolve", [](Scene &s) { whip_near_transition(s, s.dice.whole(4, 24)); }, 100, 2},
+    {"whips: short transitions between streaked scenes", transitions_of_streaks, 100, 1},
 };
 
 }  // namespace
