@@ -31,6 +31,8 @@ These are the answers that were chosen, for the owner to confirm.
 9. A real dissolve into or out of a dark shot is still found.
 10. Each title card that's cut to is a shot of its own, and lettering that rolls or lies over a
     picture doesn't split my shot.
+11. Grain doesn't turn my fade into something else.
+12. A whip pan in any direction stays in its shot.
 
 ## Other rules
 - A brief flash is a quarter of a second at most, unless the caller says otherwise. A real insert
@@ -47,8 +49,6 @@ These are the answers that were chosen, for the owner to confirm.
   which is about four seconds. README.md says where the cuts then go.
 - A picture that's shown for up to `repeats` more frames counts once in how busy a scene is. So four
   or more shots in a row that each last for just one or two such pictures are a busy scene.
-- A whip pan, which streaks the picture for under 12 pictures and their repeats, is part of its
-  shot. README.md says how often one is mistaken.
 - Apart from title cards, a change in a small part of the frame needn't be a cut. So a jump cut in
   which only the actor has moved may be missed, and a change in just a third of the rows between the
   logo and the subtitles is taken for a caption.

@@ -5,6 +5,7 @@ import ./colors
 import ./frame { Frame }
 import ./lights
 import ./picture { Picture }
+import ./whips
 
 // How many frames on each side of a change have a say in it. That's 12 pictures and their repeats.
 pub fn reach(repeats: u8) -> Int { 12 * (Int(repeats) + 1) }
@@ -28,7 +29,7 @@ pub fn is_cut(frames: [Frame], at: Int, repeats: u8) -> Bool {
 
   change = frames[at].change
   if change < picture.large_difference or frame.touches_flash(frames, at) { return false }
-  if at > 0 and is_edge_of_whip_pan(frames, at, repeats) { return false }
+  if at > 0 and whips.explain_change(frames, at, repeats) { return false }
 
   (start, end) = (max(at - reach(repeats), 0), min(at + 1 + reach(repeats), frames.size))
   before = by_picture(lasting_changes(frames, start, at).reversed(), repeats)
@@ -63,28 +64,6 @@ fn is_tracking_pan(last: Picture, next: Picture, change: F64, busy: F64) -> Bool
   picture.difference_when_tracking(last, next) < min(0.75 * change, 1.5 * busy)
 }
 
-// A whip pan stays within one scene, so it changes no more of the colors than this in one frame.
-const max_whip_recoloring = 0.35
-
-// Blocks can't match a sharp picture to a smeared one. A whip pan is known instead by streaks that
-// soon pass, unlike those of a horizon or a blind.
-fn is_edge_of_whip_pan(frames: [Frame], at: Int, repeats: u8) -> Bool {
-  require 0 < at < frames.size
-
-  (before, after) = (frames[at - 1].picture, frames[at].picture)
-  if colors.distance(before.colors, after.colors) > max_whip_recoloring { return false }
-
-  is_passing_smear(after, before, frames[at..].first_items(reach(repeats)))
-    or is_passing_smear(before, after, frames[..at].last_items(reach(repeats)))
-}
-
-// Whether `smeared` is much more streaked than `sharp`, and than some frame on its other side.
-fn is_passing_smear(smeared: Picture, sharp: Picture, beyond: [Frame]) -> Bool {
-  limit = smeared.streakiness / 1.5
-  sharp.streakiness < limit
-    and beyond.any(frame => not is_flash_like(frame) and frame.picture.streakiness < limit)
-}
-
 fn lasting_changes(frames: [Frame], start: Int, end: Int) -> List<F64> {
   require 0 <= start, end <= frames.size
 
@@ -102,16 +81,11 @@ fn by_picture(changes: [F64], repeats: u8) -> List<F64> {
   changes.chunks(Int(repeats) + 1).filter_map(run => run.max())
 }
 
-// A flash between two shots is a shot too, but it says no more of those scenes than any other does.
-fn is_flash_like(frame: Frame) -> Bool {
-  frame.is_flash or frame.gives_way or frame.picture.tone.is_blank()
-}
-
 // Blank frames that keep changing are a busy scene of their own, as at the bottom of a fade.
 fn is_flash_edge(before: Frame, after: Frame) -> Bool {
   if before.is_flash or after.is_flash { return true }
   if before.picture.tone.is_blank() and after.picture.tone.is_blank() { return false }
-  is_flash_like(before) or is_flash_like(after)
+  before.is_flash_like() or after.is_flash_like()
 }
 
 // The third largest of some changes, or 0 if there are fewer. That overlooks two other cuts, and

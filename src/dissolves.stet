@@ -5,10 +5,11 @@ import ./frame { Frame, Step }
 import ./lights
 import ./picture
 import ./thumbnail { Sketch, sketch_size }
+import ./whips
 
 // If the frame at `at` is in the middle of a dissolve, marks that dissolve. It looks at `longest` +
 // 1 frames on each side.
-pub fn mark(edit frames: [Frame], at: Int, longest: u16) {
+pub fn mark(edit frames: [Frame], at: Int, longest: u16, repeats: u8) {
   require 0 <= at < frames.size
   claim frame.only_marks_transitions(old frames, frames)
   claim every other in 0..frames.size {
@@ -17,7 +18,7 @@ pub fn mark(edit frames: [Frame], at: Int, longest: u16) {
 
   if frames[at].role == :dissolve or frames[at].is_relit or not is_usable(frames[at]) { return }
 
-  radius = find_radius(frames, at, longest) else return
+  radius = find_radius(frames, at, longest, repeats) else return
 
   // The first gauge sees only the middle of the dissolve, and the second most of it.
   var first = at - radius, last = at + radius
@@ -32,6 +33,8 @@ pub fn mark(edit frames: [Frame], at: Int, longest: u16) {
 
   // A soft scene that slowly drifts can pass for a mix too, but it ends much as it began.
   if picture.difference(frames[first].picture, frames[last].picture) < min_difference { return }
+
+  if whips.explain_span(frames, first + 1, last, repeats) { return }
 
   // A light that changes while things move passes all of those tests.
   if lights.is_gradual_change(frames[first..=last]) {
@@ -49,7 +52,7 @@ const min_difference = 0.36
 const abrupt_radius = 3
 
 // Returns a distance at which the frames on each side of `at` are the two layers of its picture.
-fn find_radius(frames: [Frame], at: Int, longest: u16) -> Int? {
+fn find_radius(frames: [Frame], at: Int, longest: u16, repeats: u8) -> Int? {
   require 0 <= at < frames.size
   claim if result is some(radius) { 1 <= radius <= at and at + radius < frames.size }
 
@@ -64,7 +67,8 @@ fn find_radius(frames: [Frame], at: Int, longest: u16) -> Int? {
     if is_mixed(frames, at, radius, doubtful_fit)
         and (is_mixed(frames, at, radius, sure_fit) or is_mixed(frames, at, wider, doubtful_fit)) {
       near = frames[max(first - 2, 0)..min(last + 3, frames.size)]
-      return if has_quick_pan(near) { none } else { radius }
+      is_whip = whips.explain_mix(frames, at, radius, repeats)
+      return if is_whip or has_quick_pan(near) { none } else { radius }
     }
 
     radius = wider

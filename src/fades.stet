@@ -7,6 +7,7 @@ import ./flashes
 import ./frame { Frame, Step }
 import ./picture
 import ./tone { Tone, max_faded_share }
+import ./whips
 
 // If the frame at `at` is the faintest of a fade, marks that fade. It looks at `longest` + 2 frames
 // on each side, or a little more than `longest_flash`.
@@ -24,6 +25,8 @@ pub fn mark(edit frames: [Frame], at: Int, longest: u16, longest_flash: u8, repe
     }
 
     (start, end) = found else continue
+    if whips.explain_span(frames, start, end, repeats) { continue }
+
     drop_false_dissolve(edit frames, start, end, step)
     frame.mark_transition(edit frames, start, end, :fade)
   }

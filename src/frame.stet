@@ -44,6 +44,9 @@ pub fn Frame.gives_way_to(self, other: Frame) -> Bool {
   @gives_way and @picture.tone.is_likelier_flash(other.picture.tone)
 }
 
+// A flash between two shots is a shot too, but it says no more of those scenes than any other does.
+pub fn Frame.is_flash_like(self) -> Bool { @is_flash or @gives_way or @picture.tone.is_blank() }
+
 // Whether the change at `at` leads into, through or out of a flash.
 pub fn touches_flash(frames: [Frame], at: Int) -> Bool {
   require 0 <= at < frames.size

@@ -6,6 +6,7 @@ import ./colors { Histogram }
 import ./grain
 import ./lettering { Card }
 import ./margins { Margins }
+import ./slopes { Slopes }
 import ./texture { Plane, Texture }
 import ./thumbnail { Raster, Sketch, Thumbnail }
 import ./tone { Tone }
@@ -21,7 +22,7 @@ pub data Picture {
   energy: F64,
   // This is in proportion to the brightness, or more light would pass for better focus.
   sharpness: F64,
-  streakiness: F64,
+  slopes: Slopes,
   tone: Tone,
   // This is none unless the picture is a plain ground, with or without lettering.
   card: Card?,
@@ -32,7 +33,8 @@ pub fn Picture.of(raster: Raster) -> Picture {
   light = texture.brightness(small)
   margins = Margins.of(light)
   details = margins.detail(light)
-  tone = Tone.of(margins.inside(light), grain.variance(light, margins))
+  graininess = grain.variance(light, margins)
+  tone = Tone.of(margins.inside(light), graininess)
   Picture {
     thumbnail: Box.of(small),
     margins,
@@ -42,7 +44,7 @@ pub fn Picture.of(raster: Raster) -> Picture {
     details: Box.of(details),
     energy: texture.energy(details),
     sharpness: raster.sharpness(margins) / (tone.mean + 1.0).powi(2),
-    streakiness: texture.streakiness(details),
+    slopes: Slopes.of(light, margins, graininess),
     tone,
     card: Card.of(raster, light, margins, tone),
   }

@@ -45,23 +45,6 @@ pub simd fn detail(light: Plane) -> Plane {
   plane
 }
 
-// How much the detail runs one way, as it does when a whip pan smears a picture. It's 1 if there's
-// as much across as down, and has no upper limit.
-pub simd fn streakiness(details: Plane) -> F64 {
-  var across = [F32(0); width], down = [F32(0); width]
-  for y in 1..height {
-    for x in 1..width {
-      at = y * width + x
-      across[x] += (details[at] - details[at - 1]).abs()
-      down[x] += (details[at] - details[at - width]).abs()
-    }
-  }
-
-  // The 1 is for a flat picture, which has none of either.
-  (total_across, total_down) = (F64(across.sum()) + 1.0, F64(down.sum()) + 1.0)
-  max(total_across, total_down) / min(total_across, total_down)
-}
-
 // Evens out the strength of a picture's detail.
 pub simd fn of(details: Plane) -> Texture {
   var sizes = [F32(0); area], texture = [i8(0); area]

@@ -165,7 +165,7 @@ fn judge(edit frames: [Frame], newest: Size, limits: Limits, released: ProofOnly
 
     spec settled = frames
     fades.mark(edit frames, gradual_at, limits.transition, limits.flash, limits.repeats)
-    dissolves.mark(edit frames, gradual_at, limits.transition)
+    dissolves.mark(edit frames, gradual_at, limits.transition, limits.repeats)
     proof roles_do_no_harm(released, settled, frames, newest, limits.flash)
   }
 }

@@ -110,3 +110,16 @@ test "a plain card is one shot, however short and grainy it is" {
   expect transitions(film) == "cut 8, cut {8 + card.size}"
   expect transitions(card) == ""
 }
+
+test "streaks in the scene's colors are a whip pan only if they pass in under 12 pictures" {
+  scene = Scene.new(1, warm)
+  (length, expected) = each((1, ""), (11, ""), (12, "cut 10, cut 22"))
+  film = scene.still(10) + hold(scene.smear(120, 30), length) + hold(scene.view(240), 10)
+  expect transitions(film) == expected
+}
+
+test "brief streaks in other colors are a shot" {
+  scene = Scene.new(1, warm)
+  streaks = hold(Scene.new(2, cool).smear(0, 30), 8)
+  expect transitions(scene.still(10) + streaks + hold(scene.view(240), 10)) == "cut 10, cut 18"
+}
