@@ -68,13 +68,23 @@ pub fn have_other_lettering(a: Picture, b: Picture) -> Bool {
 pub fn are_one_card(a: Picture, b: Picture) -> Bool {
   a.card is some(one)
     and b.card is some(other)
-    and not (a.tone.is_blank() and b.tone.is_blank())
+    and (a.is_marked_card() or b.is_marked_card())
     and colors.distance(a.colors, b.colors) < large_difference
     and not one.differs_from(other)
 }
 
+// Grain, or the faint shapes of a very dark scene, have less range than this.
+const min_marks_range = 36.0
+
+// Whether it's a card with something on it, if only the edge of some lettering.
+pub fn Picture.is_marked_card(self) -> Bool {
+  @card is not none and not @tone.is_blank() and @tone.range >= min_marks_range
+}
+
 // Whether there's only a plain ground, with at most the edge of some lettering.
-pub fn Picture.is_bare(self) -> Bool { @card is some(card) and not card.has_lettering() }
+pub fn Picture.is_bare(self) -> Bool {
+  @tone.is_blank() or (@is_marked_card() and @card is some(card) and not card.has_lettering())
+}
 
 // Pictures that differ by this much may well be from different shots.
 pub const large_difference = 0.25

@@ -86,3 +86,10 @@ test "a dissolve stays a transition when a fade follows at once" {
   segments = footage.divide(first.still(12) + dissolve + fade_out)
   expect segments[0].end == 12 and segments[1].end >= 35
 }
+
+test "a dissolve between two very dark scenes is found, though they're nearly a plain ground" {
+  dim = each(10, 12)
+  (first, second) = (lit(Scene.new(1, warm).view(), dim), lit(Scene.new(2, warm).view(), dim))
+  film = hold(first, 12) + blend(hold(first, 12), hold(second, 12)) + hold(second, 12)
+  expect transitions(film).starts_with("dissolve")
+}
