@@ -313,6 +313,39 @@ void transitions_of_streaks(Scene &scene) {
   fade_between(scene, second, third, any_flat_level(scene), scene.dice.whole(3, 5), 1, scene.dice.whole(3, 5));
 }
 
+// Flashes over crowds
+
+// Figures that are a third of the frame wide keep crossing a panning scene, half of them each way.
+Camera crowd(Scene &scene, float pan, int count, float least_speed, float most_speed) {
+  struct Figure {
+    Scenery costume;
+    float start, speed;
+  };
+  std::vector<Figure> figures;
+  for (int k = 0; k < count; k++) {
+    figures.push_back({scene.scenery(), scene.dice.real(0, 1000), scene.dice.real(least_speed, most_speed) * (k % 2 ? 1 : -1)});
+  }
+  return [figures, pan, backdrop = scene.scenery()](int t) {
+    constexpr int figure_width = width / 3, lap = width + figure_width;
+    Image image = view(backdrop, pan * t, 0);
+    for (const Figure &figure : figures) {
+      int left = (int(figure.start + figure.speed * t) % lap + lap) % lap - figure_width;
+      for (int y = 10; y < height - 5; y++) {
+        for (int x = std::max(left, 0); x < std::min(left + figure_width, width); x++) {
+          image[y * width + x] = figure.costume(x - left, y);
+        }
+      }
+    }
+    return image;
+  };
+}
+
+void flash_over_crowd(Scene &scene) {
+  scene.grain = 0;
+  Camera camera = crowd(scene, 8, 4, 8, 12);
+  scene.hold(camera, 48), scene.hold(white, 6), scene.hold(camera, 48);
+}
+
 const std::vector<Case> cases = {
     {"cards: three of one line", [](Scene &s) { three_cards(s, 1); }, 100},
     {"cards: three of two lines", [](Scene &s) { three_cards(s, 2); }, 100},
@@ -340,6 +373,7 @@ const std::vector<Case> cases = {
     {"whips: one just before a cut", [](Scene &s) { whip_near_transition(s, 0); }, 100},
     {"whips: one just before a dissolve", [](Scene &s) { whip_near_transition(s, s.dice.whole(4, 24)); }, 100, 2},
     {"whips: short transitions between streaked scenes", transitions_of_streaks, 100, 1},
+    {"crowds: the longest flash", flash_over_crowd, 100},
 };
 
 }  // namespace
