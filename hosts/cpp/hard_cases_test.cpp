@@ -346,6 +346,40 @@ void flash_over_crowd(Scene &scene) {
   scene.hold(camera, 48), scene.hold(white, 6), scene.hold(camera, 48);
 }
 
+Camera any_crowd(Scene &scene) {
+  float pan = scene.dice.real(-12, 12), speed = scene.dice.real(6, 12);
+  return crowd(scene, pan, scene.dice.whole(3, 6), speed, speed + 4);
+}
+
+// The flash is white or black, or is a strong light on the scene that dies away.
+void any_flash(Scene &scene, const Camera &camera) {
+  int look = scene.dice.whole(0, 3), length = scene.dice.whole(1, 6);
+  if (look < 3) return scene.hold(look < 2 ? white : black, length);
+  for (int k = 0; k < length; k++) scene.hold(camera, 1, 1 + 4 * std::pow(0.75f, k));
+}
+
+void any_flashes_over_crowd(Scene &scene) {
+  Camera camera = any_crowd(scene);
+  scene.hold(camera, 16), any_flash(scene, camera);
+  scene.hold(camera, scene.dice.whole(4, 12)), any_flash(scene, camera);
+  scene.hold(camera, 16);
+}
+
+void cut_on_flash(Scene &scene, const Camera &first, const Camera &second) {
+  cut_to(scene, first, 16), cut_to(scene, white, scene.dice.whole(1, 6)), cut_to(scene, second, 16);
+}
+
+void crowd_and_still(Scene &scene) {
+  Camera busy = any_crowd(scene), quiet = scene.still();
+  if (scene.dice.chance(0.5f)) std::swap(busy, quiet);
+  cut_on_flash(scene, busy, quiet);
+}
+
+void crowds_by_day_and_night(Scene &scene) {
+  Camera day = any_crowd(scene), night = any_crowd(scene);
+  cut_on_flash(scene, day, [&](int t) { return lit(night(t), 0.25f); });
+}
+
 const std::vector<Case> cases = {
     {"cards: three of one line", [](Scene &s) { three_cards(s, 1); }, 100},
     {"cards: three of two lines", [](Scene &s) { three_cards(s, 2); }, 100},
@@ -374,6 +408,9 @@ const std::vector<Case> cases = {
     {"whips: one just before a dissolve", [](Scene &s) { whip_near_transition(s, s.dice.whole(4, 24)); }, 100, 2},
     {"whips: short transitions between streaked scenes", transitions_of_streaks, 100, 1},
     {"crowds: the longest flash", flash_over_crowd, 100},
+    {"crowds: any two flashes over any", any_flashes_over_crowd, 100},
+    {"crowds: a cut on a flash, to or from a still scene", crowd_and_still, 85},
+    {"crowds: a cut on a flash, to one in other colors", crowds_by_day_and_night, 85},
 };
 
 }  // namespace
