@@ -9,8 +9,6 @@ These are the answers that were chosen, for the owner to confirm.
 - **Is there a cut where a title card comes on at once over its bare ground, or goes off?** Yes. The
   rule for cards only speaks of lettering that replaces other lettering, but without this, cards with
   black between them would run together. So that black is a shot too, if it's longer than a flash.
-- **May a flash hide a cut between two very busy shots with nearly the same colors?** Yes, since the
-  frames can't settle it and rule 2 comes first. The other choice is more cuts on flashes.
 - **Is a shot of a few frames between a fade and a dissolve worth keeping?** It isn't always kept.
   If the dissolve's other picture is brighter, all three can come back as one fade. Keeping it means
   telling that pause from the stalls that movement causes in a real fade.
@@ -38,8 +36,8 @@ These are the answers that were chosen, for the owner to confirm.
 - A brief flash is a quarter of a second at most, unless the caller says otherwise. A real insert
   that short, between two parts of one shot, is taken for a flash too.
 - A flash may be of anything, dark or bright, and its frames belong to the shot around it.
-- In a very busy scene, the same colors after a flash count as the same picture. In any moving
-  scene, so does a part of the view that's still there, if the colors are near.
+- In any moving scene, a part of the view that's still there after a flash counts as the same
+  picture, if the colors are near.
 - A flash between two different pictures isn't covered by rule 2. It comes back as a shot of its
   own, with a cut on each side.
 - A picture that's seen only briefly, just before and just after another, is two flashes if it's

@@ -81,8 +81,16 @@ spec fn may_be_flash(frames: [Frame], before: Int, after: Int, longest: Int) -> 
   require 0 <= before < after < frames.size
 
   after - before - 1 <= longest
-    and are_alike(frames[before].picture, frames[after].picture)
+    and may_come_back(frames, before, after, longest)
     and any at in before + 1..=after { not is_calm(frames, at) }
+}
+
+spec fn may_come_back(frames: [Frame], before: Int, after: Int, longest: Int) -> Bool {
+  require 0 <= before < after < frames.size
+
+  are_alike(frames[before].picture, frames[after].picture)
+    or ((any at in max(before - longest, 0)..=before { frames[at].change >= 0.15 })
+      and any at in after + 1..min(after + longest + 1, frames.size) { frames[at].change >= 0.15 })
 }
 
 spec fn are_alike(a: Picture, b: Picture) -> Bool {
@@ -162,9 +170,7 @@ pub fn is_abrupt(frames: [Frame], at: Int) -> Bool {
 fn find_return(frames: [Frame], at: Int, longest: u8, repeats: u8) -> (Int, Int)? {
   require 0 <= at < frames.size
   claim if result is some((before, after)) { may_enclose(frames, before, at, after, longest) }
-  claim if result is some((before, after)) {
-    are_alike(frames[before].picture, frames[after].picture)
-  }
+  claim if result is some((before, after)) { may_come_back(frames, before, after, longest) }
 
   claim if result is some((before, _)) {
     every nearer in before + 1..at {
@@ -188,7 +194,11 @@ fn find_return(frames: [Frame], at: Int, longest: u8, repeats: u8) -> (Int, Int)
 
       drift = picture.difference(frames[before].picture, frames[after].picture)
       recolored = recoloring(frames[before], frames[after])
-      if drift >= max_drift and recolored >= max_recoloring { continue }
+      if drift >= max_drift
+          and recolored >= max_recoloring
+          and not is_restless_around(frames, before, after, longest) {
+        continue
+      }
 
       // The scene's own motion takes longer to measure, so it's left to the last.
       difference = max(drift, recolored)
@@ -208,7 +218,7 @@ fn find_return(frames: [Frame], at: Int, longest: u8, repeats: u8) -> (Int, Int)
 // told.
 pub fn comes_back(frames: [Frame], before: Int, after: Int, longest: u8, repeats: u8) -> Bool {
   require 0 <= before < after < frames.size
-  claim if result { are_alike(frames[before].picture, frames[after].picture) }
+  claim if result { may_come_back(frames, before, after, longest) }
 
   if cards.is_replaced(frames, before, after, repeats) { return false }
 
@@ -222,8 +232,16 @@ pub fn comes_back(frames: [Frame], before: Int, after: Int, longest: u8, repeats
   }
 
   // A scene that was moving goes on moving behind a flash, so it comes back less like itself.
-  (going_in, coming_out) = motion(frames, before, after, longest, repeats)
+  Motion { going_in, coming_out, recoloring: pace } =
+    motion(frames, before, after, longest, repeats)
   if drift < min(picture.large_difference + 2.0 * going_in, max_drift) { return true }
+
+  // A crowd may leave nothing where it was, so it's enough if its colors could have come this far.
+  // They don't keep going the same way, so that grows a little more slowly than the time.
+  pictures = F64(after - before) / F64(Int(repeats) + 1)
+  if recolored < pace * pictures.pow(0.86) and is_restless_around(frames, before, after, longest) {
+    return true
+  }
 
   // It may have moved too far for blocks to follow, and still have the same colors or patches.
   if going_in < least_motion or recolored >= max_recoloring { return false }
@@ -246,31 +264,75 @@ const restless_change = 0.15
 // No pan changes more of the colors than this, while part of the view stays.
 const max_recoloring = 0.35
 
-// How much the scene changes in a picture, going into a flash that lies between `before` and
-// `after`, and coming out of it. One change by itself may be a cut, so the first counts only as far
-// as another nearby bears it out.
-fn motion(frames: [Frame], before: Int, after: Int, longest: u8, repeats: u8) -> (F64, F64) {
+// Whether there's a restless change within `longest` frames of each side of a flash.
+fn is_restless_around(frames: [Frame], before: Int, after: Int, longest: u8) -> Bool {
+  require 0 <= before < after < frames.size
+
+  frames[max(before - longest, 0)..=before].any(frame => frame.change >= restless_change)
+    and frames[after + 1..min(after + longest + 1, frames.size)].any(
+      frame => frame.change >= restless_change
+    )
+}
+
+// How much a scene changes in a picture, on the way into a flash and out of it.
+data Motion {
+  // One change by itself may be a cut, so this counts only as far as another nearby bears it out.
+  going_in: F64,
+  coming_out: F64,
+  // How fast its colors change. This is 0 unless it keeps moving on both sides.
+  recoloring: F64,
+}
+
+// The motion around a flash that lies between `before` and `after`.
+fn motion(frames: [Frame], before: Int, after: Int, longest: u8, repeats: u8) -> Motion {
   require 0 <= before < after < frames.size
 
   earlier = changes_in_scene(frames, before, -1, longest, repeats)
   later = changes_in_scene(frames, after, 1, longest, repeats)
-  others = later + earlier[min(1, earlier.size)..]
-  (min(earlier.first() else frames[before].change, others.max() else 0.0), later.first() else 0.0)
+  others = (later + earlier[min(1, earlier.size)..]).map(change => change.shapes)
+  Motion {
+    going_in: min(earlier.first()?.shapes else frames[before].change, others.max() else 0.0),
+    coming_out: later.first()?.shapes else 0.0,
+    recoloring: if keeps_moving(earlier) and keeps_moving(later) {
+      (fastest_recoloring(earlier) + fastest_recoloring(later)) / 2.0
+    } else {
+      0.0
+    },
+  }
+}
+
+data Change { shapes: F64, colors: F64 }
+
+// Even a crowd has lulls, in which it's only half as restless.
+fn keeps_moving(changes: [Change]) -> Bool {
+  not changes.is_empty() and changes.all(change => change.shapes >= restless_change / 2.0)
+}
+
+fn fastest_recoloring(changes: [Change]) -> F64 {
+  changes.map(change => change.colors).max() else 0.0
 }
 
 // The changes over the next two pictures from `from`, in the direction of `step`. Frames with other
 // colors are passed over, as they're of another flash or another shot.
-fn changes_in_scene(frames: [Frame], from: Int, step: Step, longest: u8, repeats: u8) -> List<F64> {
+fn changes_in_scene(
+  frames: [Frame],
+  from: Int,
+  step: Step,
+  longest: u8,
+  repeats: u8,
+) -> List<Change> {
   require 0 <= from < frames.size
 
-  var changes = List<F64>(), last = from
+  var changes = List<Change>(), last = from
   stride = Int(repeats) + 1
   for distance in 1..Int(longest) / stride + 3 {
     next = from + distance * stride * step
     if not 0 <= next < frames.size or changes.size == 2 { break }
-    if recoloring(frames[last], frames[next]) >= picture.large_difference { continue }
+    recolored = recoloring(frames[last], frames[next])
+    if recolored >= picture.large_difference { continue }
 
-    changes.push(picture.difference(frames[last].picture, frames[next].picture))
+    shapes = picture.difference(frames[last].picture, frames[next].picture)
+    changes.push(Change { shapes, colors: recolored })
     last = next
   }
 
