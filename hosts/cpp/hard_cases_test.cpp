@@ -380,6 +380,28 @@ void crowds_by_day_and_night(Scene &scene) {
   cut_on_flash(scene, day, [&](int t) { return lit(night(t), 0.25f); });
 }
 
+// Flashes in dissolves
+
+// The dissolve starts at frame `start`, and `flash` is drawn over the frames from `from` up to `to`.
+void flash_in_dissolve(Scene &scene, const Camera &first, const Camera &second, int start, int length, int from, int to,
+                       const std::function<Image(Image)> &flash) {
+  Camera camera = [&](int t) {
+    Image image = lit(first(t), 1), next = lit(second(t), 1);
+    float share = std::clamp((t - start + 1.f) / (length + 1), 0.f, 1.f);
+    for (size_t i = 0; i < image.size(); i++) image[i] = mix(image[i], next[i], share);
+    return from <= t && t < to ? flash(image) : image;
+  };
+  scene.hold(camera, start + length);
+  scene.expect(Kind::dissolve, length);
+  scene.hold(camera, start);
+}
+
+void white_in_dissolve(Scene &scene) {
+  scene.grain = 0;
+  Camera first = scene.still(), second = scene.still();
+  flash_in_dissolve(scene, first, second, 48, 12, 52, 56, [](Image) { return white(0); });
+}
+
 const std::vector<Case> cases = {
     {"cards: three of one line", [](Scene &s) { three_cards(s, 1); }, 100},
     {"cards: three of two lines", [](Scene &s) { three_cards(s, 2); }, 100},
@@ -411,6 +433,7 @@ const std::vector<Case> cases = {
     {"crowds: any two flashes over any", any_flashes_over_crowd, 100},
     {"crowds: a cut on a flash, to or from a still scene", crowd_and_still, 85},
     {"crowds: a cut on a flash, to one in other colors", crowds_by_day_and_night, 85},
+    {"dissolves: four white frames in the middle", white_in_dissolve, 100},
 };
 
 }  // namespace
