@@ -402,6 +402,33 @@ void white_in_dissolve(Scene &scene) {
   flash_in_dissolve(scene, first, second, 48, 12, 52, 56, [](Image) { return white(0); });
 }
 
+// The flash may hide either end of the dissolve, but leaves two or more of its frames.
+void any_flash_in_dissolve(Scene &scene, const Camera &first, const Camera &second) {
+  Dice &dice = scene.dice;
+  int length = dice.chance(0.5f) ? dice.whole(6, 12) : dice.whole(13, 36), look = dice.whole(0, 3);
+  int count = dice.whole(1, std::min(length - 2, 6)), from = 20 + dice.whole(1 - count, length - 1);
+  flash_in_dissolve(scene, first, second, 20, length, from, from + count,
+                    [&](Image image) { return look < 2 ? white(0) : look == 2 ? black(0) : lit(image, 3); });
+}
+
+void flash_between_stills(Scene &scene) {
+  Camera first = scene.still(), second = scene.still();
+  any_flash_in_dissolve(scene, first, second);
+}
+
+void flash_between_walks(Scene &scene) {
+  Camera first = scene.walk(scene.dice.whole(-1, 1)), second = scene.walk(scene.dice.whole(-1, 1));
+  any_flash_in_dissolve(scene, first, second);
+}
+
+// The picture changes steadily on the way into the flash, as it would in a dissolve.
+void dimming_cut_on_flash(Scene &scene) {
+  Camera first = still_or_walk(scene), second = still_or_walk(scene);
+  scene.hold(first, 16), scene.light(first, scene.dice.whole(4, 16), 1, 0.6f);
+  cut_to(scene, white, scene.dice.whole(1, 6));
+  cut_to(scene, [&, dim = scene.dice.real(0.3f, 0.7f)](int t) { return lit(second(t), dim); }, 16);
+}
+
 const std::vector<Case> cases = {
     {"cards: three of one line", [](Scene &s) { three_cards(s, 1); }, 100},
     {"cards: three of two lines", [](Scene &s) { three_cards(s, 2); }, 100},
@@ -434,6 +461,9 @@ const std::vector<Case> cases = {
     {"crowds: a cut on a flash, to or from a still scene", crowd_and_still, 85},
     {"crowds: a cut on a flash, to one in other colors", crowds_by_day_and_night, 85},
     {"dissolves: four white frames in the middle", white_in_dissolve, 100},
+    {"dissolves: any flash, between stills", flash_between_stills, 100},
+    {"dissolves: any flash, between walks", flash_between_walks, 85, 3},
+    {"dissolves: a cut on a flash as the light dims isn't one", dimming_cut_on_flash, 90},
 };
 
 }  // namespace
