@@ -38,6 +38,8 @@ These are the answers that were chosen, for the owner to confirm.
 - A flash may be of anything, dark or bright, and its frames belong to the shot around it.
 - In any moving scene, a part of the view that's still there after a flash counts as the same
   picture, if the colors are near.
+- A flash in a dissolve leaves it as it would have been, even if it hides one end. One that hides
+  all of a dissolve is a flash between two different pictures.
 - A flash between two different pictures isn't covered by rule 2. It comes back as a shot of its
   own, with a cut on each side.
 - A picture that's seen only briefly, just before and just after another, is two flashes if it's

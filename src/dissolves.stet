@@ -1,8 +1,10 @@
 // Finds dissolves, by starting at a frame that's half of one picture and half of another, and
 // following the change outward.
 
+import ./colors
 import ./frame { Frame, Step }
 import ./lights
+import ./mixes
 import ./picture
 import ./thumbnail { Sketch, sketch_size }
 import ./whips
@@ -18,10 +20,10 @@ pub fn mark(edit frames: [Frame], at: Int, longest: u16, repeats: u8) {
 
   if frames[at].role == :dissolve or frames[at].is_relit or not is_usable(frames[at]) { return }
 
-  radius = find_radius(frames, at, longest, repeats) else return
+  (near_first, near_last) = find_middle(frames, at, longest, repeats) else return
 
   // The first gauge sees only the middle of the dissolve, and the second most of it.
-  var first = at - radius, last = at + radius
+  var first = near_first, last = near_last
   for _ in 0..2 {
     gauge = Gauge.new(frames[first..=last])
     first = find_end(frames, at, -1, gauge, longest)
@@ -29,21 +31,48 @@ pub fn mark(edit frames: [Frame], at: Int, longest: u16, repeats: u8) {
   }
 
   // Two distant pictures can fit by chance, but then no steady change leads from one to the other.
-  if last - first < radius { return }
+  if 2 * (last - first) < near_last - near_first { return }
 
   // A soft scene that slowly drifts can pass for a mix too, but it ends much as it began.
-  if picture.difference(frames[first].picture, frames[last].picture) < min_difference { return }
+  (from, to) = (frame.clear_of_flash(frames, first, -1), frame.clear_of_flash(frames, last, 1))
+  if picture.difference(frames[from].picture, frames[to].picture) < min_difference { return }
 
   if whips.explain_span(frames, first + 1, last, repeats) { return }
 
   // A light that changes while things move passes all of those tests.
-  if lights.is_gradual_change(frames[first..=last]) {
+  if lights.is_gradual_change(frames[from..=to]) {
     for inside in first + 1..last { frames[inside].is_relit = true }
     return
   }
 
   frame.mark_transition(edit frames, first + 1, last, :dissolve)
 }
+
+// Returns two frames around `at`, if it's a mix of them.
+fn find_middle(frames: [Frame], at: Int, longest: u16, repeats: u8) -> (Int, Int)? {
+  require 0 <= at < frames.size
+  claim if result is some((first, last)) { 0 <= first < at < last < frames.size }
+
+  if find_radius(frames, at, longest, repeats) is some(radius) { return (at - radius, at + radius) }
+
+  // A flash may hide every frame that has about half of each.
+  for step in [-1, 1] {
+    if not 0 <= at + step < frames.size or not frames[at + step].is_flash { continue }
+
+    far = past_flash(frames, at + step, step)
+    if not is_usable(frames[far]) { continue }
+
+    beyond = mixes.find_lead_in(frames, at, far, repeats, sure_lead_in) else continue
+    if picture.difference(frames[beyond].picture, frames[far].picture) >= picture.large_difference {
+      return (min(beyond, far), max(beyond, far))
+    }
+  }
+
+  none
+}
+
+// A scene that moves steadily behind a flash fits less well than this, unless it hardly changes.
+const sure_lead_in = 0.8
 
 // How much the pictures at the two ends of a dissolve have to differ.
 const min_difference = 0.36
@@ -85,11 +114,24 @@ const doubtful_fit = 0.7
 fn is_mixed(frames: [Frame], at: Int, radius: Size, fit: F64) -> Bool {
   require 0 <= at < frames.size
 
-  before = frames.get(at - radius) else return false
-  after = frames.get(at + radius) else return false
+  if radius > at or at + radius >= frames.size { return false }
+
+  before = frames[past_flash(frames, at - radius, -1)]
+  after = frames[past_flash(frames, at + radius, 1)]
   is_usable(before)
     and is_usable(after)
     and picture.is_blend(before.picture, frames[at].picture, after.picture, fit)
+}
+
+// Steps past a flash at `at`. What only passed for one in a very busy scene has that scene's
+// colors, and isn't stepped past, since more tries there would fit by chance.
+fn past_flash(frames: [Frame], at: Int, step: Step) -> Int {
+  require 0 <= at < frames.size
+  claim if step > 0 { at <= result < frames.size } else { 0 <= result <= at }
+
+  clear = frame.clear_of_flash(frames, at, step)
+  recolored = colors.distance(frames[at].picture.colors, frames[clear].picture.colors)
+  if recolored >= picture.large_difference { clear } else { at }
 }
 
 // The smear of a quick pan cancels detail as a mix does, and is vague enough to fit one by chance.
@@ -113,14 +155,21 @@ type Gauge { weights: [F64; sketch_size] }
 fn Gauge.new(span: [Frame]) -> Gauge {
   require span.size >= 3
 
-  steps = F64(span.size - 1)
+  // The dissolve may have ended behind a flash, so steps past one count only if there are no
+  // others.
+  seen = List.filled_by(span.size, at => at).filter(at => not span[at].is_flash)
+  all = List.filled_by(max(seen.size - 1, 0), step => (seen[step], seen[step + 1]))
+  single = all.filter(((from, to)) => to == from + 1)
+  steps = if single.is_empty() { all } else { single }
+  frame_count = F64(steps.sum(((from, to)) => to - from))
+
   var weights = [0.0; sketch_size], reading = 0.0
   for cell in 0..sketch_size {
     levels = span.map(frame => F64(frame.picture.sketch[cell]))
-    rate = (levels[span.size - 1] - levels[0]) / steps
+    rate = steps.sum(((from, to)) => levels[to] - levels[from]) / frame_count
     var jitter = 0.0
-    for at in 1..span.size {
-      jitter += (levels[at] - levels[at - 1] - rate).powi(2) / steps
+    for (from, to) in steps {
+      jitter += (levels[to] - levels[from] - rate * F64(to - from)).powi(2) / frame_count
     }
 
     // The additions keep any one part from counting for too much.
@@ -154,6 +203,7 @@ fn find_end(frames: [Frame], at: Int, step: Step, gauge: Gauge, longest: u16) ->
   claim if step > 0 { at < result < frames.size } else { 0 <= result < at }
 
   var end = at + step, best = -F64.infinity()
+  var hidden = 0, last_reading = F64(step) * gauge.read(frames[at])
   for distance in 1..=Int(longest) + 1 {
     next = at + distance * step
     if not 0 <= next < frames.size { break }
@@ -164,10 +214,18 @@ fn find_end(frames: [Frame], at: Int, step: Step, gauge: Gauge, longest: u16) ->
       return if end == next - step { next } else { end }
     }
 
-    if frames[next].is_flash { continue }
+    if frames[next].is_flash {
+      hidden += 1
+      continue
+    }
 
-    lead = F64(step) * gauge.read(frames[next]) - least_rate * F64(distance)
-    if lead > best { (end, best) = (next, lead) }
+    // It went on at its usual rate behind a flash, so it may have ended with some frames to spare.
+    reading = F64(step) * gauge.read(frames[next])
+    spare = (F64(hidden + 1) - (reading - last_reading)).round().to_int_clamped(0, hidden)
+    (hidden, last_reading) = (0, reading)
+
+    lead = reading - least_rate * F64(distance - spare)
+    if lead > best { (end, best) = (next - spare * step, lead) }
     if lead < best - max_setback { break }
   }
 

@@ -78,20 +78,12 @@ fn find_from_blank(
 
   // A flash that whites out the picture and dies away has the shape of a fade. But blank frames
   // that hide only a picture which had already faded may be the fade's own bottom.
-  hides_whole = contrast_behind_flash(frames, at, -step) > 0.8 * ramp[top].contrast
+  behind = frames[frame.clear_of_flash(frames, at, -step)].picture.tone
+  hides_whole = behind.contrast > 0.8 * ramp[top].contrast
   flash_count =
     frames[start..end].count(frame => frame.is_flash and (hides_whole or not is_blank(frame)))
   lit_count = frames[start..end].count(frame => not (frame.is_flash or is_blank(frame)))
   if lit_count <= flash_count { none } else { (start, end) }
-}
-
-// The contrast of the nearest frame that isn't a flash, from `at` on in the direction of `step`.
-fn contrast_behind_flash(frames: [Frame], at: Int, step: Step) -> F64 {
-  require 0 <= at < frames.size
-
-  var clear = at
-  while frames[clear].is_flash and 0 <= clear + step < frames.size { clear += step }
-  frames[clear].picture.tone.contrast
 }
 
 // Returns the start and end of a fade whose faintest frame is at `at`, if that isn't blank, but one

@@ -3,6 +3,7 @@
 import ./cards
 import ./colors
 import ./frame { Frame, Step }
+import ./mixes
 import ./patches
 import ./picture { Picture }
 import ./stillness { is_calm }
@@ -89,6 +90,7 @@ spec fn may_come_back(frames: [Frame], before: Int, after: Int, longest: Int) ->
   require 0 <= before < after < frames.size
 
   are_alike(frames[before].picture, frames[after].picture)
+    or mixes.has_mixed_side(frames, before, after)
     or ((any at in max(before - longest, 0)..=before { frames[at].change >= 0.15 })
       and any at in after + 1..min(after + longest + 1, frames.size) { frames[at].change >= 0.15 })
 }
@@ -194,15 +196,14 @@ fn find_return(frames: [Frame], at: Int, longest: u8, repeats: u8) -> (Int, Int)
 
       drift = picture.difference(frames[before].picture, frames[after].picture)
       recolored = recoloring(frames[before], frames[after])
-      if drift >= max_drift
-          and recolored >= max_recoloring
-          and not is_restless_around(frames, before, after, longest) {
-        continue
-      }
+      between = frames[min(at, after - 1)]
+
+      // Most pairs are either side of a plain cut, and their colors are enough to show that.
+      flashed = min(recoloring(frames[before], between), recoloring(between, frames[after]))
+      if drift >= max_drift and recolored >= max(max_recoloring, flashed) { continue }
 
       // The scene's own motion takes longer to measure, so it's left to the last.
       difference = max(drift, recolored)
-      between = frames[min(at, after - 1)]
       if difference < least
           and stands_out(frames[before], between, frames[after], difference)
           and comes_back(frames, before, after, longest, repeats) {
@@ -230,6 +231,8 @@ pub fn comes_back(frames: [Frame], before: Int, after: Int, longest: u8, repeats
   if drift < max_drift and not last.tone.is_blank() and picture.have_same_shapes(last, next) {
     return true
   }
+
+  if mixes.goes_on(frames, before, after, repeats) { return true }
 
   // A scene that was moving goes on moving behind a flash, so it comes back less like itself.
   Motion { going_in, coming_out, recoloring: pace } =

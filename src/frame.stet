@@ -54,6 +54,16 @@ pub fn touches_flash(frames: [Frame], at: Int) -> Bool {
   frames[at].is_flash or (at > 0 and frames[at - 1].is_flash)
 }
 
+// The nearest frame that isn't a flash, from `at` on in the direction of `step`.
+pub fn clear_of_flash(frames: [Frame], at: Int, step: Step) -> Int {
+  require 0 <= at < frames.size
+  claim if step > 0 { at <= result < frames.size } else { 0 <= result <= at }
+
+  var clear = at
+  while frames[clear].is_flash and 0 <= clear + step < frames.size { clear += step }
+  clear
+}
+
 // `after` has the same frames as `before`, however they've been judged.
 pub spec fn is_same_film(before: [Frame], after: [Frame]) -> Bool {
   after.size == before.size and every at in 0..after.size {

@@ -157,6 +157,17 @@ pub fn overlap(a: Picture, b: Picture) -> F64 {
   F64(math.dot(a.details, b.details)) / F64(thumbnail.area) / (a.energy * b.energy + 0.0001).sqrt()
 }
 
+// If `middle` is `from` with some of `to` mixed in, returns the share of that. What's new in each
+// of those two has to overlap by `min_fit`. More or less of `from` isn't new, since a light does
+// that.
+pub fn share_mixed_in(from: Picture, middle: Picture, to: Picture, min_fit: F64) -> F64? {
+  (in_middle, in_to) = (overlap(from, middle), overlap(from, to))
+  (new_in_middle, new_in_to) = (1.0 - in_middle * in_middle, 1.0 - in_to * in_to)
+  shared = overlap(middle, to) - in_middle * in_to
+  if not shared > min_fit * (new_in_middle * new_in_to).sqrt() { return none }
+  shared / new_in_to * (middle.energy / to.energy).sqrt()
+}
+
 // Whether the camera swung by an eighth of the picture or more between two frames.
 pub fn is_quick_pan(a: Picture, b: Picture) -> Bool {
   fit = blocks.compare(a.texture, b.texture)

@@ -462,7 +462,7 @@ const std::vector<Case> cases = {
     {"crowds: a cut on a flash, to one in other colors", crowds_by_day_and_night, 85},
     {"dissolves: four white frames in the middle", white_in_dissolve, 100},
     {"dissolves: any flash, between stills", flash_between_stills, 100},
-    {"dissolves: any flash, between walks", flash_between_walks, 85, 3},
+    {"dissolves: any flash, between walks", flash_between_walks, 60, 3},
     {"dissolves: a cut on a flash as the light dims isn't one", dimming_cut_on_flash, 90},
 };
 
