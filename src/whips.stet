@@ -4,6 +4,7 @@
 
 import ./colors
 import ./frame { Frame, Step }
+import ./picture
 import ./slopes { Way, way_count }
 import ./thumbnail { Sketch, sketch_size }
 
@@ -79,9 +80,8 @@ fn distance(a: [F64; 3], a_scale: F64, b: [F64; 3], b_scale: F64) -> F64 {
 const max_pictures = 12
 
 // Each of its frames is this many times more streaked than the scene, which may itself be streaked
-// the other way. One of them has to look streaked by itself too.
+// the other way.
 const min_added_streaks = 2.25
-const min_streakiness = 2.5
 
 // Whether the frame at `at` is in a brief passage that's streaked one way.
 fn is_smeared(frames: [Frame], at: Int, repeats: u8) -> Bool {
@@ -91,15 +91,25 @@ fn is_smeared(frames: [Frame], at: Int, repeats: u8) -> Bool {
   for way in 0..way_count {
     before = find_sharp(frames, at, -1, way, longest) else continue
     after = find_sharp(frames, at, 1, way, longest) else continue
-    if after - before <= longest
-        and frames[before + 1..after].any(
-          frame => frame.picture.slopes.streakiness(way) >= min_streakiness
-        ) {
-      return true
-    }
+    if after - before <= longest and is_streaked(frames[before + 1..after], way) { return true }
   }
 
   false
+}
+
+// A passage has to look streaked by itself too. A soft scene's streaks are faint, and so are those
+// of a shaky camera, so faint ones count only if the view changes as well.
+const clear_streakiness = 2.5
+const faint_streakiness = 1.5
+
+fn is_streaked(passage: [Frame], way: Way) -> Bool {
+  require not passage.is_empty()
+
+  most = passage.map(frame => frame.picture.slopes.streakiness(way)).max() else never
+  most >= clear_streakiness
+    or (most >= faint_streakiness
+      and picture.difference(passage[0].picture, passage[passage.size - 1].picture)
+        >= picture.large_difference)
 }
 
 // Finds the nearest frame, in the direction of `step`, that lacks the streaks of the one at `at`.
