@@ -137,16 +137,22 @@ class Scene {
   // Notes a real transition, which is the last `count` frames that were shown.
   void expect(Kind kind, int count) { expected_.push_back({kind, size_ - count, size_, std::nullopt}); }
 
+  // Notes that no frame from `start` up to `end` may represent a shot.
+  void rule_out(int start, int end) { unfit_ = {start, end}; }
+
   // Whether just the real transitions were found, with each end at most `slack` frames out.
   bool is_divided_rightly(int slack) {
     keep(finder_.finish());
     auto is_near = [&](const Segment &a, const Segment &b) {
       return a.kind == b.kind && std::abs(a.start - b.start) <= slack && std::abs(a.end - b.end) <= slack;
     };
-    return std::equal(found_.begin(), found_.end(), expected_.begin(), expected_.end(), is_near);
+    return !unfit_choice_ && std::equal(found_.begin(), found_.end(), expected_.begin(), expected_.end(), is_near);
   }
 
-  std::string report() const { return "found" + list(found_) + " but expected" + list(expected_); }
+  std::string report() const {
+    if (unfit_choice_) return "chose frame " + std::to_string(*unfit_choice_);
+    return "found" + list(found_) + " but expected" + list(expected_);
+  }
 
  private:
   static std::string list(const std::vector<Segment> &segments) {
@@ -178,12 +184,16 @@ class Scene {
   void keep(const std::vector<Segment> &segments) {
     for (const Segment &segment : segments) {
       if (segment.kind != Kind::shot) found_.push_back(segment);
+      auto chosen = segment.representative;
+      if (chosen && unfit_.start <= *chosen && *chosen < unfit_.end) unfit_choice_ = chosen;
     }
   }
 
   shots::Finder finder_{shots::settings_for(width, height, 24)};
   int size_ = 0;
   std::vector<Segment> found_, expected_;
+  Span unfit_{};
+  std::optional<int64_t> unfit_choice_;
 };
 
 struct Case {

@@ -429,6 +429,32 @@ void dimming_cut_on_flash(Scene &scene) {
   cut_to(scene, [&, dim = scene.dice.real(0.3f, 0.7f)](int t) { return lit(second(t), dim); }, 16);
 }
 
+// Representatives
+
+// The mean of a picture and of its copies up to `pixels` - 1 further across or down.
+Image blurred(const Scenery &scenery, int pixels, bool is_down = false) {
+  Image image = view(scenery, 0, 0);
+  for (int k = 1; k < pixels; k++) {
+    Image moved = view(scenery, k * !is_down, k * is_down);
+    for (size_t i = 0; i < image.size(); i++) image[i] = mix(image[i], moved[i], 1.f / (k + 1));
+  }
+  return image;
+}
+
+// The picture blurs within two frames, and dims within six.
+void blur_and_dim(Scene &scene, const Scenery &scenery, int pixels, bool is_down, float dim, int count) {
+  scene.rule_out(scene.size(), scene.size() + count);
+  Camera half = fixed(blurred(scenery, (pixels + 1) / 2, is_down)), full = fixed(blurred(scenery, pixels, is_down));
+  for (int k = 1; k <= count; k++) scene.hold(k == 1 ? half : full, 1, 1 + (dim - 1) * std::min(k, 6) / 6);
+}
+
+void dim_ending(Scene &scene) {
+  scene.grain = 8;
+  Scenery scenery = scene.scenery();
+  scene.hold(fixed(view(scenery, 0, 0)), 52);
+  blur_and_dim(scene, scenery, 4, false, 0.15f, 44);
+}
+
 const std::vector<Case> cases = {
     {"cards: three of one line", [](Scene &s) { three_cards(s, 1); }, 100},
     {"cards: three of two lines", [](Scene &s) { three_cards(s, 2); }, 100},
@@ -464,6 +490,7 @@ const std::vector<Case> cases = {
     {"dissolves: any flash, between stills", flash_between_stills, 100},
     {"dissolves: any flash, between walks", flash_between_walks, 60, 3},
     {"dissolves: a cut on a flash as the light dims isn't one", dimming_cut_on_flash, 90},
+    {"representatives: a grainy shot that ends dim and blurred", dim_ending, 100},
 };
 
 }  // namespace
