@@ -455,6 +455,26 @@ void dim_ending(Scene &scene) {
   blur_and_dim(scene, scenery, 4, false, 0.15f, 44);
 }
 
+// The blurred part may be no dimmer, and may have more grain, as it does when a camera raises its gain.
+void any_blurred_part(Scene &scene) {
+  Dice &dice = scene.dice;
+  Scenery scenery = scene.scenery();
+  Camera sharp = fixed(view(scenery, 0, 0));
+  float heavy = dice.real(0, 16), light = dice.chance(0.5f) ? heavy : dice.real(0, heavy);
+  scene.grain = light, scene.hold(sharp, 40);
+  scene.grain = heavy;
+  blur_and_dim(scene, scenery, dice.whole(3, 6), dice.chance(0.5f), dice.chance(0.2f) ? 1 : dice.real(0.15f, 0.6f), 36);
+}
+
+// Only one frame is in focus, and the others may be a little brighter.
+void one_sharp_frame(Scene &scene) {
+  scene.grain = scene.dice.real(0, 8);
+  Scenery scenery = scene.scenery();
+  Camera soft = fixed(blurred(scenery, scene.dice.whole(3, 4), scene.dice.chance(0.5f)));
+  scene.hold(soft, 12), scene.hold(fixed(view(scenery, 0, 0)), 1, scene.dice.real(0.95f, 1)), scene.hold(soft, 35);
+  scene.rule_out(13, 48);
+}
+
 const std::vector<Case> cases = {
     {"cards: three of one line", [](Scene &s) { three_cards(s, 1); }, 100},
     {"cards: three of two lines", [](Scene &s) { three_cards(s, 2); }, 100},
@@ -491,6 +511,8 @@ const std::vector<Case> cases = {
     {"dissolves: any flash, between walks", flash_between_walks, 60, 3},
     {"dissolves: a cut on a flash as the light dims isn't one", dimming_cut_on_flash, 90},
     {"representatives: a grainy shot that ends dim and blurred", dim_ending, 100},
+    {"representatives: any blurred part, with any grain", any_blurred_part, 100},
+    {"representatives: the one sharp frame of a grainy shot", one_sharp_frame, 100},
 };
 
 }  // namespace
