@@ -65,7 +65,8 @@ These are the answers that were chosen, for the owner to confirm.
 - Up to three seconds of black next to a fade belongs to the fade, so a fade out, a pause and a fade
   in are one transition. Any other black is a shot.
 - Transitions that touch are returned as one, which is a fade if any part of it is.
-- The representative is the sharpest of the frames whose colors are nearest to the shot's mean. It's
+- The representative is the sharpest of the frames whose colors are nearest to the shot's mean. Grain
+  isn't sharpness, and a frame that's much dimmer than most of its shot counts as less sharp. It's
   never among the shot's first or last 12 frames, or its outer quarters if those are shorter. It's
   a flash only if every frame that's left is one.
 - Shapes in the top 15% and the bottom 23% of a frame are ignored, since logos and subtitles go

@@ -69,6 +69,8 @@ fn find_from_blank(
   if cards.is_rolling_in(frames[at + top / 2 * step], frames[at + top * step]) { return none }
   if ramp[top].contrast <= 2.0 * ramp[0].contrast { return none }
 
+  if stays_dim(frames, at, -step, ramp[top], longest_flash) { return none }
+
   level = ramp[0].mean
   if is_back_soon(frames, at + top * step, top, -step, level, longest_flash, repeats) {
     return none
@@ -84,6 +86,23 @@ fn find_from_blank(
     frames[start..end].count(frame => frame.is_flash and (hides_whole or not is_blank(frame)))
   lit_count = frames[start..end].count(frame => not (frame.is_flash or is_blank(frame)))
   if lit_count <= flash_count { none } else { (start, end) }
+}
+
+// A soft picture under a dim light can be blank too. Returns whether the one at `at` stays as it is
+// for longer than a flash, in the direction of `step`, with too much left of `whole` to have faded.
+fn stays_dim(frames: [Frame], at: Int, step: Step, whole: Tone, longest_flash: u8) -> Bool {
+  require 0 <= at < frames.size
+
+  dim = frames[at].picture
+  for distance in 1..=Int(longest_flash) + 1 {
+    next = (frames.get(at + distance * step) else return false).picture
+    if next.tone.contrast <= max_faded_share * whole.contrast
+        or (next.tone.mean - dim.tone.mean).abs() > 0.02 * (whole.mean - dim.tone.mean).abs() {
+      return false
+    }
+  }
+
+  true
 }
 
 // Returns the start and end of a fade whose faintest frame is at `at`, if that isn't blank, but one

@@ -33,7 +33,12 @@ pub fn Frame.is_like_last(self) -> Bool {
 pub type Step = Int where it == 1 or it == -1
 
 pub fn Frame.candidate(self) -> Candidate {
-  Candidate { colors: @picture.colors, sharpness: @picture.sharpness, is_flash: @is_flash }
+  Candidate {
+    colors: @picture.colors,
+    sharpness: @picture.sharpness,
+    brightness: @picture.tone.mean,
+    is_flash: @is_flash,
+  }
 }
 
 pub spec fn verdicts_on(frames: [Frame]) -> [Verdict] {

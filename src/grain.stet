@@ -1,4 +1,7 @@
 // Measures grain, which is the part of a picture that has nothing to do with the pixels around it.
+// It shows in the twist of two by two pixels, which is the difference between their two diagonals.
+// That's 0 on a slope or a straight edge, and its mean square is four times the variance of any
+// grain.
 
 import ./margins { Margins }
 import ./texture { Plane }
@@ -18,7 +21,6 @@ pub simd fn variance(light: Plane, margins: Margins) -> F64 {
     var sums = [F32(0); width], counts = [F32(0); width]
     for y in margins.top + 1..height - margins.bottom {
       for x in 1..width {
-        // This is 0 on a slope or a straight edge, and its mean is the variance of any grain.
         at = y * width + x
         twist = light[at] - light[at - 1] - light[at - width] + light[at - width - 1]
         share = twist * twist / 4.0
@@ -33,4 +35,35 @@ pub simd fn variance(light: Plane, margins: Margins) -> F64 {
   }
 
   F64(min(estimate, max_variance))
+}
+
+// How many of a frame's twists in green have each size, up to the largest that grain could make.
+pub type Twists { counts: [F64; 64] }
+
+pub fn Twists.new() -> Twists { Twists { counts: [0.0; 64] } }
+
+// Counts those between two rows of pixels.
+pub fn Twists.count(edit self, row: [u8], above: [u8]) {
+  require row.size == above.size
+
+  for at in 4..row.size by 3 {
+    size = (Int(row[at]) - Int(row[at - 3]) - Int(above[at]) + Int(above[at - 3])).abs()
+    if size < @counts.size { @counts[size] += 1.0 }
+  }
+}
+
+// The variance of the grain in one color. Each round leaves out more of the corners.
+pub fn Twists.grain(self) -> F64 {
+  var estimate = F64.infinity()
+  for _ in 0..6 {
+    var sum = 0.0, total = 1.0
+    for size, count in @counts {
+      share = F64(size * size) / 4.0
+      if share <= F64(max_spread) * estimate { (sum, total) = (sum + count * share, total + count) }
+    }
+
+    estimate = sum / total
+  }
+
+  estimate
 }

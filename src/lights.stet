@@ -14,12 +14,18 @@ fn is_partly_dimmed(darker: Tone, brighter: Tone) -> Bool {
     and darker.contrast > max_faded_share * brighter.contrast
 }
 
+// Grain hides a dim picture's patches, but if nothing has moved, the whole of it still fits this
+// well.
+const min_overlap = 0.6
+
 // Whether the light changes part of the way during `span`, and the scene doesn't.
 pub fn is_gradual_change(span: [Frame]) -> Bool {
   pictures = span.filter(frame => not frame.is_flash).map(frame => frame.picture)
   darkest = pictures.find_min_by(picture => picture.tone.mean) else return false
   brightest = pictures.find_max_by(picture => picture.tone.mean) else return false
   if not is_partly_dimmed(pictures[darkest].tone, pictures[brightest].tone) { return false }
+
+  if picture.overlap(pictures[0], pictures[pictures.size - 1]) > min_overlap { return true }
 
   rise = if darkest < brightest {
     copy pictures[darkest..=brightest]

@@ -20,7 +20,6 @@ pub data Picture {
   details: Box<Plane>,
   // The mean square of `details`.
   energy: F64,
-  // This is in proportion to the brightness, or more light would pass for better focus.
   sharpness: F64,
   slopes: Slopes,
   tone: Tone,
@@ -43,7 +42,7 @@ pub fn Picture.of(raster: Raster) -> Picture {
     sketch: Box.of(thumbnail.sketch(small)),
     details: Box.of(details),
     energy: texture.energy(details),
-    sharpness: raster.sharpness(margins) / (tone.mean + 1.0).powi(2),
+    sharpness: raster.sharpness(margins),
     slopes: Slopes.of(light, margins, graininess),
     tone,
     card: Card.of(raster, light, margins, tone),

@@ -1,5 +1,6 @@
 // Shrinks a frame of any size to one fixed size, so that every threshold has one meaning.
 
+import ./grain { Twists }
 import ./margins { Margins }
 import ./texture
 
@@ -25,23 +26,27 @@ pub fn Raster.row(self, y: Int) -> [u8] {
 
 // The mean square of the steps between neighboring pixels, which any blur lowers. It's measured
 // before the frame is shrunk, since that hides a slight one, but only between the margins, or the
-// frame with the most lettering would be the sharpest.
+// frame with the most lettering would be the sharpest. Grain's share is left out, so it may be a
+// little under 0.
 pub simd fn Raster.sharpness(self, margins: Margins) -> F64 {
   top = share(margins.top, height, @height).0
   bottom = share(height - 1 - margins.bottom, height, @height).1
   left = share(margins.clear_side(), width, @width).0
   right = share(width - 1 - margins.clear_side(), width, @width).1
 
-  var sum = 0.0
+  var sum = 0.0, twists = Twists.new()
   for y in top..bottom {
     row = @row(y)[3 * left..3 * right]
     sum += F64(squared_steps(row[3..], row[..row.size - 3]))
     if y > top {
-      sum += F64(squared_steps(row, @row(y - 1)[3 * left..3 * right]))
+      above = @row(y - 1)[3 * left..3 * right]
+      sum += F64(squared_steps(row, above))
+      twists.count(row, above)
     }
   }
 
-  sum / (F64(right - left) * F64(bottom - top))
+  // Grain adds twice its variance to each step, across and down, in each of three colors.
+  sum / (F64(right - left) * F64(bottom - top)) - 12.0 * twists.grain()
 }
 
 inline fn squared_steps(one: [u8], other: [u8]) -> u64 {

@@ -1,4 +1,4 @@
-const any_frame = Candidate { colors: [0; 64], sharpness: 0.0, is_flash: false }
+const any_frame = Candidate { colors: [0; 64], sharpness: 0.0, brightness: 0.0, is_flash: false }
 
 fn divide(roles: [Role]) -> List<Segment> {
   var timeline = Timeline.new(), segments = List<Segment>()

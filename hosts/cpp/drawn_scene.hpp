@@ -150,8 +150,8 @@ class Scene {
   }
 
   std::string report() const {
-    if (unfit_choice_) return "chose frame " + std::to_string(*unfit_choice_);
-    return "found" + list(found_) + " but expected" + list(expected_);
+    std::string choice = unfit_choice_ ? " and chose frame " + std::to_string(*unfit_choice_) : "";
+    return "found" + list(found_) + " but expected" + list(expected_) + choice;
   }
 
  private:
