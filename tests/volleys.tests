@@ -127,3 +127,19 @@ test "a picture takes a shot over in turns, even if it changes during one of the
   changing = dim(2) + hold(lit(Scene.new(2, cool).view(), 40), 2) + dim(1)
   expect transitions(bright(12) + changing + bright(2) + dim(12)) == "cut 12"
 }
+
+test "a darker flash makes no cut in a brief shot, though another flash and a cut came just before" {
+  (shot, dark) = (dim(1), lit(Scene.new(4, footage.green).view(), 30))
+  last = Scene.new(3, [170, 60, 170]).still(24)
+  film = other(24) + shot + [flat(white)] + shot + [dark] + shot + last
+  expect transitions(film) == "cut 24, cut 29"
+}
+
+test "a darker flash after any other makes no cut, however brief the shot's turns are" {
+  (shot, length) = (dim(each(1, 2)), each(1, 2))
+  first = hold(image_of(each(Look.all)), length)
+  dark = hold(lit(Scene.new(4, footage.green).view(), 30), length)
+  brief = shot + first + shot + dark + shot
+  expect transitions(other(12) + brief + Scene.new(3, [170, 60, 170]).still(12))
+    == "cut 12, cut {12 + brief.size}"
+}
