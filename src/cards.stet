@@ -54,8 +54,8 @@ const max_recoloring = 0.1
 // a fade does, but halfway through a fade it's all there already, and is only dimmer.
 pub fn is_rolling_in(halfway: Frame, whole: Frame) -> Bool {
   last = whole.picture.card else return false
-  if colors.distance(halfway.picture.colors, whole.picture.colors) > max_recoloring { return false }
   if not whole.picture.is_marked_card() { return false }
+  if colors.distance(halfway.picture.colors, whole.picture.colors) > max_recoloring { return false }
   if not last.has_lettering() { return true }
 
   if halfway.picture.card is some(first) {

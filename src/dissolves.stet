@@ -161,15 +161,17 @@ fn Gauge.new(span: [Frame]) -> Gauge {
   all = List.filled_by(max(seen.size - 1, 0), step => (seen[step], seen[step + 1]))
   single = all.filter(((from, to)) => to == from + 1)
   steps = if single.is_empty() { all } else { single }
-  frame_count = F64(steps.sum(((from, to)) => to - from))
+  frame_count = steps.sum(((from, to)) => F64(to) - F64(from))
 
   var weights = [0.0; sketch_size], reading = 0.0
+  if steps.is_empty() { return Gauge { weights } }
+
   for cell in 0..sketch_size {
     levels = span.map(frame => F64(frame.picture.sketch[cell]))
     rate = steps.sum(((from, to)) => levels[to] - levels[from]) / frame_count
     var jitter = 0.0
     for (from, to) in steps {
-      jitter += (levels[to] - levels[from] - rate * F64(to - from)).powi(2) / frame_count
+      jitter += (levels[to] - levels[from] - rate * (F64(to) - F64(from))).powi(2) / frame_count
     }
 
     // The additions keep any one part from counting for too much.

@@ -65,7 +65,12 @@ pub fn clear_of_flash(frames: [Frame], at: Int, step: Step) -> Int {
   claim if step > 0 { at <= result < frames.size } else { 0 <= result <= at }
 
   var clear = at
-  while frames[clear].is_flash and 0 <= clear + step < frames.size { clear += step }
+  while frames[clear].is_flash and 0 <= clear + step < frames.size {
+    decreases if step > 0 { frames.size - clear } else { clear }
+
+    clear += step
+  }
+
   clear
 }
 

@@ -2,7 +2,7 @@
 
 import ./margins { Margins, max_black }
 import ./texture { Plane }
-import ./thumbnail { Raster }
+import ./thumbnail { Raster, Side }
 import ./tone { Tone }
 
 // The frame is divided into this many cells, so that a letter can be 5 by 7 of them.
@@ -62,7 +62,9 @@ pub fn Card.of(raster: Raster, light: Plane, margins: Margins, tone: Tone) -> Ca
 
 // The first and the end of the cells along one side that are clear of its margins, which are in a
 // thumbnail's pixels. The last is left out, since each cell takes in the next.
-fn cells_inside(before: Int, after: Int, pixels: Int, cells: Int) -> (Int, Int) {
+fn cells_inside(before: Int, after: Int, pixels: Side, cells: Side) -> (Int, Int) {
+  require 0 <= before <= pixels, 0 <= after <= pixels
+
   ((before * cells).ceil_div(pixels), (pixels - after) * cells / pixels - 1)
 }
 
@@ -102,9 +104,11 @@ fn plain_ground(light: Plane, margins: Margins) -> F64? {
 // Half a cell's move changes a level by less than this share of the lettering's strength.
 const ink_percent = 45
 
-fn is_ink(level: Int, strength: u8) -> Bool { 100 * level > ink_percent * Int(strength) }
+fn is_ink(level: i16, strength: u8) -> Bool { 100 * Int(level) > ink_percent * Int(strength) }
 
 fn inked_cells(levels: [u8], y: Int, strength: u8) -> List<Cell> {
+  require levels.size == width * height, 0 <= y < height
+
   var cells = List<Cell>()
   for x in 0..width {
     level = levels[y * width + x]
@@ -115,19 +119,19 @@ fn inked_cells(levels: [u8], y: Int, strength: u8) -> List<Cell> {
 }
 
 // Marks that are wider than this on average aren't letters.
-const max_stroke = 12
+const max_stroke = 12.0
 
 fn are_strokes(rows: [List<Cell>]) -> Bool {
-  var cells = 0, strokes = 0
+  var cells = 0.0, strokes = 0.0
   for row in rows {
     for at, cell in row {
-      cells += 1
-      if at == 0 or row[at - 1].x < cell.x - 1 { strokes += 1 }
+      cells += 1.0
+      if at == 0 or row[at - 1].x < cell.x - 1 { strokes += 1.0 }
     }
   }
 
   // The tops of a line's letters may run together, when that's all that's in view.
-  cells <= max_stroke * strokes + width
+  cells <= max_stroke * strokes + F64(width)
 }
 
 // A speck has fewer cells than this, and three letters have more.
@@ -151,7 +155,7 @@ fn Card.is_found_in(self, other: Card) -> Bool {
     for along in [distance, -distance] {
       // A print weaves a little the other way too.
       for aside in [0, -1, 1] {
-        if @fits(other, aside, along) or @fits(other, along, aside) { return true }
+        if @fits(other, i8(aside), i8(along)) or @fits(other, i8(along), i8(aside)) { return true }
       }
     }
   }
@@ -169,7 +173,7 @@ const side_cells = 4
 const min_lost = 4
 
 // Whether the lettering is all in `other` after a move, which may take most of it out of view.
-fn Card.fits(self, other: Card, across: Int, down: Int) -> Bool {
+fn Card.fits(self, other: Card, across: i8, down: i8) -> Bool {
   if not @has_lettering() { return false }
 
   var seen = 0, lost = 0
@@ -178,7 +182,7 @@ fn Card.fits(self, other: Card, across: Int, down: Int) -> Bool {
     if not (side_cells <= x < width - side_cells and other.top <= y < other.bottom) { continue }
 
     seen += 1
-    if is_ink(Int(cell.level) - Int(other.levels.get(y * width + x) else 0), @strength) {
+    if is_ink(i16(cell.level) - i16(other.levels.get(y * width + x) else 0), @strength) {
       lost += 1
     }
 
