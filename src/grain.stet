@@ -42,11 +42,11 @@ pub type Twists { counts: [F64; 64] }
 
 pub fn Twists.new() -> Twists { Twists { counts: [0.0; 64] } }
 
-// Counts those between two rows of pixels.
+// Counts those between two rows of pixels, using each pixel once.
 pub fn Twists.count(edit self, row: [u8], above: [u8]) {
   require row.size == above.size
 
-  for at in 4..row.size by 3 {
+  for at in 4..row.size by 6 {
     size = (Int(row[at]) - Int(row[at - 3]) - Int(above[at]) + Int(above[at - 3])).abs()
     if size < @counts.size { @counts[size] += 1.0 }
   }

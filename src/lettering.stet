@@ -35,7 +35,8 @@ pub fn Card.of(raster: Raster, light: Plane, margins: Margins, tone: Tone) -> Ca
 
   // A black ground is taken for bars wherever there's no lettering.
   least = Margins.least()
-  ground = try (plain_ground(light, margins) else plain_ground(light, least))
+  ground = plain_ground(light, margins)
+    else try (if margins == least { none } else { plain_ground(light, least) })
   view = if ground <= F64(max_black) { least } else { margins }
   (top, bottom) = cells_inside(view.top, view.bottom, thumbnail.height, height)
   (left, right) = cells_inside(view.clear_side(), view.clear_side(), thumbnail.width, width)

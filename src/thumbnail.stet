@@ -34,6 +34,8 @@ pub simd fn Raster.sharpness(self, margins: Margins) -> F64 {
   left = share(margins.clear_side(), width, @width).0
   right = share(width - 1 - margins.clear_side(), width, @width).1
 
+  // A large frame's grain can be measured from some of its rows.
+  row_spacing = 1 + Int(@height) / 100
   var sum = 0.0, twists = Twists.new()
   for y in top..bottom {
     row = @row(y)[3 * left..3 * right]
@@ -41,7 +43,7 @@ pub simd fn Raster.sharpness(self, margins: Margins) -> F64 {
     if y > top {
       above = @row(y - 1)[3 * left..3 * right]
       sum += F64(squared_steps(row, above))
-      twists.count(row, above)
+      if y % row_spacing == 0 { twists.count(row, above) }
     }
   }
 
