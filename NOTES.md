@@ -1,20 +1,11 @@
 # Notes
 
 ## Open questions
-These are the answers that were chosen, for the owner to confirm.
+This is the answer that was chosen, for the owner to confirm.
 
-- **How much darker does a second take of one view have to be, for a dissolve or a cut to it to be a
-  light?** Under 85% of the brightness, since movement alone changes it nearly that much. Between
-  takes that are nearer in brightness, it's judged like any other dissolve or cut.
 - **Is there a cut where a title card comes on at once over its bare ground, or goes off?** Yes. The
   rule for cards only speaks of lettering that replaces other lettering, but without this, cards with
   black between them would run together. So that black is a shot too, if it's longer than a flash.
-- **Is a shot of a few frames between a fade and a dissolve worth keeping?** It isn't always kept.
-  If the dissolve's other picture is brighter, all three can come back as one fade. Keeping it means
-  telling that pause from the stalls that movement causes in a real fade.
-- **Is three seconds enough for a transition?** It's the default. A dissolve of twice that is missed,
-  and so is the start of a longer fade. Raising `longest_transition` finds them, and takes more
-  memory and a longer wait.
 
 ## Rules that must always hold
 1. Every frame that I push belongs to exactly one shot or transition. None is lost or counted twice.
@@ -64,6 +55,9 @@ These are the answers that were chosen, for the owner to confirm.
   contrast or less is left. Otherwise it's a light.
 - Up to three seconds of black next to a fade belongs to the fade, so a fade out, a pause and a fade
   in are one transition. Any other black is a shot.
+- A shot of a few frames between a fade and a dissolve may join the fade.
+- A transition gets three seconds unless the caller says otherwise. A dissolve of twice that is
+  missed, and so is the start of a longer fade.
 - Transitions that touch are returned as one, which is a fade if any part of it is.
 - The representative is the sharpest of the frames whose colors are nearest to the shot's mean. Grain
   isn't sharpness, and a frame that's much dimmer than most of its shot counts as less sharp. It's

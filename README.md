@@ -46,7 +46,7 @@ int main() {
 - Above 30 frames a second, `settings_for` allows for a film of 24 pictures a second whose frames
   are repeated. For an animation that shows each drawing three times, set `repeats` to 2.
 - A frame of the wrong size throws `std::invalid_argument`, and the finder carries on without it.
-- Two hours at 160 by 90 take about half a minute on one core, and under 15 MB. The current shot
+- Two hours at 160 by 90 take about half a minute on one core, and under 20 MB. The current shot
   adds a few hundred bytes for each of its frames.
 
 [hosts/cpp/shot_finder.hpp](hosts/cpp/shot_finder.hpp) is the whole C++ interface, and
@@ -75,20 +75,63 @@ goes all the way, to a tenth of its contrast or less, isn't covered by this.
 The rule has its limits:
 - A real dissolve between two takes of the same view, one darker than the other, can look just like
   a light, and the frames can't settle which it is. It's taken for a light, so the two takes come
-  back as one shot. The same goes for a cut between them, if little has moved.
+  back as one shot. The same goes for a cut between them, if little has moved. That's only if the
+  darker has under 85% of the other's brightness.
 - The scene is known by the parts of it that stay in view. If nearly all of it moves away or changes
   shape while the light changes, or the light changes color too, there may still be a dissolve.
 - Two different scenes are harder to tell apart in black and white, where about 1 in 100 dissolves
   into or out of a dark shot is taken for a light.
 
+## Title cards
+**Where the picture is only lettering on a plain ground, and other lettering replaces it at once and
+stays for longer than a flash, that's a cut.** So is lettering that comes on at once over the bare
+ground, or goes off. Rolling credits, a line that's added to a card or taken off it, a caption over a
+picture, subtitles and logos make no cut.
+
+The rule has its limits:
+- The ground has to be one flat brightness, apart from grain, and fill a third of the picture. Over
+  a vignette or a pattern, lettering is a caption. Over a picture that's nearly black, it's a card.
+- Letters have to be about 5 by 7 pixels or more at 160 by 90, and some 50 levels brighter or darker
+  than the ground. A card needs about three of them, and a change of just one may be missed.
+- A line that reaches into the top 15% or the bottom 23% of the frame is a logo or a subtitle. One
+  that's wholly between those is a card's, if the ground is plain.
+- The same words in a place that's straight above, below or beside the old one have only moved.
+- One of the two cards has to be at rest. Credits that roll more than about 5 pixels a frame, or
+  that leave the frame empty behind a flash, may make a cut.
+
+## Whip pans
+**A whip pan in any direction is part of its shot.** Where the frames can't settle it, a passage of
+under 12 pictures that's streaked one way and keeps the scene's colors is a whip pan.
+
+The rule has its limits:
+- A real cut into or out of such a passage is hidden, if the other shot has like colors. So is a
+  streaked shot of under 12 pictures between two such shots.
+- A swing that's evenly streaked for 12 pictures or more isn't covered.
+- Nor is one that goes from a sharp frame to much darker or other colors in a single step.
+- Streaks are hard to see in a scene that's very soft, or is strongly striped itself.
+
+## A flash over a crowd
+**If the scene is very busy on both sides of a brief flash, and such movement could have made the
+change, there's no cut.** It could have if the colors differ by no more than they would at the pace
+that they were changing just before and after.
+
+The rule has its limits:
+- It may hide a real cut between two very busy shots, the more so the longer the flash is. Of drawn
+  cuts on the longest flash between two quick pans with an actor, 1 in 10 is hidden.
+- The scene has to be seen moving on both sides, so the rule doesn't cover a flash that's followed
+  by just one frame of its shot. A lull on either side can leave the cuts in.
+
 ## How it works
 | In src/ | |
 |-|-|
-| thumbnail, margins, colors, texture, tone | Measure a frame, leaving out bars, logos and subtitles |
+| thumbnail, margins, colors, texture, tone, grain | Measure a frame, leaving out bars, logos, subtitles and grain |
 | blocks, picture | Compare pictures by their colors and by shifted blocks |
 | flashes | Looks ahead to see whether the picture comes back |
 | volleys | Settles which is the flash, where two pictures take turns next to a cut |
 | cuts | Weighs a lasting change against how busy the scene is |
+| lettering, cards, captions | Read a title card, find where another replaces it, and overlook a caption |
+| slopes, whips | Measure streaks, and know a whip pan by them |
+| mixes | Tells whether a dissolve goes on behind a flash |
 | fades, dissolves | Follow a picture out of a flat color, or out of a double exposure |
 | patches | Finds the same scene again, after it has moved or under another light |
 | lights | Tells a change of light from a dissolve or a cut |
@@ -118,8 +161,10 @@ pushed with the same stride.
 - That also holds for a picture that's seen for less time, if exactly the same one comes back. The
   exception is one that was itself taken for part of a flash, or that *gives way* to a picture in
   between, by the rule for which is the flash.
-- Frames are taken for a flash only in a run of at most `longest_flash`, with an abrupt change,
-  between two pictures that are alike in their shapes or their colors, or have patches in common.
+- Frames are taken for a flash only in a run of at most `longest_flash`, with an abrupt change. The
+  pictures on its two sides are alike in their shapes or their colors, or have patches in common, or
+  each has a marked change within a flash's length of it, or one is measured as a mix of the other
+  and of some frame beyond itself.
 - Frames give way only in turns that start with the likelier flash of two pictures, and in which
   nothing stays for more than `longest_flash` frames. There has to be a cut just before the turns or
   at their end, though that cut may then move or go. The frames up to a flash's length before the
@@ -144,6 +189,7 @@ cut. Also only tested are:
   padding between rows is ignored
 - a flash after which the picture has moved or is grainy, and that a flash makes no fade or dissolve
 - that a film has the same edit when its pictures are repeated for a higher frame rate
+- the rules for title cards, whip pans and crowds, and that a grainy fade is a fade
 - telling a light or a pan from a transition. The two limits of the rule for a light, 85% of the
   brightness and a tenth of the contrast, are tested from both sides
 - the choice of a sharp and typical frame
@@ -159,31 +205,51 @@ that the library was tuned on, so expect real ones to score lower.
 |-|-:|-:|-:|
 | Cuts | 423 | 423 | 0 |
 | Fades | 59 | 58 | 0 |
-| Dissolves | 114 | 104 | 2 |
+| Dissolves | 114 | 104 | 0 |
 
-None of its 154 flashes makes a cut, and 2 of its 102 whip pans make those false dissolves. A
-dissolve between two fast-moving shots is the likeliest thing to be missed, or to have an end
-that's some frames out.
+None of its 154 flashes makes a cut, and none of its 102 whip pans makes a transition. A dissolve
+between two fast-moving shots is the likeliest thing to be missed, or to have an end that's some
+frames out.
 
 Drawn scenes with volleys of flashes around their cuts, and short fades with no blank frame, come
 back exactly if their pictures are still and in daylight. A short fade of a very dark or fast-moving
-picture can be missed. So can a cut on a flash, from a very busy shot to one with the same colors.
+picture can be missed.
 
 Of drawn scenes with assorted movement and a changing light, about 1 in 100 still gets a false
 dissolve. A light that's switched on a very soft picture makes a cut about 2 times in 100.
 
-These were also seen in drawn scenes. NOTES.md asks the owner about those that are a choice.
+test/hard_cases.sh draws 15 films of each hard case. These counts are of 400 each, from
+`dist/hard/hard_cases_test 400`, which marks a case as failed if even one of them is wrong. They
+include films that the library was tuned on.
+
+| What's drawn | What can go wrong | Of 400 |
+|-|-|-:|
+| Three cards of white lettering on black | A cut is missed | 0 |
+| Cards on any ground, with grain, weave and bars | A cut is missed, or there's a false one | 2 |
+| Cards that differ in one short word | A cut is missed | 4 |
+| Credits that roll any way, at up to 5 pixels a frame | They split the shot | 1 |
+| Captions over a scene, which may be dim or moving | They split the shot | 1 |
+| A fade with up to 16 levels of grain | It's not one fade, or an end is over 2 frames out | 0 |
+| The same, with no blank frame | The same | 1 |
+| A whip pan of six frames that goes down | It makes a transition | 1 |
+| The same sideways, at up to 150 pixels a frame | The same | 0 |
+| A whip pan of 2 to 11 frames in any direction | The same | 0 |
+| The longest flash over a crowd | The shot is split | 2 |
+| Two flashes of any kind over any crowd | The same | 9 |
+| A flash anywhere in a dissolve between still scenes | It's not the same dissolve | 0 |
+| The same, while actors and cameras move | It's missed, becomes cuts, or an end is over 3 frames out | 114 |
+| A grainy shot that's dim and blurred for nearly half its length | A dim frame is chosen, or it's split | 1 |
+
+With no flash, about 75 of those 400 moving dissolves go wrong too, and the flash makes cuts in about
+20. Whip pans do worse over other scenery: about 1 in 10 makes a transition if the scene is strongly
+striped, or has wide bands of light and shade. Grain in black bars keeps them from being known as
+bars, which can hide a fade to any other color.
+
+These were seen in earlier drawn scenes, and are accepted limits.
 
 | What's drawn | What can go wrong | How often |
 |-|-|-:|
 | The longest flash over a quick pan that follows an actor | It makes cuts | 1 in 400 |
-| A flash of any kind over a very busy scene | It splits the shot | 1 in 80 |
-| A flash in a dissolve | The dissolve is cut short, or becomes cuts | 1 in 25 |
-| A whip pan of up to a frame's width in each frame | It makes a cut or a dissolve | 1 in 20 |
-| The same, up, down or on a slant | The same | 1 in 6 |
 | A jump cut in which only the actor has moved | It's missed | 1 in 2 |
-| A cut between two lines of titles on black | It's missed | 9 in 10 |
 | A cut between plain cards, with the widest bars on all four sides | It's missed | 1 in 5 |
 | A shot of 2 to 10 frames between a fade and a dissolve | It joins the fade | 1 in 3 |
-| A fade to black with heavy grain, of 4 to 16 levels | It's a dissolve to a black shot | 4 in 5 |
-| A shot that's dim and blurred for nearly half its length | Grain gets a dim frame chosen | 1 in 6 |
