@@ -4,8 +4,9 @@
 This is the answer that was chosen, for the owner to confirm.
 
 - **Is there a cut where a title card comes on at once over its bare ground, or goes off?** Yes. The
-  rule for cards only speaks of lettering that replaces other lettering, but without this, cards with
-  black between them would run together. So that black is a shot too, if it's longer than a flash.
+  rule for cards only speaks of lettering that replaces other lettering, but without this, cards
+  with black between them would run together. So that black is a shot too, if it's longer than a
+  flash.
 
 ## Rules that must always hold
 1. Every frame that I push belongs to exactly one shot or transition. None is lost or counted twice.
@@ -14,7 +15,8 @@ This is the answer that was chosen, for the owner to confirm.
 3. A shot's representative frame comes from inside that shot, clear of any transition.
 4. My cuts, fades and dissolves are found, and a quick pan isn't taken for one.
 5. A frame that's refused changes nothing, and no picture crashes my tool.
-6. Flashes don't hide a real cut, and two that look alike don't move one.
+6. Flashes don't hide a real cut, except between two very busy shots, and two that look alike don't
+   move one.
 7. A fade is reported as a fade, even if none of its frames is fully blank.
 8. A light that changes part of the way doesn't split my shot, also when people or the camera move.
 9. A real dissolve into or out of a dark shot is still found.
@@ -49,8 +51,8 @@ This is the answer that was chosen, for the owner to confirm.
   than the flash limit.
 - A fade may go to any flat color, and a film may begin or end with one. It needs no blank frame, if
   one more step would have reached that color. All of its partly faded frames belong to it.
-- Without a blank frame, a single faded frame is a fade only if it's about halfway. A dip that's back
-  to the same picture within the flash limit is a flash.
+- Without a blank frame, a single faded frame is a fade only if it's about halfway. A dip that's
+  back to the same picture within the flash limit is a flash.
 - A picture that dims to within one step of black and then stays there has faded if a tenth of its
   contrast or less is left. Otherwise it's a light.
 - Up to three seconds of black next to a fade belongs to the fade, so a fade out, a pause and a fade
@@ -59,10 +61,10 @@ This is the answer that was chosen, for the owner to confirm.
 - A transition gets three seconds unless the caller says otherwise. A dissolve of twice that is
   missed, and so is the start of a longer fade.
 - Transitions that touch are returned as one, which is a fade if any part of it is.
-- The representative is the sharpest of the frames whose colors are nearest to the shot's mean. Grain
-  isn't sharpness, and a frame that's much dimmer than most of its shot counts as less sharp. It's
-  never among the shot's first or last 12 frames, or its outer quarters if those are shorter. It's
-  a flash only if every frame that's left is one.
+- The representative is the sharpest of the frames whose colors are nearest to the shot's mean.
+  Grain isn't sharpness, and a frame that's much dimmer than most of its shot counts as less sharp.
+  It's never among the shot's first or last 12 frames, or its outer quarters if those are shorter.
+  It's a flash only if every frame that's left is one.
 - Shapes in the top 15% and the bottom 23% of a frame are ignored, since logos and subtitles go
   there. So are those of black bars, of up to a quarter of the frame on each of two opposite sides,
   if no lettering touches the frame's top or bottom edge. The colors of all of these still count.

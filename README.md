@@ -42,7 +42,8 @@ int main() {
 - Frames may be any size. About 160 by 90 is enough, and larger ones show sharpness better.
 - A segment comes back about seven seconds of film after it ends, and `finish` returns the rest.
 - `settings_for` allows a quarter of a second for a flash and three seconds for a transition. To
-  change those, set `longest_flash` and `longest_transition`, in frames. Lower ones shorten the wait.
+  change those, set `longest_flash` and `longest_transition`, in frames. Lower ones shorten the
+  wait.
 - Above 30 frames a second, `settings_for` allows for a film of 24 pictures a second whose frames
   are repeated. For an animation that shows each drawing three times, set `repeats` to 2.
 - A frame of the wrong size throws `std::invalid_argument`, and the finder carries on without it.
@@ -85,8 +86,8 @@ The rule has its limits:
 ## Title cards
 **Where the picture is only lettering on a plain ground, and other lettering replaces it at once and
 stays for longer than a flash, that's a cut.** So is lettering that comes on at once over the bare
-ground, or goes off. Rolling credits, a line that's added to a card or taken off it, a caption over a
-picture, subtitles and logos make no cut.
+ground, or goes off. Rolling credits, a line that's added to a card or taken off it, a caption over
+a picture, subtitles and logos make no cut.
 
 The rule has its limits:
 - The ground has to be one flat brightness, apart from grain, and fill a third of the picture. Over
@@ -240,10 +241,10 @@ include films that the library was tuned on.
 | The same, while actors and cameras move | It's missed, becomes cuts, or an end is over 3 frames out | 114 |
 | A grainy shot that's dim and blurred for nearly half its length | A dim frame is chosen, or it's split | 1 |
 
-With no flash, about 75 of those 400 moving dissolves go wrong too, and the flash makes cuts in about
-20. Whip pans do worse over other scenery: about 1 in 10 makes a transition if the scene is strongly
-striped, or has wide bands of light and shade. Grain in black bars keeps them from being known as
-bars, which can hide a fade to any other color.
+With no flash, about 75 of those 400 moving dissolves go wrong too, and the flash makes cuts in
+about 20. Whip pans do worse over other scenery: about 1 in 10 makes a transition if the scene is
+strongly striped, or has wide bands of light and shade. Grain in black bars keeps them from being
+known as bars, which can hide a fade to any other color.
 
 These were seen in earlier drawn scenes, and are accepted limits.
 

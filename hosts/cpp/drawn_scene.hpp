@@ -209,7 +209,9 @@ inline int count_right(const Case &drawn, int first_seed, int scenes, bool shows
     Scene scene(seed);
     drawn.play(scene);
     bool is_right = scene.is_divided_rightly(drawn.slack);
-    if (!is_right && shows_faults) std::cout << drawn.name + ", seed " + std::to_string(seed) + ": " + scene.report() + "\n";
+    if (!is_right && shows_faults) {
+      std::cout << drawn.name + ", seed " + std::to_string(seed) + ": " + scene.report() + "\n";
+    }
     right += is_right;
   }
   return right;

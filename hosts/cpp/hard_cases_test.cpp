@@ -323,7 +323,8 @@ Camera crowd(Scene &scene, float pan, int count, float least_speed, float most_s
   };
   std::vector<Figure> figures;
   for (int k = 0; k < count; k++) {
-    figures.push_back({scene.scenery(), scene.dice.real(0, 1000), scene.dice.real(least_speed, most_speed) * (k % 2 ? 1 : -1)});
+    float way = k % 2 ? 1 : -1;
+    figures.push_back({scene.scenery(), scene.dice.real(0, 1000), way * scene.dice.real(least_speed, most_speed)});
   }
   return [figures, pan, backdrop = scene.scenery()](int t) {
     constexpr int figure_width = width / 3, lap = width + figure_width;

@@ -47,7 +47,7 @@ struct Pen {
 
  private:
   void dot(Image &image, float left, float top) const {
-    auto cover = [&](int pixel, float from) { return std::min(pixel + 1.f, from + scale) - std::max<float>(pixel, from); };
+    auto cover = [&](float pixel, float from) { return std::min(pixel + 1, from + scale) - std::max(pixel, from); };
     for (int y = std::max<int>(std::floor(top), 0); y < std::min<float>(top + scale, height); y++) {
       for (int x = std::max<int>(std::floor(left), 0); x < std::min<float>(left + scale, width); x++) {
         image[y * width + x] = mix(image[y * width + x], color, cover(x, left) * cover(y, top));
