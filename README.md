@@ -236,7 +236,7 @@ include films that the library was tuned on.
 | The same sideways, at up to 150 pixels a frame | The same | 0 |
 | A whip pan of 2 to 11 frames in any direction | The same | 0 |
 | The longest flash over a crowd | The shot is split | 2 |
-| Two flashes of any kind over any crowd | The same | 9 |
+| Two flashes of any kind over any crowd | The same | 8 |
 | A flash anywhere in a dissolve between still scenes | It's not the same dissolve | 0 |
 | The same, while actors and cameras move | It's missed, becomes cuts, or an end is over 3 frames out | 114 |
 | A grainy shot that's dim and blurred for nearly half its length | A dim frame is chosen, or it's split | 1 |

@@ -240,9 +240,10 @@ pub fn comes_back(frames: [Frame], before: Int, after: Int, longest: u8, repeats
   if drift < min(picture.large_difference + 2.0 * going_in, max_drift) { return true }
 
   // A crowd may leave nothing where it was, so it's enough if its colors could have come this far.
-  // They don't keep going the same way, so that grows a little more slowly than the time.
-  pictures = F64(after - before) / F64(Int(repeats) + 1)
-  if recolored < pace * pictures.pow(0.86) and is_restless_around(frames, before, after, longest) {
+  // They may speed up a little, but seldom keep going the same way for all of the longest flash.
+  frames_of_drift = min(1.05 * F64(after - before), 0.76 * (F64(longest) + 1.0))
+  pictures = frames_of_drift / F64(Int(repeats) + 1)
+  if recolored < pace * pictures and is_restless_around(frames, before, after, longest) {
     return true
   }
 
