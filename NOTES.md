@@ -1,12 +1,13 @@
 # Notes
 
 ## Open questions
-This is the answer that was chosen, for the owner to confirm.
+These are the answers that were chosen, for the owner to confirm.
 
-- **Is there a cut where a title card comes on at once over its bare ground, or goes off?** Yes. The
-  rule for cards only speaks of lettering that replaces other lettering, but without this, cards
-  with black between them would run together. So that black is a shot too, if it's longer than a
-  flash.
+- **Is a segment refused for what came before it, such as a shot that touches a shot with no cut
+  between, or a second cut in one place?** No. It only has to start where the last ended and be
+  possible by itself, since the lists come out right either way.
+- **What if `CLIP.2.edl` is left from an earlier run, and this one needs only one list?** It's left
+  alone, and the run succeeds. So remove all of a film's old lists before making new ones.
 
 ## Rules that must always hold
 1. Every frame that I push belongs to exactly one shot or transition. None is lost or counted twice.
@@ -24,6 +25,12 @@ This is the answer that was chosen, for the owner to confirm.
     picture doesn't split my shot.
 11. Grain doesn't turn my fade into something else.
 12. A whip pan in any direction stays in its shot.
+13. Played in order, my edit lists give every frame of the film exactly once, or with shots only
+    every frame of its shots, with no gap or overlap on the timeline.
+14. A timecode names exactly one frame, and never drifts, wraps or is a skipped number.
+15. A marker is on its own shot's representative.
+16. A segment that's refused changes nothing in my lists.
+17. No file of mine is overwritten, and a run that fails leaves the events before it whole.
 
 ## Other rules
 - A brief flash is a quarter of a second at most, unless the caller says otherwise. A real insert
@@ -70,3 +77,14 @@ This is the answer that was chosen, for the owner to confirm.
   if no lettering touches the frame's top or bottom edge. The colors of all of these still count.
 - A change of lighting that leaves the scene in view isn't a cut, even if it's sudden and lasts. One
   from near darkness may be.
+- A title card that comes on over its bare ground, or goes off, makes a cut. So the black between
+  two cards is a shot too, if it's longer than a flash.
+- A list's rate goes by its value, so 24.0 and 48/2 are 24, and 2997/100 is 29.97. 23.98 is refused.
+- A clip's name needn't be UTF-8. Its control characters are those of ASCII, and U+0080 to U+009F.
+- The word after `--edl` or `--start` is its value, even if it looks like an option.
+- The first list is made before any frame is read, and each later one with its first event. A file
+  that couldn't be given that much is removed again.
+- With shots only, a fade or a dissolve may run past midnight, since it has no event. A shot's out
+  in the film may not, even if its out on the timeline is earlier.
+- A cut with frames couldn't exist, and nor could an empty fade or dissolve, or any of those three
+  with a representative. A shot's representative may be any of its frames.
