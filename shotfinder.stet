@@ -3,6 +3,7 @@
 // A panic would cost the caller its finder, so each index and sum has to be proved safe.
 must only panic explicitly
 
+import ./src/edit_lists  // This has the exports for edit lists.
 import ./src/flashes { has_only_brief_flashes, never_returns }
 import ./src/frame { Frame, is_same_film, verdicts_on }
 import ./src/picture { Picture }

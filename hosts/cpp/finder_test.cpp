@@ -1,4 +1,4 @@
-// Tests what a C++ caller sees: the wrapper, its errors, and finders on several threads.
+// Tests what a C++ caller sees: the wrapper, its errors, and its use on several threads.
 #include <cmath>
 #include <cstdlib>
 #include <future>
@@ -90,10 +90,61 @@ void test_moving() {
   expect(describe(second.finish()) == "shot 0-5 at 2; ", "a finder that was moved carries on");
 }
 
+const shots::ListOptions list_options{"lagos.mov", 25, "10:00:00:00", true};
+
+// Lists a fade and a shot, and calls `between` after the fade.
+template <typename Call>
+std::string list_one_shot(Call between) {
+  shots::EditLists lists(list_options);
+  shots::Piece opening = lists.opening();
+  expect(!lists.add({shots::Kind::fade, 0, 24, {}}), "with shots only, a fade has no event");
+  between(lists);
+  shots::Piece event = lists.add({shots::Kind::shot, 24, 124, 70}).value();
+  expect(opening.list == 1 && event.list == 1, "the first list is number 1");
+  return opening.text + event.text;
+}
+
+const std::string one_shot_list = R"(TITLE: lagos.mov 1
+FCM: NON-DROP FRAME
+
+001  AX       AA/V  C        10:00:00:24 10:00:04:24 10:00:00:00 10:00:04:00
+* FROM CLIP NAME: lagos.mov
+* SHOT
+* LOC: 10:00:01:21 RED     REPRESENTATIVE
+)";
+
+void test_lists_on_threads() {
+  auto list = [] { return list_one_shot([](shots::EditLists &) {}); };
+  std::vector<std::future<std::string>> runs;
+  for (int i = 0; i < 4; i++) runs.push_back(std::async(std::launch::async, list));
+  for (auto &run : runs) expect(run.get() == one_shot_list, "lists on separate threads each have their own events");
+}
+
+void test_list_refusals() {
+  for (const shots::ListOptions &options : std::vector<shots::ListOptions>{
+           {"", 24}, {std::string("a\0b", 3), 24}, {"a", 12.5}, {"a", std::nan("")},
+           {"a", 24, "\xff"}, {"a", 24, "00:00:00;00"}, {"a", 24, "00:00:00:24"}}) {
+    expect(throws<std::invalid_argument>([&] { shots::EditLists{options}; }), "a bad option is refused");
+  }
+
+  using shots::Kind;
+  std::string text = list_one_shot([](shots::EditLists &lists) {
+    for (const shots::Segment &segment : std::vector<shots::Segment>{
+             {Kind::shot, 25, 124, 70}, {Kind::shot, 23, 124, 70}, {Kind::shot, 24, 124, 124},
+             {Kind::shot, 24, 124, {}}, {Kind::fade, 24, 124, 70}, {Kind(4), 24, 124, {}}, {Kind(256), 24, 124, 70}}) {
+      expect(throws<std::invalid_argument>([&] { lists.add(segment); }), "a bad segment is refused");
+    }
+    expect(throws<std::out_of_range>([&] { lists.add({Kind::shot, 24, INT64_MAX, 70}); }), "timecodes never wrap");
+  });
+  expect(text == one_shot_list, "refused segments change nothing");
+}
+
 }  // namespace
 
 int main() {
   test_threads();
   test_refusals();
   test_moving();
+  test_lists_on_threads();
+  test_list_refusals();
 }

@@ -5,6 +5,7 @@
 #include <memory>
 #include <optional>
 #include <stdexcept>
+#include <string>
 #include <vector>
 
 #include "shotfinder.h"
@@ -45,6 +46,19 @@ struct Segment {
   int64_t start;
   int64_t end;
   std::optional<int64_t> representative;  // Every shot has one, and no transition does.
+};
+
+struct ListOptions {
+  std::string clip;                   // The name of the film's file.
+  double frames_per_second = 0;       // Such as 25, 29.97 or 30000.0 / 1001.
+  std::string start = "00:00:00:00";  // The first frame's. A semicolon before its frames asks for drop frame.
+  bool shots_only = false;            // Leaves out fades and dissolves, and closes the gaps.
+};
+
+// Some text to add to the end of one edit list. Lists are numbered from 1.
+struct Piece {
+  int64_t list;
+  std::string text;
 };
 
 namespace detail {
@@ -135,6 +149,86 @@ class Finder {
   }
 
   detail::Handle<shotfinder_Finder> finder_{"this Finder has ended"};
+};
+
+// Makes one film's CMX 3600 edit lists. Their text is the `opening`, and then each piece that `add`
+// returns. Use each EditLists from one thread at a time.
+class EditLists {
+ public:
+  // Throws std::invalid_argument if the clip's name, the rate or the start won't do.
+  explicit EditLists(const ListOptions &options) {
+    shotfinder_EditListsOrBadOption result;
+    lists_.check(shotfinder_try_EditLists_new(lists_.heap(), bytes(options.clip), options.frames_per_second,
+                                              bytes(options.start), options.shots_only, &result));
+    if (result.kind != shotfinder_EditListsOrBadOption_ok) refuse_option(result.failed);
+    *lists_.value() = result.ok;
+  }
+
+  // The first list's heading, which is all that there is if the film has no events.
+  Piece opening() {
+    shotfinder_Piece piece;
+    lists_.check(shotfinder_try_EditLists_opening(lists_.heap(), lists_.value(), &piece));
+    return take(piece);
+  }
+
+  // Takes the next segment, and returns its event if it has one, after a heading if that starts
+  // another list. Throws std::invalid_argument if the segment doesn't start where the last ended or
+  // couldn't exist, and std::out_of_range if its event would reach midnight. Nothing then changes.
+  std::optional<Piece> add(const Segment &segment) {
+    name(segment.kind);  // This refuses an unknown kind, which would cost the library its lists.
+    shotfinder_Segment given{};
+    given.kind = shotfinder_Kind(segment.kind);
+    given.start = segment.start;
+    given.end = segment.end;
+    if (segment.representative) given.representative = {true, *segment.representative};
+
+    shotfinder_PieceOrNoneOrBadSegment result;
+    lists_.check(shotfinder_try_EditLists_add(lists_.heap(), lists_.value(), &given, &result));
+    if (result.kind != shotfinder_PieceOrNoneOrBadSegment_ok) refuse_segment(result.failed);
+    if (!result.ok.is_some) return std::nullopt;
+    return take(result.ok.value);
+  }
+
+ private:
+  static shotfinder_Bytes bytes(const std::string &text) {
+    return {reinterpret_cast<const uint8_t *>(text.data()), text.size()};
+  }
+
+  [[noreturn]] static void refuse_option(shotfinder_BadOption reason) {
+    switch (reason) {
+      case shotfinder_BadOption_clip_name:
+        throw std::invalid_argument("a clip's name can't be empty, or have a slash or a control character");
+      case shotfinder_BadOption_rate:
+        throw std::invalid_argument("an edit list's rate has to be 23.976, 24, 25, 29.97, 30, 48, 50, 59.94 or 60");
+      case shotfinder_BadOption_malformed_start:
+        throw std::invalid_argument("the start has to be four fields of two digits, such as 10:00:00:00");
+      case shotfinder_BadOption_no_drop_frame:
+        throw std::invalid_argument("a semicolon in the start asks for drop frame, which is only for 29.97 and 59.94");
+      case shotfinder_BadOption_no_such_start:
+        throw std::invalid_argument("no frame has the start's timecode at this rate");
+    }
+    throw std::logic_error("not a reason to refuse an option");
+  }
+
+  [[noreturn]] static void refuse_segment(shotfinder_BadSegment reason) {
+    switch (reason) {
+      case shotfinder_BadSegment_out_of_order:
+        throw std::invalid_argument("a segment has to start where the last one ended, and the first at 0");
+      case shotfinder_BadSegment_impossible:
+        throw std::invalid_argument("no segment of this kind could have these frames and this representative");
+      case shotfinder_BadSegment_past_midnight:
+        throw std::out_of_range("an event would end at 24:00:00:00 or later, and timecodes never wrap");
+    }
+    throw std::logic_error("not a reason to refuse a segment");
+  }
+
+  Piece take(shotfinder_Piece &made) {
+    Piece piece{made.list, std::string(made.text.data, made.text.data + made.text.size)};
+    lists_.check(shotfinder_try_drop_Piece(lists_.heap(), &made));
+    return piece;
+  }
+
+  detail::Handle<shotfinder_EditLists> lists_{"these EditLists have ended"};
 };
 
 #pragma GCC diagnostic pop
