@@ -24,6 +24,10 @@ cut,25,25,
 shot,25,40,32
 END
 
+for rate in 48/2 24000/1001 12.5 25/2; do
+  { card 050 25; card 310 15; } | dist/list_shots 16 9 $rate | diff - dist/cards.csv
+done
+
 # Two hours at 24 frames a second, nearly all in one shot. It uses one core, so the rest go meanwhile.
 { card 050 172700; card 310 100; } | dist/list_shots 16 9 24 >dist/feature.csv &
 feature=$!
@@ -46,3 +50,6 @@ card 050 1 | expect_status 1 dist/list_shots 16 10 24
 expect_status 2 dist/list_shots 16 0 24 </dev/null
 expect_status 2 dist/list_shots 16 9 fast </dev/null
 expect_status 2 dist/list_shots 16 9 </dev/null
+for rate in 24/0 0/0 0/1 24/ /1 24/1/1 24.0/1 -24/-1 1001/1; do
+  expect_status 2 dist/list_shots 16 9 $rate </dev/null
+done

@@ -16,9 +16,19 @@ Number parse(std::string_view text) {
   throw std::invalid_argument("not a usable number: " + std::string(text));
 }
 
+// A rate is a number, or a fraction of whole numbers.
+double parse_rate(std::string_view text) {
+  const size_t slash = text.find('/');
+  if (slash == text.npos) return parse<double>(text);
+
+  const auto frames = parse<uint64_t>(text.substr(0, slash)), seconds = parse<uint64_t>(text.substr(slash + 1));
+  if (frames == 0 || seconds == 0) throw std::invalid_argument("not a usable rate: " + std::string(text));
+  return double(frames) / double(seconds);
+}
+
 shots::Settings parse_arguments(int argc, char **argv) {
   if (argc != 4) throw std::invalid_argument("expected three arguments");
-  return shots::settings_for(parse<uint16_t>(argv[1]), parse<uint16_t>(argv[2]), parse<double>(argv[3]));
+  return shots::settings_for(parse<uint16_t>(argv[1]), parse<uint16_t>(argv[2]), parse_rate(argv[3]));
 }
 
 void print(const std::vector<shots::Segment> &segments) {
