@@ -1,12 +1,19 @@
 // Reads raw RGB frames from standard input, and prints the film's shots and transitions as CSV.
+// It can write them as edit lists too.
 #include <charconv>
+#include <csignal>
 #include <cstdio>
 #include <iostream>
+#include <set>
 #include <string_view>
 
+#include "list_files.hpp"
 #include "shot_finder.hpp"
 
 namespace {
+
+constexpr const char *usage =
+    "usage: list_shots WIDTH HEIGHT FRAMES_PER_SECOND [--edl CLIP [--start TIMECODE] [--shots-only]] < frames.rgb";
 
 template <typename Number>
 Number parse(std::string_view text) {
@@ -26,9 +33,52 @@ double parse_rate(std::string_view text) {
   return double(frames) / double(seconds);
 }
 
-shots::Settings parse_arguments(int argc, char **argv) {
-  if (argc != 4) throw std::invalid_argument("expected three arguments");
-  return shots::settings_for(parse<uint16_t>(argv[1]), parse<uint16_t>(argv[2]), parse_rate(argv[3]));
+// Returns nothing if no lists are asked for.
+std::optional<shots::ListOptions> parse_options(const std::vector<std::string> &words, double rate) {
+  shots::ListOptions options{"", rate};
+  std::set<std::string> seen;
+  for (size_t at = 0; at < words.size(); at++) {
+    const std::string &option = words[at];
+    auto value = [&] {
+      if (++at == words.size()) throw std::invalid_argument(option + " needs a value");
+      return words[at];
+    };
+
+    if (!seen.insert(option).second) throw std::invalid_argument(option + " is given twice");
+    if (option == "--edl") {
+      options.clip = value();
+    } else if (option == "--start") {
+      options.start = value();
+    } else if (option == "--shots-only") {
+      options.shots_only = true;
+    } else {
+      throw std::invalid_argument("not an option: " + option);
+    }
+  }
+
+  if (seen.empty()) return std::nullopt;
+  if (!seen.count("--edl")) throw std::invalid_argument("--start and --shots-only need --edl");
+  return options;
+}
+
+struct Job {
+  shots::Settings settings;
+  std::string clip;
+  std::optional<shots::EditLists> lists;
+};
+
+Job parse_arguments(int argc, char **argv) {
+  if (argc < 4) throw std::invalid_argument("expected three numbers");
+  const auto width = parse<uint16_t>(argv[1]), height = parse<uint16_t>(argv[2]);
+  const double rate = parse_rate(argv[3]);
+
+  Job job;
+  if (auto options = parse_options({argv + 4, argv + argc}, rate)) {
+    job.clip = options->clip;
+    job.lists.emplace(*options);
+  }
+  job.settings = shots::settings_for(width, height, rate);
+  return job;
 }
 
 void print(const std::vector<shots::Segment> &segments) {
@@ -39,17 +89,36 @@ void print(const std::vector<shots::Segment> &segments) {
   }
 }
 
-void list_shots(const shots::Settings &settings) {
-  shots::Finder finder(settings);
-  const uint32_t stride = 3 * settings.width;
-  std::vector<uint8_t> frame(size_t{stride} * settings.height);
+void list_shots(Job &job) {
+  shots::Finder finder(job.settings);
+  const uint32_t stride = 3 * job.settings.width;
+  std::vector<uint8_t> frame(size_t{stride} * job.settings.height);
+
+  ListFiles files(job.clip);
+  if (job.lists) {
+    // If standard output were closed, a list would take its place and get what's printed.
+    if (fcntl(STDOUT_FILENO, F_GETFD) < 0) throw std::runtime_error("can't write the output");
+
+    // A limit on a file's size should fail the write, and not kill us partway through an event.
+    std::signal(SIGXFSZ, SIG_IGN);
+    files.add(job.lists->opening());
+  }
+
+  auto report = [&](const std::vector<shots::Segment> &segments) {
+    print(segments);
+    if (!job.lists) return;
+    for (const shots::Segment &segment : segments) {
+      if (auto piece = job.lists->add(segment)) files.add(*piece);
+    }
+  };
 
   std::cout << "kind,start,end,representative" << std::endl;
   size_t size;
   while ((size = std::fread(frame.data(), 1, frame.size(), stdin)) == frame.size()) {
-    print(finder.push(frame.data(), size, stride));
+    report(finder.push(frame.data(), size, stride));
   }
-  print(finder.finish());
+  report(finder.finish());
+  files.close();
 
   if (std::ferror(stdin)) throw std::runtime_error("can't read the input");
   if (size != 0) throw std::runtime_error("the input ends partway through a frame");
@@ -59,16 +128,16 @@ void list_shots(const shots::Settings &settings) {
 }  // namespace
 
 int main(int argc, char **argv) {
-  shots::Settings settings;
+  Job job;
   try {
-    settings = parse_arguments(argc, argv);
+    job = parse_arguments(argc, argv);
   } catch (const std::invalid_argument &error) {
-    std::cerr << "list_shots: " << error.what() << "\nusage: list_shots WIDTH HEIGHT FRAMES_PER_SECOND < frames.rgb\n";
+    std::cerr << "list_shots: " << error.what() << '\n' << usage << '\n';
     return 2;
   }
 
   try {
-    list_shots(settings);
+    list_shots(job);
   } catch (const std::exception &error) {
     std::cerr << "list_shots: " << error.what() << '\n';
     return 1;
