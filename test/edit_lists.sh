@@ -145,3 +145,81 @@ refuse "needs a value" 24 --edl
 refuse "needs a value" 24 --edl lagos.mov --start
 refuse "need --edl" 24 --shots-only
 refuse "need --edl" 24 --start 00:00:00:00
+
+# A thousand shots of 24 small frames each.
+cd "$top"
+small=$((16 * 9 * 3))
+{ level 050 $((24 * small)); level 310 $((24 * small)); } >pair.rgb
+cat $(yes pair.rgb | head -n 500) >many.rgb
+
+fresh
+head -c $((999 * 24 * small)) ../many.rgb | run 0 16 9 24 --edl lagos.mov
+expect_files lagos.mov.1.edl/
+[ "$(grep -c ' AX ' lagos.mov.1.edl)" = 999 ] || fail "a full list"
+cp lagos.mov.1.edl ../full.edl
+
+fresh
+run 0 16 9 24 --edl lagos.mov <../many.rgb
+expect_files lagos.mov.1.edl/lagos.mov.2.edl/
+diff ../full.edl lagos.mov.1.edl
+diff - lagos.mov.2.edl <<END
+TITLE: lagos.mov 2
+FCM: NON-DROP FRAME
+
+001  AX       AA/V  C        00:16:39:00 00:16:40:00 00:16:39:00 00:16:40:00
+* FROM CLIP NAME: lagos.mov
+* SHOT
+* LOC: 00:16:39:12 RED     REPRESENTATIVE
+END
+
+# A later list isn't overwritten either, and the one before it stays.
+fresh
+echo mine >lagos.mov.2.edl
+run 1 16 9 24 --edl lagos.mov <../many.rgb
+expect_message "lagos.mov.2.edl already exists"
+diff ../full.edl lagos.mov.1.edl
+echo mine | diff - lagos.mov.2.edl
+
+# No list is begun for an event that reaches midnight.
+fresh
+run 1 16 9 24 --edl lagos.mov --start 23:43:20:00 <../many.rgb
+expect_files lagos.mov.1.edl/
+[ "$(grep -c ' AX ' lagos.mov.1.edl)" = 999 ] || fail "the events before midnight"
+
+# A link isn't followed, and a name may be too long for a file.
+fresh
+ln -s elsewhere lagos.mov.1.edl
+run 1 16 9 24 --edl lagos.mov </dev/null
+run 1 16 9 24 --edl "$(level 141 300)" </dev/null
+expect_message "can't write"
+expect_files lagos.mov.1.edl/
+
+# Runs the caller with room for only some blocks of 512 bytes in each file.
+run_with_room() {
+  fresh
+  status=0
+  message=$(ulimit -f "$1"; "$top/list_shots" 16 9 24 --edl lagos.mov <../many.rgb 2>&1 >/dev/null) || status=$?
+  echo "$message" >../message
+  [ $status = 1 ] || fail "room for $1 blocks gave $status"
+  expect_message "can't write lagos.mov.1.edl"
+}
+
+# The heading and six events fit in two blocks, and the part of the seventh is taken back.
+run_with_room 2
+head -n $((2 + 6 * 5)) ../full.edl | diff - lagos.mov.1.edl
+run_with_room 0
+expect_files ""
+
+# What's printed never lands in a list.
+fresh
+status=0
+"$top/list_shots" 160 90 24 --edl lagos.mov <../lagos.rgb >&- 2>/dev/null || status=$?
+[ $status = 1 ] || fail "a closed output gave $status"
+expect_files ""
+
+# Of several runs at once, one writes the list, and the others leave it alone.
+fresh
+for _ in 1 2 3 4; do
+  { "$top/list_shots" 160 90 24 --edl lagos.mov <../lagos.rgb >/dev/null 2>&1 && echo 0 || echo $?; } &
+done | sort | tr '\n' ' ' | grep -qx '0 1 1 1 ' || fail "runs at the same time"
+diff ../lagos.edl lagos.mov.1.edl
