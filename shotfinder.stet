@@ -129,7 +129,7 @@ export fn Finder.push(edit self, pixels: [u8], stride: u32) -> List<Segment> fai
   }
 
   // That excuses a picture which was itself taken for a flash, so this limits which ones are.
-  claim has_only_brief_flashes(@window.film(), @settings.longest_flash)
+  claim has_only_brief_flashes(@window.film(), @settings.longest_flash, @settings.repeats)
 
   // A flash over a still picture makes no cut, whatever was taken for a flash.
   claim if succeeds {
@@ -155,7 +155,7 @@ export fn Finder.finish(take self) -> List<Segment> {
   claim avoids_flashes(all, verdicts_on(film))
   claim take_turns(all)
   claim no_cut_is_a_flash(result, film, old @settings.longest_flash)
-  claim has_only_brief_flashes(film, old @settings.longest_flash)
+  claim has_only_brief_flashes(film, old @settings.longest_flash, old @settings.repeats)
   claim no_cut_breaks_a_still(result, film, old @settings.longest_flash)
 
   spec released = @window.released

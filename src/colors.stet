@@ -59,6 +59,7 @@ inline fn nearest_levels(value: u8) -> (Int, [Int; 2]) {
 
 // The share of one picture that would have to change color to match the other, from 0 to 1.
 pub fn distance(a: Histogram, b: Histogram) -> F64 {
+  claim result >= 0.0
   claim if a == b { result == 0.0 }
 
   var moved = 0

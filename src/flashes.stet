@@ -1,7 +1,10 @@
 // Looks a short way ahead to see whether a change lasts.
 
+part flash_lemmas
+
 import ./cards
 import ./colors
+import ./crowds
 import ./frame { Frame, Step }
 import ./mixes
 import ./patches
@@ -56,7 +59,7 @@ spec fn is_checked(frames: [Frame], at: Int, longest: Int) -> Bool {
 }
 
 // Each run of frames that are marked as a flash lies between two that aren't, and could be one.
-pub spec fn has_only_brief_flashes(frames: [Frame], longest: Int) -> Bool {
+pub spec fn has_only_brief_flashes(frames: [Frame], longest: Int, repeats: u8) -> Bool {
   opaque
 
   if frames.is_empty() { return true }
@@ -64,7 +67,9 @@ pub spec fn has_only_brief_flashes(frames: [Frame], longest: Int) -> Bool {
     and not frames[frames.size - 1].is_flash
     and every before in 0..frames.size {
       every after in before + 2..frames.size {
-        if is_marked_between(frames, before, after) { may_be_flash(frames, before, after, longest) }
+        if is_marked_between(frames, before, after) {
+          may_be_flash(frames, before, after, longest, repeats)
+        }
       }
     }
 }
@@ -78,21 +83,22 @@ spec fn is_marked_between(frames: [Frame], before: Int, after: Int) -> Bool {
 }
 
 // The frames between these two are few enough for a flash, and hold an abrupt change that's undone.
-spec fn may_be_flash(frames: [Frame], before: Int, after: Int, longest: Int) -> Bool {
+spec fn may_be_flash(frames: [Frame], before: Int, after: Int, longest: Int, repeats: u8) -> Bool {
   require 0 <= before < after < frames.size
 
   after - before - 1 <= longest
-    and may_come_back(frames, before, after, longest)
+    and may_come_back(frames, before, after, longest, repeats)
     and any at in before + 1..=after { not is_calm(frames, at) }
 }
 
-spec fn may_come_back(frames: [Frame], before: Int, after: Int, longest: Int) -> Bool {
+spec fn may_come_back(frames: [Frame], before: Int, after: Int, longest: Int, repeats: u8) -> Bool {
   require 0 <= before < after < frames.size
 
   are_alike(frames[before].picture, frames[after].picture)
     or mixes.has_mixed_side(frames, before, after)
     or ((any at in max(before - longest, 0)..=before { frames[at].change >= 0.15 })
-      and any at in after + 1..min(after + longest + 1, frames.size) { frames[at].change >= 0.15 })
+      and (any at in after + 1..min(after + longest + 1, frames.size) { frames[at].change >= 0.15 })
+      and crowds.could_drift(frames, before, after, longest, repeats))
 }
 
 spec fn are_alike(a: Picture, b: Picture) -> Bool {
@@ -109,10 +115,16 @@ spec fn are_alike(a: Picture, b: Picture) -> Bool {
 
 // The search for flashes has looked at each change before `next`, and has marked nothing but
 // flashes, among `frames` or the `earlier` ones.
-pub spec fn is_searched(earlier: [Frame], frames: [Frame], next: Int, longest: Int) -> Bool {
+pub spec fn is_searched(
+  earlier: [Frame],
+  frames: [Frame],
+  next: Int,
+  longest: Int,
+  repeats: u8,
+) -> Bool {
   opaque
 
-  has_only_brief_flashes(earlier + frames, longest)
+  has_only_brief_flashes(earlier + frames, longest, repeats)
     and has_no_flash_ahead(frames, next)
     and every at in 0..next { is_checked(frames, at, longest) }
 }
@@ -149,8 +161,8 @@ pub fn mark(
   earlier: ProofOnly<List<Frame>>,
 ) {
   require 0 <= at < frames.size
-  proved require is_searched(earlier, frames, at, longest)
-  claim is_searched(earlier, frames, at + 1, longest)
+  proved require is_searched(earlier, frames, at, longest, repeats)
+  claim is_searched(earlier, frames, at + 1, longest, repeats)
   claim frame.only_adds_flashes(old frames, frames)
   claim is_marked_near(old frames, frames, at, longest)
 
@@ -158,6 +170,7 @@ pub fn mark(
 
   (before, after) = find_return(frames, at, longest, repeats) else return
   for between in before + 1..after { frames[between].is_flash = true }
+  proof new_flash_is_brief(earlier, old frames, frames, before, at, after, longest, repeats)
 }
 
 // Whether the shapes or the colors change enough at `at` for a flash to start or end there.
@@ -172,7 +185,9 @@ pub fn is_abrupt(frames: [Frame], at: Int) -> Bool {
 fn find_return(frames: [Frame], at: Int, longest: u8, repeats: u8) -> (Int, Int)? {
   require 0 <= at < frames.size
   claim if result is some((before, after)) { may_enclose(frames, before, at, after, longest) }
-  claim if result is some((before, after)) { may_come_back(frames, before, after, longest) }
+  claim if result is some((before, after)) {
+    may_come_back(frames, before, after, longest, repeats)
+  }
 
   claim if result is some((before, _)) {
     every nearer in before + 1..at {
@@ -219,7 +234,7 @@ fn find_return(frames: [Frame], at: Int, longest: u8, repeats: u8) -> (Int, Int)
 // told.
 pub fn comes_back(frames: [Frame], before: Int, after: Int, longest: u8, repeats: u8) -> Bool {
   require 0 <= before < after < frames.size
-  claim if result { may_come_back(frames, before, after, longest) }
+  claim if result { may_come_back(frames, before, after, longest, repeats) }
 
   if cards.is_replaced(frames, before, after, repeats) { return false }
 
@@ -244,6 +259,11 @@ pub fn comes_back(frames: [Frame], before: Int, after: Int, longest: u8, repeats
   frames_of_drift = min(1.05 * F64(after - before), 0.76 * (F64(longest) + 1.0))
   pictures = frames_of_drift / F64(Int(repeats) + 1)
   if recolored < pace * pictures and is_restless_around(frames, before, after, longest) {
+    prove recolored >= 0.0
+    prove pictures >= 0.0
+    prove not identical(pace, 0.0)
+    prove identical(pictures, crowds.pictures_of_drift(after - before, longest, repeats))
+    prove crowds.could_drift(frames, before, after, longest, repeats)
     return true
   }
 
@@ -290,6 +310,13 @@ data Motion {
 // The motion around a flash that lies between `before` and `after`.
 fn motion(frames: [Frame], before: Int, after: Int, longest: u8, repeats: u8) -> Motion {
   require 0 <= before < after < frames.size
+  claim identical(result.recoloring, 0.0) or any going_in: F64 {
+    any coming_out: F64 {
+      crowds.is_pace(going_in, frames, before, -1, longest, repeats)
+        and crowds.is_pace(coming_out, frames, after, 1, longest, repeats)
+        and identical(result.recoloring, (going_in + coming_out) / 2.0)
+    }
+  }
 
   earlier = changes_in_scene(frames, before, -1, longest, repeats)
   later = changes_in_scene(frames, after, 1, longest, repeats)
@@ -326,18 +353,35 @@ fn changes_in_scene(
   repeats: u8,
 ) -> List<Change> {
   require 0 <= from < frames.size
+  claim every change in result {
+    crowds.is_pace(change.colors, frames, from, step, longest, repeats)
+  }
 
   var changes = List<Change>(), last = from
   stride = Int(repeats) + 1
+  spec var reached = 0
   for distance in 1..Int(longest) / stride + 3 {
+    invariant 0 <= reached < distance and last == from + reached * (stride * step)
+    invariant (reached == 0) == changes.is_empty()
+    invariant if changes.size == 1 { crowds.is_step(frames, from, stride * step, 0, reached) }
+    invariant crowds.passes_over(frames, from, stride * step, reached, distance)
+    invariant every change in changes {
+      crowds.is_pace(change.colors, frames, from, step, longest, repeats)
+    }
+
     next = from + distance * stride * step
     if not 0 <= next < frames.size or changes.size == 2 { break }
     recolored = recoloring(frames[last], frames[next])
     if recolored >= picture.large_difference { continue }
 
+    prove next == from + distance * (stride * step)
+    prove crowds.is_step(frames, from, stride * step, reached, distance)
+    proof crowds.step_gives_pace(frames, from, step, longest, repeats, reached, distance)
+    prove identical(recolored, crowds.recolored(frames, last, next))
     shapes = picture.difference(frames[last].picture, frames[next].picture)
     changes.push(Change { shapes, colors: recolored })
     last = next
+    spec reached = distance
   }
 
   changes

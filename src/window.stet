@@ -3,6 +3,7 @@
 part window_lemmas
 
 import ./cards
+import ./crowds
 import ./cuts
 import ./dissolves
 import ./fades
@@ -37,7 +38,13 @@ pub type Window {
 }
   claim @frames.size <= @limits.delay()
   claim @released.is_empty() or @frames.size == @limits.delay()
-  claim is_searched(@released, @frames, @frames.size - @limits.flash, @limits.flash)
+  claim is_searched(
+    @released,
+    @frames,
+    @frames.size - @limits.flash,
+    @limits.flash,
+    @limits.repeats,
+  )
   claim every at in 0..@frames.size {
     if @frames[at].role == :cut { at + @limits.flash < @frames.size }
   }
@@ -81,12 +88,12 @@ pub fn Window.push(edit self, take current: Picture) -> Frame? {
   }
 
   @frames.push(Frame.new(current, change, has_other_lettering))
-  proof arrival_does_no_harm(@released, old @frames, @frames, @limits.flash)
+  proof arrival_does_no_harm(@released, old @frames, @frames, @limits.flash, @limits.repeats)
   judge(edit @frames, @frames.size - 1, @limits, @released)
   if @frames.size <= @limits.delay() { return none }
 
   proof cuts_spare_stills(@released, @frames, @frames.size - 1, @limits.flash)
-  proof release_does_no_harm(@released, @frames, @limits.flash)
+  proof release_does_no_harm(@released, @frames, @limits.flash, @limits.repeats)
   oldest = @frames.remove(0)
   @released = proof_only(@released + [oldest])
   oldest
@@ -96,7 +103,7 @@ pub fn Window.push(edit self, take current: Picture) -> Frame? {
 pub fn Window.finish(take self) -> List<Frame> {
   claim is_same_film(old @frames, result)
   claim has_no_flash_cut(old @released, result, old @limits.flash)
-  claim has_only_brief_flashes(old @released + result, old @limits.flash)
+  claim has_only_brief_flashes(old @released + result, old @limits.flash, old @limits.repeats)
   claim every at in 0..result.size {
     if result[at].role == :cut {
       not breaks_a_still(old @released + result, old @released.size + at, old @limits.flash)
@@ -120,7 +127,7 @@ pub fn Window.finish(take self) -> List<Frame> {
     invariant is_same_film(old @frames, rest)
 
     // The search for flashes stays ahead of the search for cuts, as it does in `push`.
-    invariant is_searched(released, rest, newest - limits.flash, limits.flash)
+    invariant is_searched(released, rest, newest - limits.flash, limits.flash, limits.repeats)
 
     judge(edit rest, newest, limits, released)
   }
@@ -134,13 +141,13 @@ pub fn Window.finish(take self) -> List<Frame> {
 fn judge(edit frames: [Frame], newest: Size, limits: Limits, released: ProofOnly<List<Frame>>) {
   proved require frames.size <= newest + 1
   proved require released.is_empty() or newest >= limits.delay()
-  proved require is_searched(released, frames, newest - limits.flash, limits.flash)
+  proved require is_searched(released, frames, newest - limits.flash, limits.flash, limits.repeats)
   proved require has_no_flash_cut(released, frames, limits.flash)
   proved require is_spared(released, frames, newest, limits.flash)
   claim is_spared(released, frames, newest, limits.flash)
   claim is_same_film(old frames, frames)
   claim keeps_decisions(old frames, frames, newest - limits.gradual_lag())
-  claim is_searched(released, frames, newest + 1 - limits.flash, limits.flash)
+  claim is_searched(released, frames, newest + 1 - limits.flash, limits.flash, limits.repeats)
   claim has_no_flash_cut(released, frames, limits.flash)
   claim every at in 0..frames.size {
     if frames[at].role == :cut {
@@ -157,7 +164,7 @@ fn judge(edit frames: [Frame], newest: Size, limits: Limits, released: ProofOnly
   spec uncut = frames
   cut_at = newest - limits.cut_lag()
   if 0 <= cut_at < frames.size { mark_cut(edit frames, cut_at, limits) }
-  proof roles_do_no_harm(released, uncut, frames, newest, limits.flash)
+  proof roles_do_no_harm(released, uncut, frames, newest, limits.flash, limits.repeats)
 
   gradual_at = newest - limits.gradual_lag()
   if 0 <= gradual_at < frames.size {
@@ -166,7 +173,7 @@ fn judge(edit frames: [Frame], newest: Size, limits: Limits, released: ProofOnly
     spec settled = frames
     fades.mark(edit frames, gradual_at, limits.transition, limits.flash, limits.repeats)
     dissolves.mark(edit frames, gradual_at, limits.transition, limits.repeats)
-    proof roles_do_no_harm(released, settled, frames, newest, limits.flash)
+    proof roles_do_no_harm(released, settled, frames, newest, limits.flash, limits.repeats)
   }
 }
 
@@ -184,13 +191,13 @@ fn settle_volley(
   require 0 <= from < frames.size, from + limits.gradual_lag() == newest
   proved require frames.size <= newest + 1
   proved require released.is_empty() or from > limits.flash
-  proved require is_searched(released, frames, flash_end, limits.flash)
+  proved require is_searched(released, frames, flash_end, limits.flash, limits.repeats)
   proved require has_no_flash_cut(released, frames, limits.flash)
   proved require is_spared(released, frames, newest, limits.flash)
   claim is_spared(released, frames, newest, limits.flash)
   claim is_same_film(old frames, frames)
   claim keeps_decisions(old frames, frames, from)
-  claim is_searched(released, frames, flash_end, limits.flash)
+  claim is_searched(released, frames, flash_end, limits.flash, limits.repeats)
   claim has_no_flash_cut(released, frames, limits.flash)
   claim every at in 0..frames.size {
     frames[at].role == old frames[at].role
@@ -201,7 +208,15 @@ fn settle_volley(
   flash_at = newest - limits.flash_lag()
   if not volleys.settle(edit frames, from, limits.flash, limits.repeats, flash_at) { return }
 
-  proof forgetting_does_no_harm(released, old frames, frames, from, flash_end, limits.flash)
+  proof forgetting_does_no_harm(
+    released,
+    old frames,
+    frames,
+    from,
+    flash_end,
+    limits.flash,
+    limits.repeats,
+  )
   proof giving_way_does_no_harm(
     released,
     old frames,
@@ -213,7 +228,7 @@ fn settle_volley(
   )
 
   for next in from + 1..min(flash_at + 1, frames.size) {
-    invariant is_searched(released, frames, next, limits.flash)
+    invariant is_searched(released, frames, next, limits.flash, limits.repeats)
     invariant has_no_flash_cut(released, frames, limits.flash)
     invariant is_spared(released, frames, newest, limits.flash)
 
@@ -224,13 +239,13 @@ fn settle_volley(
 
   for next in from + 1..min(newest - limits.cut_lag() + 1, frames.size) {
     // Every flash is known again before any cut is made.
-    invariant is_searched(released, frames, flash_end, limits.flash)
+    invariant is_searched(released, frames, flash_end, limits.flash, limits.repeats)
     invariant has_no_flash_cut(released, frames, limits.flash)
     invariant is_spared(released, frames, newest, limits.flash)
 
     spec uncut = frames
     mark_cut(edit frames, next, limits)
-    proof roles_do_no_harm(released, uncut, frames, newest, limits.flash)
+    proof roles_do_no_harm(released, uncut, frames, newest, limits.flash, limits.repeats)
   }
 }
 

@@ -4,7 +4,13 @@
 part of window
 
 // A new frame is too far ahead to bear on any change that has been looked at.
-proof fn arrival_does_no_harm(earlier: [Frame], before: [Frame], after: [Frame], longest: Size) {
+proof fn arrival_does_no_harm(
+  earlier: [Frame],
+  before: [Frame],
+  after: [Frame],
+  longest: Size,
+  repeats: u8,
+) {
   require after.size == before.size + 1, identical(after[..before.size], before)
   require not after[before.size].is_flash,
     not after[before.size].gives_way,
@@ -13,22 +19,25 @@ proof fn arrival_does_no_harm(earlier: [Frame], before: [Frame], after: [Frame],
     if before[at].role == :cut { at + longest < before.size }
   }
 
-  require is_searched(earlier, before, before.size - longest, longest)
+  require is_searched(earlier, before, before.size - longest, longest, repeats)
   require has_no_flash_cut(earlier, before, longest)
   require is_spared(earlier, before, before.size - 1, longest)
-  claim is_searched(earlier, after, before.size - longest, longest)
+  claim is_searched(earlier, after, before.size - longest, longest, repeats)
   claim has_no_flash_cut(earlier, after, longest)
   claim is_spared(earlier, after, before.size, longest)
+
+  crowds.drifts_stay(earlier + before, earlier + after, 0, longest, repeats)
 }
 
-proof fn release_does_no_harm(earlier: [Frame], frames: [Frame], longest: Size) {
+proof fn release_does_no_harm(earlier: [Frame], frames: [Frame], longest: Size, repeats: u8) {
   spec next = frames.size - longest
 
   require next > 1
-  require is_searched(earlier, frames, next, longest), has_no_flash_cut(earlier, frames, longest)
+  require is_searched(earlier, frames, next, longest, repeats),
+    has_no_flash_cut(earlier, frames, longest)
   require is_spared(earlier, frames, frames.size - 1, longest)
 
-  claim is_searched(earlier + [frames[0]], frames[1..], next - 1, longest)
+  claim is_searched(earlier + [frames[0]], frames[1..], next - 1, longest, repeats)
   claim has_no_flash_cut(earlier + [frames[0]], frames[1..], longest)
   claim is_spared(earlier + [frames[0]], frames[1..], frames.size - 2, longest)
 }
@@ -59,6 +68,7 @@ proof fn roles_do_no_harm(
   after: [Frame],
   newest: Int,
   longest: Size,
+  repeats: u8,
 ) {
   spec next = newest + 1 - longest
 
@@ -73,12 +83,21 @@ proof fn roles_do_no_harm(
     }
   }
 
-  require is_searched(earlier, before, next, longest), has_no_flash_cut(earlier, before, longest)
+  require is_searched(earlier, before, next, longest, repeats),
+    has_no_flash_cut(earlier, before, longest)
   require is_spared(earlier, before, newest, longest)
 
-  claim is_searched(earlier, after, next, longest)
+  claim is_searched(earlier, after, next, longest, repeats)
   claim has_no_flash_cut(earlier, after, longest)
   claim is_spared(earlier, after, newest, longest)
+
+  flashes.kept_flashes_are_brief(
+    earlier + before,
+    earlier + after,
+    earlier.size + before.size,
+    longest,
+    repeats,
+  )
 }
 
 // The flashes and cuts after `from` can be forgotten, since they're too late to bear on the rest.
@@ -89,6 +108,7 @@ proof fn forgetting_does_no_harm(
   from: Int,
   next: Int,
   longest: Size,
+  repeats: u8,
 ) {
   require 0 <= from < before.size,
     from < next,
@@ -100,9 +120,18 @@ proof fn forgetting_does_no_harm(
       and if after[at].role == :cut { at <= from and before[at].role == :cut }
   }
 
-  require is_searched(earlier, before, next, longest), has_no_flash_cut(earlier, before, longest)
-  claim is_searched(earlier, after, from + 1, longest)
+  require is_searched(earlier, before, next, longest, repeats),
+    has_no_flash_cut(earlier, before, longest)
+  claim is_searched(earlier, after, from + 1, longest, repeats)
   claim has_no_flash_cut(earlier, after, longest)
+
+  flashes.kept_flashes_are_brief(
+    earlier + before,
+    earlier + after,
+    earlier.size + from,
+    longest,
+    repeats,
+  )
 }
 
 // No frame before an interruption gives way, since it's in no volley.
@@ -124,7 +153,7 @@ proof fn giving_way_does_no_harm(
       }
   }
 
-  require is_searched(earlier, before, newest + 1 - longest, longest)
+  require is_searched(earlier, before, newest + 1 - longest, longest, repeats)
   require has_no_flash_cut(earlier, before, longest), is_spared(earlier, before, newest, longest)
   claim is_spared(earlier, after, newest, longest)
 
@@ -150,7 +179,7 @@ proof fn interruption_is_no_volley(
 ) {
   require 0 <= from < frames.size, from + 2 * longest < newest, 0 <= near < frames.size
   require is_before_interruption(earlier, frames, near, newest, longest)
-  require is_searched(earlier, frames, newest + 1 - longest, longest)
+  require is_searched(earlier, frames, newest + 1 - longest, longest, repeats)
   require has_no_flash_cut(earlier, frames, longest), is_spared(earlier, frames, newest, longest)
   claim not volleys.is_in_volley(frames, near, from, longest, repeats, newest - longest)
 
