@@ -150,8 +150,6 @@ proof fn drift_stays(
   } by {
     pace_stays(pace, frames, film, shift, after, 1, longest, repeats)
   }
-
-  prove identical(recolored(film, before + shift, after + shift), recolored(frames, before, after))
 }
 
 proof fn pace_stays(

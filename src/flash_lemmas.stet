@@ -30,7 +30,6 @@ proof fn new_flash_is_brief(
       }
     }
   } by {
-    prove is_marked_between(earlier + was, first, last)
     stays_a_flash(earlier + was, earlier + now, 0, first, last, longest, repeats)
   }
 }
@@ -71,7 +70,6 @@ pub proof fn kept_flashes_are_brief(
       if is_marked_between(now, first, last) { may_be_flash(now, first, last, longest, repeats) }
     }
   } by {
-    prove is_marked_between(was, first, last)
     stays_a_flash(was, now, 0, first, last, longest, repeats)
   }
 }

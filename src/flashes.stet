@@ -259,6 +259,7 @@ pub fn comes_back(frames: [Frame], before: Int, after: Int, longest: u8, repeats
   frames_of_drift = min(1.05 * F64(after - before), 0.76 * (F64(longest) + 1.0))
   pictures = frames_of_drift / F64(Int(repeats) + 1)
   if recolored < pace * pictures and is_restless_around(frames, before, after, longest) {
+    // No colors are within a pace of 0, so this one was measured on both sides.
     prove recolored >= 0.0
     prove pictures >= 0.0
     prove not identical(pace, 0.0)
@@ -359,25 +360,19 @@ fn changes_in_scene(
 
   var changes = List<Change>(), last = from
   stride = Int(repeats) + 1
-  spec var reached = 0
+  spec var reached = 0  // How many pictures `last` is from `from`.
   for distance in 1..Int(longest) / stride + 3 {
     invariant 0 <= reached < distance and last == from + reached * (stride * step)
     invariant (reached == 0) == changes.is_empty()
     invariant if changes.size == 1 { crowds.is_step(frames, from, stride * step, 0, reached) }
     invariant crowds.passes_over(frames, from, stride * step, reached, distance)
-    invariant every change in changes {
-      crowds.is_pace(change.colors, frames, from, step, longest, repeats)
-    }
 
     next = from + distance * stride * step
     if not 0 <= next < frames.size or changes.size == 2 { break }
     recolored = recoloring(frames[last], frames[next])
     if recolored >= picture.large_difference { continue }
 
-    prove next == from + distance * (stride * step)
-    prove crowds.is_step(frames, from, stride * step, reached, distance)
     proof crowds.step_gives_pace(frames, from, step, longest, repeats, reached, distance)
-    prove identical(recolored, crowds.recolored(frames, last, next))
     shapes = picture.difference(frames[last].picture, frames[next].picture)
     changes.push(Change { shapes, colors: recolored })
     last = next
