@@ -1,6 +1,7 @@
 # Shot Change Finder
 A library for C++ that divides a stream of raw picture frames into shots. It tells cuts, fades and
 dissolves from camera flashes and quick pans, and picks a sharp, typical frame for each shot.
+It also writes edit lists, which lay the film on a timeline already divided.
 
 ## Build it and try it
     stet release shotfinder.stet --lib c -o dist/c
@@ -17,7 +18,7 @@ such as a decoder's `rgb24` output. Here it gets one second of black and one of 
     shot,24,48,37
 
 The last number varies with the static. Frames count from 0, and `end` is one past a segment's last
-frame. A cut has no frames of its own.
+frame. A cut has no frames of its own. The rate may be a fraction of whole numbers, like 24000/1001.
 
 ## Call it
 ```cpp
@@ -52,6 +53,64 @@ int main() {
 
 [hosts/cpp/shot_finder.hpp](hosts/cpp/shot_finder.hpp) is the whole C++ interface, and
 [NOTES.md](NOTES.md) has the finer rules.
+
+## Edit lists
+The small caller takes three options, in any order after its numbers. It prints the same with them.
+
+| Option | |
+|-|-|
+| `--edl CLIP` | Names the film's file, and writes CMX 3600 lists in the current folder, as `CLIP.1.edl`, `CLIP.2.edl` and so on |
+| `--start TIMECODE` | Is the first frame's, and 00:00:00:00 unless given. A semicolon, as in `'01:00:00;00'`, asks for drop frame, at 29.97 or 59.94 only |
+| `--shots-only` | Leaves out fades and dissolves, and closes the gaps |
+
+Here it gets 48 dark frames and 60 light ones, and writes lagos.mov.1.edl:
+
+    { head -c 2073600 /dev/zero | tr '\0' '\050'; head -c 2592000 /dev/zero | tr '\0' '\310'; } |
+      dist/list_shots 160 90 24 --edl lagos.mov
+
+    TITLE: lagos.mov 1
+    FCM: NON-DROP FRAME
+
+    001  AX       AA/V  C        00:00:00:00 00:00:02:00 00:00:00:00 00:00:02:00
+    * FROM CLIP NAME: lagos.mov
+    * SHOT
+    * LOC: 00:00:01:00 RED     REPRESENTATIVE
+
+    002  AX       AA/V  C        00:00:02:00 00:00:04:12 00:00:02:00 00:00:04:12
+    * FROM CLIP NAME: lagos.mov
+    * SHOT
+    * LOC: 00:00:03:06 RED     REPRESENTATIVE
+
+- Each shot, fade and dissolve is one event of type C, noted SHOT, FADE or DISSOLVE. A cut has none.
+- The timecodes are in and out in the film, and then on the timeline, which also begins at the
+  start. An out is one past the last frame. Each shot has a marker on its representative.
+- A list holds 999 events. The next has its own heading and numbers from 001, and its timecodes
+  carry on. With no events, there's one list with just its heading.
+- The rate has to be 24, 25, 30, 48, 50, 60, 24000/1001, 30000/1001 or 60000/1001. The last three
+  may be written 23.976, 29.97 and 59.94, and count 24, 30 and 60 frames to a timecode's second.
+- Drop frame skips frame numbers 00 and 01, or 00 to 03 at 59.94, at the start of each minute but
+  every tenth.
+
+| Exit | When | What's left |
+|-|-|-|
+| 2 | Any other rate, or a start that's malformed or doesn't exist. A clip's name that's empty, or has a slash or a control character. An option that's unknown, repeated or lacks its value, or one of the last two without `--edl` | No file, and no frame is read |
+| 1 | An event's out would be 24:00:00:00 or later. A list can't be written, or its file already exists, and is never overwritten | The events before it, whole |
+| 1 | The input ends partway through a frame | Lists of all the whole frames |
+
+In your own tool, `EditLists` makes the text as the segments come back, and you save it:
+```cpp
+shots::EditLists lists({"lagos.mov", 30000.0 / 1001, "01:00:00;00", /* shots_only */ false});
+std::map<int64_t, std::string> texts;  // By the list's number.
+auto keep = [&](const shots::Piece &piece) { texts[piece.list] += piece.text; };
+
+keep(lists.opening());
+for (const shots::Segment &segment : segments) {  // From each `push`, and then from `finish`.
+  if (auto piece = lists.add(segment)) keep(*piece);
+}
+```
+A bad name, rate or start throws `std::invalid_argument`. So does a segment that doesn't start where
+the last ended (the first at 0) or couldn't exist, and an event that would reach 24:00:00:00 throws
+`std::out_of_range`. A segment that's refused changes nothing.
 
 ## Which picture is the flash
 Where two pictures take turns next to a cut, each for no longer than `longest_flash`, the frames
@@ -138,7 +197,8 @@ The rule has its limits:
 | lights | Tells a change of light from a dissolve or a cut |
 | window | Holds the latest frames, and runs those stages in turn |
 | timeline, representative | Gather frames into segments, and choose one frame for each shot |
-| stillness, window_lemmas | Are only for the proofs that a flash makes no cut |
+| timecode, events, edit_lists | Name frames, lay segments on a timeline, and make the lists' text |
+| stillness, crowds, flash_lemmas, window_lemmas | Are only for the proofs about flashes |
 
 ## What's proved
 These hold for any frames and any settings. A frame's picture is what's measured from the pixels
@@ -164,13 +224,32 @@ pushed with the same stride.
   between, by the rule for which is the flash.
 - Frames are taken for a flash only in a run of at most `longest_flash`, with an abrupt change. The
   pictures on its two sides are alike in their shapes or their colors, or have patches in common, or
-  each has a marked change within a flash's length of it, or one is measured as a mix of the other
-  and of some frame beyond itself.
+  one is measured as a mix of the other and of some frame beyond itself, or they meet the crowd
+  rule.
+- For the crowd rule, each side has a marked change within a flash's length of it, **and** their
+  colors differ by less than they would at the mean of a pace from each side. A pace is the change
+  of colors in the scene's first or second step away from the flash, passing over pictures with
+  quite other colors. It's allowed 5% more, but no more than 76% of the way across the longest
+  flash.
 - Frames give way only in turns that start with the likelier flash of two pictures, and in which
   nothing stays for more than `longest_flash` frames. There has to be a cut just before the turns or
   at their end, though that cut may then move or go. The frames up to a flash's length before the
   turns give way with them.
 - A frame that's taken for a flash stays one, unless an earlier frame gives way.
+
+**Edit lists**
+- Played in order, the events give every frame of the accepted segments exactly once, or with shots
+  only every frame of the shots and no other. They fill the timeline from the start, with no gap or
+  overlap, and each is as long there as in the film.
+- Each shot's event has a marker, and no other does. The frame that plays there is its
+  representative.
+- A segment is refused exactly when it doesn't start where the last ended, couldn't exist, or has an
+  event that would reach 24:00:00:00, and then nothing changes. Any that the finder returns could
+  exist.
+- Each event is given to one list, and a list gets 999 before the next begins.
+- Each frame of a day has one timecode, and each timecode that exists names one frame. They go up
+  one at a time from 00:00:00:00, apart from the numbers that drop frame skips, which never appear.
+  A timecode's text reads back as the same timecode, and the first frame's is the start.
 
 **Safety**
 - A frame is refused exactly when its size or stride doesn't fit the settings, and then nothing
@@ -194,7 +273,10 @@ cut. Also only tested are:
 - telling a light or a pan from a transition. The two limits of the rule for a light, 85% of the
   brightness and a tenth of the contrast, are tested from both sides
 - the choice of a sharp and typical frame
-- all of the C++
+- an edit list's text, including that each of an event's timecodes is in its right place. It's
+  compared with a model that counts one frame at a time, but **no editing program has read a list**
+- how many frames each rate counts and skips, and which names, rates and starts are refused
+- all of the C++, including the options and the writing of files
 
 Many limits in src/ were set by trial, and can move some way with every test passing.
 
