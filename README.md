@@ -275,7 +275,8 @@ cut. Also only tested are:
 - the choice of a sharp and typical frame
 - an edit list's text, including that each of an event's timecodes is in its right place. It's
   compared with a model that counts one frame at a time, but **no editing program has read a list**
-- how many frames each rate counts and skips, and which names, rates and starts are refused
+- how many frames each rate counts and skips, which names, rates and starts are refused, and just
+  which other segments could exist
 - all of the C++, including the options and the writing of files
 
 Many limits in src/ were set by trial, and can move some way with every test passing.

@@ -55,7 +55,12 @@ export fn EditLists.opening(self) -> Piece { Piece { list: 1, text: @heading(1) 
 export fn EditLists.add(edit self, segment: Segment) -> Piece? fails BadSegment {
   spec earlier = old @assembly.events
 
+  claim succeeds == (old @assembly).accepts(segment)
+  claim if succeeds { (result is not none) == (old @assembly).gives_event(segment) }
   claim if fails { identical(self, old self) }
+  claim @assembly.counting == old @assembly.counting
+    and @assembly.start == old @assembly.start
+    and @assembly.shots_only == old @assembly.shots_only
   claim if succeeds { @assembly.segments == old @assembly.segments + [segment] }
 
   // Each event is returned once, and a list has 999 of them before the next begins.

@@ -96,14 +96,21 @@ pub fn Assembly.new(counting: Counting, start: Int, shots_only: Bool) -> Assembl
   Assembly { counting, start, shots_only, timeline_end: start }
 }
 
+pub spec fn Assembly.gives_event(self, segment: Segment) -> Bool {
+  segment.kind == :shot or (segment.kind != :cut and not @shots_only)
+}
+
+pub spec fn Assembly.accepts(self, segment: Segment) -> Bool {
+  segment.start == @covered
+    and could_exist(segment)
+    and if @gives_event(segment) { @start + segment.end < @counting.per_day() }
+}
+
 // Takes the next segment, and returns its event if it has one.
 pub fn Assembly.add(edit self, segment: Segment) -> Event? fails BadSegment {
-  spec has_event = segment.kind == :shot or (segment.kind != :cut and not old @shots_only)
+  spec has_event = (old self).gives_event(segment)
 
-  claim succeeds
-    == (segment.start == old @covered
-      and could_exist(segment)
-      and if has_event { old @start + segment.end < (old @counting).per_day() })
+  claim succeeds == (old self).accepts(segment)
   claim if fails { identical(self, old self) }
   claim @counting == old @counting and @start == old @start and @shots_only == old @shots_only
   claim if succeeds {
