@@ -3,11 +3,10 @@
 ## Open questions
 These are the answers that were chosen, for the owner to confirm.
 
-- **Is a segment refused for what came before it, such as a shot that touches a shot with no cut
-  between, or a second cut in one place?** No. It only has to start where the last ended and be
-  possible by itself, since the lists come out right either way.
-- **What if `CLIP.2.edl` is left from an earlier run, and this one needs only one list?** It's left
-  alone, and the run succeeds. So remove all of a film's old lists before making new ones.
+- **What if a shot is too short to give its margins?** It keeps one frame, and the margins get the
+  rest. Taking it all would lose a cut or a title card, or run two transitions into one, against
+  rules 4 and 10. The frame that's kept is the farthest from the shot's fades and dissolves, so it's
+  the middle one if there's one on each side. It's kept even if it's a flash, or still has a ghost.
 
 ## Rules that must always hold
 1. Every frame that I push belongs to exactly one shot or transition. None is lost or counted twice.
@@ -31,6 +30,7 @@ These are the answers that were chosen, for the owner to confirm.
 15. A marker is on its own shot's representative.
 16. A segment that's refused changes nothing in my lists.
 17. No file of mine is overwritten, and a run that fails leaves the events before it whole.
+18. A frame that's in a fade or a dissolve without a margin is still in one with it.
 
 ## Other rules
 - A brief flash is a quarter of a second at most, unless the caller says otherwise. A real insert
@@ -72,6 +72,10 @@ These are the answers that were chosen, for the owner to confirm.
   Grain isn't sharpness, and a frame that's much dimmer than most of its shot counts as less sharp.
   It's never among the shot's first or last 12 frames, or its outer quarters if those are shorter.
   It's a flash only if every frame that's left is one.
+- A fade or a dissolve takes its margin from the shot on each side, and keeps its kind. A cut gets
+  none, and a margin never reaches past one.
+- A shot's representative is chosen from the frames that the margins leave it, as if it had no
+  others. So a margin may change it.
 - Shapes in the top 15% and the bottom 23% of a frame are ignored, since logos and subtitles go
   there. So are those of black bars, of up to a quarter of the frame on each of two opposite sides,
   if no lettering touches the frame's top or bottom edge. The colors of all of these still count.
@@ -81,9 +85,12 @@ These are the answers that were chosen, for the owner to confirm.
   two cards is a shot too, if it's longer than a flash.
 - A list's rate goes by its value, so 24.0 and 48/2 are 24, and 2997/100 is 29.97. 23.98 is refused.
 - A clip's name needn't be UTF-8. Its control characters are those of ASCII, and U+0080 to U+009F.
-- The word after `--edl` or `--start` is its value, even if it looks like an option.
+- The word after `--edl`, `--start` or `--margin` is its value, even if it looks like an option.
 - The first list is made before any frame is read, and each later one with its first event. A file
   that couldn't be given that much is removed again.
+- An old list that this run doesn't need, such as `CLIP.2.edl`, is left alone, and the run succeeds.
+- A segment needn't have a cut before it. It only has to start where the last ended and be possible
+  by itself, so a shot may touch a shot, and there may be two cuts in one place.
 - With shots only, a fade or a dissolve may run past midnight, since it has no event. A shot's out
   in the film may not, even if its out on the timeline is earlier.
 - A cut with frames couldn't exist, and nor could an empty fade or dissolve, or any of those three
