@@ -10,7 +10,8 @@ import ./src/picture { Picture }
 import ./src/stillness { breaks_a_still }
 import ./src/thumbnail { Raster, Side }
 import ./src/timeline {
-  Segment, Timeline, agrees_with, avoids_flashes, covers, has_every_cut, is_sound, take_turns,
+  Margin, Segment, Timeline, agrees_with, avoids_flashes, covers, has_every_cut, is_sound,
+  take_turns,
 }
 import ./src/window { Limits, Window }
 
@@ -25,6 +26,9 @@ pub data Settings {
   // How many frames in a row may only show the picture before them again, as they do when a film of
   // 24 pictures a second is stored at a higher rate.
   repeats: u8 = 0,
+  // How many frames each fade and dissolve takes from the shot on each side. A shot keeps at least
+  // one frame.
+  margin: Margin = 0,
 }
 
 // Frames in a second. The upper limit is so that the lengths in Settings fit their types.
@@ -59,6 +63,7 @@ pub type Finder { settings: Settings, window: Window, timeline: Timeline, pushed
   claim @window.limits.flash == @settings.longest_flash
   claim @window.limits.transition == @settings.longest_transition
   claim @window.limits.repeats == @settings.repeats
+  claim @timeline.margin == @settings.margin
 
 export fn Finder.new(settings: Settings) -> Finder {
   claim result.frames_pushed() == 0 and result.frames_reported() == 0
@@ -71,7 +76,7 @@ export fn Finder.new(settings: Settings) -> Finder {
       transition: settings.longest_transition,
       repeats: settings.repeats,
     }),
-    timeline: Timeline.new(),
+    timeline: Timeline.new(settings.margin),
   }
 }
 
@@ -118,7 +123,7 @@ export fn Finder.push(edit self, pixels: [u8], stride: u32) -> List<Segment> fai
   // Every segment so far is what its frames were judged to be, and no cut is left out. A
   // representative avoids the frames that were taken for a flash.
   claim if succeeds { @timeline.returned == old @timeline.returned + result }
-  claim agrees_with(@timeline.returned, verdicts_on(@window.released))
+  claim agrees_with(@timeline.returned, verdicts_on(@window.released), @settings.margin)
   claim has_every_cut(@timeline.returned, verdicts_on(@window.released))
   claim avoids_flashes(@timeline.returned, verdicts_on(@window.released))
   claim take_turns(@timeline.returned)
@@ -150,7 +155,7 @@ export fn Finder.finish(take self) -> List<Segment> {
   claim is_same_film((old @window).film(), film)
   claim covers(result, (old self).frames_reported(), (old self).frames_pushed())
   claim every segment in result { is_sound(segment) }
-  claim agrees_with(all, verdicts_on(film))
+  claim agrees_with(all, verdicts_on(film), old @settings.margin)
   claim has_every_cut(all, verdicts_on(film))
   claim avoids_flashes(all, verdicts_on(film))
   claim take_turns(all)
@@ -169,8 +174,7 @@ export fn Finder.finish(take self) -> List<Segment> {
     segments.append(gathered.add(frame.role, frame.candidate()))
   }
 
-  if gathered.finish() is some(last) { segments.push(last) }
-  segments
+  segments + gathered.finish()
 }
 
 // None of the cuts is at the start, in the middle or at the end of a flash that the same picture

@@ -49,6 +49,8 @@ test "the usual lengths follow the frame rate" {
   expect lengths == [(1, 1), (6, 72), (15, 180), (250, 3000)]
 }
 
+test "the usual settings have no margin" { expect Settings.new(160, 90, 24.0).margin == 0 }
+
 test "repeats are allowed for above 30 frames a second" {
   rates = [0.1, 30.0, 48.0, 50.0, 59.94, 120.0, 1000.0]
   expect rates.map(rate => Int(Settings.new(1, 1, rate).repeats)) == [0, 0, 1, 1, 2, 4, 41]
@@ -80,6 +82,7 @@ test "the least and the greatest settings divide a film soundly" {
     longest_flash: each(u8(0), 255),
     longest_transition: each(u16(0), 1, 65_535),
     repeats: each(u8(0), 255),
+    margin: each(0, 48),
   }
 
   expect is_divided_soundly(divide(film, settings), film.size)

@@ -14,6 +14,12 @@ pub data Segment {
   representative: Int? = none,
 }
 
+// How many frames a fade or a dissolve takes from the shot on each side of it. It's an Int, so that
+// a C++ caller's -1 or 260 is refused, and doesn't wrap.
+pub type Margin = Int where 0 <= it <= max_margin
+
+export const max_margin = 48
+
 // What a frame was found to be. A `cut` frame is the first of a new shot.
 pub type Role = shot | cut | fade | dissolve
 
@@ -23,23 +29,41 @@ pub data Verdict { role: Role, is_flash: Bool }
 pub spec fn Verdict.is_in_shot(self) -> Bool { @role is :shot | :cut }
 
 // The frames from `start` up to `end` were judged to be what a segment of this kind holds. A shot
-// has no frame of a transition and no cut inside it, and a transition has no frame of a shot.
-pub spec fn is_judged(kind: Kind, start: Int, end: Int, verdicts: [Verdict]) -> Bool {
+// has no frame of a transition and no cut inside it, and a transition has no frame of a shot but
+// for its margins.
+pub spec fn is_judged(kind: Kind, start: Int, end: Int, verdicts: [Verdict], margin: Int) -> Bool {
   0 <= start <= end <= verdicts.size and match kind {
     :shot => every at in start..end {
       verdicts[at].role == :shot or (verdicts[at].role == :cut and at == start)
     }
     :cut => is_cut_between_shots(verdicts, start)
-    :dissolve => every at in start..end { verdicts[at].role == :dissolve }
-    :fade => (every at in start..end { not verdicts[at].is_in_shot() })
+    :dissolve => has_only_margins(start, end, verdicts, margin)
+      and (every at in start..end { verdicts[at].role != :fade })
+      and any at in start..end { verdicts[at].role == :dissolve }
+    :fade => has_only_margins(start, end, verdicts, margin)
       and any at in start..end { verdicts[at].role == :fade }
   }
 }
 
+// Any frames of a shot are at the transition's two ends, and there are at most `margin` at each.
+// They never reach the film's start or end, so no shot is lost there or between two transitions.
+spec fn has_only_margins(start: Int, end: Int, verdicts: [Verdict], margin: Int) -> Bool {
+  0 <= start and end <= verdicts.size and every at in start..end {
+    if verdicts[at].is_in_shot() {
+      (0 < start and at < start + margin and are_in_shots(verdicts, start, at))
+        or (end < verdicts.size and at >= end - margin and are_in_shots(verdicts, at, end))
+    }
+  }
+}
+
+spec fn are_in_shots(verdicts: [Verdict], start: Int, end: Int) -> Bool {
+  0 <= start and end <= verdicts.size and every at in start..end { verdicts[at].is_in_shot() }
+}
+
 // Each segment is what its frames were judged to be.
-pub spec fn agrees_with(segments: [Segment], verdicts: [Verdict]) -> Bool {
+pub spec fn agrees_with(segments: [Segment], verdicts: [Verdict], margin: Int) -> Bool {
   every segment in segments {
-    is_judged(segment.kind, segment.start, segment.end, verdicts)
+    is_judged(segment.kind, segment.start, segment.end, verdicts, margin)
   }
 }
 
@@ -99,40 +123,47 @@ pub spec fn is_sound(segment: Segment) -> Bool {
 }
 
 pub type Timeline {
+  pub readonly margin: Margin,
   // The frames before this one are in segments that have been returned.
   pub readonly reported: Int = 0,
   // How many frames have been added.
   pub readonly size: Int = 0,
-  // The kind of the segment that the frames from `reported` on belong to.
+  // The kind of the segment that starts at `reported`.
   open: Kind = :shot,
-  // Those frames, if it's a shot.
+  // The latest frames, if they're of a shot. They may follow a transition that's still open, since
+  // its margin depends on how long that shot turns out to be.
   candidates: List<Candidate> = [],
   // The verdict on each frame that has been added, and the segments that have been returned.
   pub readonly verdicts: ProofOnly<List<Verdict>> = proof_only([]),
   pub readonly returned: ProofOnly<List<Segment>> = proof_only([]),
 }
   claim 0 <= @reported <= @size and @open != :cut
-  claim @candidates.size == if @open == :shot { @size - @reported } else { 0 }
+  claim if @open == :shot {
+    @candidates.size == @size - @reported
+  } else {
+    @candidates.size < @size - @reported and @candidates.size <= 2 * @margin
+  }
   claim @verdicts.size == @size and covers(@returned, 0, @reported)
   claim every at, candidate in @candidates {
-    candidate.is_flash == @verdicts[@reported + at].is_flash
+    candidate.is_flash == @verdicts[@size - @candidates.size + at].is_flash
   }
-  claim agrees_with(@returned, @verdicts) and avoids_flashes(@returned, @verdicts)
+  claim agrees_with(@returned, @verdicts, @margin) and avoids_flashes(@returned, @verdicts)
   claim take_turns(@returned) and has_every_cut(@returned, @verdicts)
   claim if @returned.last() is some(last) {
     @reported < @size and (last.kind == :shot) != (@open == :shot)
   }
-  claim @reported == @size or is_judged(@open, @reported, @size, @verdicts)
+  claim @reported == @size or is_judged(@open, @reported, @size, @verdicts, @margin)
 
-pub fn Timeline.new() -> Timeline {
+pub fn Timeline.new(margin: Margin) -> Timeline {
   claim result.reported == 0 and result.size == 0 and result.returned.is_empty()
+  claim result.margin == margin
 
-  Timeline {}
+  Timeline { margin }
 }
 
-// Adds the next frame, and returns the segments that it brings to an end.
+// Adds the next frame, and returns the segments that it makes certain.
 pub fn Timeline.add(edit self, role: Role, candidate: Candidate) -> List<Segment> {
-  claim @size == old @size + 1
+  claim @size == old @size + 1 and @margin == old @margin
   claim @verdicts == old @verdicts + [Verdict { role, is_flash: candidate.is_flash }]
   claim @returned == old @returned + result
   claim covers(result, old @reported, @reported)
@@ -142,18 +173,20 @@ pub fn Timeline.add(edit self, role: Role, candidate: Candidate) -> List<Segment
   }
 
   kind = kind_of(role)
-  was_in_shot = @open == :shot
   var ended = List<Segment>()
-  if @reported == @size {
-    @open = kind
-  } else if was_in_shot != (kind == :shot) or (was_in_shot and role == :cut) {
-    ended.push(@open_segment())
-    if was_in_shot and role == :cut { ended.push(Segment { kind: :cut, start: @size, end: @size }) }
-    (@reported, @open) = (@size, kind)
+  if role != :shot and not @candidates.is_empty() {
+    ended = @to_end_of_shot(has_transition_next: kind != :shot)
+    if role == :cut { ended.push(Segment { kind: :cut, start: @size, end: @size }) }
+    (@reported, @open) = (ended[ended.size - 1].end, kind)
     @candidates.clear()
-  } else if kind == :fade {
+  } else if kind == :shot and @open != :shot and @candidates.size == 2 * @margin {
+    // With this frame, the shot is long enough to give both of its margins in full.
+    ended.push(@open_transition(@margin))
+    (@reported, @open) = (ended[0].end, :shot)
+    @candidates.remove_range(0, @margin)
+  } else if @size == 0 or kind == :fade {
     // Transitions that touch become one, which is a fade if any part of it is.
-    @open = :fade
+    @open = kind
   }
 
   if kind == :shot { @candidates.push(candidate) }
@@ -163,28 +196,43 @@ pub fn Timeline.add(edit self, role: Role, candidate: Candidate) -> List<Segment
   ended
 }
 
-// Returns the last segment, or none if the film had no frames.
-pub fn Timeline.finish(self) -> Segment? {
-  spec all = if result is some(last) { @returned + [last] } else { @returned }
+// Returns the segments that are left at the film's end.
+pub fn Timeline.finish(self) -> List<Segment> {
+  spec all = @returned + result
 
-  claim match result {
-    some(last) => last.start == @reported and last.end == @size and is_sound(last)
-    none => @reported == @size
-  }
-
-  claim agrees_with(all, @verdicts) and avoids_flashes(all, @verdicts)
+  claim covers(result, @reported, @size)
+  claim every segment in result { is_sound(segment) and segment.kind != :cut }
+  claim agrees_with(all, @verdicts, @margin) and avoids_flashes(all, @verdicts)
   claim take_turns(all) and has_every_cut(all, @verdicts)
 
-  if @reported == @size { none } else { @open_segment() }
+  if not @candidates.is_empty() { return @to_end_of_shot(has_transition_next: false) }
+  if @open == :shot { [] } else { [@open_transition(0)] }
 }
 
-fn Timeline.open_segment(self) -> Segment {
-  require @reported < @size
-  claim avoids_flash(result, @verdicts)
+// The latest shot without its margins, after the transition before it if that's still open. A shot
+// that's too short for them keeps the one frame that's farthest from its transitions.
+fn Timeline.to_end_of_shot(self, has_transition_next: Bool) -> List<Segment> {
+  require not @candidates.is_empty()
 
-  segment = Segment { kind: @open, start: @reported, end: @size }
-  if @open != :shot { return segment }
-  Segment { ..segment, representative: @reported + representative.choose(@candidates) }
+  length = @candidates.size
+  var segments = List<Segment>(), head = 0
+  if @open != :shot {
+    head = min(@margin, if has_transition_next { length / 2 } else { length - 1 })
+    segments.push(@open_transition(head))
+  }
+
+  tail = if has_transition_next { min(@margin, length - head - 1) } else { 0 }
+  start = @size - length + head
+  chosen = start + representative.choose(@candidates[head..length - tail])
+  segments.push(Segment { kind: :shot, start, end: @size - tail, representative: chosen })
+  segments
+}
+
+// The open transition, with this many frames taken from the shot after it.
+fn Timeline.open_transition(self, taken: Int) -> Segment {
+  require @open != :shot, 0 <= taken <= @candidates.size
+
+  Segment { kind: @open, start: @reported, end: @size - @candidates.size + taken }
 }
 
 table kind_of(role: Role) -> Kind {
