@@ -1,5 +1,6 @@
 #!/bin/sh
-# Has the small caller write edit lists. It has a build of its own, since the scripts run side by side.
+# Has the small caller write edit lists, and give fades and dissolves a margin. It has a build of its
+# own, since the scripts run side by side.
 set -eu
 
 stet build --lib c shotfinder.stet -o dist/edl/c
@@ -145,6 +146,97 @@ refuse "needs a value" 24 --edl
 refuse "needs a value" 24 --edl lagos.mov --start
 refuse "need --edl" 24 --shots-only
 refuse "need --edl" 24 --start 00:00:00:00
+for margin in 49 -1 2.5 "" four 260 18446744073709551620 --shots-only; do
+  refuse "whole number of frames from 0 to 48" 24 --edl lagos.mov --margin "$margin"
+done
+refuse "whole number of frames from 0 to 48" 24 --margin 49
+refuse "needs a value" 24 --edl lagos.mov --margin
+refuse "twice" 24 --edl lagos.mov --margin 4 --margin 4
+refuse "need --edl" 24 --margin 4 --shots-only
+
+# A scene is its red, green and blue, the contrast of its patches, and a seed for them.
+a="190 110 70 60 1" b="70 110 180 60 2" c="70 170 70 60 3" black="0 0 0 0 0" white="255 255 255 0 0"
+
+# Prints some frames that turn evenly from one scene into another.
+blend() {
+  echo "$1 $2" | LC_ALL=C awk -v count="$3" '
+    function patch(size, seed) { return (int(x / size) * 37 + int(y / size) * 101 + seed * 53) ^ 2 % 251 / 251 }
+    function level(at) { return $(at + color) + $(at + 4) * (patch(5, $(at + 5)) + patch(17, $(at + 5)) - 1) }
+    {
+      for (step = 1; step <= count; step++) for (y = 0; y < 90; y++) for (x = 0; x < 160; x++) {
+        for (color = 1; color <= 3; color++) printf "%c", int(level(0) + (level(5) - level(0)) * step / (count + 1) + 0.5)
+      }
+    }'
+}
+
+still() {
+  blend "$1" "$1" 1 >still.rgb
+  cat $(yes still.rgb | head -n "$2")
+}
+
+cd "$top"
+{ still "$a" 96; blend "$a" "$b" 12; still "$b" 96; } >dissolve.rgb
+{ still "$a" 96; still "$b" 96; blend "$b" "$black" 12; still "$black" 6; blend "$black" "$c" 12; still "$c" 96; } >dip.rgb
+{ blend "$black" "$a" 12; still "$a" 120; blend "$a" "$black" 12; } >ends.rgb
+{ still "$a" 48; still "$white" 2; still "$a" 46; still "$b" 96; } >flash.rgb
+
+# Runs the caller on a film with some options, and expects these segments.
+divide() {
+  fresh
+  film=$1 segments=$2
+  shift 2
+  run 0 160 90 24 "$@" <"../$film.rgb"
+  [ "$(tail -n +2 ../printed | tr '\n' ' ')" = "$segments " ] || fail "$film $* printed $(cat ../printed)"
+}
+
+divide dissolve "shot,0,96,48 dissolve,96,108, shot,108,204,156"
+divide dissolve "shot,0,96,48 dissolve,96,108, shot,108,204,156" --margin 0
+divide dip "shot,0,96,48 cut,96,96, shot,96,192,144 fade,192,222, shot,222,318,270"
+divide dip "shot,0,96,48 cut,96,96, shot,96,186,141 fade,186,228, shot,228,318,273" --margin 6
+divide ends "fade,0,12, shot,12,132,72 fade,132,144,"
+divide ends "fade,0,16, shot,16,128,72 fade,128,144," --margin 4
+divide flash "shot,0,96,12 cut,96,96, shot,96,192,144"
+divide flash "shot,0,96,12 cut,96,96, shot,96,192,144" --margin 48
+
+widened="shot,0,92,46 dissolve,92,112, shot,112,204,158"
+divide dissolve "$widened" --margin 4
+expect_files ""
+
+divide dissolve "$widened" --margin 4 --edl lagos.mov
+diff - lagos.mov.1.edl <<END
+TITLE: lagos.mov 1
+FCM: NON-DROP FRAME
+
+001  AX       AA/V  C        00:00:00:00 00:00:03:20 00:00:00:00 00:00:03:20
+* FROM CLIP NAME: lagos.mov
+* SHOT
+* LOC: 00:00:01:22 RED     REPRESENTATIVE
+
+002  AX       AA/V  C        00:00:03:20 00:00:04:16 00:00:03:20 00:00:04:16
+* FROM CLIP NAME: lagos.mov
+* DISSOLVE
+
+003  AX       AA/V  C        00:00:04:16 00:00:08:12 00:00:04:16 00:00:08:12
+* FROM CLIP NAME: lagos.mov
+* SHOT
+* LOC: 00:00:06:14 RED     REPRESENTATIVE
+END
+
+divide dissolve "$widened" --shots-only --edl lagos.mov --margin 4
+diff - lagos.mov.1.edl <<END
+TITLE: lagos.mov 1
+FCM: NON-DROP FRAME
+
+001  AX       AA/V  C        00:00:00:00 00:00:03:20 00:00:00:00 00:00:03:20
+* FROM CLIP NAME: lagos.mov
+* SHOT
+* LOC: 00:00:01:22 RED     REPRESENTATIVE
+
+002  AX       AA/V  C        00:00:04:16 00:00:08:12 00:00:03:20 00:00:07:16
+* FROM CLIP NAME: lagos.mov
+* SHOT
+* LOC: 00:00:05:18 RED     REPRESENTATIVE
+END
 
 # A thousand shots of 24 small frames each.
 cd "$top"

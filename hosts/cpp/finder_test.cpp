@@ -82,6 +82,17 @@ void test_refusals() {
   expect(throws<std::logic_error>([&] { push_card(finder, 40, 1); }), "a finished finder takes no frames");
 }
 
+void test_margin_range() {
+  expect(settings.margin == 0, "the usual settings have no margin");
+  auto is_refused = [](int64_t margin) {
+    shots::Settings chosen = settings;
+    chosen.margin = margin;
+    return throws<std::invalid_argument>([&] { shots::Finder{chosen}; });
+  };
+  for (int64_t margin : {0, 48}) expect(!is_refused(margin), "a margin from 0 to 48 is accepted");
+  for (int64_t margin : {-1, 49, 260}) expect(is_refused(margin), "any other margin is refused");
+}
+
 void test_moving() {
   shots::Finder first(settings);
   push_card(first, 40, 2);
@@ -144,6 +155,7 @@ void test_list_refusals() {
 int main() {
   test_threads();
   test_refusals();
+  test_margin_range();
   test_moving();
   test_lists_on_threads();
   test_list_refusals();

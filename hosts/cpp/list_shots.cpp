@@ -13,7 +13,8 @@
 namespace {
 
 constexpr const char *usage =
-    "usage: list_shots WIDTH HEIGHT FRAMES_PER_SECOND [--edl CLIP [--start TIMECODE] [--shots-only]] < frames.rgb";
+    "usage: list_shots WIDTH HEIGHT FRAMES_PER_SECOND [--margin FRAMES]\n"
+    "                  [--edl CLIP [--start TIMECODE] [--shots-only]] < frames.rgb";
 
 template <typename Number>
 Number parse(std::string_view text) {
@@ -33,9 +34,26 @@ double parse_rate(std::string_view text) {
   return double(frames) / double(seconds);
 }
 
-// Returns nothing if no lists are asked for.
-std::optional<shots::ListOptions> parse_options(const std::vector<std::string> &words, double rate) {
-  shots::ListOptions options{"", rate};
+// The finder would refuse a bad margin too, but it isn't made until the arguments have been accepted.
+int64_t parse_margin(std::string_view text) {
+  try {
+    const auto margin = parse<int64_t>(text);
+    if (0 <= margin && margin <= shots::max_margin) return margin;
+  } catch (const std::invalid_argument &) {
+    // It gets the same message as a number that's out of range.
+  }
+  throw std::invalid_argument("the margin has to be a whole number of frames from 0 to " +
+                              std::to_string(shots::max_margin));
+}
+
+struct Options {
+  int64_t margin = 0;
+  std::optional<shots::ListOptions> lists;
+};
+
+Options parse_options(const std::vector<std::string> &words, double rate) {
+  Options options;
+  shots::ListOptions lists{"", rate};
   std::set<std::string> seen;
   for (size_t at = 0; at < words.size(); at++) {
     const std::string &option = words[at];
@@ -45,19 +63,24 @@ std::optional<shots::ListOptions> parse_options(const std::vector<std::string> &
     };
 
     if (!seen.insert(option).second) throw std::invalid_argument(option + " is given twice");
-    if (option == "--edl") {
-      options.clip = value();
+    if (option == "--margin") {
+      options.margin = parse_margin(value());
+    } else if (option == "--edl") {
+      lists.clip = value();
     } else if (option == "--start") {
-      options.start = value();
+      lists.start = value();
     } else if (option == "--shots-only") {
-      options.shots_only = true;
+      lists.shots_only = true;
     } else {
       throw std::invalid_argument("not an option: " + option);
     }
   }
 
-  if (seen.empty()) return std::nullopt;
-  if (!seen.count("--edl")) throw std::invalid_argument("--start and --shots-only need --edl");
+  if (seen.count("--edl")) {
+    options.lists = lists;
+  } else if (seen.count("--start") || seen.count("--shots-only")) {
+    throw std::invalid_argument("--start and --shots-only need --edl");
+  }
   return options;
 }
 
@@ -71,13 +94,15 @@ Job parse_arguments(int argc, char **argv) {
   if (argc < 4) throw std::invalid_argument("expected three numbers");
   const auto width = parse<uint16_t>(argv[1]), height = parse<uint16_t>(argv[2]);
   const double rate = parse_rate(argv[3]);
+  const Options options = parse_options({argv + 4, argv + argc}, rate);
 
   Job job;
-  if (auto options = parse_options({argv + 4, argv + argc}, rate)) {
-    job.clip = options->clip;
-    job.lists.emplace(*options);
+  if (options.lists) {
+    job.clip = options.lists->clip;
+    job.lists.emplace(*options.lists);
   }
   job.settings = shots::settings_for(width, height, rate);
+  job.settings.margin = options.margin;
   return job;
 }
 

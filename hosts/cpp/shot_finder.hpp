@@ -14,6 +14,9 @@ namespace shots {
 
 using Settings = shotfinder_Settings;
 
+// Each fade and dissolve takes Settings::margin frames from the shot on each side, from 0 up to this.
+constexpr int64_t max_margin = shotfinder_max_margin;
+
 // The usual settings for a film. Throws std::invalid_argument if a number is out of range.
 inline Settings settings_for(uint16_t width, uint16_t height, double frames_per_second) {
   Settings settings;
