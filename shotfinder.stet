@@ -10,8 +10,8 @@ import ./src/picture { Picture }
 import ./src/stillness { breaks_a_still }
 import ./src/thumbnail { Raster, Side }
 import ./src/timeline {
-  Margin, Segment, Timeline, agrees_with, avoids_flashes, covers, has_every_cut, is_sound,
-  take_turns,
+  Margin, Segment, Timeline, agrees_with, avoids_flashes, covers, has_every_cut, have_full_margins,
+  is_sound, take_turns,
 }
 import ./src/window { Limits, Window }
 
@@ -124,6 +124,7 @@ export fn Finder.push(edit self, pixels: [u8], stride: u32) -> List<Segment> fai
   // representative avoids the frames that were taken for a flash.
   claim if succeeds { @timeline.returned == old @timeline.returned + result }
   claim agrees_with(@timeline.returned, verdicts_on(@window.released), @settings.margin)
+  claim have_full_margins(@timeline.returned, verdicts_on(@window.released), @settings.margin)
   claim has_every_cut(@timeline.returned, verdicts_on(@window.released))
   claim avoids_flashes(@timeline.returned, verdicts_on(@window.released))
   claim take_turns(@timeline.returned)
@@ -156,6 +157,8 @@ export fn Finder.finish(take self) -> List<Segment> {
   claim covers(result, (old self).frames_reported(), (old self).frames_pushed())
   claim every segment in result { is_sound(segment) }
   claim agrees_with(all, verdicts_on(film), old @settings.margin)
+  claim have_full_margins(all, verdicts_on(film), old @settings.margin)
+  claim no_shot_has_a_ghost(all, film)
   claim has_every_cut(all, verdicts_on(film))
   claim avoids_flashes(all, verdicts_on(film))
   claim take_turns(all)
@@ -168,6 +171,7 @@ export fn Finder.finish(take self) -> List<Segment> {
   rest = (take @window).finish()
   var gathered = take @timeline, segments = List<Segment>()
   for at, frame in rest {
+    invariant gathered.margin == old @settings.margin
     invariant gathered.returned == returned + segments
     invariant gathered.verdicts == verdicts_on(released + rest[..at])
 
@@ -175,6 +179,17 @@ export fn Finder.finish(take self) -> List<Segment> {
   }
 
   segments + gathered.finish()
+}
+
+// Whatever the margin, no shot has a frame that was judged to be in a fade or a dissolve.
+spec fn no_shot_has_a_ghost(segments: [Segment], film: [Frame]) -> Bool {
+  every segment in segments {
+    every at, frame in film {
+      if segment.kind == :shot and segment.start <= at < segment.end {
+        frame.role is not :fade | :dissolve
+      }
+    }
+  }
 }
 
 // None of the cuts is at the start, in the middle or at the end of a flash that the same picture

@@ -67,6 +67,20 @@ pub spec fn agrees_with(segments: [Segment], verdicts: [Verdict], margin: Int) -
   }
 }
 
+// A fade or a dissolve has its whole margin on each side, unless the shot there is down to one
+// frame.
+pub spec fn have_full_margins(segments: [Segment], verdicts: [Verdict], margin: Int) -> Bool {
+  every i in 1..segments.size {
+    (before, after) = (segments[i - 1], segments[i])
+    (if before.kind is :fade | :dissolve and after.end - after.start > 1 {
+      are_in_shots(verdicts, before.end - margin, before.end)
+    })
+      and if after.kind is :fade | :dissolve and before.end - before.start > 1 {
+        are_in_shots(verdicts, after.start, after.start + margin)
+      }
+  }
+}
+
 // A representative is a flash only if every frame that's as clear of its shot's ends is one.
 pub spec fn avoids_flashes(segments: [Segment], verdicts: [Verdict]) -> Bool {
   every segment in segments { avoids_flash(segment, verdicts) }
@@ -152,7 +166,23 @@ pub type Timeline {
   claim if @returned.last() is some(last) {
     @reported < @size and (last.kind == :shot) != (@open == :shot)
   }
-  claim @reported == @size or is_judged(@open, @reported, @size, @verdicts, @margin)
+  claim @candidates.is_empty()
+    or is_judged(:shot, @size - @candidates.size, @size, @verdicts, @margin)
+
+  // A transition that's open has only the margin at its start so far.
+  claim if @open != :shot {
+    end = @size - @candidates.size
+    is_judged(@open, @reported, end, @verdicts, @margin) and not @verdicts[end - 1].is_in_shot()
+  }
+
+  claim have_full_margins(@returned, @verdicts, @margin)
+  claim if @returned.last() is some(last) {
+    match last.kind {
+      :shot => last.end - last.start == 1 or are_in_shots(@verdicts, @reported, @reported + @margin)
+      :cut => true
+      :fade | :dissolve => are_in_shots(@verdicts, @reported - @margin, @reported)
+    }
+  }
 
 pub fn Timeline.new(margin: Margin) -> Timeline {
   claim result.reported == 0 and result.size == 0 and result.returned.is_empty()
@@ -204,6 +234,7 @@ pub fn Timeline.finish(self) -> List<Segment> {
   claim every segment in result { is_sound(segment) and segment.kind != :cut }
   claim agrees_with(all, @verdicts, @margin) and avoids_flashes(all, @verdicts)
   claim take_turns(all) and has_every_cut(all, @verdicts)
+  claim have_full_margins(all, @verdicts, @margin)
 
   if not @candidates.is_empty() { return @to_end_of_shot(has_transition_next: false) }
   if @open == :shot { [] } else { [@open_transition(0)] }
