@@ -54,8 +54,33 @@ int main() {
 [hosts/cpp/shot_finder.hpp](hosts/cpp/shot_finder.hpp) is the whole C++ interface, and
 [NOTES.md](NOTES.md) has the finer rules.
 
+## A margin for fades and dissolves
+A dissolve between moving shots may be found a little short, which leaves a ghost of one shot in the
+other. A margin gives up some clean frames to be rid of it. It's a whole number from 0 to 48, and
+it's 0 unless you set it:
+
+    dist/list_shots 160 90 24 --margin 4 < frames.rgb
+
+| Margin | Shot | Dissolve | Shot |
+|-|-|-|-|
+| 0 | 0–96 | 96–108 | 108–204 |
+| 4 | 0–92 | 92–112 | 112–204 |
+
+- Each fade and dissolve takes that many frames from the shot on each side, and keeps its kind. Cuts
+  get none, and frames are judged just as they are without it.
+- **A shot always keeps one frame,** so no shot, cut or transition is lost. If it's too short for
+  its margins, that's the frame farthest from its fades and dissolves.
+- A representative is chosen from what's left of its shot.
+- The margin is in the segments, so it's in the edit lists too, and `--shots-only` leaves it out.
+- `--margin` goes anywhere among the options, with or without `--edl`. If it's repeated, or its
+  value is missing or isn't one of those numbers, that's exit 2, with no file and no frame read.
+- In your own tool, set `margin` in the settings before you make the `Finder`, which throws
+  `std::invalid_argument` if it's out of range. A fade or a dissolve then comes back up to twice
+  that many frames later.
+
 ## Edit lists
-The small caller takes three options, in any order after its numbers. It prints the same with them.
+The small caller takes three more options, in any order after its numbers. It prints the same with
+them.
 
 | Option | |
 |-|-|
@@ -196,7 +221,7 @@ The rule has its limits:
 | patches | Finds the same scene again, after it has moved or under another light |
 | lights | Tells a change of light from a dissolve or a cut |
 | window | Holds the latest frames, and runs those stages in turn |
-| timeline, representative | Gather frames into segments, and choose one frame for each shot |
+| timeline, representative | Gather frames into segments, give transitions their margins, and choose one frame for each shot |
 | timecode, events, edit_lists | Name frames, lay segments on a timeline, and make the lists' text |
 | stillness, crowds, flash_lemmas, window_lemmas | Are only for the proofs about flashes |
 
@@ -208,8 +233,11 @@ pushed with the same stride.
 **Segments**
 - Every frame that's accepted is in exactly one shot or transition, and they come back in order.
 - Shots and transitions take turns.
-- A frame that ends up judged a fade or a dissolve is in a transition, and every other is in a shot.
-  A transition is a fade exactly if one of its frames was judged to be.
+- A frame that ends up judged a fade or a dissolve is in a transition, whatever the margin. Every
+  other is in a shot, unless it's in a margin. A transition is a fade exactly if one of its frames
+  was judged to be.
+- A fade or a dissolve takes exactly the margin from the shot on each side, or at most that if the
+  shot is left with one frame. It never takes a whole shot.
 - A cut is reported exactly where one ends up judged, just after a frame of a shot.
 - Every shot has a representative, which is one of its own frames. It's never among the shot's first
   or last 12 frames, or its outer quarters if those are shorter. It was taken for a flash only if
@@ -273,6 +301,8 @@ cut. Also only tested are:
 - telling a light or a pan from a transition. The two limits of the rule for a light, 85% of the
   brightness and a tenth of the contrast, are tested from both sides
 - the choice of a sharp and typical frame
+- which frame is kept of a shot that's too short for a margin on both sides, how soon segments come
+  back, and which margins are refused
 - an edit list's text, including that each of an event's timecodes is in its right place. It's
   compared with a model that counts one frame at a time, but **no editing program has read a list**
 - how many frames each rate counts and skips, which names, rates and starts are refused, and just
