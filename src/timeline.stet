@@ -244,6 +244,7 @@ pub fn Timeline.finish(self) -> List<Segment> {
 // that's too short for them keeps the one frame that's farthest from its transitions.
 fn Timeline.to_end_of_shot(self, has_transition_next: Bool) -> List<Segment> {
   require not @candidates.is_empty()
+  claim avoids_flashes(result, @verdicts)
 
   length = @candidates.size
   var segments = List<Segment>(), head = 0
