@@ -175,6 +175,9 @@ export fn Finder.finish(take self) -> List<Segment> {
     invariant gathered.returned == returned + segments
     invariant gathered.verdicts == verdicts_on(released + rest[..at])
 
+    // The prover finds this by itself, but only after a long search.
+    invariant every segment in segments { is_sound(segment) }
+
     segments.append(gathered.add(frame.role, frame.candidate()))
   }
 
