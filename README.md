@@ -226,44 +226,44 @@ The rule has its limits:
 | stillness, crowds, flash_lemmas, window_lemmas | Are only for the proofs about flashes |
 
 ## What's proved
-These hold for any frames and any settings. A frame's picture is what's measured from the pixels
-that were pushed for it, and never changes. Two frames have the same picture if the same bytes were
-pushed with the same stride.
+The finder first *judges* each frame: is it a cut, a flash, or part of a fade or a dissolve? Then it
+gathers the frames into segments. **That it judges rightly is only tested,** apart from the rules
+for flashes below. A finder that never found a transition would meet all of these rules, and a fade
+that it misses stays in a shot, where one of its frames may be the representative.
+
+The rules hold for any frames and any settings.
 
 **Segments**
 - Every frame that's accepted is in exactly one shot or transition, and they come back in order.
 - Shots and transitions take turns.
-- A frame that ends up judged a fade or a dissolve is in a transition, whatever the margin. Every
-  other is in a shot, unless it's in a margin. A transition is a fade exactly if one of its frames
-  was judged to be.
-- A fade or a dissolve takes exactly the margin from the shot on each side, or at most that if the
-  shot is left with one frame. It never takes a whole shot.
-- A cut is reported exactly where one ends up judged, just after a frame of a shot.
+- A frame that's judged a fade or a dissolve is never in a shot. Every other frame is in one, unless
+  a margin takes it. A transition is a fade exactly if one of its frames was judged to be.
+- A fade or a dissolve takes exactly the margin from the shot on each side. It may take less if that
+  shot is down to one frame, and it never takes a whole shot.
+- Every cut that's judged is reported, and no other, except that there's none at the film's start or
+  straight after a fade or a dissolve.
 - Every shot has a representative, which is one of its own frames. It's never among the shot's first
-  or last 12 frames, or its outer quarters if those are shorter. It was taken for a flash only if
-  every frame that's left was.
+  or last 12 frames, or its outer quarters if those are shorter. It's a frame that was judged a
+  flash only if all the frames between those ends were.
 
 **Flashes**
-- If a still picture goes away for at most `longest_flash` frames and comes back, there's no cut
-  from where it left to where it came back. This has no exceptions, but the picture has to be the
-  same for more than twice `longest_flash` frames on each side, or as far as the film goes.
-- That also holds for a picture that's seen for less time, if exactly the same one comes back. The
-  exception is one that was itself taken for part of a flash, or that *gives way* to a picture in
-  between, by the rule for which is the flash.
-- Frames are taken for a flash only in a run of at most `longest_flash`, with an abrupt change. The
-  pictures on its two sides are alike in their shapes or their colors, or have patches in common, or
-  one is measured as a mix of the other and of some frame beyond itself, or they meet the crowd
-  rule.
-- For the crowd rule, each side has a marked change within a flash's length of it, **and** their
-  colors differ by less than they would at the mean of a pace from each side. A pace is the change
-  of colors in the scene's first or second step away from the flash, passing over pictures with
-  quite other colors. It's allowed 5% more, but no more than 76% of the way across the longest
-  flash.
-- Frames give way only in turns that start with the likelier flash of two pictures, and in which
-  nothing stays for more than `longest_flash` frames. There has to be a cut just before the turns or
-  at their end, though that cut may then move or go. The frames up to a flash's length before the
-  turns give way with them.
-- A frame that's taken for a flash stays one, unless an earlier frame gives way.
+
+Here "the same picture" means the very same bytes, pushed with the same stride. A flash over grain
+or movement, as in most real film, is only tested.
+- If a picture goes away for at most `longest_flash` frames and the same picture comes back, there's
+  no cut from where it left to where it came back.
+- That has no exceptions if the picture stays the same for more than twice `longest_flash` frames on
+  each side, or as far as the film goes. A briefer picture may get a cut if it was itself judged a
+  flash, or if it *gives way*, which is to lose by the rule in "Which picture is the flash".
+- A picture gives way only where it takes quick turns with another next to a cut, or up to a flash's
+  length before such turns. No turn lasts more than `longest_flash` frames, and the first is of the
+  flat or brighter picture. That cut may then move or go.
+- A run of frames is judged a flash only if it lasts at most `longest_flash` and has an abrupt
+  change. The pictures on its two sides also have to measure as alike, as two stages of a dissolve,
+  or as a crowd.
+- They measure as a crowd only if the scene is busy on both sides, and its colors could have changed
+  that much at the pace that they had just before and after. src/crowds.stet has the exact limit.
+- A frame that's judged a flash stays one, unless an earlier frame gives way.
 
 **Edit lists**
 - Played in order, the events give every frame of the accepted segments exactly once, or with shots
@@ -289,10 +289,12 @@ That a frame rate's lengths fit in the settings is checked at run time instead. 
 would throw if they didn't, as it does if memory runs out.
 
 ## What's only tested
-Judging the frames is only tested, and a finder that never found a transition would meet every
-claim above. So the proofs keep a representative clear of the transitions and flashes that were
-found, and not of one that was missed, and it's tests that show that flashes don't move or hide a
-cut. Also only tested are:
+Judging the frames is only tested, and [REVIEWS.md](REVIEWS.md) lists films that it gets wrong.
+These are only tested too:
+- that a flash doesn't move or hide a real cut
+- that frames are judged the same with any margin. The rule that a margin keeps every frame of a
+  fade or a dissolve in one rests on that
+- that every call returns, and how long it takes
 - what's measured from the pixels, including how alike two different pictures are, and that the
   padding between rows is ignored
 - a flash after which the picture has moved or is grainy, and that a flash makes no fade or dissolve
