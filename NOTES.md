@@ -1,12 +1,7 @@
 # Notes
 
 ## Open questions
-These are the answers that were chosen, for the owner to confirm.
-
-- **What if a shot is too short to give its margins?** It keeps one frame, and the margins get the
-  rest. Taking it all would lose a cut or a title card, or run two transitions into one, against
-  rules 4 and 10. The frame that's kept is the farthest from the shot's fades and dissolves, so it's
-  the middle one if there's one on each side. It's kept even if it's a flash, or still has a ghost.
+None.
 
 ## Rules that must always hold
 1. Every frame that I push belongs to exactly one shot or transition. None is lost or counted twice.

@@ -69,7 +69,8 @@ it's 0 unless you set it:
 - Each fade and dissolve takes that many frames from the shot on each side, and keeps its kind. Cuts
   get none, and frames are judged just as they are without it.
 - **A shot always keeps one frame,** so no shot, cut or transition is lost. If it's too short for
-  its margins, that's the frame farthest from its fades and dissolves.
+  its margins, that's the frame farthest from its fades and dissolves, so it's the middle one if
+  there's one on each side. That frame **may be a flash,** or still have a ghost.
 - A representative is chosen from what's left of its shot.
 - The margin is in the segments, so it's in the edit lists too, and `--shots-only` leaves it out.
 - `--margin` goes anywhere among the options, with or without `--edl`. If it's repeated, or its
