@@ -476,6 +476,33 @@ void one_sharp_frame(Scene &scene) {
   scene.rule_out(13, 48);
 }
 
+// Fades next to a long black
+
+// Up to three seconds of black belongs to a fade, and more is a shot.
+constexpr int longest_pause = 72;
+
+void fade_out_to_long_black(Scene &scene) {
+  scene.grain = 0;
+  Camera camera = scene.still();
+  scene.hold(camera, 96), scene.light(camera, 24, 1, 0), scene.expect(Kind::fade, 24), scene.hold(black, 96);
+}
+
+void fade_in_from_long_black(Scene &scene) {
+  scene.grain = 0;
+  Camera camera = scene.still();
+  scene.hold(black, 96), scene.light(camera, 24, 0, 1), scene.expect(Kind::fade, 24), scene.hold(camera, 96);
+}
+
+void fades_around_black(Scene &scene, int pause) {
+  scene.grain = 0;
+  Camera first = scene.still(), second = scene.still();
+  scene.hold(first, 96), scene.light(first, 24, 1, 0);
+  if (pause > longest_pause) scene.expect(Kind::fade, 24);
+  scene.hold(black, pause), scene.light(second, 24, 0, 1);
+  scene.expect(Kind::fade, pause > longest_pause ? 24 : 48 + pause);
+  scene.hold(second, 96);
+}
+
 const std::vector<Case> cases = {
     {"cards: three of one line", [](Scene &s) { three_cards(s, 1); }, 100},
     {"cards: three of two lines", [](Scene &s) { three_cards(s, 2); }, 100},
@@ -514,6 +541,10 @@ const std::vector<Case> cases = {
     {"representatives: a grainy shot that ends dim and blurred", dim_ending, 100},
     {"representatives: any blurred part, with any grain", any_blurred_part, 100},
     {"representatives: the one sharp frame of a grainy shot", one_sharp_frame, 100},
+    {"blacks: a fade out to a long one", fade_out_to_long_black, 100},
+    {"blacks: a fade in from a long one", fade_in_from_long_black, 100},
+    {"blacks: 72 frames between two fades", [](Scene &s) { fades_around_black(s, 72); }, 100},
+    {"blacks: 73 frames between two fades", [](Scene &s) { fades_around_black(s, 73); }, 100},
 };
 
 }  // namespace
