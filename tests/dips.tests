@@ -139,3 +139,35 @@ test "a dark picture's dip is a fade if it's longer than a flash" {
   dip = dip_of(room, down, blank, up)
   expect transitions(hold(room, 8) + dip + hold(room, 8)) == "fade 8-{8 + dip.size}"
 }
+
+type SlowLength = Int where 4 <= it <= 14
+type Strength = Int where 20 <= it <= 100
+type Pause = Int where 1 <= it <= 20
+type Lead = whole | cut_to | film_starts
+
+// With a limit of 16 frames, some of these pauses belong to the fade and some are shots.
+test "no shot is made only of a fade's partly faded frames" (
+  length: SlowLength,
+  strength: Strength,
+  pause: Pause,
+  lead: Lead,
+  is_white: Bool,
+  is_reversed: Bool,
+) {
+  (room, color) =
+    (lit(Scene.new(3, warm).view(), strength), if is_white { footage.white } else { black })
+  ramp = blend(hold(room, length), hold(flat(color), length))
+
+  // Unless the picture is seen whole, it's already fading when it comes on.
+  before = match lead {
+    :whole => hold(room, 8)
+    :cut_to => Scene.new(4, cool).still(8)
+    :film_starts => Clip()
+  }
+
+  var film = before + ramp + hold(flat(color), pause)
+  if is_reversed { film.reverse() }
+  for segment in footage.divide(film, Settings { ..footage.settings, longest_transition: 16 }) {
+    expect segment.kind != :shot or film[segment.start..segment.end].any(one => not ramp.has(one))
+  }
+}

@@ -503,6 +503,33 @@ void fades_around_black(Scene &scene, int pause) {
   scene.hold(second, 96);
 }
 
+// A dim or soft picture and a title card are blank for much of a slow fade.
+Camera anything_to_fade(Scene &scene) {
+  Dice &dice = scene.dice;
+  if (dice.chance(0.2f)) return white_on_black(scene, 2);
+  return faded(still_or_walk(scene), 0, dice.chance(0.5f) ? 1 : dice.real(0.4f, 1));
+}
+
+// The flat color lasts for about three seconds or much longer. On one side of it there may be a cut or an end of the film.
+void any_fade_and_long_pause(Scene &scene) {
+  Dice &dice = scene.dice;
+  scene.grain = dice.chance(0.3f) ? 0 : dice.real(0, 8);
+  Camera first = anything_to_fade(scene), second = anything_to_fade(scene);
+  float level = dice.chance(0.8f) ? 16 * dice.whole(0, 1) : 255;
+  int out = dice.chance(0.25f) ? 0 : dice.whole(4, 64), in = out > 0 && dice.chance(0.33f) ? 0 : dice.whole(4, 64);
+  int pause = dice.chance(0.5f) ? dice.whole(60, 69) : dice.whole(76, 130);
+  bool is_shot = pause > longest_pause, has_cut = dice.chance(0.5f);
+
+  if (out > 0 || has_cut) scene.hold(first, 24);
+  for (int k = out; k > 0; k--) scene.hold(faded(first, level, k / (out + 1.f)), 1);
+  if (is_shot && scene.size() > 0) scene.expect(out > 0 ? Kind::fade : Kind::cut, out);
+  scene.hold(plain(level), pause);
+  for (int k = 1; k <= in; k++) scene.hold(faded(second, level, k / (in + 1.f)), 1);
+  if (!is_shot) scene.expect(Kind::fade, out + pause + in);
+  if (is_shot && (in > 0 || has_cut)) scene.expect(in > 0 ? Kind::fade : Kind::cut, in);
+  if (in > 0 || has_cut) scene.hold(second, 24);
+}
+
 const std::vector<Case> cases = {
     {"cards: three of one line", [](Scene &s) { three_cards(s, 1); }, 100},
     {"cards: three of two lines", [](Scene &s) { three_cards(s, 2); }, 100},
@@ -545,6 +572,7 @@ const std::vector<Case> cases = {
     {"blacks: a fade in from a long one", fade_in_from_long_black, 100},
     {"blacks: 72 frames between two fades", [](Scene &s) { fades_around_black(s, 72); }, 100},
     {"blacks: 73 frames between two fades", [](Scene &s) { fades_around_black(s, 73); }, 100},
+    {"blacks: any fade beside any long pause", any_fade_and_long_pause, 90, 3},
 };
 
 }  // namespace
