@@ -26,6 +26,7 @@ None.
 16. A segment that's refused changes nothing in my lists.
 17. No file of mine is overwritten, and a run that fails leaves the events before it whole.
 18. A frame that's in a fade or a dissolve without a margin is still in one with it.
+19. A fade never leaves a false shot that's made only of its own partly faded frames.
 
 ## Other rules
 - A brief flash is a quarter of a second at most, unless the caller says otherwise. A real insert
@@ -58,7 +59,10 @@ None.
 - A picture that dims to within one step of black and then stays there has faded if a tenth of its
   contrast or less is left. Otherwise it's a light.
 - Up to three seconds of black next to a fade belongs to the fade, so a fade out, a pause and a fade
-  in are one transition. Any other black is a shot.
+  in are one transition. Any other black is a shot, with no cut between it and a fade. Partly faded
+  frames don't count toward the three seconds, however faint they are.
+- A single picture between a fade's ramp and a cut or an end of the film is taken to be partly
+  faded, and belongs to the fade.
 - A shot of a few frames between a fade and a dissolve may join the fade.
 - A transition gets three seconds unless the caller says otherwise. A dissolve of twice that is
   missed, and so is the start of a longer fade.

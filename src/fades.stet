@@ -9,8 +9,8 @@ import ./picture
 import ./tone { Tone, max_faded_share }
 import ./whips
 
-// If the frame at `at` is the faintest of a fade, marks that fade. It looks at `longest` + 2 frames
-// on each side, or a little more than `longest_flash`.
+// If the frame at `at` is the faintest of a fade, or the first or last of a pause in one, marks
+// that. It looks back at `longest` + 2 frames, or a little more than `longest_flash`.
 pub fn mark(edit frames: [Frame], at: Int, longest: u16, longest_flash: u8, repeats: u8) {
   require 0 <= at < frames.size
   claim frame.only_marks_transitions(old frames, frames)
@@ -28,8 +28,57 @@ pub fn mark(edit frames: [Frame], at: Int, longest: u16, longest_flash: u8, repe
     if whips.explain_span(frames, start, end, repeats) { continue }
 
     drop_false_dissolve(edit frames, start, end, step)
+    (first, last) = if step > 0 {
+      (start, end + glimpse_length(frames, end, step, repeats))
+    } else {
+      (start - glimpse_length(frames, start - 1, step, repeats), end)
+    }
+
+    frame.mark_transition(edit frames, first, last, :fade)
+  }
+
+  if find_pause(frames, at, longest, longest_flash, repeats) is some((start, end)) {
     frame.mark_transition(edit frames, start, end, :fade)
   }
+}
+
+// A picture that's cut away as soon as its ramp has reached it was still partly faded. Counts its
+// frames from `whole` on in the direction of `step`, or returns 0 if it stays.
+fn glimpse_length(frames: [Frame], whole: Int, step: Step, repeats: u8) -> Int {
+  require 0 <= whole < frames.size
+  claim result >= 0 and -1 <= whole + result * step <= frames.size
+
+  for count in 1..=Int(repeats) + 1 {
+    if not can_step(frames, whole + (count - 1) * step, step) { return count }
+  }
+
+  0
+}
+
+// Returns the start and end of a short pause that begins or ends at `at`, next to partly faded
+// frames that are blank too. Those may put its other end out of sight of their ramp.
+fn find_pause(
+  frames: [Frame],
+  at: Int,
+  longest: u16,
+  longest_flash: u8,
+  repeats: u8,
+) -> (Int, Int)? {
+  require 0 <= at < frames.size
+
+  if not is_blank(frames[at]) or frames[at].role == :fade { return none }
+  if at > 0
+      and frames[at - 1].role == :fade
+      and is_blank(frames[at - 1])
+      and can_step(frames, at - 1, 1) {
+    if blank_length(frames, at, 1, longest) is some(count) { return (at, at + count) }
+  }
+
+  edge = at + (try blank_length(frames, at, 1, longest)) - 1
+  if edge == at or edge + 1 == frames.size or is_blank(frames[edge + 1]) { return none }
+  if faded_length(frames, edge, -1, longest, repeats) != edge - at { return none }
+  if find_from_blank(frames, edge, 1, longest, longest_flash, repeats) is none { return none }
+  (at + 1 - (try blank_length(frames, at, -1, longest)), edge + 1)
 }
 
 // A ramp may have been taken for a dissolve before its bottom was reached. One that's mostly in the
@@ -76,7 +125,7 @@ fn find_from_blank(
     return none
   }
 
-  (start, end) = span(at, step, hold_length(frames, at, -step, longest), top)
+  (start, end) = span(at, step, hold_length(frames, at, -step, longest, repeats), top)
 
   // A flash that whites out the picture and dies away has the shape of a fade. But blank frames
   // that hide only a picture which had already faded may be the fade's own bottom.
@@ -219,7 +268,7 @@ fn faint_length(
 
     // More blank frames than a flash could have are found from their own side.
     if is_blank(next) and can_step(frames, last, step) {
-      return count + hold_length(frames, last + step, step, longest_flash)
+      return count + hold_length(frames, last + step, step, longest_flash, repeats)
     }
 
     // A faint picture that's nearer to the level may be what this one was dissolving into.
@@ -284,18 +333,60 @@ fn climb(
   tones
 }
 
-// Counts the blank frames from `at` on, in the direction of `step`. More than `longest` of them are
-// a shot of their own, and then none belongs to the fade.
-fn hold_length(frames: [Frame], at: Int, step: Step, longest: u16) -> Int {
-  require 0 <= at < frames.size
+// Counts the blank frames of a fade, from the first at `at` on in the direction of `step`. If there
+// are more than `longest`, the flat ones may be a shot of their own, and are left out.
+fn hold_length(frames: [Frame], at: Int, step: Step, longest: u16, repeats: u8) -> Int {
+  require 0 <= at < frames.size, 0 <= at - step < frames.size
   claim result >= 0 and -1 <= at + result * step <= frames.size
+
+  blank_length(frames, at, step, longest) else faded_length(frames, at, step, longest, repeats)
+}
+
+// Counts the blank frames from `at` on in the direction of `step`, up to any that's already in a
+// fade. Returns none if there are more than `longest`.
+fn blank_length(frames: [Frame], at: Int, step: Step, longest: u16) -> Int? {
+  require 0 <= at < frames.size
+  claim if result is some(count) { count >= 1 and -1 <= at + count * step <= frames.size }
 
   for count in 1..=Int(longest) {
     last = at + (count - 1) * step
-    if not can_step(frames, last, step) or not is_blank(frames[last + step]) { return count }
+    if not can_step(frames, last, step) { return count }
+    if not is_blank(frames[last + step]) or frames[last + step].role == :fade { return count }
   }
 
-  0
+  none
+}
+
+// Grain moves a blank frame's mean by less than this many levels.
+const least_fading = 0.3
+
+// A slow fade may take this many pictures to go that far.
+const max_stalled = 4
+
+// A picture is blank some frames before it has gone. Counts those, from the first blank one at `at`
+// on in the direction of `step`.
+fn faded_length(frames: [Frame], at: Int, step: Step, longest: u16, repeats: u8) -> Int {
+  require 0 <= at < frames.size, 0 <= at - step < frames.size
+  claim result >= 0 and 0 <= at + result * step < frames.size
+
+  way = if frames[at].picture.tone.mean < frames[at - step].picture.tone.mean { -1.0 } else { 1.0 }
+  var count = 0, stalled = 0
+  for distance in 1..=Int(longest) {
+    next = at + distance * step
+    if not can_step(frames, next - step, step) { break }
+    if frames[next].is_flash { continue }
+
+    stalled += 1
+    if not is_blank(frames[next]) or stalled > max_stalled * (Int(repeats) + 1) { break }
+
+    // Lettering hardly shows in the mean.
+    (last, now) = (frames[at + count * step].picture.tone, frames[next].picture.tone)
+    if way * (now.mean - last.mean) > least_fading or now.range < 0.75 * last.range - least_fading {
+      (count, stalled) = (distance, 0)
+    }
+  }
+
+  count
 }
 
 // A picture with less contrast than this is barely there.

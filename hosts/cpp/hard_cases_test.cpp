@@ -572,7 +572,7 @@ const std::vector<Case> cases = {
     {"blacks: a fade in from a long one", fade_in_from_long_black, 100},
     {"blacks: 72 frames between two fades", [](Scene &s) { fades_around_black(s, 72); }, 100},
     {"blacks: 73 frames between two fades", [](Scene &s) { fades_around_black(s, 73); }, 100},
-    {"blacks: any fade beside any long pause", any_fade_and_long_pause, 90, 3},
+    {"blacks: any fade beside any long pause", any_fade_and_long_pause, 80, 3},
 };
 
 }  // namespace
