@@ -530,6 +530,28 @@ void any_fade_and_long_pause(Scene &scene) {
   if (in > 0 || has_cut) scene.hold(second, 24);
 }
 
+// Fades that are even in light
+
+// What's left of a picture's levels at step `k` of `count` up from black.
+float even_in_light(int k, int count, float gamma) { return std::pow(k / (count + 1.f), 1 / gamma); }
+
+void fade_in_light(Scene &scene, float gamma, int count) {
+  scene.grain = 0;
+  Camera first = scene.still(), second = scene.still();
+  scene.hold(first, 96);
+  for (int k = count; k > 0; k--) scene.hold(first, 1, even_in_light(k, count, gamma));
+  scene.hold(black, 12);
+  for (int k = 1; k <= count; k++) scene.hold(second, 1, even_in_light(k, count, gamma));
+  scene.expect(Kind::fade, 2 * count + 12);
+  scene.hold(second, 96);
+}
+
+void dim_stay_and_cut(Scene &scene) {
+  scene.grain = 0;
+  Camera camera = scene.still();
+  scene.hold(camera, 96), scene.light(camera, 24, 1, 0.3f), scene.hold(camera, 48, 0.3f), cut_to(scene, black, 96);
+}
+
 const std::vector<Case> cases = {
     {"cards: three of one line", [](Scene &s) { three_cards(s, 1); }, 100},
     {"cards: three of two lines", [](Scene &s) { three_cards(s, 2); }, 100},
@@ -573,6 +595,11 @@ const std::vector<Case> cases = {
     {"blacks: 72 frames between two fades", [](Scene &s) { fades_around_black(s, 72); }, 100},
     {"blacks: 73 frames between two fades", [](Scene &s) { fades_around_black(s, 73); }, 100},
     {"blacks: any fade beside any long pause", any_fade_and_long_pause, 80, 3},
+    {"dimming: a fade at a gamma of 2.2", [](Scene &s) { fade_in_light(s, 2.2f, 24); }, 100, 4},
+    {"dimming: a fade at a gamma of 2.4", [](Scene &s) { fade_in_light(s, 2.4f, 24); }, 100, 4},
+    {"dimming: a fade of 12 steps each way", [](Scene &s) { fade_in_light(s, 2.2f, 12); }, 100, 4},
+    {"dimming: a fade of 48 steps each way", [](Scene &s) { fade_in_light(s, 2.4f, 48); }, 100, 4},
+    {"dimming: a light that stays, and then a cut to black", dim_stay_and_cut, 100},
 };
 
 }  // namespace
