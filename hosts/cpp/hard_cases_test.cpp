@@ -552,6 +552,52 @@ void dim_stay_and_cut(Scene &scene) {
   scene.hold(camera, 96), scene.light(camera, 24, 1, 0.3f), scene.hold(camera, 48, 0.3f), cut_to(scene, black, 96);
 }
 
+// Each ramp is even in light at some gamma, or goes evenly part of the way and then takes one large step.
+void any_dimming_to_black(Scene &scene) {
+  Dice &dice = scene.dice;
+  scene.grain = dice.chance(0.3f) ? 0 : dice.real(0, 4);
+  scene.softness = dice.chance(0.7f) ? 0 : dice.real(0, 0.7f);
+  Camera first = still_or_walk(scene), second = dice.chance(0.2f) ? first : still_or_walk(scene);
+  float level = 16 * dice.whole(0, 1), gamma = dice.real(1, 3), least = dice.chance(0.7f) ? 0 : dice.real(0.1f, 0.6f);
+  auto share = [&](int k, int count) {
+    return least > 0 ? least + (1 - least) * (k - 1) / count : even_in_light(k, count, gamma);
+  };
+  int out = dice.chance(0.2f) ? 0 : dice.whole(4, 40), in = out > 0 && dice.chance(0.25f) ? 0 : dice.whole(4, 40);
+  int pause = dice.chance(0.8f) ? dice.whole(out > 0 && in > 0 ? 1 : 7, 24) : 90;
+  bool is_shot = pause > longest_pause;
+
+  scene.hold(first, 24);
+  for (int k = out; k > 0; k--) scene.hold(faded(first, level, share(k, out)), 1);
+  if (is_shot) scene.expect(out > 0 ? Kind::fade : Kind::cut, out);
+  scene.hold(plain(level), pause);
+  for (int k = 1; k <= in; k++) scene.hold(faded(second, level, share(k, in)), 1);
+  scene.expect(is_shot && in == 0 ? Kind::cut : Kind::fade, is_shot ? in : out + pause + in);
+  scene.hold(second, 24);
+}
+
+// The light stays for as little as three frames, and the same happens backward after the black.
+void any_light_beside_black(Scene &scene) {
+  Dice &dice = scene.dice;
+  Camera first = still_or_walk(scene), second = still_or_walk(scene);
+  float dim = dice.real(0.25f, 0.7f);
+  scene.hold(first, 16), scene.light(first, dice.whole(4, 24), 1, dim), scene.hold(first, dice.whole(3, 12), dim);
+  cut_to(scene, black, 12), scene.expect(Kind::cut, 0);
+  scene.hold(second, dice.whole(3, 12), dim), scene.light(second, dice.whole(4, 24), dim, 1), scene.hold(second, 16);
+}
+
+// A pan or an actor may take the picture toward the dark too.
+void any_takes_beside_black(Scene &scene) {
+  cut_to(scene, scene.any_take(), 30), cut_to(scene, black, 12), cut_to(scene, scene.any_take(), 30);
+}
+
+void black_flash_as_light_dims(Scene &scene) {
+  Camera camera = still_or_walk(scene);
+  float dim = scene.dice.real(0.4f, 0.7f), last = dim * scene.dice.real(0.7f, 1);
+  scene.hold(camera, 16), scene.light(camera, scene.dice.whole(4, 24), 1, dim);
+  scene.hold(black, scene.dice.whole(1, 6));
+  scene.light(camera, 8, dim, last), scene.hold(camera, 16, last);
+}
+
 const std::vector<Case> cases = {
     {"cards: three of one line", [](Scene &s) { three_cards(s, 1); }, 100},
     {"cards: three of two lines", [](Scene &s) { three_cards(s, 2); }, 100},
@@ -600,6 +646,10 @@ const std::vector<Case> cases = {
     {"dimming: a fade of 12 steps each way", [](Scene &s) { fade_in_light(s, 2.2f, 12); }, 100, 4},
     {"dimming: a fade of 48 steps each way", [](Scene &s) { fade_in_light(s, 2.4f, 48); }, 100, 4},
     {"dimming: a light that stays, and then a cut to black", dim_stay_and_cut, 100},
+    {"dimming: any that goes right up to black", any_dimming_to_black, 90, 4},
+    {"dimming: any light that stays beside black", any_light_beside_black, 100},
+    {"dimming: cuts between black and any movement", any_takes_beside_black, 100},
+    {"dimming: a black flash in a change of light", black_flash_as_light_dims, 100},
 };
 
 }  // namespace
