@@ -168,6 +168,20 @@ The rule has its limits:
 - Two different scenes are harder to tell apart in black and white, where about 1 in 100 dissolves
   into or out of a dark shot is taken for a light.
 
+## A fade or a cut to black
+**A picture that keeps dimming, frame after frame, right up to black is a fade, even if its last
+step is the largest.** The same goes for a fade in. That covers a fade that's even in light, at any
+usual gamma. One that dims part of the way, stays there and then goes black at once is a light and a
+cut.
+
+The rule has its limits:
+- A light that's still dimming when the film cuts to black is taken for a fade.
+- It takes two dimmed pictures or more, and the last has to be under 85% of the whole one.
+- The last has stayed if it's shown three times, apart from what `repeats` allows for.
+- There has to be a black frame, with a level of 20 or less. A fade to another color, or one that
+  has no blank frame, is found only if its steps are about even.
+- The bright end of such a fade changes slowly, so movement can hide some of it.
+
 ## Title cards
 **Where the picture is only lettering on a plain ground, and other lettering replaces it at once and
 stays for longer than a flash, that's a cut.** So is lettering that comes on at once over the bare

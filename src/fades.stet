@@ -5,8 +5,9 @@ import ./cards
 import ./colors
 import ./flashes
 import ./frame { Frame, Step }
+import ./margins { max_black }
 import ./picture
-import ./tone { Tone, max_faded_share }
+import ./tone { Tone, max_dimmed_share, max_faded_share }
 import ./whips
 
 // If the frame at `at` is the faintest of a fade, or the first or last of a pause in one, marks
@@ -100,6 +101,10 @@ fn drop_false_dissolve(edit frames: [Frame], start: Int, end: Int, step: Step) {
 
 fn is_blank(frame: Frame) -> Bool { frame.picture.tone.is_blank() }
 
+fn is_black(frame: Frame) -> Bool {
+  is_blank(frame) and frame.picture.tone.mean <= F64(max_black)
+}
+
 // Returns the start and end of a fade whose picture emerges from the blank frame at `at`, in the
 // direction of `step`.
 fn find_from_blank(
@@ -112,10 +117,9 @@ fn find_from_blank(
 ) -> (Int, Int)? {
   require 0 <= at < frames.size, 0 <= at + step < frames.size
 
-  ramp = climb(frames, at, step, frames[at].picture.tone.mean, longest, repeats)
+  ramp = steep_ramp(frames, at, step, longest, repeats)
+    else try even_ramp(frames, at, step, longest, repeats)
   top = ramp.size - 1
-  if top < 2 or not is_dimmed(ramp[(top + 2) / 3], ramp[top]) { return none }
-  if cards.is_rolling_in(frames[at + top / 2 * step], frames[at + top * step]) { return none }
   if ramp[top].contrast <= 2.0 * ramp[0].contrast { return none }
 
   if stays_dim(frames, at, -step, ramp[top], longest_flash) { return none }
@@ -135,6 +139,76 @@ fn find_from_blank(
     frames[start..end].count(frame => frame.is_flash and (hides_whole or not is_blank(frame)))
   lit_count = frames[start..end].count(frame => not (frame.is_flash or is_blank(frame)))
   if lit_count <= flash_count { none } else { (start, end) }
+}
+
+// The tones of a picture that comes up in about even steps from the blank frame at `at`, starting
+// with that frame's.
+fn even_ramp(frames: [Frame], at: Int, step: Step, longest: u16, repeats: u8) -> List<Tone>? {
+  require 0 <= at < frames.size, 0 <= at + step < frames.size
+  claim if result is some(ramp) { is_in_view(ramp, frames, at, step) }
+
+  ramp = climb(frames, at, step, frames[at].picture.tone.mean, longest, repeats)
+  top = ramp.size - 1
+  if top < 2 or not is_dimmed(ramp[(top + 2) / 3], ramp[top]) { return none }
+  if cards.is_rolling_in(frames[at + top / 2 * step], frames[at + top * step]) { return none }
+  ramp
+}
+
+spec fn is_in_view(ramp: [Tone], frames: [Frame], at: Int, step: Int) -> Bool {
+  ramp.size >= 2 and 0 <= at + (ramp.size - 1) * step < frames.size
+}
+
+// The same, if the frame at `at` is black, and the step from it is much the largest. That's so in a
+// fade that's even in light.
+fn steep_ramp(frames: [Frame], at: Int, step: Step, longest: u16, repeats: u8) -> List<Tone>? {
+  require 0 <= at < frames.size
+  claim if result is some(ramp) { is_in_view(ramp, frames, at, step) }
+
+  bottom = frames[at].picture.tone
+  lit = try brightening(frames, at, step, longest, repeats)
+  (lowest, highest) =
+    (lit[0].distance_from(bottom.mean), lit[lit.size - 1].distance_from(bottom.mean))
+  if lowest < 1.5 * (highest - lowest) / F64(lit.size - 1) { return none }
+
+  // A black flash may come while a light dims. In a fade, the picture comes up on its far side too.
+  if frames[at].is_flash {
+    var far = at
+    while 0 <= far - step < frames.size and is_black(frames[far - step]) { far -= step }
+    if brightening(frames, far, -step, longest, repeats) is none { return none }
+  }
+
+  [bottom] + lit
+}
+
+// The tones of a picture that follows a black frame at `at`, if it gets brighter from the start.
+fn brightening(frames: [Frame], at: Int, step: Step, longest: u16, repeats: u8) -> List<Tone>? {
+  require 0 <= at < frames.size
+  claim if result is some(lit) { is_in_view(lit, frames, at + step, step) }
+
+  (first, level, stride) = (at + step, frames[at].picture.tone.mean, Int(repeats) + 1)
+  if not is_black(frames[at]) or not 0 <= first + step < frames.size { return none }
+  if not can_step(frames, first, step) { return none }
+
+  lit = climb(frames, first, step, level, longest, repeats, least_steep_rate)
+  top = lit.size - 1
+  if top <= stride { return none }
+
+  // Movement can make a picture darker, but doesn't take its contrast and range down with it.
+  (faint, whole) = (lit[0], lit[top])
+  (lowest, highest) = (faint.distance_from(level), whole.distance_from(level))
+  if lowest >= max_dimmed_share * highest
+      or faint.contrast >= max_dimmed_share * whole.contrast
+      or faint.range >= max_dimmed_share * whole.range {
+    return none
+  }
+
+  if cards.is_rolling_in(frames[first], frames[first + top * step]) { return none }
+
+  // The faintest picture mustn't stay. At 30 frames a second it may be shown twice, with no repeats
+  // set.
+  next = lit[stride + 1]
+  if next.distance_from(level) - lowest < 0.9 * (highest - lowest) / F64(top) { return none }
+  lit
 }
 
 // A soft picture under a dim light can be blank too. Returns whether the one at `at` stays as it is
@@ -291,8 +365,10 @@ fn span(at: Size, step: Step, hold: Size, top: Size) -> (Int, Int) {
 // into an empty frame, as rolling credits do.
 fn is_dimmed(early: Tone, whole: Tone) -> Bool { early.range < 0.75 * whole.range }
 
-// A ramp ends where the picture grows at less than this share of its average rate.
-const least_rate = 0.4
+// A ramp ends where the picture grows at less than this share of its average rate. One that
+// starts steeply may be down to half of that rate before it ends.
+const least_even_rate = 0.4
+const least_steep_rate = 0.3
 
 // Follows a picture as it emerges from a flat level, from `at` in the direction of `step`. Returns
 // the tone of each frame, up to and including the first that's whole.
@@ -303,9 +379,10 @@ fn climb(
   level: F64,
   longest: u16,
   repeats: u8,
+  least_rate: F64 = least_even_rate,
 ) -> List<Tone> {
   require 0 <= at < frames.size, 0 <= at + step < frames.size
-  claim result.size >= 2 and 0 <= at + (result.size - 1) * step < frames.size
+  claim is_in_view(result, frames, at, step)
 
   // A cut ends a ramp, but in a short one the first step is large enough to look like a cut.
   var tones: List<Tone> = [frames[at].picture.tone, frames[at + step].picture.tone]
@@ -407,12 +484,14 @@ fn can_step(frames: [Frame], from: Int, step: Step) -> Bool {
       or is_one_of_several(frames, later))
 }
 
-// Whether a change of level nearby goes the same way as the one at `at`, and about as far.
+// Whether a change of level nearby goes the same way as the one at `at`, and about as far. A step
+// to or from black may be much the largest.
 fn is_one_of_several(frames: [Frame], at: Int) -> Bool {
   require 0 < at < frames.size
 
+  least = if is_black(frames[at - 1]) or is_black(frames[at]) { 0.15 } else { 0.6 }
   for near in max(at - 2, 1)..min(at + 3, frames.size) {
-    if near != at and 0.6 < rise(frames, near) / rise(frames, at) < 1.6 { return true }
+    if near != at and least < rise(frames, near) / rise(frames, at) < 1.6 { return true }
   }
 
   false

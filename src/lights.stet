@@ -4,10 +4,7 @@
 import ./frame { Frame }
 import ./patches { Likeness }
 import ./picture { Picture }
-import ./tone { Tone, max_faded_share }
-
-// Movement alone can take a picture down to about this share of its brightness.
-const max_dimmed_share = 0.85
+import ./tone { Tone, max_dimmed_share, max_faded_share }
 
 fn is_partly_dimmed(darker: Tone, brighter: Tone) -> Bool {
   darker.mean < max_dimmed_share * brighter.mean

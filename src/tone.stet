@@ -30,6 +30,9 @@ pub fn Tone.of(light: [F32], grain: F64 = 0.0) -> Tone {
 // Whether there's nothing to see but one flat level and some grain.
 pub fn Tone.is_blank(self) -> Bool { @contrast < 2.0 }
 
+// Movement alone can take a picture down to about this share of its brightness.
+pub const max_dimmed_share = 0.85
+
 // A picture that stays at more than this share of its contrast is only under a dimmer light.
 pub const max_faded_share = 0.1
 

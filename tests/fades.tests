@@ -180,3 +180,26 @@ test "grain isn't contrast, so a grainy black is blank and belongs to its fade" 
   dark = footage.grainy(flat([16; 3]), 6, each(4, 8))
   expect transitions(scene.still(12) + fade_out(scene.still(12), [16; 3]) + dark) == "fade 12-30"
 }
+
+test "a picture that keeps dimming right up to black has faded, if it's down to under 85%" {
+  room = Scene.new(3, warm).view()
+  (percent, expected) = each((50, "fade 12-30"), (84, "fade 12-30"), (86, "cut 18"))
+  dim = lit(room, percent)
+  film = hold(room, 12) + blend(hold(room, 5), hold(dim, 5)) + [dim] + hold(flat(black), 12)
+  expect transitions(film) == expected
+}
+
+test "a dimmed picture has stayed if it's shown three times before the black" {
+  room = Scene.new(3, warm).view()
+  dim = lit(room, 50)
+  film = hold(room, 12) + blend(hold(room, 5), hold(dim, 5)) + hold(dim, 3) + hold(flat(black), 12)
+  expect transitions(film) == "cut 20"
+  expect transitions(film.reversed()) == "cut 12"
+}
+
+test "a black frame at the bottom of a steep fade is no flash, though the same picture follows" {
+  room = Scene.new(3, warm).view()
+  fall = [95, 89, 83, 77, 69, 61, 51, 37].map(percent => lit(room, percent))
+  film = hold(room, 12) + fall + hold(flat(black), each(1, 3)) + fall.reversed() + hold(room, 12)
+  expect transitions(film) == "fade 12-{film.size - 12}"
+}

@@ -33,7 +33,16 @@ test "a flash over a busy scene makes no cut at 60 frames a second" {
   expect transitions(stored(film, 60), settings_at(60)) == ""
 }
 
-type Passage = busy_scene | whip_pan | montage | flash | fade | dip | one_faded_frame | dissolve
+type Passage =
+  | busy_scene
+  | whip_pan
+  | montage
+  | flash
+  | fade
+  | steep_fade
+  | dip
+  | one_faded_frame
+  | dissolve
 
 // A passage with a still picture on each side of it.
 fn film_with(passage: Passage, seed: Int) -> Clip {
@@ -52,6 +61,8 @@ fn film_with(passage: Passage, seed: Int) -> Clip {
       clip
     }
     :fade => out + hold(flat(black), seed) + back
+    :steep_fade =>
+      [92, 83, 73, 61, 44].map(percent => footage.lit(first.view(), percent)) + hold(flat(black), 8)
     :dip => out + back
     :one_faded_frame => [footage.lit(first.view(), 50)]
     :dissolve => blend(first.still(length), second.still(length))
