@@ -598,6 +598,46 @@ void black_flash_as_light_dims(Scene &scene) {
   scene.light(camera, 8, dim, last), scene.hold(camera, 16, last);
 }
 
+// Landscapes
+
+// A camera's picture with a plain sky over its top rows.
+Camera under_sky(const Camera &camera, Color sky = {110, 160, 230}, int rows = 70) {
+  return [=](int t) {
+    Image image = lit(camera(t), 1);
+    std::fill_n(image.begin(), rows * width, sky);
+    return image;
+  };
+}
+
+void landscape_between_dissolves(Scene &scene) {
+  scene.grain = 0;
+  Camera first = scene.still(), second = under_sky(scene.still()), third = scene.still();
+  scene.hold(first, 96), scene.dissolve(first, 1, second, 1, 24);
+  scene.hold(second, 60), scene.dissolve(second, 1, third, 1, 24), scene.hold(third, 96);
+}
+
+// Each frame of the fade goes through `finish`.
+void long_fade(Scene &scene, const Camera &first, const Camera &second, const std::function<Image(Image)> &finish) {
+  Camera camera = [&](int t) {
+    return finish(t < 126 ? lit(first(t), std::clamp((120 - t) / 25.f, 0.f, 1.f))
+                          : lit(second(t), std::clamp((t - 131) / 25.f, 0.f, 1.f)));
+  };
+  scene.hold(camera, 156), scene.expect(Kind::fade, 60), scene.hold(camera, 96);
+}
+
+void fade_between_landscapes(Scene &scene) {
+  scene.grain = 0;
+  Camera first = under_sky(scene.still()), second = under_sky(scene.still());
+  long_fade(scene, first, second, [](Image image) { return image; });
+}
+
+void fade_under_lettering(Scene &scene) {
+  scene.grain = 0;
+  Camera first = scene.still(), second = scene.still();
+  Lines lines = any_lines(scene, 2);
+  long_fade(scene, first, second, [&](Image image) { return Pen().written(Pen().written(image, lines, 80, 80), {"TV"}, 145, 7); });
+}
+
 const std::vector<Case> cases = {
     {"cards: three of one line", [](Scene &s) { three_cards(s, 1); }, 100},
     {"cards: three of two lines", [](Scene &s) { three_cards(s, 2); }, 100},
@@ -650,6 +690,9 @@ const std::vector<Case> cases = {
     {"dimming: any light that stays beside black", any_light_beside_black, 100},
     {"dimming: cuts between black and any movement", any_takes_beside_black, 100},
     {"dimming: a black flash in a change of light", black_flash_as_light_dims, 100},
+    {"landscapes: one between two dissolves", landscape_between_dissolves, 100, 3},
+    {"landscapes: a fade between two", fade_between_landscapes, 100, 3},
+    {"landscapes: subtitles and a logo over a fade aren't one", fade_under_lettering, 100, 3},
 };
 
 }  // namespace
