@@ -67,3 +67,17 @@ test "a flat picture is blank, whatever bars and lettering it has" (
 test "the edges of bars aren't sharp detail" (bars: Bars) {
   expect dressed(flat(white), bars, []).sharpness == 0.0
 }
+
+type Horizon = Int where 1 <= it <= footage.height * 4 / 5
+
+test "a picture isn't blank if its scenery fills the bottom fifth, whatever its sky and subtitles" (
+  sky: [u8; 3],
+  horizon: Horizon,
+  seed: u8,
+  strokes: List<Stroke>,
+) {
+  rows = horizon * footage.stride
+  view = flat(sky)[..rows] + Scene.new(seed, warm).view()[rows..]
+  expect not dressed(view, Bars { rows: 0, columns: 0, is_full_range: true }, strokes).tone
+    .is_blank()
+}

@@ -638,6 +638,94 @@ void fade_under_lettering(Scene &scene) {
   long_fade(scene, first, second, [&](Image image) { return Pen().written(Pen().written(image, lines, 80, 80), {"TV"}, 145, 7); });
 }
 
+// The sky may be blue, overcast or dark, and the land may pan.
+Camera any_landscape(Scene &scene) {
+  Dice &dice = scene.dice;
+  const Color skies[] = {{110, 160, 230}, {60, 110, 200}, {215, 215, 220}, {245, 170, 90}, {8, 10, 30}, {0, 0, 0}};
+  Color sky = skies[dice.whole(0, 5)];
+  float pan = dice.chance(0.6f) ? 0 : dice.real(-2, 2);
+  return under_sky([pan, land = scene.scenery()](int t) { return view(land, pan * t, 0); }, sky, dice.whole(69, 72));
+}
+
+// Lays subtitles of up to the frame's width over a camera's picture, or else bars, or neither.
+struct Dressing {
+  Lines lines;
+  int bar = 0;
+
+  explicit Dressing(Scene &scene) {
+    int kind = scene.dice.whole(0, 5);
+    if (kind < 2) lines = any_lines(scene, 2);
+    for (std::string &line : lines) line = (line + line).substr(0, 26);
+    if (kind == 2) bar = scene.dice.whole(2, 6);
+    if (kind == 3) scene.side_bar = 20;
+  }
+
+  Camera over(const Camera &camera) const {
+    return [*this, camera](int t) {
+      Image image = Pen().written(camera(t), lines, 80, 80);
+      std::fill_n(image.begin(), bar * width, Color{});
+      std::fill_n(image.rbegin(), bar * width, Color{});
+      return image;
+    };
+  }
+};
+
+// A cut, a dissolve or a fade. The two cameras have already been shown, and go on being shown.
+void any_transition(Scene &scene, const Dressing &dressing, const Camera &from, const Camera &to, Kind kind) {
+  Dice &dice = scene.dice;
+  if (kind != Kind::fade) {
+    return scene.dissolve(dressing.over(from), 1, dressing.over(to), 1, kind == Kind::cut ? 0 : dice.whole(2, 48));
+  }
+  float level = dice.chance(0.8f) ? 0 : 255;
+  int out = dice.whole(6, 36), pause = dice.whole(1, 16), in = dice.whole(6, 36);
+  for (int k = out; k > 0; k--) scene.hold(dressing.over(faded(from, level, k / (out + 1.f))), 1);
+  scene.hold(dressing.over(plain(level)), pause);
+  for (int k = 1; k <= in; k++) scene.hold(dressing.over(faded(to, level, k / (in + 1.f))), 1);
+  scene.expect(Kind::fade, out + pause + in);
+}
+
+void any_landscape_between(Scene &scene, Kind before, Kind after) {
+  Dressing dressing(scene);
+  dressing.bar = 0;  // The land has to reach the frame's bottom edge.
+  Camera first = still_or_walk(scene), second = any_landscape(scene), third = still_or_walk(scene);
+  scene.hold(dressing.over(first), 20), any_transition(scene, dressing, first, second, before);
+  scene.hold(dressing.over(second), scene.dice.whole(16, 70)), any_transition(scene, dressing, second, third, after);
+  scene.hold(dressing.over(third), 20);
+}
+
+void any_landscape_and_transitions(Scene &scene) {
+  const Kind kinds[] = {Kind::cut, Kind::dissolve, Kind::fade};
+  Kind before = kinds[scene.dice.whole(0, 2)], after = kinds[scene.dice.whole(0, 2)];
+  any_landscape_between(scene, before, after);
+}
+
+void any_dressed_fade(Scene &scene) {
+  Dressing dressing(scene);
+  scene.grain = dressing.bar > 0 ? 0 : scene.dice.real(0, 12);
+  Camera first = scene.still(), second = scene.still();
+  scene.hold(dressing.over(first), 20), any_transition(scene, dressing, first, second, Kind::fade);
+  scene.hold(dressing.over(second), 20);
+}
+
+// Its light changes, it has a flash, and a title in its sky comes, changes and goes.
+void life_in_landscape(Scene &scene) {
+  Dice &dice = scene.dice;
+  Camera bare = any_landscape(scene), last = bare;
+  Pen pen{bare(0)[0][1] < 165 ? Color{255, 255, 255} : Color{20, 20, 20}};
+  float dim = dice.real(0.5f, 1);
+  scene.hold(bare, 12, dim), scene.light(bare, dice.whole(0, 24), dim, 1);
+  scene.hold(bare, 12), any_flash(scene, bare), scene.hold(bare, 12);
+  for (int count : {1, 1, 0}) {
+    Camera next = [=, lines = any_lines(scene, count)](int t) { return pen.written(bare(t), lines, 80, 36); };
+    for (int k = 1, length = dice.chance(0.5f) ? 0 : dice.whole(4, 24); k <= length; k++) {
+      Image image = last(scene.size()), other = next(scene.size());
+      for (size_t i = 0; i < image.size(); i++) image[i] = mix(image[i], other[i], k / (length + 1.f));
+      scene.hold(fixed(image), 1);
+    }
+    scene.hold(last = next, 16);
+  }
+}
+
 const std::vector<Case> cases = {
     {"cards: three of one line", [](Scene &s) { three_cards(s, 1); }, 100},
     {"cards: three of two lines", [](Scene &s) { three_cards(s, 2); }, 100},
@@ -693,6 +781,9 @@ const std::vector<Case> cases = {
     {"landscapes: one between two dissolves", landscape_between_dissolves, 100, 3},
     {"landscapes: a fade between two", fade_between_landscapes, 100, 3},
     {"landscapes: subtitles and a logo over a fade aren't one", fade_under_lettering, 100, 3},
+    {"landscapes: any, between any two transitions", any_landscape_and_transitions, 80, 3},
+    {"landscapes: any subtitles or bars over any fade", any_dressed_fade, 100, 3},
+    {"landscapes: lights, flashes and titles don't split one", life_in_landscape, 90},
 };
 
 }  // namespace
