@@ -202,6 +202,8 @@ fn brightening(frames: [Frame], at: Int, step: Step, longest: u16, repeats: u8) 
     return none
   }
 
+  // Credits that roll in start steeply too, but with only the edge of a line.
+  if frames[first].picture.is_bare() { return none }
   if cards.is_rolling_in(frames[first], frames[first + top * step]) { return none }
 
   // The faintest picture mustn't stay. At 30 frames a second it may be shown twice, with no repeats
