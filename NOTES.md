@@ -27,6 +27,7 @@ None.
 17. No file of mine is overwritten, and a run that fails leaves the events before it whole.
 18. A frame that's in a fade or a dissolve without a margin is still in one with it.
 19. A fade never leaves a false shot that's made only of its own partly faded frames.
+20. A shot whose scenery is in full view isn't lost in a fade.
 
 ## Other rules
 - A brief flash is a quarter of a second at most, unless the caller says otherwise. A real insert
@@ -78,6 +79,7 @@ None.
 - Shapes in the top 15% and the bottom 23% of a frame are ignored, since logos and subtitles go
   there. So are those of black bars, of up to a quarter of the frame on each of two opposite sides,
   if no lettering touches the frame's top or bottom edge. The colors of all of these still count.
+  Scenery that fills the bottom fifth also keeps its frame from being blank or a title card.
 - A change of lighting that leaves the scene in view isn't a cut, even if it's sudden and lasts. One
   from near darkness may be.
 - A title card that comes on over its bare ground, or goes off, makes a cut. So the black between

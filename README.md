@@ -182,6 +182,22 @@ The rule has its limits:
   has no blank frame, is found only if its steps are about even.
 - The bright end of such a fade changes slowly, so movement can hide some of it.
 
+## A landscape or a blank frame
+The bottom of a frame is where subtitles go, so its shapes are usually ignored. But **a picture that
+fills the bottom fifth of the frame from side to side is scenery, so that frame isn't blank.** A
+landscape under a clear sky is a shot like any other, and a title in its sky is a caption. A fade
+under subtitles or a logo is still a fade.
+
+The rule has its limits:
+- The land has to differ from the sky by about 8 levels or more, in each of its rows and at both of
+  its sides. Its own fades are found from about twice that.
+- It has to reach the frame's bottom edge, and not be black in both corners. So above a black
+  bar, or as a silhouette, it still counts as blank. So does scenery that's only at the top, or
+  that's under a black sky between bars at the sides.
+- A band or a block of lettering that fills the bottom fifth, with no gap, is scenery too. A fade
+  behind it may come back as dissolves.
+- A cut or a dissolve between two landscapes with much the same sky may be missed.
+
 ## Title cards
 **Where the picture is only lettering on a plain ground, and other lettering replaces it at once and
 stays for longer than a flash, that's a cut.** So is lettering that comes on at once over the bare
@@ -225,6 +241,7 @@ The rule has its limits:
 | In src/ | |
 |-|-|
 | thumbnail, margins, colors, texture, tone, grain | Measure a frame, leaving out bars, logos, subtitles and grain |
+| land | Tells scenery from subtitles at the bottom of a frame |
 | blocks, picture | Compare pictures by their colors and by shifted blocks |
 | flashes | Looks ahead to see whether the picture comes back |
 | volleys | Settles which is the flash, where two pictures take turns next to a cut |

@@ -42,6 +42,7 @@ pub fn is_cut(frames: [Frame], at: Int, repeats: u8) -> Bool {
   (last, next) = (frames[at - 1].picture, frames[at].picture)
   not is_only_grain(last, next)
     and not picture.are_one_card(last, next)
+    and not picture.are_one_landscape(last, next)
     and not captions.is_only_change(last, next)
     and not lights.is_sudden_change(last, next)
     and not is_tracking_pan(last, next, change, busy)

@@ -35,12 +35,14 @@ pub fn mark(edit frames: [Frame], at: Int, longest: u16, repeats: u8) {
 
   // A soft scene that slowly drifts can pass for a mix too, but it ends much as it began.
   (from, to) = (frame.clear_of_flash(frames, first, -1), frame.clear_of_flash(frames, last, 1))
-  if picture.difference(frames[from].picture, frames[to].picture) < min_difference { return }
+  (before, after) = (frames[from].picture, frames[to].picture)
+  if picture.difference(before, after) < min_difference { return }
+  if picture.are_one_landscape(before, after) { return }
 
   if whips.explain_span(frames, first + 1, last, repeats) { return }
 
-  // A light that changes while things move passes all of those tests.
-  if lights.is_gradual_change(frames[from..=to]) {
+  // A light that changes while things move passes all of those tests, but doesn't clear the sky.
+  if before.is_landscape() == after.is_landscape() and lights.is_gradual_change(frames[from..=to]) {
     for inside in first + 1..last { frames[inside].is_relit = true }
     return
   }
@@ -118,9 +120,10 @@ fn is_mixed(frames: [Frame], at: Int, radius: Size, fit: F64) -> Bool {
 
   before = frames[past_flash(frames, at - radius, -1)]
   after = frames[past_flash(frames, at + radius, 1)]
-  is_usable(before)
-    and is_usable(after)
-    and picture.is_blend(before.picture, frames[at].picture, after.picture, fit)
+  if not is_usable(before) or not is_usable(after) { return false }
+
+  picture.is_blend(before.picture, frames[at].picture, after.picture, fit)
+    or picture.is_blend_with_sky(before.picture, frames[at].picture, after.picture)
 }
 
 // Steps past a flash at `at`. What only passed for one in a very busy scene has that scene's

@@ -74,7 +74,7 @@ pub const max_black: F32 = 20.0
 const max_unevenness: F32 = 2.0
 
 // Whether a pixel is as black as the first one of its bar.
-fn is_black(level: F32, first: F32) -> Bool {
+pub fn is_black(level: F32, first: F32) -> Bool {
   first <= max_black and (level - first).abs() <= max_unevenness
 }
 

@@ -4,12 +4,13 @@ import math
 import ./blocks
 import ./colors { Histogram }
 import ./grain
+import ./land
 import ./lettering { Card }
 import ./margins { Margins }
 import ./slopes { Slopes }
 import ./texture { Plane, Texture }
 import ./thumbnail { Raster, Sketch, Thumbnail }
-import ./tone { Tone }
+import ./tone { Tone, contrast_of_land, min_contrast }
 
 pub data Picture {
   thumbnail: Box<Thumbnail>,
@@ -23,6 +24,8 @@ pub data Picture {
   sharpness: F64,
   slopes: Slopes,
   tone: Tone,
+  // The strength of any scenery that fills the bottom fifth.
+  land: F64,
   // This is none unless the picture is a plain ground, with or without lettering.
   card: Card?,
 }
@@ -33,7 +36,8 @@ pub fn Picture.of(raster: Raster) -> Picture {
   margins = Margins.of(light)
   details = margins.detail(light)
   graininess = grain.variance(light, margins)
-  tone = Tone.of(margins.inside(light), graininess)
+  inside = Tone.of(margins.inside(light), graininess)
+  land_strength = land.strength(small, light, margins, inside.mean)
   Picture {
     thumbnail: Box.of(small),
     margins,
@@ -44,8 +48,9 @@ pub fn Picture.of(raster: Raster) -> Picture {
     energy: texture.energy(details),
     sharpness: raster.sharpness(margins),
     slopes: Slopes.of(light, margins, graininess),
-    tone,
-    card: Card.of(raster, light, margins, tone),
+    tone: inside.with_land(land_strength),
+    land: land_strength,
+    card: Card.of(raster, light, margins, inside),
   }
 }
 
@@ -60,6 +65,7 @@ pub fn Picture.is_same(self, other: Picture) -> Bool {
 pub fn have_other_lettering(a: Picture, b: Picture) -> Bool {
   claim if a.is_same(b) { not result }
 
+  if a.has_land() and b.has_land() { return false }
   a.card is some(one) and b.card is some(other) and not a.is_same(b) and one.differs_from(other)
 }
 
@@ -72,12 +78,32 @@ pub fn are_one_card(a: Picture, b: Picture) -> Bool {
     and not one.differs_from(other)
 }
 
+// Whether two pictures are one landscape, in which only the light or a caption has changed.
+pub fn are_one_landscape(a: Picture, b: Picture) -> Bool {
+  if not a.has_land() or not b.has_land() { return false }
+
+  has_caption = a.card is some(one)
+    and b.card is some(other)
+    and F64(max(one.strength, other.strength)) >= min_marks_range
+    and colors.distance(a.colors, b.colors) < large_difference
+  has_caption
+    or (a.is_landscape() and b.is_landscape() and land.is_same_view(a.thumbnail, b.thumbnail))
+}
+
+// Whether there's land enough to see. A plain ground is then a sky, and its lettering is a caption.
+fn Picture.has_land(self) -> Bool { contrast_of_land(@land) >= min_contrast }
+
+// Whether its land is the most that there is to see.
+pub fn Picture.is_landscape(self) -> Bool {
+  @has_land() and contrast_of_land(@land) >= @tone.contrast
+}
+
 // Grain, or the faint shapes of a very dark scene, have less range than this.
 const min_marks_range = 36.0
 
 // Whether it's a card with something on it, if only the edge of some lettering.
 pub fn Picture.is_marked_card(self) -> Bool {
-  @card is not none and not @tone.is_blank() and @tone.range >= min_marks_range
+  @card is not none and not @has_land() and not @tone.is_blank() and @tone.range >= min_marks_range
 }
 
 // Whether there's only a plain ground, with at most the edge of some lettering.
@@ -141,6 +167,17 @@ pub fn is_blend(before: Picture, middle: Picture, after: Picture, max_unexplaine
   F64(mix.spread) > min_spread * F64(mix.total)
     and F64(mix.unexplained) < max_unexplained * F64(mix.unmixed)
     and F64(mix.halved) > min_halved_error * F64(mix.unexplained)
+}
+
+// Whether `middle` is about half of each of two pictures, one of which is a landscape. Blocks see
+// only its sky, so the other picture seems to be fading, and isn't just leaving the view.
+pub fn is_blend_with_sky(before: Picture, middle: Picture, after: Picture) -> Bool {
+  if before.is_landscape() == after.is_landscape() { return false }
+
+  (sky, other) = if before.is_landscape() { (before, after) } else { (after, before) }
+  sky.energy < 0.05 * other.energy
+    and 0.15 * other.energy < middle.energy < 0.4 * other.energy
+    and Tone.of(middle.details).range < 0.75 * Tone.of(other.details).range
 }
 
 // Whether two pictures are alike once the fainter is brought up to the strength of the other.

@@ -27,8 +27,19 @@ pub fn Tone.of(light: [F32], grain: F64 = 0.0) -> Tone {
   Tone { mean, contrast: variance.sqrt(), range: F64(brightest - darkest) }
 }
 
+// Land is a small part of the frame, so this share of its strength counts as contrast.
+pub fn contrast_of_land(strength: F64) -> F64 { strength / 4.0 }
+
+// The tone of a whole picture, if this is that of the part above its land.
+pub fn Tone.with_land(self, strength: F64) -> Tone {
+  contrast = contrast_of_land(strength)
+  if contrast > @contrast { Tone { mean: @mean, contrast, range: @range + strength } } else { self }
+}
+
 // Whether there's nothing to see but one flat level and some grain.
-pub fn Tone.is_blank(self) -> Bool { @contrast < 2.0 }
+pub fn Tone.is_blank(self) -> Bool { @contrast < min_contrast }
+
+pub const min_contrast = 2.0
 
 // Movement alone can take a picture down to about this share of its brightness.
 pub const max_dimmed_share = 0.85

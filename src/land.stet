@@ -1,0 +1,101 @@
+// Tells scenery from subtitles at the bottom of a frame. Both are in its margin, but only scenery
+// fills the bottom fifth from side to side. Under a clear sky, it's all that there is to see.
+
+import arrays
+import ./margins { Margins, is_black, max_black }
+import ./texture { Plane }
+import ./thumbnail { Color, Thumbnail, height, width }
+
+const first_row = height - height / 5
+
+// Subtitles leave this many columns clear at a side, or else a row between their lines.
+const edge_columns = 4
+
+// How many levels the bottom fifth stands out by from the picture above it, where that's least. It
+// grows evenly through a fade in. `level` is the mean brightness of that picture.
+pub simd fn strength(small: Thumbnail, light: Plane, margins: Margins, level: F64) -> F64 {
+  // A black sky is taken for bars at the sides.
+  side = if is_black(F32(level), light[margins.top * width]) { 1 } else { margins.clear_side() }
+  (left, right) = (side, width - side)
+  if ends_in_bar(light, left, right, level) { return 0.0 }
+
+  // The plainest row is clear of any title in the sky.
+  var sky = Patch.of(small, margins.top, margins.top + 1, left, right)
+  for y in margins.top + 1..height - margins.bottom {
+    row = Patch.of(small, y, y + 1, left, right)
+    if row.variance < sky.variance { sky = row }
+  }
+
+  var least = min(
+    Patch.of(small, first_row, height, left, left + edge_columns).excess_over(sky),
+    Patch.of(small, first_row, height, right - edge_columns, right).excess_over(sky),
+  )
+  for y in first_row..height {
+    least = min(least, Patch.of(small, y, y + 1, left, right).excess_over(sky))
+  }
+
+  max(least, 0.0).sqrt()
+}
+
+// Whether the frame has a black bar along its bottom, which may have a subtitle in its middle.
+// Grain makes a bar uneven, but so is dark land, and that's the likelier under a dark sky.
+fn ends_in_bar(light: Plane, left: Int, right: Int, sky_level: F64) -> Bool {
+  require 0 <= left <= right - 2 * edge_columns, right <= width
+
+  row = light[(height - 1) * width..][left..right]
+  ends = row.first_items(edge_columns) + row.last_items(edge_columns)
+  ends.all(level => is_black(level, row[0]))
+    or (sky_level > 2.0 * F64(max_black) and ends.sum() <= max_black * F32(ends.size))
+}
+
+// A landscape changes by fewer levels than this from one frame to the next, unless it moves
+// quickly.
+const max_change = 10.0
+
+// Whether two pictures have the same sky and the same land, under any strength of light.
+pub fn is_same_view(a: Thumbnail, b: Thumbnail) -> Bool {
+  (a_light, b_light) = (total_light(a), total_light(b))
+  (a_gain, b_gain) = (max(b_light / a_light, 1.0), max(a_light / b_light, 1.0))
+  [(0, first_row * width), (first_row * width, height * width)].all(((start, end)) => {
+    var change = 0.0
+    for at in start..end {
+      change += [0, 1, 2].sum(c => (a_gain * F64(a[at][c]) - b_gain * F64(b[at][c])).abs()) / 3.0
+    }
+
+    change < max_change * F64(end - start)
+  })
+}
+
+// The addition is for a black picture.
+fn total_light(small: Thumbnail) -> F64 {
+  small.sum(color => F64(texture.brightness_of(color))) + 1.0
+}
+
+// The mean color of part of a thumbnail, and the mean of its channels' variances.
+data Patch { color: [F64; 3], variance: F64 }
+
+inline fn Patch.of(small: Thumbnail, top: Int, bottom: Int, left: Int, right: Int) -> Patch {
+  require 0 <= top < bottom <= height, 0 <= left < right <= width
+
+  var sums = [0.0; 3], squares = 0.0
+  for y in top..bottom {
+    for color in small[y * width..][left..right] {
+      (red, green, blue) = (Int(color[0]), Int(color[1]), Int(color[2]))
+      sums[0] += F64(red)
+      sums[1] += F64(green)
+      sums[2] += F64(blue)
+      squares += F64(red * red + green * green + blue * blue)
+    }
+  }
+
+  count = F64(bottom - top) * F64(right - left)
+  color = arrays.map(sums, sum => sum / count)
+  Patch { color, variance: (squares / count - color.sum(mean => mean * mean)) / 3.0 }
+}
+
+// The mean square of its distance from the sky's color, beyond the sky's own grain and detail.
+fn Patch.excess_over(self, sky: Patch) -> F64 {
+  [0, 1, 2].sum(channel => (@color[channel] - sky.color[channel]).powi(2)) / 3.0
+    + @variance
+    - sky.variance
+}
