@@ -726,6 +726,25 @@ void life_in_landscape(Scene &scene) {
   }
 }
 
+// Flashes in quick succession
+
+// From frame 96, six frames are white and one is left, ten times over.
+void ten_flashes(Scene &scene, const Camera &camera, int frames) {
+  scene.grain = 0;
+  scene.hold([&](int t) { return 96 <= t && t < 166 && (t - 96) % 7 < 6 ? white(t) : camera(t); }, frames);
+}
+
+void ten_flashes_and_cut(Scene &scene) {
+  ten_flashes(scene, scene.walk(), 190);
+  cut_to(scene, scene.still(), 96);
+}
+
+void two_flashes(Scene &scene) {
+  scene.grain = 0;
+  Camera camera = scene.walk();
+  scene.hold(camera, 96), scene.hold(white, 6), scene.hold(camera, 2), scene.hold(white, 6), scene.hold(camera, 98);
+}
+
 const std::vector<Case> cases = {
     {"cards: three of one line", [](Scene &s) { three_cards(s, 1); }, 100},
     {"cards: three of two lines", [](Scene &s) { three_cards(s, 2); }, 100},
@@ -784,6 +803,10 @@ const std::vector<Case> cases = {
     {"landscapes: any, between any two transitions", any_landscape_and_transitions, 80, 3},
     {"landscapes: any subtitles or bars over any fade", any_dressed_fade, 100, 3},
     {"landscapes: lights, flashes and titles don't split one", life_in_landscape, 90},
+    {"volleys: ten flashes over a walk", [](Scene &s) { ten_flashes(s, s.walk(), 262); }, 100},
+    {"volleys: ten flashes over a walk and a pan", [](Scene &s) { ten_flashes(s, s.track(), 262); }, 100},
+    {"volleys: ten flashes, and later a cut", ten_flashes_and_cut, 100},
+    {"volleys: two flashes over a walk", two_flashes, 100},
 };
 
 }  // namespace
