@@ -745,6 +745,37 @@ void two_flashes(Scene &scene) {
   scene.hold(camera, 96), scene.hold(white, 6), scene.hold(camera, 2), scene.hold(white, 6), scene.hold(camera, 98);
 }
 
+// Up to 12 flashes of any kind and length, with one to three frames of the scene between them.
+void any_volley(Scene &scene, const Camera &camera) {
+  Dice &dice = scene.dice;
+  bool is_longest = dice.chance(0.5f);
+  int most_between = dice.whole(1, 3);
+  for (int count = dice.whole(2, 12); count > 0; count--) {
+    is_longest ? scene.hold(white, 6) : any_flash(scene, camera);
+    if (count > 1) scene.hold(camera, dice.whole(1, most_between));
+  }
+}
+
+void volley_over(Scene &scene, const Camera &camera) {
+  scene.hold(camera, 16), any_volley(scene, camera), scene.hold(camera, 16);
+}
+
+// The cut has a frame or more of each shot beside it.
+void cut_in_volley(Scene &scene) {
+  Dice &dice = scene.dice;
+  Camera first = scene.walk(dice.whole(-1, 1)), second = scene.walk(dice.whole(-1, 1));
+  scene.hold(first, 16), any_volley(scene, first), scene.hold(first, dice.whole(1, 3));
+  cut_to(scene, second, dice.whole(1, 3)), any_volley(scene, second), scene.hold(second, 16);
+}
+
+void cut_on_flash_in_volley(Scene &scene) {
+  Dice &dice = scene.dice;
+  Camera first = scene.walk(dice.whole(-1, 1)), second = scene.walk(dice.whole(-1, 1));
+  scene.hold(first, 16), any_volley(scene, first), scene.hold(first, dice.whole(1, 3));
+  cut_to(scene, white, dice.whole(1, 6));
+  cut_to(scene, second, dice.whole(1, 3)), any_volley(scene, second), scene.hold(second, 16);
+}
+
 const std::vector<Case> cases = {
     {"cards: three of one line", [](Scene &s) { three_cards(s, 1); }, 100},
     {"cards: three of two lines", [](Scene &s) { three_cards(s, 2); }, 100},
@@ -807,6 +838,11 @@ const std::vector<Case> cases = {
     {"volleys: ten flashes over a walk and a pan", [](Scene &s) { ten_flashes(s, s.track(), 262); }, 100},
     {"volleys: ten flashes, and later a cut", ten_flashes_and_cut, 100},
     {"volleys: two flashes over a walk", two_flashes, 100},
+    {"volleys: any over a walk and any slow pan", [](Scene &s) { volley_over(s, s.walk(s.dice.whole(-3, 3))); }, 100},
+    {"volleys: any over a walk and any quick pan", [](Scene &s) { volley_over(s, s.walk(s.dice.whole(-12, 12))); }, 90},
+    {"volleys: any over any movement", [](Scene &s) { volley_over(s, s.any_take()); }, 90},
+    {"volleys: a cut in the middle of one", cut_in_volley, 90},
+    {"volleys: a cut on a flash in the middle of one", cut_on_flash_in_volley, 85},
 };
 
 }  // namespace
