@@ -6,7 +6,7 @@ None.
 ## Rules that must always hold
 1. Every frame that I push belongs to exactly one shot or transition. None is lost or counted twice.
 2. A brief flash followed by the same picture never creates a cut, also just after a real cut or
-   another flash.
+   another flash, however soon the next one comes.
 3. A shot's representative frame comes from inside that shot, clear of any transition.
 4. My cuts, fades and dissolves are found, and a quick pan isn't taken for one.
 5. A frame that's refused changes nothing, and no picture crashes my tool.
@@ -34,7 +34,8 @@ None.
   that short, between two parts of one shot, is taken for a flash too.
 - A flash may be of anything, dark or bright, and its frames belong to the shot around it.
 - In any moving scene, a part of the view that's still there after a flash counts as the same
-  picture, if the colors are near.
+  picture, if the colors are near. A scene counts as moving unless it's seen still for two pictures
+  before the flash, so a jump cut on a flash that closely follows another may be missed.
 - A flash in a dissolve leaves it as it would have been, even if it hides one end. One that hides
   all of a dissolve is a flash between two different pictures.
 - A flash between two different pictures isn't covered by rule 2. It comes back as a shot of its

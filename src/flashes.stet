@@ -269,7 +269,7 @@ pub fn comes_back(frames: [Frame], before: Int, after: Int, longest: u8, repeats
   }
 
   // It may have moved too far for blocks to follow, and still have the same colors or patches.
-  if going_in < least_motion or recolored >= max_recoloring { return false }
+  if is_at_rest(frames, before, repeats) or recolored >= max_recoloring { return false }
   if going_in < restless_change { return patches.are_found(last, next, patches.close) }
 
   recolored < (if coming_out < restless_change { 0.15 } else { 0.2 })
@@ -280,7 +280,7 @@ pub fn comes_back(frames: [Frame], before: Int, after: Int, longest: u8, repeats
 const max_drift = 0.42
 
 // A scene that changes by less than this in each picture is at rest.
-const least_motion = 0.03
+const least_motion = 0.015
 
 // One that changes by this much may look unrelated after a flash. Then its colors are enough to go
 // by, and they may differ more if it's just as restless afterward.
@@ -288,6 +288,20 @@ const restless_change = 0.15
 
 // No pan changes more of the colors than this, while part of the view stays.
 const max_recoloring = 0.35
+
+// Whether the scene is seen to be still over the two pictures up to `before`. After another flash
+// or a cut it isn't, and may be moving unseen.
+fn is_at_rest(frames: [Frame], before: Int, repeats: u8) -> Bool {
+  require 0 <= before < frames.size
+
+  for at in before + 1 - 2 * (Int(repeats) + 1)..=before {
+    if at <= 0 or frames[at].change >= least_motion or frame.touches_flash(frames, at) {
+      return false
+    }
+  }
+
+  true
+}
 
 // Whether there's a restless change within `longest` frames of each side of a flash.
 fn is_restless_around(frames: [Frame], before: Int, after: Int, longest: u8) -> Bool {
@@ -302,6 +316,7 @@ fn is_restless_around(frames: [Frame], before: Int, after: Int, longest: u8) -> 
 // How much a scene changes in a picture, on the way into a flash and out of it.
 data Motion {
   // One change by itself may be a cut, so this counts only as far as another nearby bears it out.
+  // One over an earlier flash is known to be no cut, and may be the only one in sight.
   going_in: F64,
   coming_out: F64,
   // How fast its colors change. This is 0 unless it keeps moving on both sides.
@@ -322,8 +337,10 @@ fn motion(frames: [Frame], before: Int, after: Int, longest: u8, repeats: u8) ->
   earlier = changes_in_scene(frames, before, -1, longest, repeats)
   later = changes_in_scene(frames, after, 1, longest, repeats)
   others = (later + earlier[min(1, earlier.size)..]).map(change => change.shapes)
+  latest = earlier.first()?.shapes else frames[before].change
+  is_borne_out = frame.touches_flash(frames, before)
   Motion {
-    going_in: min(earlier.first()?.shapes else frames[before].change, others.max() else 0.0),
+    going_in: if is_borne_out { latest } else { min(latest, others.max() else 0.0) },
     coming_out: later.first()?.shapes else 0.0,
     recoloring: if keeps_moving(earlier) and keeps_moving(later) {
       (fastest_recoloring(earlier) + fastest_recoloring(later)) / 2.0
