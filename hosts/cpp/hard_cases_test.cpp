@@ -776,6 +776,32 @@ void cut_on_flash_in_volley(Scene &scene) {
   cut_to(scene, second, dice.whole(1, 3)), any_volley(scene, second), scene.hold(second, 16);
 }
 
+// Dissolves between title cards
+
+void dissolve_cards(Scene &scene, const Color &from, const Color &to, int count) {
+  scene.grain = 0;
+  Camera first = fixed(Pen().written(Image(width * height, from), any_lines(scene, 2)));
+  Camera second = fixed(Pen().written(Image(width * height, to), any_lines(scene, 2)));
+  scene.hold(first, 96), scene.dissolve(first, 1, second, 1, count), scene.hold(second, 96);
+}
+
+// One picture turns into another, and that's no transition.
+void melt(Scene &scene, const Camera &from, const Camera &to, int count) {
+  for (int k = 1; k <= count; k++) {
+    Image image = lit(from(scene.size()), 1), next = lit(to(scene.size()), 1);
+    for (size_t i = 0; i < image.size(); i++) image[i] = mix(image[i], next[i], k / (count + 1.f));
+    scene.hold(fixed(image), 1);
+  }
+}
+
+void dissolve_captions(Scene &scene) {
+  scene.grain = 0;
+  Image picture = scene.still()(0);
+  Camera first = fixed(Pen().written(picture, any_lines(scene, 1)));
+  Camera second = fixed(Pen().written(picture, any_lines(scene, 1)));
+  scene.hold(first, 96), melt(scene, first, second, 24), scene.hold(second, 96);
+}
+
 const std::vector<Case> cases = {
     {"cards: three of one line", [](Scene &s) { three_cards(s, 1); }, 100},
     {"cards: three of two lines", [](Scene &s) { three_cards(s, 2); }, 100},
@@ -843,6 +869,11 @@ const std::vector<Case> cases = {
     {"volleys: any over any movement", [](Scene &s) { volley_over(s, s.any_take()); }, 90},
     {"volleys: a cut in the middle of one", cut_in_volley, 90},
     {"volleys: a cut on a flash in the middle of one", cut_on_flash_in_volley, 85},
+    {"titles: a dissolve on black", [](Scene &s) { dissolve_cards(s, {}, {}, 24); }, 100, 2},
+    {"titles: a dissolve of 8 frames", [](Scene &s) { dissolve_cards(s, {}, {}, 8); }, 100, 2},
+    {"titles: a dissolve of 48 frames", [](Scene &s) { dissolve_cards(s, {}, {}, 48); }, 100, 2},
+    {"titles: a dissolve from blue to red", [](Scene &s) { dissolve_cards(s, {20, 40, 160}, {160, 20, 20}, 24); }, 100, 2},
+    {"titles: a dissolve between captions isn't one", dissolve_captions, 100},
 };
 
 }  // namespace
