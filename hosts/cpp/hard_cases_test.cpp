@@ -13,6 +13,15 @@ void cut_to(Scene &scene, const Camera &camera, int count) {
   scene.hold(camera, count);
 }
 
+// One picture turns into another, and that's no transition.
+void melt(Scene &scene, const Camera &from, const Camera &to, int count) {
+  for (int k = 1; k <= count; k++) {
+    Image image = lit(from(scene.size()), 1), next = lit(to(scene.size()), 1);
+    for (size_t i = 0; i < image.size(); i++) image[i] = mix(image[i], next[i], k / (count + 1.f));
+    scene.hold(fixed(image), 1);
+  }
+}
+
 // Title cards
 
 Lines any_lines(Scene &scene, int count) {
@@ -717,11 +726,7 @@ void life_in_landscape(Scene &scene) {
   scene.hold(bare, 12), any_flash(scene, bare), scene.hold(bare, 12);
   for (int count : {1, 1, 0}) {
     Camera next = [=, lines = any_lines(scene, count)](int t) { return pen.written(bare(t), lines, 80, 36); };
-    for (int k = 1, length = dice.chance(0.5f) ? 0 : dice.whole(4, 24); k <= length; k++) {
-      Image image = last(scene.size()), other = next(scene.size());
-      for (size_t i = 0; i < image.size(); i++) image[i] = mix(image[i], other[i], k / (length + 1.f));
-      scene.hold(fixed(image), 1);
-    }
+    melt(scene, last, next, dice.chance(0.5f) ? 0 : dice.whole(4, 24));
     scene.hold(last = next, 16);
   }
 }
@@ -785,21 +790,51 @@ void dissolve_cards(Scene &scene, const Color &from, const Color &to, int count)
   scene.hold(first, 96), scene.dissolve(first, 1, second, 1, count), scene.hold(second, 96);
 }
 
-// One picture turns into another, and that's no transition.
-void melt(Scene &scene, const Camera &from, const Camera &to, int count) {
-  for (int k = 1; k <= count; k++) {
-    Image image = lit(from(scene.size()), 1), next = lit(to(scene.size()), 1);
-    for (size_t i = 0; i < image.size(); i++) image[i] = mix(image[i], next[i], k / (count + 1.f));
-    scene.hold(fixed(image), 1);
-  }
-}
-
 void dissolve_captions(Scene &scene) {
   scene.grain = 0;
   Image picture = scene.still()(0);
   Camera first = fixed(Pen().written(picture, any_lines(scene, 1)));
   Camera second = fixed(Pen().written(picture, any_lines(scene, 1)));
   scene.hold(first, 96), melt(scene, first, second, 24), scene.hold(second, 96);
+}
+
+// The two cards may have different grounds and pens, or share a heading.
+void any_card_dissolve(Scene &scene) {
+  Dice &dice = scene.dice;
+  Style style(scene), other = dice.chance(0.5f) ? style : Style(scene);
+  other.bar = style.bar;
+  Camera first = any_card(scene, style), second = any_card(scene, other);
+  if (dice.chance(0.2f)) {
+    std::string heading = any_line(dice);
+    first = fixed(style.at({heading, any_line(dice)})), second = fixed(style.at({heading, any_line(dice)}));
+  }
+  int count = dice.chance(0.3f) ? dice.whole(1, 8) : dice.whole(9, 72);
+  scene.hold(first, 20), scene.dissolve(first, 1, second, 1, count), scene.hold(second, 20);
+}
+
+void any_melting_captions(Scene &scene) {
+  Dice &dice = scene.dice;
+  Camera camera = dice.chance(0.5f) ? scene.still() : scene.walk(dice.whole(-1, 1));
+  float y = dice.whole(20, 80), strength = dice.real(0.3f, 1);
+  auto captioned = [&](Lines lines) -> Camera {
+    return [=](int t) { return Pen().written(lit(camera(t), strength), lines, 80, y); };
+  };
+  Camera first = captioned(any_lines(scene, 1)), second = captioned(any_lines(scene, 1));
+  scene.hold(first, 16), melt(scene, first, second, dice.whole(2, 36)), scene.hold(second, 16);
+}
+
+// A line is added to a card, and then its subtitle changes.
+void card_that_grows(Scene &scene) {
+  Dice &dice = scene.dice;
+  Style style(scene);
+  style.pen.scale = 1, style.bar = 0;
+  Image card = style.at(any_lines(scene, 1), 80, 32), more = style.pen.written(card, any_lines(scene, 1), 80, 46);
+  Camera last = fixed(card);
+  scene.hold(last, 12);
+  for (int subtitles : {0, 1, 1}) {
+    Camera next = fixed(style.pen.written(more, any_lines(scene, subtitles), 80, dice.whole(70, 84)));
+    melt(scene, last, next, dice.whole(2, 24)), scene.hold(last = next, 12);
+  }
 }
 
 const std::vector<Case> cases = {
@@ -874,6 +909,9 @@ const std::vector<Case> cases = {
     {"titles: a dissolve of 48 frames", [](Scene &s) { dissolve_cards(s, {}, {}, 48); }, 100, 2},
     {"titles: a dissolve from blue to red", [](Scene &s) { dissolve_cards(s, {20, 40, 160}, {160, 20, 20}, 24); }, 100, 2},
     {"titles: a dissolve between captions isn't one", dissolve_captions, 100},
+    {"titles: any dissolve between any two", any_card_dissolve, 90, 2},
+    {"titles: any dissolve between captions", any_melting_captions, 100},
+    {"titles: any line or subtitle that dissolves onto one", card_that_grows, 100},
 };
 
 }  // namespace
