@@ -201,8 +201,9 @@ The rule has its limits:
 ## Title cards
 **Where the picture is only lettering on a plain ground, and other lettering replaces it at once and
 stays for longer than a flash, that's a cut.** So is lettering that comes on at once over the bare
-ground, or goes off. Rolling credits, a line that's added to a card or taken off it, a caption over
-a picture, subtitles and logos make no cut.
+ground, or goes off. If one card dissolves into another, that's a dissolve, whatever their grounds.
+Rolling credits, a line that's added to a card or taken off it, a caption over a picture, subtitles
+and logos make neither.
 
 The rule has its limits:
 - The ground has to be one flat brightness, apart from grain, and fill a third of the picture. Over
@@ -214,6 +215,8 @@ The rule has its limits:
 - The same words in a place that's straight above, below or beside the old one have only moved.
 - One of the two cards has to be at rest. Credits that roll more than about 5 pixels a frame, or
   that leave the frame empty behind a flash, may make a cut.
+- A dissolve may be missed or found short if its cards weave, or have heavy grain and faint
+  lettering. One into or out of rolling credits isn't looked for.
 
 ## Whip pans
 **A whip pan in any direction is part of its shot.** Where the frames can't settle it, a passage of
@@ -246,7 +249,7 @@ The rule has its limits:
 | flashes | Looks ahead to see whether the picture comes back |
 | volleys | Settles which is the flash, where two pictures take turns next to a cut |
 | cuts | Weighs a lasting change against how busy the scene is |
-| lettering, cards, captions | Read a title card, find where another replaces it, and overlook a caption |
+| lettering, cards, captions | Read a title card, find where another replaces it or is mixed in, and overlook a caption |
 | slopes, whips | Measure streaks, and know a whip pan by them |
 | mixes | Tells whether a dissolve goes on behind a flash |
 | fades, dissolves | Follow a picture out of a flat color, or out of a double exposure |

@@ -1,6 +1,7 @@
 // Finds dissolves, by starting at a frame that's half of one picture and half of another, and
 // following the change outward.
 
+import ./cards
 import ./colors
 import ./frame { Frame, Step }
 import ./lights
@@ -33,18 +34,21 @@ pub fn mark(edit frames: [Frame], at: Int, longest: u16, repeats: u8) {
   // Two distant pictures can fit by chance, but then no steady change leads from one to the other.
   if 2 * (last - first) < near_last - near_first { return }
 
-  // A soft scene that slowly drifts can pass for a mix too, but it ends much as it began.
+  // Two cards differ in too little of the picture for the other tests.
   (from, to) = (frame.clear_of_flash(frames, first, -1), frame.clear_of_flash(frames, last, 1))
   (before, after) = (frames[from].picture, frames[to].picture)
-  if picture.difference(before, after) < min_difference { return }
-  if picture.are_one_landscape(before, after) { return }
+  if not cards.are_two(before, after) {
+    // A soft scene that slowly drifts can pass for a mix too, but it ends much as it began.
+    if picture.difference(before, after) < min_difference { return }
+    if picture.are_one_landscape(before, after) { return }
+    if whips.explain_span(frames, first + 1, last, repeats) { return }
 
-  if whips.explain_span(frames, first + 1, last, repeats) { return }
-
-  // A light that changes while things move passes all of those tests, but doesn't clear the sky.
-  if before.is_landscape() == after.is_landscape() and lights.is_gradual_change(frames[from..=to]) {
-    for inside in first + 1..last { frames[inside].is_relit = true }
-    return
+    // A light that changes while things move passes all of those tests, but doesn't clear the sky.
+    if before.is_landscape() == after.is_landscape()
+        and lights.is_gradual_change(frames[from..=to]) {
+      for inside in first + 1..last { frames[inside].is_relit = true }
+      return
+    }
   }
 
   frame.mark_transition(edit frames, first + 1, last, :dissolve)
@@ -93,6 +97,9 @@ fn find_radius(frames: [Frame], at: Int, longest: u16, repeats: u8) -> Int? {
     if radius > abrupt_radius and frames[first + 1..=last].any(frame => frame.role == :cut) {
       break
     }
+
+    (before, after) = (past_flash(frames, first, -1), past_flash(frames, last, 1))
+    if cards.is_blend(frames, before, at, after, repeats) { return radius }
 
     wider = radius + 1 + radius / 3
     if is_mixed(frames, at, radius, doubtful_fit)

@@ -51,3 +51,14 @@ test "a caption that comes on at a cut doesn't hide it" {
   film = hold(footage.lit(first, dim), 10) + hold(written(footage.lit(second, dim), 1), 10)
   expect transitions(film) == "cut 10"
 }
+
+test "a dissolve between two cards is found, also when its pictures are repeated" {
+  length = each(1, 2, 12)
+  mixed = footage.blend(hold(card(1), length), hold(card(2), length))
+  film = hold(card(1), 10) + mixed + hold(card(2), 10)
+  expect transitions(film) == "dissolve 10-{10 + length}"
+
+  settings = Settings.new(footage.width, footage.height, 48.0)
+  expect transitions(film.flat_map(image => hold(image, 2)), settings)
+    == "dissolve 20-{20 + 2 * length}"
+}
