@@ -185,7 +185,7 @@ The rule has its limits:
 ## A landscape or a blank frame
 The bottom of a frame is where subtitles go, so its shapes are usually ignored. But **a picture that
 fills the bottom fifth of the frame from side to side is scenery, so that frame isn't blank.** A
-landscape under a clear sky is a shot like any other, and a title in its sky is a caption. A fade
+landscape under a clear sky is a shot, and a title in its sky is a caption. A fade
 under subtitles or a logo is still a fade.
 
 The rule has its limits:
@@ -196,7 +196,8 @@ The rule has its limits:
   that's under a black sky between bars at the sides.
 - A band or a block of lettering that fills the bottom fifth, with no gap, is scenery too. A fade
   behind it may come back as dissolves.
-- A cut or a dissolve between two landscapes with much the same sky may be missed.
+- A dissolve from one landscape to another is missed, and so is a cut if they have much the same
+  sky. A dissolve of three frames or fewer to or from a landscape may come back as a fade.
 
 ## Title cards
 **Where the picture is only lettering on a plain ground, and other lettering replaces it at once and

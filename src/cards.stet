@@ -3,9 +3,7 @@
 
 import ./colors
 import ./frame { Frame, Step }
-import ./margins { logo_rows, subtitle_rows }
 import ./picture { Picture }
-import ./thumbnail { Thumbnail, height, width }
 
 // Whether other lettering comes at `at`, and stays for more than `longest_flash` frames.
 pub fn is_cut(frames: [Frame], at: Int, longest_flash: u8, repeats: u8) -> Bool {
@@ -48,31 +46,13 @@ pub fn is_blend(frames: [Frame], before: Int, at: Int, after: Int, repeats: u8) 
   (first, last) = (frames[before].picture, frames[after].picture)
   first.is_marked_card()
     and last.is_marked_card()
-    and is_halfway(first.thumbnail, frames[at].picture.thumbnail, last.thumbnail)
+    and picture.is_halfway(first, frames[at].picture, last, max_unexplained)
     and is_replaced(frames, before, after, repeats)
 }
 
-// An even mix leaves none of the change between two cards unexplained, apart from grain and weave.
-// Lettering that moves, or is cut, leaves a quarter.
+// Two blocks of lettering have much the same shapes, so they're compared pixel by pixel. This
+// allows for grain and weave.
 const max_unexplained = 0.06
-
-// Two blocks of lettering have much the same shapes, so this compares them pixel by pixel.
-simd fn is_halfway(before: Thumbnail, middle: Thumbnail, after: Thumbnail) -> Bool {
-  var change = [F32(0); width], unexplained = [F32(0); width]
-  for y in logo_rows..height - subtitle_rows {
-    for x in 0..width {
-      for channel in 0..3 {
-        at = y * width + x
-        (from, to) = (F32(before[at][channel]), F32(after[at][channel]))
-        error = F32(middle[at][channel]) - (from + to) / 2.0
-        change[x] += (to - from) * (to - from)
-        unexplained[x] += error * error
-      }
-    }
-  }
-
-  F64(unexplained.sum()) < max_unexplained * F64(change.sum())
-}
 
 fn is_at_rest(frames: [Frame], at: Int, step: Step, repeats: u8) -> Bool {
   require 0 <= at < frames.size

@@ -209,6 +209,17 @@ const least_rate = 0.3
 // It may fall this many frames behind that rate and still pick up again.
 const max_setback = 1.5
 
+// Whether a cut at `at` stops a dissolve. Texture that comes out of an empty sky looks like a cut,
+// so that has to change the colors too.
+fn is_broken_off(frames: [Frame], at: Int) -> Bool {
+  require 0 < at < frames.size
+
+  (last, next) = (frames[at - 1].picture, frames[at].picture)
+  frames[at].role == :cut
+    and (not (last.has_empty_sky() or next.has_empty_sky())
+      or colors.distance(last.colors, next.colors) >= picture.large_difference)
+}
+
 // Returns the nearest frame in the direction of `step` that's clear of the dissolve.
 fn find_end(frames: [Frame], at: Int, step: Step, gauge: Gauge, longest: u16) -> Int {
   require 0 < at < frames.size - 1
@@ -219,7 +230,7 @@ fn find_end(frames: [Frame], at: Int, step: Step, gauge: Gauge, longest: u16) ->
   for distance in 1..=Int(longest) + 1 {
     next = at + distance * step
     if not 0 <= next < frames.size { break }
-    if distance > abrupt_radius and frames[max(next, next - step)].role == :cut { break }
+    if distance > abrupt_radius and is_broken_off(frames, max(next, next - step)) { break }
 
     // A dissolve runs into a fade only if it was still advancing. Otherwise there's a shot between.
     if frames[next].role == :fade {

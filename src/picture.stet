@@ -6,7 +6,7 @@ import ./colors { Histogram }
 import ./grain
 import ./land
 import ./lettering { Card }
-import ./margins { Margins }
+import ./margins { Margins, logo_rows, subtitle_rows }
 import ./slopes { Slopes }
 import ./texture { Plane, Texture }
 import ./thumbnail { Raster, Sketch, Thumbnail }
@@ -98,6 +98,11 @@ pub fn Picture.is_landscape(self) -> Bool {
   @has_land() and contrast_of_land(@land) >= @tone.contrast
 }
 
+// Whether it's a landscape in which blocks see nothing.
+pub fn Picture.has_empty_sky(self) -> Bool {
+  @has_land() and @card is some(card) and card.strength == 0
+}
+
 // Grain, or the faint shapes of a very dark scene, have less range than this.
 const min_marks_range = 36.0
 
@@ -154,6 +159,7 @@ const min_halved_error = 0.75
 pub fn is_blend(before: Picture, middle: Picture, after: Picture, max_unexplained: F64) -> Bool {
   // Mixing unrelated pictures cancels some of their detail, which is a quick thing to test.
   if middle.energy > max_blend_energy * (before.energy + after.energy) / 2.0 { return false }
+  if before.has_empty_sky() or middle.has_empty_sky() or after.has_empty_sky() { return false }
   if have_same_shapes(before, after) { return false }
 
   energy = max(before.energy, after.energy)
@@ -177,7 +183,31 @@ pub fn is_blend_with_sky(before: Picture, middle: Picture, after: Picture) -> Bo
   (sky, other) = if before.is_landscape() { (before, after) } else { (after, before) }
   sky.energy < 0.05 * other.energy
     and 0.15 * other.energy < middle.energy < 0.4 * other.energy
-    and Tone.of(middle.details).range < 0.75 * Tone.of(other.details).range
+    and is_halfway(before, middle, after, 0.15)
+}
+
+// Whether each pixel of `middle` is about halfway from `before` to `after`. That may leave
+// `max_unexplained` of the change between those. A cut, a wipe or a pan leaves a quarter or more.
+pub simd fn is_halfway(
+  before: Picture,
+  middle: Picture,
+  after: Picture,
+  max_unexplained: F64,
+) -> Bool {
+  var change = [F32(0); thumbnail.width], unexplained = [F32(0); thumbnail.width]
+  for y in logo_rows..thumbnail.height - subtitle_rows {
+    for x in 0..thumbnail.width {
+      for channel in 0..3 {
+        at = y * thumbnail.width + x
+        (from, to) = (F32(before.thumbnail[at][channel]), F32(after.thumbnail[at][channel]))
+        error = F32(middle.thumbnail[at][channel]) - (from + to) / 2.0
+        change[x] += (to - from) * (to - from)
+        unexplained[x] += error * error
+      }
+    }
+  }
+
+  F64(unexplained.sum()) < max_unexplained * F64(change.sum())
 }
 
 // Whether two pictures are alike once the fainter is brought up to the strength of the other.

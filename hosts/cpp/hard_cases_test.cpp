@@ -837,6 +837,24 @@ void card_that_grows(Scene &scene) {
   }
 }
 
+// Landscapes that are hard to tell from dissolves
+
+void tilt_to_sky(Scene &scene) {
+  float speed = scene.dice.real(0.5f, 4);
+  scene.hold([&, land = scene.scenery()](int t) {
+    float rows = std::clamp((t - 20) * speed, 0.f, 70.f);
+    return under_sky(fixed(view(land, 0, -rows)), {110, 160, 230}, rows)(t);
+  }, 30 + 70 / speed);
+}
+
+void brief_landscape(Scene &scene) {
+  Dice &dice = scene.dice;
+  scene.grain = dice.chance(0.5f) ? 0 : scene.grain;
+  Camera first = scene.still(), second = under_sky(still_or_walk(scene)), third = scene.still();
+  scene.hold(first, 16), scene.dissolve(first, 1, second, 1, dice.whole(1, 48));
+  scene.hold(second, dice.whole(8, 16)), scene.dissolve(second, 1, third, 1, dice.whole(1, 48)), scene.hold(third, 16);
+}
+
 const std::vector<Case> cases = {
     {"cards: three of one line", [](Scene &s) { three_cards(s, 1); }, 100},
     {"cards: three of two lines", [](Scene &s) { three_cards(s, 2); }, 100},
@@ -912,6 +930,8 @@ const std::vector<Case> cases = {
     {"titles: any dissolve between any two", any_card_dissolve, 90, 2},
     {"titles: any dissolve between captions", any_melting_captions, 100},
     {"titles: any line or subtitle that dissolves onto one", card_that_grows, 100},
+    {"landscapes: a tilt up to the sky", tilt_to_sky, 90},
+    {"landscapes: a brief one between any two dissolves", brief_landscape, 90, 3},
 };
 
 }  // namespace
