@@ -166,9 +166,12 @@ fn steep_ramp(frames: [Frame], at: Int, step: Step, longest: u16, repeats: u8) -
 
   bottom = frames[at].picture.tone
   lit = try brightening(frames, at, step, longest, repeats)
-  (lowest, highest) =
-    (lit[0].distance_from(bottom.mean), lit[lit.size - 1].distance_from(bottom.mean))
-  if lowest < 1.5 * (highest - lowest) / F64(lit.size - 1) { return none }
+
+  // A frame that's blank may still have some of a dark picture, which isn't part of the step.
+  stride = Int(repeats) + 1
+  (lowest, later) = (lit[0].distance_from(bottom.mean), lit[stride + 1].distance_from(bottom.mean))
+  next_step = (later - lowest) * F64(stride) / F64(stride + 1)
+  if lowest - bottom.contrast < 1.5 * next_step { return none }
 
   // A black flash may come while a light dims. In a fade, the picture comes up on its far side too.
   if frames[at].is_flash {
@@ -183,7 +186,9 @@ fn steep_ramp(frames: [Frame], at: Int, step: Step, longest: u16, repeats: u8) -
 // The tones of a picture that follows a black frame at `at`, if it gets brighter from the start.
 fn brightening(frames: [Frame], at: Int, step: Step, longest: u16, repeats: u8) -> List<Tone>? {
   require 0 <= at < frames.size
-  claim if result is some(lit) { is_in_view(lit, frames, at + step, step) }
+  claim if result is some(lit) {
+    lit.size > repeats + 2 and is_in_view(lit, frames, at + step, step)
+  }
 
   (first, level, stride) = (at + step, frames[at].picture.tone.mean, Int(repeats) + 1)
   if not is_black(frames[at]) or not 0 <= first + step < frames.size { return none }
@@ -206,8 +211,8 @@ fn brightening(frames: [Frame], at: Int, step: Step, longest: u16, repeats: u8) 
   if frames[first].picture.is_bare() { return none }
   if cards.is_rolling_in(frames[first], frames[first + top * step]) { return none }
 
-  // The faintest picture mustn't stay. At 30 frames a second it may be shown twice, with no repeats
-  // set.
+  // The faintest picture mustn't stay, so it has to rise by about one step in two pictures. At 30
+  // frames a second it may be shown twice, with no repeats set.
   next = lit[stride + 1]
   if next.distance_from(level) - lowest < 0.9 * (highest - lowest) / F64(top) { return none }
   lit
