@@ -744,9 +744,8 @@ void ten_flashes_and_cut(Scene &scene) {
   cut_to(scene, scene.still(), 96);
 }
 
-void two_flashes(Scene &scene) {
+void two_flashes(Scene &scene, const Camera &camera) {
   scene.grain = 0;
-  Camera camera = scene.walk();
   scene.hold(camera, 96), scene.hold(white, 6), scene.hold(camera, 2), scene.hold(white, 6), scene.hold(camera, 98);
 }
 
@@ -916,7 +915,7 @@ const std::vector<Case> cases = {
     {"volleys: ten flashes over a walk", [](Scene &s) { ten_flashes(s, s.walk(), 262); }, 100},
     {"volleys: ten flashes over a walk and a pan", [](Scene &s) { ten_flashes(s, s.track(), 262); }, 100},
     {"volleys: ten flashes, and later a cut", ten_flashes_and_cut, 100},
-    {"volleys: two flashes over a walk", two_flashes, 100},
+    {"volleys: two flashes over a walk", [](Scene &s) { two_flashes(s, s.walk()); }, 100},
     {"volleys: any over a walk and any slow pan", [](Scene &s) { volley_over(s, s.walk(s.dice.whole(-3, 3))); }, 100},
     {"volleys: any over a walk and any quick pan", [](Scene &s) { volley_over(s, s.walk(s.dice.whole(-12, 12))); }, 90},
     {"volleys: any over any movement", [](Scene &s) { volley_over(s, s.any_take()); }, 90},
@@ -932,6 +931,7 @@ const std::vector<Case> cases = {
     {"titles: any line or subtitle that dissolves onto one", card_that_grows, 100},
     {"landscapes: a tilt up to the sky", tilt_to_sky, 90},
     {"landscapes: a brief one between any two dissolves", brief_landscape, 90, 3},
+    {"volleys: two flashes as the actor turns back", [](Scene &s) { two_flashes(s, Scene(5).walk()); }, 100},
 };
 
 }  // namespace
