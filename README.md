@@ -325,7 +325,9 @@ That a frame rate's lengths fit in the settings is checked at run time instead. 
 would throw if they didn't, as it does if memory runs out.
 
 ## What's only tested
-Judging the frames is only tested, and [REVIEWS.md](REVIEWS.md) lists films that it gets wrong.
+Judging the frames is only tested, and [REVIEWS.md](REVIEWS.md) lists films that it got wrong.
+Some of those are still wrong, and its first paragraph says which have been fixed.
+
 These are only tested too:
 - that a flash doesn't move or hide a real cut
 - that frames are judged the same with any margin. The rule that a margin keeps every frame of a
@@ -335,7 +337,9 @@ These are only tested too:
   padding between rows is ignored
 - a flash after which the picture has moved or is grainy, and that a flash makes no fade or dissolve
 - that a film has the same edit when its pictures are repeated for a higher frame rate
-- the rules for title cards, whip pans and crowds, and that a grainy fade is a fade
+- the rules for title cards, landscapes, whip pans and crowds, and that a grainy fade is a fade
+- that a picture which dims right up to black is a fade, and that no shot is made only of a fade's
+  partly faded frames
 - telling a light or a pan from a transition. The two limits of the rule for a light, 85% of the
   brightness and a tenth of the contrast, are tested from both sides
 - the choice of a sharp and typical frame
@@ -391,8 +395,23 @@ include films that the library was tuned on.
 | A flash anywhere in a dissolve between still scenes | It's not the same dissolve | 0 |
 | The same, while actors and cameras move | It's missed, becomes cuts, or an end is over 3 frames out | 114 |
 | A grainy shot that's dim and blurred for nearly half its length | A dim frame is chosen, or it's split | 1 |
+| A landscape under a clear sky, between two dissolves or around a fade | It's lost, or an end is over 3 frames out | 0 |
+| A landscape under any sky, between any transitions, with movement, subtitles and bars at the sides | A transition is missed, is of the wrong kind, or has an end over 3 frames out | 14 |
+| A landscape of 8 to 16 frames between any two dissolves | The same | 16 |
+| Lights, flashes and titles over a landscape | They split the shot | 13 |
+| Ten flashes with one frame between, over a walk, with or without a slow pan | They split the shot | 0 |
+| Up to 12 flashes of any kind in quick succession, over a walk and a slow pan | The same | 2 |
+| The same over a quick pan | The same | 5 |
+| The same over any movement | The same | 7 |
+| A cut on a flash in the middle of those | One of its two cuts is missed, or both | 27 |
+| A fade of 24 frames beside 72, 73 or 96 of black | Any frame is in the wrong segment | 0 |
+| Any fade beside a long pause, with grain, movement and title cards | A ramp is missed, or an end is over 3 frames out | 26 |
+| A fade that's even in light, of 12, 24 or 48 steps each way | It's not one fade, or an end is over 4 frames out | 0 |
+| Any dimming that goes right up to black, with grain and movement | The same | 5 |
+| A dissolve of 8, 24 or 48 frames between still cards, on black or from blue to red | It's missed, or an end is over 2 frames out | 0 |
+| A dissolve between any two cards, with grain, weave and bars | The same | 18 |
 
-With no flash, about 75 of those 400 moving dissolves go wrong too, and the flash makes cuts in
+With no flash, about 75 of the 400 moving dissolves go wrong too, and the flash makes cuts in
 about 20. Whip pans do worse over other scenery: about 1 in 10 makes a transition if the scene is
 strongly striped, or has wide bands of light and shade. Grain in black bars keeps them from being
 known as bars, which can hide a fade to any other color.

@@ -1,4 +1,7 @@
 # Reviews
+Bugs 1, 2 and 4 of the first review and bugs 1 and 2 of the second have since been fixed. So has the
+false shot in the second's bug 7, though the frames before its cut still stay in their shot. The
+owner has confirmed that the one frame which margins leave may be a flash. The rest stands.
 
 ## 2027-01-09, after the margin (224eff2)
 I drew about 200 kinds of film with known edits, 20 or more times each: fades of several curves and
