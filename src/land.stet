@@ -1,7 +1,6 @@
 // Tells scenery from subtitles at the bottom of a frame. Both are in its margin, but only scenery
 // fills the bottom fifth from side to side. Under a clear sky, it's all that there is to see.
 
-import arrays
 import ./margins { Margins, is_black, max_black }
 import ./texture { Plane }
 import ./thumbnail { Color, Thumbnail, height, width }
@@ -89,7 +88,7 @@ inline fn Patch.of(small: Thumbnail, top: Int, bottom: Int, left: Int, right: In
   }
 
   count = F64(bottom - top) * F64(right - left)
-  color = arrays.map(sums, sum => sum / count)
+  color = [sums[0] / count, sums[1] / count, sums[2] / count]
   Patch { color, variance: (squares / count - color.sum(mean => mean * mean)) / 3.0 }
 }
 
