@@ -6,28 +6,23 @@ None.
 ## Rules that must always hold
 1. Every frame that I push belongs to exactly one shot or transition. None is lost or counted twice.
 2. A brief flash followed by the same picture never creates a cut, also just after a real cut or
-   another flash, however soon the next one comes.
-3. A shot's representative frame comes from inside that shot, clear of any transition.
-4. My cuts, fades and dissolves are found, and a quick pan isn't taken for one.
-5. A frame that's refused changes nothing, and no picture crashes my tool.
-6. Flashes don't hide a real cut, except between two very busy shots, and two that look alike don't
-   move one.
-7. A fade is reported as a fade, even if none of its frames is fully blank.
-8. A light that changes part of the way doesn't split my shot, also when people or the camera move.
-9. A real dissolve into or out of a dark shot is still found.
-10. Each title card that's cut to is a shot of its own, and lettering that rolls or lies over a
-    picture doesn't split my shot.
-11. Grain doesn't turn my fade into something else.
-12. A whip pan in any direction stays in its shot.
-13. Played in order, my edit lists give every frame of the film exactly once, or with shots only
-    every frame of its shots, with no gap or overlap on the timeline.
-14. A timecode names exactly one frame, and never drifts, wraps or is a skipped number.
-15. A marker is on its own shot's representative.
-16. A segment that's refused changes nothing in my lists.
-17. No file of mine is overwritten, and a run that fails leaves the events before it whole.
-18. A frame that's in a fade or a dissolve without a margin is still in one with it.
-19. A fade never leaves a false shot that's made only of its own partly faded frames.
-20. A shot whose scenery is in full view isn't lost in a fade.
+   another flash, however soon the next one comes. Flashes don't hide a real cut, except between two
+   very busy shots, and two that look alike don't move one.
+3. A shot's representative frame comes from inside that shot, clear of any transition, and the
+   shot's marker in my edit lists is on it.
+4. My cuts, fades and dissolves are found, each as what it is. That includes a fade that's grainy or
+   has no fully blank frame, a dissolve into or out of a dark shot, and a cut to each title card.
+5. My shot isn't split by a quick pan or a whip pan in any direction, by lettering that rolls or
+   lies over a picture, or by a light that changes part of the way, even as people or the camera
+   move.
+6. A fade never leaves a false shot that's made only of its own partly faded frames, and never
+   swallows a shot whose scenery is in full view.
+7. A margin never takes a frame out of a fade or a dissolve.
+8. A frame or a segment that's refused changes nothing, and no picture crashes my tool.
+9. Played in order, my edit lists give every frame of the film exactly once, or with shots only
+   every frame of its shots, with no gap or overlap on the timeline.
+10. A timecode names exactly one frame, and never drifts, wraps or is a skipped number.
+11. No file of mine is overwritten, and a run that fails leaves the events before it whole.
 
 ## Other rules
 - A brief flash is a quarter of a second at most, unless the caller says otherwise. A real insert
