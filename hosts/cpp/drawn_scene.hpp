@@ -69,7 +69,7 @@ inline Camera fixed(Image image) {
   return [=](int) { return image; };
 }
 
-inline Camera plain(float level) { return fixed(Image(width * height, {level, level, level})); }
+inline Camera plain(float level) { return fixed(flat({level, level, level})); }
 
 // One short film, which is divided as it's shown.
 class Scene {
@@ -124,13 +124,16 @@ class Scene {
 
   void hold(const Camera &camera, int count, float strength = 1) { light(camera, count, strength, strength); }
 
+  // One picture turns into another, and that's no transition.
+  void melt(const Camera &from, const Camera &to, int count, float from_strength = 1, float to_strength = 1) {
+    for (int k = 1; k <= count; k++) {
+      show(mix(lit(from(size_), from_strength), lit(to(size_), to_strength), k / (count + 1.f)));
+    }
+  }
+
   // With no frames, it's a cut.
   void dissolve(const Camera &from, float from_strength, const Camera &to, float to_strength, int count) {
-    for (int k = 1; k <= count; k++) {
-      Image image = lit(from(size_), from_strength), next = lit(to(size_), to_strength);
-      for (size_t i = 0; i < image.size(); i++) image[i] = mix(image[i], next[i], k / (count + 1.f));
-      show(image);
-    }
+    melt(from, to, count, from_strength, to_strength);
     expect(count > 0 ? Kind::dissolve : Kind::cut, count);
   }
 

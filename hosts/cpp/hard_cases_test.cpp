@@ -13,15 +13,6 @@ void cut_to(Scene &scene, const Camera &camera, int count) {
   scene.hold(camera, count);
 }
 
-// One picture turns into another, and that's no transition.
-void melt(Scene &scene, const Camera &from, const Camera &to, int count) {
-  for (int k = 1; k <= count; k++) {
-    Image image = lit(from(scene.size()), 1), next = lit(to(scene.size()), 1);
-    for (size_t i = 0; i < image.size(); i++) image[i] = mix(image[i], next[i], k / (count + 1.f));
-    scene.hold(fixed(image), 1);
-  }
-}
-
 // Title cards
 
 Lines any_lines(Scene &scene, int count) {
@@ -71,7 +62,7 @@ struct Style {
       color[c] = is_black ? 16 : is_dark ? dice.real(0, 90) : dice.real(170, 255);
       pen.color[c] = is_dark ? dice.real(170, 255) : dice.real(0, 90);
     }
-    ground = Image(width * height, color);
+    ground = flat(color);
     pen.scale = dice.chance(0.5f) ? 1 : dice.real(0.8f, 1.5f);
     scene.grain = dice.chance(0.3f) ? 0 : dice.real(0, 8);
   }
@@ -193,11 +184,7 @@ void cards_that_fade(Scene &scene) {
 
 // What's left of a camera's picture when it has faded toward a level.
 Camera faded(const Camera &camera, float level, float share_left) {
-  return [=](int t) {
-    Image image = lit(camera(t), 1);
-    for (Color &color : image) color = mix({level, level, level}, color, share_left);
-    return image;
-  };
+  return [=](int t) { return mix(flat({level, level, level}), clipped(camera(t)), share_left); };
 }
 
 void fade_between(Scene &scene, const Camera &first, const Camera &second, float level, int out, int pause, int in) {
@@ -264,7 +251,7 @@ struct Whip {
       Image image = view(backdrop, x, y);
       for (int k = 1, samples = std::min(move * shutter, 40.f); k < samples; k++) {
         Image earlier = view(backdrop, x - across * shutter * k / samples, y - down * shutter * k / samples);
-        for (size_t i = 0; i < image.size(); i++) image[i] = mix(image[i], earlier[i], 1.f / (k + 1));
+        image = mix(std::move(image), earlier, 1.f / (k + 1));
       }
       scene.hold(fixed(image), 1);
     }
@@ -396,9 +383,8 @@ void crowds_by_day_and_night(Scene &scene) {
 void flash_in_dissolve(Scene &scene, const Camera &first, const Camera &second, int start, int length, int from, int to,
                        const std::function<Image(Image)> &flash) {
   Camera camera = [&](int t) {
-    Image image = lit(first(t), 1), next = lit(second(t), 1);
     float share = std::clamp((t - start + 1.f) / (length + 1), 0.f, 1.f);
-    for (size_t i = 0; i < image.size(); i++) image[i] = mix(image[i], next[i], share);
+    Image image = mix(clipped(first(t)), clipped(second(t)), share);
     return from <= t && t < to ? flash(image) : image;
   };
   scene.hold(camera, start + length);
@@ -444,10 +430,7 @@ void dimming_cut_on_flash(Scene &scene) {
 // The mean of a picture and of its copies up to `pixels` - 1 further across or down.
 Image blurred(const Scenery &scenery, int pixels, bool is_down = false) {
   Image image = view(scenery, 0, 0);
-  for (int k = 1; k < pixels; k++) {
-    Image moved = view(scenery, k * !is_down, k * is_down);
-    for (size_t i = 0; i < image.size(); i++) image[i] = mix(image[i], moved[i], 1.f / (k + 1));
-  }
+  for (int k = 1; k < pixels; k++) image = mix(image, view(scenery, k * !is_down, k * is_down), 1.f / (k + 1));
   return image;
 }
 
@@ -612,7 +595,7 @@ void black_flash_as_light_dims(Scene &scene) {
 // A camera's picture with a plain sky over its top rows.
 Camera under_sky(const Camera &camera, Color sky = {110, 160, 230}, int rows = 70) {
   return [=](int t) {
-    Image image = lit(camera(t), 1);
+    Image image = clipped(camera(t));
     std::fill_n(image.begin(), rows * width, sky);
     return image;
   };
@@ -726,7 +709,7 @@ void life_in_landscape(Scene &scene) {
   scene.hold(bare, 12), any_flash(scene, bare), scene.hold(bare, 12);
   for (int count : {1, 1, 0}) {
     Camera next = [=, lines = any_lines(scene, count)](int t) { return pen.written(bare(t), lines, 80, 36); };
-    melt(scene, last, next, dice.chance(0.5f) ? 0 : dice.whole(4, 24));
+    scene.melt(last, next, dice.chance(0.5f) ? 0 : dice.whole(4, 24));
     scene.hold(last = next, 16);
   }
 }
@@ -784,8 +767,8 @@ void cut_on_flash_in_volley(Scene &scene) {
 
 void dissolve_cards(Scene &scene, const Color &from, const Color &to, int count) {
   scene.grain = 0;
-  Camera first = fixed(Pen().written(Image(width * height, from), any_lines(scene, 2)));
-  Camera second = fixed(Pen().written(Image(width * height, to), any_lines(scene, 2)));
+  Camera first = fixed(Pen().written(flat(from), any_lines(scene, 2)));
+  Camera second = fixed(Pen().written(flat(to), any_lines(scene, 2)));
   scene.hold(first, 96), scene.dissolve(first, 1, second, 1, count), scene.hold(second, 96);
 }
 
@@ -794,7 +777,7 @@ void dissolve_captions(Scene &scene) {
   Image picture = scene.still()(0);
   Camera first = fixed(Pen().written(picture, any_lines(scene, 1)));
   Camera second = fixed(Pen().written(picture, any_lines(scene, 1)));
-  scene.hold(first, 96), melt(scene, first, second, 24), scene.hold(second, 96);
+  scene.hold(first, 96), scene.melt(first, second, 24), scene.hold(second, 96);
 }
 
 // The two cards may have different grounds and pens, or share a heading.
@@ -819,7 +802,7 @@ void any_melting_captions(Scene &scene) {
     return [=](int t) { return Pen().written(lit(camera(t), strength), lines, 80, y); };
   };
   Camera first = captioned(any_lines(scene, 1)), second = captioned(any_lines(scene, 1));
-  scene.hold(first, 16), melt(scene, first, second, dice.whole(2, 36)), scene.hold(second, 16);
+  scene.hold(first, 16), scene.melt(first, second, dice.whole(2, 36)), scene.hold(second, 16);
 }
 
 // A line is added to a card, and then its subtitle changes.
@@ -832,7 +815,7 @@ void card_that_grows(Scene &scene) {
   scene.hold(last, 12);
   for (int subtitles : {0, 1, 1}) {
     Camera next = fixed(style.pen.written(more, any_lines(scene, subtitles), 80, dice.whole(70, 84)));
-    melt(scene, last, next, dice.whole(2, 24)), scene.hold(last = next, 12);
+    scene.melt(last, next, dice.whole(2, 24)), scene.hold(last = next, 12);
   }
 }
 

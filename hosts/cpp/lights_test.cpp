@@ -79,7 +79,7 @@ void dissolve_and_dim(Scene &scene) {
 void flash_between(Scene &scene, const Camera &first, const Camera &second, bool is_cut) {
   scene.hold(first, 16, 1);
   if (is_cut) scene.expect(Kind::cut, 0);
-  scene.hold([](int) { return Image(width * height, {255, 255, 255}); }, 6, 1);
+  scene.hold(plain(255), 6, 1);
   if (is_cut) scene.expect(Kind::cut, 0);
   scene.hold(second, 16, 1);
 }

@@ -23,6 +23,22 @@ inline Color mix(Color a, const Color &b, float share) {
   return a;
 }
 
+// Two images laid over each other, with `share` of the second.
+inline Image mix(Image a, const Image &b, float share) {
+  for (size_t i = 0; i < a.size(); i++) a[i] = mix(a[i], b[i], share);
+  return a;
+}
+
+inline Image flat(const Color &color) { return Image(width * height, color); }
+
+// What a camera records of an image, which has no level below 0 or above 255.
+inline Image clipped(Image image) {
+  for (Color &color : image) {
+    for (float &channel : color) channel = std::clamp(channel, 0.f, 255.f);
+  }
+  return image;
+}
+
 // The standard distributions differ between compilers, so these are written out.
 struct Dice {
   std::mt19937 engine;
@@ -145,10 +161,7 @@ class Take {
   Image frame(int t) const {
     int samples = std::min(12.f, 1 + std::abs(camera_x(t + 0.5f) - camera_x(t)) / 1.5f);
     Image image = instant(t);
-    for (int k = 1; k < samples; k++) {
-      Image later = instant(t + 0.5f * k / samples);
-      for (size_t i = 0; i < image.size(); i++) image[i] = mix(image[i], later[i], 1.f / (k + 1));
-    }
+    for (int k = 1; k < samples; k++) image = mix(std::move(image), instant(t + 0.5f * k / samples), 1.f / (k + 1));
     return image;
   }
 
@@ -257,9 +270,7 @@ class Film {
     for (int k = 0; k < length; k++) {
       float share = (k + 1.f) / (length + 1);
       if (is_eased) share = share * share * (3 - 2 * share);
-      Image image = from.frame(t + k), next = to.frame(k);
-      for (size_t i = 0; i < image.size(); i++) image[i] = mix(clipped(image[i]), clipped(next[i]), share);
-      show(image);
+      show(mix(clipped(from.frame(t + k)), clipped(to.frame(k)), share));
     }
     return length;
   }
@@ -268,19 +279,12 @@ class Film {
     float level = dice_.chance(0.8f) ? 0 : 255;
     int out = dice_.chance(0.15f) ? 0 : dice_.whole(4, 48);
     int in = out > 0 && dice_.chance(0.15f) ? 0 : dice_.whole(4, 48);
-    auto show_faded = [&](Image image, float share) {
-      for (Color &color : image) color = mix(clipped(color), {level, level, level}, share);
-      show(image);
-    };
+    const Image blank = flat({level, level, level});
+    auto show_faded = [&](Image image, float share) { show(mix(clipped(std::move(image)), blank, share)); };
     for (int k = 0; k < out; k++) show_faded(from.frame(t + k), (k + 1.f) / (out + 1));
-    for (int hold = dice_.whole(1, 20); hold > 0; hold--) show_faded(Image(width * height), 1);
+    for (int hold = dice_.whole(1, 20); hold > 0; hold--) show(blank);
     for (int k = 0; k < in; k++) show_faded(to.frame(k), (in - k) / (in + 1.f));
     return in;
-  }
-
-  static Color clipped(Color color) {
-    for (float &channel : color) channel = std::clamp(channel, 0.f, 255.f);
-    return color;
   }
 
   void show(const Image &image) {
