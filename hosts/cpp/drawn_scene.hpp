@@ -65,11 +65,52 @@ inline Image lit(Image image, float strength) {
   return image;
 }
 
+// The same image, with black bars over some rows at its top and its bottom.
+inline Image letterboxed(Image image, int rows) {
+  std::fill_n(image.begin(), rows * width, Color{});
+  std::fill_n(image.rbegin(), rows * width, Color{});
+  return image;
+}
+
 inline Camera fixed(Image image) {
   return [=](int) { return image; };
 }
 
 inline Camera plain(float level) { return fixed(flat({level, level, level})); }
+
+// Draws something over a picture, such as subtitles or bars.
+using Overlay = std::function<Image(Image)>;
+
+inline Image no_overlay(Image image) { return image; }
+
+inline Camera overlaid(const Camera &camera, const Overlay &overlay) {
+  return [=](int t) { return overlay(camera(t)); };
+}
+
+// The share of a picture that's shown in each of some frames.
+using Ramp = std::vector<float>;
+
+// Even steps that leave out `from` and `to` themselves.
+inline Ramp between(float from, float to, int count) {
+  Ramp ramp;
+  for (int k = 1; k <= count; k++) ramp.push_back(from + (to - from) * k / (count + 1));
+  return ramp;
+}
+
+inline Ramp reversed(const Ramp &ramp) { return Ramp(ramp.rbegin(), ramp.rend()); }
+inline Ramp rising(int count) { return between(0, 1, count); }
+inline Ramp falling(int count) { return reversed(rising(count)); }
+
+// A fade out, some frames of a flat level, and a fade in. Any of the three may have no frames.
+struct Fade {
+  Ramp out;
+  int pause;
+  Ramp in;
+  float level = 0;
+};
+
+// A pause of up to three seconds belongs to its fade, and a longer one is a shot.
+constexpr int longest_pause = 72;
 
 // One short film, which is divided as it's shown.
 class Scene {
@@ -119,26 +160,40 @@ class Scene {
 
   // Shows the frames between two strengths of light, in even steps.
   void light(const Camera &camera, int count, float from, float to) {
-    for (int k = 1; k <= count; k++) show(lit(camera(size_), from + (to - from) * k / (count + 1)));
+    for (float strength : between(from, to, count)) show(lit(camera(size_), strength));
   }
 
   void hold(const Camera &camera, int count, float strength = 1) { light(camera, count, strength, strength); }
 
   // One picture turns into another, and that's no transition.
   void melt(const Camera &from, const Camera &to, int count, float from_strength = 1, float to_strength = 1) {
-    for (int k = 1; k <= count; k++) {
-      show(mix(lit(from(size_), from_strength), lit(to(size_), to_strength), k / (count + 1.f)));
-    }
+    for (float share : rising(count)) show(mix(lit(from(size_), from_strength), lit(to(size_), to_strength), share));
   }
 
   // With no frames, it's a cut.
   void dissolve(const Camera &from, float from_strength, const Camera &to, float to_strength, int count) {
     melt(from, to, count, from_strength, to_strength);
-    expect(count > 0 ? Kind::dissolve : Kind::cut, count);
+    expect(Kind::dissolve, count);
   }
 
-  // Notes a real transition, which is the last `count` frames that were shown.
-  void expect(Kind kind, int count) { expected_.push_back({kind, size_ - count, size_, std::nullopt}); }
+  // The overlay doesn't fade.
+  void fade(const Camera &from, const Camera &to, const Fade &fade, const Overlay &overlay = no_overlay) {
+    const Image blank = flat({fade.level, fade.level, fade.level});
+    auto show_faded = [&](const Image &image, float share) { show(clipped(overlay(mix(blank, image, share)))); };
+    bool is_pause_a_shot = fade.pause > longest_pause;
+
+    for (float share : fade.out) show_faded(clipped(from(size_)), share);
+    if (is_pause_a_shot) expect(Kind::fade, fade.out.size());
+    for (int k = 0; k < fade.pause; k++) show_faded(blank, 0);
+    for (float share : fade.in) show_faded(clipped(to(size_)), share);
+    expect(Kind::fade, is_pause_a_shot ? fade.in.size() : fade.out.size() + fade.pause + fade.in.size());
+  }
+
+  // Notes a real transition, which is the last `count` frames that were shown. With no frames it's a cut,
+  // unless it's at an end of the film.
+  void expect(Kind kind, int count) {
+    if (size_ > 0) expected_.push_back({count > 0 ? kind : Kind::cut, size_ - count, size_, std::nullopt});
+  }
 
   // Notes that no frame from `start` up to `end` may represent a shot.
   void rule_out(int start, int end) { unfit_ = {start, end}; }
@@ -146,6 +201,8 @@ class Scene {
   // Whether just the real transitions were found, with each end at most `slack` frames out.
   bool is_divided_rightly(int slack) {
     keep(finder_.finish());
+    if (!expected_.empty() && expected_.back().start == size_) expected_.pop_back();
+
     auto is_near = [&](const Segment &a, const Segment &b) {
       return a.kind == b.kind && std::abs(a.start - b.start) <= slack && std::abs(a.end - b.end) <= slack;
     };

@@ -9,8 +9,16 @@ using Lines = std::vector<std::string>;
 const Camera black = plain(0), white = plain(255);
 
 void cut_to(Scene &scene, const Camera &camera, int count) {
-  if (scene.size() > 0) scene.expect(Kind::cut, 0);
+  scene.expect(Kind::cut, 0);
   scene.hold(camera, count);
+}
+
+// A fade with some whole frames of each shot beside it.
+void fade_between(Scene &scene, const Camera &first, const Camera &second, int whole, const Fade &fade,
+                  const Overlay &overlay = no_overlay) {
+  scene.hold(overlaid(first, overlay), whole);
+  scene.fade(first, second, fade, overlay);
+  scene.hold(overlaid(second, overlay), whole);
 }
 
 // Title cards
@@ -68,10 +76,7 @@ struct Style {
   }
 
   Image at(const Lines &lines, float middle_x = width / 2, float middle_y = 42) const {
-    Image image = pen.written(ground, lines, middle_x, middle_y);
-    std::fill_n(image.begin(), bar * width, Color{});
-    std::fill_n(image.rbegin(), bar * width, Color{});
-    return image;
+    return letterboxed(pen.written(ground, lines, middle_x, middle_y), bar);
   }
 };
 
@@ -175,31 +180,15 @@ void subtitles_and_logos(Scene &scene) {
 void cards_that_fade(Scene &scene) {
   Camera first = white_on_black(scene, 2), second = white_on_black(scene, 2);
   int ramp = scene.dice.whole(4, 16), pause = scene.dice.whole(1, 10);
-  scene.hold(first, 16), scene.light(first, ramp, 1, 0), scene.hold(black, pause), scene.light(second, ramp, 0, 1);
-  scene.expect(Kind::fade, 2 * ramp + pause);
-  scene.hold(second, 16);
+  fade_between(scene, first, second, 16, {between(1, 0, ramp), pause, between(0, 1, ramp)});
 }
 
 // Grain
 
-// What's left of a camera's picture when it has faded toward a level.
-Camera faded(const Camera &camera, float level, float share_left) {
-  return [=](int t) { return mix(flat({level, level, level}), clipped(camera(t)), share_left); };
-}
-
-void fade_between(Scene &scene, const Camera &first, const Camera &second, float level, int out, int pause, int in) {
-  scene.hold(first, 36);
-  for (int k = out; k > 0; k--) scene.hold(faded(first, level, k / (out + 1.f)), 1);
-  scene.hold(plain(level), pause);
-  for (int k = 1; k <= in; k++) scene.hold(faded(second, level, k / (in + 1.f)), 1);
-  scene.expect(Kind::fade, out + pause + in);
-  scene.hold(second, 36);
-}
-
 void grainy_fade(Scene &scene) {
   scene.grain = 8;
   Camera first = scene.still(), second = scene.still();
-  fade_between(scene, first, second, 16, 24, 12, 24);
+  fade_between(scene, first, second, 36, {falling(24), 12, rising(24), 16});
 }
 
 Camera still_or_walk(Scene &scene) { return scene.dice.chance(0.7f) ? scene.still() : scene.walk(); }
@@ -214,7 +203,7 @@ void any_grainy_fade(Scene &scene, int least_pause, int most_pause) {
   Camera first = still_or_walk(scene), second = still_or_walk(scene);
   float level = any_flat_level(scene);
   int out = dice.chance(0.15f) ? 0 : dice.whole(4, 36), in = out > 0 && dice.chance(0.15f) ? 0 : dice.whole(4, 36);
-  fade_between(scene, first, second, level, out, dice.whole(least_pause, most_pause), in);
+  fade_between(scene, first, second, 36, {falling(out), dice.whole(least_pause, most_pause), rising(in), level});
 }
 
 void grainy_plain_shot(Scene &scene) {
@@ -306,7 +295,8 @@ Camera streaked_still(Scene &scene) {
 void transitions_of_streaks(Scene &scene) {
   Camera first = streaked_still(scene), second = streaked_still(scene), third = streaked_still(scene);
   scene.hold(first, 16), scene.dissolve(first, 1, second, 1, scene.dice.whole(0, 11)), scene.hold(second, 16);
-  fade_between(scene, second, third, any_flat_level(scene), scene.dice.whole(3, 5), 1, scene.dice.whole(3, 5));
+  int in = scene.dice.whole(3, 5), out = scene.dice.whole(3, 5);
+  fade_between(scene, second, third, 36, {falling(out), 1, rising(in), any_flat_level(scene)});
 }
 
 // Flashes over crowds
@@ -470,36 +460,30 @@ void one_sharp_frame(Scene &scene) {
 
 // Fades next to a long black
 
-// Up to three seconds of black belongs to a fade, and more is a shot.
-constexpr int longest_pause = 72;
-
 void fade_out_to_long_black(Scene &scene) {
   scene.grain = 0;
   Camera camera = scene.still();
-  scene.hold(camera, 96), scene.light(camera, 24, 1, 0), scene.expect(Kind::fade, 24), scene.hold(black, 96);
+  scene.hold(camera, 96), scene.fade(camera, black, {between(1, 0, 24), 96, {}});
 }
 
 void fade_in_from_long_black(Scene &scene) {
   scene.grain = 0;
   Camera camera = scene.still();
-  scene.hold(black, 96), scene.light(camera, 24, 0, 1), scene.expect(Kind::fade, 24), scene.hold(camera, 96);
+  scene.fade(black, camera, {{}, 96, between(0, 1, 24)}), scene.hold(camera, 96);
 }
 
 void fades_around_black(Scene &scene, int pause) {
   scene.grain = 0;
   Camera first = scene.still(), second = scene.still();
-  scene.hold(first, 96), scene.light(first, 24, 1, 0);
-  if (pause > longest_pause) scene.expect(Kind::fade, 24);
-  scene.hold(black, pause), scene.light(second, 24, 0, 1);
-  scene.expect(Kind::fade, pause > longest_pause ? 24 : 48 + pause);
-  scene.hold(second, 96);
+  fade_between(scene, first, second, 96, {between(1, 0, 24), pause, between(0, 1, 24)});
 }
 
 // A dim or soft picture and a title card are blank for much of a slow fade.
 Camera anything_to_fade(Scene &scene) {
   Dice &dice = scene.dice;
   if (dice.chance(0.2f)) return white_on_black(scene, 2);
-  return faded(still_or_walk(scene), 0, dice.chance(0.5f) ? 1 : dice.real(0.4f, 1));
+  float strength = dice.chance(0.5f) ? 1 : dice.real(0.4f, 1);
+  return [strength, camera = still_or_walk(scene)](int t) { return lit(camera(t), strength); };
 }
 
 // The flat color lasts for about three seconds or much longer. On one side of it there may be a cut or an end of the film.
@@ -510,32 +494,34 @@ void any_fade_and_long_pause(Scene &scene) {
   float level = dice.chance(0.8f) ? 16 * dice.whole(0, 1) : 255;
   int out = dice.chance(0.25f) ? 0 : dice.whole(4, 64), in = out > 0 && dice.chance(0.33f) ? 0 : dice.whole(4, 64);
   int pause = dice.chance(0.5f) ? dice.whole(60, 69) : dice.whole(76, 130);
-  bool is_shot = pause > longest_pause, has_cut = dice.chance(0.5f);
+  bool has_cut = dice.chance(0.5f);
 
   if (out > 0 || has_cut) scene.hold(first, 24);
-  for (int k = out; k > 0; k--) scene.hold(faded(first, level, k / (out + 1.f)), 1);
-  if (is_shot && scene.size() > 0) scene.expect(out > 0 ? Kind::fade : Kind::cut, out);
-  scene.hold(plain(level), pause);
-  for (int k = 1; k <= in; k++) scene.hold(faded(second, level, k / (in + 1.f)), 1);
-  if (!is_shot) scene.expect(Kind::fade, out + pause + in);
-  if (is_shot && (in > 0 || has_cut)) scene.expect(in > 0 ? Kind::fade : Kind::cut, in);
+  scene.fade(first, second, {falling(out), pause, rising(in), level});
   if (in > 0 || has_cut) scene.hold(second, 24);
 }
 
 // Fades that are even in light
 
-// What's left of a picture's levels at step `k` of `count` up from black.
-float even_in_light(int k, int count, float gamma) { return std::pow(k / (count + 1.f), 1 / gamma); }
+// A picture's levels on its way up from black, if its light grows in even steps.
+Ramp even_in_light(int count, float gamma) {
+  Ramp ramp = rising(count);
+  for (float &share : ramp) share = std::pow(share, 1 / gamma);
+  return ramp;
+}
 
-void fade_in_light(Scene &scene, float gamma, int count) {
+// The same, if it jumps to `least` and goes on evenly from there.
+Ramp rising_from(float least, int count) {
+  Ramp ramp;
+  for (int k = 0; k < count; k++) ramp.push_back(least + (1 - least) * k / count);
+  return ramp;
+}
+
+void fade_at_gamma(Scene &scene, float gamma, int count) {
   scene.grain = 0;
   Camera first = scene.still(), second = scene.still();
-  scene.hold(first, 96);
-  for (int k = count; k > 0; k--) scene.hold(first, 1, even_in_light(k, count, gamma));
-  scene.hold(black, 12);
-  for (int k = 1; k <= count; k++) scene.hold(second, 1, even_in_light(k, count, gamma));
-  scene.expect(Kind::fade, 2 * count + 12);
-  scene.hold(second, 96);
+  Ramp ramp = even_in_light(count, gamma);
+  fade_between(scene, first, second, 96, {reversed(ramp), 12, ramp});
 }
 
 void dim_stay_and_cut(Scene &scene) {
@@ -551,20 +537,10 @@ void any_dimming_to_black(Scene &scene) {
   scene.softness = dice.chance(0.7f) ? 0 : dice.real(0, 0.7f);
   Camera first = still_or_walk(scene), second = dice.chance(0.2f) ? first : still_or_walk(scene);
   float level = 16 * dice.whole(0, 1), gamma = dice.real(1, 3), least = dice.chance(0.7f) ? 0 : dice.real(0.1f, 0.6f);
-  auto share = [&](int k, int count) {
-    return least > 0 ? least + (1 - least) * (k - 1) / count : even_in_light(k, count, gamma);
-  };
+  auto ramp = [&](int count) { return least > 0 ? rising_from(least, count) : even_in_light(count, gamma); };
   int out = dice.chance(0.2f) ? 0 : dice.whole(4, 40), in = out > 0 && dice.chance(0.25f) ? 0 : dice.whole(4, 40);
   int pause = dice.chance(0.8f) ? dice.whole(out > 0 && in > 0 ? 1 : 7, 24) : 90;
-  bool is_shot = pause > longest_pause;
-
-  scene.hold(first, 24);
-  for (int k = out; k > 0; k--) scene.hold(faded(first, level, share(k, out)), 1);
-  if (is_shot) scene.expect(out > 0 ? Kind::fade : Kind::cut, out);
-  scene.hold(plain(level), pause);
-  for (int k = 1; k <= in; k++) scene.hold(faded(second, level, share(k, in)), 1);
-  scene.expect(is_shot && in == 0 ? Kind::cut : Kind::fade, is_shot ? in : out + pause + in);
-  scene.hold(second, 24);
+  fade_between(scene, first, second, 24, {reversed(ramp(out)), pause, ramp(in), level});
 }
 
 // The light stays for as little as three frames, and the same happens backward after the black.
@@ -608,26 +584,19 @@ void landscape_between_dissolves(Scene &scene) {
   scene.hold(second, 60), scene.dissolve(second, 1, third, 1, 24), scene.hold(third, 96);
 }
 
-// Each frame of the fade goes through `finish`.
-void long_fade(Scene &scene, const Camera &first, const Camera &second, const std::function<Image(Image)> &finish) {
-  Camera camera = [&](int t) {
-    return finish(t < 126 ? lit(first(t), std::clamp((120 - t) / 25.f, 0.f, 1.f))
-                          : lit(second(t), std::clamp((t - 131) / 25.f, 0.f, 1.f)));
-  };
-  scene.hold(camera, 156), scene.expect(Kind::fade, 60), scene.hold(camera, 96);
-}
-
 void fade_between_landscapes(Scene &scene) {
   scene.grain = 0;
   Camera first = under_sky(scene.still()), second = under_sky(scene.still());
-  long_fade(scene, first, second, [](Image image) { return image; });
+  fade_between(scene, first, second, 96, {falling(24), 12, rising(24)});
 }
 
 void fade_under_lettering(Scene &scene) {
   scene.grain = 0;
   Camera first = scene.still(), second = scene.still();
   Lines lines = any_lines(scene, 2);
-  long_fade(scene, first, second, [&](Image image) { return Pen().written(Pen().written(image, lines, 80, 80), {"TV"}, 145, 7); });
+  fade_between(scene, first, second, 96, {falling(24), 12, rising(24)}, [&](Image image) {
+    return Pen().written(Pen().written(clipped(image), lines, 80, 80), {"TV"}, 145, 7);
+  });
 }
 
 // The sky may be blue, overcast or dark, and the land may pan.
@@ -652,14 +621,8 @@ struct Dressing {
     if (kind == 3) scene.side_bar = 20;
   }
 
-  Camera over(const Camera &camera) const {
-    return [*this, camera](int t) {
-      Image image = Pen().written(camera(t), lines, 80, 80);
-      std::fill_n(image.begin(), bar * width, Color{});
-      std::fill_n(image.rbegin(), bar * width, Color{});
-      return image;
-    };
-  }
+  Image operator()(Image image) const { return letterboxed(Pen().written(std::move(image), lines, 80, 80), bar); }
+  Camera over(const Camera &camera) const { return overlaid(camera, *this); }
 };
 
 // A cut, a dissolve or a fade. The two cameras have already been shown, and go on being shown.
@@ -670,10 +633,7 @@ void any_transition(Scene &scene, const Dressing &dressing, const Camera &from, 
   }
   float level = dice.chance(0.8f) ? 0 : 255;
   int out = dice.whole(6, 36), pause = dice.whole(1, 16), in = dice.whole(6, 36);
-  for (int k = out; k > 0; k--) scene.hold(dressing.over(faded(from, level, k / (out + 1.f))), 1);
-  scene.hold(dressing.over(plain(level)), pause);
-  for (int k = 1; k <= in; k++) scene.hold(dressing.over(faded(to, level, k / (in + 1.f))), 1);
-  scene.expect(Kind::fade, out + pause + in);
+  scene.fade(from, to, {falling(out), pause, rising(in), level}, dressing);
 }
 
 void any_landscape_between(Scene &scene, Kind before, Kind after) {
@@ -880,10 +840,10 @@ const std::vector<Case> cases = {
     {"blacks: 72 frames between two fades", [](Scene &s) { fades_around_black(s, 72); }, 100},
     {"blacks: 73 frames between two fades", [](Scene &s) { fades_around_black(s, 73); }, 100},
     {"blacks: any fade beside any long pause", any_fade_and_long_pause, 80, 3},
-    {"dimming: a fade at a gamma of 2.2", [](Scene &s) { fade_in_light(s, 2.2f, 24); }, 100, 4},
-    {"dimming: a fade at a gamma of 2.4", [](Scene &s) { fade_in_light(s, 2.4f, 24); }, 100, 4},
-    {"dimming: a fade of 12 steps each way", [](Scene &s) { fade_in_light(s, 2.2f, 12); }, 100, 4},
-    {"dimming: a fade of 48 steps each way", [](Scene &s) { fade_in_light(s, 2.4f, 48); }, 100, 4},
+    {"dimming: a fade at a gamma of 2.2", [](Scene &s) { fade_at_gamma(s, 2.2f, 24); }, 100, 4},
+    {"dimming: a fade at a gamma of 2.4", [](Scene &s) { fade_at_gamma(s, 2.4f, 24); }, 100, 4},
+    {"dimming: a fade of 12 steps each way", [](Scene &s) { fade_at_gamma(s, 2.2f, 12); }, 100, 4},
+    {"dimming: a fade of 48 steps each way", [](Scene &s) { fade_at_gamma(s, 2.4f, 48); }, 100, 4},
     {"dimming: a light that stays, and then a cut to black", dim_stay_and_cut, 100},
     {"dimming: any that goes right up to black", any_dimming_to_black, 90, 4},
     {"dimming: any light that stays beside black", any_light_beside_black, 100},
