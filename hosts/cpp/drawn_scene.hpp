@@ -58,12 +58,14 @@ inline Scenery mottled(Dice &dice, const Lighting &lighting) {
   };
 }
 
-inline Image lit(Image image, float strength) {
+inline Image scaled(Image image, float strength) {
   for (Color &color : image) {
-    for (float &channel : color) channel = std::clamp(channel, 0.f, 255.f) * strength;
+    for (float &channel : color) channel *= strength;
   }
   return image;
 }
+
+inline Image lit(Image image, float strength) { return scaled(clipped(std::move(image)), strength); }
 
 // The same image, with black bars over some rows at its top and its bottom.
 inline Image letterboxed(Image image, int rows) {
@@ -117,11 +119,13 @@ class Scene {
  public:
   Dice dice;
   bool is_gray = false;
+  bool clips_highlights = true;  // Otherwise a level may be over 255 until it has been dimmed and given grain.
   int side_bar = 0;
   float softness = 0;  // The share of daylight's contrast that its takes lack.
   float grain;         // The most levels that a pixel is out by.
 
   explicit Scene(unsigned seed) : dice{std::mt19937(seed)}, grain(dice.real(0, 4)) {}
+  Scene(unsigned seed, float grain) : dice{std::mt19937(seed)}, grain(grain) {}
 
   int size() const { return size_; }
 
@@ -160,14 +164,16 @@ class Scene {
 
   // Shows the frames between two strengths of light, in even steps.
   void light(const Camera &camera, int count, float from, float to) {
-    for (float strength : between(from, to, count)) show(lit(camera(size_), strength));
+    for (float strength : between(from, to, count)) show(scaled(shoot(camera), strength));
   }
 
   void hold(const Camera &camera, int count, float strength = 1) { light(camera, count, strength, strength); }
 
   // One picture turns into another, and that's no transition.
   void melt(const Camera &from, const Camera &to, int count, float from_strength = 1, float to_strength = 1) {
-    for (float share : rising(count)) show(mix(lit(from(size_), from_strength), lit(to(size_), to_strength), share));
+    for (float share : rising(count)) {
+      show(mix(scaled(shoot(from), from_strength), scaled(shoot(to), to_strength), share));
+    }
   }
 
   // With no frames, it's a cut.
@@ -179,13 +185,13 @@ class Scene {
   // The overlay doesn't fade.
   void fade(const Camera &from, const Camera &to, const Fade &fade, const Overlay &overlay = no_overlay) {
     const Image blank = flat({fade.level, fade.level, fade.level});
-    auto show_faded = [&](const Image &image, float share) { show(clipped(overlay(mix(blank, image, share)))); };
+    auto show_faded = [&](const Image &image, float share) { show(overlay(mix(blank, image, share))); };
     bool is_pause_a_shot = fade.pause > longest_pause;
 
-    for (float share : fade.out) show_faded(clipped(from(size_)), share);
+    for (float share : fade.out) show_faded(shoot(from), share);
     if (is_pause_a_shot) expect(Kind::fade, fade.out.size());
     for (int k = 0; k < fade.pause; k++) show_faded(blank, 0);
-    for (float share : fade.in) show_faded(clipped(to(size_)), share);
+    for (float share : fade.in) show_faded(shoot(to), share);
     expect(Kind::fade, is_pause_a_shot ? fade.in.size() : fade.out.size() + fade.pause + fade.in.size());
   }
 
@@ -229,6 +235,8 @@ class Scene {
     lighting.contrast = dice.real(0.5f, 0.9f) * (1 - softness);
     return lighting;
   }
+
+  Image shoot(const Camera &camera) const { return clips_highlights ? clipped(camera(size_)) : camera(size_); }
 
   void show(const Image &image) {
     std::vector<uint8_t> bytes(3 * image.size());
