@@ -265,14 +265,17 @@ class Scene {
 };
 
 struct Case {
+  // Its films have the seeds from 1000 times this on, so another number gives it other films. A new case
+  // takes one that's unused, and may go anywhere in its table.
+  int series;
   std::string name;
   std::function<void(Scene &)> play;
   int least_percent;
   int slack = 0;
 };
 
-inline int count_right(const Case &drawn, int first_seed, int scenes, bool shows_faults) {
-  int right = 0;
+inline int count_right(const Case &drawn, int scenes, bool shows_faults) {
+  int right = 0, first_seed = 1000 * drawn.series;
   for (int seed = first_seed; seed < first_seed + scenes; seed++) {
     Scene scene(seed);
     drawn.play(scene);
@@ -292,7 +295,7 @@ inline int run(const std::vector<Case> &cases, int scenes, int argc, char **argv
   std::vector<std::future<int>> counts(cases.size());
   for (size_t i = 0; i < cases.size(); i++) {
     if (argc > 2 && cases[i].name.find(argv[2]) == std::string::npos) continue;
-    counts[i] = std::async(std::launch::async, count_right, std::cref(cases[i]), 1000 * i, scenes, argc > 2);
+    counts[i] = std::async(std::launch::async, count_right, std::cref(cases[i]), scenes, argc > 2);
   }
 
   bool has_failed = false;

@@ -798,83 +798,83 @@ void brief_landscape(Scene &scene) {
 }
 
 const std::vector<Case> cases = {
-    {"cards: three of one line", [](Scene &s) { three_cards(s, 1); }, 100},
-    {"cards: three of two lines", [](Scene &s) { three_cards(s, 2); }, 100},
-    {"cards: credits that roll a pixel a frame", plain_roll, 100},
-    {"cards: a white flash on one", flash_on_card, 100},
-    {"cards: two captions over a scene", two_captions, 100},
-    {"cards: any, on any ground", any_cards, 100},
-    {"cards: some with the same heading", cards_with_one_heading, 100},
-    {"cards: some with bare ground between", cards_with_gaps, 100},
-    {"cards: any flash on each", flashes_among_cards, 100},
-    {"cards: a flash between two", flash_between_cards, 100},
-    {"cards: any rolling credits", any_roll, 100},
-    {"cards: lines that are added", lines_added, 100},
-    {"cards: captions over any scene", any_captions, 100},
-    {"cards: subtitles and logos on a plain ground", subtitles_and_logos, 100},
-    {"cards: two with a fade between", cards_that_fade, 100, 3},
-    {"grain: a fade out and in", grainy_fade, 100},
-    {"grain: any fade, with up to 16 levels", [](Scene &s) { any_grainy_fade(s, 1, 24); }, 100, 2},
-    {"grain: the same with no blank frame", [](Scene &s) { any_grainy_fade(s, 0, 0); }, 100, 2},
-    {"grain: a plain shot between two cuts", grainy_plain_shot, 100},
-    {"grain: a dissolve into a dark shot", grainy_dissolve_to_dark, 100, 2},
-    {"whips: one that goes down", [](Scene &s) { plain_whip(s, tau / 4, {15, 45, 75, 75, 45, 15}); }, 100},
-    {"whips: one that goes sideways", [](Scene &s) { plain_whip(s, 0, {30, 100, 150, 150, 100, 30}); }, 100},
-    {"whips: any, in any direction", whip_in_shot, 100},
-    {"whips: one just before a cut", [](Scene &s) { whip_near_transition(s, 0); }, 100},
-    {"whips: one just before a dissolve", [](Scene &s) { whip_near_transition(s, s.dice.whole(4, 24)); }, 100, 2},
-    {"whips: short transitions between streaked scenes", transitions_of_streaks, 100, 1},
-    {"crowds: the longest flash", flash_over_crowd, 100},
-    {"crowds: any two flashes over any", any_flashes_over_crowd, 100},
-    {"crowds: a cut on a flash, to or from a still scene", crowd_and_still, 85},
-    {"crowds: a cut on a flash, to one in other colors", crowds_by_day_and_night, 85},
-    {"dissolves: four white frames in the middle", white_in_dissolve, 100},
-    {"dissolves: any flash, between stills", flash_between_stills, 100},
-    {"dissolves: any flash, between walks", flash_between_walks, 60, 3},
-    {"dissolves: a cut on a flash as the light dims isn't one", dimming_cut_on_flash, 90},
-    {"representatives: a grainy shot that ends dim and blurred", dim_ending, 100},
-    {"representatives: any blurred part, with any grain", any_blurred_part, 100},
-    {"representatives: the one sharp frame of a grainy shot", one_sharp_frame, 100},
-    {"blacks: a fade out to a long one", fade_out_to_long_black, 100},
-    {"blacks: a fade in from a long one", fade_in_from_long_black, 100},
-    {"blacks: 72 frames between two fades", [](Scene &s) { fades_around_black(s, 72); }, 100},
-    {"blacks: 73 frames between two fades", [](Scene &s) { fades_around_black(s, 73); }, 100},
-    {"blacks: any fade beside any long pause", any_fade_and_long_pause, 80, 3},
-    {"dimming: a fade at a gamma of 2.2", [](Scene &s) { fade_at_gamma(s, 2.2f, 24); }, 100, 4},
-    {"dimming: a fade at a gamma of 2.4", [](Scene &s) { fade_at_gamma(s, 2.4f, 24); }, 100, 4},
-    {"dimming: a fade of 12 steps each way", [](Scene &s) { fade_at_gamma(s, 2.2f, 12); }, 100, 4},
-    {"dimming: a fade of 48 steps each way", [](Scene &s) { fade_at_gamma(s, 2.4f, 48); }, 100, 4},
-    {"dimming: a light that stays, and then a cut to black", dim_stay_and_cut, 100},
-    {"dimming: any that goes right up to black", any_dimming_to_black, 90, 4},
-    {"dimming: any light that stays beside black", any_light_beside_black, 100},
-    {"dimming: cuts between black and any movement", any_takes_beside_black, 100},
-    {"dimming: a black flash in a change of light", black_flash_as_light_dims, 100},
-    {"landscapes: one between two dissolves", landscape_between_dissolves, 100, 3},
-    {"landscapes: a fade between two", fade_between_landscapes, 100, 3},
-    {"landscapes: subtitles and a logo over a fade aren't one", fade_under_lettering, 100, 3},
-    {"landscapes: any, between any two transitions", any_landscape_and_transitions, 80, 3},
-    {"landscapes: any subtitles or bars over any fade", any_dressed_fade, 100, 3},
-    {"landscapes: lights, flashes and titles don't split one", life_in_landscape, 90},
-    {"volleys: ten flashes over a walk", [](Scene &s) { ten_flashes(s, s.walk(), 262); }, 100},
-    {"volleys: ten flashes over a walk and a pan", [](Scene &s) { ten_flashes(s, s.track(), 262); }, 100},
-    {"volleys: ten flashes, and later a cut", ten_flashes_and_cut, 100},
-    {"volleys: two flashes over a walk", [](Scene &s) { two_flashes(s, s.walk()); }, 100},
-    {"volleys: any over a walk and any slow pan", [](Scene &s) { volley_over(s, s.walk(s.dice.whole(-3, 3))); }, 100},
-    {"volleys: any over a walk and any quick pan", [](Scene &s) { volley_over(s, s.walk(s.dice.whole(-12, 12))); }, 90},
-    {"volleys: any over any movement", [](Scene &s) { volley_over(s, s.any_take()); }, 90},
-    {"volleys: a cut in the middle of one", cut_in_volley, 90},
-    {"volleys: a cut on a flash in the middle of one", cut_on_flash_in_volley, 85},
-    {"titles: a dissolve on black", [](Scene &s) { dissolve_cards(s, {}, {}, 24); }, 100, 2},
-    {"titles: a dissolve of 8 frames", [](Scene &s) { dissolve_cards(s, {}, {}, 8); }, 100, 2},
-    {"titles: a dissolve of 48 frames", [](Scene &s) { dissolve_cards(s, {}, {}, 48); }, 100, 2},
-    {"titles: a dissolve from blue to red", [](Scene &s) { dissolve_cards(s, {20, 40, 160}, {160, 20, 20}, 24); }, 100, 2},
-    {"titles: a dissolve between captions isn't one", dissolve_captions, 100},
-    {"titles: any dissolve between any two", any_card_dissolve, 90, 2},
-    {"titles: any dissolve between captions", any_melting_captions, 100},
-    {"titles: any line or subtitle that dissolves onto one", card_that_grows, 100},
-    {"landscapes: a tilt up to the sky", tilt_to_sky, 90},
-    {"landscapes: a brief one between any two dissolves", brief_landscape, 90, 3},
-    {"volleys: two flashes as the actor turns back", [](Scene &s) { two_flashes(s, Scene(5).walk()); }, 100},
+    {0, "cards: three of one line", [](Scene &s) { three_cards(s, 1); }, 100},
+    {1, "cards: three of two lines", [](Scene &s) { three_cards(s, 2); }, 100},
+    {2, "cards: credits that roll a pixel a frame", plain_roll, 100},
+    {3, "cards: a white flash on one", flash_on_card, 100},
+    {4, "cards: two captions over a scene", two_captions, 100},
+    {5, "cards: any, on any ground", any_cards, 100},
+    {6, "cards: some with the same heading", cards_with_one_heading, 100},
+    {7, "cards: some with bare ground between", cards_with_gaps, 100},
+    {8, "cards: any flash on each", flashes_among_cards, 100},
+    {9, "cards: a flash between two", flash_between_cards, 100},
+    {10, "cards: any rolling credits", any_roll, 100},
+    {11, "cards: lines that are added", lines_added, 100},
+    {12, "cards: captions over any scene", any_captions, 100},
+    {13, "cards: subtitles and logos on a plain ground", subtitles_and_logos, 100},
+    {14, "cards: two with a fade between", cards_that_fade, 100, 3},
+    {15, "grain: a fade out and in", grainy_fade, 100},
+    {16, "grain: any fade, with up to 16 levels", [](Scene &s) { any_grainy_fade(s, 1, 24); }, 100, 2},
+    {17, "grain: the same with no blank frame", [](Scene &s) { any_grainy_fade(s, 0, 0); }, 100, 2},
+    {18, "grain: a plain shot between two cuts", grainy_plain_shot, 100},
+    {19, "grain: a dissolve into a dark shot", grainy_dissolve_to_dark, 100, 2},
+    {20, "whips: one that goes down", [](Scene &s) { plain_whip(s, tau / 4, {15, 45, 75, 75, 45, 15}); }, 100},
+    {21, "whips: one that goes sideways", [](Scene &s) { plain_whip(s, 0, {30, 100, 150, 150, 100, 30}); }, 100},
+    {22, "whips: any, in any direction", whip_in_shot, 100},
+    {23, "whips: one just before a cut", [](Scene &s) { whip_near_transition(s, 0); }, 100},
+    {24, "whips: one just before a dissolve", [](Scene &s) { whip_near_transition(s, s.dice.whole(4, 24)); }, 100, 2},
+    {25, "whips: short transitions between streaked scenes", transitions_of_streaks, 100, 1},
+    {26, "crowds: the longest flash", flash_over_crowd, 100},
+    {27, "crowds: any two flashes over any", any_flashes_over_crowd, 100},
+    {28, "crowds: a cut on a flash, to or from a still scene", crowd_and_still, 85},
+    {29, "crowds: a cut on a flash, to one in other colors", crowds_by_day_and_night, 85},
+    {30, "dissolves: four white frames in the middle", white_in_dissolve, 100},
+    {31, "dissolves: any flash, between stills", flash_between_stills, 100},
+    {32, "dissolves: any flash, between walks", flash_between_walks, 60, 3},
+    {33, "dissolves: a cut on a flash as the light dims isn't one", dimming_cut_on_flash, 90},
+    {34, "representatives: a grainy shot that ends dim and blurred", dim_ending, 100},
+    {35, "representatives: any blurred part, with any grain", any_blurred_part, 100},
+    {36, "representatives: the one sharp frame of a grainy shot", one_sharp_frame, 100},
+    {37, "blacks: a fade out to a long one", fade_out_to_long_black, 100},
+    {38, "blacks: a fade in from a long one", fade_in_from_long_black, 100},
+    {39, "blacks: 72 frames between two fades", [](Scene &s) { fades_around_black(s, 72); }, 100},
+    {40, "blacks: 73 frames between two fades", [](Scene &s) { fades_around_black(s, 73); }, 100},
+    {41, "blacks: any fade beside any long pause", any_fade_and_long_pause, 80, 3},
+    {42, "dimming: a fade at a gamma of 2.2", [](Scene &s) { fade_at_gamma(s, 2.2f, 24); }, 100, 4},
+    {43, "dimming: a fade at a gamma of 2.4", [](Scene &s) { fade_at_gamma(s, 2.4f, 24); }, 100, 4},
+    {44, "dimming: a fade of 12 steps each way", [](Scene &s) { fade_at_gamma(s, 2.2f, 12); }, 100, 4},
+    {45, "dimming: a fade of 48 steps each way", [](Scene &s) { fade_at_gamma(s, 2.4f, 48); }, 100, 4},
+    {46, "dimming: a light that stays, and then a cut to black", dim_stay_and_cut, 100},
+    {47, "dimming: any that goes right up to black", any_dimming_to_black, 90, 4},
+    {48, "dimming: any light that stays beside black", any_light_beside_black, 100},
+    {49, "dimming: cuts between black and any movement", any_takes_beside_black, 100},
+    {50, "dimming: a black flash in a change of light", black_flash_as_light_dims, 100},
+    {51, "landscapes: one between two dissolves", landscape_between_dissolves, 100, 3},
+    {52, "landscapes: a fade between two", fade_between_landscapes, 100, 3},
+    {53, "landscapes: subtitles and a logo over a fade aren't one", fade_under_lettering, 100, 3},
+    {54, "landscapes: any, between any two transitions", any_landscape_and_transitions, 80, 3},
+    {55, "landscapes: any subtitles or bars over any fade", any_dressed_fade, 100, 3},
+    {56, "landscapes: lights, flashes and titles don't split one", life_in_landscape, 90},
+    {57, "volleys: ten flashes over a walk", [](Scene &s) { ten_flashes(s, s.walk(), 262); }, 100},
+    {58, "volleys: ten flashes over a walk and a pan", [](Scene &s) { ten_flashes(s, s.track(), 262); }, 100},
+    {59, "volleys: ten flashes, and later a cut", ten_flashes_and_cut, 100},
+    {60, "volleys: two flashes over a walk", [](Scene &s) { two_flashes(s, s.walk()); }, 100},
+    {61, "volleys: any over a walk and any slow pan", [](Scene &s) { volley_over(s, s.walk(s.dice.whole(-3, 3))); }, 100},
+    {62, "volleys: any over a walk and any quick pan", [](Scene &s) { volley_over(s, s.walk(s.dice.whole(-12, 12))); }, 90},
+    {63, "volleys: any over any movement", [](Scene &s) { volley_over(s, s.any_take()); }, 90},
+    {64, "volleys: a cut in the middle of one", cut_in_volley, 90},
+    {65, "volleys: a cut on a flash in the middle of one", cut_on_flash_in_volley, 85},
+    {66, "titles: a dissolve on black", [](Scene &s) { dissolve_cards(s, {}, {}, 24); }, 100, 2},
+    {67, "titles: a dissolve of 8 frames", [](Scene &s) { dissolve_cards(s, {}, {}, 8); }, 100, 2},
+    {68, "titles: a dissolve of 48 frames", [](Scene &s) { dissolve_cards(s, {}, {}, 48); }, 100, 2},
+    {69, "titles: a dissolve from blue to red", [](Scene &s) { dissolve_cards(s, {20, 40, 160}, {160, 20, 20}, 24); }, 100, 2},
+    {70, "titles: a dissolve between captions isn't one", dissolve_captions, 100},
+    {71, "titles: any dissolve between any two", any_card_dissolve, 90, 2},
+    {72, "titles: any dissolve between captions", any_melting_captions, 100},
+    {73, "titles: any line or subtitle that dissolves onto one", card_that_grows, 100},
+    {74, "landscapes: a tilt up to the sky", tilt_to_sky, 90},
+    {75, "landscapes: a brief one between any two dissolves", brief_landscape, 90, 3},
+    {76, "volleys: two flashes as the actor turns back", [](Scene &s) { two_flashes(s, Scene(5).walk()); }, 100},
 };
 
 }  // namespace

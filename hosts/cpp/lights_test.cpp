@@ -95,21 +95,21 @@ void cut_on_flash(Scene &scene) {
 
 // A few scenes move too much to be judged, and another compiler may render other pixels.
 const std::vector<Case> cases = {
-    {"lights come up on a walk", [](Scene &s) { change_light(s, s.walk(), 24, third, 1); }, 100},
-    {"a track dims to half", [](Scene &s) { change_light(s, s.track(), 24, 1, 0.5f); }, 100},
-    {"a track slowly dims to a quarter", [](Scene &s) { change_light(s, s.track(), 48, 1, 0.25f); }, 95},
-    {"a track's lights sag and recover", sag, 100},
-    {"a track dims and is cut", dim_and_cut, 100},
-    {"a track fades out", fade_out, 90, 1},
-    {"a walk dissolves into a dark one", [](Scene &s) { dissolve_walks(s, 24, 1, third); }, 85, 3},
-    {"any gradual light on any movement", [](Scene &s) { any_light(s, 4, 64); }, 93},
-    {"any dissolve into or out of a dark shot", [](Scene &s) { any_dark_transition(s, 4, 48); }, 90, 6},
-    {"a dissolve runs into a dimming light", dissolve_and_dim, 80, 15},
-    {"any sudden light on any movement", [](Scene &s) { soften(s), any_light(s, 0, 0); }, 100},
-    {"any cut into or out of a dark shot", [](Scene &s) { soften(s), any_dark_transition(s, 0, 0); }, 100},
-    {"the longest flash over a pan of any speed", [](Scene &s) { flash_over(s, any_pan(s)); }, 100},
-    {"the longest flash over any movement", [](Scene &s) { flash_over(s, s.any_take()); }, 100},
-    {"a cut on a flash between any two pans", cut_on_flash, 90},
+    {0, "lights come up on a walk", [](Scene &s) { change_light(s, s.walk(), 24, third, 1); }, 100},
+    {1, "a track dims to half", [](Scene &s) { change_light(s, s.track(), 24, 1, 0.5f); }, 100},
+    {2, "a track slowly dims to a quarter", [](Scene &s) { change_light(s, s.track(), 48, 1, 0.25f); }, 95},
+    {3, "a track's lights sag and recover", sag, 100},
+    {4, "a track dims and is cut", dim_and_cut, 100},
+    {5, "a track fades out", fade_out, 90, 1},
+    {6, "a walk dissolves into a dark one", [](Scene &s) { dissolve_walks(s, 24, 1, third); }, 85, 3},
+    {7, "any gradual light on any movement", [](Scene &s) { any_light(s, 4, 64); }, 93},
+    {8, "any dissolve into or out of a dark shot", [](Scene &s) { any_dark_transition(s, 4, 48); }, 90, 6},
+    {9, "a dissolve runs into a dimming light", dissolve_and_dim, 80, 15},
+    {10, "any sudden light on any movement", [](Scene &s) { soften(s), any_light(s, 0, 0); }, 100},
+    {11, "any cut into or out of a dark shot", [](Scene &s) { soften(s), any_dark_transition(s, 0, 0); }, 100},
+    {12, "the longest flash over a pan of any speed", [](Scene &s) { flash_over(s, any_pan(s)); }, 100},
+    {13, "the longest flash over any movement", [](Scene &s) { flash_over(s, s.any_take()); }, 100},
+    {14, "a cut on a flash between any two pans", cut_on_flash, 90},
 };
 
 }  // namespace
