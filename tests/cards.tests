@@ -1,4 +1,4 @@
-// Title cards. hosts/cpp/hard_cases_test.cpp draws many more kinds.
+// Title cards. hosts/cpp/hard_cases/cards.hpp draws many more kinds.
 
 import random
 import ../shotfinder { Settings }

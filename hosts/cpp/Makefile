@@ -9,7 +9,7 @@ all: $(OUT)/list_shots $(OUT)/finder_test $(OUT)/film_test $(OUT)/scenes_test $(
 $(OUT)/%.o: $(OUT)/c/%.c $(OUT)/c/libshotfinder.a
 	$(CC) $(CFLAGS) -c $< -o $@
 
-$(OUT)/%: hosts/cpp/%.cpp $(wildcard hosts/cpp/*.hpp) $(LIBRARY)
+$(OUT)/%: hosts/cpp/%.cpp $(wildcard hosts/cpp/*.hpp hosts/cpp/*/*.hpp) $(LIBRARY)
 	$(CXX) $(CXXFLAGS) -I$(OUT)/c $< $(LIBRARY) -pthread -o $@
 
 .SECONDARY:

@@ -101,6 +101,8 @@ inline Ramp between(float from, float to, int count) {
 
 inline Ramp reversed(const Ramp &ramp) { return Ramp(ramp.rbegin(), ramp.rend()); }
 inline Ramp rising(int count) { return between(0, 1, count); }
+
+// This rounds a little differently from `between(1, 0, count)`, which would change a case's films.
 inline Ramp falling(int count) { return reversed(rising(count)); }
 
 // A fade out, some frames of a flat level, and a fade in. Any of the three may have no frames.
