@@ -37,6 +37,7 @@ dist/finder_test
 dist/film_test
 dist/scenes_test
 dist/lights_test
+dist/edits_test
 
 wait $feature
 diff - dist/feature.csv <<END

@@ -4,7 +4,8 @@ CFLAGS = -O2
 CXXFLAGS = -std=c++17 -O2 -Wall -Wextra
 LIBRARY = $(OUT)/shotfinder_rt.o $(OUT)/shotfinder_try.o $(OUT)/c/libshotfinder.a
 
-all: $(OUT)/list_shots $(OUT)/finder_test $(OUT)/film_test $(OUT)/scenes_test $(OUT)/lights_test
+all: $(OUT)/list_shots $(OUT)/finder_test $(OUT)/film_test $(OUT)/scenes_test $(OUT)/lights_test \
+     $(OUT)/edits_test
 
 $(OUT)/%.o: $(OUT)/c/%.c $(OUT)/c/libshotfinder.a
 	$(CC) $(CFLAGS) -c $< -o $@

@@ -80,6 +80,15 @@ inline Camera fixed(Image image) {
 
 inline Camera plain(float level) { return fixed(flat({level, level, level})); }
 
+// A camera's picture with a plain sky over its top rows.
+inline Camera under_sky(const Camera &camera, Color sky = {110, 160, 230}, int rows = 70) {
+  return [=](int t) {
+    Image image = clipped(camera(t));
+    std::fill_n(image.begin(), rows * width, sky);
+    return image;
+  };
+}
+
 // Draws something over a picture, such as subtitles or bars.
 using Overlay = std::function<Image(Image)>;
 
@@ -116,6 +125,8 @@ struct Fade {
 // A pause of up to three seconds belongs to its fade, and a longer one is a shot.
 constexpr int longest_pause = 72;
 
+inline shots::Settings usual_settings() { return shots::settings_for(width, height, 24); }
+
 // One short film, which is divided as it's shown.
 class Scene {
  public:
@@ -127,7 +138,8 @@ class Scene {
   float grain;         // The most levels that a pixel is out by.
 
   explicit Scene(unsigned seed) : dice{std::mt19937(seed)}, grain(dice.real(0, 4)) {}
-  Scene(unsigned seed, float grain) : dice{std::mt19937(seed)}, grain(grain) {}
+  Scene(unsigned seed, float grain, const shots::Settings &settings = usual_settings())
+      : dice{std::mt19937(seed)}, grain(grain), finder_(settings) {}
 
   int size() const { return size_; }
 
@@ -206,9 +218,15 @@ class Scene {
   // Notes that no frame from `start` up to `end` may represent a shot.
   void rule_out(int start, int end) { unfit_ = {start, end}; }
 
-  // Whether just the real transitions were found, with each end at most `slack` frames out.
-  bool is_divided_rightly(int slack) {
+  // Ends the film, and returns all of its segments.
+  const std::vector<Segment> &finish() {
     keep(finder_.finish());
+    return segments_;
+  }
+
+  // Ends the film. Returns whether just the real transitions were found, with each end at most `slack` frames out.
+  bool is_divided_rightly(int slack) {
+    finish();
     if (!expected_.empty() && expected_.back().start == size_) expected_.pop_back();
 
     auto is_near = [&](const Segment &a, const Segment &b) {
@@ -253,15 +271,17 @@ class Scene {
 
   void keep(const std::vector<Segment> &segments) {
     for (const Segment &segment : segments) {
+      segments_.push_back(segment);
       if (segment.kind != Kind::shot) found_.push_back(segment);
       auto chosen = segment.representative;
       if (chosen && unfit_.start <= *chosen && *chosen < unfit_.end) unfit_choice_ = chosen;
     }
   }
 
-  shots::Finder finder_{shots::settings_for(width, height, 24)};
+  shots::Finder finder_{usual_settings()};
   int size_ = 0;
-  std::vector<Segment> found_, expected_;
+  std::vector<Segment> segments_;
+  std::vector<Segment> found_, expected_;  // These have only transitions.
   Span unfit_{};
   std::optional<int64_t> unfit_choice_;
 };

@@ -5,15 +5,6 @@
 
 namespace hard_cases {
 
-// A camera's picture with a plain sky over its top rows.
-inline Camera under_sky(const Camera &camera, Color sky = {110, 160, 230}, int rows = 70) {
-  return [=](int t) {
-    Image image = clipped(camera(t));
-    std::fill_n(image.begin(), rows * width, sky);
-    return image;
-  };
-}
-
 inline void landscape_between_dissolves(Scene &scene) {
   scene.grain = 0;
   Camera first = scene.still(), second = under_sky(scene.still()), third = scene.still();
