@@ -1,5 +1,5 @@
 import random
-import ./tests/footage { Scene, black, blend, cool, divide, flat, hold, warm }
+import ./tests/footage { Scene, black, blend, cool, divide, fade_out, flat, hold, warm }
 
 test "a film with no frames has no segments" { expect divide([]).is_empty() }
 
@@ -75,7 +75,7 @@ test "the least and the greatest settings divide a film soundly" {
   film = first.still(8)
     + blend(first.still(6), second.still(6))
     + second.still(8)
-    + blend(second.still(6), hold(flat(black), 6))
+    + fade_out(second.still(6), black)
     + hold(flat(black), 2)
   settings = Settings {
     ..footage.settings,

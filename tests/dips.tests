@@ -1,15 +1,10 @@
 // Draws short fades, which may have no blank frame, and changes of light that aren't fades.
 
 import ../shotfinder { Settings }
-import ./footage { Clip, Image, Scene, black, blend, cool, flat, hold, lit, transitions, warm }
-import ../src/thumbnail { Color }
-
-// What's left of an image when it has faded toward a color.
-fn faded(image: Image, color: Color, share_left: F64) -> Image {
-  List.filled_by(image.size, at => {
-    thumbnail.to_byte(F64(image[at]) * share_left + F64(color[at % 3]) * (1.0 - share_left))
-  })
+import ./footage {
+  Clip, Scene, black, cool, fade_between, fade_out, faded, flat, hold, lit, transitions, warm,
 }
+import ../src/thumbnail { Color }
 
 type Tenths = Int where 1 <= it <= 10
 
@@ -107,36 +102,31 @@ test "a dip that's as brief as a flash, and comes back to the same picture, is n
   expect transitions(hold(room, 8) + fall + climb + hold(room, 8)) == ""
 }
 
-// A picture that goes to black in `down` frames, is `blank` for some, and comes back in `up`.
-fn dip_of(image: Image, down: Int, blank: Int, up: Int) -> Clip {
-  blend(hold(image, down), hold(flat(black), down))
-    + hold(flat(black), blank)
-    + blend(hold(flat(black), up), hold(image, up))
-}
-
 test "a dark picture that dips for a quarter of a second at 60 frames a second hasn't faded" {
   room = lit(Scene.new(3, warm).view(), 10)
   settings = Settings.new(footage.width, footage.height, 60.0)
-  expect transitions(hold(room, 8) + dip_of(room, 9, 0, 6) + hold(room, 8), settings) == ""
+  dip = fade_between(hold(room, 9), 0, hold(room, 6), black)
+  expect transitions(hold(room, 8) + dip + hold(room, 8), settings) == ""
 }
 
 test "however dark or gentle a dip is, it's no transition if it's as brief as a flash" {
   room = lit(Scene.new(3, warm).view(), each(10, 15, 25, 50))
   (down, blank, up) = each((5, 1, 0), (3, 0, 3), (7, 1, 7), (8, 3, 2), (9, 0, 6))
-  dip = dip_of(room, down, blank, up)
+  dip = fade_between(hold(room, down), blank, hold(room, up), black)
   settings = Settings { ..footage.settings, longest_flash: u8(dip.size) }
   expect transitions(hold(room, 8) + dip + hold(room, 8), settings) == ""
 }
 
 test "a dark picture's fade is found, though its blank frames look like a flash" {
   room = lit(Scene.new(3, warm).view(), 15)
-  expect transitions(hold(room, 8) + dip_of(room, 8, 3, 2) + hold(room, 8)) == "fade 8-21"
+  dip = fade_between(hold(room, 8), 3, hold(room, 2), black)
+  expect transitions(hold(room, 8) + dip + hold(room, 8)) == "fade 8-21"
 }
 
 test "a dark picture's dip is a fade if it's longer than a flash" {
   room = lit(Scene.new(3, warm).view(), each(15, 20, 30, 50))
   (down, blank, up) = (each(3, 5, 8), each(1, 3), each(3, 6))
-  dip = dip_of(room, down, blank, up)
+  dip = fade_between(hold(room, down), blank, hold(room, up), black)
   expect transitions(hold(room, 8) + dip + hold(room, 8)) == "fade 8-{8 + dip.size}"
 }
 
@@ -156,7 +146,7 @@ test "no shot is made only of a fade's partly faded frames" (
 ) {
   (room, color) =
     (lit(Scene.new(3, warm).view(), strength), if is_white { footage.white } else { black })
-  ramp = blend(hold(room, length), hold(flat(color), length))
+  ramp = fade_out(hold(room, length), color)
 
   // Unless the picture is seen whole, it's already fading when it comes on.
   before = match lead {

@@ -1,5 +1,7 @@
 import ../src/timeline { Segment }
-import ./footage { Scene, black, blend, cool, flat, green, hold, lit, transitions, warm }
+import ./footage {
+  Scene, black, blend, cool, fade_in, fade_out, flat, green, hold, lit, transitions, warm,
+}
 
 test "a dissolve is found from its first mixed frame to its last" {
   (first, second) = (Scene.new(1, warm), Scene.new(2, each(warm, cool)))
@@ -44,16 +46,16 @@ test "a soft flash just after a cut doesn't make it a dissolve" {
 
 test "a short shot between a fade and a dissolve is kept, and so is the dissolve" {
   (first, second, stay) = (Scene.new(11, cool), Scene.new(1, warm), each(2, 4, 6))
-  fade_in = hold(flat(black), 3) + blend(hold(flat(black), 8), first.still(8))
-  film = fade_in + first.still(stay) + blend(first.still(24), second.still(24)) + second.still(12)
+  fade = hold(flat(black), 3) + fade_in(first.still(8), black)
+  film = fade + first.still(stay) + blend(first.still(24), second.still(24)) + second.still(12)
   expect transitions(film) == "fade 0-11, dissolve {11 + stay}-{35 + stay}"
   expect transitions(film.reversed()) == "dissolve 12-36, fade {36 + stay}-{film.size}"
 }
 
 test "a dissolve that a fade runs straight into is part of that fade" {
   (first, second) = (Scene.new(11, cool), Scene.new(1, warm))
-  fade_in = hold(flat(black), 3) + blend(hold(flat(black), 8), first.still(8))
-  film = fade_in + blend(first.still(24), second.still(24)) + second.still(12)
+  fade = hold(flat(black), 3) + fade_in(first.still(8), black)
+  film = fade + blend(first.still(24), second.still(24)) + second.still(12)
   expect transitions(film) == "fade 0-35"
 }
 
@@ -82,8 +84,8 @@ test "a flash in a dissolve or next to it doesn't move its ends" {
 test "a dissolve stays a transition when a fade follows at once" {
   (first, second) = (Scene.new(1, warm), Scene.new(11, cool))
   dissolve = blend(first.still(24), second.still(24))
-  fade_out = blend(second.still(8), hold(flat(black), 8)) + hold(flat(black), 3)
-  segments = footage.divide(first.still(12) + dissolve + fade_out)
+  fade = fade_out(second.still(8), black) + hold(flat(black), 3)
+  segments = footage.divide(first.still(12) + dissolve + fade)
   expect segments[0].end == 12 and segments[1].end >= 35
 }
 

@@ -1,16 +1,13 @@
-import ./footage { Clip, Scene, black, blend, cool, flat, hold, lit, transitions, warm, white }
-import ../src/thumbnail { Color }
-
-fn fade_out(clip: Clip, color: Color) -> Clip { blend(clip, hold(flat(color), clip.size)) }
-fn fade_in(clip: Clip, color: Color) -> Clip { blend(hold(flat(color), clip.size), clip) }
+import ./footage {
+  Scene, black, blend, cool, fade_between, fade_in, fade_out, flat, hold, lit, transitions, warm,
+  white,
+}
 
 test "a fade out, a pause and a fade in are one transition" {
   (first, second) = (Scene.new(1, warm), Scene.new(2, cool))
   (color, ramp, pause) = (each(black, white), each(2, 12, 48), each(1, 20))
   film = first.still(15)
-    + fade_out(first.still(ramp), color)
-    + hold(flat(color), pause)
-    + fade_in(second.still(ramp), color)
+    + fade_between(first.still(ramp), pause, second.still(ramp), color)
     + second.still(15)
   expect transitions(film) == "fade 15-{15 + 2 * ramp + pause}"
 }
@@ -36,15 +33,15 @@ test "a fade may end with a cut" {
 
 test "a fade out and back in to the same picture is still a fade" {
   scene = Scene.new(1, warm)
-  dip = fade_out(scene.still(10), black) + [flat(black)] + fade_in(scene.still(10), black)
+  dip = fade_between(scene.still(10), 1, scene.still(10), black)
   expect transitions(scene.still(15) + dip + scene.still(15)) == "fade 15-36"
 }
 
 test "more than three seconds of black is a shot between two fades" {
   scene = Scene.new(1, warm)
-  (out, back) = (fade_out(scene.still(10), black), fade_in(scene.still(10), black))
   pause = each(72, 73)
-  film = scene.still(15) + out + hold(flat(black), pause) + back + scene.still(15)
+  film =
+    scene.still(15) + fade_between(scene.still(10), pause, scene.still(10), black) + scene.still(15)
   expect transitions(film) == if pause == 72 { "fade 15-107" } else { "fade 15-25, fade 98-108" }
 }
 
@@ -62,7 +59,7 @@ test "a picture that slides up into an empty frame isn't a fade" {
 
 test "a dip with no blank frame is one fade" {
   (first, second, color) = (Scene.new(3, warm), Scene.new(4, cool), each(black, white))
-  dip = fade_out(first.still(12), color) + fade_in(second.still(12), color)
+  dip = fade_between(first.still(12), 0, second.still(12), color)
   expect transitions(first.still(48) + dip + second.still(48)) == "fade 48-72"
 }
 
@@ -86,15 +83,13 @@ test "a light that dims to half isn't a fade" {
 
 test "a dip may be as short as one frame on each side" {
   (first, second, ramp) = (Scene.new(3, warm), Scene.new(4, cool), each(1, 2, 3))
-  dip = fade_out(first.still(ramp), black) + fade_in(second.still(ramp), black)
+  dip = fade_between(first.still(ramp), 0, second.still(ramp), black)
   expect transitions(first.still(12) + dip + second.still(12)) == "fade 12-{12 + 2 * ramp}"
 }
 
 test "a dip that comes back to the same picture is a fade if it's longer than a flash" {
   (scene, color, ramp, pause) = (Scene.new(3, warm), each(black, white), each(4, 6, 12), each(0, 1))
-  dip = fade_out(scene.still(ramp), color)
-    + hold(flat(color), pause)
-    + fade_in(scene.still(ramp), color)
+  dip = fade_between(scene.still(ramp), pause, scene.still(ramp), color)
   expect transitions(scene.still(12) + dip + scene.still(12)) == "fade 12-{12 + dip.size}"
 }
 

@@ -121,14 +121,32 @@ pub fn boxed(image: Image, rows: Int, columns: Int, level: u8) -> Image {
   })
 }
 
+// Two images laid over each other, with `share` of the second.
+fn mix(from: Image, to: Image, share: F64) -> Image {
+  List.filled_by(stride * height, at => {
+    thumbnail.to_byte(F64(from[at]) * (1.0 - share) + F64(to[at]) * share)
+  })
+}
+
 // One clip turning evenly into another of the same length. Every frame has some of both.
 pub fn blend(from: [Image], to: [Image]) -> Clip {
   List.filled_by(from.size, frame => {
-    share = F64(frame + 1) / F64(from.size + 1)
-    List.filled_by(stride * height, at => {
-      thumbnail.to_byte(F64(from[frame][at]) * (1.0 - share) + F64(to[frame][at]) * share)
-    })
+    mix(from[frame], to[frame], F64(frame + 1) / F64(from.size + 1))
   })
+}
+
+// What's left of an image when it has faded toward a color.
+pub fn faded(image: Image, color: Color, share_left: F64) -> Image {
+  mix(flat(color), image, share_left)
+}
+
+// Every frame of these is partly faded, so none is flat.
+pub fn fade_out(clip: [Image], color: Color) -> Clip { blend(clip, hold(flat(color), clip.size)) }
+pub fn fade_in(clip: [Image], color: Color) -> Clip { blend(hold(flat(color), clip.size), clip) }
+
+// A fade out of one clip, `pause` frames of flat color, and a fade in to another.
+pub fn fade_between(from: [Image], pause: Int, to: [Image], color: Color) -> Clip {
+  fade_out(from, color) + hold(flat(color), pause) + fade_in(to, color)
 }
 
 pub fn hold(image: Image, count: Int) -> Clip { List.filled(count, image) }

@@ -1,5 +1,5 @@
 import ./footage {
-  Clip, Image, Scene, blend, boxed, cool, flat, hold, lit, transitions, warm, white,
+  Clip, Image, Scene, blend, boxed, cool, fade_out, flat, hold, lit, transitions, warm, white,
 }
 
 const edit_list = "cut 10, dissolve 20-32, fade 42-55"
@@ -10,7 +10,7 @@ fn short_film() -> Clip {
     + second.still(10)
     + blend(second.still(12), third.still(12))
     + third.still(10)
-    + blend(third.still(10), hold(flat(white), 10))
+    + fade_out(third.still(10), white)
     + hold(flat(white), 3)
 }
 

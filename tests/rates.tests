@@ -1,7 +1,10 @@
 // Films of 24 pictures a second that are stored at a higher rate, by repeating their pictures.
 
 import ../shotfinder { Settings }
-import ./footage { Clip, Image, Scene, black, blend, churn, cool, flat, hold, transitions, warm }
+import ./footage {
+  Clip, Image, Scene, black, blend, churn, cool, fade_between, fade_out, flat, hold, transitions,
+  warm,
+}
 
 // The first frame that shows one of the film's pictures.
 fn frame_of(picture: Int, rate: Int) -> Int { picture * rate / 24 }
@@ -23,7 +26,7 @@ test "a busy scene is one shot at 60 frames a second" {
 
 test "a fade has all of its frames at 60 frames a second" {
   scene = Scene.new(1, warm)
-  film = scene.still(8) + blend(scene.still(10), hold(flat(black), 10)) + hold(flat(black), 2)
+  film = scene.still(8) + fade_out(scene.still(10), black) + hold(flat(black), 2)
   expect transitions(stored(film, 60), settings_at(60)) == "fade 20-50"
 }
 
@@ -48,8 +51,7 @@ type Passage =
 fn film_with(passage: Passage, seed: Int) -> Clip {
   (first, second) = (Scene.new(seed, warm), Scene.new(seed + 10, cool))
   length = 3 * seed
-  out = blend(first.still(length), hold(flat(black), length))
-  back = blend(hold(flat(black), length), second.still(length))
+  (leaving, coming) = (first.still(length), second.still(length))
   middle: Clip = match passage {
     :busy_scene => churn(12, footage.green)
     :whip_pan => second.still(8) + List.filled_by(7 + seed, at => second.smear(30 + 50 * at, 30))
@@ -60,12 +62,12 @@ fn film_with(passage: Passage, seed: Int) -> Clip {
       clip[8..14].fill(flat(footage.white))
       clip
     }
-    :fade => out + hold(flat(black), seed) + back
+    :fade => fade_between(leaving, seed, coming, black)
     :steep_fade =>
       [92, 83, 73, 61, 44].map(percent => footage.lit(first.view(), percent)) + hold(flat(black), 8)
-    :dip => out + back
+    :dip => fade_between(leaving, 0, coming, black)
     :one_faded_frame => [footage.lit(first.view(), 50)]
-    :dissolve => blend(first.still(length), second.still(length))
+    :dissolve => blend(leaving, coming)
   }
 
   first.still(7 + seed) + middle + second.still(8)

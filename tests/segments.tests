@@ -1,4 +1,4 @@
-// Short ways to write segments, for the tests of edit lists.
+// Short ways to write segments, for the tests that expect them.
 
 import /src/timeline { Segment }
 

@@ -1,13 +1,15 @@
 // The margin of a fade or a dissolve, in whole films. src/timeline.tests has the finer cases.
 
 import ../shotfinder { Settings }
-import ./footage { Clip, Scene, black, blend, cool, divide, flat, green, hold, warm, white }
+import ./footage {
+  Clip, Scene, black, blend, cool, divide, fade_between, fade_in, fade_out, flat, green, hold, warm,
+  white,
+}
 import ./segments { cut, dissolve, fade, shot }
 
 fn first(count: Int) -> Clip { Scene.new(1, warm).still(count) }
 fn second(count: Int) -> Clip { Scene.new(2, cool).still(count) }
 fn third(count: Int) -> Clip { Scene.new(3, green).still(count) }
-fn dark(count: Int) -> Clip { hold(flat(black), count) }
 
 fn with_margin(margin: Int) -> Settings { Settings { ..footage.settings, margin } }
 
@@ -18,7 +20,7 @@ test "a dissolve takes its margin from both shots" {
 }
 
 test "a fade gets a margin, and a cut doesn't" {
-  dip = blend(second(12), dark(12)) + dark(6) + blend(dark(12), third(12))
+  dip = fade_between(second(12), 6, third(12), black)
   film = first(96) + second(96) + dip + third(96)
   expect footage.transitions(film) == "cut 96, fade 192-222"
   expect divide(film, with_margin(6))
@@ -26,7 +28,7 @@ test "a fade gets a margin, and a cut doesn't" {
 }
 
 test "a fade that opens or closes the film grows only on its other side" {
-  film = blend(dark(12), first(12)) + first(120) + blend(first(12), dark(12))
+  film = fade_in(first(12), black) + first(120) + fade_out(first(12), black)
   expect divide(film) == [fade(0, 12), shot(12, 132, 72), fade(132, 144)]
   expect divide(film, with_margin(4)) == [fade(0, 16), shot(16, 128, 72), fade(128, 144)]
 }
@@ -38,7 +40,7 @@ test "a film with only a flash and a cut is the same with any margin" {
 
 test "a margin loses no short shot, and no cut or transition next to one" {
   film =
-    first(20) + second(20) + blend(second(12), third(12)) + third(30) + blend(third(12), dark(12))
+    first(20) + second(20) + blend(second(12), third(12)) + third(30) + fade_out(third(12), black)
   expect divide(film, with_margin(48)) == [
     shot(0, 20, 10),
     cut(20),
