@@ -244,7 +244,7 @@ The rule has its limits:
 ## How it works
 | In src/ | |
 |-|-|
-| thumbnail, margins, colors, texture, tone, grain | Measure a frame, leaving out bars, logos, subtitles and grain |
+| thumbnail, crop, colors, texture, tone, grain | Measure a frame, leaving out bars, logos, subtitles and grain |
 | land | Tells scenery from subtitles at the bottom of a frame |
 | blocks, picture | Compare pictures by their colors and by shifted blocks |
 | flashes | Looks ahead to see whether the picture comes back |

@@ -1,7 +1,7 @@
 // Compares two textures a block at a time, and lets each block shift to where it fits best. That
 // explains a move of the camera or of things in the scene, but not a change of scene.
 
-import ./margins
+import ./crop
 import ./texture { Texture }
 import ./thumbnail { area, height, width }
 
@@ -78,8 +78,8 @@ fn spread_blocks(one: Shift, other: Shift) -> [Corner; block_columns * block_row
 
   left = slack - min(min(one.across, other.across), 0)
   right = width - block_width - slack - max(max(one.across, other.across), 0)
-  top = margins.logo_rows - min(min(one.down, other.down), 0)
-  bottom = height - block_height - margins.subtitle_rows - max(max(one.down, other.down), 0)
+  top = crop.logo_rows - min(min(one.down, other.down), 0)
+  bottom = height - block_height - crop.subtitle_rows - max(max(one.down, other.down), 0)
   if right < left or bottom < top { return none }
 
   var corners: [Corner; block_columns * block_rows] = [0; block_columns * block_rows]
@@ -214,8 +214,8 @@ inline fn strength(levels: Texture, corner: Corner) -> u16 { block_error(levels,
 const padded_width = width + 2 * max_pan_across
 
 // Of the even rows, those that aren't always blank.
-const first_row = (margins.logo_rows + 1) / 2
-const end_row = (height - margins.subtitle_rows + 1) / 2
+const first_row = (crop.logo_rows + 1) / 2
+const end_row = (height - crop.subtitle_rows + 1) / 2
 
 const max_product = 128 * 128
 

@@ -15,9 +15,9 @@ const min_caption_share = 0.8
 // things as before.
 pub fn is_only_change(before: Picture, after: Picture) -> Bool {
   (last, next) = (texture.brightness(before.thumbnail), texture.brightness(after.thumbnail))
-  (margins, side) = (before.margins, before.margins.clear_side())
+  (crop, side) = (before.crop, before.crop.clear_side())
   var changed_rows = 0, in_changed_rows = 0.0, in_all_rows = 0.0
-  for y in margins.top..height - margins.bottom {
+  for y in crop.top..height - crop.bottom {
     (start, end) = (y * width + side, (y + 1) * width - side)
     var error = 0.0
     for at in start..end { error += F64(next[at] - last[at]).powi(2) / F64(end - start) }
@@ -30,6 +30,6 @@ pub fn is_only_change(before: Picture, after: Picture) -> Bool {
     }
   }
 
-  3 * changed_rows <= height - margins.top - margins.bottom
+  3 * changed_rows <= height - crop.top - crop.bottom
     and in_changed_rows > min_caption_share * in_all_rows
 }

@@ -14,7 +14,7 @@ pub fn reach(repeats: u8) -> Int { 12 * (Int(repeats) + 1) }
 const busy_reach = 6
 
 // How far a cut's change has to rise above the scene's own.
-const margin = 0.15
+const min_excess = 0.15
 
 // One large change beside another may be part of a lurch of the camera, or the other end of a very
 // short shot. Counting it for at most this much lets only a complete change of picture through.
@@ -36,7 +36,7 @@ pub fn is_cut(frames: [Frame], at: Int, repeats: u8) -> Bool {
   after = by_picture(lasting_changes(frames, at + 1, end), repeats)
   lurch = min(max(before.first() else 0.0, after.first() else 0.0), max_lurch)
   busy = max(busyness(before.first_items(busy_reach)), busyness(after.first_items(busy_reach)))
-  if not change >= max(busy, lurch) + margin { return false }
+  if not change >= max(busy, lurch) + min_excess { return false }
   if at == 0 { return true }
 
   (last, next) = (frames[at - 1].picture, frames[at].picture)

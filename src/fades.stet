@@ -5,7 +5,7 @@ import ./cards
 import ./colors
 import ./flashes
 import ./frame { Frame, Step }
-import ./margins { max_black }
+import ./crop { max_black }
 import ./picture
 import ./tone { Tone, max_dimmed_share, max_faded_share }
 import ./whips

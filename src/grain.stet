@@ -3,7 +3,7 @@
 // That's 0 on a slope or a straight edge, and its mean square is four times the variance of any
 // grain.
 
-import ./margins { Margins }
+import ./crop { Crop }
 import ./texture { Plane }
 import ./thumbnail { height, width }
 
@@ -13,13 +13,13 @@ const max_variance: F32 = 25.0
 // Grain is seldom more than three standard deviations out, and the corner of a shape often is.
 const max_spread: F32 = 9.0
 
-// The variance of the grain in a thumbnail's brightness, between its margins.
-pub simd fn variance(light: Plane, margins: Margins) -> F64 {
-  side = margins.clear_side()
+// The variance of the grain in a thumbnail's brightness, inside its crop.
+pub simd fn variance(light: Plane, crop: Crop) -> F64 {
+  side = crop.clear_side()
   var estimate = max_variance
   for _ in 0..2 {
     var sums = [F32(0); width], counts = [F32(0); width]
-    for y in margins.top + 1..height - margins.bottom {
+    for y in crop.top + 1..height - crop.bottom {
       for x in 1..width {
         at = y * width + x
         twist = light[at] - light[at - 1] - light[at - width] + light[at - width - 1]

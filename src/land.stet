@@ -1,7 +1,7 @@
-// Tells scenery from subtitles at the bottom of a frame. Both are in its margin, but only scenery
-// fills the bottom fifth from side to side. Under a clear sky, it's all that there is to see.
+// Tells scenery from subtitles at the bottom of a frame. Both are cropped, but only scenery fills
+// the bottom fifth from side to side. Under a clear sky, it's all that there is to see.
 
-import ./margins { Margins, is_black, max_black }
+import ./crop { Crop, is_black, max_black }
 import ./texture { Plane }
 import ./thumbnail { Color, Thumbnail, height, width }
 
@@ -12,15 +12,15 @@ const edge_columns = 4
 
 // How many levels the bottom fifth stands out by from the picture above it, where that's least. It
 // grows evenly through a fade in. `level` is the mean brightness of that picture.
-pub simd fn strength(small: Thumbnail, light: Plane, margins: Margins, level: F64) -> F64 {
+pub simd fn strength(small: Thumbnail, light: Plane, crop: Crop, level: F64) -> F64 {
   // A black sky is taken for bars at the sides.
-  side = if is_black(F32(level), light[margins.top * width]) { 1 } else { margins.clear_side() }
+  side = if is_black(F32(level), light[crop.top * width]) { 1 } else { crop.clear_side() }
   (left, right) = (side, width - side)
   if ends_in_bar(light, left, right, level) { return 0.0 }
 
   // The plainest row is clear of any title in the sky.
-  var sky = Patch.of(small, margins.top, margins.top + 1, left, right)
-  for y in margins.top + 1..height - margins.bottom {
+  var sky = Patch.of(small, crop.top, crop.top + 1, left, right)
+  for y in crop.top + 1..height - crop.bottom {
     row = Patch.of(small, y, y + 1, left, right)
     if row.variance < sky.variance { sky = row }
   }

@@ -1,6 +1,6 @@
 // Reads a picture that's only lettering on a plain ground, at a finer scale than a thumbnail's.
 
-import ./margins { Margins, max_black }
+import ./crop { Crop, max_black }
 import ./texture { Plane }
 import ./thumbnail { Raster, Side }
 import ./tone { Tone }
@@ -30,14 +30,14 @@ const min_strength = 30
 const max_cut_off_rows = 16
 
 // Returns none unless the picture is a card. `light` and `tone` are its thumbnail's.
-pub fn Card.of(raster: Raster, light: Plane, margins: Margins, tone: Tone) -> Card? {
+pub fn Card.of(raster: Raster, light: Plane, crop: Crop, tone: Tone) -> Card? {
   if tone.is_blank() { return Card {} }
 
   // A black ground is taken for bars wherever there's no lettering.
-  least = Margins.least()
-  ground = plain_ground(light, margins)
-    else try (if margins == least { none } else { plain_ground(light, least) })
-  view = if ground <= F64(max_black) { least } else { margins }
+  least = Crop.least()
+  ground = plain_ground(light, crop)
+    else try (if crop == least { none } else { plain_ground(light, least) })
+  view = if ground <= F64(max_black) { least } else { crop }
   (top, bottom) = cells_inside(view.top, view.bottom, thumbnail.height, height)
   (left, right) = cells_inside(view.clear_side(), view.clear_side(), thumbnail.width, width)
 
@@ -61,7 +61,7 @@ pub fn Card.of(raster: Raster, light: Plane, margins: Margins, tone: Tone) -> Ca
   Card { levels, top, bottom, strength, ink: rows[first..end].flat_map(row => row) }
 }
 
-// The first and the end of the cells along one side that are clear of its margins, which are in a
+// The first and the end of the cells along one side that are inside a crop, which is in a
 // thumbnail's pixels. The last is left out, since each cell takes in the next.
 fn cells_inside(before: Int, after: Int, pixels: Side, cells: Side) -> (Int, Int) {
   require 0 <= before <= pixels, 0 <= after <= pixels
@@ -77,10 +77,10 @@ const max_grain_range = 16.0
 
 // The brightness of the ground, if a third of the picture or more has no marks, and all of that is
 // one flat level.
-fn plain_ground(light: Plane, margins: Margins) -> F64? {
+fn plain_ground(light: Plane, crop: Crop) -> F64? {
   var means = List<F32>(), tiles = 0
-  side = margins.clear_side()
-  for top in margins.top..=thumbnail.height - margins.bottom - tile_height by tile_height {
+  side = crop.clear_side()
+  for top in crop.top..=thumbnail.height - crop.bottom - tile_height by tile_height {
     for left in side..=thumbnail.width - side - tile_width by tile_width {
       var pixels = [F32(0); tile_width * tile_height]
       for at in 0..pixels.size {

@@ -2,7 +2,7 @@
 // sought far away, and only some need be found, so people and the camera may have moved for many
 // frames.
 
-import ./margins { Margins }
+import ./crop { Crop }
 import ./picture { Picture }
 import ./texture { Plane }
 import ./thumbnail { height, width }
@@ -31,7 +31,7 @@ pub const loose = Likeness { max_error: 0.47, min_share: 0.08 }
 // count together only if they've all moved the same way, as those of a backdrop or an actor do.
 pub simd fn are_found(brighter: Picture, darker: Picture, likeness: Likeness) -> Bool {
   (wanted, searched) = (texture.softened(brighter.thumbnail), texture.softened(darker.thumbnail))
-  corners = spread(brighter.margins)
+  corners = spread(brighter.crop)
   var untried = corners.sum(corner => strength(brighter, corner))
   needed = likeness.min_share * untried
 
@@ -57,12 +57,12 @@ pub simd fn are_found(brighter: Picture, darker: Picture, likeness: Likeness) ->
   most > needed
 }
 
-// Spreads the patches between the margins, since bars and logos are the same in any two pictures.
-fn spread(margins: Margins) -> List<Corner> {
-  (across, down) = (width - 2 * margins.side - side, height - margins.top - margins.bottom - side)
+// Spreads the patches inside the crop, since bars and logos are the same in any two pictures.
+fn spread(crop: Crop) -> List<Corner> {
+  (across, down) = (width - 2 * crop.side - side, height - crop.top - crop.bottom - side)
   List.filled_by(columns * rows, patch => Corner {
-    x: margins.side + across * (patch % columns) / (columns - 1),
-    y: margins.top + down * (patch / columns) / (rows - 1),
+    x: crop.side + across * (patch % columns) / (columns - 1),
+    y: crop.top + down * (patch / columns) / (rows - 1),
   })
 }
 

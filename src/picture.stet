@@ -6,7 +6,7 @@ import ./colors { Histogram }
 import ./grain
 import ./land
 import ./lettering { Card }
-import ./margins { Margins, logo_rows, subtitle_rows }
+import ./crop { Crop, logo_rows, subtitle_rows }
 import ./slopes { Slopes }
 import ./texture { Plane, Texture }
 import ./thumbnail { Raster, Sketch, Thumbnail }
@@ -14,7 +14,7 @@ import ./tone { Tone, contrast_of_land, min_contrast }
 
 pub data Picture {
   thumbnail: Box<Thumbnail>,
-  margins: Margins,
+  crop: Crop,
   colors: Histogram,
   texture: Box<Texture>,
   sketch: Box<Sketch>,
@@ -33,24 +33,24 @@ pub data Picture {
 pub fn Picture.of(raster: Raster) -> Picture {
   small = thumbnail.shrink(raster)
   light = texture.brightness(small)
-  margins = Margins.of(light)
-  details = margins.detail(light)
-  graininess = grain.variance(light, margins)
-  inside = Tone.of(margins.inside(light), graininess)
-  land_strength = land.strength(small, light, margins, inside.mean)
+  crop = Crop.of(light)
+  details = crop.detail(light)
+  graininess = grain.variance(light, crop)
+  inside = Tone.of(crop.inside(light), graininess)
+  land_strength = land.strength(small, light, crop, inside.mean)
   Picture {
     thumbnail: Box.of(small),
-    margins,
+    crop,
     colors: colors.histogram(small),
     texture: Box.of(texture.of(details)),
     sketch: Box.of(thumbnail.sketch(small)),
     details: Box.of(details),
     energy: texture.energy(details),
-    sharpness: raster.sharpness(margins),
-    slopes: Slopes.of(light, margins, graininess),
+    sharpness: raster.sharpness(crop),
+    slopes: Slopes.of(light, crop, graininess),
     tone: inside.with_land(land_strength),
     land: land_strength,
-    card: Card.of(raster, light, margins, inside),
+    card: Card.of(raster, light, crop, inside),
   }
 }
 

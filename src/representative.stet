@@ -7,7 +7,7 @@ pub data Candidate { colors: Histogram, sharpness: F64, brightness: F64, is_flas
 
 // The faint end of a fade or a dissolve may have been taken for part of the shot, so this many
 // frames at each end are passed over, or a quarter of a short shot.
-const max_margin = 12
+const max_passed_over = 12
 
 // Returns a position in the shot. If no frame is better than the middle one, it's that.
 pub fn choose(shot: [Candidate]) -> Int {
@@ -19,10 +19,10 @@ pub fn choose(shot: [Candidate]) -> Int {
     every at in clear..shot.size - clear { shot[at].is_flash }
   }
 
-  margin = min(shot.size / 4, max_margin)
+  passed_over = min(shot.size / 4, max_passed_over)
   usual = Usual.of(shot)
   var best = shot.size / 2
-  for at in margin..shot.size - margin {
+  for at in passed_over..shot.size - passed_over {
     if usual.prefers(shot[at], shot[best]) { best = at }
   }
 

@@ -2,7 +2,7 @@
 // that the camera moved, and leaves streaks.
 
 import math
-import ./margins { Margins }
+import ./crop { Crop }
 import ./texture { Plane }
 import ./thumbnail { height, width }
 
@@ -15,9 +15,9 @@ pub const way_count = 12
 pub type Slopes { squares: [F64; way_count] }
 
 // `grain` is its variance, which is left out.
-pub simd fn Slopes.of(light: Plane, margins: Margins, grain: F64) -> Slopes {
+pub simd fn Slopes.of(light: Plane, crop: Crop, grain: F64) -> Slopes {
   var across = [F32(0); width], down = [F32(0); width], both = [F32(0); width]
-  for y in margins.top + 1..height - margins.bottom - 1 {
+  for y in crop.top + 1..height - crop.bottom - 1 {
     for x in 1..width - 1 {
       // Scharr's weights measure a slanted slope as well as a straight one.
       at = y * width + x
@@ -31,8 +31,8 @@ pub simd fn Slopes.of(light: Plane, margins: Margins, grain: F64) -> Slopes {
     }
   }
 
-  (start, end) = (margins.clear_side() + 1, width - margins.clear_side() - 1)
-  count = F64((end - start) * (height - margins.top - margins.bottom - 2))
+  (start, end) = (crop.clear_side() + 1, width - crop.clear_side() - 1)
+  count = F64((end - start) * (height - crop.top - crop.bottom - 2))
   (all_across, all_down) = (F64(across[start..end].sum()), F64(down[start..end].sum()))
   all_both = F64(both[start..end].sum())
   var squares = [0.0; way_count]

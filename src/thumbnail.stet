@@ -1,7 +1,7 @@
 // Shrinks a frame of any size to one fixed size, so that every threshold has one meaning.
 
 import ./grain { Twists }
-import ./margins { Margins }
+import ./crop { Crop }
 import ./texture
 
 pub const width = 64
@@ -25,14 +25,14 @@ pub fn Raster.row(self, y: Int) -> [u8] {
 }
 
 // The mean square of the steps between neighboring pixels, which any blur lowers. It's measured
-// before the frame is shrunk, since that hides a slight one, but only between the margins, or the
+// before the frame is shrunk, since that hides a slight one, but only inside the crop, or the
 // frame with the most lettering would be the sharpest. Grain's share is left out, so it may be a
 // little under 0.
-pub simd fn Raster.sharpness(self, margins: Margins) -> F64 {
-  top = share(margins.top, height, @height).0
-  bottom = share(height - 1 - margins.bottom, height, @height).1
-  left = share(margins.clear_side(), width, @width).0
-  right = share(width - 1 - margins.clear_side(), width, @width).1
+pub simd fn Raster.sharpness(self, crop: Crop) -> F64 {
+  top = share(crop.top, height, @height).0
+  bottom = share(height - 1 - crop.bottom, height, @height).1
+  left = share(crop.clear_side(), width, @width).0
+  right = share(width - 1 - crop.clear_side(), width, @width).1
 
   // A large frame's grain can be measured from some of its rows.
   row_spacing = 1 + Int(@height) / 100

@@ -1,3 +1,5 @@
+// Films with black bars, logos and subtitles, which src/crop.stet leaves out.
+
 import ./footage {
   Clip, Image, Scene, blend, boxed, cool, fade_out, flat, hold, lit, transitions, warm, white,
 }

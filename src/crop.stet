@@ -1,12 +1,13 @@
-// Finds the edges of a frame that say nothing about its shot. Black bars and a channel's logo are
+// Crops the edges off a frame before its shapes are measured. Black bars and a channel's logo are
 // the same in every shot, so they'd make any two look alike, and subtitles change within one.
-// Any of them would keep the bottom of a fade from being blank.
+// Any of them would keep the bottom of a fade from being blank. The edges still count in a frame's
+// colors, and land.stet looks for scenery in the bottom one.
 
 import ./texture { Plane }
 import ./thumbnail { height, width }
 
 // How many rows are left out at the top and the bottom, and how many columns at each side.
-pub data Margins { top: Int, bottom: Int, side: Int }
+pub data Crop { top: Int, bottom: Int, side: Int }
   where 0 <= top <= height / 4 + 1 and 0 <= bottom <= height / 4 + 1 and 0 <= side <= width / 4 + 1
 
 // These are always left out, as the places for a logo and for two lines of subtitles.
@@ -14,11 +15,11 @@ pub const logo_rows = 7
 pub const subtitle_rows = 11
 
 // Those of a frame with no bars.
-pub fn Margins.least() -> Margins { Margins { top: logo_rows, bottom: subtitle_rows, side: 0 } }
+pub fn Crop.least() -> Crop { Crop { top: logo_rows, bottom: subtitle_rows, side: 0 } }
 
 // The line next to a bar is usually part bar and part picture, so it's left out too. A dark frame
 // may seem to have wider bars than it does, but those hide nothing, since they're flat.
-pub fn Margins.of(light: Plane) -> Margins {
+pub fn Crop.of(light: Plane) -> Crop {
   top = if is_bar_row(light, 0) and is_bar_row(light, height - 1) {
     bar_rows(light) + 1
   } else {
@@ -26,7 +27,7 @@ pub fn Margins.of(light: Plane) -> Margins {
   }
 
   columns = bar_columns(light)
-  Margins { top, bottom: max(top, subtitle_rows), side: columns + Int(columns > 0) }
+  Crop { top, bottom: max(top, subtitle_rows), side: columns + Int(columns > 0) }
 }
 
 // How many rows are covered by the bars at the top and the bottom. A logo or a subtitle may be in a
@@ -79,10 +80,10 @@ pub fn is_black(level: F32, first: F32) -> Bool {
 }
 
 // How many columns to leave out at each side, to be clear of a bar that's too thin to be found.
-pub fn Margins.clear_side(self) -> Int { max(@side, 1) }
+pub fn Crop.clear_side(self) -> Int { max(@side, 1) }
 
-// The pixels between the margins.
-pub fn Margins.inside(self, plane: Plane) -> List<F32> {
+// The pixels that the crop leaves.
+pub fn Crop.inside(self, plane: Plane) -> List<F32> {
   side = @clear_side()
   var pixels = List<F32>()
   for y in @top..height - @bottom {
@@ -92,9 +93,9 @@ pub fn Margins.inside(self, plane: Plane) -> List<F32> {
   pixels
 }
 
-// A picture's detail, with none in the margins or along their edges.
-pub fn Margins.detail(self, light: Plane) -> Plane {
-  // Cover the margins with the picture's outermost pixels, which leaves no edge to find.
+// A picture's detail, with none in what's cropped or along its edges.
+pub fn Crop.detail(self, light: Plane) -> Plane {
+  // Cover what's cropped with the picture's outermost pixels, which leaves no edge to find.
   var covered = light
   for y in 0..height {
     row = y.clamp(@top, height - 1 - @bottom) * width
