@@ -31,7 +31,8 @@ pub fn is_replaced(frames: [Frame], before: Int, after: Int, repeats: u8) -> Boo
   require 0 <= before < after < frames.size
 
   picture.have_other_lettering(frames[before].picture, frames[after].picture)
-    and (is_at_rest(frames, before, -1, repeats) or is_at_rest(frames, after, 1, repeats))
+    and (is_lettering_at_rest(frames, before, -1, repeats)
+      or is_lettering_at_rest(frames, after, 1, repeats))
 }
 
 // Whether two pictures are different cards, and neither is a bare ground.
@@ -54,7 +55,7 @@ pub fn is_blend(frames: [Frame], before: Int, at: Int, after: Int, repeats: u8) 
 // allows for grain and weave.
 const max_unexplained = 0.06
 
-fn is_at_rest(frames: [Frame], at: Int, step: Step, repeats: u8) -> Bool {
+fn is_lettering_at_rest(frames: [Frame], at: Int, step: Step, repeats: u8) -> Bool {
   require 0 <= at < frames.size
 
   // A print that weaves is soon back in its place, and credits that roll never are.

@@ -57,14 +57,14 @@ fn bar_columns(light: Plane) -> Int {
 fn is_bar_row(light: Plane, y: Int) -> Bool {
   require 0 <= y < height
 
-  light[y * width..(y + 1) * width].all(level => is_black(level, light[0]))
+  light[y * width..(y + 1) * width].all(level => is_like_bar(level, light[0]))
 }
 
 fn is_bar_column(light: Plane, x: Int) -> Bool {
   require 0 <= x < width
 
   for y in logo_rows..height - subtitle_rows {
-    if not is_black(light[y * width + x], light[logo_rows * width]) { return false }
+    if not is_like_bar(light[y * width + x], light[logo_rows * width]) { return false }
   }
 
   true
@@ -75,7 +75,7 @@ pub const max_black: F32 = 20.0
 const max_unevenness: F32 = 2.0
 
 // Whether a pixel is as black as the first one of its bar.
-pub fn is_black(level: F32, first: F32) -> Bool {
+pub fn is_like_bar(level: F32, first: F32) -> Bool {
   first <= max_black and (level - first).abs() <= max_unevenness
 }
 

@@ -269,7 +269,7 @@ pub fn comes_back(frames: [Frame], before: Int, after: Int, longest: u8, repeats
   }
 
   // It may have moved too far for blocks to follow, and still have the same colors or patches.
-  if is_at_rest(frames, before, repeats) or recolored >= max_recoloring { return false }
+  if is_scene_still(frames, before, repeats) or recolored >= max_recoloring { return false }
   if going_in < restless_change { return patches.are_found(last, next, patches.close) }
 
   recolored < (if coming_out < restless_change { 0.15 } else { 0.2 })
@@ -279,7 +279,7 @@ pub fn comes_back(frames: [Frame], before: Int, after: Int, longest: u8, repeats
 // Unrelated pictures can differ by little more than this.
 const max_drift = 0.42
 
-// A scene that changes by less than this in each picture is at rest.
+// A scene that changes by less than this in each picture is still.
 const least_motion = 0.015
 
 // One that changes by this much may look unrelated after a flash. Then its colors are enough to go
@@ -291,7 +291,7 @@ const max_recoloring = 0.35
 
 // Whether the scene is seen to be still over the two pictures up to `before`. After another flash
 // or a cut it isn't, and may be moving unseen.
-fn is_at_rest(frames: [Frame], before: Int, repeats: u8) -> Bool {
+fn is_scene_still(frames: [Frame], before: Int, repeats: u8) -> Bool {
   require 0 <= before < frames.size
 
   for at in before + 1 - 2 * (Int(repeats) + 1)..=before {

@@ -1,7 +1,7 @@
 // Tells scenery from subtitles at the bottom of a frame. Both are cropped, but only scenery fills
 // the bottom fifth from side to side. Under a clear sky, it's all that there is to see.
 
-import ./crop { Crop, is_black, max_black }
+import ./crop { Crop, is_like_bar, max_black }
 import ./texture { Plane }
 import ./thumbnail { Color, Thumbnail, height, width }
 
@@ -14,23 +14,23 @@ const edge_columns = 4
 // grows evenly through a fade in. `level` is the mean brightness of that picture.
 pub simd fn strength(small: Thumbnail, light: Plane, crop: Crop, level: F64) -> F64 {
   // A black sky is taken for bars at the sides.
-  side = if is_black(F32(level), light[crop.top * width]) { 1 } else { crop.clear_side() }
+  side = if is_like_bar(F32(level), light[crop.top * width]) { 1 } else { crop.clear_side() }
   (left, right) = (side, width - side)
   if ends_in_bar(light, left, right, level) { return 0.0 }
 
   // The plainest row is clear of any title in the sky.
-  var sky = Patch.of(small, crop.top, crop.top + 1, left, right)
+  var sky = Region.of(small, crop.top, crop.top + 1, left, right)
   for y in crop.top + 1..height - crop.bottom {
-    row = Patch.of(small, y, y + 1, left, right)
+    row = Region.of(small, y, y + 1, left, right)
     if row.variance < sky.variance { sky = row }
   }
 
   var least = min(
-    Patch.of(small, first_row, height, left, left + edge_columns).excess_over(sky),
-    Patch.of(small, first_row, height, right - edge_columns, right).excess_over(sky),
+    Region.of(small, first_row, height, left, left + edge_columns).excess_over(sky),
+    Region.of(small, first_row, height, right - edge_columns, right).excess_over(sky),
   )
   for y in first_row..height {
-    least = min(least, Patch.of(small, y, y + 1, left, right).excess_over(sky))
+    least = min(least, Region.of(small, y, y + 1, left, right).excess_over(sky))
   }
 
   max(least, 0.0).sqrt()
@@ -43,7 +43,7 @@ fn ends_in_bar(light: Plane, left: Int, right: Int, sky_level: F64) -> Bool {
 
   row = light[(height - 1) * width..][left..right]
   ends = row.first_items(edge_columns) + row.last_items(edge_columns)
-  ends.all(level => is_black(level, row[0]))
+  ends.all(level => is_like_bar(level, row[0]))
     or (sky_level > 2.0 * F64(max_black) and ends.sum() <= max_black * F32(ends.size))
 }
 
@@ -71,9 +71,9 @@ fn total_light(small: Thumbnail) -> F64 {
 }
 
 // The mean color of part of a thumbnail, and the mean of its channels' variances.
-data Patch { color: [F64; 3], variance: F64 }
+data Region { color: [F64; 3], variance: F64 }
 
-inline fn Patch.of(small: Thumbnail, top: Int, bottom: Int, left: Int, right: Int) -> Patch {
+inline fn Region.of(small: Thumbnail, top: Int, bottom: Int, left: Int, right: Int) -> Region {
   require 0 <= top < bottom <= height, 0 <= left < right <= width
 
   var sums = [0.0; 3], squares = 0.0
@@ -89,11 +89,11 @@ inline fn Patch.of(small: Thumbnail, top: Int, bottom: Int, left: Int, right: In
 
   count = F64(bottom - top) * F64(right - left)
   color = [sums[0] / count, sums[1] / count, sums[2] / count]
-  Patch { color, variance: (squares / count - color.sum(mean => mean * mean)) / 3.0 }
+  Region { color, variance: (squares / count - color.sum(mean => mean * mean)) / 3.0 }
 }
 
 // The mean square of its distance from the sky's color, beyond the sky's own grain and detail.
-fn Patch.excess_over(self, sky: Patch) -> F64 {
+fn Region.excess_over(self, sky: Region) -> F64 {
   [0, 1, 2].sum(channel => (@color[channel] - sky.color[channel]).powi(2)) / 3.0
     + @variance
     - sky.variance
