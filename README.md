@@ -256,6 +256,7 @@ The rule has its limits:
 | fades, dissolves | Follow a picture out of a flat color, or out of a double exposure |
 | patches | Finds the same scene again, after it has moved or under another light |
 | lights | Tells a change of light from a dissolve or a cut |
+| limits | Holds the lengths that those stages go by |
 | window | Holds the latest frames, and runs those stages in turn |
 | timeline, representative | Gather frames into segments, give transitions their margins, and choose one frame for each shot |
 | timecode, events, edit_lists | Name frames, lay segments on a timeline, and make the lists' text |

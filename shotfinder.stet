@@ -6,6 +6,7 @@ must only panic explicitly
 import ./src/edit_lists  // This has the exports for edit lists.
 import ./src/flashes { has_only_brief_flashes, never_returns }
 import ./src/frame { Frame, is_same_film, verdicts_on }
+import ./src/limits { Limits }
 import ./src/picture { Picture }
 import ./src/stillness { breaks_a_still }
 import ./src/thumbnail { Raster, Side }
@@ -13,7 +14,7 @@ import ./src/timeline {
   Margin, Segment, Timeline, agrees_with, avoids_flashes, covers, has_every_cut, have_full_margins,
   is_sound, take_turns,
 }
-import ./src/window { Limits, Window }
+import ./src/window { Window }
 
 pub data Settings {
   // The size of every frame, in pixels.

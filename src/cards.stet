@@ -3,10 +3,11 @@
 
 import ./colors
 import ./frame { Frame, Step }
+import ./limits { Limits }
 import ./picture { Picture }
 
-// Whether other lettering comes at `at`, and stays for more than `longest_flash` frames.
-pub fn is_cut(frames: [Frame], at: Int, longest_flash: u8, repeats: u8) -> Bool {
+// Whether other lettering comes at `at`, and stays for more than `limits.flash` frames.
+pub fn is_cut(frames: [Frame], at: Int, limits: Limits) -> Bool {
   require 0 <= at < frames.size
   claim if result {
     frames[at].has_other_lettering and not frame.touches_flash(frames, at)
@@ -16,23 +17,23 @@ pub fn is_cut(frames: [Frame], at: Int, longest_flash: u8, repeats: u8) -> Bool 
     return false
   }
 
-  if at + longest_flash >= frames.size { return false }
-  for next in at + 1..=at + longest_flash {
+  if at + limits.flash >= frames.size { return false }
+  for next in at + 1..=at + limits.flash {
     has_gone = frames[next].has_other_lettering or frames[next].picture.card is none
     if has_gone and not frame.touches_flash(frames, next) { return false }
   }
 
-  is_replaced(frames, at - 1, at, repeats)
+  is_replaced(frames, at - 1, at, limits)
 }
 
 // Whether the frames at `before` and `after` are different cards. Credits may roll too far to be
 // followed, so one of the two has to be at rest.
-pub fn is_replaced(frames: [Frame], before: Int, after: Int, repeats: u8) -> Bool {
+pub fn is_replaced(frames: [Frame], before: Int, after: Int, limits: Limits) -> Bool {
   require 0 <= before < after < frames.size
 
   picture.have_other_lettering(frames[before].picture, frames[after].picture)
-    and (is_lettering_at_rest(frames, before, -1, repeats)
-      or is_lettering_at_rest(frames, after, 1, repeats))
+    and (is_lettering_at_rest(frames, before, -1, limits)
+      or is_lettering_at_rest(frames, after, 1, limits))
 }
 
 // Whether two pictures are different cards, and neither is a bare ground.
@@ -41,27 +42,27 @@ pub fn are_two(a: Picture, b: Picture) -> Bool {
 }
 
 // Whether the frame at `at` is about half of each of two different cards.
-pub fn is_blend(frames: [Frame], before: Int, at: Int, after: Int, repeats: u8) -> Bool {
+pub fn is_blend(frames: [Frame], before: Int, at: Int, after: Int, limits: Limits) -> Bool {
   require 0 <= before < at < after < frames.size
 
   (first, last) = (frames[before].picture, frames[after].picture)
   first.is_marked_card()
     and last.is_marked_card()
     and picture.is_halfway(first, frames[at].picture, last, max_unexplained)
-    and is_replaced(frames, before, after, repeats)
+    and is_replaced(frames, before, after, limits)
 }
 
 // Two blocks of lettering have much the same shapes, so they're compared pixel by pixel. This
 // allows for grain and weave.
 const max_unexplained = 0.06
 
-fn is_lettering_at_rest(frames: [Frame], at: Int, step: Step, repeats: u8) -> Bool {
+fn is_lettering_at_rest(frames: [Frame], at: Int, step: Step, limits: Limits) -> Bool {
   require 0 <= at < frames.size
 
   // A print that weaves is soon back in its place, and credits that roll never are.
   card = frames[at].picture.card else return false
   for pictures in 1..=5 {
-    next = frames.get(at + step * pictures * (Int(repeats) + 1)) else break
+    next = frames.get(at + step * pictures * limits.frames_per_picture()) else break
     if next.picture.card is some(other) and card.is_at_rest_in(other) { return true }
   }
 

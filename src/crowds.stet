@@ -9,7 +9,7 @@ pub spec fn could_drift(
   frames: [Frame],
   before: Int,
   after: Int,
-  longest: Int,
+  longest_flash: Int,
   repeats: u8,
 ) -> Bool {
   opaque
@@ -17,21 +17,22 @@ pub spec fn could_drift(
   require 0 <= before < after < frames.size
 
   // Numbers in a claim have no limit, but only those that fit in an Int can become floats.
-  if Int.of(after - before) is none or Int.of(longest) is none { return false }
+  if Int.of(after - before) is none or Int.of(longest_flash) is none { return false }
 
   any going_in: F64 {
     any coming_out: F64 {
-      is_pace(going_in, frames, before, -1, longest, repeats)
-        and is_pace(coming_out, frames, after, 1, longest, repeats)
+      is_pace(going_in, frames, before, -1, longest_flash, repeats)
+        and is_pace(coming_out, frames, after, 1, longest_flash, repeats)
         and recolored(frames, before, after)
-          < (going_in + coming_out) / 2.0 * pictures_of_drift(after - before, longest, repeats)
+          < (going_in + coming_out) / 2.0
+            * pictures_of_drift(after - before, longest_flash, repeats)
     }
   }
 }
 
 // The colors may speed up by 5%, but for no more than 76% of the way across the longest flash.
-pub spec fn pictures_of_drift(gap: Int, longest: Int, repeats: u8) -> F64 {
-  min(1.05 * F64(gap), 0.76 * (F64(longest) + 1.0)) / F64(repeats + 1)
+pub spec fn pictures_of_drift(gap: Int, longest_flash: Int, repeats: u8) -> F64 {
+  min(1.05 * F64(gap), 0.76 * (F64(longest_flash) + 1.0)) / F64(repeats + 1)
 }
 
 // The colors change by `pace` in the scene's first or second step from the frame at `from`, going
@@ -41,32 +42,32 @@ pub spec fn is_pace(
   frames: [Frame],
   from: Int,
   step: Int,
-  longest: Int,
+  longest_flash: Int,
   repeats: u8,
 ) -> Bool {
-  stride = (repeats + 1) * step
-  any far in 1..longest / (repeats + 1) + 3 {
+  spacing = (repeats + 1) * step
+  any far in 1..longest_flash / (repeats + 1) + 3 {
     any near in 0..far {
-      (near == 0 or is_step(frames, from, stride, 0, near))
-        and is_step(frames, from, stride, near, far)
-        and identical(pace, recolored(frames, from + near * stride, from + far * stride))
+      (near == 0 or is_step(frames, from, spacing, 0, near))
+        and is_step(frames, from, spacing, near, far)
+        and identical(pace, recolored(frames, from + near * spacing, from + far * spacing))
     }
   }
 }
 
-// Of the pictures that are `stride` frames apart from `from` on, number `far` is the first after
+// Of the pictures that are `spacing` frames apart from `from` on, number `far` is the first after
 // `near` to have like colors. Those in between are of another flash or another shot.
-pub spec fn is_step(frames: [Frame], from: Int, stride: Int, near: Int, far: Int) -> Bool {
-  (last, next) = (from + near * stride, from + far * stride)
+pub spec fn is_step(frames: [Frame], from: Int, spacing: Int, near: Int, far: Int) -> Bool {
+  (last, next) = (from + near * spacing, from + far * spacing)
   0 <= last < frames.size
     and 0 <= next < frames.size
     and recolored(frames, last, next) < 0.25
-    and passes_over(frames, from, stride, near, far)
+    and passes_over(frames, from, spacing, near, far)
 }
 
-pub spec fn passes_over(frames: [Frame], from: Int, stride: Int, near: Int, far: Int) -> Bool {
+pub spec fn passes_over(frames: [Frame], from: Int, spacing: Int, near: Int, far: Int) -> Bool {
   every between in near + 1..far {
-    (last, next) = (from + near * stride, from + between * stride)
+    (last, next) = (from + near * spacing, from + between * spacing)
     0 <= last < frames.size and 0 <= next < frames.size and recolored(frames, last, next) >= 0.25
   }
 }
@@ -81,23 +82,23 @@ pub proof fn step_gives_pace(
   frames: [Frame],
   from: Int,
   step: Int,
-  longest: Int,
+  longest_flash: Int,
   repeats: u8,
   near: Int,
   far: Int,
 ) {
-  spec stride = (repeats + 1) * step
+  spec spacing = (repeats + 1) * step
 
-  require 0 <= near < far < longest / (repeats + 1) + 3
-  require near == 0 or is_step(frames, from, stride, 0, near)
-  require is_step(frames, from, stride, near, far)
+  require 0 <= near < far < longest_flash / (repeats + 1) + 3
+  require near == 0 or is_step(frames, from, spacing, 0, near)
+  require is_step(frames, from, spacing, near, far)
 
   claim is_pace(
-    recolored(frames, from + near * stride, from + far * stride),
+    recolored(frames, from + near * spacing, from + far * spacing),
     frames,
     from,
     step,
-    longest,
+    longest_flash,
     repeats,
   )
 }
@@ -109,16 +110,22 @@ pub spec fn has_colors_of(film: [Frame], frames: [Frame], shift: Int) -> Bool {
 }
 
 // A drift stays possible however the frames are judged, and whatever comes before or after them.
-pub proof fn drifts_stay(frames: [Frame], film: [Frame], shift: Int, longest: Int, repeats: u8) {
+pub proof fn drifts_stay(
+  frames: [Frame],
+  film: [Frame],
+  shift: Int,
+  longest_flash: Int,
+  repeats: u8,
+) {
   require has_colors_of(film, frames, shift)
   claim every before in 0..frames.size {
     every after in before + 1..frames.size {
-      if could_drift(frames, before, after, longest, repeats) {
-        could_drift(film, before + shift, after + shift, longest, repeats)
+      if could_drift(frames, before, after, longest_flash, repeats) {
+        could_drift(film, before + shift, after + shift, longest_flash, repeats)
       }
     }
   } by {
-    drift_stays(frames, film, shift, before, after, longest, repeats)
+    drift_stays(frames, film, shift, before, after, longest_flash, repeats)
   }
 }
 
@@ -128,27 +135,27 @@ proof fn drift_stays(
   shift: Int,
   before: Int,
   after: Int,
-  longest: Int,
+  longest_flash: Int,
   repeats: u8,
 ) {
   require has_colors_of(film, frames, shift), 0 <= before < after < frames.size
-  require could_drift(frames, before, after, longest, repeats)
-  claim could_drift(film, before + shift, after + shift, longest, repeats)
+  require could_drift(frames, before, after, longest_flash, repeats)
+  claim could_drift(film, before + shift, after + shift, longest_flash, repeats)
 
   prove every pace: F64 {
-    if is_pace(pace, frames, before, -1, longest, repeats) {
-      is_pace(pace, film, before + shift, -1, longest, repeats)
+    if is_pace(pace, frames, before, -1, longest_flash, repeats) {
+      is_pace(pace, film, before + shift, -1, longest_flash, repeats)
     }
   } by {
-    pace_stays(pace, frames, film, shift, before, -1, longest, repeats)
+    pace_stays(pace, frames, film, shift, before, -1, longest_flash, repeats)
   }
 
   prove every pace: F64 {
-    if is_pace(pace, frames, after, 1, longest, repeats) {
-      is_pace(pace, film, after + shift, 1, longest, repeats)
+    if is_pace(pace, frames, after, 1, longest_flash, repeats) {
+      is_pace(pace, film, after + shift, 1, longest_flash, repeats)
     }
   } by {
-    pace_stays(pace, frames, film, shift, after, 1, longest, repeats)
+    pace_stays(pace, frames, film, shift, after, 1, longest_flash, repeats)
   }
 }
 
@@ -159,9 +166,10 @@ proof fn pace_stays(
   shift: Int,
   from: Int,
   step: Int,
-  longest: Int,
+  longest_flash: Int,
   repeats: u8,
 ) {
-  require has_colors_of(film, frames, shift), is_pace(pace, frames, from, step, longest, repeats)
-  claim is_pace(pace, film, from + shift, step, longest, repeats)
+  require has_colors_of(film, frames, shift),
+    is_pace(pace, frames, from, step, longest_flash, repeats)
+  claim is_pace(pace, film, from + shift, step, longest_flash, repeats)
 }

@@ -4,11 +4,12 @@ import ./captions
 import ./colors
 import ./frame { Frame }
 import ./lights
+import ./limits { Limits }
 import ./picture { Picture }
 import ./whips
 
 // How many frames on each side of a change have a say in it. That's 12 pictures and their repeats.
-pub fn reach(repeats: u8) -> Int { 12 * (Int(repeats) + 1) }
+pub fn reach(limits: Limits) -> Int { 12 * limits.frames_per_picture() }
 
 // The nearest of those pictures, apart from flashes, show how busy the scene is.
 const busy_reach = 6
@@ -21,7 +22,7 @@ const min_excess = 0.15
 const max_lurch = 0.35
 
 // Whether the frame at `at` is the first of a new shot.
-pub fn is_cut(frames: [Frame], at: Int, repeats: u8) -> Bool {
+pub fn is_cut(frames: [Frame], at: Int, limits: Limits) -> Bool {
   require 0 <= at < frames.size
   claim if result {
     not frames[at].is_like_last() and not frame.touches_flash(frames, at)
@@ -29,11 +30,11 @@ pub fn is_cut(frames: [Frame], at: Int, repeats: u8) -> Bool {
 
   change = frames[at].change
   if change < picture.large_difference or frame.touches_flash(frames, at) { return false }
-  if at > 0 and whips.explain_change(frames, at, repeats) { return false }
+  if at > 0 and whips.explain_change(frames, at, limits) { return false }
 
-  (start, end) = (max(at - reach(repeats), 0), min(at + 1 + reach(repeats), frames.size))
-  before = by_picture(lasting_changes(frames, start, at).reversed(), repeats)
-  after = by_picture(lasting_changes(frames, at + 1, end), repeats)
+  (start, end) = (max(at - reach(limits), 0), min(at + 1 + reach(limits), frames.size))
+  before = by_picture(lasting_changes(frames, start, at).reversed(), limits)
+  after = by_picture(lasting_changes(frames, at + 1, end), limits)
   lurch = min(max(before.first() else 0.0, after.first() else 0.0), max_lurch)
   busy = max(busyness(before.first_items(busy_reach)), busyness(after.first_items(busy_reach)))
   if not change >= max(busy, lurch) + min_excess { return false }
@@ -78,8 +79,8 @@ fn lasting_changes(frames: [Frame], start: Int, end: Int) -> List<F64> {
 
 // A repeat says nothing of how busy a scene is, so this keeps the largest change of each run of
 // frames that's long enough to have a new picture.
-fn by_picture(changes: [F64], repeats: u8) -> List<F64> {
-  changes.chunks(Int(repeats) + 1).filter_map(run => run.max())
+fn by_picture(changes: [F64], limits: Limits) -> List<F64> {
+  changes.chunks(limits.frames_per_picture()).filter_map(run => run.max())
 }
 
 // Blank frames that keep changing are a busy scene of their own, as at the bottom of a fade.

@@ -5,14 +5,15 @@ import ./cards
 import ./colors
 import ./frame { Frame, Step }
 import ./lights
+import ./limits { Limits }
 import ./mixes
 import ./picture
 import ./thumbnail { Sketch, sketch_size }
 import ./whips
 
-// If the frame at `at` is in the middle of a dissolve, marks that dissolve. It looks at `longest` +
-// 1 frames on each side.
-pub fn mark(edit frames: [Frame], at: Int, longest: u16, repeats: u8) {
+// If the frame at `at` is in the middle of a dissolve, marks that dissolve. It looks at
+// `limits.transition` + 1 frames on each side.
+pub fn mark(edit frames: [Frame], at: Int, limits: Limits) {
   require 0 <= at < frames.size
   claim frame.only_marks_transitions(old frames, frames)
   claim every other in 0..frames.size {
@@ -21,14 +22,14 @@ pub fn mark(edit frames: [Frame], at: Int, longest: u16, repeats: u8) {
 
   if frames[at].role == :dissolve or frames[at].is_relit or not is_usable(frames[at]) { return }
 
-  (near_first, near_last) = find_middle(frames, at, longest, repeats) else return
+  (near_first, near_last) = find_middle(frames, at, limits) else return
 
   // The first gauge sees only the middle of the dissolve, and the second most of it.
   var first = near_first, last = near_last
   for _ in 0..2 {
     gauge = Gauge.new(frames[first..=last])
-    first = find_end(frames, at, -1, gauge, longest)
-    last = find_end(frames, at, 1, gauge, longest)
+    first = find_end(frames, at, -1, gauge, limits)
+    last = find_end(frames, at, 1, gauge, limits)
   }
 
   // Two distant pictures can fit by chance, but then no steady change leads from one to the other.
@@ -41,7 +42,7 @@ pub fn mark(edit frames: [Frame], at: Int, longest: u16, repeats: u8) {
     // A soft scene that slowly drifts can pass for a mix too, but it ends much as it began.
     if picture.difference(before, after) < min_difference { return }
     if picture.are_one_landscape(before, after) { return }
-    if whips.explain_span(frames, first + 1, last, repeats) { return }
+    if whips.explain_span(frames, first + 1, last, limits) { return }
 
     // A light that changes while things move passes all of those tests, but doesn't clear the sky.
     if before.is_landscape() == after.is_landscape()
@@ -55,11 +56,11 @@ pub fn mark(edit frames: [Frame], at: Int, longest: u16, repeats: u8) {
 }
 
 // Returns two frames around `at`, if it's a mix of them.
-fn find_middle(frames: [Frame], at: Int, longest: u16, repeats: u8) -> (Int, Int)? {
+fn find_middle(frames: [Frame], at: Int, limits: Limits) -> (Int, Int)? {
   require 0 <= at < frames.size
   claim if result is some((first, last)) { 0 <= first < at < last < frames.size }
 
-  if find_radius(frames, at, longest, repeats) is some(radius) { return (at - radius, at + radius) }
+  if find_radius(frames, at, limits) is some(radius) { return (at - radius, at + radius) }
 
   // A flash may hide every frame that has about half of each.
   for step in [-1, 1] {
@@ -68,7 +69,7 @@ fn find_middle(frames: [Frame], at: Int, longest: u16, repeats: u8) -> (Int, Int
     far = past_flash(frames, at + step, step)
     if not is_usable(frames[far]) { continue }
 
-    beyond = mixes.find_lead_in(frames, at, far, repeats, sure_lead_in) else continue
+    beyond = mixes.find_lead_in(frames, at, far, limits, sure_lead_in) else continue
     if picture.difference(frames[beyond].picture, frames[far].picture) >= picture.large_difference {
       return (min(beyond, far), max(beyond, far))
     }
@@ -87,25 +88,25 @@ const min_difference = 0.36
 const abrupt_radius = 3
 
 // Returns a distance at which the frames on each side of `at` are the two layers of its picture.
-fn find_radius(frames: [Frame], at: Int, longest: u16, repeats: u8) -> Int? {
+fn find_radius(frames: [Frame], at: Int, limits: Limits) -> Int? {
   require 0 <= at < frames.size
   claim if result is some(radius) { 1 <= radius <= at and at + radius < frames.size }
 
   var radius = 1
-  while radius <= (Int(longest) + 1) / 2 and radius <= at and at + radius < frames.size {
+  while radius <= (Int(limits.transition) + 1) / 2 and radius <= at and at + radius < frames.size {
     (first, last) = (at - radius, at + radius)
     if radius > abrupt_radius and frames[first + 1..=last].any(frame => frame.role == :cut) {
       break
     }
 
     (before, after) = (past_flash(frames, first, -1), past_flash(frames, last, 1))
-    if cards.is_blend(frames, before, at, after, repeats) { return radius }
+    if cards.is_blend(frames, before, at, after, limits) { return radius }
 
     wider = radius + 1 + radius / 3
     if is_mixed(frames, at, radius, doubtful_fit)
         and (is_mixed(frames, at, radius, sure_fit) or is_mixed(frames, at, wider, doubtful_fit)) {
       near = frames[max(first - 2, 0)..min(last + 3, frames.size)]
-      is_whip = whips.explain_mix(frames, at, radius, repeats)
+      is_whip = whips.explain_mix(frames, at, radius, limits)
       return if is_whip or has_quick_pan(near) { none } else { radius }
     }
 
@@ -221,13 +222,13 @@ fn is_broken_off(frames: [Frame], at: Int) -> Bool {
 }
 
 // Returns the nearest frame in the direction of `step` that's clear of the dissolve.
-fn find_end(frames: [Frame], at: Int, step: Step, gauge: Gauge, longest: u16) -> Int {
+fn find_end(frames: [Frame], at: Int, step: Step, gauge: Gauge, limits: Limits) -> Int {
   require 0 < at < frames.size - 1
   claim if step > 0 { at < result < frames.size } else { 0 <= result < at }
 
   var end = at + step, best = -F64.infinity()
   var hidden = 0, last_reading = F64(step) * gauge.read(frames[at])
-  for distance in 1..=Int(longest) + 1 {
+  for distance in 1..=Int(limits.transition) + 1 {
     next = at + distance * step
     if not 0 <= next < frames.size { break }
     if distance > abrupt_radius and is_broken_off(frames, max(next, next - step)) { break }

@@ -6,13 +6,14 @@ import ./colors
 import ./flashes
 import ./frame { Frame, Step }
 import ./crop { max_black }
+import ./limits { Limits }
 import ./picture
 import ./tone { Tone, max_dimmed_share, max_faded_share }
 import ./whips
 
 // If the frame at `at` is the faintest of a fade, or the first or last of a pause in one, marks
-// that. It looks back at `longest` + 2 frames, or a little more than `longest_flash`.
-pub fn mark(edit frames: [Frame], at: Int, longest: u16, longest_flash: u8, repeats: u8) {
+// that. It looks back at `limits.transition` + 2 frames, or a little more than `limits.flash`.
+pub fn mark(edit frames: [Frame], at: Int, limits: Limits) {
   require 0 <= at < frames.size
   claim frame.only_marks_transitions(old frames, frames)
 
@@ -20,36 +21,36 @@ pub fn mark(edit frames: [Frame], at: Int, longest: u16, longest_flash: u8, repe
     if not 0 <= at + step < frames.size or is_blank(frames[at + step]) { continue }
 
     found = if is_blank(frames[at]) {
-      find_from_blank(frames, at, step, longest, longest_flash, repeats)
+      find_from_blank(frames, at, step, limits)
     } else {
-      find_from_faint(frames, at, step, longest, longest_flash, repeats)
+      find_from_faint(frames, at, step, limits)
     }
 
     (start, end) = found else continue
-    if whips.explain_span(frames, start, end, repeats) { continue }
+    if whips.explain_span(frames, start, end, limits) { continue }
 
     drop_false_dissolve(edit frames, start, end, step)
     (first, last) = if step > 0 {
-      (start, end + glimpse_length(frames, end, step, repeats))
+      (start, end + glimpse_length(frames, end, step, limits))
     } else {
-      (start - glimpse_length(frames, start - 1, step, repeats), end)
+      (start - glimpse_length(frames, start - 1, step, limits), end)
     }
 
     frame.mark_transition(edit frames, first, last, :fade)
   }
 
-  if find_pause(frames, at, longest, longest_flash, repeats) is some((start, end)) {
+  if find_pause(frames, at, limits) is some((start, end)) {
     frame.mark_transition(edit frames, start, end, :fade)
   }
 }
 
 // A picture that's cut away as soon as its ramp has reached it was still partly faded. Counts its
 // frames from `whole` on in the direction of `step`, or returns 0 if it stays.
-fn glimpse_length(frames: [Frame], whole: Int, step: Step, repeats: u8) -> Int {
+fn glimpse_length(frames: [Frame], whole: Int, step: Step, limits: Limits) -> Int {
   require 0 <= whole < frames.size
   claim result >= 0 and -1 <= whole + result * step <= frames.size
 
-  for count in 1..=Int(repeats) + 1 {
+  for count in 1..=limits.frames_per_picture() {
     if not can_step(frames, whole + (count - 1) * step, step) { return count }
   }
 
@@ -58,13 +59,7 @@ fn glimpse_length(frames: [Frame], whole: Int, step: Step, repeats: u8) -> Int {
 
 // Returns the start and end of a short pause that begins or ends at `at`, next to partly faded
 // frames that are blank too. Those may put its other end out of sight of their ramp.
-fn find_pause(
-  frames: [Frame],
-  at: Int,
-  longest: u16,
-  longest_flash: u8,
-  repeats: u8,
-) -> (Int, Int)? {
+fn find_pause(frames: [Frame], at: Int, limits: Limits) -> (Int, Int)? {
   require 0 <= at < frames.size
 
   if not is_blank(frames[at]) or frames[at].role == :fade { return none }
@@ -72,14 +67,14 @@ fn find_pause(
       and frames[at - 1].role == :fade
       and is_blank(frames[at - 1])
       and can_step(frames, at - 1, 1) {
-    if blank_length(frames, at, 1, longest) is some(count) { return (at, at + count) }
+    if blank_length(frames, at, 1, limits.transition) is some(count) { return (at, at + count) }
   }
 
-  edge = at + (try blank_length(frames, at, 1, longest)) - 1
+  edge = at + (try blank_length(frames, at, 1, limits.transition)) - 1
   if edge == at or edge + 1 == frames.size or is_blank(frames[edge + 1]) { return none }
-  if faded_length(frames, edge, -1, longest, repeats) != edge - at { return none }
-  if find_from_blank(frames, edge, 1, longest, longest_flash, repeats) is none { return none }
-  (at + 1 - (try blank_length(frames, at, -1, longest)), edge + 1)
+  if faded_length(frames, edge, -1, limits.transition, limits) != edge - at { return none }
+  if find_from_blank(frames, edge, 1, limits) is none { return none }
+  (at + 1 - (try blank_length(frames, at, -1, limits.transition)), edge + 1)
 }
 
 // A ramp may have been taken for a dissolve before its bottom was reached. One that's mostly in the
@@ -107,29 +102,19 @@ fn is_black(frame: Frame) -> Bool {
 
 // Returns the start and end of a fade whose picture emerges from the blank frame at `at`, in the
 // direction of `step`.
-fn find_from_blank(
-  frames: [Frame],
-  at: Int,
-  step: Step,
-  longest: u16,
-  longest_flash: u8,
-  repeats: u8,
-) -> (Int, Int)? {
+fn find_from_blank(frames: [Frame], at: Int, step: Step, limits: Limits) -> (Int, Int)? {
   require 0 <= at < frames.size, 0 <= at + step < frames.size
 
-  ramp = steep_ramp(frames, at, step, longest, repeats)
-    else try even_ramp(frames, at, step, longest, repeats)
+  ramp = steep_ramp(frames, at, step, limits) else try even_ramp(frames, at, step, limits)
   top = ramp.size - 1
   if ramp[top].contrast <= 2.0 * ramp[0].contrast { return none }
 
-  if stays_dim(frames, at, -step, ramp[top], longest_flash) { return none }
+  if stays_dim(frames, at, -step, ramp[top], limits) { return none }
 
   level = ramp[0].mean
-  if is_back_soon(frames, at + top * step, top, -step, level, longest_flash, repeats) {
-    return none
-  }
+  if is_back_soon(frames, at + top * step, top, -step, level, limits) { return none }
 
-  (start, end) = span(at, step, hold_length(frames, at, -step, longest, repeats), top)
+  (start, end) = span(at, step, hold_length(frames, at, -step, limits.transition, limits), top)
 
   // A flash that whites out the picture and dies away has the shape of a fade. But blank frames
   // that hide only a picture which had already faded may be the fade's own bottom.
@@ -143,11 +128,11 @@ fn find_from_blank(
 
 // The tones of a picture that comes up in about even steps from the blank frame at `at`, starting
 // with that frame's.
-fn even_ramp(frames: [Frame], at: Int, step: Step, longest: u16, repeats: u8) -> List<Tone>? {
+fn even_ramp(frames: [Frame], at: Int, step: Step, limits: Limits) -> List<Tone>? {
   require 0 <= at < frames.size, 0 <= at + step < frames.size
   claim if result is some(ramp) { is_in_view(ramp, frames, at, step) }
 
-  ramp = climb(frames, at, step, frames[at].picture.tone.mean, longest, repeats)
+  ramp = climb(frames, at, step, frames[at].picture.tone.mean, limits)
   top = ramp.size - 1
   if top < 2 or not is_dimmed(ramp[(top + 2) / 3], ramp[top]) { return none }
   if cards.is_rolling_in(frames[at + top / 2 * step], frames[at + top * step]) { return none }
@@ -160,43 +145,45 @@ spec fn is_in_view(ramp: [Tone], frames: [Frame], at: Int, step: Int) -> Bool {
 
 // The same, if the frame at `at` is black, and the step from it is much the largest. That's so in a
 // fade that's even in light.
-fn steep_ramp(frames: [Frame], at: Int, step: Step, longest: u16, repeats: u8) -> List<Tone>? {
+fn steep_ramp(frames: [Frame], at: Int, step: Step, limits: Limits) -> List<Tone>? {
   require 0 <= at < frames.size
   claim if result is some(ramp) { is_in_view(ramp, frames, at, step) }
 
   bottom = frames[at].picture.tone
-  lit = try brightening(frames, at, step, longest, repeats)
+  lit = try brightening(frames, at, step, limits)
 
   // A frame that's blank may still have some of a dark picture, which isn't part of the step.
-  stride = Int(repeats) + 1
-  (lowest, later) = (lit[0].distance_from(bottom.mean), lit[stride + 1].distance_from(bottom.mean))
-  next_step = (later - lowest) * F64(stride) / F64(stride + 1)
+  per_picture = limits.frames_per_picture()
+  (lowest, later) =
+    (lit[0].distance_from(bottom.mean), lit[per_picture + 1].distance_from(bottom.mean))
+  next_step = (later - lowest) * F64(per_picture) / F64(per_picture + 1)
   if lowest - bottom.contrast < 1.5 * next_step { return none }
 
   // A black flash may come while a light dims. In a fade, the picture comes up on its far side too.
   if frames[at].is_flash {
     var far = at
     while 0 <= far - step < frames.size and is_black(frames[far - step]) { far -= step }
-    if brightening(frames, far, -step, longest, repeats) is none { return none }
+    if brightening(frames, far, -step, limits) is none { return none }
   }
 
   [bottom] + lit
 }
 
 // The tones of a picture that follows a black frame at `at`, if it gets brighter from the start.
-fn brightening(frames: [Frame], at: Int, step: Step, longest: u16, repeats: u8) -> List<Tone>? {
+fn brightening(frames: [Frame], at: Int, step: Step, limits: Limits) -> List<Tone>? {
   require 0 <= at < frames.size
   claim if result is some(lit) {
-    lit.size > repeats + 2 and is_in_view(lit, frames, at + step, step)
+    lit.size > limits.repeats + 2 and is_in_view(lit, frames, at + step, step)
   }
 
-  (first, level, stride) = (at + step, frames[at].picture.tone.mean, Int(repeats) + 1)
+  (first, level, per_picture) =
+    (at + step, frames[at].picture.tone.mean, limits.frames_per_picture())
   if not is_black(frames[at]) or not 0 <= first + step < frames.size { return none }
   if not can_step(frames, first, step) { return none }
 
-  lit = climb(frames, first, step, level, longest, repeats, least_steep_rate)
+  lit = climb(frames, first, step, level, limits, least_steep_rate)
   top = lit.size - 1
-  if top <= stride { return none }
+  if top <= per_picture { return none }
 
   // Movement can make a picture darker, but doesn't take its contrast and range down with it.
   (faint, whole) = (lit[0], lit[top])
@@ -213,18 +200,18 @@ fn brightening(frames: [Frame], at: Int, step: Step, longest: u16, repeats: u8) 
 
   // The faintest picture mustn't stay, so it has to rise by about one step in two pictures. At 30
   // frames a second it may be shown twice, with no repeats set.
-  next = lit[stride + 1]
+  next = lit[per_picture + 1]
   if next.distance_from(level) - lowest < 0.9 * (highest - lowest) / F64(top) { return none }
   lit
 }
 
 // A soft picture under a dim light can be blank too. Returns whether the one at `at` stays as it is
 // for longer than a flash, in the direction of `step`, with too much left of `whole` to have faded.
-fn stays_dim(frames: [Frame], at: Int, step: Step, whole: Tone, longest_flash: u8) -> Bool {
+fn stays_dim(frames: [Frame], at: Int, step: Step, whole: Tone, limits: Limits) -> Bool {
   require 0 <= at < frames.size
 
   dim = frames[at].picture
-  for distance in 1..=Int(longest_flash) + 1 {
+  for distance in 1..=Int(limits.flash) + 1 {
     next = (frames.get(at + distance * step) else return false).picture
     if next.tone.contrast <= max_faded_share * whole.contrast
         or (next.tone.mean - dim.tone.mean).abs() > 0.02 * (whole.mean - dim.tone.mean).abs() {
@@ -237,18 +224,11 @@ fn stays_dim(frames: [Frame], at: Int, step: Step, whole: Tone, longest_flash: u
 
 // Returns the start and end of a fade whose faintest frame is at `at`, if that isn't blank, but one
 // more step like the last would make it so.
-fn find_from_faint(
-  frames: [Frame],
-  at: Int,
-  step: Step,
-  longest: u16,
-  longest_flash: u8,
-  repeats: u8,
-) -> (Int, Int)? {
+fn find_from_faint(frames: [Frame], at: Int, step: Step, limits: Limits) -> (Int, Int)? {
   require 0 <= at < frames.size, 0 <= at + step < frames.size
 
   level = try frames[at].picture.tone.flat_level(frames[at + step].picture.tone)
-  ramp = climb(frames, at, step, level, longest, repeats)
+  ramp = climb(frames, at, step, level, limits)
   top = ramp.size - 1
   if not is_steady(ramp, level) or not is_dimmed(ramp[top / 3], ramp[top]) { return none }
   if cards.is_rolling_in(frames[at + top / 2 * step], frames[at + top * step]) { return none }
@@ -262,9 +242,9 @@ fn find_from_faint(
   }
 
   if frames[whole].is_flash or frames[whole - step].is_flash { return none }
-  if is_back_soon(frames, whole, top, -step, level, longest_flash, repeats) { return none }
+  if is_back_soon(frames, whole, top, -step, level, limits) { return none }
 
-  if faint_length(frames, at, -step, top, level, longest_flash, repeats) is some(hold) {
+  if faint_length(frames, at, -step, top, level, limits) is some(hold) {
     return span(at, step, hold, top)
   }
 
@@ -299,7 +279,7 @@ fn is_steady(ramp: [Tone], level: F64) -> Bool {
   faint / ramp[0].distance_from(level) <= 1.5 * ramp[few].contrast / ramp[few].distance_from(level)
 }
 
-// Whether the picture at `whole` is back at nearly its full strength after at most `longest`
+// Whether the picture at `whole` is back at nearly its full strength after at most `limits.flash`
 // frames, in the direction of `step`. The nearest `top` of those frames are known to be faded.
 fn is_back_soon(
   frames: [Frame],
@@ -307,17 +287,16 @@ fn is_back_soon(
   top: Int,
   step: Step,
   level: F64,
-  longest: u8,
-  repeats: u8,
+  limits: Limits,
 ) -> Bool {
   require 0 <= whole < frames.size, 1 <= top < frames.size
 
   strength = frames[whole].picture.tone.distance_from(level)
-  for distance in top + 1..Int(longest) + 2 {
+  for distance in top + 1..Int(limits.flash) + 2 {
     other = whole + distance * step
     if not 0 <= other < frames.size { break }
     if frames[other].picture.tone.distance_from(level) > 0.9 * strength
-        and flashes.comes_back(frames, min(whole, other), max(whole, other), longest, repeats) {
+        and flashes.comes_back(frames, min(whole, other), max(whole, other), limits) {
       return true
     }
   }
@@ -337,19 +316,18 @@ fn faint_length(
   step: Step,
   top: Int,
   level: F64,
-  longest_flash: u8,
-  repeats: u8,
+  limits: Limits,
 ) -> Int? {
   require 0 <= at < frames.size, 1 <= top < frames.size
   claim if result is some(count) { count >= 1 and -1 <= at + count * step <= frames.size }
 
-  for count in 1..=min(top + 1, max_faint_frames) + 2 * Int(repeats) {
+  for count in 1..=min(top + 1, max_faint_frames) + 2 * Int(limits.repeats) {
     last = at + (count - 1) * step
     next = frames.get(last + step) else return count
 
     // More blank frames than a flash could have are found from their own side.
     if is_blank(next) and can_step(frames, last, step) {
-      return count + hold_length(frames, last + step, step, longest_flash, repeats)
+      return count + hold_length(frames, last + step, step, limits.flash, limits)
     }
 
     // A faint picture that's nearer to the level may be what this one was dissolving into.
@@ -384,8 +362,7 @@ fn climb(
   at: Int,
   step: Step,
   level: F64,
-  longest: u16,
-  repeats: u8,
+  limits: Limits,
   least_rate: F64 = least_even_rate,
 ) -> List<Tone> {
   require 0 <= at < frames.size, 0 <= at + step < frames.size
@@ -394,7 +371,8 @@ fn climb(
   // A cut ends a ramp, but in a short one the first step is large enough to look like a cut.
   var tones: List<Tone> = [frames[at].picture.tone, frames[at + step].picture.tone]
   var top = 1, stalled = 0
-  while tones.size < Int(longest) + 3 and can_step(frames, at + (tones.size - 1) * step, step) {
+  while tones.size < Int(limits.transition) + 3
+      and can_step(frames, at + (tones.size - 1) * step, step) {
     // A flash over the ramp is passed over. If the ramp began in it, it may be the ramp itself.
     next = frames[at + tones.size * step]
     is_hidden = next.is_flash and not frames[at + step].is_flash
@@ -404,10 +382,10 @@ fn climb(
     // Repeated frames or a movement can stall it for a while, which is longer the more it has
     // risen.
     stalled += 1
-    if stalled > 2 + Int(repeats) + top / 4 { break }
+    if stalled > 2 + Int(limits.repeats) + top / 4 { break }
 
     (lowest, highest) = (tones[0].distance_from(level), tones[top].distance_from(level))
-    least_rise = least_rate * (highest - lowest) * F64(stalled) / F64(top + repeats)
+    least_rise = least_rate * (highest - lowest) * F64(stalled) / F64(top + limits.repeats)
     if next.picture.tone.distance_from(level) > highest + least_rise {
       (top, stalled) = (tones.size - 1, 0)
     }
@@ -418,21 +396,21 @@ fn climb(
 }
 
 // Counts the blank frames of a fade, from the first at `at` on in the direction of `step`. If there
-// are more than `longest`, the flat ones may be a shot of their own, and are left out.
-fn hold_length(frames: [Frame], at: Int, step: Step, longest: u16, repeats: u8) -> Int {
+// are more than `most`, the flat ones may be a shot of their own, and are left out.
+fn hold_length(frames: [Frame], at: Int, step: Step, most: u16, limits: Limits) -> Int {
   require 0 <= at < frames.size, 0 <= at - step < frames.size
   claim result >= 0 and -1 <= at + result * step <= frames.size
 
-  blank_length(frames, at, step, longest) else faded_length(frames, at, step, longest, repeats)
+  blank_length(frames, at, step, most) else faded_length(frames, at, step, most, limits)
 }
 
 // Counts the blank frames from `at` on in the direction of `step`, up to any that's already in a
-// fade. Returns none if there are more than `longest`.
-fn blank_length(frames: [Frame], at: Int, step: Step, longest: u16) -> Int? {
+// fade. Returns none if there are more than `most`.
+fn blank_length(frames: [Frame], at: Int, step: Step, most: u16) -> Int? {
   require 0 <= at < frames.size
   claim if result is some(count) { count >= 1 and -1 <= at + count * step <= frames.size }
 
-  for count in 1..=Int(longest) {
+  for count in 1..=Int(most) {
     last = at + (count - 1) * step
     if not can_step(frames, last, step) { return count }
     if not is_blank(frames[last + step]) or frames[last + step].role == :fade { return count }
@@ -449,19 +427,19 @@ const max_stalled = 4
 
 // A picture is blank some frames before it has gone. Counts those, from the first blank one at `at`
 // on in the direction of `step`.
-fn faded_length(frames: [Frame], at: Int, step: Step, longest: u16, repeats: u8) -> Int {
+fn faded_length(frames: [Frame], at: Int, step: Step, most: u16, limits: Limits) -> Int {
   require 0 <= at < frames.size, 0 <= at - step < frames.size
   claim result >= 0 and 0 <= at + result * step < frames.size
 
   way = if frames[at].picture.tone.mean < frames[at - step].picture.tone.mean { -1.0 } else { 1.0 }
   var count = 0, stalled = 0
-  for distance in 1..=Int(longest) {
+  for distance in 1..=Int(most) {
     next = at + distance * step
     if not can_step(frames, next - step, step) { break }
     if frames[next].is_flash { continue }
 
     stalled += 1
-    if not is_blank(frames[next]) or stalled > max_stalled * (Int(repeats) + 1) { break }
+    if not is_blank(frames[next]) or stalled > max_stalled * limits.frames_per_picture() { break }
 
     // Lettering hardly shows in the mean.
     (last, now) = (frames[at + count * step].picture.tone, frames[next].picture.tone)

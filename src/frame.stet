@@ -1,5 +1,6 @@
 // A frame that's still being judged, along with its neighbors.
 
+import ./limits { Limits }
 import ./picture { Picture }
 import ./representative { Candidate }
 import ./timeline { Role, Verdict }
@@ -136,21 +137,22 @@ pub fn mark_transition(edit frames: [Frame], start: Int, end: Int, role: Role) {
 }
 
 // Makes the frames of a volley give way, apart from its flashes. It starts after `at`, and the
-// picture's first turn may be up to `longest` frames before that.
-pub fn give_way(edit frames: [Frame], at: Int, end: Int, longest: u8, repeats: u8) {
+// picture's first turn may be up to `limits.flash` frames before that.
+pub fn give_way(edit frames: [Frame], at: Int, end: Int, limits: Limits) {
   require 0 <= at < end <= frames.size
   proved require volleys.is_unlikely_flash_after(frames, at)
-  proved require volleys.keeps_changing(frames, at + 1, end, longest)
-  proved require volleys.is_next_to_cut(frames, at, end, longest, repeats)
+  proved require volleys.keeps_changing(frames, at + 1, end, limits.flash)
+  proved require volleys.is_next_to_cut(frames, at, end, limits)
   claim is_same_film(old frames, frames)
   claim every near in 0..frames.size {
     frames[near].role == old frames[near].role
       and frames[near].is_flash == old frames[near].is_flash
       and frames[near].gives_way
-        == (old frames[near].gives_way or (at - longest < near < end and not frames[near].is_flash))
+        == (old frames[near].gives_way
+          or (at - limits.flash < near < end and not frames[near].is_flash))
   }
 
-  for near in max(at + 1 - longest, 0)..end {
+  for near in max(at + 1 - limits.flash, 0)..end {
     if not frames[near].is_flash { frames[near].gives_way = true }
   }
 }

@@ -2,6 +2,7 @@
 // more of what was already coming in, or by less of what goes on to leave.
 
 import ./frame { Frame }
+import ./limits { Limits }
 import ./picture { Picture }
 
 // `near` is a mix of the pictures on each side of it.
@@ -26,15 +27,15 @@ const min_fit = 0.4
 const max_unexplained = 0.62
 
 // Whether a dissolve runs from the frame at `before` to the one at `after`.
-pub fn goes_on(frames: [Frame], before: Int, after: Int, repeats: u8) -> Bool {
+pub fn goes_on(frames: [Frame], before: Int, after: Int, limits: Limits) -> Bool {
   require 0 <= before < after < frames.size
   claim if result { has_mixed_side(frames, before, after) }
 
   if frames[before].is_flash_like() or frames[after].is_flash_like() { return false }
-  is_mixed_side(frames, before, after, repeats) or is_mixed_side(frames, after, before, repeats)
+  is_mixed_side(frames, before, after, limits) or is_mixed_side(frames, after, before, limits)
 }
 
-fn is_mixed_side(frames: [Frame], near: Int, far: Int, repeats: u8) -> Bool {
+fn is_mixed_side(frames: [Frame], near: Int, far: Int, limits: Limits) -> Bool {
   require 0 <= near < frames.size, 0 <= far < frames.size
   claim if result {
     any beyond in 0..frames.size {
@@ -43,12 +44,12 @@ fn is_mixed_side(frames: [Frame], near: Int, far: Int, repeats: u8) -> Bool {
     }
   }
 
-  if find_lead_in(frames, near, far, repeats, min_fit) is not none { return true }
+  if find_lead_in(frames, near, far, limits, min_fit) is not none { return true }
 
   // Blocks can follow layers that have moved, but only if there's about half of each. A picture
   // that has only dimmed can pass for that.
   for pictures in 2..=6 by 2 {
-    beyond = find_beyond(frames, near, far, u8(pictures), repeats) else continue
+    beyond = find_beyond(frames, near, far, u8(pictures), limits) else continue
     (from, middle) = (frames[beyond].picture, frames[near].picture)
     if picture.is_blend(from, middle, frames[far].picture, max_unexplained)
         and not picture.have_same_shapes(from, middle) {
@@ -61,7 +62,7 @@ fn is_mixed_side(frames: [Frame], near: Int, far: Int, repeats: u8) -> Bool {
 
 // Finds a frame just beyond `near`, from which the picture is on its way to that of `far`, and is
 // going fast enough to get there. `fit` is for `picture.share_mixed_in`.
-pub fn find_lead_in(frames: [Frame], near: Int, far: Int, repeats: u8, fit: F64) -> Int? {
+pub fn find_lead_in(frames: [Frame], near: Int, far: Int, limits: Limits, fit: F64) -> Int? {
   require 0 <= near < frames.size, 0 <= far < frames.size
   claim if result is some(beyond) {
     (if near < far { 0 <= beyond < near } else { near < beyond < frames.size })
@@ -75,7 +76,7 @@ pub fn find_lead_in(frames: [Frame], near: Int, far: Int, repeats: u8, fit: F64)
 
   // One picture may be all that's left of the dissolve, and a few show through grain.
   for pictures in 1..=3 {
-    beyond = find_beyond(frames, near, far, u8(pictures), repeats) else continue
+    beyond = find_beyond(frames, near, far, u8(pictures), limits) else continue
     share = picture.share_mixed_in(
       frames[beyond].picture,
       frames[near].picture,
@@ -94,13 +95,13 @@ pub fn find_lead_in(frames: [Frame], near: Int, far: Int, repeats: u8, fit: F64)
 }
 
 // The frame that's some pictures from `near`, away from `far`, unless it's of another flash.
-fn find_beyond(frames: [Frame], near: Int, far: Int, pictures: u8, repeats: u8) -> Int? {
+fn find_beyond(frames: [Frame], near: Int, far: Int, pictures: u8, limits: Limits) -> Int? {
   require 0 <= near < frames.size, pictures >= 1
   claim if result is some(beyond) {
     if near < far { 0 <= beyond < near } else { near < beyond < frames.size }
   }
 
-  distance = Int(pictures) * (Int(repeats) + 1)
+  distance = Int(pictures) * limits.frames_per_picture()
   beyond = if near < far { near - distance } else { near + distance }
   if (try frames.get(beyond)).is_flash_like() { none } else { beyond }
 }

@@ -5,22 +5,22 @@ import ./colors
 import ./frame { Frame }
 
 // The change at `at` is at the start, in the middle or at the end of a flash over a still picture.
-// That's there for twice `longest` frames more on each side, or as far as the film goes.
-pub spec fn breaks_a_still(film: [Frame], at: Int, longest: Int) -> Bool {
+// That's there for twice `longest_flash` frames more on each side, or as far as the film goes.
+pub spec fn breaks_a_still(film: [Frame], at: Int, longest_flash: Int) -> Bool {
   opaque
 
   any before in 0..min(at, film.size) {
-    any after in max(at, before + 2)..min(before + longest + 2, film.size) {
-      is_still_around(film, before, after, longest)
+    any after in max(at, before + 2)..min(before + longest_flash + 2, film.size) {
+      is_still_around(film, before, after, longest_flash)
     }
   }
 }
 
-pub spec fn is_still_around(film: [Frame], before: Int, after: Int, longest: Int) -> Bool {
+pub spec fn is_still_around(film: [Frame], before: Int, after: Int, longest_flash: Int) -> Bool {
   require 0 <= before < film.size
 
   every at in 0..film.size {
-    if before - 2 * longest <= at <= before or after <= at <= after + 2 * longest {
+    if before - 2 * longest_flash <= at <= before or after <= at <= after + 2 * longest_flash {
       film[at].picture.is_same(film[before].picture)
     }
   }
@@ -51,13 +51,13 @@ pub spec fn is_calm_when_still(film: [Frame]) -> Bool {
   }
 }
 
-// The picture at `before` is back at `after`, or may yet be, and all is calm for twice `longest`
-// frames on each side.
-pub spec fn is_interruption(frames: [Frame], before: Int, after: Int, longest: Int) -> Bool {
+// The picture at `before` is back at `after`, or may yet be, and all is calm for twice
+// `longest_flash` frames on each side.
+pub spec fn is_interruption(frames: [Frame], before: Int, after: Int, longest_flash: Int) -> Bool {
   0 <= before < frames.size
-    and 1 <= after - before - 1 <= longest
-    and is_calm_over(frames, before - 2 * longest, before)
-    and is_calm_over(frames, after, after + 2 * longest)
+    and 1 <= after - before - 1 <= longest_flash
+    and is_calm_over(frames, before - 2 * longest_flash, before)
+    and is_calm_over(frames, after, after + 2 * longest_flash)
     and (after >= frames.size or frames[before].picture.is_same(frames[after].picture))
 }
 
@@ -68,20 +68,20 @@ pub spec fn is_before_interruption(
   frames: [Frame],
   at: Int,
   newest: Int,
-  longest: Int,
+  longest_flash: Int,
 ) -> Bool {
-  any back in at + 2..at + longest + 2 {
+  any back in at + 2..at + longest_flash + 2 {
     (back < frames.size or back > newest)
-      and is_interruption(earlier + frames, earlier.size + at, earlier.size + back, longest)
+      and is_interruption(earlier + frames, earlier.size + at, earlier.size + back, longest_flash)
   }
 }
 
 // No frame before an interruption is marked as a flash or gives way.
-pub spec fn is_spared(earlier: [Frame], frames: [Frame], newest: Int, longest: Int) -> Bool {
+pub spec fn is_spared(earlier: [Frame], frames: [Frame], newest: Int, longest_flash: Int) -> Bool {
   opaque
 
   every at, frame in earlier + frames {
-    if is_before_interruption(earlier, frames, at - earlier.size, newest, longest) {
+    if is_before_interruption(earlier, frames, at - earlier.size, newest, longest_flash) {
       not frame.is_flash and not frame.gives_way
     }
   }

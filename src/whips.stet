@@ -4,15 +4,16 @@
 
 import ./colors
 import ./frame { Frame, Step }
+import ./limits { Limits }
 import ./picture
 import ./slopes { Way, way_count }
 import ./thumbnail { Sketch, sketch_size }
 
 // Whether the change at `at` leads into, through or out of a whip pan.
-pub fn explain_change(frames: [Frame], at: Int, repeats: u8) -> Bool {
+pub fn explain_change(frames: [Frame], at: Int, limits: Limits) -> Bool {
   require 0 < at < frames.size
 
-  (was_smeared, now) = (is_smeared(frames, at - 1, repeats), is_smeared(frames, at, repeats))
+  (was_smeared, now) = (is_smeared(frames, at - 1, limits), is_smeared(frames, at, limits))
   if (was_smeared or now) and keeps_colors(frames[at - 1], frames[at]) { return true }
 
   // In full swing, the camera may pass from the light to the shade in one frame.
@@ -21,12 +22,12 @@ pub fn explain_change(frames: [Frame], at: Int, repeats: u8) -> Bool {
 
 // Whether at least half of the changes from `start` through `end` are a whip pan's, and none of the
 // others changes the colors.
-pub fn explain_span(frames: [Frame], start: Int, end: Int, repeats: u8) -> Bool {
+pub fn explain_span(frames: [Frame], start: Int, end: Int, limits: Limits) -> Bool {
   require 0 <= start <= end <= frames.size
 
   var explained = 0
   for at in max(start, 1)..min(end + 1, frames.size) {
-    if explain_change(frames, at, repeats) {
+    if explain_change(frames, at, limits) {
       explained += 1
     } else if not keeps_colors(frames[at - 1], frames[at]) {
       return false
@@ -37,13 +38,13 @@ pub fn explain_span(frames: [Frame], start: Int, end: Int, repeats: u8) -> Bool 
 }
 
 // Whether a whip pan is why the frame at `at` passes for a mix of two that are `radius` from it.
-pub fn explain_mix(frames: [Frame], at: Int, radius: Int, repeats: u8) -> Bool {
+pub fn explain_mix(frames: [Frame], at: Int, radius: Int, limits: Limits) -> Bool {
   require 0 <= radius <= at, at + radius < frames.size
 
   keeps_colors(frames[at - radius], frames[at + radius])
-    and (is_smeared(frames, at - radius, repeats)
-      or is_smeared(frames, at, repeats)
-      or is_smeared(frames, at + radius, repeats))
+    and (is_smeared(frames, at - radius, limits)
+      or is_smeared(frames, at, limits)
+      or is_smeared(frames, at + radius, limits))
 }
 
 // A whip pan stays within one scene, so it changes no more than this share of the colors, or of
@@ -84,14 +85,14 @@ const max_pictures = 12
 const min_added_streaks = 2.25
 
 // Whether the frame at `at` is in a brief passage that's streaked one way.
-fn is_smeared(frames: [Frame], at: Int, repeats: u8) -> Bool {
+fn is_smeared(frames: [Frame], at: Int, limits: Limits) -> Bool {
   require 0 <= at < frames.size
 
-  longest = max_pictures * (Int(repeats) + 1)
+  most_frames = max_pictures * limits.frames_per_picture()
   for way in 0..way_count {
-    before = find_sharp(frames, at, -1, way, longest) else continue
-    after = find_sharp(frames, at, 1, way, longest) else continue
-    if after - before <= longest and is_streaked(frames[before + 1..after], way) { return true }
+    before = find_sharp(frames, at, -1, way, most_frames) else continue
+    after = find_sharp(frames, at, 1, way, most_frames) else continue
+    if after - before <= most_frames and is_streaked(frames[before + 1..after], way) { return true }
   }
 
   false
@@ -113,14 +114,14 @@ fn is_streaked(passage: [Frame], way: Way) -> Bool {
 }
 
 // Finds the nearest frame, in the direction of `step`, that lacks the streaks of the one at `at`.
-fn find_sharp(frames: [Frame], at: Int, step: Step, way: Way, longest: Size) -> Int? {
+fn find_sharp(frames: [Frame], at: Int, step: Step, way: Way, most_frames: Size) -> Int? {
   require 0 <= at < frames.size
   claim if result is some(sharp) {
     if step > 0 { at < sharp < frames.size } else { 0 <= sharp < at }
   }
 
   smeared = frames[at].picture.slopes
-  for away in 1..longest {
+  for away in 1..most_frames {
     other = try frames.get(at + away * step)
     if not other.is_flash_like()
         and other.picture.slopes.along(way) > smeared.along(way)

@@ -9,6 +9,7 @@ import ./dissolves
 import ./fades
 import ./flashes { has_no_flash_cut, has_only_brief_flashes, is_searched, never_returns }
 import ./frame { Frame, is_same_film, keeps_decisions }
+import ./limits { Limits }
 import ./picture { Picture }
 import ./stillness {
   breaks_a_still, is_still_around, is_before_interruption, is_calm_over, is_calm_when_still,
@@ -16,18 +17,15 @@ import ./stillness {
 }
 import ./volleys
 
-// The most frames in a flash, in a transition and in a run that only repeats a picture.
-pub data Limits { flash: u8, transition: u16, repeats: u8 }
-
 // Each stage looks at a frame once this many have arrived after it. A flash is marked backward as
 // well as forward, so cuts wait until every mark within their reach is final.
-fn Limits.flash_lag(self) -> Int { @flash }
-fn Limits.cut_lag(self) -> Int { @flash_lag() + @flash + cuts.reach(@repeats) }
-fn Limits.gradual_lag(self) -> Int { @cut_lag() + @transition + 2 }
+fn flash_lag(limits: Limits) -> Int { limits.flash }
+fn cut_lag(limits: Limits) -> Int { flash_lag(limits) + limits.flash + cuts.reach(limits) }
+fn gradual_lag(limits: Limits) -> Int { cut_lag(limits) + limits.transition + 2 }
 
 // A frame is kept for as long as the judging of a later one may look back at it.
-pub fn Limits.delay(self) -> Int {
-  @gradual_lag() + max(max(@transition + 2, @flash + 1), cuts.reach(@repeats))
+pub fn delay(limits: Limits) -> Int {
+  gradual_lag(limits) + max(max(limits.transition + 2, limits.flash + 1), cuts.reach(limits))
 }
 
 pub type Window {
@@ -36,15 +34,9 @@ pub type Window {
   // The frames that have left the window.
   pub readonly released: ProofOnly<List<Frame>> = proof_only([]),
 }
-  claim @frames.size <= @limits.delay()
-  claim @released.is_empty() or @frames.size == @limits.delay()
-  claim is_searched(
-    @released,
-    @frames,
-    @frames.size - @limits.flash,
-    @limits.flash,
-    @limits.repeats,
-  )
+  claim @frames.size <= delay(@limits)
+  claim @released.is_empty() or @frames.size == delay(@limits)
+  claim is_searched(@released, @frames, @frames.size - @limits.flash, @limits)
   claim every at in 0..@frames.size {
     if @frames[at].role == :cut { at + @limits.flash < @frames.size }
   }
@@ -79,7 +71,7 @@ pub fn Window.push(edit self, take current: Picture) -> Frame? {
   claim identical(@film()[@film().size - 1].picture, old current)
 
   // Marks stay, unless the volley that's settled in this call takes them back.
-  claim keeps_decisions((old self).film(), @film(), @film().size - 1 - @limits.gradual_lag())
+  claim keeps_decisions((old self).film(), @film(), @film().size - 1 - gradual_lag(@limits))
 
   (change, has_other_lettering) = if @frames.last() is some(last) {
     (picture.difference(last.picture, current), picture.have_other_lettering(last.picture, current))
@@ -88,12 +80,12 @@ pub fn Window.push(edit self, take current: Picture) -> Frame? {
   }
 
   @frames.push(Frame.new(current, change, has_other_lettering))
-  proof arrival_does_no_harm(@released, old @frames, @frames, @limits.flash, @limits.repeats)
+  proof arrival_does_no_harm(@released, old @frames, @frames, @limits)
   judge(edit @frames, @frames.size - 1, @limits, @released)
-  if @frames.size <= @limits.delay() { return none }
+  if @frames.size <= delay(@limits) { return none }
 
-  proof cuts_spare_stills(@released, @frames, @frames.size - 1, @limits.flash)
-  proof release_does_no_harm(@released, @frames, @limits.flash, @limits.repeats)
+  proof cuts_spare_stills(@released, @frames, @frames.size - 1, @limits)
+  proof release_does_no_harm(@released, @frames, @limits)
   oldest = @frames.remove(0)
   @released = proof_only(@released + [oldest])
   oldest
@@ -115,7 +107,7 @@ pub fn Window.finish(take self) -> List<Frame> {
     (if was.gives_way { result[at].gives_way })
       and (if was.role == :fade { result[at].role == :fade })
       and if was.is_flash and not result[at].is_flash {
-        any settled in max(old @frames.size - (old @limits).gradual_lag(), 0)..at {
+        any settled in max(old @frames.size - gradual_lag(old @limits), 0)..at {
           result[settled].gives_way
         }
       }
@@ -123,16 +115,16 @@ pub fn Window.finish(take self) -> List<Frame> {
 
   Window { limits, frames, released } = take self
   var rest = frames
-  for newest in rest.size..rest.size + limits.delay() {
+  for newest in rest.size..rest.size + delay(limits) {
     invariant is_same_film(old @frames, rest)
 
     // The search for flashes stays ahead of the search for cuts, as it does in `push`.
-    invariant is_searched(released, rest, newest - limits.flash, limits.flash, limits.repeats)
+    invariant is_searched(released, rest, newest - limits.flash, limits)
 
     judge(edit rest, newest, limits, released)
   }
 
-  proof cuts_spare_stills(released, rest, rest.size + limits.delay() - 1, limits.flash)
+  proof cuts_spare_stills(released, rest, rest.size + delay(limits) - 1, limits)
   rest
 }
 
@@ -140,40 +132,40 @@ pub fn Window.finish(take self) -> List<Frame> {
 // that's a position with no frame.
 fn judge(edit frames: [Frame], newest: Size, limits: Limits, released: ProofOnly<List<Frame>>) {
   proved require frames.size <= newest + 1
-  proved require released.is_empty() or newest >= limits.delay()
-  proved require is_searched(released, frames, newest - limits.flash, limits.flash, limits.repeats)
+  proved require released.is_empty() or newest >= delay(limits)
+  proved require is_searched(released, frames, newest - limits.flash, limits)
   proved require has_no_flash_cut(released, frames, limits.flash)
   proved require is_spared(released, frames, newest, limits.flash)
   claim is_spared(released, frames, newest, limits.flash)
   claim is_same_film(old frames, frames)
-  claim keeps_decisions(old frames, frames, newest - limits.gradual_lag())
-  claim is_searched(released, frames, newest + 1 - limits.flash, limits.flash, limits.repeats)
+  claim keeps_decisions(old frames, frames, newest - gradual_lag(limits))
+  claim is_searched(released, frames, newest + 1 - limits.flash, limits)
   claim has_no_flash_cut(released, frames, limits.flash)
   claim every at in 0..frames.size {
     if frames[at].role == :cut {
-      old frames[at].role == :cut or at <= newest - limits.cut_lag()
+      old frames[at].role == :cut or at <= newest - cut_lag(limits)
     }
   }
 
-  flash_at = newest - limits.flash_lag()
+  flash_at = newest - flash_lag(limits)
   if 0 <= flash_at < frames.size {
-    flashes.mark(edit frames, flash_at, limits.flash, limits.repeats, released)
-    proof flashes_do_no_harm(released, old frames, frames, flash_at, newest, limits.flash)
+    flashes.mark(edit frames, flash_at, limits, released)
+    proof flashes_do_no_harm(released, old frames, frames, flash_at, newest, limits)
   }
 
   spec uncut = frames
-  cut_at = newest - limits.cut_lag()
+  cut_at = newest - cut_lag(limits)
   if 0 <= cut_at < frames.size { mark_cut(edit frames, cut_at, limits) }
-  proof roles_do_no_harm(released, uncut, frames, newest, limits.flash, limits.repeats)
+  proof roles_do_no_harm(released, uncut, frames, newest, limits)
 
-  gradual_at = newest - limits.gradual_lag()
+  gradual_at = newest - gradual_lag(limits)
   if 0 <= gradual_at < frames.size {
     settle_volley(edit frames, gradual_at, newest, limits, released)
 
     spec settled = frames
-    fades.mark(edit frames, gradual_at, limits.transition, limits.flash, limits.repeats)
-    dissolves.mark(edit frames, gradual_at, limits.transition, limits.repeats)
-    proof roles_do_no_harm(released, settled, frames, newest, limits.flash, limits.repeats)
+    fades.mark(edit frames, gradual_at, limits)
+    dissolves.mark(edit frames, gradual_at, limits)
+    proof roles_do_no_harm(released, settled, frames, newest, limits)
   }
 }
 
@@ -188,64 +180,48 @@ fn settle_volley(
 ) {
   spec flash_end = newest + 1 - limits.flash
 
-  require 0 <= from < frames.size, from + limits.gradual_lag() == newest
+  require 0 <= from < frames.size, from + gradual_lag(limits) == newest
   proved require frames.size <= newest + 1
   proved require released.is_empty() or from > limits.flash
-  proved require is_searched(released, frames, flash_end, limits.flash, limits.repeats)
+  proved require is_searched(released, frames, flash_end, limits)
   proved require has_no_flash_cut(released, frames, limits.flash)
   proved require is_spared(released, frames, newest, limits.flash)
   claim is_spared(released, frames, newest, limits.flash)
   claim is_same_film(old frames, frames)
   claim keeps_decisions(old frames, frames, from)
-  claim is_searched(released, frames, flash_end, limits.flash, limits.repeats)
+  claim is_searched(released, frames, flash_end, limits)
   claim has_no_flash_cut(released, frames, limits.flash)
   claim every at in 0..frames.size {
     frames[at].role == old frames[at].role
       or frames[at].role == :shot
-      or (frames[at].role == :cut and at <= newest - limits.cut_lag())
+      or (frames[at].role == :cut and at <= newest - cut_lag(limits))
   }
 
-  flash_at = newest - limits.flash_lag()
-  if not volleys.settle(edit frames, from, limits.flash, limits.repeats, flash_at) { return }
+  flash_at = newest - flash_lag(limits)
+  if not volleys.settle(edit frames, from, limits, flash_at) { return }
 
-  proof forgetting_does_no_harm(
-    released,
-    old frames,
-    frames,
-    from,
-    flash_end,
-    limits.flash,
-    limits.repeats,
-  )
-  proof giving_way_does_no_harm(
-    released,
-    old frames,
-    frames,
-    from,
-    newest,
-    limits.flash,
-    limits.repeats,
-  )
+  proof forgetting_does_no_harm(released, old frames, frames, from, flash_end, limits)
+  proof giving_way_does_no_harm(released, old frames, frames, from, newest, limits)
 
   for next in from + 1..min(flash_at + 1, frames.size) {
-    invariant is_searched(released, frames, next, limits.flash, limits.repeats)
+    invariant is_searched(released, frames, next, limits)
     invariant has_no_flash_cut(released, frames, limits.flash)
     invariant is_spared(released, frames, newest, limits.flash)
 
     spec unmarked = frames
-    flashes.mark(edit frames, next, limits.flash, limits.repeats, released)
-    proof flashes_do_no_harm(released, unmarked, frames, next, newest, limits.flash)
+    flashes.mark(edit frames, next, limits, released)
+    proof flashes_do_no_harm(released, unmarked, frames, next, newest, limits)
   }
 
-  for next in from + 1..min(newest - limits.cut_lag() + 1, frames.size) {
+  for next in from + 1..min(newest - cut_lag(limits) + 1, frames.size) {
     // Every flash is known again before any cut is made.
-    invariant is_searched(released, frames, flash_end, limits.flash, limits.repeats)
+    invariant is_searched(released, frames, flash_end, limits)
     invariant has_no_flash_cut(released, frames, limits.flash)
     invariant is_spared(released, frames, newest, limits.flash)
 
     spec uncut = frames
     mark_cut(edit frames, next, limits)
-    proof roles_do_no_harm(released, uncut, frames, newest, limits.flash, limits.repeats)
+    proof roles_do_no_harm(released, uncut, frames, newest, limits)
   }
 }
 
@@ -264,8 +240,5 @@ fn mark_cut(edit frames: [Frame], at: Int, limits: Limits) {
   }
 
   if frames[at].role != :shot { return }
-  if cuts.is_cut(frames, at, limits.repeats)
-      or cards.is_cut(frames, at, limits.flash, limits.repeats) {
-    frames[at].role = :cut
-  }
+  if cuts.is_cut(frames, at, limits) or cards.is_cut(frames, at, limits) { frames[at].role = :cut }
 }
