@@ -254,6 +254,7 @@ The rule has its limits:
 | slopes, whips | Measure streaks, and know a whip pan by them |
 | mixes | Tells whether a dissolve goes on behind a flash |
 | fades, dissolves | Follow a picture out of a flat color, or out of a double exposure |
+| ramps, pauses, fade_steps | Follow a fade's ramp, count the frames at its bottom, and step over what only looks like a cut |
 | patches | Finds the same scene again, after it has moved or under another light |
 | lights | Tells a change of light from a dissolve or a cut |
 | limits | Holds the lengths that those stages go by |

@@ -86,7 +86,7 @@ fn by_picture(changes: [F64], limits: Limits) -> List<F64> {
 // Blank frames that keep changing are a busy scene of their own, as at the bottom of a fade.
 fn is_flash_edge(before: Frame, after: Frame) -> Bool {
   if before.is_flash or after.is_flash { return true }
-  if before.picture.tone.is_blank() and after.picture.tone.is_blank() { return false }
+  if before.is_blank() and after.is_blank() { return false }
   before.is_flash_like() or after.is_flash_like()
 }
 

@@ -255,3 +255,20 @@ fn find_end(frames: [Frame], at: Int, step: Step, gauge: Gauge, limits: Limits) 
 
   end
 }
+
+// A ramp may have been taken for a dissolve before its bottom was reached. One that's mostly in the
+// fade was the fade, so the rest of it, beyond the ramp in the direction of `step`, is shot again.
+pub fn drop_false_dissolve(edit frames: [Frame], start: Int, end: Int, step: Step) {
+  require 0 <= start <= end <= frames.size
+  claim frame.only_marks_transitions(old frames, frames)
+
+  var first = start, last = end
+  while step < 0 and first > 0 and frames[first - 1].role == :dissolve { first -= 1 }
+  while step > 0 and last < frames.size and frames[last].role == :dissolve { last += 1 }
+
+  inside = frames[start..end].count(frame => frame.role == :dissolve)
+  if inside <= (start - first) + (last - end) { return }
+  for at in first..last {
+    if frames[at].role == :dissolve { frames[at].role = :shot }
+  }
+}

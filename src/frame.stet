@@ -1,5 +1,6 @@
 // A frame that's still being judged, along with its neighbors.
 
+import ./crop { max_black }
 import ./limits { Limits }
 import ./picture { Picture }
 import ./representative { Candidate }
@@ -30,6 +31,10 @@ pub fn Frame.is_like_last(self) -> Bool {
   @change < picture.large_difference and not @has_other_lettering
 }
 
+pub fn Frame.is_blank(self) -> Bool { @picture.tone.is_blank() }
+
+pub fn Frame.is_black(self) -> Bool { @is_blank() and @picture.tone.mean <= F64(max_black) }
+
 // A step to the next frame or to the one before.
 pub type Step = Int where it == 1 or it == -1
 
@@ -51,7 +56,7 @@ pub fn Frame.gives_way_to(self, other: Frame) -> Bool {
 }
 
 // A flash between two shots is a shot too, but it says no more of those scenes than any other does.
-pub fn Frame.is_flash_like(self) -> Bool { @is_flash or @gives_way or @picture.tone.is_blank() }
+pub fn Frame.is_flash_like(self) -> Bool { @is_flash or @gives_way or @is_blank() }
 
 // Whether the change at `at` leads into, through or out of a flash.
 pub fn touches_flash(frames: [Frame], at: Int) -> Bool {

@@ -1,0 +1,42 @@
+// Tells a cut that ends a fade from a step of that fade which only looks like one.
+
+import ./colors
+import ./frame { Frame, Step }
+import ./picture
+
+// A picture with less contrast than this is barely there.
+const faint_contrast = 5.0
+
+// Whether there's a frame next to `from` in the direction of `step`, with no cut between them.
+// Texture that comes out of nothing looks like a cut, so a faint picture has to change color too,
+// and not just by one more step of a fade.
+pub fn can_step(frames: [Frame], from: Int, step: Step) -> Bool {
+  require 0 <= from < frames.size
+
+  next = frames.get(from + step) else return false
+  (here, later) = (frames[from].picture, max(from, from + step))
+  if frames[later].role != :cut { return true }
+
+  here.tone.contrast < faint_contrast
+    and (colors.distance(here.colors, next.picture.colors) < picture.large_difference
+      or is_one_of_several(frames, later))
+}
+
+// Whether a change of level nearby goes the same way as the one at `at`, and about as far. A step
+// to or from black may be much the largest.
+fn is_one_of_several(frames: [Frame], at: Int) -> Bool {
+  require 0 < at < frames.size
+
+  least = if frames[at - 1].is_black() or frames[at].is_black() { 0.15 } else { 0.6 }
+  for near in max(at - 2, 1)..min(at + 3, frames.size) {
+    if near != at and least < rise(frames, near) / rise(frames, at) < 1.6 { return true }
+  }
+
+  false
+}
+
+fn rise(frames: [Frame], at: Int) -> F64 {
+  require 0 < at < frames.size
+
+  frames[at].picture.tone.mean - frames[at - 1].picture.tone.mean
+}
