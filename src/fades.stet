@@ -18,36 +18,57 @@ pub fn mark(edit frames: [Frame], at: Int, limits: Limits) {
   require 0 <= at < frames.size
   claim frame.only_marks_transitions(old frames, frames)
 
-  for step in [-1, 1] {
-    if not 0 <= at + step < frames.size or frames[at + step].is_blank() { continue }
+  mark_ramp(edit frames, at, -1, limits)
+  mark_ramp(edit frames, at, 1, limits)
+  mark_pause_left_by_ramp(edit frames, at, limits)
+}
 
-    found = if frames[at].is_blank() {
-      find_from_blank(frames, at, step, limits)
-    } else {
-      find_from_faint(frames, at, step, limits)
-    }
+// Marks a ramp that comes up from `at` in the direction of `step`, and the frames at its bottom.
+fn mark_ramp(edit frames: [Frame], at: Int, step: Step, limits: Limits) {
+  require 0 <= at < frames.size
+  claim frame.only_marks_transitions(old frames, frames)
 
-    (start, end) = found else continue
-    if whips.explain_span(frames, start, end, limits) { continue }
+  if not 0 <= at + step < frames.size or frames[at + step].is_blank() { return }
 
-    dissolves.drop_false_dissolve(edit frames, start, end, step)
-    (first, last) = if step > 0 {
-      (start, end + glimpse_length(frames, end, step, limits))
-    } else {
-      (start - glimpse_length(frames, start - 1, step, limits), end)
-    }
-
-    frame.mark_transition(edit frames, first, last, :fade)
+  found = if frames[at].is_blank() {
+    find_from_blank(frames, at, step, limits)
+  } else {
+    find_from_faint(frames, at, step, limits)
   }
 
-  if find_pause(frames, at, limits) is some((start, end)) {
+  (start, end) = found else return
+  if whips.explain_span(frames, start, end, limits) { return }
+
+  dissolves.drop_false_dissolve(edit frames, start, end, step)
+  (first, last) = if step > 0 {
+    (start, end + count_cut_away_top(frames, end, step, limits))
+  } else {
+    (start - count_cut_away_top(frames, start - 1, step, limits), end)
+  }
+
+  frame.mark_transition(edit frames, first, last, :fade)
+}
+
+// Marks a pause that begins or ends at `at`, if there are blank frames that are still fading
+// between it and a ramp. Those may make the run too long for the ramp to take, as pauses.stet
+// explains.
+fn mark_pause_left_by_ramp(edit frames: [Frame], at: Int, limits: Limits) {
+  require 0 <= at < frames.size
+  claim frame.only_marks_transitions(old frames, frames)
+
+  if not frames[at].is_blank() or frames[at].role == :fade { return }
+
+  if pauses.find_after_fade_out(frames, at, limits) is some((start, end)) {
+    frame.mark_transition(edit frames, start, end, :fade)
+  } else if pauses.find_before_picture(frames, at, limits) is some((start, end))
+      and find_from_blank(frames, end - 1, 1, limits) is not none {
     frame.mark_transition(edit frames, start, end, :fade)
   }
 }
 
 // A picture that's cut away as soon as its ramp has reached it was still partly faded. Counts its
 // frames from `whole` on in the direction of `step`, or returns 0 if it stays.
-fn glimpse_length(frames: [Frame], whole: Int, step: Step, limits: Limits) -> Int {
+fn count_cut_away_top(frames: [Frame], whole: Int, step: Step, limits: Limits) -> Int {
   require 0 <= whole < frames.size
   claim result >= 0 and -1 <= whole + result * step <= frames.size
 
@@ -56,28 +77,6 @@ fn glimpse_length(frames: [Frame], whole: Int, step: Step, limits: Limits) -> In
   }
 
   0
-}
-
-// Returns the start and end of a short pause that begins or ends at `at`, next to partly faded
-// frames that are blank too. Those may put its other end out of sight of their ramp.
-fn find_pause(frames: [Frame], at: Int, limits: Limits) -> (Int, Int)? {
-  require 0 <= at < frames.size
-
-  if not frames[at].is_blank() or frames[at].role == :fade { return none }
-  if at > 0
-      and frames[at - 1].role == :fade
-      and frames[at - 1].is_blank()
-      and can_step(frames, at - 1, 1) {
-    if pauses.blank_length(frames, at, 1, limits.transition) is some(count) {
-      return (at, at + count)
-    }
-  }
-
-  edge = at + (try pauses.blank_length(frames, at, 1, limits.transition)) - 1
-  if edge == at or edge + 1 == frames.size or frames[edge + 1].is_blank() { return none }
-  if pauses.faded_length(frames, edge, -1, limits.transition, limits) != edge - at { return none }
-  if find_from_blank(frames, edge, 1, limits) is none { return none }
-  (at + 1 - (try pauses.blank_length(frames, at, -1, limits.transition)), edge + 1)
 }
 
 // Returns the start and end of a fade whose picture emerges from the blank frame at `at`, in the
@@ -95,8 +94,8 @@ fn find_from_blank(frames: [Frame], at: Int, step: Step, limits: Limits) -> (Int
   level = ramp[0].mean
   if is_back_soon(frames, at + top * step, top, -step, level, limits) { return none }
 
-  (start, end) =
-    span(at, step, pauses.hold_length(frames, at, -step, limits.transition, limits), top)
+  blanks = pauses.count_blanks_with_ramp(frames, at, -step, limits.transition, limits)
+  (start, end) = span(at, step, blanks, top)
 
   // A flash that whites out the picture and dies away has the shape of a fade. But blank frames
   // that hide only a picture which had already faded may be the fade's own bottom.
@@ -145,8 +144,8 @@ fn find_from_faint(frames: [Frame], at: Int, step: Step, limits: Limits) -> (Int
   if frames[whole].is_flash or frames[whole - step].is_flash { return none }
   if is_back_soon(frames, whole, top, -step, level, limits) { return none }
 
-  if pauses.faint_length(frames, at, -step, top, level, limits) is some(hold) {
-    return span(at, step, hold, top)
+  if pauses.count_faint_bottom(frames, at, -step, top, level, limits) is some(bottom) {
+    return span(at, step, bottom, top)
   }
 
   // What stays has to be a trace of the same picture, and not a dark shot that it dissolved into.
@@ -180,8 +179,8 @@ fn is_back_soon(
   false
 }
 
-// The start and end of a fade whose picture is whole `top` steps from `at`, and which has `hold`
+// The start and end of a fade whose picture is whole `top` steps from `at`, and which has `bottom`
 // frames from `at` on in the other direction.
-fn span(at: Size, step: Step, hold: Size, top: Size) -> (Int, Int) {
-  if step > 0 { (at + 1 - hold, at + top) } else { (at + 1 - top, at + hold) }
+fn span(at: Size, step: Step, bottom: Size, top: Size) -> (Int, Int) {
+  if step > 0 { (at + 1 - bottom, at + top) } else { (at + 1 - top, at + bottom) }
 }

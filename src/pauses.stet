@@ -1,57 +1,63 @@
 // Counts the frames at the bottom of a fade, beyond its ramp.
+//
+// A run of blank frames next to a ramp has two parts. Those nearest to the ramp are still fading,
+// and always belong to the fade. The rest are flat, and are its pause. That belongs to the fade too
+// if it lasts at most `limits.transition` frames, and is otherwise a shot.
+//
+// A ramp can only see that many frames beyond itself, so the run's length decides what marks it:
+// - If both parts together are within the limit, the ramp takes them along.
+// - If not, the ramp takes just the frames that are still fading. The pause is then measured by
+//   itself, from where it meets those, by `find_after_fade_out` or `find_before_picture`.
 
 import ./fade_steps { can_step }
 import ./frame { Frame, Step }
 import ./limits { Limits }
 
-// The faintest frames of a fade out and of the fade in after it may each be shown twice, apart
-// from the repeats that the settings allow for.
-const max_faint_frames = 4
-
-// Counts the frames at the bottom of a fade of `top` steps toward `level`, from `at` on in the
-// direction of `step`. Returns none if the picture stays there, and doesn't go or come up again.
-pub fn faint_length(
+// Counts the blank frames that a ramp takes along, from the first at `at` on in the direction of
+// `step`. That's the whole run if it has at most `most` frames, or else those that are still
+// fading.
+pub fn count_blanks_with_ramp(
   frames: [Frame],
   at: Int,
   step: Step,
-  top: Int,
-  level: F64,
+  most: u16,
   limits: Limits,
-) -> Int? {
-  require 0 <= at < frames.size, 1 <= top < frames.size
-  claim if result is some(count) { count >= 1 and -1 <= at + count * step <= frames.size }
-
-  for count in 1..=min(top + 1, max_faint_frames) + 2 * Int(limits.repeats) {
-    last = at + (count - 1) * step
-    next = frames.get(last + step) else return count
-
-    // More blank frames than a flash could have are found from their own side.
-    if next.is_blank() and can_step(frames, last, step) {
-      return count + hold_length(frames, last + step, step, limits.flash, limits)
-    }
-
-    // A faint picture that's nearer to the level may be what this one was dissolving into.
-    (here, beyond) = (frames[last].picture.tone, next.picture.tone)
-    is_cut_away = frames[max(last, last + step)].role == :cut
-      and (next.is_blank() or beyond.distance_from(level) > here.distance_from(level))
-    if is_cut_away or beyond.contrast > 1.5 * here.contrast { return count }
-  }
-
-  none
-}
-
-// Counts the blank frames of a fade, from the first at `at` on in the direction of `step`. If there
-// are more than `most`, the flat ones may be a shot of their own, and are left out.
-pub fn hold_length(frames: [Frame], at: Int, step: Step, most: u16, limits: Limits) -> Int {
+) -> Int {
   require 0 <= at < frames.size, 0 <= at - step < frames.size
   claim result >= 0 and -1 <= at + result * step <= frames.size
 
-  blank_length(frames, at, step, most) else faded_length(frames, at, step, most, limits)
+  count_short_blank_run(frames, at, step, most)
+    else count_still_fading(frames, at, step, most, limits)
+}
+
+// Returns the start and end of a short pause that begins at the blank frame at `at`, after the
+// blank frames that a fade out has taken.
+pub fn find_after_fade_out(frames: [Frame], at: Int, limits: Limits) -> (Int, Int)? {
+  require 0 <= at < frames.size
+  claim if result is some((start, end)) { 0 <= start and end <= frames.size }
+
+  if at == 0 or frames[at - 1].role != :fade or not frames[at - 1].is_blank() { return none }
+  if not can_step(frames, at - 1, 1) { return none }
+  (at, at + (try count_short_blank_run(frames, at, 1, limits.transition)))
+}
+
+// Returns the start of a short pause that ends with the blank frame at `at`, and the end of the
+// blank frames that are already fading in after it. This can't wait for their ramp's turn, since
+// the pause's start may be out of sight by then.
+pub fn find_before_picture(frames: [Frame], at: Int, limits: Limits) -> (Int, Int)? {
+  require 0 <= at < frames.size
+  claim if result is some((start, end)) { 0 <= start <= at < end < frames.size }
+
+  end = at + (try count_short_blank_run(frames, at, 1, limits.transition))
+  fading = end - (at + 1)
+  if fading == 0 or end == frames.size or frames[end].is_blank() { return none }
+  if count_still_fading(frames, end - 1, -1, limits.transition, limits) != fading { return none }
+  (at + 1 - (try count_short_blank_run(frames, at, -1, limits.transition)), end)
 }
 
 // Counts the blank frames from `at` on in the direction of `step`, up to any that's already in a
 // fade. Returns none if there are more than `most`.
-pub fn blank_length(frames: [Frame], at: Int, step: Step, most: u16) -> Int? {
+fn count_short_blank_run(frames: [Frame], at: Int, step: Step, most: u16) -> Int? {
   require 0 <= at < frames.size
   claim if result is some(count) { count >= 1 and -1 <= at + count * step <= frames.size }
 
@@ -72,7 +78,7 @@ const max_stalled = 4
 
 // A picture is blank some frames before it has gone. Counts those, from the first blank one at `at`
 // on in the direction of `step`.
-pub fn faded_length(frames: [Frame], at: Int, step: Step, most: u16, limits: Limits) -> Int {
+fn count_still_fading(frames: [Frame], at: Int, step: Step, most: u16, limits: Limits) -> Int {
   require 0 <= at < frames.size, 0 <= at - step < frames.size
   claim result >= 0 and 0 <= at + result * step < frames.size
 
@@ -94,4 +100,41 @@ pub fn faded_length(frames: [Frame], at: Int, step: Step, most: u16, limits: Lim
   }
 
   count
+}
+
+// The faintest frames of a fade out and of the fade in after it may each be shown twice, apart
+// from the repeats that the settings allow for.
+const max_faint_frames = 4
+
+// Counts the frames at the bottom of a faint ramp of `top` steps toward `level`, from `at` on in
+// the direction of `step`. Returns none if the picture stays there, and doesn't go or come up
+// again.
+pub fn count_faint_bottom(
+  frames: [Frame],
+  at: Int,
+  step: Step,
+  top: Int,
+  level: F64,
+  limits: Limits,
+) -> Int? {
+  require 0 <= at < frames.size, 1 <= top < frames.size
+  claim if result is some(count) { count >= 1 and -1 <= at + count * step <= frames.size }
+
+  for count in 1..=min(top + 1, max_faint_frames) + 2 * Int(limits.repeats) {
+    last = at + (count - 1) * step
+    next = frames.get(last + step) else return count
+
+    // More blank frames than a flash could have are found from their own side.
+    if next.is_blank() and can_step(frames, last, step) {
+      return count + count_blanks_with_ramp(frames, last + step, step, limits.flash, limits)
+    }
+
+    // A faint picture that's nearer to the level may be what this one was dissolving into.
+    (here, beyond) = (frames[last].picture.tone, next.picture.tone)
+    is_cut_away = frames[max(last, last + step)].role == :cut
+      and (next.is_blank() or beyond.distance_from(level) > here.distance_from(level))
+    if is_cut_away or beyond.contrast > 1.5 * here.contrast { return count }
+  }
+
+  none
 }
