@@ -22,14 +22,23 @@ pub fn can_step(frames: [Frame], from: Int, step: Step) -> Bool {
       or is_one_of_several(frames, later))
 }
 
-// Whether a change of level nearby goes the same way as the one at `at`, and about as far. A step
-// to or from black may be much the largest.
+// How many frames away to look for a like step.
+const reach = 2
+
+// One step of a fade is between these two multiples of another. A step to or from black may be much
+// the largest, so one near that may be a far smaller share of it.
+const min_step_ratio = 0.6
+const max_step_ratio = 1.6
+const min_ratio_to_black_step = 0.15
+
+// Whether a change of level nearby goes the same way as the one at `at`, and about as far.
 fn is_one_of_several(frames: [Frame], at: Int) -> Bool {
   require 0 < at < frames.size
 
-  least = if frames[at - 1].is_black() or frames[at].is_black() { 0.15 } else { 0.6 }
-  for near in max(at - 2, 1)..min(at + 3, frames.size) {
-    if near != at and least < rise(frames, near) / rise(frames, at) < 1.6 { return true }
+  touches_black = frames[at - 1].is_black() or frames[at].is_black()
+  least = if touches_black { min_ratio_to_black_step } else { min_step_ratio }
+  for near in max(at - reach, 1)..min(at + reach + 1, frames.size) {
+    if near != at and least < rise(frames, near) / rise(frames, at) < max_step_ratio { return true }
   }
 
   false

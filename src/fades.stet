@@ -79,6 +79,12 @@ fn count_cut_away_top(frames: [Frame], whole: Int, step: Step, limits: Limits) -
   0
 }
 
+// A whole picture has more than this many times the contrast of its fade's blank frame.
+const min_contrast_gain = 2.0
+
+// A picture with more than this share of the whole one's contrast hasn't begun to fade.
+const unfaded_share = 0.8
+
 // Returns the start and end of a fade whose picture emerges from the blank frame at `at`, in the
 // direction of `step`.
 fn find_from_blank(frames: [Frame], at: Int, step: Step, limits: Limits) -> (Int, Int)? {
@@ -87,7 +93,7 @@ fn find_from_blank(frames: [Frame], at: Int, step: Step, limits: Limits) -> (Int
   ramp =
     ramps.find_steep(frames, at, step, limits) else try ramps.find_even(frames, at, step, limits)
   top = ramp.size - 1
-  if ramp[top].contrast <= 2.0 * ramp[0].contrast { return none }
+  if ramp[top].contrast <= min_contrast_gain * ramp[0].contrast { return none }
 
   if stays_dim(frames, at, -step, ramp[top], limits) { return none }
 
@@ -100,23 +106,27 @@ fn find_from_blank(frames: [Frame], at: Int, step: Step, limits: Limits) -> (Int
   // A flash that whites out the picture and dies away has the shape of a fade. But blank frames
   // that hide only a picture which had already faded may be the fade's own bottom.
   behind = frames[frame.clear_of_flash(frames, at, -step)].picture.tone
-  hides_whole = behind.contrast > 0.8 * ramp[top].contrast
+  hides_whole = behind.contrast > unfaded_share * ramp[top].contrast
   flash_count =
     frames[start..end].count(frame => frame.is_flash and (hides_whole or not frame.is_blank()))
   lit_count = frames[start..end].count(frame => not (frame.is_flash or frame.is_blank()))
   if lit_count <= flash_count { none } else { (start, end) }
 }
 
+// A picture that stays moves by at most this share of the way between its level and the whole
+// one's.
+const max_wander = 0.02
+
 // A soft picture under a dim light can be blank too. Returns whether the one at `at` stays as it is
 // for longer than a flash, in the direction of `step`, with too much left of `whole` to have faded.
 fn stays_dim(frames: [Frame], at: Int, step: Step, whole: Tone, limits: Limits) -> Bool {
   require 0 <= at < frames.size
 
-  dim = frames[at].picture
+  level = frames[at].picture.tone.mean
   for distance in 1..=Int(limits.flash) + 1 {
     next = (frames.get(at + distance * step) else return false).picture
     if next.tone.contrast <= max_faded_share * whole.contrast
-        or (next.tone.mean - dim.tone.mean).abs() > 0.02 * (whole.mean - dim.tone.mean).abs() {
+        or (next.tone.mean - level).abs() > max_wander * (whole.mean - level).abs() {
       return false
     }
   }
@@ -154,6 +164,9 @@ fn find_from_faint(frames: [Frame], at: Int, step: Step, limits: Limits) -> (Int
   span(at, step, 1, top)
 }
 
+// A picture is back once it has more than this share of its strength.
+const min_returned_share = 0.9
+
 // Whether the picture at `whole` is back at nearly its full strength after at most `limits.flash`
 // frames, in the direction of `step`. The nearest `top` of those frames are known to be faded.
 fn is_back_soon(
@@ -170,7 +183,7 @@ fn is_back_soon(
   for distance in top + 1..Int(limits.flash) + 2 {
     other = whole + distance * step
     if not 0 <= other < frames.size { break }
-    if frames[other].picture.tone.distance_from(level) > 0.9 * strength
+    if frames[other].picture.tone.distance_from(level) > min_returned_share * strength
         and flashes.comes_back(frames, min(whole, other), max(whole, other), limits) {
       return true
     }

@@ -73,7 +73,10 @@ fn count_short_blank_run(frames: [Frame], at: Int, step: Step, most: u16) -> Int
 // Grain moves a blank frame's mean by less than this many levels.
 const least_fading = 0.3
 
-// A slow fade may take this many pictures to go that far.
+// Lettering hardly shows in the mean, so it's still fading if its range falls to this share.
+const fading_range_share = 0.75
+
+// A slow fade may take this many pictures to change by either of those.
 const max_stalled = 4
 
 // A picture is blank some frames before it has gone. Counts those, from the first blank one at `at`
@@ -92,9 +95,9 @@ fn count_still_fading(frames: [Frame], at: Int, step: Step, most: u16, limits: L
     stalled += 1
     if not frames[next].is_blank() or stalled > max_stalled * limits.frames_per_picture() { break }
 
-    // Lettering hardly shows in the mean.
     (last, now) = (frames[at + count * step].picture.tone, frames[next].picture.tone)
-    if way * (now.mean - last.mean) > least_fading or now.range < 0.75 * last.range - least_fading {
+    if way * (now.mean - last.mean) > least_fading
+        or now.range < fading_range_share * last.range - least_fading {
       (count, stalled) = (distance, 0)
     }
   }
@@ -105,6 +108,9 @@ fn count_still_fading(frames: [Frame], at: Int, step: Step, most: u16, limits: L
 // The faintest frames of a fade out and of the fade in after it may each be shown twice, apart
 // from the repeats that the settings allow for.
 const max_faint_frames = 4
+
+// The picture is coming up again once it has this many times the contrast.
+const min_comeback = 1.5
 
 // Counts the frames at the bottom of a faint ramp of `top` steps toward `level`, from `at` on in
 // the direction of `step`. Returns none if the picture stays there, and doesn't go or come up
@@ -133,7 +139,7 @@ pub fn count_faint_bottom(
     (here, beyond) = (frames[last].picture.tone, next.picture.tone)
     is_cut_away = frames[max(last, last + step)].role == :cut
       and (next.is_blank() or beyond.distance_from(level) > here.distance_from(level))
-    if is_cut_away or beyond.contrast > 1.5 * here.contrast { return count }
+    if is_cut_away or beyond.contrast > min_comeback * here.contrast { return count }
   }
 
   none

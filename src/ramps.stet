@@ -29,8 +29,11 @@ pub fn find_even(frames: [Frame], at: Int, step: Step, limits: Limits) -> List<T
   ramp
 }
 
-// The same, if the frame at `at` is black, and the step from it is much the largest. That's so in a
-// fade that's even in light.
+// The first step of a steep ramp is at least this many times the next.
+const min_steepness = 1.5
+
+// The tones of a picture that comes up from a black frame at `at`, starting with that frame's, if
+// the step from it is much the largest. That's so in a fade that's even in light.
 pub fn find_steep(frames: [Frame], at: Int, step: Step, limits: Limits) -> List<Tone>? {
   require 0 <= at < frames.size
   claim if result is some(ramp) { is_in_view(ramp, frames, at, step) }
@@ -43,7 +46,7 @@ pub fn find_steep(frames: [Frame], at: Int, step: Step, limits: Limits) -> List<
   (lowest, later) =
     (lit[0].distance_from(bottom.mean), lit[per_picture + 1].distance_from(bottom.mean))
   next_step = (later - lowest) * F64(per_picture) / F64(per_picture + 1)
-  if lowest - bottom.contrast < 1.5 * next_step { return none }
+  if lowest - bottom.contrast < min_steepness * next_step { return none }
 
   // A black flash may come while a light dims. In a fade, the picture comes up on its far side too.
   if frames[at].is_flash {
@@ -54,6 +57,10 @@ pub fn find_steep(frames: [Frame], at: Int, step: Step, limits: Limits) -> List<
 
   [bottom] + lit
 }
+
+// The faintest picture mustn't stay, so it has to rise by this share of a mean step in two
+// pictures. At 30 frames a second it may be shown twice, with no repeats set.
+const min_early_rise = 0.9
 
 // The tones of a picture that follows a black frame at `at`, if it gets brighter from the start.
 fn brightening(frames: [Frame], at: Int, step: Step, limits: Limits) -> List<Tone>? {
@@ -84,10 +91,8 @@ fn brightening(frames: [Frame], at: Int, step: Step, limits: Limits) -> List<Ton
   if frames[first].picture.is_bare() { return none }
   if cards.is_rolling_in(frames[first], frames[first + top * step]) { return none }
 
-  // The faintest picture mustn't stay, so it has to rise by about one step in two pictures. At 30
-  // frames a second it may be shown twice, with no repeats set.
-  next = lit[per_picture + 1]
-  if next.distance_from(level) - lowest < 0.9 * (highest - lowest) / F64(top) { return none }
+  early_rise = lit[per_picture + 1].distance_from(level) - lowest
+  if early_rise < min_early_rise * (highest - lowest) / F64(top) { return none }
   lit
 }
 
@@ -107,31 +112,48 @@ pub fn find_faint(frames: [Frame], at: Int, step: Step, level: F64, limits: Limi
 // Movement and grain can make one step of a steady fade seem to be this many.
 const max_steps_left = 1.2
 
+// One step can't show that it's steady, so a lone frame has to be about halfway, or it's a flash.
+const min_lone_share = 0.4
+const max_lone_share = 0.55
+
+// This many steps even out the grain, and are too few for the scene to change much.
+const early_steps = 4
+
+// A steady ramp's mean step is at most this many times its first.
+const max_speedup = 2.0
+
+// A fade brings up contrast and level together, and a flash that clips the picture doesn't. So the
+// faintest frame has at most this many times the contrast for its level that a later one has.
+const max_contrast_lead = 1.5
+
 // Whether a ramp falls evenly toward a flat level, and ends within one step of it.
 fn is_steady(ramp: [Tone], level: F64) -> Bool {
   require ramp.size >= 2
 
-  // One step can't show that it's steady, so a lone frame has to be halfway, or it's a flash.
   top = ramp.size - 1
   faint = ramp[0].contrast
-  if top == 1 { return 0.4 <= faint / ramp[top].contrast <= 0.55 }
+  if top == 1 {
+    return min_lone_share <= faint / ramp[top].contrast <= max_lone_share
+  }
 
-  // A few steps even out the grain, and are too few for the scene to change much.
-  few = min(top, 4)
+  few = min(top, early_steps)
   first_step = ramp[1].contrast - faint
   early_step = (ramp[few].contrast - faint) / F64(few)
   mean_step = (ramp[top].contrast - faint) / F64(top)
-  if faint > max_steps_left * max(first_step, early_step) or mean_step > 2.0 * first_step {
+  if faint > max_steps_left * max(first_step, early_step) or mean_step > max_speedup * first_step {
     return false
   }
 
-  // A fade brings up contrast and level together. A flash that clips the picture doesn't.
-  faint / ramp[0].distance_from(level) <= 1.5 * ramp[few].contrast / ramp[few].distance_from(level)
+  faint / ramp[0].distance_from(level)
+    <= max_contrast_lead * ramp[few].contrast / ramp[few].distance_from(level)
 }
+
+// A third of the way up a ramp, a picture has less than this share of its range.
+const max_early_range = 0.75
 
 // A fade dims the whole picture. If its range is there from the start, then something is moving
 // into an empty frame, as rolling credits do.
-fn is_dimmed(early: Tone, whole: Tone) -> Bool { early.range < 0.75 * whole.range }
+fn is_dimmed(early: Tone, whole: Tone) -> Bool { early.range < max_early_range * whole.range }
 
 // A ramp ends where the picture grows at less than this share of its average rate. One that
 // starts steeply may be down to half of that rate before it ends.
