@@ -1,8 +1,10 @@
 // Decides whether a change is a cut, by how far it stands out from the changes around it.
 
 import ./captions
+import ./cards
 import ./colors
 import ./frame { Frame }
+import ./land
 import ./lights
 import ./limits { Limits }
 import ./picture { Picture }
@@ -42,8 +44,8 @@ pub fn is_cut(frames: [Frame], at: Int, limits: Limits) -> Bool {
 
   (last, next) = (frames[at - 1].picture, frames[at].picture)
   not is_only_grain(last, next)
-    and not picture.are_one_card(last, next)
-    and not picture.are_one_landscape(last, next)
+    and not cards.are_one(last, next)
+    and not land.are_one_landscape(last, next)
     and not captions.is_only_change(last, next)
     and not lights.is_sudden_change(last, next)
     and not is_tracking_pan(last, next, change, busy)

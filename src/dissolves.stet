@@ -4,6 +4,7 @@
 import ./cards
 import ./colors
 import ./frame { Frame, Step }
+import ./land
 import ./lights
 import ./limits { Limits }
 import ./mixes
@@ -41,11 +42,11 @@ pub fn mark(edit frames: [Frame], at: Int, limits: Limits) {
   if not cards.are_two(before, after) {
     // A soft scene that slowly drifts can pass for a mix too, but it ends much as it began.
     if picture.difference(before, after) < min_difference { return }
-    if picture.are_one_landscape(before, after) { return }
+    if land.are_one_landscape(before, after) { return }
     if whips.explain_span(frames, first + 1, last, limits) { return }
 
     // A light that changes while things move passes all of those tests, but doesn't clear the sky.
-    if before.is_landscape() == after.is_landscape()
+    if land.is_landscape(before) == land.is_landscape(after)
         and lights.is_gradual_change(frames[from..=to]) {
       for inside in first + 1..last { frames[inside].is_relit = true }
       return
@@ -155,7 +156,7 @@ fn has_quick_pan(frames: [Frame]) -> Bool {
 }
 
 fn is_usable(frame: Frame) -> Bool {
-  frame.role != :fade and not frame.is_flash and not frame.picture.is_bare()
+  frame.role != :fade and not frame.is_flash and not cards.is_bare(frame.picture)
 }
 
 // Measures how far a picture has gone along a dissolve, in frames of the dissolve's own progress.
@@ -217,7 +218,7 @@ fn is_broken_off(frames: [Frame], at: Int) -> Bool {
 
   (last, next) = (frames[at - 1].picture, frames[at].picture)
   frames[at].role == :cut
-    and (not (last.has_empty_sky() or next.has_empty_sky())
+    and (not (land.has_empty_sky(last) or land.has_empty_sky(next))
       or colors.distance(last.colors, next.colors) >= picture.large_difference)
 }
 

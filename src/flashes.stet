@@ -429,7 +429,7 @@ fn stands_out(before: Frame, between: Frame, after: Frame, difference: F64) -> B
 // A soft flash changes only the colors. It could never make a cut, but it has to be known, or it
 // might be chosen to represent its shot or be taken for the end of a dissolve.
 fn visible_difference(a: Frame, b: Frame) -> F64 {
-  if picture.have_other_lettering(a.picture, b.picture) { return 1.0 }
+  if cards.have_other_lettering(a.picture, b.picture) { return 1.0 }
   max(picture.difference(a.picture, b.picture), recoloring(a, b))
 }
 

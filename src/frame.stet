@@ -11,7 +11,7 @@ pub type Frame {
   pub picture: Picture,
   // How much its picture differs from that of the frame before.
   pub change: F64,
-  // It and the frame before are cards whose lettering differs, which is only a small `change`.
+  // It and the frame before have other lettering on a plain ground, which is only a small `change`.
   pub has_other_lettering: Bool = false,
   pub is_flash: Bool = false,
   // It takes turns with another picture next to a cut, and looks more like a flash than that does.

@@ -1,9 +1,13 @@
 // Tells scenery from subtitles at the bottom of a frame. Both are cropped, but only scenery fills
 // the bottom fifth from side to side. Under a clear sky, it's all that there is to see.
 
+import ./cards
+import ./colors
 import ./crop { Crop, is_like_bar, max_black }
+import ./picture { Picture }
 import ./texture { Plane }
 import ./thumbnail { Color, Thumbnail, height, width }
+import ./tone { contrast_of_land, min_contrast }
 
 const first_row = height - height / 5
 
@@ -47,12 +51,36 @@ fn ends_in_bar(light: Plane, left: Int, right: Int, sky_level: F64) -> Bool {
     or (sky_level > 2.0 * F64(max_black) and ends.sum() <= max_black * F32(ends.size))
 }
 
+// Whether there's land enough to see. A plain ground is then a sky, and its lettering is a caption.
+pub fn is_seen_in(shown: Picture) -> Bool { contrast_of_land(shown.land) >= min_contrast }
+
+// Whether a picture's land is the most that there is to see.
+pub fn is_landscape(shown: Picture) -> Bool {
+  is_seen_in(shown) and contrast_of_land(shown.land) >= shown.tone.contrast
+}
+
+// Whether it's a landscape in which blocks see nothing.
+pub fn has_empty_sky(shown: Picture) -> Bool {
+  is_seen_in(shown) and shown.ground is some(sky) and sky.strength == 0
+}
+
+// Whether two pictures are one landscape, in which only the light or a caption has changed.
+pub fn are_one_landscape(a: Picture, b: Picture) -> Bool {
+  if not is_seen_in(a) or not is_seen_in(b) { return false }
+
+  has_caption = a.ground is some(one)
+    and b.ground is some(other)
+    and F64(max(one.strength, other.strength)) >= cards.min_marks_range
+    and colors.distance(a.colors, b.colors) < picture.large_difference
+  has_caption or (is_landscape(a) and is_landscape(b) and is_same_view(a.thumbnail, b.thumbnail))
+}
+
 // A landscape changes by fewer levels than this from one frame to the next, unless it moves
 // quickly.
 const max_change = 10.0
 
 // Whether two pictures have the same sky and the same land, under any strength of light.
-pub fn is_same_view(a: Thumbnail, b: Thumbnail) -> Bool {
+fn is_same_view(a: Thumbnail, b: Thumbnail) -> Bool {
   (a_light, b_light) = (total_light(a), total_light(b))
   (a_gain, b_gain) = (max(b_light / a_light, 1.0), max(a_light / b_light, 1.0))
   [(0, first_row * width), (first_row * width, height * width)].all(((start, end)) => {

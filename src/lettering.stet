@@ -10,7 +10,7 @@ const width = 160
 const height = 90
 
 // A plain ground and any lettering on it. Only the rows in `top..bottom` are in view.
-pub type Card {
+pub type Ground {
   // How far each cell's brightness is from the ground's. A bare ground has no cells.
   levels: List<u8> = [],
   top: Int = 0,
@@ -29,15 +29,15 @@ const min_strength = 30
 // A mark that reaches further into view than this isn't a line of lettering on its way in or out.
 const max_cut_off_rows = 16
 
-// Returns none unless the picture is a card. `light` and `tone` are its thumbnail's.
-pub fn Card.of(raster: Raster, light: Plane, crop: Crop, tone: Tone) -> Card? {
-  if tone.is_blank() { return Card {} }
+// Returns none unless the picture has a plain ground. `light` and `tone` are its thumbnail's.
+pub fn Ground.of(raster: Raster, light: Plane, crop: Crop, tone: Tone) -> Ground? {
+  if tone.is_blank() { return Ground {} }
 
   // A black ground is taken for bars wherever there's no lettering.
   least = Crop.least()
-  ground = plain_ground(light, crop)
+  base = plain_ground(light, crop)
     else try (if crop == least { none } else { plain_ground(light, least) })
-  view = if ground <= F64(max_black) { least } else { crop }
+  view = if base <= F64(max_black) { least } else { crop }
   (top, bottom) = cells_inside(view.top, view.bottom, thumbnail.height, height)
   (left, right) = cells_inside(view.clear_side(), view.clear_side(), thumbnail.width, width)
 
@@ -45,12 +45,12 @@ pub fn Card.of(raster: Raster, light: Plane, crop: Crop, tone: Tone) -> Card? {
   for y in top..bottom {
     for x in left..right {
       level = raster.soft_brightness(x, width, y, height)
-      levels[y * width + x] = thumbnail.to_byte((level - ground).abs())
+      levels[y * width + x] = thumbnail.to_byte((level - base).abs())
     }
   }
 
   strength = levels.max() else 0
-  if strength < min_strength { return Card { levels, top, bottom, strength } }
+  if strength < min_strength { return Ground { levels, top, bottom, strength } }
 
   rows = List.filled_by(height, y => inked_cells(levels, y, strength))
   var first = top, end = bottom
@@ -58,7 +58,7 @@ pub fn Card.of(raster: Raster, light: Plane, crop: Crop, tone: Tone) -> Card? {
   while first < end and not rows[end - 1].is_empty() { end -= 1 }
   if max(first - top, bottom - end) > max_cut_off_rows or not are_strokes(rows) { return none }
 
-  Card { levels, top, bottom, strength, ink: rows[first..end].flat_map(row => row) }
+  Ground { levels, top, bottom, strength, ink: rows[first..end].flat_map(row => row) }
 }
 
 // The first and the end of the cells along one side that are inside a crop, which is in a
@@ -138,11 +138,11 @@ fn are_strokes(rows: [List<Cell>]) -> Bool {
 // A speck has fewer cells than this, and three letters have more.
 const min_lettering = 40
 
-pub fn Card.has_lettering(self) -> Bool { @ink.size >= min_lettering }
+pub fn Ground.has_lettering(self) -> Bool { @ink.size >= min_lettering }
 
-// Whether neither card has all of the other's lettering, as one would if that had only moved or
-// been added to. A bare ground differs from any lettering that isn't on its way in or out.
-pub fn Card.differs_from(self, other: Card) -> Bool {
+// Whether neither has all of the other's lettering, as one would if that had only moved or been
+// added to. A bare ground differs from any lettering that isn't on its way in or out.
+pub fn Ground.differs_from(self, other: Ground) -> Bool {
   (@has_lettering() or other.has_lettering())
     and not @is_found_in(other)
     and not other.is_found_in(self)
@@ -151,7 +151,7 @@ pub fn Card.differs_from(self, other: Card) -> Bool {
 // How far lettering is followed, up and down or across.
 const max_move = 30
 
-fn Card.is_found_in(self, other: Card) -> Bool {
+fn Ground.is_found_in(self, other: Ground) -> Bool {
   for distance in 0..=max_move {
     for along in [distance, -distance] {
       // A print weaves a little the other way too.
@@ -164,8 +164,8 @@ fn Card.is_found_in(self, other: Card) -> Bool {
   false
 }
 
-// Whether the card has lettering, all of which is in the same place in `other`.
-pub fn Card.is_at_rest_in(self, other: Card) -> Bool { @fits(other, 0, 0) }
+// Whether it has lettering, all of which is in the same place in `other`.
+pub fn Ground.is_at_rest_in(self, other: Ground) -> Bool { @fits(other, 0, 0) }
 
 // This many cells at each side may be out of view.
 const side_cells = 4
@@ -174,7 +174,7 @@ const side_cells = 4
 const min_lost = 4
 
 // Whether the lettering is all in `other` after a move, which may take most of it out of view.
-fn Card.fits(self, other: Card, across: i8, down: i8) -> Bool {
+fn Ground.fits(self, other: Ground, across: i8, down: i8) -> Bool {
   if not @has_lettering() { return false }
 
   var seen = 0, lost = 0

@@ -5,12 +5,12 @@ import ./blocks
 import ./colors { Histogram }
 import ./grain
 import ./land
-import ./lettering { Card }
+import ./lettering { Ground }
 import ./crop { Crop, logo_rows, subtitle_rows }
 import ./slopes { Slopes }
 import ./texture { Plane, Texture }
 import ./thumbnail { Raster, Sketch, Thumbnail }
-import ./tone { Tone, contrast_of_land, min_contrast }
+import ./tone { Tone }
 
 pub data Picture {
   thumbnail: Box<Thumbnail>,
@@ -26,8 +26,9 @@ pub data Picture {
   tone: Tone,
   // The strength of any scenery that fills the bottom fifth.
   land: F64,
-  // This is none unless the picture is a plain ground, with or without lettering.
-  card: Card?,
+  // This is none unless the picture is a plain ground, with or without lettering. That may be a
+  // title card, a blank frame or a landscape's sky, which cards.stet and land.stet tell apart.
+  ground: Ground?,
 }
 
 pub fn Picture.of(raster: Raster) -> Picture {
@@ -50,7 +51,7 @@ pub fn Picture.of(raster: Raster) -> Picture {
     slopes: Slopes.of(light, crop, graininess),
     tone: inside.with_land(land_strength),
     land: land_strength,
-    card: Card.of(raster, light, crop, inside),
+    ground: Ground.of(raster, light, crop, inside),
   }
 }
 
@@ -59,61 +60,6 @@ pub fn Picture.is_same(self, other: Picture) -> Bool {
   claim if identical(self, other) { result }
 
   @colors == other.colors and @texture == other.texture
-}
-
-// Whether two pictures are cards, and neither has the other's lettering.
-pub fn have_other_lettering(a: Picture, b: Picture) -> Bool {
-  claim if a.is_same(b) { not result }
-
-  if a.has_land() and b.has_land() { return false }
-  a.card is some(one) and b.card is some(other) and not a.is_same(b) and one.differs_from(other)
-}
-
-// Whether two pictures are one card, whose lettering has at most moved or been added to.
-pub fn are_one_card(a: Picture, b: Picture) -> Bool {
-  a.card is some(one)
-    and b.card is some(other)
-    and (a.is_marked_card() or b.is_marked_card())
-    and colors.distance(a.colors, b.colors) < large_difference
-    and not one.differs_from(other)
-}
-
-// Whether two pictures are one landscape, in which only the light or a caption has changed.
-pub fn are_one_landscape(a: Picture, b: Picture) -> Bool {
-  if not a.has_land() or not b.has_land() { return false }
-
-  has_caption = a.card is some(one)
-    and b.card is some(other)
-    and F64(max(one.strength, other.strength)) >= min_marks_range
-    and colors.distance(a.colors, b.colors) < large_difference
-  has_caption
-    or (a.is_landscape() and b.is_landscape() and land.is_same_view(a.thumbnail, b.thumbnail))
-}
-
-// Whether there's land enough to see. A plain ground is then a sky, and its lettering is a caption.
-fn Picture.has_land(self) -> Bool { contrast_of_land(@land) >= min_contrast }
-
-// Whether its land is the most that there is to see.
-pub fn Picture.is_landscape(self) -> Bool {
-  @has_land() and contrast_of_land(@land) >= @tone.contrast
-}
-
-// Whether it's a landscape in which blocks see nothing.
-pub fn Picture.has_empty_sky(self) -> Bool {
-  @has_land() and @card is some(card) and card.strength == 0
-}
-
-// Grain, or the faint shapes of a very dark scene, have less range than this.
-const min_marks_range = 36.0
-
-// Whether it's a card with something on it, if only the edge of some lettering.
-pub fn Picture.is_marked_card(self) -> Bool {
-  @card is not none and not @has_land() and not @tone.is_blank() and @tone.range >= min_marks_range
-}
-
-// Whether there's only a plain ground, with at most the edge of some lettering.
-pub fn Picture.is_bare(self) -> Bool {
-  @tone.is_blank() or (@is_marked_card() and @card is some(card) and not card.has_lettering())
 }
 
 // Pictures that differ by this much may well be from different shots.
@@ -159,7 +105,10 @@ const min_halved_error = 0.75
 pub fn is_blend(before: Picture, middle: Picture, after: Picture, max_unexplained: F64) -> Bool {
   // Mixing unrelated pictures cancels some of their detail, which is a quick thing to test.
   if middle.energy > max_blend_energy * (before.energy + after.energy) / 2.0 { return false }
-  if before.has_empty_sky() or middle.has_empty_sky() or after.has_empty_sky() { return false }
+  if land.has_empty_sky(before) or land.has_empty_sky(middle) or land.has_empty_sky(after) {
+    return false
+  }
+
   if have_same_shapes(before, after) { return false }
 
   energy = max(before.energy, after.energy)
@@ -178,9 +127,9 @@ pub fn is_blend(before: Picture, middle: Picture, after: Picture, max_unexplaine
 // Whether `middle` is about half of each of two pictures, one of which is a landscape. Blocks see
 // only its sky, so the other picture seems to be fading, and isn't just leaving the view.
 pub fn is_blend_with_sky(before: Picture, middle: Picture, after: Picture) -> Bool {
-  if before.is_landscape() == after.is_landscape() { return false }
+  if land.is_landscape(before) == land.is_landscape(after) { return false }
 
-  (sky, other) = if before.is_landscape() { (before, after) } else { (after, before) }
+  (sky, other) = if land.is_landscape(before) { (before, after) } else { (after, before) }
   sky.energy < 0.05 * other.energy
     and 0.15 * other.energy < middle.energy < 0.4 * other.energy
     and is_halfway(before, middle, after, 0.15)

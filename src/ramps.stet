@@ -88,7 +88,7 @@ fn brightening(frames: [Frame], at: Int, step: Step, limits: Limits) -> List<Ton
   }
 
   // Credits that roll in start steeply too, but with only the edge of a line.
-  if frames[first].picture.is_bare() { return none }
+  if cards.is_bare(frames[first].picture) { return none }
   if cards.is_rolling_in(frames[first], frames[first + top * step]) { return none }
 
   early_rise = lit[per_picture + 1].distance_from(level) - lowest

@@ -74,7 +74,7 @@ pub fn Window.push(edit self, take current: Picture) -> Frame? {
   claim keeps_decisions((old self).film(), @film(), @film().size - 1 - gradual_lag(@limits))
 
   (change, has_other_lettering) = if @frames.last() is some(last) {
-    (picture.difference(last.picture, current), picture.have_other_lettering(last.picture, current))
+    (picture.difference(last.picture, current), cards.have_other_lettering(last.picture, current))
   } else {
     (0.0, false)
   }
