@@ -12,7 +12,7 @@ pub const min_marks_range = 36.0
 
 // Whether a picture is a plain ground with something on it, if only the edge of some lettering. A
 // blank frame isn't a card, and nor is a sky, whose lettering is a caption.
-fn is_card(shown: Picture) -> Bool {
+pub fn is_card(shown: Picture) -> Bool {
   shown.ground is not none
     and not land.is_seen_in(shown)
     and not shown.tone.is_blank()
@@ -76,21 +76,6 @@ pub fn is_replaced(frames: [Frame], before: Int, after: Int, limits: Limits) -> 
     and (is_lettering_at_rest(frames, before, -1, limits)
       or is_lettering_at_rest(frames, after, 1, limits))
 }
-
-// Whether the frame at `at` is about half of each of two different cards.
-pub fn is_blend(frames: [Frame], before: Int, at: Int, after: Int, limits: Limits) -> Bool {
-  require 0 <= before < at < after < frames.size
-
-  (first, last) = (frames[before].picture, frames[after].picture)
-  is_card(first)
-    and is_card(last)
-    and picture.is_halfway(first, frames[at].picture, last, max_unexplained)
-    and is_replaced(frames, before, after, limits)
-}
-
-// Two blocks of lettering have much the same shapes, so they're compared pixel by pixel. This
-// allows for grain and weave.
-const max_unexplained = 0.06
 
 fn is_lettering_at_rest(frames: [Frame], at: Int, step: Step, limits: Limits) -> Bool {
   require 0 <= at < frames.size

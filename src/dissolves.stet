@@ -1,16 +1,13 @@
 // Finds dissolves, by starting at a frame that's half of one picture and half of another, and
 // following the change outward.
 
-import ./cards
-import ./colors
+import ./blends { is_usable, past_flash }
 import ./frame { Frame, Step }
 import ./land
-import ./lights
 import ./limits { Limits }
 import ./mixes
 import ./picture
 import ./thumbnail { Sketch, sketch_size }
-import ./whips
 
 // If the frame at `at` is in the middle of a dissolve, marks that dissolve. It looks at
 // `limits.transition` + 1 frames on each side.
@@ -36,24 +33,31 @@ pub fn mark(edit frames: [Frame], at: Int, limits: Limits) {
   // Two distant pictures can fit by chance, but then no steady change leads from one to the other.
   if 2 * (last - first) < near_last - near_first { return }
 
-  // Two cards differ in too little of the picture for the other tests.
-  (from, to) = (frame.clear_of_flash(frames, first, -1), frame.clear_of_flash(frames, last, 1))
-  (before, after) = (frames[from].picture, frames[to].picture)
-  if not cards.are_two(before, after) {
-    // A soft scene that slowly drifts can pass for a mix too, but it ends much as it began.
-    if picture.difference(before, after) < min_difference { return }
-    if land.are_one_landscape(before, after) { return }
-    if whips.explain_span(frames, first + 1, last, limits) { return }
-
-    // A light that changes while things move passes all of those tests, but doesn't clear the sky.
-    if land.is_landscape(before) == land.is_landscape(after)
-        and lights.is_gradual_change(frames[from..=to]) {
+  match blends.judge_ends(frames, first, last, limits) {
+    :two_pictures => frame.mark_transition(edit frames, first + 1, last, :dissolve)
+    :two_lights => {
       for inside in first + 1..last { frames[inside].is_relit = true }
-      return
     }
+    :one_picture => {}
   }
+}
 
-  frame.mark_transition(edit frames, first + 1, last, :dissolve)
+// A fade's ramp may have been taken for a dissolve before its bottom was reached. One that's mostly
+// in the fade was the fade, so the rest of it, beyond the ramp in the direction of `step`, is shot
+// again.
+pub fn drop_false_dissolve(edit frames: [Frame], start: Int, end: Int, step: Step) {
+  require 0 <= start <= end <= frames.size
+  claim frame.only_marks_transitions(old frames, frames)
+
+  var first = start, last = end
+  while step < 0 and first > 0 and frames[first - 1].role == :dissolve { first -= 1 }
+  while step > 0 and last < frames.size and frames[last].role == :dissolve { last += 1 }
+
+  inside = frames[start..end].count(frame => frame.role == :dissolve)
+  if inside <= (start - first) + (last - end) { return }
+  for at in first..last {
+    if frames[at].role == :dissolve { frames[at].role = :shot }
+  }
 }
 
 // Returns two frames around `at`, if it's a mix of them.
@@ -82,9 +86,6 @@ fn find_middle(frames: [Frame], at: Int, limits: Limits) -> (Int, Int)? {
 // A scene that moves steadily behind a flash fits less well than this, unless it hardly changes.
 const sure_lead_in = 0.8
 
-// How much the pictures at the two ends of a dissolve have to differ.
-const min_difference = 0.36
-
 // The steps of a dissolve this short are large enough to look like cuts.
 const abrupt_radius = 3
 
@@ -100,63 +101,15 @@ fn find_radius(frames: [Frame], at: Int, limits: Limits) -> Int? {
       break
     }
 
-    (before, after) = (past_flash(frames, first, -1), past_flash(frames, last, 1))
-    if cards.is_blend(frames, before, at, after, limits) { return radius }
-
     wider = radius + 1 + radius / 3
-    if is_mixed(frames, at, radius, doubtful_fit)
-        and (is_mixed(frames, at, radius, sure_fit) or is_mixed(frames, at, wider, doubtful_fit)) {
-      near = frames[max(first - 2, 0)..min(last + 3, frames.size)]
-      is_whip = whips.explain_mix(frames, at, radius, limits)
-      return if is_whip or has_quick_pan(near) { none } else { radius }
+    match blends.judge_middle(frames, at, radius, wider, limits) {
+      :blend => return radius
+      :smear => return none
+      :neither => radius = wider
     }
-
-    radius = wider
   }
 
   none
-}
-
-// Unrelated pictures sometimes fit as well as the layers of a busy dissolve do, so a fit between
-// these two needs a second one, from further out.
-const sure_fit = 0.55
-const doubtful_fit = 0.7
-
-fn is_mixed(frames: [Frame], at: Int, radius: Size, fit: F64) -> Bool {
-  require 0 <= at < frames.size
-
-  if radius > at or at + radius >= frames.size { return false }
-
-  before = frames[past_flash(frames, at - radius, -1)]
-  after = frames[past_flash(frames, at + radius, 1)]
-  if not is_usable(before) or not is_usable(after) { return false }
-
-  picture.is_blend(before.picture, frames[at].picture, after.picture, fit)
-    or picture.is_blend_with_sky(before.picture, frames[at].picture, after.picture)
-}
-
-// Steps past a flash at `at`. What only passed for one in a very busy scene has that scene's
-// colors, and isn't stepped past, since more tries there would fit by chance.
-fn past_flash(frames: [Frame], at: Int, step: Step) -> Int {
-  require 0 <= at < frames.size
-  claim if step > 0 { at <= result < frames.size } else { 0 <= result <= at }
-
-  clear = frame.clear_of_flash(frames, at, step)
-  recolored = colors.distance(frames[at].picture.colors, frames[clear].picture.colors)
-  if recolored >= picture.large_difference { clear } else { at }
-}
-
-// The smear of a quick pan cancels detail as a mix does, and is vague enough to fit one by chance.
-fn has_quick_pan(frames: [Frame]) -> Bool {
-  for at in 1..frames.size {
-    if picture.is_quick_pan(frames[at - 1].picture, frames[at].picture) { return true }
-  }
-
-  false
-}
-
-fn is_usable(frame: Frame) -> Bool {
-  frame.role != :fade and not frame.is_flash and not cards.is_bare(frame.picture)
 }
 
 // Measures how far a picture has gone along a dissolve, in frames of the dissolve's own progress.
@@ -211,15 +164,11 @@ const least_rate = 0.3
 // It may fall this many frames behind that rate and still pick up again.
 const max_setback = 1.5
 
-// Whether a cut at `at` stops a dissolve. Texture that comes out of an empty sky looks like a cut,
-// so that has to change the colors too.
+// Whether a cut at `at` stops a dissolve.
 fn is_broken_off(frames: [Frame], at: Int) -> Bool {
   require 0 < at < frames.size
 
-  (last, next) = (frames[at - 1].picture, frames[at].picture)
-  frames[at].role == :cut
-    and (not (land.has_empty_sky(last) or land.has_empty_sky(next))
-      or colors.distance(last.colors, next.colors) >= picture.large_difference)
+  frames[at].role == :cut and not land.explains_cut(frames[at - 1].picture, frames[at].picture)
 }
 
 // Returns the nearest frame in the direction of `step` that's clear of the dissolve.
@@ -255,21 +204,4 @@ fn find_end(frames: [Frame], at: Int, step: Step, gauge: Gauge, limits: Limits) 
   }
 
   end
-}
-
-// A ramp may have been taken for a dissolve before its bottom was reached. One that's mostly in the
-// fade was the fade, so the rest of it, beyond the ramp in the direction of `step`, is shot again.
-pub fn drop_false_dissolve(edit frames: [Frame], start: Int, end: Int, step: Step) {
-  require 0 <= start <= end <= frames.size
-  claim frame.only_marks_transitions(old frames, frames)
-
-  var first = start, last = end
-  while step < 0 and first > 0 and frames[first - 1].role == :dissolve { first -= 1 }
-  while step > 0 and last < frames.size and frames[last].role == :dissolve { last += 1 }
-
-  inside = frames[start..end].count(frame => frame.role == :dissolve)
-  if inside <= (start - first) + (last - end) { return }
-  for at in first..last {
-    if frames[at].role == :dissolve { frames[at].role = :shot }
-  }
 }

@@ -64,6 +64,13 @@ pub fn has_empty_sky(shown: Picture) -> Bool {
   is_seen_in(shown) and shown.ground is some(sky) and sky.strength == 0
 }
 
+// Whether what looks like a cut is only texture that comes out of an empty sky, or goes into one. A
+// real cut changes the colors too.
+pub fn explains_cut(last: Picture, next: Picture) -> Bool {
+  (has_empty_sky(last) or has_empty_sky(next))
+    and colors.distance(last.colors, next.colors) < picture.large_difference
+}
+
 // Whether two pictures are one landscape, in which only the light or a caption has changed.
 pub fn are_one_landscape(a: Picture, b: Picture) -> Bool {
   if not is_seen_in(a) or not is_seen_in(b) { return false }

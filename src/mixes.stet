@@ -1,6 +1,7 @@
 // Tells whether a dissolve goes on behind a flash. The picture then comes back changed, but only by
 // more of what was already coming in, or by less of what goes on to leave.
 
+import ./blends
 import ./frame { Frame }
 import ./limits { Limits }
 import ./picture { Picture }
@@ -10,7 +11,7 @@ pub spec fn is_mix(beyond: Picture, near: Picture, far: Picture) -> Bool {
   opaque
 
   picture.share_mixed_in(beyond, near, far, 0.4) is not none
-    or picture.is_blend(beyond, near, far, 0.62)
+    or blends.is_double_exposure(beyond, near, far, 0.62)
 }
 
 // One of the frames at `before` and `after` is a mix of the other and of a frame beyond itself.
@@ -51,7 +52,7 @@ fn is_mixed_side(frames: [Frame], near: Int, far: Int, limits: Limits) -> Bool {
   for pictures in 2..=6 by 2 {
     beyond = find_beyond(frames, near, far, u8(pictures), limits) else continue
     (from, middle) = (frames[beyond].picture, frames[near].picture)
-    if picture.is_blend(from, middle, frames[far].picture, max_unexplained)
+    if blends.is_double_exposure(from, middle, frames[far].picture, max_unexplained)
         and not picture.have_same_shapes(from, middle) {
       return true
     }

@@ -6,7 +6,7 @@ import ./colors { Histogram }
 import ./grain
 import ./land
 import ./lettering { Ground }
-import ./crop { Crop, logo_rows, subtitle_rows }
+import ./crop { Crop }
 import ./slopes { Slopes }
 import ./texture { Plane, Texture }
 import ./thumbnail { Raster, Sketch, Thumbnail }
@@ -90,74 +90,6 @@ fn difference_after(fit: blocks.Match, a: Picture, b: Picture) -> F64 {
 // Grain alone has about this much texture, and never matches. Counting as much again as matched
 // keeps a dark or soft scene from seeming to change all the time.
 const grain_total = 0.12 * F64(blocks.full_total)
-
-// An even mix of unrelated pictures has half of their mean energy, and the middle of a dissolve has
-// 0.8 of that at its quarters. The least spread was set by trial.
-const max_blend_energy = 0.85
-const min_spread = 0.65
-
-// If half of one picture fits this much better by itself than with the other, it has only dimmed.
-const min_halved_error = 0.75
-
-// Whether `middle` is a double exposure of two different pictures, with about half of each. A pan
-// or a wipe isn't, because each part of it is in only one of them, or is the same in both.
-// The mix may leave `max_unexplained` of the error that the better picture would leave by itself.
-pub fn is_blend(before: Picture, middle: Picture, after: Picture, max_unexplained: F64) -> Bool {
-  // Mixing unrelated pictures cancels some of their detail, which is a quick thing to test.
-  if middle.energy > max_blend_energy * (before.energy + after.energy) / 2.0 { return false }
-  if land.has_empty_sky(before) or land.has_empty_sky(middle) or land.has_empty_sky(after) {
-    return false
-  }
-
-  if have_same_shapes(before, after) { return false }
-
-  energy = max(before.energy, after.energy)
-  mix = blocks.unmix(
-    texture.scaled(middle.details, energy),
-    texture.scaled(before.details, energy),
-    blocks.find_pan(middle.texture, before.texture),
-    texture.scaled(after.details, energy),
-    blocks.find_pan(middle.texture, after.texture),
-  ) else return false
-  F64(mix.spread) > min_spread * F64(mix.total)
-    and F64(mix.unexplained) < max_unexplained * F64(mix.unmixed)
-    and F64(mix.halved) > min_halved_error * F64(mix.unexplained)
-}
-
-// Whether `middle` is about half of each of two pictures, one of which is a landscape. Blocks see
-// only its sky, so the other picture seems to be fading, and isn't just leaving the view.
-pub fn is_blend_with_sky(before: Picture, middle: Picture, after: Picture) -> Bool {
-  if land.is_landscape(before) == land.is_landscape(after) { return false }
-
-  (sky, other) = if land.is_landscape(before) { (before, after) } else { (after, before) }
-  sky.energy < 0.05 * other.energy
-    and 0.15 * other.energy < middle.energy < 0.4 * other.energy
-    and is_halfway(before, middle, after, 0.15)
-}
-
-// Whether each pixel of `middle` is about halfway from `before` to `after`. That may leave
-// `max_unexplained` of the change between those. A cut, a wipe or a pan leaves a quarter or more.
-pub simd fn is_halfway(
-  before: Picture,
-  middle: Picture,
-  after: Picture,
-  max_unexplained: F64,
-) -> Bool {
-  var change = [F32(0); thumbnail.width], unexplained = [F32(0); thumbnail.width]
-  for y in logo_rows..thumbnail.height - subtitle_rows {
-    for x in 0..thumbnail.width {
-      for channel in 0..3 {
-        at = y * thumbnail.width + x
-        (from, to) = (F32(before.thumbnail[at][channel]), F32(after.thumbnail[at][channel]))
-        error = F32(middle.thumbnail[at][channel]) - (from + to) / 2.0
-        change[x] += (to - from) * (to - from)
-        unexplained[x] += error * error
-      }
-    }
-  }
-
-  F64(unexplained.sum()) < max_unexplained * F64(change.sum())
-}
 
 // Whether two pictures are alike once the fainter is brought up to the strength of the other.
 pub fn have_same_shapes(a: Picture, b: Picture) -> Bool {

@@ -2,7 +2,8 @@
 
 import random
 import ../shotfinder { Finder, Settings }
-import ../src/thumbnail { Color }
+import ../src/picture { Picture }
+import ../src/thumbnail { Color, Raster }
 import ../src/timeline { Segment }
 
 pub const width = 96
@@ -152,6 +153,10 @@ pub fn fade_between(from: [Image], pause: Int, to: [Image], color: Color) -> Cli
 pub fn hold(image: Image, count: Int) -> Clip { List.filled(count, image) }
 
 pub fn flat(color: Color) -> Image { color.repeat(width * height) }
+
+pub fn picture_of(image: Image) -> Picture {
+  Picture.of(Raster { bytes: image, width: u16(width), height: u16(height), stride: u32(stride) })
+}
 
 pub const settings = Settings.new(width, height, 24.0)
 
