@@ -48,6 +48,9 @@ pub fn mark(edit frames: [Frame], at: Int, limits: Limits) {
 pub fn drop_false_dissolve(edit frames: [Frame], start: Int, end: Int, step: Step) {
   require 0 <= start <= end <= frames.size
   claim frame.only_marks_transitions(old frames, frames)
+  claim every at in 0..frames.size {
+    frames[at].role == :shot or frames[at].role == old frames[at].role
+  }
 
   var first = start, last = end
   while step < 0 and first > 0 and frames[first - 1].role == :dissolve { first -= 1 }

@@ -23,10 +23,18 @@ pub fn mark(edit frames: [Frame], at: Int, limits: Limits) {
   mark_pause_left_by_ramp(edit frames, at, limits)
 }
 
+// All that has changed is that some frames have joined a fade, or have left a dissolve.
+spec fn only_marks_fades(before: [Frame], after: [Frame]) -> Bool {
+  frame.keeps_marks(before, after) and every at in 0..after.size {
+    (was, now) = (before[at].role, after[at].role)
+    now == was or now == :fade or (was == :dissolve and now == :shot)
+  }
+}
+
 // Marks a ramp that comes up from `at` in the direction of `step`, and the frames at its bottom.
 fn mark_ramp(edit frames: [Frame], at: Int, step: Step, limits: Limits) {
   require 0 <= at < frames.size
-  claim frame.only_marks_transitions(old frames, frames)
+  claim only_marks_fades(old frames, frames)
 
   if not 0 <= at + step < frames.size or frames[at + step].is_blank() { return }
 
@@ -54,7 +62,7 @@ fn mark_ramp(edit frames: [Frame], at: Int, step: Step, limits: Limits) {
 // explains.
 fn mark_pause_left_by_ramp(edit frames: [Frame], at: Int, limits: Limits) {
   require 0 <= at < frames.size
-  claim frame.only_marks_transitions(old frames, frames)
+  claim only_marks_fades(old frames, frames)
 
   if not frames[at].is_blank() or frames[at].role == :fade { return }
 
