@@ -25,61 +25,74 @@ None.
 11. No file of mine is overwritten, and a run that fails leaves the events before it whole.
 
 ## Other rules
-- A brief flash is a quarter of a second at most, unless the caller says otherwise. A real insert
-  that short, between two parts of one shot, is taken for a flash too.
-- A flash may be of anything, dark or bright, and its frames belong to the shot around it.
+Flashes
 - In any moving scene, a part of the view that's still there after a flash counts as the same
   picture, if the colors are near. A scene counts as moving unless it's seen still for two pictures
-  before the flash, so a jump cut on a flash that closely follows another may be missed.
+  before the flash.
+- A crowd has to be seen moving on both sides of a flash, so a lull, or a single frame after the
+  flash, can leave the cuts in.
 - A flash in a dissolve leaves it as it would have been, even if it hides one end. One that hides
-  all of a dissolve is a flash between two different pictures.
-- A flash between two different pictures isn't covered by rule 2. It comes back as a shot of its
-  own, with a cut on each side.
+  all of a dissolve is a flash between two different pictures, which rule 2 doesn't cover.
 - A picture that's seen only briefly, just before and just after another, is two flashes if it's
   flat or the brighter one and has a cut next to it. So a very short shot with a darker insert in
   its middle comes back as three shots.
-- Frames and answers aren't held back for turns between two pictures that outlast the look ahead,
-  which is about four seconds. README.md says where the cuts then go.
+- Answers aren't held back for turns between two pictures that outlast the look ahead, which is
+  `longest_transition` and a little more. If those start at a cut, the flat or brighter picture is
+  the flash even if it stays in the end, so it gets a cut where it first leaves and another where it
+  comes to stay. If it was the shot before they started, or opens the film, it keeps all but their
+  last four seconds.
+
+Cuts, lights and whip pans
 - A picture that's shown for up to `repeats` more frames counts once in how busy a scene is. So four
   or more shots in a row that each last for just one or two such pictures are a busy scene.
-- Apart from title cards, a change in a small part of the frame needn't be a cut. So a jump cut in
-  which only the actor has moved may be missed, and a change in just a third of the rows between the
-  logo and the subtitles is taken for a caption.
+- Apart from title cards, a change in a small part of the frame needn't be a cut. One in just a
+  third of the rows between the logo and the subtitles is taken for a caption.
+- A change is a light only if the darker picture has under 85% of the other's brightness, and more
+  than a tenth of its contrast. The scene is known by the parts of it that stay in view.
+- A streaked shot of under 12 pictures between two shots with like colors is taken for a whip pan.
+  Streaks are hard to see in a very soft scene.
+
+Fades and dissolves
 - A single blended frame between two shots is a dissolve of one frame. A dissolve isn't looked for
-  during a quick pan, and a wipe isn't looked for at all.
-- A flash that dies away evenly from white may come back as a fade, if it's at a cut or lasts longer
-  than the flash limit.
+  during a quick pan.
 - A fade may go to any flat color, and a film may begin or end with one. It needs no blank frame, if
-  one more step would have reached that color. All of its partly faded frames belong to it.
+  one more step would have reached that color. All of its partly faded frames belong to it, up to
+  `longest_transition` of them in each ramp.
 - Without a blank frame, a single faded frame is a fade only if it's about halfway. A dip that's
   back to the same picture within the flash limit is a flash.
 - A picture that dims to within one step of black and then stays there has faded if a tenth of its
   contrast or less is left. Otherwise it's a light.
+- A fade whose steps aren't about even needs a black frame, with a level of 20 or less, and two
+  dimmed pictures or more. The last has to be under 85% of the whole one, and has stayed if it's
+  shown three times, apart from `repeats`. So a light that's still dimming at a cut to black is a
+  fade.
 - Up to three seconds of black next to a fade belongs to the fade, so a fade out, a pause and a fade
   in are one transition. Any other black is a shot, with no cut between it and a fade. Partly faded
   frames don't count toward the three seconds, however faint they are.
 - A single picture between a fade's ramp and a cut or an end of the film is taken to be partly
   faded, and belongs to the fade.
-- A shot of a few frames between a fade and a dissolve may join the fade.
-- A transition gets three seconds unless the caller says otherwise. A dissolve of twice that is
-  missed, and so is the start of a longer fade.
-- Transitions that touch are returned as one, which is a fade if any part of it is.
-- The representative is the sharpest of the frames whose colors are nearest to the shot's mean.
-  Grain isn't sharpness, and a frame that's much dimmer than most of its shot counts as less sharp.
-  It's never among the shot's first or last 12 frames, or its outer quarters if those are shorter.
-  It's a flash only if every frame that's left is one.
-- A fade or a dissolve takes its margin from the shot on each side, and keeps its kind. A cut gets
-  none, and a margin never reaches past one.
-- A shot's representative is chosen from the frames that the margins leave it, as if it had no
-  others. So a margin may change it.
+- Transitions that touch are returned as one.
+
+What's seen in a frame
 - Shapes in the top 15% and the bottom 23% of a frame are ignored, since logos and subtitles go
   there. So are those of black bars, of up to a quarter of the frame on each of two opposite sides,
   if no lettering touches the frame's top or bottom edge. The colors of all of these still count.
-  Scenery that fills the bottom fifth also keeps its frame from being blank or a title card.
-- A change of lighting that leaves the scene in view isn't a cut, even if it's sudden and lasts. One
-  from near darkness may be.
-- A title card that comes on over its bare ground, or goes off, makes a cut. So the black between
-  two cards is a shot too, if it's longer than a flash.
+- Land has to differ from the sky by about 8 levels or more, in each of its rows and at both of its
+  sides, and its own fades are found from about twice that. It has to reach the frame's bottom edge,
+  and not be black in both corners. Scenery that's only at the top, or that's under a black sky
+  between bars at the sides, counts as blank. A band or a block of lettering with no gap is land.
+- A card's ground has to be one flat brightness, apart from grain, and fill a third of the picture.
+  Over a pattern, lettering is a caption, and over a picture that's nearly black, it's a card.
+- A card's letters have to be about 5 by 7 pixels or more at 160 by 90, and some 50 levels from the
+  ground's brightness. It needs about three of them, and a change of just one may be missed. A line
+  that reaches into the ignored top or bottom is a logo or a subtitle.
+- The same words straight above, below or beside their old place have only moved. One of two cards
+  has to be at rest for there to be a transition. The bare ground between two cards is a shot, if
+  it's longer than a flash.
+- The representative is the sharpest of the frames whose colors are nearest to the shot's mean.
+  Grain isn't sharpness, and a frame that's much dimmer than most of its shot counts as less sharp.
+
+Edit lists
 - A list's rate goes by its value, so 24.0 and 48/2 are 24, and 2997/100 is 29.97. 23.98 is refused.
 - A clip's name needn't be UTF-8. Its control characters are those of ASCII, and U+0080 to U+009F.
 - The word after `--edl`, `--start` or `--margin` is its value, even if it looks like an option.

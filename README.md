@@ -1,26 +1,72 @@
 # Shot Change Finder
-A library for C++ that divides a stream of raw picture frames into shots. It tells cuts, fades and
-dissolves from camera flashes and quick pans, and picks a sharp, typical frame for each shot.
-It also writes edit lists, which lay the film on a timeline already divided.
+This is a library for C++ that divides a film into its shots, so that an editor can recut a film
+whose project files are lost. You push raw picture frames, and it returns the shots and the cuts,
+fades and dissolves between them. It tells those from camera flashes and quick pans, and picks a
+sharp, typical frame to represent each shot. It can also write edit lists, which lay the film on a
+timeline already divided.
 
-## Build it and try it
+## Divide a film
+Build the library and its small caller from the project's top:
+
     stet release shotfinder.stet --lib c -o dist/c
-    make -f hosts/cpp/Makefile
+    make -f hosts/cpp/Makefile dist/list_shots
 
-`dist/list_shots WIDTH HEIGHT FRAMES_PER_SECOND` is a small caller that reads raw 8-bit RGB frames,
-such as a decoder's `rgb24` output. Here it gets one second of black and one of static:
+`dist/list_shots WIDTH HEIGHT FRAMES_PER_SECOND` reads raw 8-bit RGB frames, such as a decoder's
+`rgb24` output. Here it gets a film of 48 dark frames and 60 light ones:
 
-    { head -c 1036800 /dev/zero; head -c 1036800 /dev/urandom; } | dist/list_shots 160 90 24
+    head -c 2073600 /dev/zero | tr '\0' '\050' >film.rgb
+    head -c 2592000 /dev/zero | tr '\0' '\310' >>film.rgb
+    dist/list_shots 160 90 24 <film.rgb
+
+It prints one line for each *segment*, which is a shot or a transition:
 
     kind,start,end,representative
-    shot,0,24,12
-    cut,24,24,
-    shot,24,48,37
+    shot,0,48,24
+    cut,48,48,
+    shot,48,108,78
 
-The last number varies with the static. Frames count from 0, and `end` is one past a segment's last
-frame. A cut has no frames of its own. The rate may be a fraction of whole numbers, like 24000/1001.
+Frames count from 0, and `end` is one past a segment's last frame. A cut has no frames of its own.
+The rate may be a fraction of whole numbers, like 24000/1001. Frames may be any size. About 160 by
+90 is enough, and larger ones show sharpness better.
 
-## Call it
+## What's proved and what's only tested
+The finder first *judges* whether each frame is a cut, a flash, or part of a fade or a dissolve.
+Then it gathers the frames into segments. These things are proved for any frames and any settings,
+and [the last section](#just-what-is-proved) says them exactly:
+- Every frame is in exactly one shot or transition, and those follow what was judged.
+- Each shot's representative is one of its own frames.
+- A brief flash makes no cut if the very same picture stays for a while on both sides of it.
+- The edit lists' events give each frame once, apart from any that you ask to leave out, and each
+  timecode names one frame.
+- A frame or a segment that's refused changes nothing, and no index is out of range.
+
+**That it judges rightly is only tested,** apart from the rules for flashes. A finder that never
+found a transition would meet every proof, and a fade that it misses stays in a shot, where one of
+its frames may be the representative. These are only tested too:
+- a flash over grain or movement, as in most real film, and that a flash makes no fade or dissolve,
+  and doesn't move or hide a real cut
+- all that's measured from the pixels, that the padding between rows is ignored, and the choice of a
+  sharp and typical frame
+- that frames are judged the same with any margin, so that a margin takes none out of a fade or a
+  dissolve, and the same when pictures are repeated for a higher frame rate
+- which frame is kept of a shot that's too short for a margin on both sides
+- that every call returns, how long it takes, and how soon segments come back
+- an edit list's text, including that each timecode is in its right place. It's compared with a
+  model that counts one frame at a time, but **no editing program has read a list**
+- how many frames each rate counts and skips, which margins, names, rates and starts are refused,
+  and just which segments could exist
+- all of the C++, including the options and the writing of files
+
+All of the test footage is made up, and **no real film has been tried**. test/hosts.sh renders half
+an hour with a known edit, with actors, shake, zooms, grain and dark scenes. In it, the finder finds
+all 423 cuts, 58 of 59 fades and 104 of 114 dissolves. It reports no false transition, despite 154
+flashes and 102 whip pans. The library was tuned on that film among others, so expect real ones to
+score lower, and see [the films that still go wrong](#films-that-still-go-wrong). Many limits in
+src/ were set by trial, and can move some way with every test passing.
+
+## Call it from C++
+[hosts/cpp/shot_finder.hpp](hosts/cpp/shot_finder.hpp) is the whole interface. Save this as
+example.cpp, and build it with the command below it.
 ```cpp
 #include <iostream>
 #include "shot_finder.hpp"
@@ -40,59 +86,49 @@ int main() {
 ```
     c++ -std=c++17 -Ihosts/cpp -Idist/c example.cpp dist/shotfinder_rt.o dist/shotfinder_try.o dist/c/libshotfinder.a -pthread -o example
 
-- Frames may be any size. About 160 by 90 is enough, and larger ones show sharpness better.
-- A segment comes back about seven seconds of film after it ends, and `finish` returns the rest.
-- `settings_for` allows a quarter of a second for a flash and three seconds for a transition. To
-  change those, set `longest_flash` and `longest_transition`, in frames. Lower ones shorten the
-  wait.
-- Above 30 frames a second, `settings_for` allows for a film of 24 pictures a second whose frames
-  are repeated. For an animation that shows each drawing three times, set `repeats` to 2.
-- A frame of the wrong size throws `std::invalid_argument`, and the finder carries on without it.
-- Two hours at 160 by 90 take about half a minute on one core, and under 20 MB. The current shot
-  adds a few hundred bytes for each of its frames.
+A segment comes back about seven seconds of film after it ends, and `finish` returns the rest. A
+frame of the wrong size throws `std::invalid_argument`, and the finder carries on without it. Two
+hours at 160 by 90 take about half a minute on one core, and under 20 MB. The current shot adds a
+few hundred bytes for each of its frames.
 
-[hosts/cpp/shot_finder.hpp](hosts/cpp/shot_finder.hpp) is the whole C++ interface, and
-[NOTES.md](NOTES.md) has the finer rules.
+You can change these settings before you make the `Finder`. All are in frames.
 
-## A margin for fades and dissolves
-A dissolve between moving shots may be found a little short, which leaves a ghost of one shot in the
-other. A margin gives up some clean frames to be rid of it. It's a whole number from 0 to 48, and
-it's 0 unless you set it:
+| Setting | Usually | What it is |
+|-|-|-|
+| `longest_flash` | A quarter of a second | The longest brief flash. A lower one shortens the wait |
+| `longest_transition` | Three seconds | The allowance for a dissolve, or for each part of a fade. A lower one shortens the wait |
+| `repeats` | 0, or above 30 frames a second enough for a film of 24 pictures | How many more frames a picture may be shown for. Set 2 for an animation that shows each drawing three times |
+| `margin` | 0 | See below. One that's out of range throws `std::invalid_argument` |
 
-    dist/list_shots 160 90 24 --margin 4 < frames.rgb
-
-| Margin | Shot | Dissolve | Shot |
-|-|-|-|-|
-| 0 | 0–96 | 96–108 | 108–204 |
-| 4 | 0–92 | 92–112 | 112–204 |
-
-- Each fade and dissolve takes that many frames from the shot on each side, and keeps its kind. Cuts
-  get none, and frames are judged just as they are without it.
-- **A shot always keeps one frame,** so no shot, cut or transition is lost. If it's too short for
-  its margins, that's the frame farthest from its fades and dissolves, so it's the middle one if
-  there's one on each side. That frame **may be a flash,** or still have a ghost.
-- A representative is chosen from what's left of its shot.
-- The margin is in the segments, so it's in the edit lists too, and `--shots-only` leaves it out.
-- `--margin` goes anywhere among the options, with or without `--edl`. If it's repeated, or its
-  value is missing or isn't one of those numbers, that's exit 2, with no file and no frame read.
-- In your own tool, set `margin` in the settings before you make the `Finder`, which throws
-  `std::invalid_argument` if it's out of range. A fade or a dissolve then comes back up to twice
-  that many frames later.
-
-## Edit lists
-The small caller takes three more options, in any order after its numbers. It prints the same with
-them.
+## The caller's options
+These go in any order after the three numbers.
 
 | Option | |
 |-|-|
-| `--edl CLIP` | Names the film's file, and writes CMX 3600 lists in the current folder, as `CLIP.1.edl`, `CLIP.2.edl` and so on |
+| `--margin FRAMES` | Widens each fade and dissolve, by a whole number from 0 to 48 |
+| `--edl CLIP` | Names the film's file, and also writes CMX 3600 lists in the current folder, as `CLIP.1.edl`, `CLIP.2.edl` and so on |
 | `--start TIMECODE` | Is the first frame's, and 00:00:00:00 unless given. A semicolon, as in `'01:00:00;00'`, asks for drop frame, at 29.97 or 59.94 only |
-| `--shots-only` | Leaves out fades and dissolves, and closes the gaps |
+| `--shots-only` | Leaves fades and dissolves out of the lists, and closes the gaps |
 
-Here it gets 48 dark frames and 60 light ones, and writes lagos.mov.1.edl:
+| Exit | When | What's left |
+|-|-|-|
+| 2 | An option is unknown, repeated or lacks its value, or one of the last two has no `--edl`. The margin, the rate or the start won't do. The clip's name is empty, or has a slash or a control character | No file, and no frame is read |
+| 1 | An event's out would be 24:00:00:00 or later. A list can't be written, or its file already exists | The events before it, whole |
+| 1 | The input ends partway through a frame | Lists of all the whole frames |
 
-    { head -c 2073600 /dev/zero | tr '\0' '\050'; head -c 2592000 /dev/zero | tr '\0' '\310'; } |
-      dist/list_shots 160 90 24 --edl lagos.mov
+### A margin
+A dissolve between moving shots may be found a little short, which leaves a ghost of one shot in the
+other. A margin gives up some clean frames to be rid of it. With a margin of 4, a dissolve of 96–108
+becomes 92–112, in the edit lists too.
+- Each fade and dissolve takes that many frames from the shot on each side, keeps its kind, and
+  comes back up to twice that many frames later. A cut gets none.
+- **A shot always keeps one frame,** so no shot, cut or transition is lost. If it's too short for
+  its margins, that's the frame farthest from its fades and dissolves. It **may be a flash,** or
+  still have a ghost.
+- A representative is chosen from what's left of its shot, as if it had no other frames.
+
+### Edit lists
+`dist/list_shots 160 90 24 --edl lagos.mov <film.rgb` writes this to lagos.mov.1.edl:
 
     TITLE: lagos.mov 1
     FCM: NON-DROP FRAME
@@ -109,19 +145,13 @@ Here it gets 48 dark frames and 60 light ones, and writes lagos.mov.1.edl:
 
 - Each shot, fade and dissolve is one event of type C, noted SHOT, FADE or DISSOLVE. A cut has none.
 - The timecodes are in and out in the film, and then on the timeline, which also begins at the
-  start. An out is one past the last frame. Each shot has a marker on its representative.
+  start. An out is one past the last frame.
 - A list holds 999 events. The next has its own heading and numbers from 001, and its timecodes
   carry on. With no events, there's one list with just its heading.
 - The rate has to be 24, 25, 30, 48, 50, 60, 24000/1001, 30000/1001 or 60000/1001. The last three
   may be written 23.976, 29.97 and 59.94, and count 24, 30 and 60 frames to a timecode's second.
 - Drop frame skips frame numbers 00 and 01, or 00 to 03 at 59.94, at the start of each minute but
   every tenth.
-
-| Exit | When | What's left |
-|-|-|-|
-| 2 | Any other rate, or a start that's malformed or doesn't exist. A clip's name that's empty, or has a slash or a control character. An option that's unknown, repeated or lacks its value, or one of the last two without `--edl` | No file, and no frame is read |
-| 1 | An event's out would be 24:00:00:00 or later. A list can't be written, or its file already exists, and is never overwritten | The events before it, whole |
-| 1 | The input ends partway through a frame | Lists of all the whole frames |
 
 In your own tool, `EditLists` makes the text as the segments come back, and you save it:
 ```cpp
@@ -134,143 +164,98 @@ for (const shots::Segment &segment : segments) {  // From each `push`, and then 
   if (auto piece = lists.add(segment)) keep(*piece);
 }
 ```
-A bad name, rate or start throws `std::invalid_argument`. So does a segment that doesn't start where
-the last ended (the first at 0) or couldn't exist, and an event that would reach 24:00:00:00 throws
-`std::out_of_range`. A segment that's refused changes nothing.
+A bad name, rate, start or segment throws `std::invalid_argument`, and an event that would reach
+24:00:00:00 throws `std::out_of_range`.
 
-## Which picture is the flash
-Where two pictures take turns next to a cut, each for no longer than `longest_flash`, the frames
-can't prove which is the flash. So **a frame of flat color is the flash rather than a picture, and
-otherwise the brighter one is.** That only settles where the cut goes. Flashes within one shot make
-no cut, whatever they show, and a flash between two different pictures is a shot of its own.
+## How frames are judged
+These rules settle what the frames alone can't. [NOTES.md](NOTES.md) has their thresholds, and some
+finer rules.
 
-The rule has its limits:
-- It's wrong if the real flash is the darker picture, or the real shot is the flat one, as with
-  lightning in the dark. A cut next to such turns can come out at their other end.
-- The finder sees how the turns end only if that's within about four seconds (`longest_transition`
-  and a little more). Longer ones that start at a cut go by the rule even if the flat or brighter
-  picture stays in the end, so it gets a cut where it first leaves and another where it comes to
-  stay. If that picture was the shot before they started, or opens the film, it keeps all but their
-  last four seconds.
+- **Flashes.** A flash may show anything, and belongs to the shot around it. One between two
+  different pictures is a shot of its own. Where two pictures take quick turns next to a cut, a flat
+  one is the flash, and otherwise the brighter one is. That only settles where the cut goes.
+- **Crowds.** A flash makes no cut if the scene is very busy on both sides, and its colors differ by
+  no more than they would at the pace that they were changing just before and after.
+- **Lights.** If the same scene stays in view and only gets brighter or darker, that's no
+  transition, even if it's sudden, or people or the camera move.
+- **Fades.** A picture that keeps dimming, frame after frame, right up to black is a fade, even if
+  its last step is the largest, as in a fade that's even in light. The same goes for a fade in. One
+  that dims part of the way, stays there and then goes black at once is a light and a cut.
+- **Landscapes.** A picture that fills the bottom fifth of the frame from side to side is scenery,
+  so that frame isn't blank. A landscape under a clear sky is a shot, and a title in its sky is a
+  caption. A fade under subtitles or a logo is still a fade.
+- **Title cards.** Where the picture is only lettering on a plain ground, and other lettering
+  replaces it at once and stays for longer than a flash, that's a cut. So is lettering that comes on
+  over the bare ground, or goes off. One card may also dissolve into another, whatever their
+  grounds. Rolling credits, a line that's added or taken off, captions, subtitles and logos make no
+  transition.
+- **Whip pans.** A passage of under 12 pictures that's streaked in any one direction and keeps the
+  scene's colors is a whip pan, and is part of its shot.
 
-## A light or a dissolve
-**If the same scene stays in view and only gets brighter or darker, it's a light.** That's no
-transition, and its frames stay in the shot, also while people or the camera move. A picture that
-goes all the way, to a tenth of its contrast or less, isn't covered by this.
+## Films that still go wrong
+None of these gives a warning, and the counts are of drawn films. After test/hard_cases.sh has built
+it, `dist/hard/hard_cases_test 400` draws 400 films of each hard case, and counts the right ones.
 
-The rule has its limits:
-- A real dissolve between two takes of the same view, one darker than the other, can look just like
-  a light, and the frames can't settle which it is. It's taken for a light, so the two takes come
-  back as one shot. The same goes for a cut between them, if little has moved. That's only if the
-  darker has under 85% of the other's brightness.
-- The scene is known by the parts of it that stay in view. If nearly all of it moves away or changes
-  shape while the light changes, or the light changes color too, there may still be a dissolve.
-- Two different scenes are harder to tell apart in black and white, where about 1 in 100 dissolves
-  into or out of a dark shot is taken for a light.
+**A cut is missed or misplaced:**
+- in a jump cut where only the actor has moved (1 in 2), or the same view is reframed or darker
+- between landscapes with much the same sky, or into a whip pan of another scene (9 of 40)
+- around a real insert or a card that's as brief as a flash, or a run of two-frame shots
+- between cards with a border, a vignette or the widest bars, lettering as bright as its ground, or
+  a colored band over their bottom 20 rows of 90 (40 of 40)
+- on a flash between very busy shots (1 in 10), or amid other flashes (27 of 400). Two frames after
+  another flash, a cut on a flash to a moving shot in the same colors was missed in 3 of 40
+- next to quick turns in which the flash is the darker picture or the shot is the flat one, as with
+  lightning in the dark
 
-## A fade or a cut to black
-**A picture that keeps dimming, frame after frame, right up to black is a fade, even if its last
-step is the largest.** The same goes for a fade in. That covers a fade that's even in light, at any
-usual gamma. One that dims part of the way, stays there and then goes black at once is a light and a
-cut.
+**A fade is missed, broken up or found short:**
+- under a speck of dust, a scratch, a watermark or a band that fills the bottom fifth, or on a print
+  that flickers or has grain in its bars
+- if its picture is very dark, moves quickly or is a colored card, or goes from plain white to black
+- before a cut in its middle, or beside a long pause with grain or movement (26 of 400)
 
-The rule has its limits:
-- A light that's still dimming when the film cuts to black is taken for a fade.
-- It takes two dimmed pictures or more, and the last has to be under 85% of the whole one.
-- The last has stayed if it's shown three times, apart from what `repeats` allows for.
-- There has to be a black frame, with a level of 20 or less. A fade to another color, or one that
-  has no blank frame, is found only if its steps are about even.
-- The bright end of such a fade changes slowly, so movement can hide some of it.
+**A dissolve is missed or found short:**
+- between moving shots (75 of 400), and more often with a flash in it (114 of 400)
+- between two landscapes, into a darker take of the same view, or now and then into a dark shot in
+  black and white
+- between cards with weave or heavy grain (18 of 400), or next to rolling credits
+- if it's additive, is in upright phone video or lasts six seconds. A wipe is never found
+- if it's short and is next to a card or a landscape, when it may come back as a cut or a fade
 
-## A landscape or a blank frame
-The bottom of a frame is where subtitles go, so its shapes are usually ignored. But **a picture that
-fills the bottom fifth of the frame from side to side is scenery, so that frame isn't blank.** A
-landscape under a clear sky is a shot, and a title in its sky is a caption. A fade
-under subtitles or a logo is still a fade.
+**A shot is split:**
+- by a long, blurred pan (38 of 40), a whip pan over stripes or into other colors, or a tracking
+  shot behind a round mask
+- by a pan onto a plain wall, an exit from a black stage, or going far out of focus
+- by a short false fade, in a pan over a landscape whose top 70 of 90 rows are plain sky (6 of 60 at
+  10 pixels a frame, and 1 of 60 at 1 pixel)
+- by a large title over a picture, or credits that roll over 5 pixels a frame or leave the frame
+  empty behind a flash
+- by a white flash that dies away evenly, at a cut or for longer than `longest_flash`, or by flashes
+  over a crowd or quick movement (2 in 100)
+- by a light that changes color, changes as nearly everything moves, or is switched on a very soft
+  picture
 
-The rule has its limits:
-- The land has to differ from the sky by about 8 levels or more, in each of its rows and at both of
-  its sides. Its own fades are found from about twice that.
-- It has to reach the frame's bottom edge, and not be black in both corners. So above a black
-  bar, or as a silhouette, it still counts as blank. So does scenery that's only at the top, or
-  that's under a black sky between bars at the sides.
-- A band or a block of lettering that fills the bottom fifth, with no gap, is scenery too. A fade
-  behind it may come back as dissolves.
-- A dissolve from one landscape to another is missed, and so is a cut if they have much the same
-  sky. A dissolve of three frames or fewer to or from a landscape may come back as a fade.
-
-## Title cards
-**Where the picture is only lettering on a plain ground, and other lettering replaces it at once and
-stays for longer than a flash, that's a cut.** So is lettering that comes on at once over the bare
-ground, or goes off. If one card dissolves into another, that's a dissolve, whatever their grounds.
-Rolling credits, a line that's added to a card or taken off it, a caption over a picture, subtitles
-and logos make neither.
-
-The rule has its limits:
-- The ground has to be one flat brightness, apart from grain, and fill a third of the picture. Over
-  a vignette or a pattern, lettering is a caption. Over a picture that's nearly black, it's a card.
-- Letters have to be about 5 by 7 pixels or more at 160 by 90, and some 50 levels brighter or darker
-  than the ground. A card needs about three of them, and a change of just one may be missed.
-- A line that reaches into the top 15% or the bottom 23% of the frame is a logo or a subtitle. One
-  that's wholly between those is a card's, if the ground is plain.
-- The same words in a place that's straight above, below or beside the old one have only moved.
-- One of the two cards has to be at rest. Credits that roll more than about 5 pixels a frame, or
-  that leave the frame empty behind a flash, may make a cut.
-- A dissolve may be missed or found short if its cards weave, or have heavy grain and faint
-  lettering. One into or out of rolling credits isn't looked for.
-
-## Whip pans
-**A whip pan in any direction is part of its shot.** Where the frames can't settle it, a passage of
-under 12 pictures that's streaked one way and keeps the scene's colors is a whip pan.
-
-The rule has its limits:
-- A real cut into or out of such a passage is hidden, if the other shot has like colors. So is a
-  streaked shot of under 12 pictures between two such shots.
-- A swing that's evenly streaked for 12 pictures or more isn't covered.
-- Nor is one that goes from a sharp frame to much darker or other colors in a single step.
-- Streaks are hard to see in a scene that's very soft, or is strongly striped itself.
-
-## A flash over a crowd
-**If the scene is very busy on both sides of a brief flash, and such movement could have made the
-change, there's no cut.** It could have if the colors differ by no more than they would at the pace
-that they were changing just before and after.
-
-The rule has its limits:
-- It may hide a real cut between two very busy shots, the more so the longer the flash is. Of drawn
-  cuts on the longest flash between two quick pans with an actor, 1 in 10 is hidden.
-- The scene has to be seen moving on both sides, so the rule doesn't cover a flash that's followed
-  by just one frame of its shot. A lull on either side can leave the cuts in.
+**A shot is lost or badly represented:**
+- A landscape above a black bar, or a silhouette, counts as blank, so a fade can swallow it.
+- A shot of a few frames may come back as a dissolve, or join a fade beside it.
+- A frame that's spoiled by a flashbulb or a dropout may be chosen as the sharpest.
 
 ## How it works
 | In src/ | |
 |-|-|
 | thumbnail, crop, colors, texture, tone, grain | Measure a frame, leaving out bars, logos, subtitles and grain |
-| land | Tells scenery from subtitles at the bottom of a frame |
-| blocks, picture | Compare pictures by their colors and by shifted blocks |
-| flashes | Looks ahead to see whether the picture comes back |
-| volleys | Settles which is the flash, where two pictures take turns next to a cut |
+| blocks, patches, picture | Compare pictures by their colors, by shifted blocks and by patches that have moved |
+| frame, limits, window | Hold the latest frames, and run the stages below within the caller's lengths |
+| flashes, volleys, mixes | Look ahead to see whether the picture comes back, or a dissolve goes on |
 | cuts | Weighs a lasting change against how busy the scene is |
-| lettering, cards, captions | Read a title card, find where another replaces it or is mixed in, and overlook a caption |
-| slopes, whips | Measure streaks, and know a whip pan by them |
-| mixes | Tells whether a dissolve goes on behind a flash |
-| fades, dissolves | Follow a picture out of a flat color, or out of a double exposure |
-| ramps, pauses, fade_steps | Follow a fade's ramp, count the frames at its bottom, and step over what only looks like a cut |
-| patches | Finds the same scene again, after it has moved or under another light |
-| lights | Tells a change of light from a dissolve or a cut |
-| limits | Holds the lengths that those stages go by |
-| window | Holds the latest frames, and runs those stages in turn |
+| fades, ramps, pauses, fade_steps | Follow a picture out of a flat color, and count the frames at its bottom |
+| dissolves, blends | Find a frame that's half of two pictures, and follow it outward |
+| lettering, cards, captions, land | Know title cards, captions and landscapes |
+| lights, slopes, whips | Know a change of light and a whip pan |
 | timeline, representative | Gather frames into segments, give transitions their margins, and choose one frame for each shot |
 | timecode, events, edit_lists | Name frames, lay segments on a timeline, and make the lists' text |
 | stillness, crowds, flash_lemmas, window_lemmas | Are only for the proofs about flashes |
 
-## What's proved
-The finder first *judges* each frame: is it a cut, a flash, or part of a fade or a dissolve? Then it
-gathers the frames into segments. **That it judges rightly is only tested,** apart from the rules
-for flashes below. A finder that never found a transition would meet all of these rules, and a fade
-that it misses stays in a shot, where one of its frames may be the representative.
-
-The rules hold for any frames and any settings.
-
+## Just what is proved
 **Segments**
 - Every frame that's accepted is in exactly one shot or transition, and they come back in order.
 - Shots and transitions take turns.
@@ -286,13 +271,12 @@ The rules hold for any frames and any settings.
 
 **Flashes**
 
-Here "the same picture" means the very same bytes, pushed with the same stride. A flash over grain
-or movement, as in most real film, is only tested.
+Here "the same picture" means the very same bytes, pushed with the same stride.
 - If a picture goes away for at most `longest_flash` frames and the same picture comes back, there's
   no cut from where it left to where it came back.
 - That has no exceptions if the picture stays the same for more than twice `longest_flash` frames on
   each side, or as far as the film goes. A briefer picture may get a cut if it was itself judged a
-  flash, or if it *gives way*, which is to lose by the rule in "Which picture is the flash".
+  flash, or if it *gives way*, which is to be taken for the flash where two pictures take turns.
 - A picture gives way only where it takes quick turns with another next to a cut, or up to a flash's
   length before such turns. No turn lasts more than `longest_flash` frames, and the first is of the
   flat or brighter picture. That cut may then move or go.
@@ -325,104 +309,3 @@ or movement, as in most real film, is only tested.
 
 That a frame rate's lengths fit in the settings is checked at run time instead. The C++ wrapper
 would throw if they didn't, as it does if memory runs out.
-
-## What's only tested
-Judging the frames is only tested, and [REVIEWS.md](REVIEWS.md) lists films that it got wrong.
-Some of those are still wrong, and its first paragraph says which have been fixed.
-
-These are only tested too:
-- that a flash doesn't move or hide a real cut
-- that frames are judged the same with any margin. The rule that a margin keeps every frame of a
-  fade or a dissolve in one rests on that
-- that every call returns, and how long it takes
-- what's measured from the pixels, including how alike two different pictures are, and that the
-  padding between rows is ignored
-- a flash after which the picture has moved or is grainy, and that a flash makes no fade or dissolve
-- that a film has the same edit when its pictures are repeated for a higher frame rate
-- the rules for title cards, landscapes, whip pans and crowds, and that a grainy fade is a fade
-- that a picture which dims right up to black is a fade, and that no shot is made only of a fade's
-  partly faded frames
-- telling a light or a pan from a transition. The two limits of the rule for a light, 85% of the
-  brightness and a tenth of the contrast, are tested from both sides
-- the choice of a sharp and typical frame
-- which frame is kept of a shot that's too short for a margin on both sides, how soon segments come
-  back, and which margins are refused
-- an edit list's text, including that each of an event's timecodes is in its right place. It's
-  compared with a model that counts one frame at a time, but **no editing program has read a list**
-- how many frames each rate counts and skips, which names, rates and starts are refused, and just
-  which other segments could exist
-- all of the C++, including the options and the writing of files
-
-Many limits in src/ were set by trial, and can move some way with every test passing.
-
-All of the test footage is made up, and **no real film has been tried**. test/hosts.sh renders half
-an hour with a known edit, with actors, shake, zooms, grain and dark scenes. It was among the films
-that the library was tuned on, so expect real ones to score lower.
-
-| | In the film | Found | False |
-|-|-:|-:|-:|
-| Cuts | 423 | 423 | 0 |
-| Fades | 59 | 58 | 0 |
-| Dissolves | 114 | 104 | 0 |
-
-None of its 154 flashes makes a cut, and none of its 102 whip pans makes a transition. A dissolve
-between two fast-moving shots is the likeliest thing to be missed, or to have an end that's some
-frames out.
-
-Drawn scenes with volleys of flashes around their cuts, and short fades with no blank frame, come
-back exactly if their pictures are still and in daylight. A short fade of a very dark or fast-moving
-picture can be missed.
-
-Of drawn scenes with assorted movement and a changing light, about 1 in 100 still gets a false
-dissolve. A light that's switched on a very soft picture makes a cut about 2 times in 100.
-
-test/hard_cases.sh draws 15 films of each hard case. These counts are of 400 each, from
-`dist/hard/hard_cases_test 400`, which marks a case as failed if even one of them is wrong. They
-include films that the library was tuned on.
-
-| What's drawn | What can go wrong | Of 400 |
-|-|-|-:|
-| Three cards of white lettering on black | A cut is missed | 0 |
-| Cards on any ground, with grain, weave and bars | A cut is missed, or there's a false one | 2 |
-| Cards that differ in one short word | A cut is missed | 4 |
-| Credits that roll any way, at up to 5 pixels a frame | They split the shot | 1 |
-| Captions over a scene, which may be dim or moving | They split the shot | 1 |
-| A fade with up to 16 levels of grain | It's not one fade, or an end is over 2 frames out | 0 |
-| The same, with no blank frame | The same | 1 |
-| A whip pan of six frames that goes down | It makes a transition | 1 |
-| The same sideways, at up to 150 pixels a frame | The same | 0 |
-| A whip pan of 2 to 11 frames in any direction | The same | 0 |
-| The longest flash over a crowd | The shot is split | 2 |
-| Two flashes of any kind over any crowd | The same | 8 |
-| A flash anywhere in a dissolve between still scenes | It's not the same dissolve | 0 |
-| The same, while actors and cameras move | It's missed, becomes cuts, or an end is over 3 frames out | 114 |
-| A grainy shot that's dim and blurred for nearly half its length | A dim frame is chosen, or it's split | 1 |
-| A landscape under a clear sky, between two dissolves or around a fade | It's lost, or an end is over 3 frames out | 0 |
-| A landscape under any sky, between any transitions, with movement, subtitles and bars at the sides | A transition is missed, is of the wrong kind, or has an end over 3 frames out | 14 |
-| A landscape of 8 to 16 frames between any two dissolves | The same | 16 |
-| Lights, flashes and titles over a landscape | They split the shot | 13 |
-| Ten flashes with one frame between, over a walk, with or without a slow pan | They split the shot | 0 |
-| Up to 12 flashes of any kind in quick succession, over a walk and a slow pan | The same | 2 |
-| The same over a quick pan | The same | 5 |
-| The same over any movement | The same | 7 |
-| A cut on a flash in the middle of those | One of its two cuts is missed, or both | 27 |
-| A fade of 24 frames beside 72, 73 or 96 of black | Any frame is in the wrong segment | 0 |
-| Any fade beside a long pause, with grain, movement and title cards | A ramp is missed, or an end is over 3 frames out | 26 |
-| A fade that's even in light, of 12, 24 or 48 steps each way | It's not one fade, or an end is over 4 frames out | 0 |
-| Any dimming that goes right up to black, with grain and movement | The same | 5 |
-| A dissolve of 8, 24 or 48 frames between still cards, on black or from blue to red | It's missed, or an end is over 2 frames out | 0 |
-| A dissolve between any two cards, with grain, weave and bars | The same | 18 |
-
-With no flash, about 75 of the 400 moving dissolves go wrong too, and the flash makes cuts in
-about 20. Whip pans do worse over other scenery: about 1 in 10 makes a transition if the scene is
-strongly striped, or has wide bands of light and shade. Grain in black bars keeps them from being
-known as bars, which can hide a fade to any other color.
-
-These were seen in earlier drawn scenes, and are accepted limits.
-
-| What's drawn | What can go wrong | How often |
-|-|-|-:|
-| The longest flash over a quick pan that follows an actor | It makes cuts | 1 in 400 |
-| A jump cut in which only the actor has moved | It's missed | 1 in 2 |
-| A cut between plain cards, with the widest bars on all four sides | It's missed | 1 in 5 |
-| A shot of 2 to 10 frames between a fade and a dissolve | It joins the fade | 1 in 3 |
